@@ -1,0 +1,24 @@
+# Notes
+
+## Open questions about the spec
+
+- **"Jobs built by calls"** is read both ways: a job is put together by calling a builder, and it's
+  made of functions that call each other. There's no source language to parse.
+- **What is "itself"** when one handler is set up in several places, as in a recursive function? The
+  safer reading is used: while a handler is running, it isn't asked about any error, from any place.
+- **Who hears of a handler's own error?** As in Common Lisp, first the handlers that it set up, and
+  then those outside it. The inner ones that declined the first error aren't asked again.
+- **What is a restart's condition?** Here it's a list of error kinds and of comparisons, and not a
+  function, so working out the options can't fail, loop or change the job.
+- **Does a paused job have to outlive its process?** The spec doesn't say so, and it doesn't.
+
+## Rules that must always hold
+
+1. No work is lost to an error: every frame stays, with its values, until a restart is chosen. Then
+   only the frames above the one that declared the restart go.
+2. Handlers are asked from the innermost outward, and none that applies is passed over.
+3. A handler never receives an error that it raised itself.
+4. Exactly the restarts that are still active and whose conditions pass are offered, and nobody can
+   choose another.
+5. If every handler declines, the job waits, and a choice that's refused leaves it waiting as it was.
+6. Declaring restarts doesn't slow the loop: a job runs the same instructions with or without them.
