@@ -1,0 +1,43 @@
+import restarts { BuildError, Builder, Register }
+
+test "a function has at most 256 registers" {
+  var builder = Builder()
+  expect builder.function("full", List.filled(256, "r"), (edit _) => {}) succeeds
+  expect builder.function(
+    "over",
+    List.filled(256, "r"),
+    (edit f) => _ = f.register("extra"),
+  ) fails BuildError.too_many_registers("over")
+}
+
+test "a parameter has to exist" {
+  position = each(-1, 1)
+  var builder = Builder()
+  expect builder.function(
+    "main",
+    ["only"],
+    (edit f) => f.return_value(f.parameter(position)),
+  ) fails BuildError.no_such_parameter("main", position)
+}
+
+test "a register can't be used by another function" {
+  var builder = Builder(), leaked = List<Register>()
+  _ = builder.function("first", ["a"], (edit f) => leaked.push(f.parameter(0)))
+  expect builder.function(
+    "second",
+    ["b"],
+    (edit f) => f.return_value(leaked[0]),
+  ) fails BuildError.foreign_handle("second")
+}
+
+test "what this builder doesn't have is refused" {
+  var other = Builder(), builder = Builder()
+  kind = other.error_kind("theirs")
+  function = other.function("theirs", [], (edit _) => {})
+  expect builder.function(
+    "main",
+    ["a"],
+    (edit f) => f.raise(kind, f.parameter(0)),
+  ) fails BuildError.foreign_handle("main")
+  expect builder.build(function) fails BuildError.foreign_handle(_)
+}
