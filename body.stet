@@ -1,15 +1,22 @@
 // Writes the instructions of one function.
 
-import ./bytecode { ErrorKind, Op, Slot, max_registers }
+import ./bytecode { Address, Comparison, ErrorKind, Op, Slot, max_registers }
 
 // A mistake in how a job was put together. Each case begins with the function that it's in.
-pub type BuildError = too_many_registers(Text) | no_such_parameter(Text, Int) | foreign_handle(Text)
+pub type BuildError =
+  | too_many_registers(Text)
+  | no_such_parameter(Text, Int)
+  | label_not_placed(Text)
+  | label_placed_twice(Text)
+  | foreign_handle(Text)
 
 BuildError is Shown {
   fn text(self) -> Text {
     match self {
       :too_many_registers(name) => "{name} has more than {max_registers} registers"
       :no_such_parameter(name, position) => "{name} has no parameter {position}"
+      :label_not_placed(name) => "{name} goes to a label that it doesn't place"
+      :label_placed_twice(name) => "{name} places a label twice"
       :foreign_handle(name) => "{name} uses something from another function or another builder"
     }
   }
@@ -17,6 +24,9 @@ BuildError is Shown {
 
 // A variable of one function. Each call has its own, which holds an Int and starts at 0.
 pub type Register { owner: u32, slot: Slot }
+
+// A place in one function that a jump can go to.
+pub type Label { owner: u32, number: Size }
 
 internal type Source = register(Register) | constant(Int)
 
@@ -34,6 +44,13 @@ pub Int is Operand {
 // Division rounds toward 0, and a remainder has the sign of the left side.
 pub type Operator = add | subtract | multiply | divide | remainder
 
+// An instruction, or a jump whose label may not have been placed yet.
+type Draft =
+  | ready(Op)
+  | jump(Label)
+  | jump_if(Slot, Comparison, Slot, Label)
+  | jump_if_constant(Slot, Comparison, Int, Label)
+
 // A function that's being written. Each method appends to it, and one that runs off its end
 // returns 0.
 pub type Body {
@@ -42,7 +59,8 @@ pub type Body {
   parameter_count: Size,
   error_count: Size,
   internal register_names: List<Text>,
-  code: List<Op> = [],
+  drafts: List<Draft> = [],
+  label_positions: List<Size?> = [],
 }
 
 internal fn Body.new(owner: u32, name: Str, parameters: [Str], error_count: Size) -> Body {
@@ -71,7 +89,7 @@ pub fn Body.set(edit self, into: Register, value: any Operand) fails BuildError 
     :constant(number) => :move_constant(to, number)
   }
 
-  @code.push(op)
+  @emit(op)
 }
 
 // Sets `into` to the result, or else leaves it alone and raises `overflow` or `division_by_zero`,
@@ -90,7 +108,7 @@ pub fn Body.compute(
     :constant(number) => arithmetic_with_constant(operator, to, from, number)
   }
 
-  @code.push(op)
+  @emit(op)
 }
 
 fn arithmetic(operator: Operator, into: Slot, left: Slot, right: Slot) -> Op {
@@ -113,22 +131,132 @@ fn arithmetic_with_constant(operator: Operator, into: Slot, left: Slot, right: I
   }
 }
 
+// Makes a label, which jumps can use before or after it's placed.
+pub fn Body.label(edit self) -> Label {
+  @label_positions.push(none)
+  Label { owner: @owner, number: @label_positions.size - 1 }
+}
+
+// Puts a label on the next instruction.
+pub fn Body.place(edit self, label: Label) fails BuildError {
+  @check_label(label)
+  if @label_positions[label.number] is not none { fail BuildError.label_placed_twice(@name) }
+  @label_positions[label.number] = @drafts.size
+}
+
+pub fn Body.jump(edit self, to: Label) fails BuildError {
+  @check_label(to)
+  @drafts.push(:jump(to))
+}
+
+pub fn Body.jump_if(
+  edit self,
+  left: Register,
+  comparison: Comparison,
+  right: any Operand,
+  to: Label,
+) fails BuildError {
+  @check_label(to)
+  draft: Draft = match right.source() {
+    :register(register) => :jump_if(@slot_of(left), comparison, @slot_of(register), to)
+    :constant(number) => :jump_if_constant(@slot_of(left), comparison, number, to)
+  }
+
+  @drafts.push(draft)
+}
+
+// Writes a block that only runs if the comparison holds.
+pub fn Body.when<E>(
+  edit self,
+  left: Register,
+  comparison: Comparison,
+  right: any Operand,
+  write: fn(edit Body) fails E | BuildError,
+) fails E | BuildError {
+  end = @label()
+  @jump_if(left, comparison.opposite, right, end)
+  write(edit self)
+  @place(end)
+}
+
+// Writes a block that runs again and again, for as long as the comparison holds before it.
+pub fn Body.repeat_while<E>(
+  edit self,
+  left: Register,
+  comparison: Comparison,
+  right: any Operand,
+  write: fn(edit Body) fails E | BuildError,
+) fails E | BuildError {
+  (top, test) = (@label(), @label())
+
+  // With the test at the bottom, each pass takes one jump.
+  @jump(test)
+  @place(top)
+  write(edit self)
+  @place(test)
+  @jump_if(left, comparison, right, top)
+}
+
 // Raises an error. The job only goes on from here by a restart.
 pub fn Body.raise(edit self, kind: ErrorKind, detail: Register) fails BuildError {
   @check_error_kind(kind)
-  @code.push(:raise(@slot_of(detail), kind))
+  @emit(:raise(@slot_of(detail), kind))
 }
 
 pub fn Body.return_value(edit self, value: Register) fails BuildError {
-  @code.push(:return_value(@slot_of(value)))
+  @emit(:return_value(@slot_of(value)))
 }
 
-// Returns the function's instructions.
-internal fn Body.assemble(self) -> List<Op> { @code + [Op.return_zero] }
+// Returns the function's instructions, for a place in the program that starts at `entry`.
+internal fn Body.assemble(self, entry: Address) -> List<Op> {
+  var code = @drafts.map(draft => match draft {
+    :ready(op) => op
+    :jump(to) => Op.jump(@address_of(to, entry))
+    :jump_if(left, comparison, right, to) => branch(left, comparison, right, @address_of(to, entry))
+    :jump_if_constant(left, comparison, right, to) =>
+      branch_on_constant(left, comparison, right, @address_of(to, entry))
+  })
+
+  code.push(:return_zero)
+  code
+}
+
+fn branch(left: Slot, comparison: Comparison, right: Slot, to: Address) -> Op {
+  match comparison {
+    :equal => :jump_if_equal(left, right, to)
+    :unequal => :jump_if_unequal(left, right, to)
+    :less => :jump_if_less(left, right, to)
+    :at_most => :jump_if_at_most(left, right, to)
+    :greater => :jump_if_less(right, left, to)
+    :at_least => :jump_if_at_most(right, left, to)
+  }
+}
+
+fn branch_on_constant(left: Slot, comparison: Comparison, right: Int, to: Address) -> Op {
+  match comparison {
+    :equal => :jump_if_equal_constant(left, to, right)
+    :unequal => :jump_if_unequal_constant(left, to, right)
+    :less => :jump_if_less_constant(left, to, right)
+    :at_most => :jump_if_at_most_constant(left, to, right)
+    :greater => :jump_if_greater_constant(left, to, right)
+    :at_least => :jump_if_at_least_constant(left, to, right)
+  }
+}
+
+fn Body.emit(edit self, op: Op) { @drafts.push(:ready(op)) }
+
+fn Body.address_of(self, label: Label, entry: Address) -> Address {
+  position = @label_positions[label.number] else fail BuildError.label_not_placed(@name)
+  u32(entry + position)
+}
 
 fn Body.slot_of(self, register: Register) -> Slot {
   @check_handle(register.owner == @owner and register.slot < @register_names.size)
   register.slot
+}
+
+fn Body.check_label(self, label: Label) {
+  @check_handle(label.owner == @owner and label.number < @label_positions.size)
 }
 
 fn Body.check_error_kind(self, kind: ErrorKind) { @check_handle(kind.code < @error_count) }

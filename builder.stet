@@ -29,7 +29,7 @@ pub fn Builder.function<E>(
   write(edit body)
 
   entry = u32(@code.size)
-  @code.append(body.assemble())
+  @code.append(body.assemble(entry))
   @routines.push(Routine {
     name,
     entry,

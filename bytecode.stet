@@ -22,9 +22,29 @@ internal type Op =
   | divide_constant(Slot, Slot, Int)
   | remainder(Slot, Slot, Slot)
   | remainder_constant(Slot, Slot, Int)
+  | jump(Address)
+  | jump_if_equal(Slot, Slot, Address)
+  | jump_if_unequal(Slot, Slot, Address)
+  | jump_if_less(Slot, Slot, Address)
+  | jump_if_at_most(Slot, Slot, Address)
+  | jump_if_equal_constant(Slot, Address, Int)
+  | jump_if_unequal_constant(Slot, Address, Int)
+  | jump_if_less_constant(Slot, Address, Int)
+  | jump_if_at_most_constant(Slot, Address, Int)
+  | jump_if_greater_constant(Slot, Address, Int)
+  | jump_if_at_least_constant(Slot, Address, Int)
   | raise(Slot, ErrorKind)
   | return_value(Slot)
   | return_zero
+
+pub table Comparison | opposite: Comparison {
+  equal              | :unequal
+  unequal            | :equal
+  less               | :at_least
+  at_most            | :greater
+  greater            | :at_most
+  at_least           | :less
+}
 
 // A kind of error. Use one only with the builder that declared it.
 pub type ErrorKind { pub readonly code: u32 }

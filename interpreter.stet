@@ -2,12 +2,14 @@
 
 import ./bytecode { Fault, Op, division_by_zero, overflow }
 
-// Runs from `at`, and leaves `at` on the instruction that stopped it.
-internal fn execute(code: [Op], edit registers: [Int], edit at: Size) -> Int fails Fault {
+// Runs from `next`, which it leaves just after the instruction that stopped it.
+internal fn execute(code: [Op], edit registers: [Int], edit next: Size) -> Int fails Fault {
   require registers.size >= bytecode.max_registers
 
   loop {
-    match code[at] {
+    op = code[next]
+    next += 1
+    match op {
       :move(to, from) => registers[to] = registers[from]
       :move_constant(to, number) => registers[to] = number
       :add(to, a, b) => registers[to] = add(registers[a], registers[b])
@@ -20,12 +22,21 @@ internal fn execute(code: [Op], edit registers: [Int], edit at: Size) -> Int fai
       :divide_constant(to, a, b) => registers[to] = divide(registers[a], b)
       :remainder(to, a, b) => registers[to] = remainder(registers[a], registers[b])
       :remainder_constant(to, a, b) => registers[to] = remainder(registers[a], b)
+      :jump(to) => next = to
+      :jump_if_equal(a, b, to) => if registers[a] == registers[b] { next = to }
+      :jump_if_unequal(a, b, to) => if registers[a] != registers[b] { next = to }
+      :jump_if_less(a, b, to) => if registers[a] < registers[b] { next = to }
+      :jump_if_at_most(a, b, to) => if registers[a] <= registers[b] { next = to }
+      :jump_if_equal_constant(a, to, b) => if registers[a] == b { next = to }
+      :jump_if_unequal_constant(a, to, b) => if registers[a] != b { next = to }
+      :jump_if_less_constant(a, to, b) => if registers[a] < b { next = to }
+      :jump_if_at_most_constant(a, to, b) => if registers[a] <= b { next = to }
+      :jump_if_greater_constant(a, to, b) => if registers[a] > b { next = to }
+      :jump_if_at_least_constant(a, to, b) => if registers[a] >= b { next = to }
       :raise(detail, kind) => fail Fault { kind, detail: registers[detail] }
       :return_value(from) => return registers[from]
       :return_zero => return 0
     }
-
-    at += 1
   }
 }
 

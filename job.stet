@@ -3,7 +3,7 @@
 import ./bytecode { ErrorKind, Fault, Program }
 import ./interpreter
 
-pub type Job { program: Program, registers: List<Int>, at: Size, state: State }
+pub type Job { program: Program, registers: List<Int>, next: Size, state: State }
 
 type State = running | paused(Fault) | finished(Int)
 
@@ -31,7 +31,7 @@ pub fn Job.new(take program: Program, arguments: [Int] = []) -> Job fails WrongA
 
   var registers = arguments.list()
   registers.grow_to(bytecode.max_registers, 0)
-  Job { at: main.entry, program, registers, state: :running }
+  Job { next: main.entry, program, registers, state: :running }
 }
 
 // Runs until the job finishes or pauses. If it already has, this says so again and runs nothing.
@@ -46,7 +46,7 @@ pub fn Job.run(edit self) -> Outcome {
 }
 
 fn Job.advance(edit self) -> State {
-  value = interpreter.execute(@program.code, edit @registers, edit @at) catch fault {
+  value = interpreter.execute(@program.code, edit @registers, edit @next) catch fault {
     return :paused(fault)
   }
 

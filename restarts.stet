@@ -15,7 +15,9 @@ pub type BuildError = body.BuildError
 pub type Program = bytecode.Program
 pub type Function = builder.Function
 pub type Register = body.Register
+pub type Label = body.Label
 pub type Operator = body.Operator
+pub type Comparison = bytecode.Comparison
 pub type ErrorKind = bytecode.ErrorKind
 
 // Running one.

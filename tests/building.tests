@@ -41,3 +41,18 @@ test "what this builder doesn't have is refused" {
   ) fails BuildError.foreign_handle("main")
   expect builder.build(function) fails BuildError.foreign_handle(_)
 }
+
+test "a label that's used is placed exactly once" {
+  var builder = Builder()
+  expect builder.function(
+    "never",
+    [],
+    (edit f) => f.jump(f.label()),
+  ) fails BuildError.label_not_placed("never")
+
+  expect builder.function("twice", [], (edit f) => {
+    label = f.label()
+    f.place(label)
+    f.place(label)
+  }) fails BuildError.label_placed_twice("twice")
+}
