@@ -1,6 +1,8 @@
 // Writes the instructions of one function.
 
-import ./bytecode { Address, Comparison, ErrorKind, Op, Slot, max_registers }
+import ./bytecode {
+  Address, Comparison, ErrorKind, Function, Op, Program, Routine, Slot, max_registers,
+}
 
 // A mistake in how a job was put together. Each case begins with the function that it's in.
 pub type BuildError =
@@ -8,6 +10,9 @@ pub type BuildError =
   | no_such_parameter(Text, Int)
   | label_not_placed(Text)
   | label_placed_twice(Text)
+  | wrong_argument_count(Text, Text)
+  | not_defined(Text)
+  | defined_twice(Text)
   | foreign_handle(Text)
 
 BuildError is Shown {
@@ -17,6 +22,9 @@ BuildError is Shown {
       :no_such_parameter(name, position) => "{name} has no parameter {position}"
       :label_not_placed(name) => "{name} goes to a label that it doesn't place"
       :label_placed_twice(name) => "{name} places a label twice"
+      :wrong_argument_count(name, callee) => "{name} gives {callee} the wrong number of values"
+      :not_defined(name) => "{name} is declared but has no body"
+      :defined_twice(name) => "{name} already has a body"
       :foreign_handle(name) => "{name} uses something from another function or another builder"
     }
   }
@@ -44,41 +52,49 @@ pub Int is Operand {
 // Division rounds toward 0, and a remainder has the sign of the left side.
 pub type Operator = add | subtract | multiply | divide | remainder
 
-// An instruction, or a jump whose label may not have been placed yet.
+// An instruction, or one that needs a label's address or the function's final count of registers.
 type Draft =
   | ready(Op)
   | jump(Label)
   | jump_if(Slot, Comparison, Slot, Label)
   | jump_if_constant(Slot, Comparison, Int, Label)
+  | call(Slot, Function, u32)
 
 // A function that's being written. Each method appends to it, and one that runs off its end
 // returns 0.
 pub type Body {
+  program: read Program,
   owner: u32,
-  name: Text,
-  parameter_count: Size,
-  error_count: Size,
-  internal register_names: List<Text>,
+  routine: Routine,
   drafts: List<Draft> = [],
   label_positions: List<Size?> = [],
+  arguments: List<Slot> = [],
 }
 
-internal fn Body.new(owner: u32, name: Str, parameters: [Str], error_count: Size) -> Body {
-  var body = Body { owner, name, parameter_count: parameters.size, error_count, register_names: [] }
-  for parameter in parameters { _ = body.register(parameter) }
-  body
+// A finished function. Its code and arguments go at the ends of the program's.
+internal data Assembled { routine: Routine, code: List<Op>, arguments: List<Slot> }
+
+internal fn Body.new(program: Program, owner: u32) -> Body {
+  Body {
+    program,
+    owner,
+    routine: Routine { ..program.routines[owner], entry: u32(program.code.size) },
+  }
 }
 
 // Adds a register. Its name is what an operator sees when the job pauses.
 pub fn Body.register(edit self, name: Str) -> Register fails BuildError {
-  slot = u8.of(@register_names.size) else fail BuildError.too_many_registers(@name)
-  @register_names.push(name)
+  slot = u8.of(@routine.register_names.size) else fail BuildError.too_many_registers(@routine.name)
+  @routine.register_names.push(name)
   Register { owner: @owner, slot }
 }
 
 // Returns the register that holds a parameter, counting from 0.
 pub fn Body.parameter(self, position: Int) -> Register fails BuildError {
-  if not 0 <= position < @parameter_count { fail BuildError.no_such_parameter(@name, position) }
+  if not 0 <= position < @routine.parameter_count {
+    fail BuildError.no_such_parameter(@routine.name, position)
+  }
+
   Register { owner: @owner, slot: u8(position) }
 }
 
@@ -140,7 +156,10 @@ pub fn Body.label(edit self) -> Label {
 // Puts a label on the next instruction.
 pub fn Body.place(edit self, label: Label) fails BuildError {
   @check_label(label)
-  if @label_positions[label.number] is not none { fail BuildError.label_placed_twice(@name) }
+  if @label_positions[label.number] is not none {
+    fail BuildError.label_placed_twice(@routine.name)
+  }
+
   @label_positions[label.number] = @drafts.size
 }
 
@@ -197,6 +216,15 @@ pub fn Body.repeat_while<E>(
   @jump_if(left, comparison, right, top)
 }
 
+// Calls a function, and sets `into` to what it returns.
+pub fn Body.call(edit self, into: Register, function: Function, arguments: [Register] = [])
+    fails BuildError {
+  @check_handle(function.number < @program.routines.size)
+  callee = @program.routines[function.number]
+  @check_count(callee.name, callee.parameter_count, arguments.size)
+  @drafts.push(:call(@slot_of(into), function, @add_arguments(arguments)))
+}
+
 // Raises an error. The job only goes on from here by a restart.
 pub fn Body.raise(edit self, kind: ErrorKind, detail: Register) fails BuildError {
   @check_error_kind(kind)
@@ -207,18 +235,19 @@ pub fn Body.return_value(edit self, value: Register) fails BuildError {
   @emit(:return_value(@slot_of(value)))
 }
 
-// Returns the function's instructions, for a place in the program that starts at `entry`.
-internal fn Body.assemble(self, entry: Address) -> List<Op> {
+internal fn Body.assemble(self) -> Assembled {
   var code = @drafts.map(draft => match draft {
     :ready(op) => op
-    :jump(to) => Op.jump(@address_of(to, entry))
-    :jump_if(left, comparison, right, to) => branch(left, comparison, right, @address_of(to, entry))
+    :jump(to) => Op.jump(@address_of(to))
+    :jump_if(left, comparison, right, to) => branch(left, comparison, right, @address_of(to))
     :jump_if_constant(left, comparison, right, to) =>
-      branch_on_constant(left, comparison, right, @address_of(to, entry))
+      branch_on_constant(left, comparison, right, @address_of(to))
+    :call(into, function, arguments) =>
+      Op.call(into, u16(@routine.register_count()), function.number, arguments)
   })
 
   code.push(:return_zero)
-  code
+  Assembled { routine: @routine, code, arguments: @arguments }
 }
 
 fn branch(left: Slot, comparison: Comparison, right: Slot, to: Address) -> Op {
@@ -245,13 +274,24 @@ fn branch_on_constant(left: Slot, comparison: Comparison, right: Int, to: Addres
 
 fn Body.emit(edit self, op: Op) { @drafts.push(:ready(op)) }
 
-fn Body.address_of(self, label: Label, entry: Address) -> Address {
-  position = @label_positions[label.number] else fail BuildError.label_not_placed(@name)
-  u32(entry + position)
+// Returns where these registers will start in the program's `arguments`.
+fn Body.add_arguments(edit self, registers: [Register]) -> u32 {
+  start = @program.arguments.size + @arguments.size
+  @arguments.append(@slots_of(registers))
+  u32(start)
+}
+
+fn Body.slots_of(self, registers: [Register]) -> List<Slot> {
+  registers.map(register => @slot_of(register))
+}
+
+fn Body.address_of(self, label: Label) -> Address {
+  position = @label_positions[label.number] else fail BuildError.label_not_placed(@routine.name)
+  u32(@routine.entry + position)
 }
 
 fn Body.slot_of(self, register: Register) -> Slot {
-  @check_handle(register.owner == @owner and register.slot < @register_names.size)
+  @check_handle(register.owner == @owner and register.slot < @routine.register_names.size)
   register.slot
 }
 
@@ -259,8 +299,14 @@ fn Body.check_label(self, label: Label) {
   @check_handle(label.owner == @owner and label.number < @label_positions.size)
 }
 
-fn Body.check_error_kind(self, kind: ErrorKind) { @check_handle(kind.code < @error_count) }
+fn Body.check_error_kind(self, kind: ErrorKind) {
+  @check_handle(kind.code < @program.error_names.size)
+}
+
+fn Body.check_count(self, callee: Str, expected: Int, given: Int) {
+  if given != expected { fail BuildError.wrong_argument_count(@routine.name, callee) }
+}
 
 fn Body.check_handle(self, is_ours: Bool) {
-  if not is_ours { fail BuildError.foreign_handle(@name) }
+  if not is_ours { fail BuildError.foreign_handle(@routine.name) }
 }

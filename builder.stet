@@ -1,20 +1,16 @@
 // Puts a job's functions together into a Program.
 
 import ./body { Body, BuildError }
-import ./bytecode { ErrorKind, Op, Program, Routine }
+import ./bytecode { ErrorKind, Function, Program, Routine }
 
-// A function of a job. Use one only with the builder that declared it.
-pub type Function { number: u32 }
+// `undefined` has the functions that have been declared and still need a body.
+pub type Builder { program: Program, undefined: Set<u32> }
 
-pub type Builder { code: List<Op>, routines: List<Routine>, error_names: List<Text> }
-
-pub fn Builder.new() -> Builder {
-  Builder { code: [], routines: [], error_names: bytecode.built_in_errors }
-}
+pub fn Builder.new() -> Builder { Builder { program: Program {}, undefined: Set() } }
 
 pub fn Builder.error_kind(edit self, name: Str) -> ErrorKind {
-  @error_names.push(name)
-  bytecode.error_kind(u32(@error_names.size - 1))
+  @program.error_names.push(name)
+  ErrorKind { code: u32(@program.error_names.size - 1) }
 }
 
 // Adds a function, whose instructions `write` appends to the Body that it's given.
@@ -24,24 +20,56 @@ pub fn Builder.function<E>(
   parameters: [Str],
   write: fn(edit Body) fails E | BuildError,
 ) -> Function fails E | BuildError {
-  number = u32(@routines.size)
-  var body = Body.new(number, name, parameters, @error_names.size)
-  write(edit body)
+  function = @declare(name, parameters)
+  @define(function, write) catch mistake {
+    // The caller gets no handle, so it could never define this one.
+    _ = @program.routines.pop()
+    _ = @undefined.swap_remove(function.number)
+    fail mistake
+  }
 
-  entry = u32(@code.size)
-  @code.append(body.assemble(entry))
-  @routines.push(Routine {
+  function
+}
+
+// Adds a function that can be called before `define` gives it a body, as in a recursion.
+pub fn Builder.declare(edit self, name: Str, parameters: [Str]) -> Function fails BuildError {
+  if parameters.size > bytecode.max_registers { fail BuildError.too_many_registers(name) }
+  number = u32(@program.routines.size)
+  @program.routines.push(Routine {
     name,
-    entry,
     parameter_count: parameters.size,
-    register_names: body.register_names,
+    register_names: parameters.map(parameter => Text(parameter)),
   })
 
+  @undefined.add(number)
   Function { number }
+}
+
+// Gives a declared function its body. If this fails, the function still needs one.
+pub fn Builder.define<E>(edit self, function: Function, write: fn(edit Body) fails E | BuildError)
+    fails E | BuildError {
+  @check_function(function)
+  if not @undefined.has(function.number) {
+    fail BuildError.defined_twice(@program.routines[function.number].name)
+  }
+
+  var body = Body.new(@program, function.number)
+  write(edit body)
+  assembled = body.assemble()
+
+  @program.routines[function.number] = assembled.routine
+  @program.code.append(assembled.code)
+  @program.arguments.append(assembled.arguments)
+  _ = @undefined.swap_remove(function.number)
 }
 
 // Returns a program that starts by calling `main`.
 pub fn Builder.build(self, main: Function) -> Program fails BuildError {
-  if main.number >= @routines.size { fail BuildError.foreign_handle("the program") }
-  Program { code: @code, routines: @routines, error_names: @error_names, main: main.number }
+  @check_function(main)
+  for number in @undefined { fail BuildError.not_defined(@program.routines[number].name) }
+  Program { ..@program, main: main.number }
+}
+
+fn Builder.check_function(self, function: Function) {
+  if function.number >= @program.routines.size { fail BuildError.foreign_handle("the program") }
 }

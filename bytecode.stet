@@ -33,6 +33,9 @@ internal type Op =
   | jump_if_at_most_constant(Slot, Address, Int)
   | jump_if_greater_constant(Slot, Address, Int)
   | jump_if_at_least_constant(Slot, Address, Int)
+  // The result's register, the caller's count of registers, the routine, and where the registers to
+  // pass start in the program's `arguments`.
+  | call(Slot, u16, u32, u32)
   | raise(Slot, ErrorKind)
   | return_value(Slot)
   | return_zero
@@ -46,17 +49,19 @@ pub table Comparison | opposite: Comparison {
   at_least           | :less
 }
 
-// A kind of error. Use one only with the builder that declared it.
-pub type ErrorKind { pub readonly code: u32 }
+// A function of a job. Like every handle, it's only for use with the builder that made it.
+pub type Function { internal number: u32 }
+
+// A kind of error.
+pub type ErrorKind { internal code: u32 }
 
 ErrorKind is Equal
 
-internal fn error_kind(code: u32) -> ErrorKind { ErrorKind { code } }
-
 // The errors that the machine raises by itself come first in every program.
-internal const built_in_errors: List<Text> = ["overflow", "division by zero"]
-internal const overflow = error_kind(0)
-internal const division_by_zero = error_kind(1)
+const built_in_errors: List<Text> = ["overflow", "division by zero", "calls too deep"]
+internal const overflow = ErrorKind { code: 0 }
+internal const division_by_zero = ErrorKind { code: 1 }
+internal const too_deep = ErrorKind { code: 2 }
 
 // An error that has been raised. What the detail means depends on the kind.
 internal data Fault { kind: ErrorKind, detail: Int }
@@ -64,15 +69,18 @@ internal data Fault { kind: ErrorKind, detail: Int }
 // A compiled function. Its parameters are its first registers.
 internal data Routine {
   name: Text,
-  entry: Address,
   parameter_count: Size,
   register_names: List<Text>,
-}
+  entry: Address = 0,
+} where parameter_count <= register_names.size <= max_registers
+
+internal fn Routine.register_count(self) -> Size { @register_names.size }
 
 // A job's code, ready to be run by any number of Jobs.
 pub type Program {
-  internal code: List<Op>,
-  internal routines: List<Routine>,
-  internal error_names: List<Text>,
-  internal main: u32,
+  internal code: List<Op> = [],
+  internal arguments: List<Slot> = [],
+  internal routines: List<Routine> = [],
+  internal error_names: List<Text> = built_in_errors,
+  internal main: u32 = 0,
 }

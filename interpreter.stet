@@ -1,10 +1,54 @@
 // The loop that runs instructions. It stops at an error and leaves everything as it was.
 
-import ./bytecode { Fault, Op, division_by_zero, overflow }
+import ./bytecode { Fault, Op, Program, Slot, division_by_zero, overflow, too_deep }
+import ./stack { Frame, Stack }
+
+// How many values have to follow a frame's base: its own registers, and then a callee's. Any Slot
+// is then in range, so no instruction has to test one.
+const window = 2 * bytecode.max_registers
+
+// Why a frame stopped running its own instructions.
+type Transfer = call(u16, u32, u32) | returned(Int) | raised(Fault)
+
+// Runs until the main function returns. A call that would make more than `max_depth` frames raises
+// an error.
+internal fn execute(program: Program, edit stack: Stack, max_depth: Int) -> Int fails Fault {
+  loop {
+    edit frame = stack.frames[stack.frames.size - 1]
+    base = frame.base
+    if stack.values.size < base + window { stack.values.grow_to(base + window, 0) }
+    edit registers = stack.values[base..base + window]
+    var next: Size = frame.next
+    transfer = run_frame(program.code, edit registers, edit next) catch fault { :raised(fault) }
+    frame.next = u32(next)
+
+    match transfer {
+      :call(offset, routine, first_argument) => {
+        if stack.frames.size >= max_depth { fail Fault { kind: too_deep, detail: max_depth } }
+        callee = program.routines[routine]
+        pass(edit registers, program.arguments[first_argument..][..callee.parameter_count], offset)
+        for slot in callee.parameter_count..callee.register_count() { registers[offset + slot] = 0 }
+        stack.frames.push(Frame { routine, next: callee.entry, base: base + offset })
+      }
+      :returned(value) => {
+        _ = stack.frames.pop()
+        caller = stack.frames.last() else return value
+        :call(into, _, _, _) = program.code[caller.next - 1] else panic("a caller is at its call")
+        stack.values[caller.base + into] = value
+      }
+      :raised(fault) => fail fault
+    }
+  }
+}
+
+// Copies a call's arguments to just past the caller's registers.
+inline fn pass(edit registers: [Int], arguments: [Slot], offset: Size) {
+  for position, slot in arguments { registers[offset + position] = registers[slot] }
+}
 
 // Runs from `next`, which it leaves just after the instruction that stopped it.
-internal fn execute(code: [Op], edit registers: [Int], edit next: Size) -> Int fails Fault {
-  require registers.size >= bytecode.max_registers
+inline fn run_frame(code: [Op], edit registers: [Int], edit next: Size) -> Transfer fails Fault {
+  require registers.size == window
 
   loop {
     op = code[next]
@@ -33,9 +77,10 @@ internal fn execute(code: [Op], edit registers: [Int], edit next: Size) -> Int f
       :jump_if_at_most_constant(a, to, b) => if registers[a] <= b { next = to }
       :jump_if_greater_constant(a, to, b) => if registers[a] > b { next = to }
       :jump_if_at_least_constant(a, to, b) => if registers[a] >= b { next = to }
+      :call(_, offset, routine, first_argument) => return :call(offset, routine, first_argument)
       :raise(detail, kind) => fail Fault { kind, detail: registers[detail] }
-      :return_value(from) => return registers[from]
-      :return_zero => return 0
+      :return_value(from) => return :returned(registers[from])
+      :return_zero => return :returned(0)
     }
   }
 }

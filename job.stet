@@ -1,18 +1,18 @@
 // One run of a program, which can pause at an error.
 
-import ./bytecode { ErrorKind, Fault, Program }
+import ./bytecode { Fault, Program }
 import ./interpreter
+import ./report { Pause }
+import ./stack { Stack }
 
-pub type Job { program: Program, registers: List<Int>, next: Size, state: State }
+pub type Job { program: Program, max_depth: Depth, stack: Stack, state: State }
 
 type State = running | paused(Fault) | finished(Int)
 
+// A number of calls that are in progress at once.
+pub type Depth = Int where 1 <= it <= 1 << 32
+
 pub type Outcome = finished(Int) | paused(Pause)
-
-// What an operator needs to know about a job that's waiting.
-pub data Pause { error: ErrorReport }
-
-pub data ErrorReport { kind: ErrorKind, name: Text, detail: Int }
 
 pub data WrongArgumentCount { expected: Int, given: Int }
 
@@ -22,16 +22,18 @@ WrongArgumentCount is Shown {
   }
 }
 
-// Makes a job that will call the program's main function. Nothing runs until `run`.
-pub fn Job.new(take program: Program, arguments: [Int] = []) -> Job fails WrongArgumentCount {
+// Makes a job that will call the program's main function. Nothing runs until `run`. A call
+// past `max_depth` raises `too_deep`, so a runaway recursion pauses before it fills the memory.
+pub fn Job.new(take program: Program, arguments: [Int] = [], max_depth: Depth = 10_000) -> Job
+    fails WrongArgumentCount {
   main = program.routines[program.main]
   if arguments.size != main.parameter_count {
     fail WrongArgumentCount { expected: main.parameter_count, given: arguments.size }
   }
 
-  var registers = arguments.list()
-  registers.grow_to(bytecode.max_registers, 0)
-  Job { next: main.entry, program, registers, state: :running }
+  var stack = Stack {}
+  stack.push(program, program.main, arguments)
+  Job { program, max_depth, stack, state: :running }
 }
 
 // Runs until the job finishes or pauses. If it already has, this says so again and runs nothing.
@@ -39,24 +41,24 @@ pub fn Job.run(edit self) -> Outcome {
   loop {
     match @state {
       :running => @state = @advance()
-      :paused(fault) => return :paused(Pause { error: @report(fault) })
+      :paused(fault) => return :paused(@describe(fault))
       :finished(value) => return :finished(value)
     }
   }
 }
 
 fn Job.advance(edit self) -> State {
-  value = interpreter.execute(@program.code, edit @registers, edit @next) catch fault {
+  value = interpreter.execute(@program, edit @stack, @max_depth) catch fault {
     return :paused(fault)
   }
 
   :finished(value)
 }
 
-fn Job.report(self, fault: Fault) -> ErrorReport {
-  ErrorReport {
-    kind: fault.kind,
-    name: @program.error_names[fault.kind.code],
-    detail: fault.detail,
+fn Job.describe(self, fault: Fault) -> Pause {
+  Pause {
+    error: report.describe_error(@program, fault),
+    frames: @stack.frames.reversed()
+      .map(frame => report.describe_frame(@program, @stack.values, frame)),
   }
 }

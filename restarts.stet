@@ -7,13 +7,14 @@ import ./body
 import ./builder
 import ./bytecode
 import ./job
+import ./report
 
 // Building a job.
 pub type Builder = builder.Builder
 pub type Body = body.Body
 pub type BuildError = body.BuildError
 pub type Program = bytecode.Program
-pub type Function = builder.Function
+pub type Function = bytecode.Function
 pub type Register = body.Register
 pub type Label = body.Label
 pub type Operator = body.Operator
@@ -22,11 +23,16 @@ pub type ErrorKind = bytecode.ErrorKind
 
 // Running one.
 pub type Job = job.Job
+pub type Depth = job.Depth
 pub type Outcome = job.Outcome
-pub type Pause = job.Pause
-pub type ErrorReport = job.ErrorReport
+pub type Pause = report.Pause
+pub type ErrorReport = report.ErrorReport
+pub type FrameReport = report.FrameReport
 pub type WrongArgumentCount = job.WrongArgumentCount
 
 // The errors that the machine raises by itself. Their detail is the left side of the arithmetic.
 pub const overflow: ErrorKind = bytecode.overflow
 pub const division_by_zero: ErrorKind = bytecode.division_by_zero
+
+// Raised by a call that would go past the job's `max_depth`, which is its detail.
+pub const too_deep: ErrorKind = bytecode.too_deep

@@ -56,3 +56,36 @@ test "a label that's used is placed exactly once" {
     f.place(label)
   }) fails BuildError.label_placed_twice("twice")
 }
+
+test "a declared function gets exactly one body" {
+  var builder = Builder()
+  main = builder.declare("main", [])
+  expect builder.build(main) fails BuildError.not_defined("main")
+  expect builder.define(main, (edit f) => f.jump(f.label())) fails BuildError.label_not_placed(
+    "main"
+  )
+  builder.define(main, (edit _) => {})
+  expect builder.define(main, (edit _) => {}) fails BuildError.defined_twice("main")
+  expect builder.build(main) succeeds
+}
+
+test "a call passes one value for each parameter" {
+  var builder = Builder()
+  callee = builder.function("callee", ["a"], (edit _) => {})
+  expect builder.function(
+    "main",
+    [],
+    (edit f) => f.call(f.register("answer"), callee),
+  ) fails BuildError.wrong_argument_count("main", "callee")
+}
+
+test "a function that's refused leaves the builder usable" {
+  var builder = Builder()
+  expect builder.function(
+    "bad",
+    [],
+    (edit f) => f.jump(f.label()),
+  ) fails BuildError.label_not_placed("bad")
+  main = builder.function("good", [], (edit _) => {})
+  expect builder.build(main) succeeds
+}

@@ -1,0 +1,33 @@
+// What an operator is told about a job that's waiting.
+
+import ./bytecode { ErrorKind, Fault, Program }
+import ./stack { Frame }
+
+// `frames` starts with the one that failed, and ends with the main function's.
+pub data Pause { error: ErrorReport, frames: List<FrameReport> }
+
+pub data ErrorReport { kind: ErrorKind, name: Text, detail: Int }
+
+// A call that's in progress, with the name and value of each of its registers.
+pub data FrameReport { function: Text, registers: List<(Text, Int)> }
+
+internal fn describe_error(program: Program, fault: Fault) -> ErrorReport {
+  ErrorReport { kind: fault.kind, name: program.error_names[fault.kind.code], detail: fault.detail }
+}
+
+internal fn describe_frame(program: Program, values: [Int], frame: Frame) -> FrameReport {
+  routine = program.routines[frame.routine]
+  FrameReport {
+    function: routine.name,
+    registers: List.filled_by(
+      routine.register_count(),
+      slot => (routine.register_names[slot], values[frame.base + slot]),
+    ),
+  }
+}
+
+FrameReport is Shown {
+  fn text(self) -> Text {
+    "{@function}({@registers.map(((name, value)) => "{name} = {value}").join(", ")})"
+  }
+}

@@ -1,0 +1,26 @@
+// The calls that a job has in progress, and their registers.
+
+import ./bytecode { Address, Program }
+
+// One call. `next` is the address after the instruction that it's in the middle of, and its
+// registers start at `base` in the stack's values.
+internal data Frame { routine: u32, next: Address, base: Size }
+
+// The outermost frame is first. The values go on past the last frame's, as room for more calls.
+internal data Stack { frames: List<Frame> = [], values: List<Int> = [] }
+
+// Starts a call on top of all the others.
+internal fn Stack.push(edit self, program: Program, routine: u32, arguments: [Int]) {
+  base = @end(program)
+  callee = program.routines[routine]
+  @values.grow_to(base + callee.register_count(), 0)
+  @values[base..base + arguments.size].copy_from(arguments)
+  @values[base + arguments.size..base + callee.register_count()].fill(0)
+  @frames.push(Frame { routine, next: callee.entry, base })
+}
+
+// Returns where the last frame's registers end.
+fn Stack.end(self, program: Program) -> Size {
+  top = @frames.last() else return 0
+  top.base + program.routines[top.routine].register_count()
+}
