@@ -1,7 +1,8 @@
 // Writes the instructions of one function.
 
 import ./bytecode {
-  Address, Comparison, ErrorKind, Function, Op, Program, Routine, Slot, max_registers,
+  Address, Comparison, ErrorKind, Function, Global, HostFunction, Op, Program, Routine, Slot,
+  max_registers,
 }
 
 // A mistake in how a job was put together. Each case begins with the function that it's in.
@@ -59,6 +60,7 @@ type Draft =
   | jump_if(Slot, Comparison, Slot, Label)
   | jump_if_constant(Slot, Comparison, Int, Label)
   | call(Slot, Function, u32)
+  | call_host(Slot, HostFunction, u32)
 
 // A function that's being written. Each method appends to it, and one that runs off its end
 // returns 0.
@@ -106,6 +108,16 @@ pub fn Body.set(edit self, into: Register, value: any Operand) fails BuildError 
   }
 
   @emit(op)
+}
+
+pub fn Body.load(edit self, into: Register, global: Global) fails BuildError {
+  @check_global(global)
+  @emit(:load(@slot_of(into), global.number))
+}
+
+pub fn Body.store(edit self, global: Global, value: Register) fails BuildError {
+  @check_global(global)
+  @emit(:store(@slot_of(value), global.number))
 }
 
 // Sets `into` to the result, or else leaves it alone and raises `overflow` or `division_by_zero`,
@@ -225,6 +237,15 @@ pub fn Body.call(edit self, into: Register, function: Function, arguments: [Regi
   @drafts.push(:call(@slot_of(into), function, @add_arguments(arguments)))
 }
 
+// Calls the host, which either gives a value for `into` or has this instruction raise an error.
+pub fn Body.call_host(edit self, into: Register, function: HostFunction, arguments: [Register] = [])
+    fails BuildError {
+  @check_handle(function.number < @program.host_functions.size)
+  callee = @program.host_functions[function.number]
+  @check_count(callee.name, callee.parameter_count, arguments.size)
+  @drafts.push(:call_host(@slot_of(into), function, @add_arguments(arguments)))
+}
+
 // Raises an error. The job only goes on from here by a restart.
 pub fn Body.raise(edit self, kind: ErrorKind, detail: Register) fails BuildError {
   @check_error_kind(kind)
@@ -236,14 +257,15 @@ pub fn Body.return_value(edit self, value: Register) fails BuildError {
 }
 
 internal fn Body.assemble(self) -> Assembled {
+  size = u16(@routine.register_count())
   var code = @drafts.map(draft => match draft {
     :ready(op) => op
     :jump(to) => Op.jump(@address_of(to))
     :jump_if(left, comparison, right, to) => branch(left, comparison, right, @address_of(to))
     :jump_if_constant(left, comparison, right, to) =>
       branch_on_constant(left, comparison, right, @address_of(to))
-    :call(into, function, arguments) =>
-      Op.call(into, u16(@routine.register_count()), function.number, arguments)
+    :call(into, function, arguments) => Op.call(into, size, function.number, arguments)
+    :call_host(into, function, arguments) => Op.call_host(into, size, function, arguments)
   })
 
   code.push(:return_zero)
@@ -301,6 +323,10 @@ fn Body.check_label(self, label: Label) {
 
 fn Body.check_error_kind(self, kind: ErrorKind) {
   @check_handle(kind.code < @program.error_names.size)
+}
+
+fn Body.check_global(self, global: Global) {
+  @check_handle(global.number < @program.global_names.size)
 }
 
 fn Body.check_count(self, callee: Str, expected: Int, given: Int) {

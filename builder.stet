@@ -1,7 +1,7 @@
 // Puts a job's functions together into a Program.
 
 import ./body { Body, BuildError }
-import ./bytecode { ErrorKind, Function, Program, Routine }
+import ./bytecode { ErrorKind, Function, Global, HostFunction, HostSignature, Program, Routine }
 
 // `undefined` has the functions that have been declared and still need a body.
 pub type Builder { program: Program, undefined: Set<u32> }
@@ -11,6 +11,17 @@ pub fn Builder.new() -> Builder { Builder { program: Program {}, undefined: Set(
 pub fn Builder.error_kind(edit self, name: Str) -> ErrorKind {
   @program.error_names.push(name)
   ErrorKind { code: u32(@program.error_names.size - 1) }
+}
+
+pub fn Builder.global(edit self, name: Str) -> Global {
+  @program.global_names.push(name)
+  Global { number: u32(@program.global_names.size - 1) }
+}
+
+// Declares a function that the closure given to `Job.run` will answer.
+pub fn Builder.host_function(edit self, name: Str, parameter_count: u8) -> HostFunction {
+  @program.host_functions.push(HostSignature { name, parameter_count })
+  HostFunction { number: u32(@program.host_functions.size - 1) }
 }
 
 // Adds a function, whose instructions `write` appends to the Body that it's given.

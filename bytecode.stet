@@ -12,6 +12,8 @@ internal const max_registers = 256
 internal type Op =
   | move(Slot, Slot)
   | move_constant(Slot, Int)
+  | load(Slot, u32)
+  | store(Slot, u32)
   | add(Slot, Slot, Slot)
   | add_constant(Slot, Slot, Int)
   | subtract(Slot, Slot, Slot)
@@ -36,6 +38,8 @@ internal type Op =
   // The result's register, the caller's count of registers, the routine, and where the registers to
   // pass start in the program's `arguments`.
   | call(Slot, u16, u32, u32)
+  // The same, for one of the host's functions.
+  | call_host(Slot, u16, HostFunction, u32)
   | raise(Slot, ErrorKind)
   | return_value(Slot)
   | return_zero
@@ -51,6 +55,14 @@ pub table Comparison | opposite: Comparison {
 
 // A function of a job. Like every handle, it's only for use with the builder that made it.
 pub type Function { internal number: u32 }
+
+// A function that the program running the job provides, such as one that reads a record.
+pub type HostFunction { internal number: u32 }
+
+HostFunction is Equal
+
+// A variable that all of a job's functions share. It holds an Int, and starts at 0.
+pub type Global { internal number: u32 }
 
 // A kind of error.
 pub type ErrorKind { internal code: u32 }
@@ -76,11 +88,15 @@ internal data Routine {
 
 internal fn Routine.register_count(self) -> Size { @register_names.size }
 
+internal data HostSignature { name: Text, parameter_count: Size }
+
 // A job's code, ready to be run by any number of Jobs.
 pub type Program {
   internal code: List<Op> = [],
   internal arguments: List<Slot> = [],
   internal routines: List<Routine> = [],
+  internal host_functions: List<HostSignature> = [],
+  internal global_names: List<Text> = [],
   internal error_names: List<Text> = built_in_errors,
   internal main: u32 = 0,
 }

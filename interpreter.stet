@@ -1,44 +1,88 @@
 // The loop that runs instructions. It stops at an error and leaves everything as it was.
 
-import ./bytecode { Fault, Op, Program, Slot, division_by_zero, overflow, too_deep }
+import ./bytecode {
+  ErrorKind, Fault, HostFunction, Op, Program, Slot, division_by_zero, overflow, too_deep,
+}
 import ./stack { Frame, Stack }
 
 // How many values have to follow a frame's base: its own registers, and then a callee's. Any Slot
 // is then in range, so no instruction has to test one.
 const window = 2 * bytecode.max_registers
 
+// What the host answers to a call: a value, or an error to raise and its detail.
+pub type Reply = value(Int) | error(ErrorKind, Int)
+
+// Why `execute` stopped.
+internal type Stop = returned(Int) | raised(Fault)
+
 // Why a frame stopped running its own instructions.
-type Transfer = call(u16, u32, u32) | returned(Int) | raised(Fault)
+type Transfer =
+  | call(u16, u32, u32)
+  | call_host(Slot, u16, HostFunction, u32)
+  | returned(Int)
+  | raised(Fault)
 
 // Runs until the main function returns. A call that would make more than `max_depth` frames raises
 // an error.
-internal fn execute(program: Program, edit stack: Stack, max_depth: Int) -> Int fails Fault {
+internal fn execute<E>(
+  program: Program,
+  edit stack: Stack,
+  edit globals: [Int],
+  max_depth: Int,
+  host: fn(HostFunction, [Int]) -> Reply fails E,
+) -> Stop fails E {
   loop {
     edit frame = stack.frames[stack.frames.size - 1]
     base = frame.base
     if stack.values.size < base + window { stack.values.grow_to(base + window, 0) }
     edit registers = stack.values[base..base + window]
     var next: Size = frame.next
-    transfer = run_frame(program.code, edit registers, edit next) catch fault { :raised(fault) }
+    transfer = run_frame(program.code, edit registers, edit globals, edit next) catch fault {
+      :raised(fault)
+    }
+
     frame.next = u32(next)
 
     match transfer {
       :call(offset, routine, first_argument) => {
-        if stack.frames.size >= max_depth { fail Fault { kind: too_deep, detail: max_depth } }
+        if stack.frames.size >= max_depth {
+          return :raised(Fault { kind: too_deep, detail: max_depth })
+        }
+
         callee = program.routines[routine]
         pass(edit registers, program.arguments[first_argument..][..callee.parameter_count], offset)
         for slot in callee.parameter_count..callee.register_count() { registers[offset + slot] = 0 }
         stack.frames.push(Frame { routine, next: callee.entry, base: base + offset })
       }
+      :call_host(into, offset, function, first_argument) => {
+        count = program.host_functions[function.number].parameter_count
+        pass(edit registers, program.arguments[first_argument..][..count], offset)
+        reply = host(function, registers[offset..offset + count]) catch failure {
+          // The call is made again when the job next runs.
+          frame.next -= 1
+          fail failure
+        }
+
+        match reply {
+          :value(value) => registers[into] = value
+          :error(kind, detail) => return :raised(host_fault(program, kind, detail))
+        }
+      }
       :returned(value) => {
         _ = stack.frames.pop()
-        caller = stack.frames.last() else return value
+        caller = stack.frames.last() else return :returned(value)
         :call(into, _, _, _) = program.code[caller.next - 1] else panic("a caller is at its call")
         stack.values[caller.base + into] = value
       }
-      :raised(fault) => fail fault
+      :raised(fault) => return :raised(fault)
     }
   }
+}
+
+fn host_fault(program: Program, kind: ErrorKind, detail: Int) -> Fault {
+  require kind.code < program.error_names.size, "the host's error kind is from another builder"
+
+  Fault { kind, detail }
 }
 
 // Copies a call's arguments to just past the caller's registers.
@@ -47,7 +91,12 @@ inline fn pass(edit registers: [Int], arguments: [Slot], offset: Size) {
 }
 
 // Runs from `next`, which it leaves just after the instruction that stopped it.
-inline fn run_frame(code: [Op], edit registers: [Int], edit next: Size) -> Transfer fails Fault {
+inline fn run_frame(
+  code: [Op],
+  edit registers: [Int],
+  edit globals: [Int],
+  edit next: Size,
+) -> Transfer fails Fault {
   require registers.size == window
 
   loop {
@@ -56,6 +105,8 @@ inline fn run_frame(code: [Op], edit registers: [Int], edit next: Size) -> Trans
     match op {
       :move(to, from) => registers[to] = registers[from]
       :move_constant(to, number) => registers[to] = number
+      :load(to, global) => registers[to] = globals[global]
+      :store(from, global) => globals[global] = registers[from]
       :add(to, a, b) => registers[to] = add(registers[a], registers[b])
       :add_constant(to, a, b) => registers[to] = add(registers[a], b)
       :subtract(to, a, b) => registers[to] = subtract(registers[a], registers[b])
@@ -78,6 +129,8 @@ inline fn run_frame(code: [Op], edit registers: [Int], edit next: Size) -> Trans
       :jump_if_greater_constant(a, to, b) => if registers[a] > b { next = to }
       :jump_if_at_least_constant(a, to, b) => if registers[a] >= b { next = to }
       :call(_, offset, routine, first_argument) => return :call(offset, routine, first_argument)
+      :call_host(into, offset, function, first_argument) =>
+        return :call_host(into, offset, function, first_argument)
       :raise(detail, kind) => fail Fault { kind, detail: registers[detail] }
       :return_value(from) => return :returned(registers[from])
       :return_zero => return :returned(0)

@@ -1,11 +1,11 @@
 // One run of a program, which can pause at an error.
 
-import ./bytecode { Fault, Program }
-import ./interpreter
+import ./bytecode { Fault, Global, HostFunction, Program }
+import ./interpreter { Reply }
 import ./report { Pause }
 import ./stack { Stack }
 
-pub type Job { program: Program, max_depth: Depth, stack: Stack, state: State }
+pub type Job { program: Program, max_depth: Depth, stack: Stack, globals: List<Int>, state: State }
 
 type State = running | paused(Fault) | finished(Int)
 
@@ -33,30 +33,36 @@ pub fn Job.new(take program: Program, arguments: [Int] = [], max_depth: Depth = 
 
   var stack = Stack {}
   stack.push(program, program.main, arguments)
-  Job { program, max_depth, stack, state: :running }
+  globals = List.filled(program.global_names.size, 0)
+  Job { program, max_depth, stack, globals, state: :running }
 }
 
 // Runs until the job finishes or pauses. If it already has, this says so again and runs nothing.
-pub fn Job.run(edit self) -> Outcome {
+//
+// `host` answers the job's calls of host functions. If it fails, so does this, and the next run
+// makes that call again.
+pub fn Job.run<E>(edit self, host: fn(HostFunction, [Int]) -> Reply fails E) -> Outcome fails E {
   loop {
     match @state {
-      :running => @state = @advance()
+      :running => @state = @advance(host)
       :paused(fault) => return :paused(@describe(fault))
       :finished(value) => return :finished(value)
     }
   }
 }
 
-fn Job.advance(edit self) -> State {
-  value = interpreter.execute(@program, edit @stack, @max_depth) catch fault {
-    return :paused(fault)
-  }
+pub fn Job.global(self, global: Global) -> Int { @globals[global.number] }
 
-  :finished(value)
+fn Job.advance<E>(edit self, host: fn(HostFunction, [Int]) -> Reply fails E) -> State fails E {
+  match interpreter.execute(@program, edit @stack, edit @globals, @max_depth, host) {
+    :returned(value) => :finished(value)
+    :raised(fault) => :paused(fault)
+  }
 }
 
 fn Job.describe(self, fault: Fault) -> Pause {
   Pause {
+    globals: report.named(@program.global_names, @globals),
     error: report.describe_error(@program, fault),
     frames: @stack.frames.reversed()
       .map(frame => report.describe_frame(@program, @stack.values, frame)),

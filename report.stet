@@ -4,7 +4,7 @@ import ./bytecode { ErrorKind, Fault, Program }
 import ./stack { Frame }
 
 // `frames` starts with the one that failed, and ends with the main function's.
-pub data Pause { error: ErrorReport, frames: List<FrameReport> }
+pub data Pause { error: ErrorReport, frames: List<FrameReport>, globals: List<(Text, Int)> }
 
 pub data ErrorReport { kind: ErrorKind, name: Text, detail: Int }
 
@@ -19,11 +19,12 @@ internal fn describe_frame(program: Program, values: [Int], frame: Frame) -> Fra
   routine = program.routines[frame.routine]
   FrameReport {
     function: routine.name,
-    registers: List.filled_by(
-      routine.register_count(),
-      slot => (routine.register_names[slot], values[frame.base + slot]),
-    ),
+    registers: named(routine.register_names, values[frame.base..]),
   }
+}
+
+internal fn named(names: [Text], values: [Int]) -> List<(Text, Int)> {
+  List.filled_by(names.size, position => (names[position], values[position]))
 }
 
 FrameReport is Shown {

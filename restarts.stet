@@ -6,6 +6,7 @@ pub module
 import ./body
 import ./builder
 import ./bytecode
+import ./interpreter
 import ./job
 import ./report
 
@@ -15,6 +16,8 @@ pub type Body = body.Body
 pub type BuildError = body.BuildError
 pub type Program = bytecode.Program
 pub type Function = bytecode.Function
+pub type HostFunction = bytecode.HostFunction
+pub type Global = bytecode.Global
 pub type Register = body.Register
 pub type Label = body.Label
 pub type Operator = body.Operator
@@ -24,6 +27,7 @@ pub type ErrorKind = bytecode.ErrorKind
 // Running one.
 pub type Job = job.Job
 pub type Depth = job.Depth
+pub type Reply = interpreter.Reply
 pub type Outcome = job.Outcome
 pub type Pause = report.Pause
 pub type ErrorReport = report.ErrorReport

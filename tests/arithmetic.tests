@@ -1,4 +1,5 @@
 import restarts { Builder, ErrorKind, Job, Operator, Outcome, WrongArgumentCount }
+import ./helpers { no_host }
 
 // Runs one instruction, whose right side is a constant or a register.
 fn computed(left: Int, operator: Operator, right: Int, is_constant: Bool) -> Outcome {
@@ -15,7 +16,7 @@ fn computed(left: Int, operator: Operator, right: Int, is_constant: Bool) -> Out
   })
 
   var job = Job(builder.build(main), [left, right])
-  job.run()
+  job.run(no_host)
 }
 
 fn is_paused_by(outcome: Outcome, kind: ErrorKind, detail: Int) -> Bool {
@@ -59,14 +60,14 @@ test "a job that raises an error stays paused" {
   })
 
   var job = Job(builder.build(main))
-  expect is_paused_by(job.run(), malformed, 9)
-  expect job.run() is :paused(pause) and pause.error.name == "malformed record"
+  expect is_paused_by(job.run(no_host), malformed, 9)
+  expect job.run(no_host) is :paused(pause) and pause.error.name == "malformed record"
 }
 
 test "a function that runs off its end returns 0" {
   var builder = Builder()
   main = builder.function("main", ["unused"], (edit _) => {})
   var job = Job(builder.build(main), [5])
-  expect job.run() == :finished(0)
+  expect job.run(no_host) == :finished(0)
   expect Job(builder.build(main)) fails WrongArgumentCount { expected: 1, given: 0 }
 }

@@ -1,4 +1,5 @@
 import restarts { Builder, Job, Program }
+import ./helpers { no_host, run_to_pause }
 
 // Returns 100 / bottom, plus 1 for each step that it took to count n down to bottom.
 fn count_down() -> Program {
@@ -23,17 +24,17 @@ fn count_down() -> Program {
 
 test "a recursion can use all of max_depth, and pauses past it" {
   var fits = Job(count_down(), [5000, 1], max_depth: 5000)
-  expect fits.run() == :finished(5099)
+  expect fits.run(no_host) == :finished(5099)
 
   var over = Job(count_down(), [5001, 1], max_depth: 5000)
-  :paused(pause) = over.run() else panic("it should pause")
+  pause = run_to_pause(edit over)
   expect pause.error.kind == restarts.too_deep and pause.error.detail == 5000
   expect pause.frames.size == 5000
 }
 
 test "a paused job still has every frame, with its values" {
   var job = Job(count_down(), [2, 0])
-  :paused(pause) = job.run() else panic("it should pause")
+  pause = run_to_pause(edit job)
   expect pause.frames.map(frame => "{frame}") == [
     "down(n = 0, bottom = 0, answer = 100)",
     "down(n = 1, bottom = 0, answer = 0)",
@@ -57,7 +58,7 @@ test "each call's registers start at 0" {
   })
 
   var job = Job(builder.build(main))
-  expect job.run() == :finished(1)
+  expect job.run(no_host) == :finished(1)
 }
 
 test "a function can pass all 256 of its registers" {
@@ -70,5 +71,5 @@ test "a function can pass all 256 of its registers" {
   })
 
   var job = Job(builder.build(main), List.filled_by(256, position => position))
-  expect job.run() == :finished(255)
+  expect job.run(no_host) == :finished(255)
 }

@@ -1,4 +1,5 @@
 import restarts { Builder, Comparison, Job }
+import ./helpers { no_host }
 
 test "a block runs exactly when its comparison holds" {
   (comparison, holds) = each(
@@ -23,7 +24,7 @@ test "a block runs exactly when its comparison holds" {
 
   for position, left in [4, 5, 6] {
     var job = Job(builder.build(main), [left, 5])
-    expect job.run() == :finished(if holds[position] { 5 } else { 0 })
+    expect job.run(no_host) == :finished(if holds[position] { 5 } else { 0 })
   }
 }
 
@@ -42,5 +43,5 @@ test "a loop tests before its first pass, in a function that isn't the program's
 
   (n, total) = each((-3, 0), (1, 1), (100, 5050))
   var job = Job(builder.build(sum_to), [n])
-  expect job.run() == :finished(total)
+  expect job.run(no_host) == :finished(total)
 }

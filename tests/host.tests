@@ -1,0 +1,64 @@
+import restarts { Builder, ErrorKind, Global, Job }
+
+data Summing { job: Job, total: Global, unreadable: ErrorKind }
+
+// A job that adds up the host's records 0, 1 and 2 in a global.
+fn summing() -> Summing {
+  var builder = Builder()
+  total = builder.global("total")
+  unreadable = builder.error_kind("unreadable")
+  fetch = builder.host_function("fetch", 1)
+  main = builder.function("main", [], (edit f) => {
+    (number, amount, sum) = (f.register("number"), f.register("amount"), f.register("sum"))
+    f.repeat_while(number, :less, 3, (edit pass) => {
+      pass.call_host(amount, fetch, [number])
+      pass.load(sum, total)
+      pass.compute(sum, sum, :add, amount)
+      pass.store(total, sum)
+      pass.compute(number, number, :add, 1)
+    })
+
+    f.return_value(sum)
+  })
+
+  Summing { job: Job(builder.build(main)), total, unreadable }
+}
+
+test "the host answers calls, and can read a global afterward" {
+  var sample = summing()
+  expect sample.job.run((_, arguments) => :value([5, 60, 700][arguments[0]])) == :finished(765)
+  expect sample.job.global(sample.total) == 765
+}
+
+test "the host can raise an error in the frame that called it" {
+  var sample = summing()
+  unreadable = sample.unreadable
+  outcome = sample.job.run((_, arguments) => if arguments[0] == 2 {
+    :error(unreadable, 404)
+  } else {
+    :value(5)
+  })
+
+  :paused(pause) = outcome else panic("the job should have paused")
+  expect pause.error.kind == unreadable and pause.error.detail == 404
+  expect "{pause.frames[0]}" == "main(number = 2, amount = 5, sum = 10)"
+  expect pause.globals == [("total", 10)]
+}
+
+data DiskDown {}
+
+test "if the host fails, the next run makes that call again and no earlier one" {
+  var sample = summing(), asked = List<Int>()
+  expect sample.job.run((_, arguments) => if arguments[0] == 1 {
+    fail DiskDown {}
+  } else {
+    :value(5)
+  }) fails DiskDown {}
+
+  outcome = sample.job.run((_, arguments) => {
+    asked.push(arguments[0])
+    :value(10)
+  })
+
+  expect outcome == :finished(25) and asked == [1, 2]
+}
