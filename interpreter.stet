@@ -13,7 +13,7 @@ const window = 2 * bytecode.max_registers
 pub type Reply = value(Int) | error(ErrorKind, Int)
 
 // Why `execute` stopped.
-internal type Stop = returned(Int) | raised(Fault)
+internal type Stop = returned(Int) | raised(Fault) | out_of_steps
 
 // Why a frame stopped running its own instructions.
 type Transfer =
@@ -21,13 +21,15 @@ type Transfer =
   | call_host(Slot, u16, HostFunction, u32)
   | returned(Int)
   | raised(Fault)
+  | out_of_steps
 
 // Runs until the main function returns. A call that would make more than `max_depth` frames raises
-// an error.
+// an error. Each instruction takes one from `steps`.
 internal fn execute<E>(
   program: Program,
   edit stack: Stack,
   edit globals: [Int],
+  edit steps: Size,
   max_depth: Int,
   host: fn(HostFunction, [Int]) -> Reply fails E,
 ) -> Stop fails E {
@@ -37,7 +39,13 @@ internal fn execute<E>(
     if stack.values.size < base + window { stack.values.grow_to(base + window, 0) }
     edit registers = stack.values[base..base + window]
     var next: Size = frame.next
-    transfer = run_frame(program.code, edit registers, edit globals, edit next) catch fault {
+    transfer = run_frame(
+      program.code,
+      edit registers,
+      edit globals,
+      edit next,
+      edit steps,
+    ) catch fault {
       :raised(fault)
     }
 
@@ -75,6 +83,7 @@ internal fn execute<E>(
         stack.values[caller.base + into] = value
       }
       :raised(fault) => return :raised(fault)
+      :out_of_steps => return :out_of_steps
     }
   }
 }
@@ -96,10 +105,12 @@ inline fn run_frame(
   edit registers: [Int],
   edit globals: [Int],
   edit next: Size,
+  edit steps: Size,
 ) -> Transfer fails Fault {
   require registers.size == window
 
-  loop {
+  while steps > 0 {
+    steps -= 1
     op = code[next]
     next += 1
     match op {
@@ -136,6 +147,8 @@ inline fn run_frame(
       :return_zero => return :returned(0)
     }
   }
+
+  :out_of_steps
 }
 
 fn add(a: Int, b: Int) -> Int {

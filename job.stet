@@ -43,20 +43,35 @@ pub fn Job.new(take program: Program, arguments: [Int] = [], max_depth: Depth = 
 // makes that call again.
 pub fn Job.run<E>(edit self, host: fn(HostFunction, [Int]) -> Reply fails E) -> Outcome fails E {
   loop {
-    match @state {
-      :running => @state = @advance(host)
-      :paused(fault) => return :paused(@describe(fault))
-      :finished(value) => return :finished(value)
-    }
+    if @run_for(1 << 56, host) is some(outcome) { return outcome }
+  }
+}
+
+// Like `run`, but returns none if the job is still going after this many instructions. Run it again
+// to carry on. Use this to report progress, to share a thread, or to give up on an endless loop.
+pub fn Job.run_for<E>(
+  edit self,
+  steps: Size,
+  host: fn(HostFunction, [Int]) -> Reply fails E,
+) -> Outcome? fails E {
+  var steps_left: Size = steps
+  while @state is :running and steps_left > 0 { @advance(edit steps_left, host) }
+
+  match @state {
+    :running => none
+    :paused(fault) => Outcome.paused(@describe(fault))
+    :finished(value) => Outcome.finished(value)
   }
 }
 
 pub fn Job.global(self, global: Global) -> Int { @globals[global.number] }
 
-fn Job.advance<E>(edit self, host: fn(HostFunction, [Int]) -> Reply fails E) -> State fails E {
-  match interpreter.execute(@program, edit @stack, edit @globals, @max_depth, host) {
-    :returned(value) => :finished(value)
-    :raised(fault) => :paused(fault)
+fn Job.advance<E>(edit self, edit steps: Size, host: fn(HostFunction, [Int]) -> Reply fails E)
+    fails E {
+  match interpreter.execute(@program, edit @stack, edit @globals, edit steps, @max_depth, host) {
+    :returned(value) => @state = :finished(value)
+    :raised(fault) => @state = :paused(fault)
+    :out_of_steps => {}
   }
 }
 

@@ -73,3 +73,15 @@ test "a function can pass all 256 of its registers" {
   var job = Job(builder.build(main), List.filled_by(256, position => position))
   expect job.run(no_host) == :finished(255)
 }
+
+test "a job that's run in slices takes the same steps to the same answer" {
+  // Three calls run 5 instructions each, and the last runs 4.
+  var whole = Job(count_down(), [4, 1])
+  expect whole.run_for(18, no_host) is none
+  expect whole.run_for(0, no_host) is none
+  expect whole.run_for(1, no_host) == :finished(103)
+
+  var sliced = Job(count_down(), [4, 1])
+  for _ in 0..18 { expect sliced.run_for(1, no_host) is none }
+  expect sliced.run_for(1, no_host) == :finished(103)
+}

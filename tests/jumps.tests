@@ -45,3 +45,15 @@ test "a loop tests before its first pass, in a function that isn't the program's
   var job = Job(builder.build(sum_to), [n])
   expect job.run(no_host) == :finished(total)
 }
+
+test "run_for comes back from an endless loop" {
+  var builder = Builder()
+  main = builder.function("main", [], (edit f) => {
+    top = f.label()
+    f.place(top)
+    f.jump(top)
+  })
+
+  var job = Job(builder.build(main))
+  expect job.run_for(1000, no_host) is none
+}
