@@ -1,8 +1,8 @@
 // Writes the instructions of one function.
 
 import ./bytecode {
-  Address, Comparison, ErrorKind, Function, Global, HostFunction, Op, Program, Routine, Slot,
-  max_registers,
+  Address, Comparison, ErrorKind, Function, Global, HostFunction, Op, Program, Restart,
+  RestartScope, Routine, Slot, Span, max_registers,
 }
 
 // A mistake in how a job was put together. Each case begins with the function that it's in.
@@ -70,6 +70,8 @@ pub type Body {
   routine: Routine,
   drafts: List<Draft> = [],
   label_positions: List<Size?> = [],
+  // The `resume_at` that was given for each of the routine's restarts.
+  resume_labels: List<Label?> = [],
   arguments: List<Slot> = [],
 }
 
@@ -252,6 +254,30 @@ pub fn Body.raise(edit self, kind: ErrorKind, detail: Register) fails BuildError
   @emit(:raise(@slot_of(detail), kind))
 }
 
+// Writes a block in which a restart is active, as it is in all that the block calls. This adds no
+// instructions.
+//
+// Choosing the restart discards the calls that this function has in progress, and continues at
+// `resume_at`, or else after the block. A restart that takes a value needs `into` to put it in.
+pub fn Body.with_restart<E>(
+  edit self,
+  restart: Restart,
+  into: Register? = none,
+  resume_at: Label? = none,
+  write: fn(edit Body) fails E | BuildError,
+) fails E | BuildError {
+  @check_restart(restart, into)
+  slot = into.map(register => @slot_of(register))
+  if resume_at is some(label) { @check_label(label) }
+
+  start = @next_address()
+  write(edit self)
+
+  span = Span { start, end: @next_address() }
+  @routine.restarts.push(RestartScope { span, restart, into: slot, resume_at: span.end })
+  @resume_labels.push(resume_at)
+}
+
 pub fn Body.return_value(edit self, value: Register) fails BuildError {
   @emit(:return_value(@slot_of(value)))
 }
@@ -269,7 +295,13 @@ internal fn Body.assemble(self) -> Assembled {
   })
 
   code.push(:return_zero)
-  Assembled { routine: @routine, code, arguments: @arguments }
+
+  var routine = @routine
+  for position, resume_at in @resume_labels {
+    if resume_at is some(label) { routine.restarts[position].resume_at = @address_of(label) }
+  }
+
+  Assembled { routine, code, arguments: @arguments }
 }
 
 fn branch(left: Slot, comparison: Comparison, right: Slot, to: Address) -> Op {
@@ -307,6 +339,8 @@ fn Body.slots_of(self, registers: [Register]) -> List<Slot> {
   registers.map(register => @slot_of(register))
 }
 
+fn Body.next_address(self) -> Address { u32(@routine.entry + @drafts.size) }
+
 fn Body.address_of(self, label: Label) -> Address {
   position = @label_positions[label.number] else fail BuildError.label_not_placed(@routine.name)
   u32(@routine.entry + position)
@@ -327,6 +361,12 @@ fn Body.check_error_kind(self, kind: ErrorKind) {
 
 fn Body.check_global(self, global: Global) {
   @check_handle(global.number < @program.global_names.size)
+}
+
+fn Body.check_restart(self, restart: Restart, value: Register?) {
+  @check_handle(restart.number < @program.restarts.size)
+  signature = @program.restarts[restart.number]
+  @check_count(signature.name, Int(signature.takes_value), Int(value is not none))
 }
 
 fn Body.check_count(self, callee: Str, expected: Int, given: Int) {

@@ -1,7 +1,10 @@
 // Puts a job's functions together into a Program.
 
 import ./body { Body, BuildError }
-import ./bytecode { ErrorKind, Function, Global, HostFunction, HostSignature, Program, Routine }
+import ./bytecode {
+  ErrorKind, Function, Global, HostFunction, HostSignature, Program, Restart, RestartSignature,
+  Routine,
+}
 
 // `undefined` has the functions that have been declared and still need a body.
 pub type Builder { program: Program, undefined: Set<u32> }
@@ -11,6 +14,12 @@ pub fn Builder.new() -> Builder { Builder { program: Program {}, undefined: Set(
 pub fn Builder.error_kind(edit self, name: Str) -> ErrorKind {
   @program.error_names.push(name)
   ErrorKind { code: u32(@program.error_names.size - 1) }
+}
+
+// Names a way to recover. Each function that supports it says how, with `Body.with_restart`.
+pub fn Builder.restart(edit self, name: Str, takes_value: Bool = false) -> Restart {
+  @program.restarts.push(RestartSignature { name, takes_value })
+  Restart { number: u32(@program.restarts.size - 1) }
 }
 
 pub fn Builder.global(edit self, name: Str) -> Global {

@@ -64,6 +64,11 @@ HostFunction is Equal
 // A variable that all of a job's functions share. It holds an Int, and starts at 0.
 pub type Global { internal number: u32 }
 
+// A named way to recover from an error, such as skipping a record.
+pub type Restart { internal number: u32 }
+
+Restart is Equal
+
 // A kind of error.
 pub type ErrorKind { internal code: u32 }
 
@@ -78,17 +83,28 @@ internal const too_deep = ErrorKind { code: 2 }
 // An error that has been raised. What the detail means depends on the kind.
 internal data Fault { kind: ErrorKind, detail: Int }
 
-// A compiled function. Its parameters are its first registers.
+// The instructions from `start` up to, but not including, `end`.
+internal data Span { start: Address, end: Address }
+
+// A block in which a restart is active. Choosing it puts its value in `into`, if it takes one, and
+// continues at `resume_at`.
+internal data RestartScope { span: Span, restart: Restart, into: Slot?, resume_at: Address }
+
+// A compiled function. Its parameters are its first registers. A scope is listed before those
+// that enclose it.
 internal data Routine {
   name: Text,
   parameter_count: Size,
   register_names: List<Text>,
   entry: Address = 0,
+  restarts: List<RestartScope> = [],
 } where parameter_count <= register_names.size <= max_registers
 
 internal fn Routine.register_count(self) -> Size { @register_names.size }
 
 internal data HostSignature { name: Text, parameter_count: Size }
+
+internal data RestartSignature { name: Text, takes_value: Bool }
 
 // A job's code, ready to be run by any number of Jobs.
 pub type Program {
@@ -97,6 +113,7 @@ pub type Program {
   internal routines: List<Routine> = [],
   internal host_functions: List<HostSignature> = [],
   internal global_names: List<Text> = [],
+  internal restarts: List<RestartSignature> = [],
   internal error_names: List<Text> = built_in_errors,
   internal main: u32 = 0,
 }

@@ -2,10 +2,18 @@
 
 import ./bytecode { Fault, Global, HostFunction, Program }
 import ./interpreter { Reply }
-import ./report { Pause }
+import ./offers { Scene }
+import ./report { Offer, Pause }
 import ./stack { Stack }
 
-pub type Job { program: Program, max_depth: Depth, stack: Stack, globals: List<Int>, state: State }
+pub type Job {
+  program: Program,
+  max_depth: Depth,
+  stack: Stack,
+  globals: List<Int>,
+  state: State,
+  pause_count: Size = 0,
+}
 
 type State = running | paused(Fault) | finished(Int)
 
@@ -13,6 +21,20 @@ type State = running | paused(Fault) | finished(Int)
 pub type Depth = Int where 1 <= it <= 1 << 32
 
 pub type Outcome = finished(Int) | paused(Pause)
+
+// Why a choice wasn't accepted.
+pub type Refusal = not_paused | not_offered | needs_value | takes_no_value
+
+Refusal is Shown {
+  fn text(self) -> Text {
+    match self {
+      :not_paused => "the job isn't paused"
+      :not_offered => "that isn't one of this pause's options"
+      :needs_value => "that restart needs a value"
+      :takes_no_value => "that restart doesn't take a value"
+    }
+  }
+}
 
 pub data WrongArgumentCount { expected: Int, given: Int }
 
@@ -64,22 +86,47 @@ pub fn Job.run_for<E>(
   }
 }
 
+// Ends a pause by one of its options, so that the next run carries on from that restart. An offer
+// from an earlier pause is refused, since it was made about another error.
+pub fn Job.choose(edit self, offer: Offer, value: Int? = none) fails Refusal {
+  if @state is not :paused(_) { fail Refusal.not_paused }
+  scene = @scene()
+  if offer.pause_number != @pause_count or not scene.is_offered(offer.place) {
+    fail Refusal.not_offered
+  }
+
+  scope = scene.scopes(offer.place.frame)[offer.place.scope]
+  if scope.restart != offer.restart { fail Refusal.not_offered }
+  if scope.into is not none and value is none { fail Refusal.needs_value }
+  if scope.into is none and value is not none { fail Refusal.takes_no_value }
+
+  @stack.unwind(offer.place.frame, scope, value)
+  @state = :running
+}
+
 pub fn Job.global(self, global: Global) -> Int { @globals[global.number] }
 
 fn Job.advance<E>(edit self, edit steps: Size, host: fn(HostFunction, [Int]) -> Reply fails E)
     fails E {
   match interpreter.execute(@program, edit @stack, edit @globals, edit steps, @max_depth, host) {
     :returned(value) => @state = :finished(value)
-    :raised(fault) => @state = :paused(fault)
+    :raised(fault) => {
+      @state = :paused(fault)
+      @pause_count += 1
+    }
     :out_of_steps => {}
   }
 }
 
+fn Job.scene(self) -> Scene { Scene { program: @program, frames: @stack.frames } }
+
 fn Job.describe(self, fault: Fault) -> Pause {
+  scene = @scene()
   Pause {
-    globals: report.named(@program.global_names, @globals),
     error: report.describe_error(@program, fault),
+    options: scene.offers().map(place => report.describe_offer(scene, place, @pause_count)),
     frames: @stack.frames.reversed()
       .map(frame => report.describe_frame(@program, @stack.values, frame)),
+    globals: report.named(@program.global_names, @globals),
   }
 }

@@ -1,15 +1,54 @@
 // What an operator is told about a job that's waiting.
 
-import ./bytecode { ErrorKind, Fault, Program }
-import ./stack { Frame }
+import ./bytecode { ErrorKind, Fault, Program, Restart }
+import ./offers { Scene }
+import ./stack { Frame, Place }
 
-// `frames` starts with the one that failed, and ends with the main function's.
-pub data Pause { error: ErrorReport, frames: List<FrameReport>, globals: List<(Text, Int)> }
+// `options` and `frames` both start with the innermost.
+pub data Pause {
+  error: ErrorReport,
+  options: List<Offer>,
+  frames: List<FrameReport>,
+  globals: List<(Text, Int)>,
+}
+
+// A restart that `Job.choose` will accept, until this pause ends. `function` declared it, and
+// choosing it drops the first `discards` of the frames.
+pub type Offer {
+  pub readonly restart: Restart,
+  pub readonly name: Text,
+  pub readonly takes_value: Bool,
+  pub readonly function: Text,
+  pub readonly discards: Size,
+  internal place: Place,
+  internal pause_number: Size,
+}
+
+Offer is Equal
 
 pub data ErrorReport { kind: ErrorKind, name: Text, detail: Int }
 
 // A call that's in progress, with the name and value of each of its registers.
 pub data FrameReport { function: Text, registers: List<(Text, Int)> }
+
+// Returns the innermost offer of a restart, if it's among the options.
+pub fn Pause.option(self, restart: Restart) -> Offer? {
+  @options.first_where(offer => offer.restart == restart)
+}
+
+internal fn describe_offer(scene: Scene, place: Place, pause_number: Size) -> Offer {
+  restart = scene.scopes(place.frame)[place.scope].restart
+  signature = scene.program.restarts[restart.number]
+  Offer {
+    restart,
+    name: signature.name,
+    takes_value: signature.takes_value,
+    function: scene.program.routines[scene.frames[place.frame].routine].name,
+    discards: scene.frames.size - 1 - place.frame,
+    place,
+    pause_number,
+  }
+}
 
 internal fn describe_error(program: Program, fault: Fault) -> ErrorReport {
   ErrorReport { kind: fault.kind, name: program.error_names[fault.kind.code], detail: fault.detail }

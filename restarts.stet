@@ -22,6 +22,7 @@ pub type Register = body.Register
 pub type Label = body.Label
 pub type Operator = body.Operator
 pub type Comparison = bytecode.Comparison
+pub type Restart = bytecode.Restart
 pub type ErrorKind = bytecode.ErrorKind
 
 // Running one.
@@ -30,6 +31,8 @@ pub type Depth = job.Depth
 pub type Reply = interpreter.Reply
 pub type Outcome = job.Outcome
 pub type Pause = report.Pause
+pub type Offer = report.Offer
+pub type Refusal = job.Refusal
 pub type ErrorReport = report.ErrorReport
 pub type FrameReport = report.FrameReport
 pub type WrongArgumentCount = job.WrongArgumentCount

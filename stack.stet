@@ -1,10 +1,16 @@
 // The calls that a job has in progress, and their registers.
 
-import ./bytecode { Address, Program }
+import ./bytecode { Address, Program, RestartScope, Span }
 
 // One call. `next` is the address after the instruction that it's in the middle of, and its
 // registers start at `base` in the stack's values.
 internal data Frame { routine: u32, next: Address, base: Size }
+
+// Whether the instruction that this frame is in the middle of is one of the span's.
+internal fn Frame.is_inside(self, span: Span) -> Bool { span.start < @next <= span.end }
+
+// A frame's position in the stack, and a position in one of its routine's lists of scopes.
+internal data Place { frame: Size, scope: Size }
 
 // The outermost frame is first. The values go on past the last frame's, as room for more calls.
 internal data Stack { frames: List<Frame> = [], values: List<Int> = [] }
@@ -17,6 +23,17 @@ internal fn Stack.push(edit self, program: Program, routine: u32, arguments: [In
   @values[base..base + arguments.size].copy_from(arguments)
   @values[base + arguments.size..base + callee.register_count()].fill(0)
   @frames.push(Frame { routine, next: callee.entry, base })
+}
+
+// Carries out a restart of one of the frames. Apart from a return, only this discards a frame.
+internal fn Stack.unwind(edit self, frame: Size, scope: RestartScope, value: Int?) {
+  require (scope.into is none) == (value is none)
+
+  @frames.truncate(frame + 1)
+  @frames[frame].next = scope.resume_at
+  if scope.into is some(slot) and value is some(number) {
+    @values[@frames[frame].base + slot] = number
+  }
 }
 
 // Returns where the last frame's registers end.

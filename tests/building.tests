@@ -89,3 +89,29 @@ test "a function that's refused leaves the builder usable" {
   main = builder.function("good", [], (edit _) => {})
   expect builder.build(main) succeeds
 }
+
+test "a restart has a register exactly if it takes a value" {
+  var builder = Builder()
+  skip = builder.restart("skip")
+  use = builder.restart("use", takes_value: true)
+  expect builder.function(
+    "main",
+    [],
+    (edit f) => f.with_restart(use, (edit _) => {}),
+  ) fails BuildError.wrong_argument_count("main", "use")
+  expect builder.function(
+    "main",
+    ["a"],
+    (edit f) => f.with_restart(skip, into: f.parameter(0), (edit _) => {}),
+  ) fails BuildError.wrong_argument_count("main", "skip")
+}
+
+test "a restart's label has to be placed" {
+  var builder = Builder()
+  retry = builder.restart("retry")
+  expect builder.function(
+    "main",
+    [],
+    (edit f) => f.with_restart(retry, resume_at: f.label(), (edit _) => {}),
+  ) fails BuildError.label_not_placed("main")
+}

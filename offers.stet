@@ -1,0 +1,33 @@
+// Which restarts may be chosen for an error.
+//
+// Nothing records a restart as the job runs. Whether one is active is read off its frame's address,
+// once there's an error, so declaring it costs the job nothing.
+
+import ./bytecode { Program, RestartScope }
+import ./stack { Frame, Place }
+
+// An error, and the job as it stands. The frames end with the one that failed.
+internal data Scene { program: read Program, frames: [Frame] }
+
+// Returns the restarts that may be chosen, from the innermost outward.
+internal fn Scene.offers(self) -> List<Place> {
+  var places = List<Place>()
+  for frame in reverse 0..@frames.size {
+    for scope in 0..@scopes(frame).size {
+      place = Place { frame, scope }
+      if @is_offered(place) { places.push(place) }
+    }
+  }
+
+  places
+}
+
+internal fn Scene.is_offered(self, place: Place) -> Bool {
+  if place.frame >= @frames.size { return false }
+  scope = @scopes(place.frame).get(place.scope) else return false
+  @frames[place.frame].is_inside(scope.span)
+}
+
+internal fn Scene.scopes(self, frame: Size) -> [RestartScope] {
+  @program.routines[@frames[frame].routine].restarts
+}
