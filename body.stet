@@ -1,8 +1,8 @@
 // Writes the instructions of one function.
 
 import ./bytecode {
-  Address, Comparison, ErrorKind, Function, Global, HostFunction, Op, Program, Restart,
-  RestartScope, Routine, Slot, Span, max_registers,
+  Address, Comparison, ErrorKind, Function, Global, HostFunction, Op, Program, Reading, Restart,
+  RestartScope, Routine, Slot, Span, Test, max_registers,
 }
 
 // A mistake in how a job was put together. Each case begins with the function that it's in.
@@ -52,6 +52,17 @@ pub Int is Operand {
 
 // Division rounds toward 0, and a remainder has the sign of the left side.
 pub type Operator = add | subtract | multiply | divide | remainder
+
+// A comparison that has to hold for a restart to be offered.
+pub data Condition { left: Term, comparison: Comparison, right: Term }
+
+// One side of a Condition, which is read each time that the restart is considered. `detail` is the
+// error's.
+pub type Term = register(Register) | global(Global) | constant(Int) | detail
+
+pub fn Condition.new(left: Term, comparison: Comparison, right: Term) -> Condition {
+  Condition { left, comparison, right }
+}
 
 // An instruction, or one that needs a label's address or the function's final count of registers.
 type Draft =
@@ -259,22 +270,37 @@ pub fn Body.raise(edit self, kind: ErrorKind, detail: Register) fails BuildError
 //
 // Choosing the restart discards the calls that this function has in progress, and continues at
 // `resume_at`, or else after the block. A restart that takes a value needs `into` to put it in.
+//
+// It's only offered for an error of one of the kinds in `errors`, if any are given, and while every
+// condition in `only_if` holds.
 pub fn Body.with_restart<E>(
   edit self,
   restart: Restart,
   into: Register? = none,
   resume_at: Label? = none,
+  errors: [ErrorKind] = [],
+  only_if: [Condition] = [],
   write: fn(edit Body) fails E | BuildError,
 ) fails E | BuildError {
   @check_restart(restart, into)
   slot = into.map(register => @slot_of(register))
   if resume_at is some(label) { @check_label(label) }
+  for kind in errors { @check_error_kind(kind) }
+  tests = only_if.map(condition => @test_of(condition))
 
   start = @next_address()
   write(edit self)
 
   span = Span { start, end: @next_address() }
-  @routine.restarts.push(RestartScope { span, restart, into: slot, resume_at: span.end })
+  @routine.restarts.push(RestartScope {
+    span,
+    restart,
+    into: slot,
+    resume_at: span.end,
+    errors: errors.list(),
+    tests,
+  })
+
   @resume_labels.push(resume_at)
 }
 
@@ -337,6 +363,26 @@ fn Body.add_arguments(edit self, registers: [Register]) -> u32 {
 
 fn Body.slots_of(self, registers: [Register]) -> List<Slot> {
   registers.map(register => @slot_of(register))
+}
+
+fn Body.test_of(self, condition: Condition) -> Test {
+  Test {
+    left: @reading_of(condition.left),
+    comparison: condition.comparison,
+    right: @reading_of(condition.right),
+  }
+}
+
+fn Body.reading_of(self, term: Term) -> Reading {
+  match term {
+    :register(register) => :slot(@slot_of(register))
+    :global(global) => {
+      @check_global(global)
+      :global(global)
+    }
+    :constant(number) => :constant(number)
+    :detail => :detail
+  }
 }
 
 fn Body.next_address(self) -> Address { u32(@routine.entry + @drafts.size) }

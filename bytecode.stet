@@ -53,6 +53,17 @@ pub table Comparison | opposite: Comparison {
   at_least           | :less
 }
 
+internal fn Comparison.holds(self, left: Int, right: Int) -> Bool {
+  match self {
+    :equal => left == right
+    :unequal => left != right
+    :less => left < right
+    :at_most => left <= right
+    :greater => left > right
+    :at_least => left >= right
+  }
+}
+
 // A function of a job. Like every handle, it's only for use with the builder that made it.
 pub type Function { internal number: u32 }
 
@@ -83,12 +94,29 @@ internal const too_deep = ErrorKind { code: 2 }
 // An error that has been raised. What the detail means depends on the kind.
 internal data Fault { kind: ErrorKind, detail: Int }
 
+// An empty list of kinds stands for all of them.
+internal fn Fault.is_among(self, kinds: [ErrorKind]) -> Bool {
+  kinds.is_empty() or kinds.has(@kind)
+}
+
 // The instructions from `start` up to, but not including, `end`.
 internal data Span { start: Address, end: Address }
 
 // A block in which a restart is active. Choosing it puts its value in `into`, if it takes one, and
 // continues at `resume_at`.
-internal data RestartScope { span: Span, restart: Restart, into: Slot?, resume_at: Address }
+internal data RestartScope {
+  span: Span,
+  restart: Restart,
+  into: Slot?,
+  resume_at: Address,
+  errors: List<ErrorKind>,
+  tests: List<Test>,
+}
+
+// One of a restart's conditions. A slot is in the frame that declared the restart.
+internal data Test { left: Reading, comparison: Comparison, right: Reading }
+
+internal type Reading = slot(Slot) | global(Global) | constant(Int) | detail
 
 // A compiled function. Its parameters are its first registers. A scope is listed before those
 // that enclose it.

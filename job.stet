@@ -89,8 +89,8 @@ pub fn Job.run_for<E>(
 // Ends a pause by one of its options, so that the next run carries on from that restart. An offer
 // from an earlier pause is refused, since it was made about another error.
 pub fn Job.choose(edit self, offer: Offer, value: Int? = none) fails Refusal {
-  if @state is not :paused(_) { fail Refusal.not_paused }
-  scene = @scene()
+  :paused(fault) = @state else fail Refusal.not_paused
+  scene = @scene(fault)
   if offer.pause_number != @pause_count or not scene.is_offered(offer.place) {
     fail Refusal.not_offered
   }
@@ -118,10 +118,18 @@ fn Job.advance<E>(edit self, edit steps: Size, host: fn(HostFunction, [Int]) -> 
   }
 }
 
-fn Job.scene(self) -> Scene { Scene { program: @program, frames: @stack.frames } }
+fn Job.scene(self, fault: Fault) -> Scene {
+  Scene {
+    program: @program,
+    fault,
+    frames: @stack.frames,
+    values: @stack.values,
+    globals: @globals,
+  }
+}
 
 fn Job.describe(self, fault: Fault) -> Pause {
-  scene = @scene()
+  scene = @scene(fault)
   Pause {
     error: report.describe_error(@program, fault),
     options: scene.offers().map(place => report.describe_offer(scene, place, @pause_count)),

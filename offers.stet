@@ -3,11 +3,17 @@
 // Nothing records a restart as the job runs. Whether one is active is read off its frame's address,
 // once there's an error, so declaring it costs the job nothing.
 
-import ./bytecode { Program, RestartScope }
+import ./bytecode { Fault, Program, Reading, RestartScope }
 import ./stack { Frame, Place }
 
 // An error, and the job as it stands. The frames end with the one that failed.
-internal data Scene { program: read Program, frames: [Frame] }
+internal data Scene {
+  program: read Program,
+  fault: Fault,
+  frames: [Frame],
+  values: [Int],
+  globals: [Int],
+}
 
 // Returns the restarts that may be chosen, from the innermost outward.
 internal fn Scene.offers(self) -> List<Place> {
@@ -25,7 +31,21 @@ internal fn Scene.offers(self) -> List<Place> {
 internal fn Scene.is_offered(self, place: Place) -> Bool {
   if place.frame >= @frames.size { return false }
   scope = @scopes(place.frame).get(place.scope) else return false
-  @frames[place.frame].is_inside(scope.span)
+  frame = @frames[place.frame]
+  frame.is_inside(scope.span)
+    and @fault.is_among(scope.errors)
+    and scope.tests.all(
+      test => test.comparison.holds(@read(frame, test.left), @read(frame, test.right))
+    )
+}
+
+fn Scene.read(self, frame: Frame, reading: Reading) -> Int {
+  match reading {
+    :slot(slot) => @values[frame.base + slot]
+    :global(global) => @globals[global.number]
+    :constant(number) => number
+    :detail => @fault.detail
+  }
 }
 
 internal fn Scene.scopes(self, frame: Size) -> [RestartScope] {

@@ -23,6 +23,8 @@ pub type Label = body.Label
 pub type Operator = body.Operator
 pub type Comparison = bytecode.Comparison
 pub type Restart = bytecode.Restart
+pub type Condition = body.Condition
+pub type Term = body.Term
 pub type ErrorKind = bytecode.ErrorKind
 
 // Running one.
