@@ -1,8 +1,8 @@
 // Writes the instructions of one function.
 
 import ./bytecode {
-  Address, Comparison, ErrorKind, Function, Global, HostFunction, Op, Program, Reading, Restart,
-  RestartScope, Routine, Slot, Span, Test, max_registers,
+  Address, Comparison, ErrorKind, Function, Global, Handler, HandlerScope, HostFunction, Op,
+  Program, Reading, Restart, RestartScope, Routine, Slot, Span, Test, max_registers,
 }
 
 // A mistake in how a job was put together. Each case begins with the function that it's in.
@@ -39,7 +39,7 @@ pub type Label { owner: u32, number: Size }
 
 internal type Source = register(Register) | constant(Int)
 
-// What an instruction reads: a Register or an Int.
+// What an instruction reads: a Register, or else an Int or an ErrorKind as a constant.
 internal trait Operand { source(self) -> Source }
 
 pub Register is Operand {
@@ -48,6 +48,10 @@ pub Register is Operand {
 
 pub Int is Operand {
   fn source(self) -> Source { :constant(self) }
+}
+
+pub ErrorKind is Operand {
+  fn source(self) -> Source { :constant(@code) }
 }
 
 // Division rounds toward 0, and a remainder has the sign of the left side.
@@ -302,6 +306,41 @@ pub fn Body.with_restart<E>(
   })
 
   @resume_labels.push(resume_at)
+}
+
+// Writes a block in which a handler is asked about errors, as it is in all that the block calls.
+// This adds no instructions. If `errors` lists any kinds, the handler is only asked about those.
+// Its parameters get the values that `arguments` have when it's asked.
+pub fn Body.with_handler<E>(
+  edit self,
+  handler: Handler,
+  arguments: [Register] = [],
+  errors: [ErrorKind] = [],
+  write: fn(edit Body) fails E | BuildError,
+) fails E | BuildError {
+  @check_handle(handler.number < @program.routines.size)
+  routine = @program.routines[handler.number]
+  @check_count(
+    routine.name,
+    routine.parameter_count - bytecode.error_parameters.size,
+    arguments.size,
+  )
+  slots = @slots_of(arguments)
+  for kind in errors { @check_error_kind(kind) }
+
+  start = @next_address()
+  write(edit self)
+
+  span = Span { start, end: @next_address() }
+  @routine.handlers.push(HandlerScope { span, handler, errors: errors.list(), arguments: slots })
+}
+
+// In a handler or a function that it calls, chooses the innermost offer of a restart for the
+// handler's error. If there's no such offer, or no handler is running, the next instruction runs.
+pub fn Body.choose_if_offered(edit self, restart: Restart, value: Register? = none)
+    fails BuildError {
+  @check_restart(restart, value)
+  @emit(:choose(value.map(register => @slot_of(register)), restart))
 }
 
 pub fn Body.return_value(edit self, value: Register) fails BuildError {

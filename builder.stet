@@ -1,13 +1,16 @@
 // Puts a job's functions together into a Program.
 
-import ./body { Body, BuildError }
+import ./body { Body, BuildError, Register }
 import ./bytecode {
-  ErrorKind, Function, Global, HostFunction, HostSignature, Program, Restart, RestartSignature,
-  Routine,
+  ErrorKind, Function, Global, Handler, HostFunction, HostSignature, Program, Restart,
+  RestartSignature, Routine,
 }
 
 // `undefined` has the functions that have been declared and still need a body.
 pub type Builder { program: Program, undefined: Set<u32> }
+
+// The registers in which a handler receives its error. `kind` can be compared with an ErrorKind.
+pub data ErrorRegisters { kind: Register, detail: Register }
 
 pub fn Builder.new() -> Builder { Builder { program: Program {}, undefined: Set() } }
 
@@ -49,6 +52,26 @@ pub fn Builder.function<E>(
   }
 
   function
+}
+
+// Adds a handler, for `Body.with_handler` to set up. It picks a restart with
+// `Body.choose_if_offered`, and declines by returning.
+pub fn Builder.handler<E>(
+  edit self,
+  name: Str,
+  parameters: [Str],
+  write: fn(edit Body, ErrorRegisters) fails E | BuildError,
+) -> Handler fails E | BuildError {
+  function = @function(name, parameters + bytecode.error_parameters, (edit f) => {
+    error = ErrorRegisters {
+      kind: f.parameter(parameters.size),
+      detail: f.parameter(parameters.size + 1),
+    }
+
+    write(edit f, error)
+  })
+
+  Handler { number: function.number }
 }
 
 // Adds a function that can be called before `define` gives it a body, as in a recursion.

@@ -41,6 +41,7 @@ internal type Op =
   // The same, for one of the host's functions.
   | call_host(Slot, u16, HostFunction, u32)
   | raise(Slot, ErrorKind)
+  | choose(Slot?, Restart)
   | return_value(Slot)
   | return_zero
 
@@ -66,6 +67,9 @@ internal fn Comparison.holds(self, left: Int, right: Int) -> Bool {
 
 // A function of a job. Like every handle, it's only for use with the builder that made it.
 pub type Function { internal number: u32 }
+
+// Code that runs on top of a failing frame, and may choose a restart. It can't be called.
+pub type Handler { internal number: u32 }
 
 // A function that the program running the job provides, such as one that reads a record.
 pub type HostFunction { internal number: u32 }
@@ -113,6 +117,17 @@ internal data RestartScope {
   tests: List<Test>,
 }
 
+// A block in which a handler is in force. It's passed the values of `arguments` at the error.
+internal data HandlerScope {
+  span: Span,
+  handler: Handler,
+  errors: List<ErrorKind>,
+  arguments: List<Slot>,
+}
+
+// A handler's last parameters are the error's kind and its detail.
+internal const error_parameters = ["error kind", "error detail"]
+
 // One of a restart's conditions. A slot is in the frame that declared the restart.
 internal data Test { left: Reading, comparison: Comparison, right: Reading }
 
@@ -126,6 +141,7 @@ internal data Routine {
   register_names: List<Text>,
   entry: Address = 0,
   restarts: List<RestartScope> = [],
+  handlers: List<HandlerScope> = [],
 } where parameter_count <= register_names.size <= max_registers
 
 internal fn Routine.register_count(self) -> Size { @register_names.size }

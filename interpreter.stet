@@ -1,7 +1,7 @@
 // The loop that runs instructions. It stops at an error and leaves everything as it was.
 
 import ./bytecode {
-  ErrorKind, Fault, HostFunction, Op, Program, Slot, division_by_zero, overflow, too_deep,
+  ErrorKind, Fault, HostFunction, Op, Program, Restart, Slot, division_by_zero, overflow, too_deep,
 }
 import ./stack { Frame, Stack }
 
@@ -13,23 +13,24 @@ const window = 2 * bytecode.max_registers
 pub type Reply = value(Int) | error(ErrorKind, Int)
 
 // Why `execute` stopped.
-internal type Stop = returned(Int) | raised(Fault) | out_of_steps
+internal type Stop = returned(Int) | raised(Fault) | chose(Restart, Int?) | out_of_steps
 
 // Why a frame stopped running its own instructions.
 type Transfer =
   | call(u16, u32, u32)
   | call_host(Slot, u16, HostFunction, u32)
   | returned(Int)
-  | raised(Fault)
-  | out_of_steps
+  | stop(Stop)
 
-// Runs until the main function returns. A call that would make more than `max_depth` frames raises
-// an error. Each instruction takes one from `steps`.
+// Runs until the frame at position `floor` returns, which is the main function's or a handler's. A
+// call that would make more than `max_depth` frames from there raises an error. Each instruction
+// takes one from `steps`.
 internal fn execute<E>(
   program: Program,
   edit stack: Stack,
   edit globals: [Int],
   edit steps: Size,
+  floor: Size,
   max_depth: Int,
   host: fn(HostFunction, [Int]) -> Reply fails E,
 ) -> Stop fails E {
@@ -46,14 +47,14 @@ internal fn execute<E>(
       edit next,
       edit steps,
     ) catch fault {
-      :raised(fault)
+      :stop(:raised(fault))
     }
 
     frame.next = u32(next)
 
     match transfer {
       :call(offset, routine, first_argument) => {
-        if stack.frames.size >= max_depth {
+        if stack.frames.size - floor >= max_depth {
           return :raised(Fault { kind: too_deep, detail: max_depth })
         }
 
@@ -78,12 +79,12 @@ internal fn execute<E>(
       }
       :returned(value) => {
         _ = stack.frames.pop()
-        caller = stack.frames.last() else return :returned(value)
+        if stack.frames.size == floor { return :returned(value) }
+        caller = stack.frames[stack.frames.size - 1]
         :call(into, _, _, _) = program.code[caller.next - 1] else panic("a caller is at its call")
         stack.values[caller.base + into] = value
       }
-      :raised(fault) => return :raised(fault)
-      :out_of_steps => return :out_of_steps
+      :stop(stop) => return stop
     }
   }
 }
@@ -143,12 +144,13 @@ inline fn run_frame(
       :call_host(into, offset, function, first_argument) =>
         return :call_host(into, offset, function, first_argument)
       :raise(detail, kind) => fail Fault { kind, detail: registers[detail] }
+      :choose(value, restart) => return :stop(:chose(restart, value.map(slot => registers[slot])))
       :return_value(from) => return :returned(registers[from])
       :return_zero => return :returned(0)
     }
   }
 
-  :out_of_steps
+  :stop(:out_of_steps)
 }
 
 fn add(a: Int, b: Int) -> Int {

@@ -1,16 +1,19 @@
 // One run of a program, which can pause at an error.
 
-import ./bytecode { Fault, Global, HostFunction, Program }
+import ./bytecode { Fault, Global, HostFunction, Program, Restart }
+import ./handlers { Inquiry, Search }
 import ./interpreter { Reply }
 import ./offers { Scene }
 import ./report { Offer, Pause }
-import ./stack { Stack }
+import ./stack { Place, Stack }
 
 pub type Job {
   program: Program,
   max_depth: Depth,
   stack: Stack,
   globals: List<Int>,
+  // The errors that handlers are running for, with the earliest first.
+  inquiries: List<Inquiry> = [],
   state: State,
   pause_count: Size = 0,
 }
@@ -45,7 +48,8 @@ WrongArgumentCount is Shown {
 }
 
 // Makes a job that will call the program's main function. Nothing runs until `run`. A call
-// past `max_depth` raises `too_deep`, so a runaway recursion pauses before it fills the memory.
+// past `max_depth` raises `too_deep`, so a runaway recursion pauses before it fills the memory. A
+// handler gets that many again, so it can still run then.
 pub fn Job.new(take program: Program, arguments: [Int] = [], max_depth: Depth = 10_000) -> Job
     fails WrongArgumentCount {
   main = program.routines[program.main]
@@ -54,7 +58,8 @@ pub fn Job.new(take program: Program, arguments: [Int] = [], max_depth: Depth = 
   }
 
   var stack = Stack {}
-  stack.push(program, program.main, arguments)
+  base = stack.push(program, program.main)
+  stack.values[base..base + arguments.size].copy_from(arguments)
   globals = List.filled(program.global_names.size, 0)
   Job { program, max_depth, stack, globals, state: :running }
 }
@@ -90,7 +95,7 @@ pub fn Job.run_for<E>(
 // from an earlier pause is refused, since it was made about another error.
 pub fn Job.choose(edit self, offer: Offer, value: Int? = none) fails Refusal {
   :paused(fault) = @state else fail Refusal.not_paused
-  scene = @scene(fault)
+  scene = @scene(fault, @stack.frames.size)
   if offer.pause_number != @pause_count or not scene.is_offered(offer.place) {
     fail Refusal.not_offered
   }
@@ -100,7 +105,7 @@ pub fn Job.choose(edit self, offer: Offer, value: Int? = none) fails Refusal {
   if scope.into is not none and value is none { fail Refusal.needs_value }
   if scope.into is none and value is not none { fail Refusal.takes_no_value }
 
-  @stack.unwind(offer.place.frame, scope, value)
+  @restart_at(offer.place, value)
   @state = :running
 }
 
@@ -108,30 +113,74 @@ pub fn Job.global(self, global: Global) -> Int { @globals[global.number] }
 
 fn Job.advance<E>(edit self, edit steps: Size, host: fn(HostFunction, [Int]) -> Reply fails E)
     fails E {
-  match interpreter.execute(@program, edit @stack, edit @globals, edit steps, @max_depth, host) {
-    :returned(value) => @state = :finished(value)
-    :raised(fault) => {
-      @state = :paused(fault)
-      @pause_count += 1
+  floor = @inquiries.last()?.depth else 0
+  match interpreter.execute(
+    @program,
+    edit @stack,
+    edit @globals,
+    edit steps,
+    floor,
+    @max_depth,
+    host,
+  ) {
+    :raised(fault) => @ask(fault, Place { frame: @stack.frames.size - 1, scope: 0 })
+    :chose(restart, value) => @choose_for_handler(restart, value)
+    :returned(value) => match @inquiries.pop() {
+      some(declined) =>
+        @ask(declined.fault, Place { ..declined.place, scope: declined.place.scope + 1 })
+      none => @state = :finished(value)
     }
     :out_of_steps => {}
   }
 }
 
-fn Job.scene(self, fault: Fault) -> Scene {
+// Starts the next handler for an error, looking outward from `start`, or pauses if there are no
+// more.
+fn Job.ask(edit self, fault: Fault, start: Place) {
+  search = Search { program: @program, frames: @stack.frames, inquiries: @inquiries, fault }
+  place = search.first_from(start) else {
+    @state = :paused(fault)
+    @pause_count += 1
+    return
+  }
+
+  owner = @stack.frames[place.frame]
+  scope = @program.routines[owner.routine].handlers[place.scope]
+  @inquiries.push(Inquiry { fault, handler: scope.handler, place, depth: @stack.frames.size })
+  @stack.push_handler(@program, owner, scope, fault)
+}
+
+fn Job.choose_for_handler(edit self, restart: Restart, value: Int?) {
+  inquiry = @inquiries.last() else return
+  if @scene(inquiry.fault, inquiry.depth).innermost(restart) is some(place) {
+    @restart_at(place, value)
+  }
+}
+
+// The handlers whose frames this discards are no longer running.
+fn Job.restart_at(edit self, place: Place, value: Int?) {
+  scope = @program.routines[@stack.frames[place.frame].routine].restarts[place.scope]
+  @stack.unwind(place.frame, scope, value)
+  @inquiries.retain(inquiry => inquiry.depth <= place.frame)
+}
+
+// `depth` is the number of frames that there were at the error.
+fn Job.scene(self, fault: Fault, depth: Size) -> Scene {
   Scene {
     program: @program,
     fault,
-    frames: @stack.frames,
+    frames: @stack.frames[..depth],
     values: @stack.values,
     globals: @globals,
   }
 }
 
 fn Job.describe(self, fault: Fault) -> Pause {
-  scene = @scene(fault)
+  scene = @scene(fault, @stack.frames.size)
   Pause {
     error: report.describe_error(@program, fault),
+    while_handling: @inquiries.reversed()
+      .map(inquiry => report.describe_error(@program, inquiry.fault)),
     options: scene.offers().map(place => report.describe_offer(scene, place, @pause_count)),
     frames: @stack.frames.reversed()
       .map(frame => report.describe_frame(@program, @stack.values, frame)),

@@ -3,7 +3,7 @@
 // Nothing records a restart as the job runs. Whether one is active is read off its frame's address,
 // once there's an error, so declaring it costs the job nothing.
 
-import ./bytecode { Fault, Program, Reading, RestartScope }
+import ./bytecode { Fault, Program, Reading, Restart, RestartScope }
 import ./stack { Frame, Place }
 
 // An error, and the job as it stands. The frames end with the one that failed.
@@ -26,6 +26,18 @@ internal fn Scene.offers(self) -> List<Place> {
   }
 
   places
+}
+
+// Returns the first of `offers` that's for this restart, without listing the others.
+internal fn Scene.innermost(self, restart: Restart) -> Place? {
+  for frame in reverse 0..@frames.size {
+    for scope, declared in @scopes(frame) {
+      place = Place { frame, scope }
+      if declared.restart == restart and @is_offered(place) { return place }
+    }
+  }
+
+  none
 }
 
 internal fn Scene.is_offered(self, place: Place) -> Bool {

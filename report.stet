@@ -4,9 +4,11 @@ import ./bytecode { ErrorKind, Fault, Program, Restart }
 import ./offers { Scene }
 import ./stack { Frame, Place }
 
-// `options` and `frames` both start with the innermost.
+// `while_handling` is empty unless a handler raised the error, and then has the errors that
+// handlers are still running for. It starts with the innermost, as `options` and `frames` do.
 pub data Pause {
   error: ErrorReport,
+  while_handling: List<ErrorReport>,
   options: List<Offer>,
   frames: List<FrameReport>,
   globals: List<(Text, Int)>,

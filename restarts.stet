@@ -16,6 +16,8 @@ pub type Body = body.Body
 pub type BuildError = body.BuildError
 pub type Program = bytecode.Program
 pub type Function = bytecode.Function
+pub type Handler = bytecode.Handler
+pub type ErrorRegisters = builder.ErrorRegisters
 pub type HostFunction = bytecode.HostFunction
 pub type Global = bytecode.Global
 pub type Register = body.Register

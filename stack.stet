@@ -1,6 +1,6 @@
 // The calls that a job has in progress, and their registers.
 
-import ./bytecode { Address, Program, RestartScope, Span }
+import ./bytecode { Address, Fault, HandlerScope, Program, RestartScope, Span }
 
 // One call. `next` is the address after the instruction that it's in the middle of, and its
 // registers start at `base` in the stack's values.
@@ -12,17 +12,35 @@ internal fn Frame.is_inside(self, span: Span) -> Bool { span.start < @next <= sp
 // A frame's position in the stack, and a position in one of its routine's lists of scopes.
 internal data Place { frame: Size, scope: Size }
 
+internal fn Place.is_outside(self, other: Place) -> Bool {
+  @frame < other.frame or (@frame == other.frame and @scope > other.scope)
+}
+
 // The outermost frame is first. The values go on past the last frame's, as room for more calls.
 internal data Stack { frames: List<Frame> = [], values: List<Int> = [] }
 
-// Starts a call on top of all the others.
-internal fn Stack.push(edit self, program: Program, routine: u32, arguments: [Int]) {
+// Starts a call on top of all the others, with its registers at 0. Returns its base.
+internal fn Stack.push(edit self, program: Program, routine: u32) -> Size {
   base = @end(program)
   callee = program.routines[routine]
   @values.grow_to(base + callee.register_count(), 0)
-  @values[base..base + arguments.size].copy_from(arguments)
-  @values[base + arguments.size..base + callee.register_count()].fill(0)
+  @values[base..base + callee.register_count()].fill(0)
   @frames.push(Frame { routine, next: callee.entry, base })
+  base
+}
+
+// Starts the handler of a scope that's in `owner`, and passes it its arguments and the error.
+internal fn Stack.push_handler(
+  edit self,
+  program: Program,
+  owner: Frame,
+  scope: HandlerScope,
+  fault: Fault,
+) {
+  base = @push(program, scope.handler.number)
+  for position, slot in scope.arguments { @values[base + position] = @values[owner.base + slot] }
+  @values[base + scope.arguments.size] = fault.kind.code
+  @values[base + scope.arguments.size + 1] = fault.detail
 }
 
 // Carries out a restart of one of the frames. Apart from a return, only this discards a frame.

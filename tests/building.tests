@@ -115,3 +115,13 @@ test "a restart's label has to be placed" {
     (edit f) => f.with_restart(retry, resume_at: f.label(), (edit _) => {}),
   ) fails BuildError.label_not_placed("main")
 }
+
+test "a handler is given one value for each parameter" {
+  var builder = Builder()
+  handler = builder.handler("handler", ["limit"], (edit _, _) => {})
+  expect builder.function(
+    "main",
+    [],
+    (edit f) => f.with_handler(handler, (edit _) => {}),
+  ) fails BuildError.wrong_argument_count("main", "handler")
+}
