@@ -73,3 +73,26 @@ FrameReport is Shown {
     "{@function}({@registers.map(((name, value)) => "{name} = {value}").join(", ")})"
   }
 }
+
+ErrorReport is Shown {
+  fn text(self) -> Text { "{@name} ({@detail})" }
+}
+
+Offer is Shown {
+  fn text(self) -> Text {
+    "{@name}{if @takes_value { " <value>" } else { "" }}, in {@function}"
+  }
+}
+
+// Numbers the options from 1.
+Pause is Shown {
+  fn text(self) -> Text {
+    var page = "Paused by {@error}"
+    for error in @while_handling { page.add("\n  while handling {error}") }
+    for frame in @frames { page.add("\n  in {frame}") }
+    for (name, value) in @globals { page.add("\n  with {name} = {value}") }
+    page.add(if @options.is_empty() { "\nNo restart is offered." } else { "\nOptions:" })
+    for position, offer in @options { page.add("\n  {position + 1}. {offer}") }
+    page
+  }
+}

@@ -111,6 +111,10 @@ test "handlers that fail stay on top of the first failing frame, which can still
     == ["handler 2", "handler 0", "failing", "around", "around"]
   expect pause.error.detail == 3 and pause.while_handling.map(error => error.detail) == [2, 1]
 
+  expect "{pause}".starts_with(
+    "Paused by failure (3)\n  while handling failure (2)\n  while handling failure (1)\n"
+  )
+
   run.job.choose(pause.options[0], 42)
   expect run.job.run((_, _) => panic("no handler is still running")) == :finished(42)
 }

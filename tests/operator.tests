@@ -130,3 +130,9 @@ test "another job's offer is refused if this job doesn't make it too" {
   expect outside.choose(offer) fails Refusal.not_offered
   expect outside.run(no_host) == :paused(pause)
 }
+
+test "a pause says so when it has no options" {
+  var job = raising_at(0)
+  expect "{run_to_pause(edit job)}"
+    == "Paused by failure (0)\n  in main(a = 0)\nNo restart is offered."
+}
