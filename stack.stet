@@ -19,6 +19,8 @@ internal fn Place.is_outside(self, other: Place) -> Bool {
 // The outermost frame is first. The values go on past the last frame's, as room for more calls.
 internal data Stack { frames: List<Frame> = [], values: List<Int> = [] }
 
+internal fn Stack.top(self) -> edit Frame { @frames[@frames.size - 1] }
+
 // Starts a call on top of all the others, with its registers at 0. Returns its base.
 internal fn Stack.push(edit self, program: Program, routine: u32) -> Size {
   base = @end(program)
