@@ -15,6 +15,15 @@ internal data Search { program: read Program, frames: [Frame], inquiries: [Inqui
 
 // Returns the innermost handler that may be asked, out of those at `start` or outside it.
 internal fn Search.first_from(self, start: Place) -> Place? {
+  claim if result is some(found) { @allows(found) and not start.is_outside(found) }
+
+  // No handler is passed over.
+  claim every other: Place {
+    if @allows(other) and not start.is_outside(other) {
+      result is some(found) and not found.is_outside(other)
+    }
+  }
+
   for frame in reverse 0..start.frame + 1 {
     first = if frame == start.frame { start.scope } else { 0 }
     for scope in first..@scopes(frame).size {
@@ -27,6 +36,8 @@ internal fn Search.first_from(self, start: Place) -> Place? {
 }
 
 fn Search.may_ask(self, place: Place) -> Bool {
+  claim result == @allows(place)
+
   scope = @scopes(place.frame)[place.scope]
   @frames[place.frame].is_inside(scope.span)
     and @fault.is_among(scope.errors)
@@ -41,4 +52,19 @@ fn Inquiry.hides(self, handler: Handler, place: Place) -> Bool {
 
 internal fn Search.scopes(self, frame: Size) -> [HandlerScope] {
   @program.routines[@frames[frame].routine].handlers
+}
+
+// The rule, for claims: the handler is set up by a live frame that's inside its block, takes this
+// kind of error, and isn't running. If it was set up before a running handler's error, it's outside
+// that handler.
+internal spec fn Search.allows(self, place: Place) -> Bool {
+  frame = @frames.get(place.frame) else return false
+  routine = @program.routines.get(frame.routine) else return false
+  scope = routine.handlers.get(place.scope) else return false
+  scope.span.start <= frame.next - 1 < scope.span.end
+    and (scope.errors.size == 0 or any kind in scope.errors { kind == @fault.kind })
+    and every running in @inquiries {
+      running.handler != scope.handler
+        and (place.frame >= running.depth or place.is_outside(running.place))
+    }
 }

@@ -3,7 +3,7 @@
 // Nothing records a restart as the job runs. Whether one is active is read off its frame's address,
 // once there's an error, so declaring it costs the job nothing.
 
-import ./bytecode { Fault, Program, Reading, Restart, RestartScope }
+import ./bytecode { Comparison, Fault, Program, Reading, Restart, RestartScope }
 import ./stack { Frame, Place }
 
 // An error, and the job as it stands. The frames end with the one that failed.
@@ -17,9 +17,26 @@ internal data Scene {
 
 // Returns the restarts that may be chosen, from the innermost outward.
 internal fn Scene.offers(self) -> List<Place> {
+  claim every place in result { @allows(place) }
+  claim every place: Place {
+    if @allows(place) { result.has(place) }
+  }
+
+  claim every later in 1..result.size { result[later].is_outside(result[later - 1]) }
+
   var places = List<Place>()
   for frame in reverse 0..@frames.size {
+    invariant every done: Place {
+      if @allows(done) and done.frame >= frame { places.has(done) }
+    }
+
     for scope in 0..@scopes(frame).size {
+      invariant every done: Place {
+        if @allows(done) and (done.frame > frame or (done.frame == frame and done.scope < scope)) {
+          places.has(done)
+        }
+      }
+
       place = Place { frame, scope }
       if @is_offered(place) { places.push(place) }
     }
@@ -30,6 +47,11 @@ internal fn Scene.offers(self) -> List<Place> {
 
 // Returns the first of `offers` that's for this restart, without listing the others.
 internal fn Scene.innermost(self, restart: Restart) -> Place? {
+  claim if result is some(found) { @allows_as(found, restart) }
+  claim every other: Place {
+    if @allows_as(other, restart) { result is some(found) and not found.is_outside(other) }
+  }
+
   for frame in reverse 0..@frames.size {
     for scope, declared in @scopes(frame) {
       place = Place { frame, scope }
@@ -41,6 +63,8 @@ internal fn Scene.innermost(self, restart: Restart) -> Place? {
 }
 
 internal fn Scene.is_offered(self, place: Place) -> Bool {
+  claim result == @allows(place)
+
   if place.frame >= @frames.size { return false }
   scope = @scopes(place.frame).get(place.scope) else return false
   frame = @frames[place.frame]
@@ -62,4 +86,42 @@ fn Scene.read(self, frame: Frame, reading: Reading) -> Int {
 
 internal fn Scene.scopes(self, frame: Size) -> [RestartScope] {
   @program.routines[@frames[frame].routine].restarts
+}
+
+// The rule, for claims: the restart is declared by a live frame that's inside its block, and its
+// conditions pass.
+internal spec fn Scene.allows(self, place: Place) -> Bool {
+  frame = @frames.get(place.frame) else return false
+  routine = @program.routines.get(frame.routine) else return false
+  scope = routine.restarts.get(place.scope) else return false
+  scope.span.start <= frame.next - 1 < scope.span.end
+    and (scope.errors.size == 0 or any kind in scope.errors { kind == @fault.kind })
+    and every test in scope.tests {
+      @value_of(frame, test.left) is some(left)
+        and @value_of(frame, test.right) is some(right)
+        and compares(left, test.comparison, right)
+    }
+}
+
+internal spec fn Scene.allows_as(self, place: Place, restart: Restart) -> Bool {
+  @allows(place)
+    and @program.routines[@frames[place.frame].routine].restarts[place.scope].restart == restart
+}
+
+spec fn Scene.value_of(self, frame: Frame, reading: Reading) -> Int? {
+  match reading {
+    :slot(slot) => @values.get(frame.base + slot)
+    :global(global) => @globals.get(global.number)
+    :constant(number) => number
+    :detail => @fault.detail
+  }
+}
+
+spec fn compares(left: Int, comparison: Comparison, right: Int) -> Bool {
+  if left == right { return comparison is :equal | :at_most | :at_least }
+  if left < right {
+    comparison is :unequal | :less | :at_most
+  } else {
+    comparison is :unequal | :greater | :at_least
+  }
 }

@@ -13,6 +13,9 @@ internal fn Frame.is_inside(self, span: Span) -> Bool { span.start < @next <= sp
 internal data Place { frame: Size, scope: Size }
 
 internal fn Place.is_outside(self, other: Place) -> Bool {
+  // An earlier frame is further out, and so is a later scope of the same frame.
+  claim result == ((@frame, other.scope) < (other.frame, @scope))
+
   @frame < other.frame or (@frame == other.frame and @scope > other.scope)
 }
 
