@@ -27,6 +27,13 @@ internal fn execute<E>(
   max_depth: Int,
   host: fn(HostFunction, [Int]) -> Reply fails E,
 ) -> Stop fails E {
+  // A handler leaves the frames under it in place, and its own stays until it returns.
+  claim if floor < old stack.frames.size {
+    floor <= stack.frames.size
+      and stack.frames[..floor] == (old stack.frames)[..floor]
+      and (stack.frames.size == floor) == (succeeds and result is :returned(_))
+  }
+
   // These are locals so that they stay in the processor's registers.
   var next: Size = stack.top().next, steps_left: Size = steps
   stop = (dispatch(

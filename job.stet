@@ -1,11 +1,11 @@
 // One run of a program, which can pause at an error.
 
-import ./bytecode { Fault, Global, HostFunction, Program, Restart }
+import ./bytecode { Fault, Global, HostFunction, Program, Restart, RestartScope }
 import ./handlers { Inquiry, Search }
 import ./interpreter { Reply }
 import ./offers { Scene }
 import ./report { Offer, Pause }
-import ./stack { Place, Stack }
+import ./stack { Frame, Place, Stack }
 
 pub type Job {
   program: Program,
@@ -17,6 +17,10 @@ pub type Job {
   state: State,
   pause_count: Size = 0,
 }
+  // No handler is ever asked while it's running, so none receives an error that it raised.
+  claim every later, inquiry in @inquiries {
+    every earlier in 0..later { @inquiries[earlier].handler != inquiry.handler }
+  }
 
 type State = running | paused(Fault) | finished(Int)
 
@@ -94,13 +98,20 @@ pub fn Job.run_for<E>(
 // Ends a pause by one of its options, so that the next run carries on from that restart. An offer
 // from an earlier pause is refused, since it was made about another error.
 pub fn Job.choose(edit self, offer: Offer, value: Int? = none) fails Refusal {
+  claim succeeds == (old self).accepts(offer, value)
+  claim if succeeds {
+    @state is :running and @has_restarted(old self, offer.place, value)
+  } else {
+    identical(self, old self)
+  }
+
   :paused(fault) = @state else fail Refusal.not_paused
   scene = @scene(fault, @stack.frames.size)
   if offer.pause_number != @pause_count or not scene.is_offered(offer.place) {
     fail Refusal.not_offered
   }
 
-  scope = scene.scopes(offer.place.frame)[offer.place.scope]
+  scope = @restart_scope(offer.place)
   if scope.restart != offer.restart { fail Refusal.not_offered }
   if scope.into is not none and value is none { fail Refusal.needs_value }
   if scope.into is none and value is not none { fail Refusal.takes_no_value }
@@ -137,8 +148,34 @@ fn Job.advance<E>(edit self, edit steps: Size, host: fn(HostFunction, [Int]) -> 
 // Starts the next handler for an error, looking outward from `start`, or pauses if there are no
 // more.
 fn Job.ask(edit self, fault: Fault, start: Place) {
-  search = Search { program: @program, frames: @stack.frames, inquiries: @inquiries, fault }
-  place = search.first_from(start) else {
+  // Whether a handler starts or the job pauses, the failing frames and their registers all stay.
+  claim (old @stack.frames).is_prefix_of(@stack.frames) and @globals == old @globals
+  claim every at, value in old @stack.values {
+    if (old self).is_in_use(at) { @stack.values.get(at) == value }
+  }
+
+  // It pauses only if there's no handler to ask, and otherwise starts the innermost on top.
+  spec before = (old self).search(fault)
+  claim if any place: Place { before.allows(place) and not start.is_outside(place) } {
+    @state == old @state
+      and @stack.frames.size == old @stack.frames.size + 1
+      and @inquiries.last() is some(asked)
+      and @inquiries == old @inquiries + [asked]
+      and asked.fault == fault
+      and asked.depth == old @stack.frames.size
+      and @stack.frames[asked.depth].routine == asked.handler.number
+      and before.allows(asked.place)
+      and not start.is_outside(asked.place)
+      and every other: Place {
+        if before.allows(other) and not start.is_outside(other) {
+          not asked.place.is_outside(other)
+        }
+      }
+  } else {
+    @state == :paused(fault) and @stack == old @stack and @inquiries == old @inquiries
+  }
+
+  place = @search(fault).first_from(start) else {
     @state = :paused(fault)
     @pause_count += 1
     return
@@ -151,6 +188,12 @@ fn Job.ask(edit self, fault: Fault, start: Place) {
 }
 
 fn Job.choose_for_handler(edit self, restart: Restart, value: Int?) {
+  claim identical(self, old self)
+    or ((old @inquiries).last() is some(asked) and any place: Place {
+      (old self).scene(asked.fault, asked.depth).allows_as(place, restart)
+        and @has_restarted(old self, place, value)
+    })
+
   inquiry = @inquiries.last() else return
   if @scene(inquiry.fault, inquiry.depth).innermost(restart) is some(place) {
     @restart_at(place, value)
@@ -162,6 +205,14 @@ fn Job.restart_at(edit self, place: Place, value: Int?) {
   scope = @program.routines[@stack.frames[place.frame].routine].restarts[place.scope]
   @stack.unwind(place.frame, scope, value)
   @inquiries.retain(inquiry => inquiry.depth <= place.frame)
+}
+
+fn Job.restart_scope(self, place: Place) -> read RestartScope {
+  @program.routines[@stack.frames[place.frame].routine].restarts[place.scope]
+}
+
+fn Job.search(self, fault: Fault) -> Search {
+  Search { program: @program, frames: @stack.frames, inquiries: @inquiries, fault }
 }
 
 // `depth` is the number of frames that there were at the error.
@@ -186,4 +237,36 @@ fn Job.describe(self, fault: Fault) -> Pause {
       .map(frame => report.describe_frame(@program, @stack.values, frame)),
     globals: report.named(@program.global_names, @globals),
   }
+}
+
+// Whether a position in the stack's values is one of the top frame's registers, or below them.
+spec fn Job.is_in_use(self, at: Int) -> Bool {
+  @stack.frames.last() is some(top)
+    and @program.routines.get(top.routine) is some(routine)
+    and at < top.base + routine.register_names.size
+}
+
+spec fn Job.accepts(self, offer: Offer, value: Int?) -> Bool {
+  @state is :paused(fault)
+    and offer.pause_number == @pause_count
+    and @scene(fault, @stack.frames.size).allows_as(offer.place, offer.restart)
+    and (@restart_scope(offer.place).into is none) == (value is none)
+}
+
+// Whether this is `before` with just the frames above a restart gone, its frame at the point where
+// it resumes, and no register changed but the one for its value. A handler whose frame is left is
+// still running.
+spec fn Job.has_restarted(self, before: Job, place: Place, value: Int?) -> Bool {
+  frame = before.stack.frames.get(place.frame) else return false
+  routine = before.program.routines.get(frame.routine) else return false
+  scope = routine.restarts.get(place.scope) else return false
+  @stack.frames == before.stack.frames[..place.frame] + [Frame { ..frame, next: scope.resume_at }]
+    and @inquiries == before.inquiries.filter(inquiry => inquiry.depth < @stack.frames.size)
+    and @globals == before.globals
+    and if scope.into is some(slot) and value is some(number) {
+      frame.base + slot < before.stack.values.size
+        and @stack.values == before.stack.values.with_item_at(frame.base + slot, number)
+    } else {
+      @stack.values == before.stack.values
+    }
 }
