@@ -26,10 +26,6 @@ internal fn Scene.offers(self) -> List<Place> {
 
   var places = List<Place>()
   for frame in reverse 0..@frames.size {
-    invariant every done: Place {
-      if @allows(done) and done.frame >= frame { places.has(done) }
-    }
-
     for scope in 0..@scopes(frame).size {
       invariant every done: Place {
         if @allows(done) and (done.frame > frame or (done.frame == frame and done.scope < scope)) {
