@@ -2,6 +2,7 @@ import restarts { BuildError, Builder, Register }
 
 test "a function has at most 256 registers" {
   var builder = Builder()
+  expect builder.declare("wide", List.filled(257, "r")) fails BuildError.too_many_registers("wide")
   expect builder.function("full", List.filled(256, "r"), (edit _) => {}) succeeds
   expect builder.function(
     "over",

@@ -136,3 +136,21 @@ test "a pause says so when it has no options" {
   expect "{run_to_pause(edit job)}"
     == "Paused by failure (0)\n  in main(a = 0)\nNo restart is offered."
 }
+
+test "an offer is refused where this job has no such frame, or another restart there" {
+  var sample = report(5)
+  options = sample.pause([3]).options
+  offer = options[each(0..3)]
+
+  var builder = Builder()
+  (failure, other) = (builder.error_kind("failure"), builder.restart("unused"))
+  own = builder.restart("own")
+  main = builder.function(
+    "main",
+    ["a"],
+    (edit f) => f.with_restart(own, (edit block) => block.raise(failure, block.parameter(0))),
+  )
+  var job = Job(builder.build(main), [0])
+  expect run_to_pause(edit job).option(other) is none
+  expect job.choose(offer) fails Refusal.not_offered
+}
