@@ -172,7 +172,10 @@ fn Job.ask(edit self, fault: Fault, start: Place) {
         }
       }
   } else {
-    @state == :paused(fault) and @stack == old @stack and @inquiries == old @inquiries
+    @state == :paused(fault)
+      and @pause_count == old @pause_count + 1
+      and @stack == old @stack
+      and @inquiries == old @inquiries
   }
 
   place = @search(fault).first_from(start) else {
@@ -193,6 +196,15 @@ fn Job.choose_for_handler(edit self, restart: Restart, value: Int?) {
       (old self).scene(asked.fault, asked.depth).allows_as(place, restart)
         and @has_restarted(old self, place, value)
     })
+
+  // A restart that's on offer is taken.
+  claim if (old @inquiries).last() is some(asked) {
+    every place: Place {
+      if (old self).scene(asked.fault, asked.depth).allows_as(place, restart) {
+        @stack.frames.size <= asked.depth
+      }
+    }
+  }
 
   inquiry = @inquiries.last() else return
   if @scene(inquiry.fault, inquiry.depth).innermost(restart) is some(place) {
