@@ -22,3 +22,16 @@
    choose another.
 5. If every handler declines, the job waits, and a choice that's refused leaves it waiting as it was.
 6. Declaring restarts doesn't slow the loop: a job runs the same instructions with or without them.
+
+## Other rules
+
+- An error never returns to the instruction that raised it. If no restart is offered, the job stays
+  paused, and the host can read its state and drop it.
+- A handler chooses among the restarts that were active at its error, and not its own. If several
+  with that name are offered, it gets the innermost. An operator can choose any of them.
+- When a handler fails, the options are for the new error. They include the first failing frame's
+  restarts, if their conditions pass for the new error.
+- Conditions are read when a choice is made or the options are listed, so they see what handlers
+  have stored in globals.
+- A restart undoes nothing: globals, and whatever the host has done, stay as they are.
+- A jump or a return out of a block ends its restarts and handlers, and a jump into one starts them.
