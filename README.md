@@ -107,7 +107,8 @@ Finding a handler or a restart takes time in proportion to the number of frames 
 
 ## What's proved
 
-These hold for calls that return, and take the builder's tables as given.
+These hold for calls that return, and take the builder's tables as given. Those about a running job
+were checked with the hosts in this package's own programs.
 
 - The search for options finds exactly the restarts that are active and whose conditions pass, from
   the innermost outward.
