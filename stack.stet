@@ -60,7 +60,7 @@ internal fn Stack.unwind(edit self, frame: Size, scope: RestartScope, value: Int
 }
 
 // Returns where the last frame's registers end.
-fn Stack.end(self, program: Program) -> Size {
+internal fn Stack.end(self, program: Program) -> Size {
   top = @frames.last() else return 0
   top.base + program.routines[top.routine].register_count()
 }

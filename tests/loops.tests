@@ -1,5 +1,5 @@
-// Random jobs that loop for ever, and a host for them. Unlike Scripts, they have every kind of
-// instruction, and jump in and out of blocks.
+// Random jobs, most of which loop for ever, and a host for them. Unlike Scripts, they have every
+// kind of instruction, and jump in and out of blocks.
 
 import random
 import restarts {
@@ -47,6 +47,7 @@ pub fn generate(seed: Int) -> Sample {
         outer.with_restart(restart, (edit inner) => me.block(edit inner, 2, false))
       })
 
+      while me.rng.chance(0.9) and me.unplaced.pop() is some(label) { pass.place(label) }
       pass.compute(passes, passes, :add, 1)
     })
   }))

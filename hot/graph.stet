@@ -1,0 +1,258 @@
+// A record of the positions that a job has been at, and of what each step between them did.
+//
+// A position includes the whole stack, so a function has its own nodes for each way that it's
+// reached. In those terms a call, a return, the start of a handler and a restart all just copy
+// variables. Where a step leads is taken from what the interpreter did, and not worked out again.
+
+import ../bytecode { Address, Comparison, ErrorKind, HostFunction, Program, Reading, Restart, Slot }
+import ../body { Operator }
+import ./position { Position, Variable }
+
+// A node's place in its graph.
+pub type NodeId = u32
+
+// `result` is what the node's action gave: its value, or the detail of the host's error.
+pub type Source = variable(Variable) | constant(Int) | result
+
+pub data Guard { left: Source, comparison: Comparison, right: Source }
+
+// Work that may raise an error.
+pub type Action = compute(Source, Operator, Source) | call_host(HostFunction, List<Source>)
+
+// One instruction. It goes this way if the guards hold, and the node's action ends with `error`.
+// The first `kept` variables then stay and the others become 0, apart from those in `writes`.
+pub data Edge {
+  to: NodeId,
+  guards: List<Guard> = [],
+  error: ErrorKind? = none,
+  kept: Variable,
+  writes: List<(Variable, Source)> = [],
+  is_backward: Bool = false,
+  // How often it has been taken.
+  count: Int = 0,
+}
+
+// Only one of a node's edges applies at a time. If it has an action, its first is for success.
+pub data Node { variable_count: Variable, action: Action? = none, edges: List<Edge> = [] }
+
+pub type Graph { nodes: Map<Position, Node> = Map() }
+
+pub fn Graph.new() -> Graph { Graph {} }
+pub fn Graph.node_count(self) -> NodeId { u32(@nodes.size) }
+pub fn Graph.node(self, id: NodeId) -> read Node { @nodes.value_at(id) }
+pub fn Graph.position(self, id: NodeId) -> read Position { @nodes.key_at(id) }
+
+// Returns a position's node, which is added if it's new.
+pub fn Graph.visit(edit self, program: Program, take position: Position) -> NodeId {
+  if @nodes.position(position) is some(known) { return u32(known) }
+  node = Node { variable_count: position.variable_count(program) }
+  @nodes.put(position, node)
+  @node_count() - 1
+}
+
+// Notes that an instruction took the job from one node, where its variables were `numbers`, to
+// another. `weight` is added to that edge's count.
+pub fn Graph.record(
+  edit self,
+  program: Program,
+  max_depth: Int,
+  from: NodeId,
+  numbers: [Int],
+  to: NodeId,
+  weight: Int,
+) {
+  step = Step { program, here: @position(from), numbers, max_depth }
+  edge = step.edge_to(to, @position(to))
+  if @node(from).edges.is_empty() and step.instruction() is :act(_, action) {
+    // An action can't be taken back, so there has to be a way on if it succeeds.
+    var after = copy @position(from)
+    after.frames[after.top()].next += 1
+    next = @visit(program, after)
+    again = Step { program, here: @position(from), numbers, max_depth }
+    success = again.edge_to(next, @position(next))
+    @nodes.value_at(from).action = action
+    @nodes.value_at(from).edges.push(success)
+  }
+
+  edit edges = @nodes.value_at(from).edges
+  match edges.find_where(known => known.to == to and known.guards == edge.guards) {
+    some(index) => edges[index].count += weight
+    none => edges.push(Edge { ..edge, count: weight })
+  }
+}
+
+// An Op in terms of variables.
+type Instruction =
+  | assign(Variable, Source)
+  | act(Variable, Action)
+  | jump
+  | branch(Guard, Address)
+  | call(List<Source>)
+  | raise(Source)
+  | choose(Source?, Restart)
+  | leave(Source)
+
+// A job that's about to run an instruction.
+data Step { program: read Program, here: read Position, numbers: [Int], max_depth: Int }
+
+fn Step.edge_to(self, to: NodeId, there: Position) -> Edge {
+  var edge = Edge { to, kept: min(u32(@numbers.size), there.variable_count(@program)) }
+  (frame, has_raised) = (@here.frames[@here.top()], there.inquiries.size > @here.inquiries.size)
+  match @instruction() {
+    :assign(into, source) => edge.writes.push((into, source))
+    :act(_, action) if has_raised => {
+      edge.error = there.inquiries[@here.inquiries.size].fault.kind
+      @start_handler(edit edge, there, if action is :compute(left, _, _) { left } else { :result })
+    }
+    :act(into, _) => edge.writes.push((into, :result))
+    :jump => {}
+    :branch(guard, target) => if target != frame.next + 1 { _ = @observe(edit edge, guard) }
+    :call(_) if has_raised => @start_handler(edit edge, there, :constant(@max_depth))
+    :call(arguments) => for slot, source in arguments {
+      edge.writes.push((there.register(@program, there.top(), slot), source))
+    }
+    :raise(detail) => @start_handler(edit edge, there, detail)
+    :choose(value, restart) => @choose(edit edge, restart, value)
+
+    // A handler has declined, and the next has taken its place.
+    :leave(_) if there.top() == @here.top() => @start_handler(edit edge, there, @detail())
+    :leave(value) => {
+      :call(into, _, _, _) =
+        @program.code[there.frames[there.top()].next - 1] else panic("a caller is at its call")
+      edge.writes.push((there.register(@program, there.top(), into), value))
+    }
+  }
+
+  edge.is_backward = there.top() == @here.top()
+    and there.frames[there.top()].routine == frame.routine
+    and there.frames[there.top()].next <= frame.next
+  edge
+}
+
+// Passes the handler on top of `there` its arguments and its error.
+fn Step.start_handler(self, edit edge: Edge, there: Position, detail: Source) {
+  inquiry = there.inquiries[there.inquiries.size - 1]
+  owner = inquiry.place.frame
+  scope = @program.routines[there.frames[owner].routine].handlers[inquiry.place.scope]
+  arguments = scope.arguments.map(slot => Source.variable(there.register(@program, owner, slot)))
+  edge.kept = there.detail(@program, inquiry)
+  for offset, source in [detail] + arguments + [Source.constant(inquiry.fault.kind.code), detail] {
+    edge.writes.push((u32(edge.kept + offset), source))
+  }
+}
+
+// Which restart a handler gets, if any, depends only on the position and on the conditions that
+// the search reads. So those become the edge's guards.
+fn Step.choose(self, edit edge: Edge, restart: Restart, value: Source?) {
+  inquiry = @here.inquiries.last() else return
+  for depth, frame in reverse @here.frames[..inquiry.depth] {
+    for scope in @program.routines[frame.routine].restarts {
+      is_chosen = scope.restart == restart
+        and frame.is_inside(scope.span)
+        and inquiry.fault.is_among(scope.errors)
+        and scope.tests.all(test => @observe(edit edge, Guard {
+          left: @source_of(depth, test.left),
+          comparison: test.comparison,
+          right: @source_of(depth, test.right),
+        }))
+
+      if not is_chosen { continue }
+      if scope.into is some(slot) and value is some(source) {
+        edge.writes.push((@here.register(@program, depth, slot), source))
+      }
+
+      return
+    }
+  }
+}
+
+// Returns whether a comparison holds now, and makes the edge depend on that.
+fn Step.observe(self, edit edge: Edge, guard: Guard) -> Bool {
+  holds = guard.comparison.holds(@number(guard.left), @number(guard.right))
+  edge.guards.push(if holds { guard } else { guard.opposite() })
+  holds
+}
+
+pub fn Guard.opposite(self) -> Guard { Guard { ..self, comparison: @comparison.opposite } }
+
+fn Step.number(self, source: Source) -> Int {
+  match source {
+    :variable(variable) => @numbers[variable]
+    :constant(number) => number
+    :result => panic("a guard comes before any action")
+  }
+}
+
+fn Step.source_of(self, frame: Size, reading: Reading) -> Source {
+  match reading {
+    :slot(slot) => :variable(@here.register(@program, frame, slot))
+    :global(global) => :variable(global.number)
+    :constant(number) => :constant(number)
+    :detail => @detail()
+  }
+}
+
+fn Step.detail(self) -> Source {
+  :variable(@here.detail(@program, @here.inquiries[@here.inquiries.size - 1]))
+}
+
+fn Step.instruction(self) -> Instruction {
+  match @program.code[@here.frames[@here.top()].next] {
+    :move(to, from) => :assign(@own(to), @read(from))
+    :move_constant(to, number) => :assign(@own(to), :constant(number))
+    :load(to, global) => :assign(@own(to), :variable(global))
+    :store(from, global) => :assign(global, @read(from))
+    :add(to, a, b) => @compute(to, a, :add, @read(b))
+    :add_constant(to, a, b) => @compute(to, a, :add, :constant(b))
+    :subtract(to, a, b) => @compute(to, a, :subtract, @read(b))
+    :subtract_constant(to, a, b) => @compute(to, a, :subtract, :constant(b))
+    :multiply(to, a, b) => @compute(to, a, :multiply, @read(b))
+    :multiply_constant(to, a, b) => @compute(to, a, :multiply, :constant(b))
+    :divide(to, a, b) => @compute(to, a, :divide, @read(b))
+    :divide_constant(to, a, b) => @compute(to, a, :divide, :constant(b))
+    :remainder(to, a, b) => @compute(to, a, :remainder, @read(b))
+    :remainder_constant(to, a, b) => @compute(to, a, :remainder, :constant(b))
+    :jump(_) => :jump
+    :jump_if_equal(a, b, to) => @branch(a, :equal, @read(b), to)
+    :jump_if_unequal(a, b, to) => @branch(a, :unequal, @read(b), to)
+    :jump_if_less(a, b, to) => @branch(a, :less, @read(b), to)
+    :jump_if_at_most(a, b, to) => @branch(a, :at_most, @read(b), to)
+    :jump_if_equal_constant(a, to, b) => @branch(a, :equal, :constant(b), to)
+    :jump_if_unequal_constant(a, to, b) => @branch(a, :unequal, :constant(b), to)
+    :jump_if_less_constant(a, to, b) => @branch(a, :less, :constant(b), to)
+    :jump_if_at_most_constant(a, to, b) => @branch(a, :at_most, :constant(b), to)
+    :jump_if_greater_constant(a, to, b) => @branch(a, :greater, :constant(b), to)
+    :jump_if_at_least_constant(a, to, b) => @branch(a, :at_least, :constant(b), to)
+    :call(_, _, routine, first) =>
+      :call(@arguments(first, @program.routines[routine].parameter_count))
+    :call_host(into, _, function, first) => {
+      count = @program.host_functions[function.number].parameter_count
+      :act(@own(into), :call_host(function, @arguments(first, count)))
+    }
+    :raise(detail, _) => :raise(@read(detail))
+    :choose(value, restart) => :choose(value.map(slot => @read(slot)), restart)
+    :return_value(from) => :leave(@read(from))
+    :return_zero => :leave(:constant(0))
+  }
+}
+
+fn Step.own(self, slot: Slot) -> Variable { @here.register(@program, @here.top(), slot) }
+fn Step.read(self, slot: Slot) -> Source { :variable(@own(slot)) }
+
+fn Step.arguments(self, first: Size, count: Size) -> List<Source> {
+  @program.arguments[first..][..count].map(slot => @read(slot))
+}
+
+fn Step.compute(self, to: Slot, left: Slot, operator: Operator, right: Source) -> Instruction {
+  :act(@own(to), :compute(@read(left), operator, right))
+}
+
+fn Step.branch(
+  self,
+  left: Slot,
+  comparison: Comparison,
+  right: Source,
+  to: Address,
+) -> Instruction {
+  :branch(Guard { left: @read(left), comparison, right }, to)
+}

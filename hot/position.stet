@@ -1,0 +1,56 @@
+// Splits a running job into where it is, which a loop repeats, and the numbers that it holds.
+
+import ../bytecode { Fault, Program }
+import ../handlers { Inquiry }
+import ../stack { Frame, Stack }
+
+// The calls that are in progress and the handlers that are running, with each error's detail at 0.
+pub data Position { frames: List<Frame>, inquiries: List<Inquiry> }
+
+// The place of one of a job's numbers in a list of them all. The globals come first, and then each
+// frame's registers. A running handler's registers have its error's detail just before them.
+pub type Variable = u32
+
+pub fn Position.new(stack: Stack, inquiries: [Inquiry]) -> Position {
+  Position { frames: stack.frames, inquiries: inquiries.map(inquiry => with_detail(inquiry, 0)) }
+}
+
+fn with_detail(inquiry: Inquiry, detail: Int) -> Inquiry {
+  Inquiry { ..inquiry, fault: Fault { kind: inquiry.fault.kind, detail } }
+}
+
+pub fn Position.top(self) -> Size { @frames.size - 1 }
+
+// Returns the variable that holds one of a frame's registers.
+pub fn Position.register(self, program: Program, frame: Size, slot: Int) -> Variable {
+  details = @inquiries.count(inquiry => inquiry.depth <= frame)
+  u32(program.global_names.size + details + @frames[frame].base + slot)
+}
+
+// Returns the variable that holds the detail of a running handler's error.
+pub fn Position.detail(self, program: Program, inquiry: Inquiry) -> Variable {
+  @register(program, inquiry.depth, -1)
+}
+
+pub fn Position.variable_count(self, program: Program) -> Variable {
+  @register(program, @top(), program.routines[@frames[@top()].routine].register_count())
+}
+
+// Returns the value of each of a job's variables.
+pub fn numbers_of(
+  program: Program,
+  stack: Stack,
+  globals: [Int],
+  inquiries: [Inquiry],
+) -> List<Int> {
+  var numbers = globals.list(), start: Size = 0
+  for inquiry in inquiries {
+    end = stack.frames[inquiry.depth].base
+    numbers.extend(stack.values[start..end])
+    numbers.push(inquiry.fault.detail)
+    start = end
+  }
+
+  numbers.extend(stack.values[start..stack.end(program)])
+  numbers
+}
