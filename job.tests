@@ -1,8 +1,9 @@
 // Checks what's recorded about a job's steps against what the interpreter does.
 
-import ./hot/graph { Edge, Graph, Source }
+import ./hot/flow { Flow, Value }
+import ./hot/graph { Edge, Graph, NodeId, Source }
 import ./hot/position { Position }
-import ./tests/loops
+import ./tests/loops { Sample }
 
 fn Job.position(self) -> Position { Position(@stack, @inquiries) }
 fn Job.numbers(self) -> List<Int> { position.numbers_of(@program, @stack, @globals, @inquiries) }
@@ -29,17 +30,22 @@ fn Edge.predict(self, numbers: [Int], count: Size) -> List<Int?> {
   after
 }
 
+// Runs one instruction. Returns the nodes before and after it, unless the job paused or ended.
+fn record_step(edit sample: Sample, edit steps: Graph) -> (NodeId, NodeId)? {
+  if sample.job.state is not :running { return none }
+  (from, before) = (steps.visit(sample.job.program, sample.job.position()), sample.job.numbers())
+  if sample.run_for(1) != "running" { return none }
+  to = steps.visit(sample.job.program, sample.job.position())
+  steps.record(sample.job.program, sample.job.max_depth, from, before, to, 1)
+  (from, to)
+}
+
 test "exactly one recorded edge fits each step, and it says what the step does" (seed: Int) {
   var sample = loops.generate(seed), steps = Graph()
   for _ in 0..300 {
-    if sample.job.state is :finished(_) { break }
-    (from, before) = (steps.visit(sample.job.program, sample.job.position()), sample.job.numbers())
-    if sample.run_for(1) != "running" { continue }
-
-    job = sample.job
-    (to, after) = (steps.visit(job.program, job.position()), job.numbers())
-    steps.record(job.program, job.max_depth, from, before, to, 1)
-    node = steps.node(from)
+    before = sample.job.numbers()
+    (from, to) = record_step(edit sample, edit steps) else continue
+    (node, after) = (steps.node(from), sample.job.numbers())
     [edge] = node.edges.filter(edge => {
       edge.applies(before) and (node.action is none or edge.to == to)
     }) else panic("one edge should apply")
@@ -47,6 +53,23 @@ test "exactly one recorded edge fits each step, and it says what the step does" 
     expect edge.to == to and steps.node(to).variable_count == after.size
     for variable, number in edge.predict(before, after.size) {
       expect number is none or number == after[variable]
+    }
+  }
+}
+
+test "a variable holds its value at each point, for as long as the job follows edges" (seed: Int) {
+  var sample = loops.generate(seed), steps = Graph(), seen = List<(NodeId, List<Int>)>()
+  while seen.size < 300 and record_step(edit sample, edit steps) is some((_, to)) {
+    seen.push((to, sample.job.numbers()))
+  }
+
+  (start, first_numbers) = seen.first() else return
+  found = Flow(steps, start, first_numbers)
+  for (node, numbers) in seen {
+    var held = Map<Value, Int>()
+    for variable, value in found.points.get(node) else [] {
+      expected = if value is :constant(number) { number } else { numbers[variable] }
+      expect held.get_or_insert(value, expected) == numbers[variable]
     }
   }
 }

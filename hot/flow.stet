@@ -1,0 +1,105 @@
+// Works out what each variable holds at each node of a graph, so that copying one takes no work.
+// What's left of the graph is the points at which something has to be done.
+
+import ./graph { Edge, Graph, NodeId, Source }
+import ./position { Variable }
+
+// Variables that have the same Value hold the same number. Each value gets a new name at a join,
+// after the first variable that holds it there. `result` names a node and one of its edges.
+pub type Value = constant(Int) | joined(NodeId, Variable) | result(NodeId, Size)
+
+// The value of each variable at each point that can be reached. Paths only meet at joins.
+pub type Flow {
+  graph: read Graph,
+  joins: Set<NodeId>,
+  pub readonly points: Map<NodeId, List<Value>>,
+}
+
+// An edge from a point, and those that follow it as far as the next. `values` are as it arrives.
+pub data Path { to: NodeId, values: List<Value>, steps: Size }
+
+// Follows the graph from a node where the variables are `numbers`. Whatever no recorded step
+// changes is taken to be a constant, so check that a job fits these values before relying on them.
+pub fn Flow.new(graph: Graph, start: NodeId, numbers: [Int]) -> Flow {
+  var flow = Flow { graph, joins: find_joins(graph, start), points: Map() }
+  var pending = Deque<NodeId>(), queued = Set.of([start])
+  flow.points[start] = numbers.map(number => Value.constant(number))
+  pending.push_back(start)
+  while pending.pop_front() is some(from) {
+    queued.swap_remove(from)
+    for edge in 0..graph.node(from).edges.size {
+      Path { to, values, .. } = flow.path(from, edge)
+      known = flow.points.get(to)
+      merged = if flow.is_join(to) { merge(to, known else values, values) } else { values }
+      if known == merged { continue }
+      flow.points[to] = merged
+      if queued.add(to) { pending.push_back(to) }
+    }
+  }
+
+  flow
+}
+
+// The start and the top of each loop count as joins too.
+fn find_joins(graph: Graph, start: NodeId) -> Set<NodeId> {
+  var joins = Set.of([start]), reached = Set.of([start]), done = 0
+  while done < reached.size {
+    for edge in graph.node(reached.key_at(done)).edges {
+      if not reached.add(edge.to) or edge.is_backward { joins.add(edge.to) }
+    }
+
+    done += 1
+  }
+
+  joins
+}
+
+// Returns what's true of the variables whichever of two ways a join is reached.
+fn merge(join: NodeId, first: [Value], second: [Value]) -> List<Value> {
+  var holders = Map<(Value, Value), Variable>()
+  List.filled_by(first.size, variable => {
+    (a, b) = (first[variable], second[variable])
+    if a is :constant(_) and a == b {
+      a
+    } else {
+      Value.joined(join, holders.get_or_insert((a, b), u32(variable)))
+    }
+  })
+}
+
+pub fn Flow.is_join(self, id: NodeId) -> Bool { @joins.has(id) }
+
+pub fn Flow.path(self, from: NodeId, edge: Size) -> Path {
+  first = @graph.node(from).edges[edge]
+  var path = Path { to: from, values: @points[from], steps: 0 }
+  @follow(edit path, first, :result(from, edge))
+  while not @is_point(path.to) {
+    @follow(edit path, @graph.node(path.to).edges[0], :result(path.to, 0))
+  }
+
+  path
+}
+
+fn Flow.follow(self, edit path: Path, edge: Edge, outcome: Value) {
+  written = edge.writes.map(((_, source)) => value_of(source, path.values) else outcome)
+  path.values.truncate(edge.kept)
+  path.values.grow_to(@graph.node(edge.to).variable_count, :constant(0))
+  for index, (variable, _) in edge.writes { path.values[variable] = written[index] }
+  path.to = edge.to
+  path.steps += 1
+}
+
+fn Flow.is_point(self, id: NodeId) -> Bool {
+  node = @graph.node(id)
+  [only] = node.edges else return true
+  @is_join(id) or node.action is not none or not only.guards.is_empty()
+}
+
+// Returns none for the result of an action.
+pub fn value_of(source: Source, values: [Value]) -> Value? {
+  match source {
+    :variable(variable) => values[variable]
+    :constant(number) => Value.constant(number)
+    :result => none
+  }
+}
