@@ -1,5 +1,6 @@
 // Checks what's recorded about a job's steps against what the interpreter does.
 
+import ./hot/cells { Allocation, Cell }
 import ./hot/flow { Flow, Value }
 import ./hot/graph { Edge, Graph, NodeId, Source }
 import ./hot/position { Position }
@@ -70,6 +71,21 @@ test "a variable holds its value at each point, for as long as the job follows e
     for variable, value in found.points.get(node) else [] {
       expected = if value is :constant(number) { number } else { numbers[variable] }
       expect held.get_or_insert(value, expected) == numbers[variable]
+    }
+  }
+}
+
+test "values that are needed at the same point have different cells" (seed: Int) {
+  var sample = loops.generate(seed), steps = Graph()
+  (start, numbers) = (steps.visit(sample.job.program, sample.job.position()), sample.job.numbers())
+  for _ in 0..300 { _ = record_step(edit sample, edit steps) }
+
+  found = Flow(steps, start, numbers)
+  var allocation = Allocation(found)
+  for _, values in found.points {
+    var owners = Map<Cell, Value>()
+    for value in values {
+      expect owners.get_or_insert(allocation.cell(value), value) == value
     }
   }
 }

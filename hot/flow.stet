@@ -10,7 +10,7 @@ pub type Value = constant(Int) | joined(NodeId, Variable) | result(NodeId, Size)
 
 // The value of each variable at each point that can be reached. Paths only meet at joins.
 pub type Flow {
-  graph: read Graph,
+  pub readonly graph: read Graph,
   joins: Set<NodeId>,
   pub readonly points: Map<NodeId, List<Value>>,
 }
@@ -78,6 +78,17 @@ pub fn Flow.path(self, from: NodeId, edge: Size) -> Path {
   }
 
   path
+}
+
+// Returns each value that the end of a path gives a new name, with the one that arrives for it.
+pub fn Flow.arrivals(self, path: Path) -> List<(Value, Value)> {
+  var pairs = List<(Value, Value)>()
+  if not @is_join(path.to) { return pairs }
+  for variable, expected in @points[path.to] {
+    if expected == :joined(path.to, u32(variable)) { pairs.push((expected, path.values[variable])) }
+  }
+
+  pairs
 }
 
 fn Flow.follow(self, edit path: Path, edge: Edge, outcome: Value) {
