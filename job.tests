@@ -3,6 +3,7 @@
 import ./hot/cells { Allocation, Cell }
 import ./hot/flow { Flow, Value }
 import ./hot/graph { Edge, Graph, NodeId, Source }
+import ./hot/plan { Plan }
 import ./hot/position { Position }
 import ./tests/loops { Sample }
 
@@ -88,4 +89,26 @@ test "values that are needed at the same point have different cells" (seed: Int)
       expect owners.get_or_insert(allocation.cell(value), value) == value
     }
   }
+}
+
+test "compiled code stops where the interpreter does after as many instructions" (seed: Int) {
+  var sample = loops.generate(seed), steps = Graph()
+  for _ in 0..300 { _ = record_step(edit sample, edit steps) }
+  if sample.job.state is not :running { return }
+
+  (start, numbers) = (steps.visit(sample.job.program, sample.job.position()), sample.job.numbers())
+  var compiled = Plan(steps, start, numbers), host = copy sample.host
+  expect compiled.enter(start, numbers, 1000)
+  fault = compiled.run((function, arguments) => host.answer(function, arguments)) catch _ { return }
+
+  expect sample.run_for(1000 - compiled.steps_left()) == "running"
+  expect sample.job.position() == steps.position(compiled.node())
+  expect sample.job.numbers() == compiled.numbers()
+
+  // A host call that ends in an error has been made, though its instruction isn't counted yet.
+  if fault is not none {
+    _ = sample.job.run_for(1, (function, arguments) => sample.host.answer(function, arguments))
+  }
+
+  expect sample.host == host
 }

@@ -12,8 +12,8 @@ pub type Cells = [Int; cell_count]
 // The code needs more cells than there are, so it's left to the interpreter.
 pub data OutOfCells {}
 
-// Takes the results that nothing reads.
-const spare: Cell = 0
+// Takes the results that nothing reads, and holds a value for a moment while others are moved.
+pub const spare: Cell = 0
 
 // The constants are in order, in the cells from `first_constant` on.
 pub type Allocation {

@@ -67,6 +67,7 @@ fn merge(join: NodeId, first: [Value], second: [Value]) -> List<Value> {
   })
 }
 
+pub fn Flow.start(self) -> NodeId { @points.key_at(0) }
 pub fn Flow.is_join(self, id: NodeId) -> Bool { @joins.has(id) }
 
 pub fn Flow.path(self, from: NodeId, edge: Size) -> Path {

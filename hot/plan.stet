@@ -1,0 +1,73 @@
+// Compiled code for part of a job, with what's needed to move the job's numbers in and out of it.
+
+import ../bytecode { Fault, HostFunction }
+import ../interpreter { Reply }
+import ./cells { Cell, Cells, OutOfCells, cell_count }
+import ./flow { Flow }
+import ./graph { Graph, NodeId }
+import ./kernel { Code, Cursor }
+import ./layout { Entrance, Label, Layout }
+
+// A node at which the code can start or stop, with the cell that holds each variable there.
+data Point { entrance: Entrance, cells: List<Cell> }
+
+// No stretch of the code runs as many as `margin` instructions without a jump.
+pub type Plan {
+  code: Code,
+  points: Map<NodeId, Point>,
+  cells: Box<Cells>,
+  first_constant: Size,
+  pub readonly margin: Size,
+  cursor: Cursor = Cursor { at: 0, budget: 0 },
+}
+
+// Compiles all that has been recorded after a node, where the job's variables are `numbers`.
+pub fn Plan.new(graph: Graph, start: NodeId, numbers: [Int]) -> Plan fails OutOfCells {
+  flow = Flow(graph, start, numbers)
+  var layout = Layout(flow), points = Map<NodeId, Point>()
+  for point, values in flow.points {
+    points[point] = Point {
+      entrance: layout.entrances[Label { point }],
+      cells: values.map(value => layout.allocation.cell(value)),
+    }
+  }
+
+  var cells = Box.of([0; cell_count]), margin: Size = 0
+  first_constant = layout.allocation.first_constant
+  for index in 0..layout.allocation.constants.size {
+    cells.value[first_constant + index] = layout.allocation.constants.key_at(index)
+  }
+
+  for site in layout.code.sites { margin = max(margin, site.steps + 1) }
+  Plan { code: take layout.code, points, cells, first_constant, margin }
+}
+
+// Gets ready to run a job from a node, for at most `steps` instructions. Returns false if there's
+// no code for that, or it was compiled for other numbers.
+pub fn Plan.enter(edit self, node: NodeId, numbers: [Int], steps: Size) -> Bool {
+  point = @points.get(node) else return false
+  if steps < @margin { return false }
+  for variable, cell in point.cells {
+    if cell < @first_constant { @cells.value[cell] = numbers[variable] }
+  }
+
+  // That leaves a number out if it's not the constant that's expected, or if it's not the same as
+  // another in its cell.
+  for variable, cell in point.cells {
+    if @cells.value[cell] != numbers[variable] { return false }
+  }
+
+  @cursor = Cursor { at: point.entrance.at, budget: steps + point.entrance.steps - @margin }
+  true
+}
+
+// Runs until the interpreter is needed. If the host failed, or answered with an error that this
+// returns, the job is left just before that call.
+pub fn Plan.run<E>(edit self, host: fn(HostFunction, [Int]) -> Reply fails E) -> Fault? fails E {
+  kernel.run(@code, edit @cells.value, edit @cursor, host)
+}
+
+// These say where the last run left the job.
+pub fn Plan.node(self) -> NodeId { @code.sites[@cursor.at].point }
+pub fn Plan.numbers(self) -> List<Int> { @points[@node()].cells.map(cell => @cells.value[cell]) }
+pub fn Plan.steps_left(self) -> Size { @cursor.budget + @margin - @code.sites[@cursor.at].steps }
