@@ -156,7 +156,7 @@ inline fn dispatch<E>(
   }
 }
 
-fn host_fault(program: Program, kind: ErrorKind, detail: Int) -> Fault {
+internal fn host_fault(program: Program, kind: ErrorKind, detail: Int) -> Fault {
   require kind.code < program.error_names.size, "the host's error kind is from another builder"
 
   Fault { kind, detail }

@@ -2,6 +2,9 @@
 
 import ./bytecode { Fault, Global, HostFunction, Program, Restart, RestartScope }
 import ./handlers { Inquiry, Search }
+import ./hot/accelerator { Accelerator }
+import ./hot/graph { NodeId }
+import ./hot/position { Position }
 import ./interpreter { Reply }
 import ./offers { Scene }
 import ./report { Offer, Pause }
@@ -16,9 +19,10 @@ pub type Job {
   inquiries: List<Inquiry> = [],
   state: State,
   pause_count: Size = 0,
+  accelerator: Accelerator = Accelerator(),
 }
   // No handler is ever asked while it's running, so none receives an error that it raised.
-  claim every later, inquiry in @inquiries {
+  tested claim every later, inquiry in @inquiries {
     every earlier in 0..later { @inquiries[earlier].handler != inquiry.handler }
   }
 
@@ -86,7 +90,18 @@ pub fn Job.run_for<E>(
   host: fn(HostFunction, [Int]) -> Reply fails E,
 ) -> Outcome? fails E {
   var steps_left: Size = steps
-  while @state is :running and steps_left > 0 { @advance(edit steps_left, host) }
+  while @state is :running and steps_left > 0 {
+    resting = @accelerator.resting_steps(steps_left)
+    if resting == 0 {
+      @hurry(edit steps_left, host)
+      continue
+    }
+
+    var unused: Size = resting
+    @advance(edit unused, host)
+    @accelerator.note_rested(resting - unused)
+    steps_left -= resting - unused
+  }
 
   match @state {
     :running => none
@@ -122,6 +137,54 @@ pub fn Job.choose(edit self, offer: Offer, value: Int? = none) fails Refusal {
 
 pub fn Job.global(self, global: Global) -> Int { @globals[global.number] }
 
+// Runs compiled code wherever there's some, and otherwise interprets one instruction at a time and
+// records it. Returns when the job stops, or should be left to the interpreter.
+fn Job.hurry<E>(edit self, edit steps: Size, host: fn(HostFunction, [Int]) -> Reply fails E)
+    fails E {
+  var node = @visit() else return
+  while steps > 0 and @accelerator.resting_steps(steps) == 0 {
+    var numbers = @numbers(), host_error: Fault? = none
+    if @accelerator.enter(node, numbers, steps) {
+      host_error = @accelerator.run(host) catch failure {
+        _ = @leave_plan(edit steps)
+        fail failure
+      }
+
+      (node, numbers) = @leave_plan(edit steps)
+    }
+
+    // The interpreter runs the instruction that compiled code stopped at, unless that has already
+    // called the host.
+    var one: Size = 1
+    if host_error is some(fault) {
+      @stack.top().next += 1
+      @raise(interpreter.host_fault(@program, fault.kind, fault.detail))
+    } else {
+      @advance(edit one, host)
+    }
+
+    steps -= 1
+    if @state is not :running { return }
+    next = @visit() else return
+    @accelerator.record(@program, @max_depth, node, numbers, next)
+    node = next
+  }
+}
+
+// Rebuilds the frames and registers that compiled code did without. Returns their node and values.
+fn Job.leave_plan(edit self, edit steps: Size) -> (NodeId, List<Int>) {
+  (node, numbers) = @accelerator.leave(edit steps)
+  @accelerator.graph.position(node).restore(numbers, edit @stack, edit @globals, edit @inquiries)
+  (node, numbers)
+}
+
+fn Job.visit(edit self) -> NodeId? {
+  size = @stack.frames.size + @stack.end(@program) + @globals.size
+  @accelerator.visit(@program, size, () => Position(@stack, @inquiries))
+}
+
+fn Job.numbers(self) -> List<Int> { position.numbers_of(@program, @stack, @globals, @inquiries) }
+
 fn Job.advance<E>(edit self, edit steps: Size, host: fn(HostFunction, [Int]) -> Reply fails E)
     fails E {
   floor = @inquiries.last()?.depth else 0
@@ -134,7 +197,7 @@ fn Job.advance<E>(edit self, edit steps: Size, host: fn(HostFunction, [Int]) -> 
     @max_depth,
     host,
   ) {
-    :raised(fault) => @ask(fault, Place { frame: @stack.frames.size - 1, scope: 0 })
+    :raised(fault) => @raise(fault)
     :chose(restart, value) => @choose_for_handler(restart, value)
     :returned(value) => match @inquiries.pop() {
       some(declined) =>
@@ -143,6 +206,10 @@ fn Job.advance<E>(edit self, edit steps: Size, host: fn(HostFunction, [Int]) -> 
     }
     :out_of_steps => {}
   }
+}
+
+fn Job.raise(edit self, fault: Fault) {
+  @ask(fault, Place { frame: @stack.frames.size - 1, scope: 0 })
 }
 
 // Starts the next handler for an error, looking outward from `start`, or pauses if there are no

@@ -1,5 +1,6 @@
-// Checks what's recorded about a job's steps against what the interpreter does.
+// Checks each stage of compiling a loop against what the interpreter does.
 
+import random
 import ./hot/cells { Allocation, Cell }
 import ./hot/flow { Flow, Value }
 import ./hot/graph { Edge, Graph, NodeId, Source }
@@ -8,7 +9,6 @@ import ./hot/position { Position }
 import ./tests/loops { Sample }
 
 fn Job.position(self) -> Position { Position(@stack, @inquiries) }
-fn Job.numbers(self) -> List<Int> { position.numbers_of(@program, @stack, @globals, @inquiries) }
 
 fn number_of(source: Source, numbers: [Int]) -> Int? {
   match source {
@@ -111,4 +111,39 @@ test "compiled code stops where the interpreter does after as many instructions"
   }
 
   expect sample.host == host
+}
+
+// Runs a job in random slices both ways, and compares all of its state after each. The compiled one
+// never rests, and gets a new plan every so often. Returns how many slices ended with a plan.
+fn compare_with_interpreter(seed: Int, slices: Int) -> Int {
+  var fast = loops.generate(seed), rng = random.new(seed), planned = 0
+  var plain = copy fast
+  plain.job.accelerator.rest = 1 << 56
+  for _ in 0..slices {
+    fast.job.accelerator.rest = 0
+    if fast.job.state is :running and rng.chance(0.1) and fast.job.visit() is some(node) {
+      fast.job.accelerator.compile(node, fast.job.numbers())
+    }
+
+    steps: Size = rng.between(1, 600)
+    expect fast.run_for(steps) == plain.run_for(steps)
+    expect fast.host == plain.host and fast.job.state == plain.job.state
+    if plain.job.state is not :running { break }
+    expect fast.job.position() == plain.job.position()
+    expect fast.job.numbers() == plain.job.numbers()
+    planned += Int(fast.job.accelerator.plan is not none)
+  }
+
+  planned
+}
+
+test "a job does just the same when its loops are compiled" (seed: Int) {
+  _ = compare_with_interpreter(seed, 40)
+}
+
+test "so do many jobs, which have plans for most of their time" {
+  set_time_limit(120s)
+  var planned = 0
+  for seed in 0..300 { planned += compare_with_interpreter(seed, 60) }
+  expect planned > 10_000
 }

@@ -29,7 +29,7 @@ pub fn Flow.new(graph: Graph, start: NodeId, numbers: [Int]) -> Flow {
     queued.swap_remove(from)
     for edge in 0..graph.node(from).edges.size {
       Path { to, values, .. } = flow.path(from, edge)
-      known = flow.points.get(to)
+      known: read List<Value>? = flow.points.get(to)
       merged = if flow.is_join(to) { merge(to, known else values, values) } else { values }
       if known == merged { continue }
       flow.points[to] = merged

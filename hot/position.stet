@@ -54,3 +54,25 @@ pub fn numbers_of(
   numbers.extend(stack.values[start..stack.end(program)])
   numbers
 }
+
+// Puts a job at this position, where it has been before, with these values in its variables.
+pub fn Position.restore(
+  self,
+  numbers: [Int],
+  edit stack: Stack,
+  edit globals: [Int],
+  edit inquiries: List<Inquiry>,
+) {
+  stack.frames = @frames
+  inquiries = @inquiries
+  globals.copy_from(numbers[..globals.size])
+  var rest = numbers[globals.size..], start: Size = 0
+  for edit inquiry in inquiries {
+    end = @frames[inquiry.depth].base
+    stack.values[start..end].copy_from(rest[..end - start])
+    inquiry.fault.detail = rest[end - start]
+    (rest, start) = (rest[end - start + 1..], end)
+  }
+
+  stack.values[start..start + rest.size].copy_from(rest)
+}

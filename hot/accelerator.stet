@@ -1,0 +1,158 @@
+// Decides when a job is watched, when what was seen is compiled, and when it's left alone.
+//
+// Watching is far slower than interpreting, and pays only if the job goes on to repeat itself. So
+// its cost is kept as a debt, in units of one interpreted instruction, which compiled code pays
+// off. When the debt is too large, the job is only interpreted for many times that long.
+
+import ../bytecode { Fault, HostFunction, Program }
+import ../interpreter { Reply }
+import ./cells { OutOfCells }
+import ./graph { Graph, NodeId }
+import ./plan { Plan }
+import ./position { Position }
+
+// A job that's over within this many instructions is never watched.
+const warm_up = 1 << 19
+const max_debt = 1 << 18
+const max_savings = 1 << 22
+const rest_ratio = 32
+
+// The fewest instructions that are watched before code is compiled.
+const min_watch = 512
+
+// These bound the memory that's used. A size is about a count of frames and variables.
+const max_position_size = 1024
+const max_graph_size = 1 << 17
+const node_size = 16
+
+pub type Accelerator {
+  pub readonly graph: Graph = Graph(),
+  graph_size: Size = 0,
+  pub readonly plan: Plan? = none,
+  // How many more instructions are left to the interpreter.
+  pub rest: Size = warm_up,
+  debt: Int = 0,
+  // How many instructions have been watched, while they're being counted for the next plan.
+  watched: Size? = none,
+  // What it has cost to do without a better plan, and whether there could be one.
+  waste: Size = 0,
+  has_news: Bool = false,
+  steps_outside_plan: Size = 0,
+}
+
+pub fn Accelerator.new() -> Accelerator { Accelerator {} }
+
+// Returns how many of the next `steps` instructions to interpret without watching.
+pub fn Accelerator.resting_steps(self, steps: Size) -> Size {
+  if @rest > 0 { return min(@rest, steps) }
+  if @plan is some(plan) and steps < 2 * plan.margin { steps } else { 0 }
+}
+
+pub fn Accelerator.note_rested(edit self, steps: Size) { @rest -= min(@rest, steps) }
+
+// Returns the node for where a job is, or none if it should be interpreted for a while. Earlier
+// nodes are then no longer valid.
+pub fn Accelerator.visit(
+  edit self,
+  program: Program,
+  size: Size,
+  position: fn() -> Position,
+) -> NodeId? {
+  if size > max_position_size {
+    @rest = warm_up
+    return none
+  }
+
+  if @graph_size > max_graph_size {
+    @start_over()
+    return none
+  }
+
+  known = @graph.node_count()
+  node = @graph.visit(program, position())
+  if node == known { @graph_size += node_size + size }
+  @charge(if node == known { 300 + 4 * size } else { 100 + 2 * size })
+  node
+}
+
+// Notes an instruction that was interpreted while the job was being watched.
+pub fn Accelerator.record(
+  edit self,
+  program: Program,
+  max_depth: Int,
+  from: NodeId,
+  numbers: [Int],
+  to: NodeId,
+) {
+  // Outside a watch the usual paths run unseen, so counting then would favor the rare ones.
+  known = @graph.node(from).edges.size
+  @graph.record(program, max_depth, from, numbers, to, Int(@watched is not none))
+  @steps_outside_plan += 1
+  if @graph.node(from).edges.size > known or @steps_outside_plan > (@plan?.margin else 0) {
+    @has_news = true
+  }
+
+  @watched = match @watched {
+    some(count) => count + 1
+    none => if @has_news and @waste >= @compiling_cost() { 0 } else { none }
+  }
+
+  if @debt > max_debt { @take_rest() }
+}
+
+// Returns whether the plan is now ready to run the job from this node. It may compile one first.
+pub fn Accelerator.enter(edit self, node: NodeId, numbers: [Int], steps: Size) -> Bool {
+  if @watched is some(count) {
+    if count < max(min_watch, 4 * Int(@graph.node_count())) { return false }
+    @compile(node, numbers)
+  }
+
+  edit plan = @plan else return false
+  plan.enter(node, numbers, steps)
+}
+
+// Runs the plan that has been entered, as `Plan.run` does. `leave` has to follow, even if it fails.
+pub fn Accelerator.run<E>(edit self, host: fn(HostFunction, [Int]) -> Reply fails E) -> Fault?
+    fails E {
+  edit plan = @plan else panic("a plan has been entered")
+  plan.run(host)
+}
+
+// Returns the node at which the plan stopped and the variables there, and takes from `steps` the
+// instructions that it ran.
+pub fn Accelerator.leave(edit self, edit steps: Size) -> (NodeId, List<Int>) {
+  plan = @plan else panic("a plan has been entered")
+  (node, numbers, steps_left) = (plan.node(), plan.numbers(), plan.steps_left())
+
+  // Each instruction is taken to have saved a quarter of its time. Most save far more.
+  @debt = max(@debt - (steps - steps_left) / 4, -max_savings)
+  @charge(100)
+  @steps_outside_plan = 0
+  steps = steps_left
+  (node, numbers)
+}
+
+pub fn Accelerator.compile(edit self, node: NodeId, numbers: [Int]) {
+  @charge(@compiling_cost())
+  (@watched, @waste, @has_news) = (none, 0, false)
+  @plan = none
+  @plan = Plan(@graph, node, numbers) catch OutOfCells(_) {
+    // The next visit starts over.
+    @graph_size = max_graph_size + 1
+    return
+  }
+}
+
+fn Accelerator.compiling_cost(self) -> Size { 20 * @graph_size }
+
+fn Accelerator.charge(edit self, cost: Size) {
+  @debt += cost
+  @waste += cost
+}
+
+fn Accelerator.take_rest(edit self) { (@rest, @debt) = (max(@debt, max_debt) * rest_ratio, 0) }
+
+fn Accelerator.start_over(edit self) {
+  self = Accelerator { debt: @debt }
+  @take_rest()
+}
