@@ -103,7 +103,9 @@ pub fn Accelerator.record(
 // Returns whether the plan is now ready to run the job from this node. It may compile one first.
 pub fn Accelerator.enter(edit self, node: NodeId, numbers: [Int], steps: Size) -> Bool {
   if @watched is some(count) {
-    if count < max(min_watch, 4 * Int(@graph.node_count())) { return false }
+    // Any other start would be one more join, where values might have to be moved.
+    is_enough = count >= max(min_watch, 4 * Int(@graph.node_count()))
+    if not (is_enough and @graph.node(node).is_loop_top) { return false }
     @compile(node, numbers)
   }
 

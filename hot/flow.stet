@@ -45,13 +45,23 @@ fn find_joins(graph: Graph, start: NodeId) -> Set<NodeId> {
   var joins = Set.of([start]), reached = Set.of([start]), done = 0
   while done < reached.size {
     for edge in graph.node(reached.key_at(done)).edges {
-      if not reached.add(edge.to) or edge.is_backward { joins.add(edge.to) }
+      var to = edge.to
+      while not is_point(graph, start, to) { to = graph.node(to).edges[0].to }
+      if not reached.add(to) or graph.node(to).is_loop_top { joins.add(to) }
     }
 
     done += 1
   }
 
   joins
+}
+
+// Paths that meet at a node that only copies are each followed on to the next point. By then a
+// return may have discarded the values in which they differ.
+fn is_point(graph: Graph, start: NodeId, id: NodeId) -> Bool {
+  node = graph.node(id)
+  [only] = node.edges else return true
+  id == start or node.is_loop_top or node.action is not none or not only.guards.is_empty()
 }
 
 // Returns what's true of the variables whichever of two ways a join is reached.
@@ -74,7 +84,7 @@ pub fn Flow.path(self, from: NodeId, edge: Size) -> Path {
   first = @graph.node(from).edges[edge]
   var path = Path { to: from, values: @points[from], steps: 0 }
   @follow(edit path, first, :result(from, edge))
-  while not @is_point(path.to) {
+  while not is_point(@graph, @start(), path.to) {
     @follow(edit path, @graph.node(path.to).edges[0], :result(path.to, 0))
   }
 
@@ -99,12 +109,6 @@ fn Flow.follow(self, edit path: Path, edge: Edge, outcome: Value) {
   for index, (variable, _) in edge.writes { path.values[variable] = written[index] }
   path.to = edge.to
   path.steps += 1
-}
-
-fn Flow.is_point(self, id: NodeId) -> Bool {
-  node = @graph.node(id)
-  [only] = node.edges else return true
-  @is_join(id) or node.action is not none or not only.guards.is_empty()
 }
 
 // Returns none for the result of an action.

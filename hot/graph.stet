@@ -27,13 +27,18 @@ pub data Edge {
   error: ErrorKind? = none,
   kept: Variable,
   writes: List<(Variable, Source)> = [],
-  is_backward: Bool = false,
   // How often it has been taken.
   count: Int = 0,
 }
 
 // Only one of a node's edges applies at a time. If it has an action, its first is for success.
-pub data Node { variable_count: Variable, action: Action? = none, edges: List<Edge> = [] }
+// Every cycle of edges passes through the top of a loop.
+pub data Node {
+  variable_count: Variable,
+  action: Action? = none,
+  edges: List<Edge> = [],
+  is_loop_top: Bool = false,
+}
 
 pub type Graph { nodes: Map<Position, Node> = Map() }
 
@@ -74,6 +79,7 @@ pub fn Graph.record(
     @nodes.value_at(from).edges.push(success)
   }
 
+  if @position(to).is_back_from(@position(from)) { @nodes.value_at(to).is_loop_top = true }
   edit edges = @nodes.value_at(from).edges
   match edges.find_where(known => known.to == to and known.guards == edge.guards) {
     some(index) => edges[index].count += weight
@@ -123,9 +129,6 @@ fn Step.edge_to(self, to: NodeId, there: Position) -> Edge {
     }
   }
 
-  edge.is_backward = there.top() == @here.top()
-    and there.frames[there.top()].routine == frame.routine
-    and there.frames[there.top()].next <= frame.next
   edge
 }
 

@@ -35,7 +35,9 @@ fn busiest_loop(flow: Flow) -> NodeId {
   var top = flow.start(), count = -1
   for point, _ in flow.points {
     for edge in flow.graph.node(point).edges {
-      if edge.is_backward and edge.count > count { (top, count) = (edge.to, edge.count) }
+      if flow.graph.node(point).is_loop_top and edge.count > count {
+        (top, count) = (point, edge.count)
+      }
     }
   }
 

@@ -21,6 +21,14 @@ fn with_detail(inquiry: Inquiry, detail: Int) -> Inquiry {
 
 pub fn Position.top(self) -> Size { @frames.size - 1 }
 
+// Whether a jump or a restart took the job back to here from `last`, its position one step earlier.
+pub fn Position.is_back_from(self, last: Position) -> Bool {
+  now = @frames[@top()]
+  before = last.frames.get(@top()) else return false
+  now.routine == before.routine
+    and (now.next < before.next or (now.next == before.next and @top() == last.top()))
+}
+
 // Returns the variable that holds one of a frame's registers.
 pub fn Position.register(self, program: Program, frame: Size, slot: Int) -> Variable {
   details = @inquiries.count(inquiry => inquiry.depth <= frame)
