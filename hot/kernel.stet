@@ -4,6 +4,7 @@ import hint
 import ../bytecode { ErrorKind, Fault, HostFunction, division_by_zero, overflow }
 import ../interpreter { Reply }
 import ./cells { Cell, Cells }
+import ./divisor { Reciprocal, Shift }
 import ./graph { NodeId }
 
 pub type Kind =
@@ -13,6 +14,9 @@ pub type Kind =
   | multiply
   | divide
   | remainder
+  // The same, where the right side is a constant that has a reciprocal.
+  | divide_constant
+  | remainder_constant
   // These call the host with that many arguments. Any more are listed in the op's Site.
   | ask_0
   | ask_1
@@ -26,13 +30,17 @@ pub type Kind =
 
 pub data Op {
   kind: Kind,
+  shift: Shift = 0,
   into: Cell = 0,
   left: Cell = 0,
   right: Cell = 0,
   function: HostFunction = HostFunction { number: 0 },
   target: u32 = 0,
   cost: Int = 0,
+  factor: Int = 0,
 }
+
+fn Op.reciprocal(self) -> Reciprocal { Reciprocal { factor: @factor, shift: @shift } }
 
 // Instructions are only counted at jumps, each of which takes its cost from a budget. Code stops at
 // a jump that it can't afford, so one with this cost is a way out.
@@ -131,6 +139,11 @@ inline fn Cursor.dispatch<E>(
       :multiply => @finish(edit cells, op, product(cells[op.left], cells[op.right]))
       :divide => @finish(edit cells, op, quotient(cells[op.left], cells[op.right]))
       :remainder => @finish(edit cells, op, remainder(cells[op.left], cells[op.right]))
+      :divide_constant => @finish(edit cells, op, op.reciprocal().quotient(cells[op.left]))
+      :remainder_constant => {
+        left = cells[op.left]
+        @finish(edit cells, op, left - op.reciprocal().quotient(left) * cells[op.right])
+      }
       :ask_0 => @finish(edit cells, op, answer(host(op.function, [])))
       :ask_1 => @finish(edit cells, op, answer(host(op.function, [cells[op.left]])))
       :ask_2 =>

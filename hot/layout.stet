@@ -1,6 +1,7 @@
 // Writes the code for a Flow. The paths that were taken most run straight on, without a jump.
 
 import ./cells { Allocation, Cell, OutOfCells }
+import ./divisor { Reciprocal }
 import ./flow { Flow, Path, Value }
 import ./graph { Action, Guard, NodeId, Source }
 import ./kernel { Catch, Code, Kind, Op, Site }
@@ -156,6 +157,13 @@ fn Writer.emit_action(edit self, point: NodeId, action: Action) {
         :multiply => :multiply
         :divide => :divide
         :remainder => :remainder
+      }
+
+      if operator is :divide | :remainder
+          and @value(point, right) is :constant(divisor)
+          and Reciprocal.of(divisor) is some(Reciprocal { factor, shift }) {
+        kind: Kind = if operator is :divide { :divide_constant } else { :remainder_constant }
+        op = Op { ..op, kind, factor, shift }
       }
     }
     :call_host(function, arguments) => {
