@@ -4,6 +4,7 @@ import random
 import ./hot/cells { Allocation, Cell }
 import ./hot/flow { Flow, Value }
 import ./hot/graph { Edge, Graph, NodeId, Source }
+import ./hot/kernel { Kind }
 import ./hot/plan { Plan }
 import ./hot/position { Position }
 import ./tests/loops { Sample }
@@ -101,9 +102,10 @@ test "compiled code stops where the interpreter does after as many instructions"
   expect compiled.enter(start, numbers, 1000)
   fault = compiled.run((function, arguments) => host.answer(function, arguments)) catch _ { return }
 
-  expect sample.run_for(1000 - compiled.steps_left()) == "running"
-  expect sample.job.position() == steps.position(compiled.node())
-  expect sample.job.numbers() == compiled.numbers()
+  stop = compiled.stop()
+  expect sample.run_for(1000 - stop.steps_left) == "running"
+  expect sample.job.position() == steps.position(stop.node)
+  expect sample.job.numbers() == stop.numbers
 
   // A host call that ends in an error has been made, though its instruction isn't counted yet.
   if fault is not none {
@@ -114,8 +116,9 @@ test "compiled code stops where the interpreter does after as many instructions"
 }
 
 // Runs a job in random slices both ways, and compares all of its state after each. The compiled one
-// never rests, and gets a new plan every so often. Returns how many slices ended with a plan.
-fn compare_with_interpreter(seed: Int, slices: Int) -> Int {
+// never rests, and gets a new plan every so often. Returns how many slices ended with a plan, and
+// adds their kinds of op to `kinds`.
+fn compare_with_interpreter(seed: Int, slices: Int, edit kinds: Set<Kind>) -> Int {
   var fast = loops.generate(seed), rng = random.new(seed), planned = 0
   var plain = copy fast
   plain.job.accelerator.rest = 1 << 56
@@ -131,19 +134,24 @@ fn compare_with_interpreter(seed: Int, slices: Int) -> Int {
     if plain.job.state is not :running { break }
     expect fast.job.position() == plain.job.position()
     expect fast.job.numbers() == plain.job.numbers()
-    planned += Int(fast.job.accelerator.plan is not none)
+    if fast.job.accelerator.plan is some(compiled) {
+      planned += 1
+      for op in compiled.code.ops { kinds.add(op.kind) }
+    }
   }
 
   planned
 }
 
 test "a job does just the same when its loops are compiled" (seed: Int) {
-  _ = compare_with_interpreter(seed, 40)
+  var kinds = Set<Kind>()
+  _ = compare_with_interpreter(seed, 40, edit kinds)
 }
 
-test "so do many jobs, which have plans for most of their time" {
+test "so do many jobs, which between them use every kind of op" {
   set_time_limit(120s)
-  var planned = 0
-  for seed in 0..300 { planned += compare_with_interpreter(seed, 60) }
+  var planned = 0, kinds = Set<Kind>()
+  for seed in 0..300 { planned += compare_with_interpreter(seed, 60, edit kinds) }
   expect planned > 10_000
+  expect Kind.all.filter(kind => not kinds.has(kind)) == []
 }

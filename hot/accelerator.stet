@@ -8,7 +8,7 @@ import ../bytecode { Fault, HostFunction, Program }
 import ../interpreter { Reply }
 import ./cells { OutOfCells }
 import ./graph { Graph, NodeId }
-import ./plan { Plan }
+import ./plan { Plan, Stop }
 import ./position { Position }
 
 // A job that's over within this many instructions is never watched.
@@ -124,7 +124,7 @@ pub fn Accelerator.run<E>(edit self, host: fn(HostFunction, [Int]) -> Reply fail
 // instructions that it ran.
 pub fn Accelerator.leave(edit self, edit steps: Size) -> (NodeId, List<Int>) {
   plan = @plan else panic("a plan has been entered")
-  (node, numbers, steps_left) = (plan.node(), plan.numbers(), plan.steps_left())
+  Stop { node, numbers, steps_left } = plan.stop()
 
   // Each instruction is taken to have saved a quarter of its time. Most save far more.
   @debt = max(@debt - (steps - steps_left) / 4, -max_savings)

@@ -23,11 +23,35 @@ pub type Kind =
   | ask_2
   | ask_many
   | jump
-  | if_equal
-  | if_unequal
   | if_less
   | if_at_least
+  | if_equal
+  | if_unequal
+  // Each of the rest is the first op of a run, and does the work of the others too. They stay in
+  // place for the jumps that land on them. The op after a move or a multiply has that one's result
+  // as its left side.
+  | add_add
+  | add_move
+  | move_add
+  | move_add_add
+  | multiply_twice
+  | multiply_thrice
+  | multiply_divide
+  | multiply_twice_divide
+  | multiply_thrice_divide
+  | ask_1_twice
+  | ask_1_thrice
+  | ask_2_twice
+  | ask_2_thrice
+  // Its calls have the same first argument, such as a record's number, so what the host does with
+  // that may be done only once.
+  | ask_2_thrice_alike
 
+// How many ops are read at once: the longest run, and a jump after it.
+pub const window = 5
+
+// A field that a kind has no use for keeps its default. A host call's `target` and `cost` are for
+// the error that it's likeliest to raise, whose kind is `error` and whose detail goes in `detail`.
 pub data Op {
   kind: Kind,
   shift: Shift = 0,
@@ -36,66 +60,71 @@ pub data Op {
   right: Cell = 0,
   function: HostFunction = HostFunction { number: 0 },
   target: u32 = 0,
-  cost: Int = 0,
+  cost: Cost = unaffordable,
   factor: Int = 0,
+  error: ErrorKind = overflow,
+  detail: Cell = 0,
 }
-
-fn Op.reciprocal(self) -> Reciprocal { Reciprocal { factor: @factor, shift: @shift } }
 
 // Instructions are only counted at jumps, each of which takes its cost from a budget. Code stops at
 // a jump that it can't afford, so one with this cost is a way out.
-pub const unaffordable = Int.max_value()
+pub const unaffordable = 1 << 57
+pub type Cost = Int where -unaffordable <= it <= unaffordable
 
-// A jump that's made for one kind of error, and puts its detail in a cell.
-pub data Catch { kind: ErrorKind, into: Cell, target: u32 = 0, cost: Int = 0 }
+// A jump that's made for one kind of error. It puts a host's detail in a cell.
+pub data Catch { kind: ErrorKind, into: Cell, target: u32 = 0, cost: Cost = 0 }
 
 // What's seldom needed of an op. If the code stops there, the job is at `point`, and has run
 // `steps` instructions that no jump has paid for.
 pub data Site { point: NodeId, steps: Size, arguments: List<Cell> = [], catches: List<Catch> = [] }
 
+// The ops end with enough unused ones for a window to be read at any of the others.
 pub data Code { ops: List<Op> = [], sites: List<Site> = [] }
 
-pub data Cursor { at: Size, budget: Int }
+// The code's numbers, the op that's next, and what's left for jumps to spend.
+pub data Machine { cells: Box<Cells>, at: Size = 0, budget: Size = 0 }
 
-// Runs until an op can't go on, and leaves the cursor at it. That op has had no effect, unless it's
-// a host call. If the host answered with an error, this returns it.
+// Runs until an op can't go on, and leaves the machine at it. That op has had no effect, unless
+// it's a host call. If the host answered with an error, this returns it.
 pub fn run<E>(
   code: Code,
-  edit cells: Cells,
-  edit cursor: Cursor,
+  edit home: Machine?,
   host: fn(HostFunction, [Int]) -> Reply fails E,
 ) -> Fault? fails E {
   hint.no_inline()
 
-  // This is a local so that it stays in the processor's registers.
-  var here = Cursor { at: cursor.at, budget: cursor.budget }, arguments = List<Int>()
-  fault = here.run(code, edit cells, edit arguments, host) catch failure {
-    cursor = here
+  // The machine is moved to a local so that it stays in the processor's registers.
+  var machine = home.take() else panic("it's always put back")
+  var arguments = List<Int>()
+  fault = machine.run(code, edit arguments, host) catch failure {
+    home = machine
     fail failure
   }
 
-  cursor = here
+  home = machine
   fault
 }
 
 data Stopped {}
-data ArithmeticError { kind: ErrorKind }
 
-inline fn Cursor.run<E>(
+// `offset` is the failing op's place in its run.
+data ArithmeticError { kind: ErrorKind, offset: u8 }
+
+inline fn Machine.run<E>(
   edit self,
   code: Code,
-  edit cells: Cells,
   edit arguments: List<Int>,
   host: fn(HostFunction, [Int]) -> Reply fails E,
 ) -> Fault? fails E {
-  (ops, sites) = (code.ops[..], code.sites[..])
+  ops = code.ops[..]
   loop {
-    @dispatch(ops, sites, edit cells, edit arguments, host) catch failure {
+    @dispatch(ops, code, edit arguments, host) catch failure {
       match failure {
-        Fault(fault) => if not @recover(sites, edit cells, fault.kind, fault.detail) {
-          return fault
+        Fault(fault) => if not @recover(code, fault.kind, fault.detail) { return fault }
+        ArithmeticError(error) => {
+          @at += error.offset
+          if not @recover(code, error.kind, 0) { return none }
         }
-        ArithmeticError(error) => if not @recover(sites, edit cells, error.kind, 0) { return none }
         Stopped(_) => return none
         else => fail failure
       }
@@ -103,18 +132,10 @@ inline fn Cursor.run<E>(
   }
 }
 
-inline fn Cursor.recover(
-  edit self,
-  sites: [Site],
-  edit cells: Cells,
-  kind: ErrorKind,
-  detail: Int,
-) -> Bool {
-  for entry in sites[@at].catches {
-    if entry.kind == kind and entry.cost <= @budget {
-      cells[entry.into] = detail
-      @budget -= entry.cost
-      @at = entry.target
+inline fn Machine.recover(edit self, code: Code, kind: ErrorKind, detail: Int) -> Bool {
+  for entry in code.sites[@at].catches {
+    if entry.kind == kind and @pay_for(entry.target, entry.cost) {
+      @cells.value[entry.into] = detail
       return true
     }
   }
@@ -122,86 +143,193 @@ inline fn Cursor.recover(
   false
 }
 
-inline fn Cursor.dispatch<E>(
+// `at` stays at the start of a run until that ends, except in a run of host calls.
+inline fn Machine.dispatch<E>(
   edit self,
   ops: [Op],
-  sites: [Site],
-  edit cells: Cells,
+  code: Code,
   edit arguments: List<Int>,
   host: fn(HostFunction, [Int]) -> Reply fails E,
 ) -> never fails E | Fault | ArithmeticError | Stopped {
   loop {
-    op = ops[@at]
+    next = ops[@at..@at + window]
+    op = next[0]
     match op.kind {
-      :move => @finish(edit cells, op, cells[op.left])
-      :add => @finish(edit cells, op, sum(cells[op.left], cells[op.right]))
-      :subtract => @finish(edit cells, op, difference(cells[op.left], cells[op.right]))
-      :multiply => @finish(edit cells, op, product(cells[op.left], cells[op.right]))
-      :divide => @finish(edit cells, op, quotient(cells[op.left], cells[op.right]))
-      :remainder => @finish(edit cells, op, remainder(cells[op.left], cells[op.right]))
-      :divide_constant => @finish(edit cells, op, op.reciprocal().quotient(cells[op.left]))
+      :move => {
+        @put(op, @left(op))
+        @then(next, 1)
+      }
+      :add => {
+        @add(next, 0, @left(op))
+        @then(next, 1)
+      }
+      :add_add => {
+        @add(next, 0, @left(op))
+        @add(next, 1, @left(next[1]))
+        @then(next, 2)
+      }
+      :add_move => {
+        @add(next, 0, @left(op))
+        @put(next[1], @left(next[1]))
+        @then(next, 2)
+      }
+      :move_add => {
+        @add(next, 1, @put(op, @left(op)))
+        @then(next, 2)
+      }
+      :move_add_add => {
+        @add(next, 1, @put(op, @left(op)))
+        @add(next, 2, @left(next[2]))
+        @then(next, 3)
+      }
+      :subtract => {
+        @put(op, @left(op).checked_sub(@right(op)) else overflowed(0))
+        @then(next, 1)
+      }
+      :multiply => @product(next, 1, false)
+      :multiply_twice => @product(next, 2, false)
+      :multiply_thrice => @product(next, 3, false)
+      :divide_constant => @product(next, 0, true)
+      :multiply_divide => @product(next, 1, true)
+      :multiply_twice_divide => @product(next, 2, true)
+      :multiply_thrice_divide => @product(next, 3, true)
       :remainder_constant => {
-        left = cells[op.left]
-        @finish(edit cells, op, left - op.reciprocal().quotient(left) * cells[op.right])
+        @put(op, @left(op) - op.reciprocal().quotient(@left(op)) * @right(op))
+        @then(next, 1)
       }
-      :ask_0 => @finish(edit cells, op, answer(host(op.function, [])))
-      :ask_1 => @finish(edit cells, op, answer(host(op.function, [cells[op.left]])))
-      :ask_2 =>
-        @finish(edit cells, op, answer(host(op.function, [cells[op.left], cells[op.right]])))
+      :divide => {
+        @put(op, @left(op).checked_div(@divisor(op)) else overflowed(0))
+        @then(next, 1)
+      }
+      :remainder => {
+        @put(op, if @divisor(op) == -1 { 0 } else { @left(op) % @right(op) })
+        @then(next, 1)
+      }
+      :ask_0 => _ = @accept(op, host(op.function, []))
+      :ask_1 => _ = @ask_1(op, host)
+      :ask_1_twice => _ = @ask_1(op, host) and @ask_1(next[1], host)
+      :ask_1_thrice => _ = @ask_1(op, host) and @ask_1(next[1], host) and @ask_1(next[2], host)
+      :ask_2 => _ = @ask_2(op, @left(op), host)
+      :ask_2_twice => _ = @ask_2(op, @left(op), host) and @ask_2(next[1], @left(next[1]), host)
+      :ask_2_thrice => _ = @ask_2(op, @left(op), host)
+        and @ask_2(next[1], @left(next[1]), host)
+        and @ask_2(next[2], @left(next[2]), host)
+      :ask_2_thrice_alike => {
+        first = @left(op)
+        _ = @ask_2(op, first, host)
+          and @ask_2(next[1], first, host)
+          and @ask_2(next[2], first, host)
+      }
       :ask_many => {
-        arguments.clear()
-        for cell in sites[@at].arguments { arguments.push(cells[cell]) }
-        @finish(edit cells, op, answer(host(op.function, arguments)))
+        gather(edit arguments, code.sites[@at].arguments, @cells.value)
+        _ = @accept(op, host(op.function, arguments))
       }
-      :jump => @jump_if(op, true)
-      :if_equal => @jump_if(op, cells[op.left] == cells[op.right])
-      :if_unequal => @jump_if(op, cells[op.left] != cells[op.right])
-      :if_less => @jump_if(op, cells[op.left] < cells[op.right])
-      :if_at_least => @jump_if(op, cells[op.left] >= cells[op.right])
+      :jump => @jump_if(next, 0, true)
+      :if_less => @jump_if(next, 0, @left(op) < @right(op))
+      :if_at_least => @jump_if(next, 0, @left(op) >= @right(op))
+      :if_equal => @jump_if(next, 0, @left(op) == @right(op))
+      :if_unequal => @jump_if(next, 0, @left(op) != @right(op))
     }
   }
 }
 
-inline fn Cursor.finish(edit self, edit cells: Cells, op: Op, value: Int) {
-  cells[op.into] = value
-  @at += 1
+// This is kept out of the loop so that it doesn't take up the loop's registers.
+fn gather(edit arguments: List<Int>, from: [Cell], cells: Cells) {
+  hint.no_inline()
+  arguments.clear()
+  for cell in from { arguments.push(cells[cell]) }
 }
 
-inline fn Cursor.jump_if(edit self, op: Op, holds: Bool) {
-  if holds {
-    if op.cost > @budget { fail Stopped {} }
-    @budget -= op.cost
-    @at = op.target
-  } else {
-    @at += 1
+inline fn Machine.left(self, op: Op) -> Int { @cells.value[op.left] }
+inline fn Machine.right(self, op: Op) -> Int { @cells.value[op.right] }
+inline fn Op.reciprocal(self) -> Reciprocal { Reciprocal { factor: @factor, shift: @shift } }
+
+inline fn Machine.put(edit self, op: Op, value: Int) -> ignorable Int {
+  @cells.value[op.into] = value
+  value
+}
+
+inline fn Machine.add(edit self, run: [Op], offset: u8, left: Int) {
+  @put(run[offset], left.checked_add(@right(run[offset])) else overflowed(offset))
+}
+
+inline fn Machine.multiply(edit self, run: [Op], offset: u8, left: Int) -> Int {
+  @put(run[offset], left.checked_mul(@right(run[offset])) else overflowed(offset))
+}
+
+// The counts are literals at each call, so only the work that they ask for is compiled there.
+inline fn Machine.product(edit self, run: [Op], factors: u8, divides: Bool) {
+  var value = @left(run[0])
+  if factors > 0 { value = @multiply(run, 0, value) }
+  if factors > 1 { value = @multiply(run, 1, value) }
+  if factors > 2 { value = @multiply(run, 2, value) }
+  if divides {
+    @put(run[factors], run[factors].reciprocal().quotient(value))
   }
+
+  @then(run, factors + u8(Int(divides)))
 }
 
-inline fn answer(reply: Reply) -> Int {
+inline fn Machine.divisor(self, op: Op) -> Int {
+  if @right(op) == 0 { fail ArithmeticError { kind: division_by_zero, offset: 0 } }
+  @right(op)
+}
+
+inline fn overflowed(offset: u8) -> never { fail ArithmeticError { kind: overflow, offset } }
+
+inline fn Machine.ask_1<E>(
+  edit self,
+  op: Op,
+  host: fn(HostFunction, [Int]) -> Reply fails E,
+) -> Bool fails E | Fault {
+  @accept(op, host(op.function, [@left(op)]))
+}
+
+inline fn Machine.ask_2<E>(
+  edit self,
+  op: Op,
+  left: Int,
+  host: fn(HostFunction, [Int]) -> Reply fails E,
+) -> Bool fails E | Fault {
+  @accept(op, host(op.function, [left, @right(op)]))
+}
+
+// Returns whether the code goes on to the next op.
+inline fn Machine.accept(edit self, op: Op, reply: Reply) -> Bool {
   match reply {
-    :value(value) => value
-    :error(kind, detail) => fail Fault { kind, detail }
+    :value(value) => {
+      @put(op, value)
+      @at += 1
+      true
+    }
+    :error(kind, detail) => {
+      if kind != op.error or not @pay_for(op.target, op.cost) { fail Fault { kind, detail } }
+      @cells.value[op.detail] = detail
+      false
+    }
   }
 }
 
-inline fn sum(a: Int, b: Int) -> Int {
-  a.checked_add(b) else fail ArithmeticError { kind: overflow }
+// Ends a run. If the usual kinds of jump come next, it's quicker to make them than to dispatch.
+inline fn Machine.then(edit self, run: [Op], offset: u8) {
+  op = run[offset]
+  if op.kind is :if_less { return @jump_if(run, offset, @left(op) < @right(op)) }
+  if op.kind is :jump { return @jump_if(run, offset, true) }
+  @at += offset
 }
 
-inline fn difference(a: Int, b: Int) -> Int {
-  a.checked_sub(b) else fail ArithmeticError { kind: overflow }
+inline fn Machine.jump_if(edit self, run: [Op], offset: u8, holds: Bool) {
+  if not holds {
+    @at += offset + 1
+  } else if not @pay_for(run[offset].target, run[offset].cost) {
+    @at += offset
+    fail Stopped {}
+  }
 }
 
-inline fn product(a: Int, b: Int) -> Int {
-  a.checked_mul(b) else fail ArithmeticError { kind: overflow }
-}
-
-inline fn quotient(a: Int, b: Int) -> Int {
-  if b == 0 { fail ArithmeticError { kind: division_by_zero } }
-  a.checked_div(b) else fail ArithmeticError { kind: overflow }
-}
-
-inline fn remainder(a: Int, b: Int) -> Int {
-  if b == 0 { fail ArithmeticError { kind: division_by_zero } }
-  if b == -1 { 0 } else { a % b }
+// Jumps, if the budget allows.
+inline fn Machine.pay_for(edit self, target: u32, cost: Cost) -> Bool {
+  @budget = Size.of(@budget - cost) else return false
+  @at = target
+  true
 }

@@ -1,5 +1,7 @@
 // Writes the code for a Flow. The paths that were taken most run straight on, without a jump.
 
+import ../body { Operator }
+import ../bytecode { Comparison }
 import ./cells { Allocation, Cell, OutOfCells }
 import ./divisor { Reciprocal }
 import ./flow { Flow, Path, Value }
@@ -134,14 +136,23 @@ fn Writer.guards_to_test(self, label: Label, order: [Size]) -> List<Guard> {
 }
 
 fn Writer.branch(edit self, point: NodeId, guard: Guard) -> Op {
-  (left, right) = (@cell(point, guard.left), @cell(point, guard.right))
-  match guard.comparison {
-    :equal => Op { kind: :if_equal, left, right }
-    :unequal => Op { kind: :if_unequal, left, right }
-    :less => Op { kind: :if_less, left, right }
-    :at_least => Op { kind: :if_at_least, left, right }
-    :greater => Op { kind: :if_less, left: right, right: left }
-    :at_most => Op { kind: :if_at_least, left: right, right: left }
+  (kind, left, right) =
+    simplest(@value(point, guard.left), guard.comparison, @value(point, guard.right))
+  Op { kind, left: @allocation.cell(left), right: @allocation.cell(right) }
+}
+
+// Uses `if_less` wherever it can, since the kernel is quickest with that.
+fn simplest(left: Value, comparison: Comparison, right: Value) -> (Kind, Value, Value) {
+  match (left, comparison, right) {
+    (_, :equal, _) => (:if_equal, left, right)
+    (_, :unequal, _) => (:if_unequal, left, right)
+    (_, :less, _) => (:if_less, left, right)
+    (_, :greater, _) => (:if_less, right, left)
+    (_, :at_most, _) => simplest(right, :at_least, left)
+    (_, :at_least, :constant(low)) if low > Int.min_value() => (:if_less, :constant(low - 1), left)
+    (:constant(high), :at_least, _) if high < Int.max_value() =>
+      (:if_less, right, :constant(high + 1))
+    (_, :at_least, _) => (:if_at_least, left, right)
   }
 }
 
@@ -149,22 +160,10 @@ fn Writer.emit_action(edit self, point: NodeId, action: Action) {
   var op = Op { kind: :ask_many, into: @allocation.cell(:result(point, 0)) }
   var site = Site { point, steps: @steps }
   match action {
-    :compute(left, operator, right) => {
-      (op.left, op.right) = (@cell(point, left), @cell(point, right))
-      op.kind = match operator {
-        :add => :add
-        :subtract => :subtract
-        :multiply => :multiply
-        :divide => :divide
-        :remainder => :remainder
-      }
-
-      if operator is :divide | :remainder
-          and @value(point, right) is :constant(divisor)
-          and Reciprocal.of(divisor) is some(Reciprocal { factor, shift }) {
-        kind: Kind = if operator is :divide { :divide_constant } else { :remainder_constant }
-        op = Op { ..op, kind, factor, shift }
-      }
+    :compute(left, operator, right) => op = Op {
+      ..@arithmetic(operator, @value(point, right)),
+      into: op.into,
+      left: @cell(point, left),
     }
     :call_host(function, arguments) => {
       op.function = function
@@ -186,6 +185,30 @@ fn Writer.emit_action(edit self, point: NodeId, action: Action) {
 
   @code.ops.push(op)
   @code.sites.push(site)
+}
+
+// Returns an op that still needs its left side, and a cell for its result.
+fn Writer.arithmetic(edit self, operator: Operator, value: Value) -> Op {
+  if operator is :subtract and value is :constant(number) and number > Int.min_value() {
+    return @arithmetic(:add, :constant(-number))
+  }
+
+  right = @allocation.cell(value)
+  reciprocal = if value is :constant(divisor) { Reciprocal.of(divisor) } else { none }
+  match (operator, reciprocal) {
+    (:add, _) => Op { kind: :add, right }
+    (:subtract, _) => Op { kind: :subtract, right }
+    (:multiply, _) => Op { kind: :multiply, right }
+    (:divide, none) => Op { kind: :divide, right }
+    (:remainder, none) => Op { kind: :remainder, right }
+    (:divide, some(Reciprocal { factor, shift })) => Op { kind: :divide_constant, factor, shift }
+    (:remainder, some(Reciprocal { factor, shift })) => Op {
+      kind: :remainder_constant,
+      right,
+      factor,
+      shift,
+    }
+  }
 }
 
 // Returns moves that put each value in the cell where the end of the path expects it. They're in an
@@ -221,7 +244,7 @@ fn Writer.emit(edit self, point: NodeId, op: Op) {
 // A jump that has nowhere to go stops the code.
 fn Writer.emit_jump(edit self, point: NodeId, op: Op, jump: Jump?) {
   if jump is some(known) { @jumps[@code.ops.size] = known }
-  @emit(point, Op { ..op, cost: kernel.unaffordable })
+  @emit(point, op)
 }
 
 fn Writer.link(edit self) {
@@ -232,6 +255,10 @@ fn Writer.link(edit self) {
       (target, cost) = @resolve(Jump { to: Label { point, rank: index + 1 }, steps })
       edit entry = @code.sites[at].catches[index]
       (entry.target, entry.cost) = (target, cost)
+    }
+
+    if @code.sites[at].catches.first() is some(Catch { kind, into, target, cost }) {
+      @code.ops[at] = Op { ..@code.ops[at], error: kind, detail: into, target, cost }
     }
   }
 }

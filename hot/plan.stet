@@ -2,10 +2,11 @@
 
 import ../bytecode { Fault, HostFunction }
 import ../interpreter { Reply }
-import ./cells { Cell, Cells, OutOfCells, cell_count }
+import ./cells { Cell, OutOfCells, cell_count }
 import ./flow { Flow }
+import ./fusion
 import ./graph { Graph, NodeId }
-import ./kernel { Code, Cursor }
+import ./kernel { Code, Machine }
 import ./layout { Entrance, Label, Layout }
 
 // A node at which the code can start or stop, with the cell that holds each variable there.
@@ -13,12 +14,11 @@ data Point { entrance: Entrance, cells: List<Cell> }
 
 // No stretch of the code runs as many as `margin` instructions without a jump.
 pub type Plan {
-  code: Code,
+  pub readonly code: Code,
   points: Map<NodeId, Point>,
-  cells: Box<Cells>,
+  machine: Machine?,
   first_constant: Size,
   pub readonly margin: Size,
-  cursor: Cursor = Cursor { at: 0, budget: 0 },
 }
 
 // Compiles all that has been recorded after a node, where the job's variables are `numbers`.
@@ -38,8 +38,9 @@ pub fn Plan.new(graph: Graph, start: NodeId, numbers: [Int]) -> Plan fails OutOf
     cells.value[first_constant + index] = layout.allocation.constants.key_at(index)
   }
 
+  fusion.fuse(edit layout.code.ops)
   for site in layout.code.sites { margin = max(margin, site.steps + 1) }
-  Plan { code: take layout.code, points, cells, first_constant, margin }
+  Plan { code: take layout.code, points, machine: Machine { cells }, first_constant, margin }
 }
 
 // Gets ready to run a job from a node, for at most `steps` instructions. Returns false if there's
@@ -47,27 +48,36 @@ pub fn Plan.new(graph: Graph, start: NodeId, numbers: [Int]) -> Plan fails OutOf
 pub fn Plan.enter(edit self, node: NodeId, numbers: [Int], steps: Size) -> Bool {
   point = @points.get(node) else return false
   if steps < @margin { return false }
+  edit machine = @machine else panic("it's always put back")
   for variable, cell in point.cells {
-    if cell < @first_constant { @cells.value[cell] = numbers[variable] }
+    if cell < @first_constant { machine.cells.value[cell] = numbers[variable] }
   }
 
   // That leaves a number out if it's not the constant that's expected, or if it's not the same as
   // another in its cell.
   for variable, cell in point.cells {
-    if @cells.value[cell] != numbers[variable] { return false }
+    if machine.cells.value[cell] != numbers[variable] { return false }
   }
 
-  @cursor = Cursor { at: point.entrance.at, budget: steps + point.entrance.steps - @margin }
+  (machine.at, machine.budget) = (point.entrance.at, steps + point.entrance.steps - @margin)
   true
 }
 
 // Runs until the interpreter is needed. If the host failed, or answered with an error that this
 // returns, the job is left just before that call.
 pub fn Plan.run<E>(edit self, host: fn(HostFunction, [Int]) -> Reply fails E) -> Fault? fails E {
-  kernel.run(@code, edit @cells.value, edit @cursor, host)
+  kernel.run(@code, edit @machine, host)
 }
 
-// These say where the last run left the job.
-pub fn Plan.node(self) -> NodeId { @code.sites[@cursor.at].point }
-pub fn Plan.numbers(self) -> List<Int> { @points[@node()].cells.map(cell => @cells.value[cell]) }
-pub fn Plan.steps_left(self) -> Size { @cursor.budget + @margin - @code.sites[@cursor.at].steps }
+// Where a run left the job, its variables there, and how many of its instructions are left.
+pub data Stop { node: NodeId, numbers: List<Int>, steps_left: Size }
+
+pub fn Plan.stop(self) -> Stop {
+  machine = @machine else panic("it's always put back")
+  site = @code.sites[machine.at]
+  Stop {
+    node: site.point,
+    numbers: @points[site.point].cells.map(cell => machine.cells.value[cell]),
+    steps_left: machine.budget + @margin - site.steps,
+  }
+}

@@ -144,7 +144,7 @@ fn Author.nest(edit self, edit f: Body, body: fn(edit Author, edit Body) fails r
 
 fn Author.statement(edit self, edit f: Body, may_leave: Bool) {
   (a, b, global) = (@register(), @register(), @parts.globals[@rng.below(2)])
-  match @rng.below(24) {
+  match @rng.below(26) {
     0 => f.set(a, @number())
     1..=2 => f.set(a, b)
     3 => f.load(a, global)
@@ -171,6 +171,12 @@ fn Author.statement(edit self, edit f: Body, may_leave: Bool) {
     }
     21 => @choose(edit f)
     22 if may_leave => f.return_value(a)
+
+    // This needs a move just before a sum.
+    23..=24 => {
+      f.when(a, @comparison(), b, (edit inner) => inner.set(a, @number()))
+      for _ in 0..@rng.between(1, 2) { @compute(edit f, @register(), a, :add) }
+    }
     else => f.when(a, @comparison(), b, (edit odd) => odd.raise(@parts.kinds[@rng.below(2)], b))
   }
 }
