@@ -250,14 +250,20 @@ fn Writer.emit_jump(edit self, point: NodeId, op: Op, jump: Jump?) {
 fn Writer.link(edit self) {
   for at, jump in @jumps { (@code.ops[at].target, @code.ops[at].cost) = @resolve(jump) }
   for at in 0..@code.sites.size {
-    (point, steps) = (@code.sites[at].point, @code.sites[at].steps)
-    for index in 0..@code.sites[at].catches.size {
-      (target, cost) = @resolve(Jump { to: Label { point, rank: index + 1 }, steps })
-      edit entry = @code.sites[at].catches[index]
-      (entry.target, entry.cost) = (target, cost)
-    }
+    if not @code.sites[at].catches.is_empty() { @link_catches(at) }
+  }
+}
 
-    if @code.sites[at].catches.first() is some(Catch { kind, into, target, cost }) {
+// An op's catches are for its point's edges after the first.
+fn Writer.link_catches(edit self, at: Size) {
+  (point, steps) = (@code.sites[at].point, @code.sites[at].steps)
+  errors = @flow.graph.node(point).edges[1..]
+  likeliest = errors.find_max_by(edge => edge.count)
+  for index in 0..errors.size {
+    (target, cost) = @resolve(Jump { to: Label { point, rank: index + 1 }, steps })
+    Catch { kind, into, .. } = @code.sites[at].catches[index]
+    @code.sites[at].catches[index] = Catch { kind, into, target, cost }
+    if index == likeliest {
       @code.ops[at] = Op { ..@code.ops[at], error: kind, detail: into, target, cost }
     }
   }
