@@ -23,7 +23,8 @@ const min_watch = 512
 // These bound the memory that's used. A size is about a count of frames and variables.
 const max_position_size = 1024
 const max_graph_size = 1 << 17
-const node_size = 16
+const node_size = 12
+const edge_size = 4
 
 pub type Accelerator {
   pub readonly graph: Graph = Graph(),
@@ -87,10 +88,13 @@ pub fn Accelerator.record(
   // Outside a watch the usual paths run unseen, so counting then would favor the rare ones.
   known = @graph.node(from).edges.size
   @graph.record(program, max_depth, from, numbers, to, Int(@watched is not none))
+  added: Size = @graph.node(from).edges.size - known
+  @graph_size += edge_size * added
+  @charge(edge_size * known)
+
+  // A job that stays outside its plan for long has no code there, or the wrong constants.
   @steps_outside_plan += 1
-  if @graph.node(from).edges.size > known or @steps_outside_plan > (@plan?.margin else 0) {
-    @has_news = true
-  }
+  if added > 0 or @steps_outside_plan > (@plan?.margin else 0) { @has_news = true }
 
   @watched = match @watched {
     some(count) => count + 1
