@@ -22,7 +22,7 @@ pub type Job {
   accelerator: Accelerator = Accelerator(),
 }
   // No handler is ever asked while it's running, so none receives an error that it raised.
-  tested claim every later, inquiry in @inquiries {
+  claim every later, inquiry in @inquiries {
     every earlier in 0..later { @inquiries[earlier].handler != inquiry.handler }
   }
 

@@ -70,9 +70,7 @@ pub fn Graph.record(
   edge = step.edge_to(to, @position(to))
   if @node(from).edges.is_empty() and step.instruction() is :act(_, action) {
     // An action can't be taken back, so there has to be a way on if it succeeds.
-    var after = copy @position(from)
-    after.frames[after.top()].next += 1
-    next = @visit(program, after)
+    next = @visit(program, @position(from).following())
     again = Step { program, here: @position(from), numbers, max_depth }
     success = again.edge_to(next, @position(next))
     @nodes.value_at(from).action = action

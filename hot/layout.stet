@@ -143,16 +143,21 @@ fn Writer.branch(edit self, point: NodeId, guard: Guard) -> Op {
 
 // Uses `if_less` wherever it can, since the kernel is quickest with that.
 fn simplest(left: Value, comparison: Comparison, right: Value) -> (Kind, Value, Value) {
-  match (left, comparison, right) {
-    (_, :equal, _) => (:if_equal, left, right)
-    (_, :unequal, _) => (:if_unequal, left, right)
-    (_, :less, _) => (:if_less, left, right)
-    (_, :greater, _) => (:if_less, right, left)
-    (_, :at_most, _) => simplest(right, :at_least, left)
-    (_, :at_least, :constant(low)) if low > Int.min_value() => (:if_less, :constant(low - 1), left)
-    (:constant(high), :at_least, _) if high < Int.max_value() =>
-      (:if_less, right, :constant(high + 1))
-    (_, :at_least, _) => (:if_at_least, left, right)
+  match comparison {
+    :equal => (:if_equal, left, right)
+    :unequal => (:if_unequal, left, right)
+    :less => (:if_less, left, right)
+    :greater => (:if_less, right, left)
+    :at_least => simplest_at_least(left, right)
+    :at_most => simplest_at_least(right, left)
+  }
+}
+
+fn simplest_at_least(left: Value, right: Value) -> (Kind, Value, Value) {
+  match (left, right) {
+    (_, :constant(low)) if low > Int.min_value() => (:if_less, :constant(low - 1), left)
+    (:constant(high), _) if high < Int.max_value() => (:if_less, right, :constant(high + 1))
+    else => (:if_at_least, left, right)
   }
 }
 
@@ -189,8 +194,9 @@ fn Writer.emit_action(edit self, point: NodeId, action: Action) {
 
 // Returns an op that still needs its left side, and a cell for its result.
 fn Writer.arithmetic(edit self, operator: Operator, value: Value) -> Op {
+  // A sum can be part of a run, and a difference can't.
   if operator is :subtract and value is :constant(number) and number > Int.min_value() {
-    return @arithmetic(:add, :constant(-number))
+    return Op { kind: :add, right: @allocation.cell(:constant(-number)) }
   }
 
   right = @allocation.cell(value)

@@ -5,13 +5,23 @@ import ../handlers { Inquiry }
 import ../stack { Frame, Stack }
 
 // The calls that are in progress and the handlers that are running, with each error's detail at 0.
-pub data Position { frames: List<Frame>, inquiries: List<Inquiry> }
+pub type Position { pub readonly frames: List<Frame>, pub readonly inquiries: List<Inquiry> }
+  // So a job that's put back here has no handler running twice.
+  claim are_apart(@inquiries)
+
+spec fn are_apart(inquiries: [Inquiry]) -> Bool {
+  every later, inquiry in inquiries {
+    every earlier in 0..later { inquiries[earlier].handler != inquiry.handler }
+  }
+}
 
 // The place of one of a job's numbers in a list of them all. The globals come first, and then each
 // frame's registers. A running handler's registers have its error's detail just before them.
 pub type Variable = u32
 
 pub fn Position.new(stack: Stack, inquiries: [Inquiry]) -> Position {
+  proved require are_apart(inquiries)
+
   Position { frames: stack.frames, inquiries: inquiries.map(inquiry => with_detail(inquiry, 0)) }
 }
 
@@ -20,6 +30,13 @@ fn with_detail(inquiry: Inquiry, detail: Int) -> Inquiry {
 }
 
 pub fn Position.top(self) -> Size { @frames.size - 1 }
+
+// Returns the position after an instruction that doesn't jump, call or fail.
+pub fn Position.following(self) -> Position {
+  var frames = @frames
+  frames[@top()].next += 1
+  Position { frames, inquiries: @inquiries }
+}
 
 // Whether a jump or a restart took the job back to here from `last`, its position one step earlier.
 pub fn Position.is_back_from(self, last: Position) -> Bool {
@@ -71,6 +88,8 @@ pub fn Position.restore(
   edit globals: [Int],
   edit inquiries: List<Inquiry>,
 ) {
+  claim are_apart(inquiries)
+
   stack.frames = @frames
   inquiries = @inquiries
   globals.copy_from(numbers[..globals.size])
