@@ -1,6 +1,8 @@
 // Checks each stage of compiling a loop against what the interpreter does.
 
 import random
+import ./body { Body, Register }
+import ./builder { Builder }
 import ./hot/cells { Allocation, Cell }
 import ./hot/flow { Flow, Value }
 import ./hot/graph { Edge, Graph, NodeId, Source }
@@ -154,4 +156,45 @@ test "so do many jobs, which between them use every kind of op" {
   for seed in 0..300 { planned += compare_with_interpreter(seed, 60, edit kinds) }
   expect planned > 10_000
   expect Kind.all.filter(kind => not kinds.has(kind)) == []
+}
+
+// A job that calls itself `depth` deep, and there runs `write`'s instructions `passes` times.
+fn looping(depth: Int, passes: Int, write: fn(edit Body, Register) fails body.BuildError) -> Job {
+  var builder = Builder()
+  main = builder.declare("main", ["depth"])
+  builder.define(main, (edit f) => {
+    (left, total, pass) = (f.parameter(0), f.register("total"), f.register("pass"))
+    f.when(left, :greater, 0, (edit outer) => {
+      outer.compute(left, left, :subtract, 1)
+      outer.call(total, main, [left])
+      outer.return_value(total)
+    })
+
+    f.repeat_while(pass, :less, passes, (edit inner) => {
+      write(edit inner, total)
+      inner.compute(pass, pass, :add, 1)
+    })
+
+    f.return_value(total)
+  })
+
+  Job(builder.build(main), [depth])
+}
+
+test "a long loop is compiled unless it's too deep or too large, and its answer is the same" {
+  (depth, terms, is_compiled) =
+    each((0, 10, true), (20, 10, true), (2000, 10, false), (0, 1100, false), (0, 10_000, false))
+
+  passes = 3_000_000 / terms
+  var job = looping(depth, passes, (edit f, total) => {
+    for term in 1..=terms { f.compute(total, total, :add, term) }
+  })
+
+  // It's watched again every so often, as it would be in a longer run.
+  while job.run_for(100_000, (_, _) => panic("there's no host")) is none {
+    if not is_compiled { job.accelerator.rest = 0 }
+  }
+
+  expect job.state == :finished(passes * terms * (terms + 1) / 2)
+  expect (job.accelerator.plan is not none) == is_compiled
 }
