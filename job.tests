@@ -198,3 +198,51 @@ test "a long loop is compiled unless it's too deep or too large, and its answer 
   expect job.state == :finished(passes * terms * (terms + 1) / 2)
   expect (job.accelerator.plan is not none) == is_compiled
 }
+
+test "a loop that's only a handler choosing to retry is compiled too" {
+  var builder = Builder()
+  (failure, retry) = (builder.error_kind("failure"), builder.restart("retry"))
+  handler = builder.handler("handler", [], (edit f, _) => f.choose_if_offered(retry))
+  main = builder.function("main", [], (edit f) => {
+    (zero, again) = (f.register("zero"), f.label())
+    f.place(again)
+    f.with_handler(handler, (edit outer) => {
+      outer.with_restart(retry, resume_at: again, (edit inner) => inner.raise(failure, zero))
+    })
+  })
+
+  var job = Job(builder.build(main))
+  job.accelerator.rest = 0
+  expect job.run_for(10_001, (_, _) => panic("there's no host")) is none
+  expect job.accelerator.plan is not none and job.inquiries.size == 1
+}
+
+test "compiled code tells a division by zero from an overflow of the same division" {
+  var builder = Builder()
+  use_value = builder.restart("use value", takes_value: true)
+  handler = builder.handler("handler", [], (edit f, e) => f.choose_if_offered(use_value, e.kind))
+  main = builder.function("main", [], (edit f) => {
+    (pass, divisor, lowest) = (f.register("pass"), f.register("divisor"), f.register("lowest"))
+    (kind, total) = (f.register("kind"), f.register("total"))
+    f.set(lowest, Int.min_value())
+    f.repeat_while(pass, :greater, -2000, (edit body) => {
+      body.compute(divisor, pass, :remainder, 2)
+      body.with_handler(handler, (edit outer) => {
+        outer.with_restart(use_value, into: kind, (edit inner) => {
+          inner.compute(kind, lowest, :divide, divisor)
+        })
+      })
+
+      body.compute(total, total, :add, kind)
+      body.compute(pass, pass, :subtract, 1)
+    })
+
+    f.return_value(total)
+  })
+
+  // Every other pass divides by 0, whose kind is 1, and the rest by -1, whose kind is 0.
+  var job = Job(builder.build(main))
+  job.accelerator.rest = 0
+  expect job.run((_, _) => panic("there's no host")) == :finished(1000)
+  expect job.accelerator.plan is not none
+}
