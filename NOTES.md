@@ -22,6 +22,8 @@
    choose another.
 5. If every handler declines, the job waits, and a choice that's refused leaves it waiting as it was.
 6. Declaring restarts doesn't slow the loop: a job runs the same instructions with or without them.
+7. Compiling a loop changes nothing but its speed: the host gets the same calls in the same order,
+   a pause shows the same frames and values, and `run_for` counts the same instructions.
 
 ## Other rules
 

@@ -95,20 +95,41 @@ other error. `too_deep` is for a call past the job's `max_depth`, which is 10,00
 ## Speed
 
 Restarts and handlers compile to tables beside the code, which are only read once there's an error.
-bench/main.stet runs ten million records, each with a call and a host call. On one machine:
 
-| The job | Time for each record |
-|-|-|
-| declares nothing | 17 ns |
-| declares two restarts and a handler | 17 ns |
-| fails on every record, and the handler repairs it | 60 ns |
+A job starts in the interpreter. After about half a million instructions, the machine watches where
+it goes, and compiles the loops that it sees to a leaner bytecode (hot/). That has no calls, returns
+or copies, and a handler's repair is one more path through the loop. For anything that it hasn't
+seen, or a pause, it rebuilds the frames and lets the interpreter go on. A caller sees no difference,
+even in the count of instructions for `run_for`.
 
-Finding a handler or a restart takes time in proportion to the number of frames that are passed.
+These are the times for each record, on one machine. The first three are from bench/main.stet, where
+a record takes a call and a host call. The last two are from bench/overnight.stet, a report on 50
+million accounts, where it takes five calls and three host calls. That runs in about 0.5 MB.
+
+| The job | Interpreted | With compiled loops |
+|-|-|-|
+| declares nothing | 20 ns | 6.5 ns |
+| declares two restarts and a handler | 20 ns | 6.5 ns |
+| fails on every record, and the handler repairs it | 70 ns | 12 ns |
+| is the report, with one record in a thousand to repair | 110 ns | 14 ns |
+| is the report, with every record to repair | 175 ns | 18 ns |
+
+Some jobs gain little or nothing: a recursion that has no loop, a loop with thousands of instructions
+or over about a thousand frames, registers and globals, one whose branches can't be predicted, and a
+job that's run in slices of under a few thousand instructions. In bench/shapes.stet those take at
+most a tenth longer than in the interpreter alone, and up to 2 MB more memory.
+
+In the interpreter, finding a handler or a restart takes time in proportion to the number of frames
+that are passed.
 
 ## What's proved
 
 These hold for calls that return, and take the builder's tables as given. Those about a running job
 were checked with the hosts in this package's own programs.
+
+They cover every pause and every operator's choice, and each error that the interpreter handles. In a
+compiled loop, a handler's start and its choice repeat what these steps did earlier in the same
+place. That the repetition is faithful is only tested.
 
 - The search for options finds exactly the restarts that are active and whose conditions pass, from
   the innermost outward.
@@ -120,7 +141,8 @@ were checked with the hosts in this package's own programs.
   frame's registers. While a handler runs, the frames under it stay in place.
 - From where it starts, the search for a handler picks the innermost that may be asked, and the job
   pauses only if there's none.
-- A handler is never asked while it's running, so it never receives an error that it raised.
+- The interpreter never asks a handler while it's running, so it never receives an error that it
+  raised. Nor does compiled code ever hand back a job in which one handler is running twice.
 
 ## What's only tested
 
@@ -133,8 +155,13 @@ were checked with the hosts in this package's own programs.
 - That a Pause shows what the search found.
 - That declaring restarts and handlers adds no instructions.
 
-For those, thousands of random jobs are compared with a plain interpreter, on every call, pause and
-register that can be seen. Scripts run ten million records, and an error a million calls deep.
+For those, thousands of random jobs are compared with a plain model, on every call, pause and
+register that can be seen.
+
+Compiled loops are only tested too. Random looping jobs are run both with them and in the interpreter
+alone, in slices of random sizes. Their host calls and pauses have to match, and so does every frame,
+register and global after each slice. Scripts run the report's 50 million records on both feeds, the
+demo's ten million, and an error a million calls deep.
 
 Indexes are checked at run time. Use a handle, such as a Restart or an ErrorKind, only with the
 builder that made it. Handles are numbers, so another builder's is only caught when it's out of
