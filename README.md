@@ -99,8 +99,8 @@ Restarts and handlers compile to tables beside the code, which are only read onc
 A job starts in the interpreter. After about half a million instructions, the machine watches where
 it goes, and compiles the loops that it sees to a leaner bytecode (hot/). That has no calls, returns
 or copies, and a handler's repair is one more path through the loop. For anything that it hasn't
-seen, or a pause, it rebuilds the frames and lets the interpreter go on. A caller sees no difference,
-even in the count of instructions for `run_for`.
+seen, or a pause, it rebuilds the frames and lets the interpreter go on. A caller sees no
+difference, even in the count of instructions for `run_for`.
 
 These are the times for each record, on one machine. The first three are from bench/main.stet, where
 a record takes a call and a host call. The last two are from bench/overnight.stet, a report on 50
@@ -114,10 +114,10 @@ million accounts, where it takes five calls and three host calls. That runs in a
 | is the report, with one record in a thousand to repair | 110 ns | 14 ns |
 | is the report, with every record to repair | 175 ns | 18 ns |
 
-Some jobs gain little or nothing: a recursion that has no loop, a loop with thousands of instructions
-or over about a thousand frames, registers and globals, one whose branches can't be predicted, and a
-job that's run in slices of under a few thousand instructions. In bench/shapes.stet those take at
-most a tenth longer than in the interpreter alone, and up to 2 MB more memory.
+Some jobs gain little or nothing: a recursion that has no loop, a loop with thousands of
+instructions or over about a thousand frames, registers and globals, one whose branches can't be
+predicted, and a job that's run in slices of under a few thousand instructions. In bench/shapes.stet
+those take at most a tenth longer than in the interpreter alone, and up to 2 MB more memory.
 
 In the interpreter, finding a handler or a restart takes time in proportion to the number of frames
 that are passed.
@@ -127,8 +127,8 @@ that are passed.
 These hold for calls that return, and take the builder's tables as given. Those about a running job
 were checked with the hosts in this package's own programs.
 
-They cover every pause and every operator's choice, and each error that the interpreter handles. In a
-compiled loop, a handler's start and its choice repeat what these steps did earlier in the same
+They cover every pause and every operator's choice, and each error that the interpreter handles. In
+a compiled loop, a handler's start and its choice repeat what these steps did earlier in the same
 place. That the repetition is faithful is only tested.
 
 - The search for options finds exactly the restarts that are active and whose conditions pass, from
@@ -158,10 +158,10 @@ place. That the repetition is faithful is only tested.
 For those, thousands of random jobs are compared with a plain model, on every call, pause and
 register that can be seen.
 
-Compiled loops are only tested too. Random looping jobs are run both with them and in the interpreter
-alone, in slices of random sizes. Their host calls and pauses have to match, and so does every frame,
-register and global after each slice. Scripts run the report's 50 million records on both feeds, the
-demo's ten million, and an error a million calls deep.
+Compiled loops are only tested too. Random looping jobs are run both with them and in the
+interpreter alone, in slices of random sizes. Their host calls and pauses have to match, and so does
+every frame, register and global after each slice. Scripts run the report's 50 million records on
+both feeds, the demo's ten million, and an error a million calls deep.
 
 Indexes are checked at run time. Use a handle, such as a Restart or an ErrorKind, only with the
 builder that made it. Handles are numbers, so another builder's is only caught when it's out of

@@ -1,6 +1,5 @@
 // Runs compiled code. It has no frames, and only does the arithmetic, tests and host calls.
 
-import hint
 import ../bytecode { ErrorKind, Fault, HostFunction, division_by_zero, overflow }
 import ../interpreter { Reply }
 import ./cells { Cell, Cells }
@@ -91,8 +90,6 @@ pub fn run<E>(
   edit home: Machine?,
   host: fn(HostFunction, [Int]) -> Reply fails E,
 ) -> Fault? fails E {
-  hint.no_inline()
-
   // The machine is moved to a local so that it stays in the processor's registers.
   var machine = home.take() else panic("it's always put back")
   var arguments = List<Int>()
@@ -221,7 +218,8 @@ inline fn Machine.dispatch<E>(
           and @ask_2(next[2], first, host)
       }
       :ask_many => {
-        gather(edit arguments, code.sites[@at].arguments, @cells.value)
+        arguments.clear()
+        for cell in code.sites[@at].arguments { arguments.push(@cells.value[cell]) }
         _ = @accept(op, host(op.function, arguments))
       }
       :jump => @jump_if(next, 0, true)
@@ -231,13 +229,6 @@ inline fn Machine.dispatch<E>(
       :if_unequal => @jump_if(next, 0, @left(op) != @right(op))
     }
   }
-}
-
-// This is kept out of the loop so that it doesn't take up the loop's registers.
-fn gather(edit arguments: List<Int>, from: [Cell], cells: Cells) {
-  hint.no_inline()
-  arguments.clear()
-  for cell in from { arguments.push(cells[cell]) }
 }
 
 inline fn Machine.left(self, op: Op) -> Int { @cells.value[op.left] }
