@@ -84,15 +84,16 @@ pub data Code { ops: List<Op> = [], sites: List<Site> = [] }
 pub data Machine { cells: Box<Cells>, at: Size = 0, budget: Size = 0 }
 
 // Runs until an op can't go on, and leaves the machine at it. That op has had no effect, unless
-// it's a host call. If the host answered with an error, this returns it.
+// it's a host call. If the host answered with an error, this returns it. `arguments` is only
+// scratch space, which would take up the loop's registers if it were a local.
 pub fn run<E>(
   code: Code,
   edit home: Machine?,
+  edit arguments: List<Int>,
   host: fn(HostFunction, [Int]) -> Reply fails E,
 ) -> Fault? fails E {
   // The machine is moved to a local so that it stays in the processor's registers.
   var machine = home.take() else panic("it's always put back")
-  var arguments = List<Int>()
   fault = machine.run(code, edit arguments, host) catch failure {
     home = machine
     fail failure

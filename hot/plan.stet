@@ -17,6 +17,7 @@ pub type Plan {
   pub readonly code: Code,
   points: Map<NodeId, Point>,
   machine: Machine?,
+  arguments: List<Int> = [],
   first_constant: Size,
   pub readonly margin: Size,
 }
@@ -66,7 +67,7 @@ pub fn Plan.enter(edit self, node: NodeId, numbers: [Int], steps: Size) -> Bool 
 // Runs until the interpreter is needed. If the host failed, or answered with an error that this
 // returns, the job is left just before that call.
 pub fn Plan.run<E>(edit self, host: fn(HostFunction, [Int]) -> Reply fails E) -> Fault? fails E {
-  kernel.run(@code, edit @machine, host)
+  kernel.run(@code, edit @machine, edit @arguments, host)
 }
 
 // Where a run left the job, its variables there, and how many of its instructions are left.
