@@ -1,11 +1,26 @@
 // A plain interpreter for Scripts, written from the spec. It walks the tree, keeps lists of the
-// handlers and restarts that are in force, as Common Lisp does, and unwinds by failing.
+// handlers and restarts that are in force, as Common Lisp does, and unwinds and jumps by failing.
 
 import restarts { Comparison }
-import ./scripts { Ended, HandlerBlock, Outside, RestartBlock, Script, Side, Statement }
+import ./outside { Event, HostDown, Log, Option, Outside, View }
+import ./scripts { HandlerBlock, Operand, RestartBlock, Routine, Script, Side, Statement, Test }
+
+// What the host and the operator saw, and how often a handler was asked.
+pub data Run { log: Log = [], handler_calls: Int = 0 }
 
 data Call { name: Text, registers: List<Int> }
-data World { outside: Outside = Outside {}, calls: List<Call> = [], global: Int = 0 }
+
+// `steps` is how many instructions have run in the current slice. After a jump, statements are
+// passed over until the label that's `sought`.
+data World {
+  outside: Outside,
+  slices: List<Size>,
+  run: Run = Run {},
+  steps: Int = 0,
+  calls: List<Call> = [],
+  globals: List<Int> = List.filled(scripts.global_count, 0),
+  sought: Int? = none,
+}
 
 data Handling { block: HandlerBlock, call: Int }
 data Declared { block: RestartBlock, call: Int }
@@ -24,16 +39,50 @@ data Context {
 // `target` is a position in the list of restarts.
 data Unwind { target: Int, value: Int }
 data Return { value: Int }
+data Jump { label: Int }
+data Ended {}
 
-// Returns all that the host and the operator see of a run.
-pub fn observe(script: Script) -> List<Text> {
-  var world = World {}
+// Runs a Script in slices of these many instructions, or until it can't go on.
+pub fn observe(script: Script, outside: Outside, slices: [Size]) -> Run {
+  var world = World { outside, slices: slices.list() }
+  main = script.functions[0]
   {
-    value = call(script, edit world, Context {}, "function 0", script.functions[0], [1, 0, 0])
-    world.outside.note("finished {value}")
+    arguments = List.filled(main.parameter_count, 1)
+    value = call(script, edit world, Context {}, "function 0", main, arguments)
+    world.end_slice(:finished(value))
   } catch _ {}
 
-  world.outside.log
+  world.run
+}
+
+fn World.end_slice(edit self, take event: Event) {
+  @run.log.push((event, @outside.digest))
+  @steps = 0
+  if @run.log.size == @slices.size { fail Ended {} }
+}
+
+// Comes before each instruction. Declaring a restart, a handler or a label isn't one.
+fn World.count_instruction(edit self) {
+  if @steps == @slices[@run.log.size] { @end_slice(:running) }
+  @steps += 1
+}
+
+fn World.get(self, register: Int) -> Int { @calls[@calls.size - 1].registers[register] }
+
+fn World.set(edit self, register: Int, value: Int) {
+  @calls[@calls.size - 1].registers[register] = value
+}
+
+fn World.read(self, operand: Operand) -> Int {
+  match operand {
+    :register(register) => @get(register)
+    :constant(value) => value
+  }
+}
+
+fn World.passes(edit self, test: Test) -> Bool {
+  @count_instruction()
+  compare(@get(test.left), test.comparison, @read(test.right))
 }
 
 fn call(
@@ -41,110 +90,131 @@ fn call(
   edit world: World,
   context: Context,
   name: Str,
-  body: [Statement],
-  registers: [Int],
+  routine: Routine,
+  arguments: [Int],
 ) -> Int fails Unwind | Ended {
-  world.calls.push(Call { name, registers: registers.list() })
-  world.outside.note("enter {name} {registers}")
-  value = {
-    run(script, edit world, context, body)
-    0
-  } catch Return(returned) {
-    returned.value
-  }
+  registers = arguments.list() + List.filled(routine.register_count - arguments.size, 0)
+  world.calls.push(Call { name, registers })
+  loop {
+    value = {
+      run(script, edit world, context, routine.body)
+      world.count_instruction()
+      0
+    } catch exit {
+      match exit {
+        Return(returned) => returned.value
+        Jump(jump) => {
+          world.sought = jump.label
+          continue
+        }
+        else => fail exit
+      }
+    }
 
-  _ = world.calls.pop()
-  value
+    _ = world.calls.pop()
+    return value
+  }
 }
 
 fn run(script: Script, edit world: World, context: Context, body: [Statement])
-    fails Unwind | Ended | Return {
+    fails Unwind | Ended | Return | Jump {
   here = world.calls.size - 1
-  for statement in body {
-    before = copy world.calls[here].registers
+  for at, statement in body {
+    if world.sought is some(label) and not scripts.labels_in(body[at..at + 1]).has(label) {
+      continue
+    }
+
     match statement {
-      :set(into, value) => world.calls[here].registers[into] = value
-      :store(from) => world.global = before[from]
-      :give(from) => fail Return { value: before[from] }
-      :raise(kind, detail) => signal(script, edit world, context, kind, before[detail])
-      :compute(into, left, operator, right) => {
-        (a, b) = (i128(before[left]), i128(before[right]))
-        if b == 0 and operator is :divide | :remainder {
-          signal(script, edit world, context, 1, before[left])
-        }
-
-        exact = match operator {
-          :add => a + b
-          :subtract => a - b
-          :multiply => a * b
-          :divide => a / b
-          :remainder => a % b
-        }
-
-        value = Int.of(exact) else signal(script, edit world, context, 0, before[left])
-        world.calls[here].registers[into] = value
-      }
-      :call_host(into, argument) => {
-        value =
-          world.outside.answer(before[argument]) else signal(script, edit world, context, 3, 1)
-        world.calls[here].registers[into] = value
-      }
-      :call(into, function, argument) => {
-        if context.depth == scripts.max_depth {
-          signal(script, edit world, context, 2, scripts.max_depth)
-        }
-
-        deeper = Context { ..context, depth: context.depth + 1 }
-        value = call(
-          script,
-          edit world,
-          deeper,
-          "function {function}",
-          script.functions[function],
-          [before[argument], 0, 0],
-        )
-        world.calls[here].registers[into] = value
-      }
-      :choose(restart, value) => if context.raised.last() is some(error) {
-        for target in offered(world, error.restarts, error.kind, error.detail) {
-          if error.restarts[target].block.restart == restart {
-            fail Unwind { target, value: before[value] }
-          }
-        }
-      }
-      :when(left, comparison, right, inside) => if compare(before[left], comparison, right) {
+      :place(_) => world.sought = none
+      :jump_if(test, label) => if world.passes(test) { fail Jump { label } }
+      :when(test, inside) => if world.sought is not none or world.passes(test) {
         run(script, edit world, context, inside)
+      }
+      :repeat_while(test, inside) => {
+        // A loop begins with a jump to its test.
+        if world.sought is none { world.count_instruction() }
+        while world.sought is not none or world.passes(test) {
+          run(script, edit world, context, inside)
+        }
       }
       :with_handler(block, inside) => {
         var inner = context
         inner.handlers.push(Handling { block, call: here })
         run(script, edit world, inner, inside)
       }
-      :with_restart(block, inside) => with_restart(script, edit world, context, block, inside)
+      :with_restart(block, inside) => {
+        var inner = context
+        inner.restarts.push(Declared { block, call: here })
+        run(script, edit world, inner, inside) catch Unwind(unwind) {
+          if unwind.target != context.restarts.size { fail unwind }
+          world.calls.truncate(here + 1)
+          if block.restart == 0 { world.set(block.into, unwind.value) }
+          if block.resume_at is some(label) { fail Jump { label } }
+        }
+      }
+      else => perform(script, edit world, context, statement)
     }
   }
 }
 
-fn with_restart(
-  script: Script,
-  edit world: World,
-  context: Context,
-  block: RestartBlock,
-  body: [Statement],
-) fails Unwind | Ended | Return {
-  here = world.calls.size - 1
-  var inner = context
-  inner.restarts.push(Declared { block, call: here })
-  loop {
-    world.outside.note("attempt")
-    run(script, edit world, inner, body) catch Unwind(unwind) {
-      if unwind.target != context.restarts.size { fail unwind }
-      world.calls.truncate(here + 1)
-      if block.restart == 0 { world.calls[here].registers[block.into] = unwind.value }
-      if block.restart == 2 { continue }
-    }
+fn perform(script: Script, edit world: World, context: Context, statement: Statement)
+    fails Unwind | Ended | Return | Jump {
+  world.count_instruction()
+  match statement {
+    :set(into, operand) => world.set(into, world.read(operand))
+    :load(into, global) => world.set(into, world.globals[global])
+    :store(global, from) => world.globals[global] = world.get(from)
+    :jump(label) => fail Jump { label }
+    :give(from) => fail Return { value: world.get(from) }
+    :raise(kind, detail) => signal(script, edit world, context, kind, world.get(detail))
+    :compute(into, left, operator, right) => {
+      (a, b) = (i128(world.get(left)), i128(world.read(right)))
+      if b == 0 and operator is :divide | :remainder {
+        signal(script, edit world, context, 1, Int(a))
+      }
 
-    return
+      exact = match operator {
+        :add => a + b
+        :subtract => a - b
+        :multiply => a * b
+        :divide => a / b
+        :remainder => a % b
+      }
+
+      value = Int.of(exact) else signal(script, edit world, context, 0, Int(a))
+      world.set(into, value)
+    }
+    :call_host(into, arguments) => loop {
+      values = arguments.map(register => world.get(register))
+      answer = world.outside.answer(values) catch HostDown(_) {
+        world.end_slice(:host_failed)
+        world.count_instruction()
+        continue
+      }
+
+      match answer {
+        :value(value) => return world.set(into, value)
+        :error(kind, detail) => signal(script, edit world, context, kind, detail)
+      }
+    }
+    :call(into, function, arguments) => {
+      if context.depth == script.max_depth {
+        signal(script, edit world, context, 2, script.max_depth)
+      }
+
+      deeper = Context { ..context, depth: context.depth + 1 }
+      (callee, values) = (script.functions[function], arguments.map(a => world.get(a)))
+      value = call(script, edit world, deeper, "function {function}", callee, values)
+      world.set(into, value)
+    }
+    :choose(restart, value) => if context.raised.last() is some(error) {
+      for target in offered(world, error.restarts, error.kind, error.detail) {
+        if error.restarts[target].block.restart == restart {
+          fail Unwind { target, value: world.get(value) }
+        }
+      }
+    }
+    else => panic("`run` does the rest")
   }
 }
 
@@ -159,29 +229,38 @@ fn signal(script: Script, edit world: World, context: Context, kind: Int, detail
 
     var inner = Context { ..context, handlers: context.handlers[..position].list(), depth: 1 }
     inner.raised.push(Raised { kind, detail, handler, restarts: context.restarts })
-    argument = world.calls[handling.call].registers[handling.block.argument]
-    _ = call(script, edit world, inner, "handler {handler}", script.handlers[handler], [
-      argument,
-      kind,
-      detail,
-    ])
+    owner = world.calls[handling.call]
+    arguments = handling.block.arguments.map(register => owner.registers[register]) + [kind, detail]
+    world.run.handler_calls += 1
+    _ = call(script, edit world, inner, "handler {handler}", script.handlers[handler], arguments)
   }
 
   targets = offered(world, context.restarts, kind, detail)
   errors = [(kind, detail)] + context.raised.reversed().map(error => (error.kind, error.detail))
-  options = targets.map(target => {
-    declared = context.restarts[target]
-    "{scripts.restart_names[declared.block.restart]} {world.calls.size - 1 - declared.call}"
-  })
+  view = View {
+    errors: errors.map(((code, value)) => (Text(scripts.error_names[code]), value)),
+    options: targets.map(target => option_for(world, context.restarts[target])),
+    frames: world.calls.reversed().map(frame => (frame.name, frame.registers)),
+    globals: world.globals,
+  }
 
-  frames = world.calls.reversed().map(frame => "{frame.name} {frame.registers}")
-  pick = world.outside.pick(
-    errors.map(((code, value)) => "{scripts.error_names[code]} {value}"),
-    options,
-    frames,
-    world.global,
-  )
-  fail Unwind { target: targets[pick], value: 2 }
+  if targets.is_empty() {
+    world.end_slice(:paused(view))
+    fail Ended {}
+  }
+
+  (position, value) = world.outside.pick(targets.size)
+  world.end_slice(:paused(view))
+  fail Unwind { target: targets[position], value }
+}
+
+fn option_for(world: World, declared: Declared) -> Option {
+  Option {
+    name: scripts.restart_names[declared.block.restart],
+    takes_value: declared.block.restart == 0,
+    function: world.calls[declared.call].name,
+    discards: world.calls.size - 1 - declared.call,
+  }
 }
 
 fn offered(world: World, active: [Declared], kind: Int, detail: Int) -> List<Int> {
@@ -191,9 +270,9 @@ fn offered(world: World, active: [Declared], kind: Int, detail: Int) -> List<Int
     applies(declared.block.errors, kind)
       and declared.block.only_if.all(((left, comparison, right)) => {
         compare(
-          value_of(left, registers, world.global, detail),
+          value_of(left, registers, world.globals, detail),
           comparison,
-          value_of(right, registers, world.global, detail),
+          value_of(right, registers, world.globals, detail),
         )
       })
   })
@@ -201,10 +280,10 @@ fn offered(world: World, active: [Declared], kind: Int, detail: Int) -> List<Int
 
 fn applies(kinds: [Int], kind: Int) -> Bool { kinds.size == 0 or kinds.has(kind) }
 
-fn value_of(side: Side, registers: [Int], global: Int, detail: Int) -> Int {
+fn value_of(side: Side, registers: [Int], globals: [Int], detail: Int) -> Int {
   match side {
     :register(number) => registers[number]
-    :global => global
+    :global(number) => globals[number]
     :constant(value) => value
     :detail => detail
   }
