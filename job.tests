@@ -9,7 +9,9 @@ import ./hot/graph { Edge, Graph, NodeId, Source }
 import ./hot/kernel { Kind }
 import ./hot/plan { Plan }
 import ./hot/position { Position }
-import ./tests/loops { Sample }
+import ./tests/loops
+import ./tests/model
+import ./tests/samples { Sample }
 
 fn Job.position(self) -> Position { Position(@stack, @inquiries) }
 
@@ -39,7 +41,7 @@ fn Edge.predict(self, numbers: [Int], count: Size) -> List<Int?> {
 fn record_step(edit sample: Sample, edit steps: Graph) -> (NodeId, NodeId)? {
   if sample.job.state is not :running { return none }
   (from, before) = (steps.visit(sample.job.program, sample.job.position()), sample.job.numbers())
-  if sample.run_for(1) != "running" { return none }
+  if sample.run_for(1) != :running { return none }
   to = steps.visit(sample.job.program, sample.job.position())
   steps.record(sample.job.program, sample.job.max_depth, from, before, to, 1)
   (from, to)
@@ -105,7 +107,7 @@ test "compiled code stops where the interpreter does after as many instructions"
   fault = compiled.run((function, arguments) => host.answer(function, arguments)) catch _ { return }
 
   stop = compiled.stop()
-  expect sample.run_for(1000 - stop.steps_left) == "running"
+  expect sample.run_for(1000 - stop.steps_left) == :running
   expect sample.job.position() == steps.position(stop.node)
   expect sample.job.numbers() == stop.numbers
 
@@ -117,19 +119,22 @@ test "compiled code stops where the interpreter does after as many instructions"
   expect sample.host == host
 }
 
-// Runs a job in random slices both ways, and compares all of its state after each. The compiled one
-// never rests, and gets a new plan every so often. Returns how many slices ended with a plan, and
-// adds their kinds of op to `kinds`.
+// Keeps a job from resting, and every so often gives it a new plan that starts wherever it is.
+fn Job.spur(edit self, edit rng: random.Rng) {
+  @accelerator.rest = 0
+  if @state is :running and rng.chance(0.1) and @visit() is some(node) {
+    @accelerator.compile(node, @numbers())
+  }
+}
+
+// Runs a job in random slices both ways, and compares all of its state after each. Returns how
+// many slices ended with a plan, and adds their kinds of op to `kinds`.
 fn compare_with_interpreter(seed: Int, slices: Int, edit kinds: Set<Kind>) -> Int {
   var fast = loops.generate(seed), rng = random.new(seed), planned = 0
   var plain = copy fast
   plain.job.accelerator.rest = 1 << 56
   for _ in 0..slices {
-    fast.job.accelerator.rest = 0
-    if fast.job.state is :running and rng.chance(0.1) and fast.job.visit() is some(node) {
-      fast.job.accelerator.compile(node, fast.job.numbers())
-    }
-
+    fast.job.spur(edit rng)
     steps: Size = rng.between(1, 600)
     expect fast.run_for(steps) == plain.run_for(steps)
     expect fast.host == plain.host and fast.job.state == plain.job.state
@@ -156,6 +161,21 @@ test "so do many jobs, which between them use every kind of op" {
   for seed in 0..300 { planned += compare_with_interpreter(seed, 60, edit kinds) }
   expect planned > 10_000
   expect Kind.all.filter(kind => not kinds.has(kind)) == []
+}
+
+// Unlike the interpreter, the model shares no code with the compiler, or with the builder.
+fn compare_with_model(seed: Int) {
+  var sample = loops.generate(seed), rng = random.new(seed)
+  slices: List<Size> = List.filled_by(40, _ => rng.between(1, 600))
+  expected = model.observe(loops.script(seed), loops.host(seed), slices)
+  expect sample.observe(slices, (edit job) => job.spur(edit rng)) == expected.log
+}
+
+test "a job whose loops are compiled agrees with the model" (seed: Int) { compare_with_model(seed) }
+
+test "many of them do" {
+  set_time_limit(120s)
+  for seed in 300..600 { compare_with_model(seed) }
 }
 
 // A job that calls itself `depth` deep, and there runs `write`'s instructions `passes` times.
