@@ -12,6 +12,7 @@ import ./hot/position { Position }
 import ./tests/loops
 import ./tests/model
 import ./tests/samples { Sample }
+import ./tests/tangles
 
 fn Job.position(self) -> Position { Position(@stack, @inquiries) }
 
@@ -127,10 +128,9 @@ fn Job.spur(edit self, edit rng: random.Rng) {
   }
 }
 
-// Runs a job in random slices both ways, and compares all of its state after each. Returns how
-// many slices ended with a plan, and adds their kinds of op to `kinds`.
-fn compare_with_interpreter(seed: Int, slices: Int, edit kinds: Set<Kind>) -> Int {
-  var fast = loops.generate(seed), rng = random.new(seed), planned = 0
+// Runs a job in random slices both ways, and compares all of its state after each.
+fn compare_with_interpreter(seed: Int, slices: Int, edit reach: Reach) {
+  var fast = loops.generate(seed), rng = random.new(seed)
   var plain = copy fast
   plain.job.accelerator.rest = 1 << 56
   for _ in 0..slices {
@@ -142,40 +142,74 @@ fn compare_with_interpreter(seed: Int, slices: Int, edit kinds: Set<Kind>) -> In
     expect fast.job.position() == plain.job.position()
     expect fast.job.numbers() == plain.job.numbers()
     if fast.job.accelerator.plan is some(compiled) {
-      planned += 1
-      for op in compiled.code.ops { kinds.add(op.kind) }
+      reach.add(fast.job.accelerator.graph, compiled)
+    }
+  }
+}
+
+// How many slices have ended with a plan, and with one that has each of the hard cases.
+data Reach {
+  kinds: Set<Kind> = Set(),
+  plans: Int = 0,
+  nested_handlers: Int = 0,
+  handlers_of_handlers: Int = 0,
+  host_overflows: Int = 0,
+}
+
+fn Reach.add(edit self, steps: Graph, compiled: Plan) {
+  var is_nested = false, is_handlers_own = false, has_overflow = false
+  for at, site in compiled.code.sites {
+    @kinds.add(compiled.code.ops[at].kind)
+    if steps.position(site.point).inquiries is [first, second, ..] {
+      is_nested = true
+      if second.place.frame == first.depth { is_handlers_own = true }
+    }
+
+    if steps.node(site.point).action is some(:call_host(_, _)) {
+      if site.catches.any(entry => entry.kind == bytecode.overflow) { has_overflow = true }
     }
   }
 
-  planned
+  @plans += 1
+  @nested_handlers += Int(is_nested)
+  @handlers_of_handlers += Int(is_handlers_own)
+  @host_overflows += Int(has_overflow)
 }
 
 test "a job does just the same when its loops are compiled" (seed: Int) {
-  var kinds = Set<Kind>()
-  _ = compare_with_interpreter(seed, 40, edit kinds)
+  var reach = Reach {}
+  compare_with_interpreter(seed, 40, edit reach)
 }
 
-test "so do many jobs, which between them use every kind of op" {
+test "so do many jobs, which between them use every kind of op and reach the hard cases" {
   set_time_limit(120s)
-  var planned = 0, kinds = Set<Kind>()
-  for seed in 0..300 { planned += compare_with_interpreter(seed, 60, edit kinds) }
-  expect planned > 10_000
-  expect Kind.all.filter(kind => not kinds.has(kind)) == []
+  var reach = Reach {}
+  for seed in 0..300 { compare_with_interpreter(seed, 60, edit reach) }
+  expect reach.plans > 10_000
+  expect Kind.all.filter(kind => not reach.kinds.has(kind)) == []
+  expect reach.nested_handlers > 500 and reach.handlers_of_handlers > 100
+  expect reach.host_overflows > 500
 }
 
 // Unlike the interpreter, the model shares no code with the compiler, or with the builder.
-fn compare_with_model(seed: Int) {
-  var sample = loops.generate(seed), rng = random.new(seed)
+fn compare_with_model(seed: Int, is_tangle: Bool) {
+  var rng = random.new(seed)
+  script = if is_tangle { tangles.generate(edit rng) } else { loops.script(seed) }
   slices: List<Size> = List.filled_by(40, _ => rng.between(1, 600))
-  expected = model.observe(loops.script(seed), loops.host(seed), slices)
+  expected = model.observe(script, loops.host(seed), slices)
+
+  var sample = Sample(script, loops.host(seed))
   expect sample.observe(slices, (edit job) => job.spur(edit rng)) == expected.log
 }
 
-test "a job whose loops are compiled agrees with the model" (seed: Int) { compare_with_model(seed) }
+test "a job whose loops are compiled agrees with the model" (seed: Int) {
+  compare_with_model(seed, each(false, true))
+}
 
 test "many of them do" {
   set_time_limit(120s)
-  for seed in 300..600 { compare_with_model(seed) }
+  is_tangle = each(false, true)
+  for seed in 300..600 { compare_with_model(seed, is_tangle) }
 }
 
 // A job that calls itself `depth` deep, and there runs `write`'s instructions `passes` times.

@@ -70,10 +70,11 @@ fn Author.add_function(edit self, number: Int) {
 }
 
 fn Author.add_handler(edit self) {
-  @begin(3)
-  var body = @block(0, true)
+  count: Size = @rng.below(4)
+  @begin(count + 2)
+  var body = @block(@rng.below(3), true)
   for _ in 0..@rng.below(4) { body.push(@choice()) }
-  @script.handlers.push(@finish(1, body))
+  @script.handlers.push(@finish(count, body))
 }
 
 fn Author.begin(edit self, given: Size) {
@@ -117,10 +118,11 @@ fn Author.wrap(edit self, take inside: List<Statement>, counter: Int) -> List<St
     3..=4 if not @script.handlers.is_empty() => [:with_handler(@handler_block(), inside)]
     else => {
       (restart, start) = (@rng.below(3), @label())
+      elsewhere: Int? = if @rng.chance(0.2) { @later_label() } else { none }
       block = RestartBlock {
         restart,
         into: @register(),
-        resume_at: if restart == 2 { start } else { none },
+        resume_at: if restart == 2 { start } else { elsewhere },
         errors: @kinds(),
         only_if: List.filled_by(@rng.below(3), _ => (@side(), @comparison(), @side())),
       }
@@ -152,10 +154,7 @@ fn Author.statements(edit self, may_leave: Bool) -> List<Statement> {
       callee = @rng.choice(@callees) else return []
       [:call(a, callee, @arguments(@script.functions[callee].parameter_count))]
     }
-    20 => {
-      @unplaced.push(@label())
-      [:jump_if(@test(), @unplaced[@unplaced.size - 1])]
-    }
+    20 => [:jump_if(@test(), @later_label())]
     21 => [@choice()]
     22 if may_leave => [:give(a)]
 
@@ -164,7 +163,7 @@ fn Author.statements(edit self, may_leave: Bool) -> List<Statement> {
       sums = List.filled_by(@rng.between(1, 2), _ => @compute(@register(), a, :add))
       [Statement.when(@test(), [:set(a, :constant(@number()))])] + sums
     }
-    else => [:when(@test(), [:raise(@rng.between(3, 4), b)])]
+    else => [:when(@test(), [:raise(@rng.below(5), b)])]
   }
 }
 
@@ -181,6 +180,12 @@ fn Author.handler_block(edit self) -> HandlerBlock {
 fn Author.label(edit self) -> Int {
   @label_count += 1
   @label_count
+}
+
+fn Author.later_label(edit self) -> Int {
+  label = @label()
+  @unplaced.push(label)
+  label
 }
 
 fn Author.choice(edit self) -> Statement { :choose(@rng.below(3), @register()) }

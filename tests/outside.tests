@@ -13,7 +13,10 @@ pub fn Outside.answer(edit self, arguments: [Int]) -> Answer {
   draw = @draw()
   if draw % 997 == 0 { fail HostDown {} }
   number = number_from(draw >> 8)
-  if (draw >> 4) % @error_odds == 0 { :error(3 + draw % 2, number) } else { :value(number) }
+  if (draw >> 4) % @error_odds != 0 { return :value(number) }
+
+  // The first three kinds are the machine's own.
+  :error([0, 0, 1, 2, 3, 3, 3, 4, 4][@draw() % 9], number)
 }
 
 // Returns the position of the option that the operator chooses, and a value in case it takes one.
