@@ -3,12 +3,21 @@
 
 pub type Shift = u8 where it < 63
 
+pub type Factor = Int where it <= 0
+
 // For a divisor d that's just over 2^shift or up to twice that, `factor` is 2^(64 + shift) / d,
 // plus 1, less 2^64.
-pub data Reciprocal { factor: Int = 0, shift: Shift = 0 }
+pub data Reciprocal { factor: Factor = 0, shift: Shift = 0 }
+
+pub spec fn Reciprocal.is_of(self, divisor: Int) -> Bool {
+  (1 << @shift) < divisor <= 2 * (1 << @shift)
+    and 0 < (@factor + (1 << 64)) * divisor - (1 << 64) * (1 << @shift) <= divisor
+}
 
 // Returns none for a divisor below 2.
 pub fn Reciprocal.of(divisor: Int) -> Reciprocal? {
+  claim if result is some(reciprocal) { reciprocal.is_of(divisor) } else { divisor < 2 }
+
   if divisor < 2 { return none }
   shift = (divisor - 1).bit_width() - 1
   factor = (i128(1) << (64 + shift)) / divisor + 1 - (i128(1) << 64)
@@ -17,9 +26,54 @@ pub fn Reciprocal.of(divisor: Int) -> Reciprocal? {
 
 // Rounds toward 0.
 pub inline fn Reciprocal.quotient(self, number: Int) -> Int {
+  claim never panics
+  claim every divisor: Int {
+    if @is_of(divisor) { result == number / divisor }
+  }
+
   high = Int((i128(number) * i128(@factor)) >> 64)
   floor = (number + high) >> @shift
+  spec scale = (1 << 64) * (1 << @shift)
+  spec product = number * (@factor + (1 << 64))
+  prove floor * (1 << @shift) <= number + high < (floor + 1) * (1 << @shift)
+  prove floor * scale <= product < (floor + 1) * scale
+  prove every divisor: Int {
+    if @is_of(divisor) {
+      floor + (if floor < 0 { 1 } else { 0 }) == number / divisor
+    }
+  } by {
+    excess_is_small(number, (@factor + (1 << 64)) * divisor - scale, 1 << @shift)
+    rounds_alike(number, divisor, @factor + (1 << 64), scale, floor)
+  }
+
   floor - (floor >> 63)
+}
+
+proof fn excess_is_small(number: Int, excess: Int, power: Int) {
+  require -(1 << 63) <= number < 1 << 63, 0 < excess <= 2 * power
+  claim -(1 << 64) * power <= number * excess < (1 << 64) * power
+}
+
+// `multiplier / scale` is so little over `1 / divisor` that the product passes no whole number.
+proof fn rounds_alike(number: Int, divisor: Int, multiplier: Int, scale: Int, floor: Int) {
+  require divisor > 0, 0 < scale < multiplier * divisor
+  require -scale <= number * (multiplier * divisor - scale) < scale
+  require floor * scale <= number * multiplier < (floor + 1) * scale
+  claim floor + (if floor < 0 { 1 } else { 0 }) == number / divisor
+
+  mul_monotonic(floor * scale, number * multiplier, divisor)
+  mul_monotonic(number * multiplier + 1, (floor + 1) * scale, divisor)
+  if number >= 0 {
+    prove number * scale <= number * multiplier * divisor < (number + 1) * scale
+    prove floor * divisor * scale < (number + 1) * scale
+    prove number * scale < (floor + 1) * divisor * scale
+    prove floor * divisor <= number < (floor + 1) * divisor
+  } else {
+    prove (number - 1) * scale <= number * multiplier * divisor < number * scale
+    prove floor * divisor * scale < number * scale
+    prove (number - 1) * scale < (floor + 1) * divisor * scale
+    prove floor * divisor < number <= (floor + 1) * divisor
+  }
 }
 
 test "a quotient is exact" (number: Int, divisor: Int) {
