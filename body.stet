@@ -361,7 +361,7 @@ internal fn Body.assemble(self) -> Assembled {
 
   code.push(:return_zero)
 
-  var routine = @routine
+  var routine = Routine { ..@routine, end: u32(@routine.entry + code.size) }
   for position, resume_at in @resume_labels {
     if resume_at is some(label) { routine.restarts[position].resume_at = @address_of(label) }
   }

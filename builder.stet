@@ -3,7 +3,7 @@
 import ./body { Body, BuildError, Register }
 import ./bytecode {
   ErrorKind, Function, Global, Handler, HostFunction, HostSignature, Program, Restart,
-  RestartSignature, Routine,
+  RestartSignature, Routine, VerifiedProgram,
 }
 
 // `undefined` has the functions that have been declared and still need a body.
@@ -107,10 +107,11 @@ pub fn Builder.define<E>(edit self, function: Function, write: fn(edit Body) fai
 }
 
 // Returns a program that starts by calling `main`.
-pub fn Builder.build(self, main: Function) -> Program fails BuildError {
+pub fn Builder.build(self, main: Function) -> VerifiedProgram fails BuildError {
   @check_function(main)
   for number in @undefined { fail BuildError.not_defined(@program.routines[number].name) }
-  Program { ..@program, main: main.number }
+  bytecode.verify(Program { ..@program, main: main.number })
+    else panic("the builder wrote bad code")
 }
 
 fn Builder.check_function(self, function: Function) {

@@ -1,5 +1,7 @@
 // The compiled form of a job, which the builder writes and the machine runs.
 
+part verifier
+
 // The number of a register in its frame.
 internal type Slot = u8
 
@@ -133,24 +135,27 @@ internal data Test { left: Reading, comparison: Comparison, right: Reading }
 
 internal type Reading = slot(Slot) | global(Global) | constant(Int) | detail
 
-// A compiled function. Its parameters are its first registers. A scope is listed before those
-// that enclose it.
+// A compiled function, whose code runs from `entry` up to `end`. Its parameters are its first
+// registers. A scope is listed before those that enclose it.
 internal data Routine {
   name: Text,
   parameter_count: Size,
   register_names: List<Text>,
   entry: Address = 0,
+  end: Address = 0,
   restarts: List<RestartScope> = [],
   handlers: List<HandlerScope> = [],
 } where parameter_count <= register_names.size <= max_registers
 
 internal fn Routine.register_count(self) -> Size { @register_names.size }
 
+internal fn Routine.has(self, address: Int) -> Bool { @entry <= address < @end }
+
 internal data HostSignature { name: Text, parameter_count: Size }
 
 internal data RestartSignature { name: Text, takes_value: Bool }
 
-// A job's code, ready to be run by any number of Jobs.
+// A job's code and tables. Users only get one that has been verified.
 pub type Program {
   internal code: List<Op> = [],
   internal arguments: List<Slot> = [],

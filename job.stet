@@ -1,6 +1,6 @@
 // One run of a program, which can pause at an error.
 
-import ./bytecode { Fault, Global, HostFunction, Program, Restart, RestartScope }
+import ./bytecode { Fault, Global, HostFunction, Program, Restart, RestartScope, VerifiedProgram }
 import ./handlers { Inquiry, Search }
 import ./hot/accelerator { Accelerator }
 import ./hot/graph { NodeId }
@@ -58,8 +58,12 @@ WrongArgumentCount is Shown {
 // Makes a job that will call the program's main function. Nothing runs until `run`. A call
 // past `max_depth` raises `too_deep`, so a runaway recursion pauses before it fills the memory. A
 // handler gets that many again, so it can still run then.
-pub fn Job.new(take program: Program, arguments: [Int] = [], max_depth: Depth = 10_000) -> Job
-    fails WrongArgumentCount {
+pub fn Job.new(
+  take verified: VerifiedProgram,
+  arguments: [Int] = [],
+  max_depth: Depth = 10_000,
+) -> Job fails WrongArgumentCount {
+  program = verified.into_program()
   main = program.routines[program.main]
   if arguments.size != main.parameter_count {
     fail WrongArgumentCount { expected: main.parameter_count, given: arguments.size }

@@ -14,7 +14,7 @@ import ./report
 pub type Builder = builder.Builder
 pub type Body = body.Body
 pub type BuildError = body.BuildError
-pub type Program = bytecode.Program
+pub type Program = bytecode.VerifiedProgram
 pub type Function = bytecode.Function
 pub type Handler = bytecode.Handler
 pub type ErrorRegisters = builder.ErrorRegisters
