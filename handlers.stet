@@ -10,6 +10,25 @@ import ./stack { Frame, Place }
 // number of frames that there were at the error, and so the position of the handler's own frame.
 internal data Inquiry { fault: Fault, handler: Handler, place: Place, depth: Size }
 
+// Each inquiry's handler was set up under its error, and its frame is on top of that error's. No
+// handler is running twice.
+internal spec fn are_running(program: Program, frames: [Frame], inquiries: [Inquiry]) -> Bool {
+  every later, inquiry in inquiries {
+    inquiry.fits(program, frames) and every earlier in 0..later {
+      inquiries[earlier].depth < inquiry.depth and inquiries[earlier].handler != inquiry.handler
+    }
+  }
+}
+
+internal spec fn Inquiry.fits(self, program: Program, frames: [Frame]) -> Bool {
+  @place.frame < @depth < frames.size
+    and frames[@depth].routine == @handler.number
+    and program.routines.get(frames[@place.frame].routine) is some(owner)
+    and owner.handlers.get(@place.scope) is some(scope)
+    and scope.handler == @handler
+    and program.has_kind(@fault.kind)
+}
+
 // An error in search of a handler, while those in `inquiries` are still running for earlier ones.
 internal data Search { program: read Program, frames: [Frame], inquiries: [Inquiry], fault: Fault }
 

@@ -27,11 +27,18 @@ internal fn execute<E>(
   max_depth: Int,
   host: fn(HostFunction, [Int]) -> Reply fails E,
 ) -> Stop fails E {
-  // A handler leaves the frames under it in place, and its own stays until it returns.
-  claim if floor < old stack.frames.size {
-    floor <= stack.frames.size
-      and stack.frames[..floor] == (old stack.frames)[..floor]
-      and (stack.frames.size == floor) == (succeeds and result is :returned(_))
+  proved require can_run(program, stack, globals, floor)
+  claim stack.fits(program)
+  claim if succeeds and result is :raised(fault) { program.has_kind(fault.kind) }
+  claim steps <= old steps
+
+  // A handler leaves the frames under it in place with their registers, and its own frame stays
+  // until it returns.
+  claim stays_above(stack, old stack, floor)
+  claim if succeeds and result is :returned(_) {
+    stack.frames.size == floor
+  } else {
+    has_same_call(stack, old stack, floor)
   }
 
   // These are locals so that they stay in the processor's registers.
@@ -59,6 +66,27 @@ internal fn execute<E>(
   stop
 }
 
+spec fn can_run(program: Program, stack: Stack, globals: [Int], floor: Size) -> Bool {
+  program.is_valid()
+    and stack.fits(program)
+    and floor < stack.frames.size
+    and globals.size == program.global_names.size
+}
+
+internal spec fn stays_above(stack: Stack, before: Stack, floor: Size) -> Bool {
+  floor < before.frames.size
+    and floor <= stack.frames.size
+    and (every at in 0..floor { stack.frames[at] == before.frames[at] })
+    and stack.keeps(before, before.frames[floor].base)
+}
+
+internal spec fn has_same_call(stack: Stack, before: Stack, at: Size) -> Bool {
+  stack.frames.get(at) is some(now)
+    and before.frames.get(at) is some(then)
+    and now.routine == then.routine
+    and now.base == then.base
+}
+
 // Runs from `next`, which stands in for the top frame's, and leaves it just after the instruction
 // that stopped it.
 inline fn dispatch<E>(
@@ -71,14 +99,34 @@ inline fn dispatch<E>(
   max_depth: Int,
   host: fn(HostFunction, [Int]) -> Reply fails E,
 ) -> Stop fails E | Fault {
+  proved require can_run(program, stack, globals, floor), next == stack.top().next
+  claim stack.fits(program) and steps <= old steps
+  claim if fails Fault(fault) { program.has_kind(fault.kind) }
+  claim if succeeds { result is not :raised(_) }
+  claim stays_above(stack, old stack, floor) and has_same_call(stack, old stack, floor)
+  claim program.routines.get(stack.top().routine) is some(current)
+    and if succeeds and result is :returned(_) {
+      stack.frames.size == floor + 1 and next <= current.end
+    } else {
+      current.entry <= next < current.end and (succeeds or current.entry < next)
+    }
+
   code = program.code[..]
   var base: Size = stack.top().base
 
   // Each pass of this loop is in one frame, until a call or a return breaks out of the inner one.
   loop {
+    invariant stack.fits(program)
+    invariant stays_above(stack, old stack, floor) and has_same_call(stack, old stack, floor)
+    invariant base == stack.top().base and program.routines[stack.top().routine].has(next)
+
     if stack.values.size < base + window { stack.values.grow_to(base + window, 0) }
     edit registers = stack.values[base..base + window]
     loop {
+      invariant stack.fits(program)
+      invariant stays_above(stack, old stack, floor) and has_same_call(stack, old stack, floor)
+      invariant base == stack.top().base and program.routines[stack.top().routine].has(next)
+
       if steps == 0 { return :out_of_steps }
       steps -= 1
       op = code[next]

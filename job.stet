@@ -4,7 +4,7 @@ import ./bytecode { Fault, Global, HostFunction, Program, Restart, RestartScope,
 import ./handlers { Inquiry, Search }
 import ./hot/accelerator { Accelerator }
 import ./hot/graph { NodeId }
-import ./hot/position { Position }
+import ./hot/position
 import ./interpreter { Reply }
 import ./offers { Scene }
 import ./report { Offer, Pause }
@@ -25,6 +25,13 @@ pub type Job {
   claim every later, inquiry in @inquiries {
     every earlier in 0..later { @inquiries[earlier].handler != inquiry.handler }
   }
+  claim @program.is_valid()
+  claim @stack.fits(@program) and @globals.size == @program.global_names.size
+  claim @stack.frames.is_empty() == (@state is :finished(_))
+  claim handlers.are_running(@program, @stack.frames, @inquiries)
+  claim if @state is :paused(fault) { @program.has_kind(fault.kind) }
+  // So those hold wherever compiled code may leave the job.
+  claim @accelerator.graph.fits(@program)
 
 type State = running | paused(Fault) | finished(Int)
 
@@ -145,6 +152,8 @@ pub fn Job.global(self, global: Global) -> Int { @globals[global.number] }
 // records it. Returns when the job stops, or should be left to the interpreter.
 fn Job.hurry<E>(edit self, edit steps: Size, host: fn(HostFunction, [Int]) -> Reply fails E)
     fails E {
+  proved require @state is :running
+
   var node = @visit() else return
   while steps > 0 and @accelerator.resting_steps(steps) == 0 {
     var numbers = @numbers(), host_error: Fault? = none
@@ -160,12 +169,7 @@ fn Job.hurry<E>(edit self, edit steps: Size, host: fn(HostFunction, [Int]) -> Re
     // The interpreter runs the instruction that compiled code stopped at, unless that has already
     // called the host.
     var one: Size = 1
-    if host_error is some(fault) {
-      @stack.top().next += 1
-      @raise(interpreter.host_fault(@program, fault.kind, fault.detail))
-    } else {
-      @advance(edit one, host)
-    }
+    if host_error is some(fault) { @raise_for_host(fault) } else { @advance(edit one, host) }
 
     steps -= 1
     if @state is not :running { return }
@@ -175,22 +179,38 @@ fn Job.hurry<E>(edit self, edit steps: Size, host: fn(HostFunction, [Int]) -> Re
   }
 }
 
+// Finishes a host call that compiled code has made.
+fn Job.raise_for_host(edit self, fault: Fault) {
+  proved require @state is :running
+
+  if @program.code[@stack.top().next] is not :call_host(..) { panic("only a host call has one") }
+  checked = interpreter.host_fault(@program, fault.kind, fault.detail)
+  @stack.top().next += 1
+  @raise(checked)
+}
+
 // Rebuilds the frames and registers that compiled code did without. Returns their node and values.
 fn Job.leave_plan(edit self, edit steps: Size) -> (NodeId, List<Int>) {
+  proved require @state is :running
+
   (node, numbers) = @accelerator.leave(edit steps)
-  @accelerator.graph.position(node).restore(numbers, edit @stack, edit @globals, edit @inquiries)
+  @accelerator.graph.position(node)
+    .restore(@program, numbers, edit @stack, edit @globals, edit @inquiries)
   (node, numbers)
 }
 
 fn Job.visit(edit self) -> NodeId? {
-  size = @stack.frames.size + @stack.end(@program) + @globals.size
-  @accelerator.visit(@program, size, () => Position(@stack, @inquiries))
+  proved require @state is :running
+
+  @accelerator.visit(@program, @stack, @inquiries)
 }
 
 fn Job.numbers(self) -> List<Int> { position.numbers_of(@program, @stack, @globals, @inquiries) }
 
 fn Job.advance<E>(edit self, edit steps: Size, host: fn(HostFunction, [Int]) -> Reply fails E)
     fails E {
+  proved require @state is :running
+
   floor = @inquiries.last()?.depth else 0
   match interpreter.execute(
     @program,
@@ -213,12 +233,16 @@ fn Job.advance<E>(edit self, edit steps: Size, host: fn(HostFunction, [Int]) -> 
 }
 
 fn Job.raise(edit self, fault: Fault) {
+  proved require @state is :running, @program.has_kind(fault.kind)
+
   @ask(fault, Place { frame: @stack.frames.size - 1, scope: 0 })
 }
 
 // Starts the next handler for an error, looking outward from `start`, or pauses if there are no
 // more.
 fn Job.ask(edit self, fault: Fault, start: Place) {
+  proved require @state is :running, @program.has_kind(fault.kind), start.frame < @stack.frames.size
+
   // Whether a handler starts or the job pauses, the failing frames and their registers all stay.
   claim (old @stack.frames).is_prefix_of(@stack.frames) and @globals == old @globals
   claim every at, value in old @stack.values {
@@ -285,6 +309,9 @@ fn Job.choose_for_handler(edit self, restart: Restart, value: Int?) {
 
 // The handlers whose frames this discards are no longer running.
 fn Job.restart_at(edit self, place: Place, value: Int?) {
+  proved require place.frame < @stack.frames.size
+  proved require place.scope < @program.routines[@stack.frames[place.frame].routine].restarts.size
+
   scope = @program.routines[@stack.frames[place.frame].routine].restarts[place.scope]
   @stack.unwind(place.frame, scope, value)
   @inquiries.retain(inquiry => inquiry.depth <= place.frame)

@@ -22,10 +22,42 @@ internal fn Place.is_outside(self, other: Place) -> Bool {
 // The outermost frame is first. The values go on past the last frame's, as room for more calls.
 internal data Stack { frames: List<Frame> = [], values: List<Int> = [] }
 
+// Where a frame's registers end.
+internal spec fn Frame.end(self, program: Program) -> Int {
+  @base + (program.routines.get(@routine)?.register_names.size else 0)
+}
+
+internal spec fn Frame.fits(self, program: Program) -> Bool {
+  program.routines.get(@routine) is some(routine) and routine.entry <= @next < routine.end
+}
+
+// Each frame is in its own function's code, and its registers lie above its callers'.
+internal spec fn are_nested(program: Program, frames: [Frame]) -> Bool {
+  every later, frame in frames {
+    frame.fits(program) and every earlier in 0..later { frames[earlier].end(program) <= frame.base }
+  }
+}
+
+internal spec fn Stack.fits(self, program: Program) -> Bool {
+  are_nested(program, @frames) and every frame in @frames { frame.end(program) <= @values.size }
+}
+
+// Whether the first `count` values are what they were `before`.
+internal spec fn Stack.keeps(self, before: Stack, count: Int) -> Bool {
+  0 <= count <= before.values.size
+    and before.values.size <= @values.size
+    and every at in 0..count { @values[at] == before.values[at] }
+}
+
 internal fn Stack.top(self) -> edit Frame { @frames[@frames.size - 1] }
 
 // Starts a call on top of all the others, with its registers at 0. Returns its base.
 internal fn Stack.push(edit self, program: Program, routine: u32) -> Size {
+  proved require program.is_valid(), @fits(program), routine < program.routines.size
+  claim @fits(program) and result == (old self).end(program) and @keeps(old self, result)
+  claim @frames
+    == old @frames + [Frame { routine, next: program.routines[routine].entry, base: result }]
+
   base = @end(program)
   callee = program.routines[routine]
   @values.grow_to(base + callee.register_count(), 0)
@@ -42,6 +74,20 @@ internal fn Stack.push_handler(
   scope: HandlerScope,
   fault: Fault,
 ) {
+  proved require program.is_valid(), @fits(program), @frames.has(owner)
+  proved require program.routines.get(owner.routine) is some(routine)
+    and program.is_valid_handler(routine, scope)
+  spec start = (old self).end(program)
+  claim @fits(program) and @keeps(old self, start)
+  claim @frames
+    == old @frames + [
+      Frame {
+        routine: scope.handler.number,
+        next: program.routines[scope.handler.number].entry,
+        base: start,
+      },
+    ]
+
   base = @push(program, scope.handler.number)
   for position, slot in scope.arguments { @values[base + position] = @values[owner.base + slot] }
   @values[base + scope.arguments.size] = fault.kind.code

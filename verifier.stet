@@ -23,9 +23,11 @@ internal fn VerifiedProgram.into_program(take self) -> Program { take @program }
 // or restart leads out of its own function.
 internal fn Program.is_valid(self) -> Bool {
   @main < @routines.size
-    and too_deep.code < @error_names.size
+    and @has_kind(too_deep)
     and @routines.all(routine => @has_valid_code(routine) and @has_valid_scopes(routine))
 }
+
+internal fn Program.has_kind(self, kind: ErrorKind) -> Bool { kind.code < @error_names.size }
 
 internal fn Program.has_valid_code(self, routine: Routine) -> Bool {
   routine.entry < routine.end <= @code.size
@@ -64,7 +66,7 @@ internal fn Program.is_valid_op(self, routine: Routine, op: Op) -> Bool {
       and @host_functions.get(function.number) is some(callee)
       and callee.parameter_count <= max_registers
       and @has_arguments(first, callee.parameter_count, count)
-    :raise(detail, kind) => detail < count and kind.code < @error_names.size
+    :raise(detail, kind) => detail < count and @has_kind(kind)
     :choose(value, restart) => (value is not some(slot) or slot < count)
       and @restarts.get(restart.number) is some(signature)
       and signature.takes_value == (value is not none)

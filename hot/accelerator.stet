@@ -5,7 +5,9 @@
 // off. When the debt is too large, the job is only interpreted for many times that long.
 
 import ../bytecode { Fault, HostFunction, Program }
+import ../handlers { Inquiry }
 import ../interpreter { Reply }
+import ../stack { Stack }
 import ./cells { OutOfCells }
 import ./graph { Graph, NodeId }
 import ./plan { Plan, Stop }
@@ -56,9 +58,13 @@ pub fn Accelerator.note_rested(edit self, steps: Size) { @rest -= min(@rest, ste
 pub fn Accelerator.visit(
   edit self,
   program: Program,
-  size: Size,
-  position: fn() -> Position,
+  stack: Stack,
+  inquiries: [Inquiry],
 ) -> NodeId? {
+  proved require @graph.fits(program), position.is_live(program, stack.frames, inquiries)
+  claim @graph.fits(program)
+
+  size = stack.frames.size + stack.end(program) + program.global_names.size
   if size > max_position_size {
     @rest = warm_up
     return none
@@ -70,7 +76,7 @@ pub fn Accelerator.visit(
   }
 
   known = @graph.node_count()
-  node = @graph.visit(program, position())
+  node = @graph.visit(program, Position(stack, inquiries))
   if node == known { @graph_size += node_size + size }
   @charge(if node == known { 300 + 4 * size } else { 100 + 2 * size })
   node
@@ -85,6 +91,9 @@ pub fn Accelerator.record(
   numbers: [Int],
   to: NodeId,
 ) {
+  proved require program.is_valid(), @graph.fits(program)
+  claim @graph.fits(program)
+
   // Outside a watch the usual paths run unseen, so counting then would favor the rare ones.
   known = @graph.node(from).edges.size
   @graph.record(program, max_depth, from, numbers, to, Int(@watched is not none))

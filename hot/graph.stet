@@ -47,8 +47,16 @@ pub fn Graph.node_count(self) -> NodeId { u32(@nodes.size) }
 pub fn Graph.node(self, id: NodeId) -> read Node { @nodes.value_at(id) }
 pub fn Graph.position(self, id: NodeId) -> read Position { @nodes.key_at(id) }
 
+pub spec fn Graph.fits(self, program: Program) -> Bool {
+  every position, _ in @nodes { position.fits(program) }
+}
+
 // Returns a position's node, which is added if it's new.
 pub fn Graph.visit(edit self, program: Program, take position: Position) -> NodeId {
+  proved require @fits(program), position.fits(program)
+  claim @fits(program) and result < @nodes.size and @position(result) == position
+  claim (old @nodes).keys().is_prefix_of(@nodes.keys())
+
   if @nodes.position(position) is some(known) { return u32(known) }
   node = Node { variable_count: position.variable_count(program) }
   @nodes.put(position, node)
@@ -66,6 +74,9 @@ pub fn Graph.record(
   to: NodeId,
   weight: Int,
 ) {
+  proved require program.is_valid(), @fits(program)
+  claim @fits(program)
+
   step = Step { program, here: @position(from), numbers, max_depth }
   edge = step.edge_to(to, @position(to))
   if @node(from).edges.is_empty() and step.instruction() is :act(_, action) {

@@ -6,22 +6,21 @@ import ../stack { Frame, Stack }
 
 // The calls that are in progress and the handlers that are running, with each error's detail at 0.
 pub type Position { pub readonly frames: List<Frame>, pub readonly inquiries: List<Inquiry> }
-  // So a job that's put back here has no handler running twice.
-  claim are_apart(@inquiries)
 
-spec fn are_apart(inquiries: [Inquiry]) -> Bool {
-  every later, inquiry in inquiries {
-    every earlier in 0..later { inquiries[earlier].handler != inquiry.handler }
-  }
+// Whether a job that hasn't finished could have these frames and handlers.
+pub spec fn is_live(program: Program, frames: [Frame], inquiries: [Inquiry]) -> Bool {
+  frames.size > 0
+    and stack.are_nested(program, frames)
+    and handlers.are_running(program, frames, inquiries)
 }
+
+pub spec fn Position.fits(self, program: Program) -> Bool { is_live(program, @frames, @inquiries) }
 
 // The place of one of a job's numbers in a list of them all. The globals come first, and then each
 // frame's registers. A running handler's registers have its error's detail just before them.
 pub type Variable = u32
 
 pub fn Position.new(stack: Stack, inquiries: [Inquiry]) -> Position {
-  proved require are_apart(inquiries)
-
   Position { frames: stack.frames, inquiries: inquiries.map(inquiry => with_detail(inquiry, 0)) }
 }
 
@@ -83,14 +82,17 @@ pub fn numbers_of(
 // Puts a job at this position, where it has been before, with these values in its variables.
 pub fn Position.restore(
   self,
+  program: Program,
   numbers: [Int],
   edit stack: Stack,
   edit globals: [Int],
   edit inquiries: List<Inquiry>,
 ) {
-  claim are_apart(inquiries)
+  proved require @fits(program)
+  claim stack.fits(program) and is_live(program, stack.frames, inquiries)
 
   stack.frames = @frames
+  stack.values.grow_to(stack.end(program), 0)
   inquiries = @inquiries
   globals.copy_from(numbers[..globals.size])
   var rest = numbers[globals.size..], start: Size = 0
