@@ -87,3 +87,8 @@ internal spec fn Search.allows(self, place: Place) -> Bool {
         and (place.frame >= running.depth or place.is_outside(running.place))
     }
 }
+
+// Whether a handler has yet to be asked, now that the one at `declined` has been.
+internal spec fn Search.is_left(self, place: Place, declined: Place?) -> Bool {
+  @allows(place) and (declined is not some(last) or place.is_outside(last))
+}

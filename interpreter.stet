@@ -15,9 +15,9 @@ pub type Reply = value(Int) | error(ErrorKind, Int)
 // Why `execute` stopped.
 internal type Stop = returned(Int) | raised(Fault) | chose(Restart, Int?) | out_of_steps
 
-// Runs until the frame at position `floor` returns, which is the main function's or a handler's. A
-// call that would make more than `max_depth` frames from there raises an error. Each instruction
-// takes one from `steps`.
+// Runs until the frame at position `floor` returns, which is the main function's or a handler's,
+// and leaves that frame at its return. A call that would make more than `max_depth` frames from
+// there raises an error. Each instruction takes one from `steps`.
 internal fn execute<E>(
   program: Program,
   edit stack: Stack,
@@ -32,14 +32,9 @@ internal fn execute<E>(
   claim if succeeds and result is :raised(fault) { program.has_kind(fault.kind) }
   claim steps <= old steps
 
-  // A handler leaves the frames under it in place with their registers, and its own frame stays
-  // until it returns.
+  // A handler leaves the frames under it in place with their registers, and its own frame stays.
   claim stays_above(stack, old stack, floor)
-  claim if succeeds and result is :returned(_) {
-    stack.frames.size == floor
-  } else {
-    has_same_call(stack, old stack, floor)
-  }
+  claim if succeeds and result is :returned(_) { stack.frames.size == floor + 1 }
 
   // These are locals so that they stay in the processor's registers.
   var next: Size = stack.top().next, steps_left: Size = steps
@@ -60,9 +55,8 @@ internal fn execute<E>(
     fail failure
   }
 
-  stack.top().next = u32(next)
+  stack.top().next = u32(if stop is :returned(_) { next - 1 } else { next })
   steps = steps_left
-  if stop is :returned(_) { _ = stack.frames.pop() }
   stop
 }
 
@@ -73,18 +67,12 @@ spec fn can_run(program: Program, stack: Stack, globals: [Int], floor: Size) -> 
     and globals.size == program.global_names.size
 }
 
-internal spec fn stays_above(stack: Stack, before: Stack, floor: Size) -> Bool {
-  floor < before.frames.size
-    and floor <= stack.frames.size
+spec fn stays_above(stack: Stack, before: Stack, floor: Size) -> Bool {
+  stack.frames.get(floor) is some(now)
+    and before.frames.get(floor) is some(then)
+    and (now.routine, now.base) == (then.routine, then.base)
     and (every at in 0..floor { stack.frames[at] == before.frames[at] })
-    and stack.keeps(before, before.frames[floor].base)
-}
-
-internal spec fn has_same_call(stack: Stack, before: Stack, at: Size) -> Bool {
-  stack.frames.get(at) is some(now)
-    and before.frames.get(at) is some(then)
-    and now.routine == then.routine
-    and now.base == then.base
+    and stack.keeps(before, then.base)
 }
 
 // Runs from `next`, which stands in for the top frame's, and leaves it just after the instruction
@@ -103,10 +91,10 @@ inline fn dispatch<E>(
   claim stack.fits(program) and steps <= old steps
   claim if fails Fault(fault) { program.has_kind(fault.kind) }
   claim if succeeds { result is not :raised(_) }
-  claim stays_above(stack, old stack, floor) and has_same_call(stack, old stack, floor)
+  claim stays_above(stack, old stack, floor)
   claim program.routines.get(stack.top().routine) is some(current)
     and if succeeds and result is :returned(_) {
-      stack.frames.size == floor + 1 and next <= current.end
+      stack.frames.size == floor + 1 and current.entry < next <= current.end
     } else {
       current.entry <= next < current.end and (succeeds or current.entry < next)
     }
@@ -117,14 +105,14 @@ inline fn dispatch<E>(
   // Each pass of this loop is in one frame, until a call or a return breaks out of the inner one.
   loop {
     invariant stack.fits(program)
-    invariant stays_above(stack, old stack, floor) and has_same_call(stack, old stack, floor)
+    invariant stays_above(stack, old stack, floor)
     invariant base == stack.top().base and program.routines[stack.top().routine].has(next)
 
     if stack.values.size < base + window { stack.values.grow_to(base + window, 0) }
     edit registers = stack.values[base..base + window]
     loop {
       invariant stack.fits(program)
-      invariant stays_above(stack, old stack, floor) and has_same_call(stack, old stack, floor)
+      invariant stays_above(stack, old stack, floor)
       invariant base == stack.top().base and program.routines[stack.top().routine].has(next)
 
       if steps == 0 { return :out_of_steps }

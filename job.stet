@@ -207,9 +207,32 @@ fn Job.visit(edit self) -> NodeId? {
 
 fn Job.numbers(self) -> List<Int> { position.numbers_of(@program, @stack, @globals, @inquiries) }
 
+// Interprets until there's an error, a choice or the end of a handler or the job, and deals with
+// it.
 fn Job.advance<E>(edit self, edit steps: Size, host: fn(HostFunction, [Int]) -> Reply fails E)
     fails E {
   proved require @state is :running
+  claim steps <= old steps
+
+  // Each of those is dealt with, and nothing else is taken for one.
+  claim after interpreter.execute returned :raised(fault) { Job.raise(fault: fault) called }
+  claim after interpreter.execute returned :chose(restart, value) {
+    Job.choose_for_handler(restart: restart, value: value) called
+  }
+
+  claim after interpreter.execute returned :returned(value) {
+    Job.decline called or Job.finish(value: value) called
+  }
+
+  claim before Job.raise { last interpreter.execute returned :raised(_) }
+  claim before Job.choose_for_handler { last interpreter.execute returned :chose(_, _) }
+  claim before Job.decline { last interpreter.execute returned :returned(_) }
+  claim Job.ask.calls.size <= 1
+
+  // Unless it chooses a restart, a handler leaves the frames under it and their registers alone.
+  claim if (old @inquiries).last() is some(running) {
+    Job.choose_for_handler called or @stack.has_kept(@program, old @stack, running.depth)
+  }
 
   floor = @inquiries.last()?.depth else 0
   match interpreter.execute(
@@ -223,54 +246,57 @@ fn Job.advance<E>(edit self, edit steps: Size, host: fn(HostFunction, [Int]) -> 
   ) {
     :raised(fault) => @raise(fault)
     :chose(restart, value) => @choose_for_handler(restart, value)
-    :returned(value) => match @inquiries.pop() {
-      some(declined) =>
-        @ask(declined.fault, Place { ..declined.place, scope: declined.place.scope + 1 })
-      none => @state = :finished(value)
-    }
+    :returned(value) => if @inquiries.is_empty() { @finish(value) } else { @decline() }
     :out_of_steps => {}
   }
 }
 
-fn Job.raise(edit self, fault: Fault) {
-  proved require @state is :running, @program.has_kind(fault.kind)
+fn Job.finish(edit self, value: Int) {
+  // Only the main function's return ends the job.
+  proved require @stack.frames.size == 1
 
-  @ask(fault, Place { frame: @stack.frames.size - 1, scope: 0 })
+  @stack.frames.clear()
+  @state = :finished(value)
 }
 
-// Starts the next handler for an error, looking outward from `start`, or pauses if there are no
-// more.
-fn Job.ask(edit self, fault: Fault, start: Place) {
-  proved require @state is :running, @program.has_kind(fault.kind), start.frame < @stack.frames.size
+// Starts the search at the failing frame, so that it covers every handler.
+fn Job.raise(edit self, fault: Fault) {
+  proved require @state is :running, @program.has_kind(fault.kind)
+  claim @has_passed_on(old self, (old self).search(fault), none)
 
-  // Whether a handler starts or the job pauses, the failing frames and their registers all stay.
-  claim (old @stack.frames).is_prefix_of(@stack.frames) and @globals == old @globals
-  claim every at, value in old @stack.values {
-    if (old self).is_in_use(at) { @stack.values.get(at) == value }
+  @ask(fault, none)
+}
+
+// Ends the handler that has returned, and passes its error on to those outside it.
+fn Job.decline(edit self) {
+  proved require @state is :running
+  proved require @inquiries.last() is some(last) and last.depth == @stack.frames.size - 1
+  spec declined = (old @inquiries)[old @inquiries.size - 1]
+  spec search = Search {
+    program: old @program,
+    frames: (old @stack.frames)[..declined.depth],
+    inquiries: (old @inquiries)[..old @inquiries.size - 1],
+    fault: declined.fault,
   }
 
-  // It pauses only if there's no handler to ask, and otherwise starts the innermost on top.
-  spec before = (old self).search(fault)
-  claim if any place: Place { before.allows(place) and not start.is_outside(place) } {
-    @state == old @state
-      and @stack.frames.size == old @stack.frames.size + 1
-      and @inquiries.last() is some(asked)
-      and @inquiries == old @inquiries + [asked]
-      and asked.fault == fault
-      and asked.depth == old @stack.frames.size
-      and @stack.frames[asked.depth].routine == asked.handler.number
-      and before.allows(asked.place)
-      and not start.is_outside(asked.place)
-      and every other: Place {
-        if before.allows(other) and not start.is_outside(other) {
-          not asked.place.is_outside(other)
-        }
-      }
-  } else {
-    @state == :paused(fault)
-      and @pause_count == old @pause_count + 1
-      and @stack == old @stack
-      and @inquiries == old @inquiries
+  claim @has_passed_on(old self, search, declined.place)
+
+  inquiry = @inquiries.pop() else panic("a handler is running")
+  _ = @stack.frames.pop()
+  @ask(inquiry.fault, inquiry.place)
+}
+
+// Starts the next handler for an error, or pauses if there are no more. `declined` is the last one
+// that was asked, if any.
+fn Job.ask(edit self, fault: Fault, declined: Place?) {
+  proved require @state is :running, @program.has_kind(fault.kind)
+  proved require declined is not some(place) or place.frame < @stack.frames.size
+  proved require declined is not some(place) or place.scope < 1 << 48
+  claim @has_passed_on(old self, (old self).search(fault), declined)
+
+  start = match declined {
+    some(place) => Place { ..place, scope: place.scope + 1 }
+    none => Place { frame: @stack.frames.size - 1, scope: 0 }
   }
 
   place = @search(fault).first_from(start) else {
@@ -349,11 +375,31 @@ fn Job.describe(self, fault: Fault) -> Pause {
   }
 }
 
-// Whether a position in the stack's values is one of the top frame's registers, or below them.
-spec fn Job.is_in_use(self, at: Int) -> Bool {
-  @stack.frames.last() is some(top)
-    and @program.routines.get(top.routine) is some(routine)
-    and at < top.base + routine.register_names.size
+// Whether the error in `search` has gone to the innermost handler that's left to ask, which runs on
+// top of the failing frame, or has paused the job if there's none. Either way, the failing frames
+// and their registers are as they were `before`.
+spec fn Job.has_passed_on(self, before: Job, search: Search, declined: Place?) -> Bool {
+  depth = search.frames.size
+  @stack.has_kept(@program, before.stack, depth)
+    and @globals == before.globals
+    and if any place: Place { search.is_left(place, declined) } {
+      @state is :running
+        and @stack.frames.size == depth + 1
+        and @inquiries.last() is some(asked)
+        and @inquiries == search.inquiries + [asked]
+        and asked.fault == search.fault
+        and asked.depth == depth
+        and search.is_left(asked.place, declined)
+        and every other: Place {
+          if search.is_left(other, declined) { not asked.place.is_outside(other) }
+        }
+    } else {
+      @state == :paused(search.fault)
+        and @pause_count == before.pause_count + 1
+        and @stack.frames.size == depth
+        and @stack.values == before.stack.values
+        and @inquiries == search.inquiries
+    }
 }
 
 spec fn Job.accepts(self, offer: Offer, value: Int?) -> Bool {

@@ -49,6 +49,13 @@ internal spec fn Stack.keeps(self, before: Stack, count: Int) -> Bool {
     and every at in 0..count { @values[at] == before.values[at] }
 }
 
+// Whether the first `depth` frames, and all their registers, are what they were `before`.
+internal spec fn Stack.has_kept(self, program: Program, before: Stack, depth: Int) -> Bool {
+  0 < depth <= before.frames.size
+    and before.frames[..depth].is_prefix_of(@frames)
+    and @keeps(before, before.frames[depth - 1].end(program))
+}
+
 internal fn Stack.top(self) -> edit Frame { @frames[@frames.size - 1] }
 
 // Starts a call on top of all the others, with its registers at 0. Returns its base.
