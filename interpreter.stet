@@ -29,8 +29,15 @@ internal fn execute<E>(
 ) -> Stop fails E {
   proved require can_run(program, stack, globals, floor)
   claim stack.fits(program)
-  claim if succeeds and result is :raised(fault) { program.has_kind(fault.kind) }
   claim steps <= old steps
+
+  // An error leaves the frame that raised it on top, and its instruction changes nothing.
+  claim if succeeds and result is :raised(fault) {
+    program.has_kind(fault.kind)
+      and is_failing(program, stack, stack.top().next, fault, floor + max_depth)
+      and (steps < old steps - 1
+        or (is_just_past(program, stack, old stack) and globals == old globals))
+  }
 
   // A handler leaves the frames under it in place with their registers, and its own frame stays.
   claim stays_above(stack, old stack, floor)
@@ -75,6 +82,50 @@ spec fn stays_above(stack: Stack, before: Stack, floor: Size) -> Bool {
     and stack.keeps(before, then.base)
 }
 
+// Whether the top frame has just run an instruction that gives this error.
+spec fn is_failing(
+  program: Program,
+  stack: Stack,
+  next: Int,
+  fault: Fault,
+  most_frames: Int,
+) -> Bool {
+  top = stack.frames.last() else return false
+  op = program.code.get(next - 1) else return false
+  match op {
+    :raise(slot, kind) => fault.kind == kind and stack.values.get(top.base + slot) == fault.detail
+    :call(_, _, _, _) => fault.kind == too_deep and stack.frames.size >= most_frames
+    :call_host(_, _, _, _) => true
+    :add(_, left, _)
+      | :subtract(_, left, _)
+      | :multiply(_, left, _)
+      | :add_constant(_, left, _)
+      | :subtract_constant(_, left, _)
+      | :multiply_constant(_, left, _) =>
+        fault.kind == overflow and stack.values.get(top.base + left) == fault.detail
+    :divide(_, left, _)
+      | :remainder(_, left, _)
+      | :divide_constant(_, left, _)
+      | :remainder_constant(_, left, _) => (fault.kind == overflow
+          or fault.kind == division_by_zero)
+        and stack.values.get(top.base + left) == fault.detail
+    else => false
+  }
+}
+
+spec fn is_just_past(program: Program, stack: Stack, before: Stack) -> Bool {
+  top = before.frames.last() else return false
+  now = stack.frames.last() else return false
+  stack.frames
+      == before.frames.with_item_at(before.frames.size - 1, Frame { ..top, next: now.next })
+    and now.next == top.next + 1
+    and stack.keeps(before, top.end(program))
+}
+
+spec fn is_unchanged(program: Program, stack: Stack, before: Stack) -> Bool {
+  stack.frames == before.frames and stack.has_kept(program, before, before.frames.size)
+}
+
 // Runs from `next`, which stands in for the top frame's, and leaves it just after the instruction
 // that stopped it.
 inline fn dispatch<E>(
@@ -89,7 +140,16 @@ inline fn dispatch<E>(
 ) -> Stop fails E | Fault {
   proved require can_run(program, stack, globals, floor), next == stack.top().next
   claim stack.fits(program) and steps <= old steps
-  claim if fails Fault(fault) { program.has_kind(fault.kind) }
+  claim if fails Fault(fault) {
+    program.has_kind(fault.kind)
+      and is_failing(program, stack, next, fault, floor + max_depth)
+      and steps < old steps
+      and (steps < old steps - 1
+        or (next == old next + 1
+          and is_unchanged(program, stack, old stack)
+          and globals == old globals))
+  }
+
   claim if succeeds { result is not :raised(_) }
   claim stays_above(stack, old stack, floor)
   claim program.routines.get(stack.top().routine) is some(current)
@@ -107,6 +167,11 @@ inline fn dispatch<E>(
     invariant stack.fits(program)
     invariant stays_above(stack, old stack, floor)
     invariant base == stack.top().base and program.routines[stack.top().routine].has(next)
+    invariant steps < old steps
+      or (steps == old steps
+        and next == old next
+        and is_unchanged(program, stack, old stack)
+        and globals == old globals)
 
     if stack.values.size < base + window { stack.values.grow_to(base + window, 0) }
     edit registers = stack.values[base..base + window]
@@ -114,6 +179,11 @@ inline fn dispatch<E>(
       invariant stack.fits(program)
       invariant stays_above(stack, old stack, floor)
       invariant base == stack.top().base and program.routines[stack.top().routine].has(next)
+      invariant steps < old steps
+        or (steps == old steps
+          and next == old next
+          and is_unchanged(program, stack, old stack)
+          and globals == old globals)
 
       if steps == 0 { return :out_of_steps }
       steps -= 1

@@ -95,6 +95,14 @@ internal fn Stack.push_handler(
       },
     ]
 
+  // It gets the values that its arguments have now, and the error.
+  claim every position, slot in scope.arguments {
+    @values[start + position] == (old @values)[owner.base + slot]
+  }
+
+  claim @values[start + scope.arguments.size] == fault.kind.code
+  claim @values[start + scope.arguments.size + 1] == fault.detail
+
   base = @push(program, scope.handler.number)
   for position, slot in scope.arguments { @values[base + position] = @values[owner.base + slot] }
   @values[base + scope.arguments.size] = fault.kind.code
