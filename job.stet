@@ -88,6 +88,8 @@ pub fn Job.new(
 // `host` answers the job's calls of host functions. If it fails, so does this, and the next run
 // makes that call again.
 pub fn Job.run<E>(edit self, host: fn(HostFunction, [Int]) -> Reply fails E) -> Outcome fails E {
+  claim if succeeds and result is :paused(pause) { @is_shown_by(pause) }
+
   loop {
     if @run_for(1 << 56, host) is some(outcome) { return outcome }
   }
@@ -100,6 +102,17 @@ pub fn Job.run_for<E>(
   steps: Size,
   host: fn(HostFunction, [Int]) -> Reply fails E,
 ) -> Outcome? fails E {
+  claim if succeeds {
+    match result {
+      none => @state is :running
+      some(:finished(value)) => @state == :finished(value)
+      some(:paused(pause)) => @is_shown_by(pause)
+    }
+  }
+
+  // A job that's waiting goes on waiting, as it was.
+  claim if old @state is not :running { succeeds and identical(self, old self) }
+
   var steps_left: Size = steps
   while @state is :running and steps_left > 0 {
     resting = @accelerator.resting_steps(steps_left)
@@ -318,11 +331,11 @@ fn Job.choose_for_handler(edit self, restart: Restart, value: Int?) {
         and @has_restarted(old self, place, value)
     })
 
-  // A restart that's on offer is taken.
+  // A restart that's on offer is taken, and no more frames go than for its innermost offer.
   claim if (old @inquiries).last() is some(asked) {
     every place: Place {
       if (old self).scene(asked.fault, asked.depth).allows_as(place, restart) {
-        @stack.frames.size <= asked.depth
+        place.frame < @stack.frames.size <= asked.depth
       }
     }
   }
@@ -363,6 +376,9 @@ fn Job.scene(self, fault: Fault, depth: Size) -> Scene {
 }
 
 fn Job.describe(self, fault: Fault) -> Pause {
+  proved require @state == :paused(fault)
+  claim @is_shown_by(result)
+
   scene = @scene(fault, @stack.frames.size)
   Pause {
     error: report.describe_error(@program, fault),
@@ -400,6 +416,38 @@ spec fn Job.has_passed_on(self, before: Job, search: Search, declined: Place?) -
         and @stack.values == before.stack.values
         and @inquiries == search.inquiries
     }
+}
+
+// Whether a Pause has the job's errors, options, frames and globals, and nothing else.
+spec fn Job.is_shown_by(self, pause: Pause) -> Bool {
+  :paused(fault) = @state else return false
+  (frames, inquiries) = (@stack.frames, @inquiries)
+  pause.error.shows(@program, fault)
+    and pause.while_handling.size == inquiries.size
+    and (every at, error in pause.while_handling {
+      error.shows(@program, inquiries[inquiries.size - 1 - at].fault)
+    })
+    and @has_options(fault, pause.options)
+    and pause.frames.size == frames.size
+    and (every at, call in pause.frames {
+      call.shows(@program, @stack.values, frames[frames.size - 1 - at])
+    })
+    and report.are_named(pause.globals, @program.global_names, @globals, 0)
+}
+
+// Whether these are all the restarts that may be chosen, from the innermost outward, and `choose`
+// would accept each of them.
+spec fn Job.has_options(self, fault: Fault, options: [Offer]) -> Bool {
+  (every offer in options {
+    @accepts(offer, if offer.takes_value { 0 } else { none })
+      and offer.discards == @stack.frames.size - 1 - offer.place.frame
+  })
+    and (every place: Place {
+      if @scene(fault, @stack.frames.size).allows(place) {
+        any offer in options { offer.place == place }
+      }
+    })
+    and every later in 1..options.size { options[later].place.is_outside(options[later - 1].place) }
 }
 
 spec fn Job.accepts(self, offer: Offer, value: Int?) -> Bool {

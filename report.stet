@@ -52,6 +52,24 @@ internal fn describe_offer(scene: Scene, place: Place, pause_number: Size) -> Of
   }
 }
 
+internal spec fn ErrorReport.shows(self, program: Program, fault: Fault) -> Bool {
+  @kind == fault.kind
+    and @detail == fault.detail
+    and program.error_names.get(fault.kind.code) == @name
+}
+
+internal spec fn FrameReport.shows(self, program: Program, values: [Int], frame: Frame) -> Bool {
+  program.routines.get(frame.routine) is some(routine)
+    and @function == routine.name
+    and are_named(@registers, routine.register_names, values, frame.base)
+}
+
+// Whether these are all the names, each with its value, counting from `start`.
+internal spec fn are_named(pairs: [(Text, Int)], names: [Text], values: [Int], start: Int) -> Bool {
+  pairs.size == names.size
+    and every at, pair in pairs { pair.0 == names[at] and values.get(start + at) == pair.1 }
+}
+
 internal fn describe_error(program: Program, fault: Fault) -> ErrorReport {
   ErrorReport { kind: fault.kind, name: program.error_names[fault.kind.code], detail: fault.detail }
 }
