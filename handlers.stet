@@ -10,14 +10,17 @@ import ./stack { Frame, Place }
 // number of frames that there were at the error, and so the position of the handler's own frame.
 internal data Inquiry { fault: Fault, handler: Handler, place: Place, depth: Size }
 
-// Each inquiry's handler was set up under its error, and its frame is on top of that error's. No
-// handler is running twice.
+// Each inquiry's handler was set up under its error, and its frame is on top of that error's. Every
+// other frame was called by the one under it. No handler is running twice.
 internal spec fn are_running(program: Program, frames: [Frame], inquiries: [Inquiry]) -> Bool {
-  every later, inquiry in inquiries {
+  (every later, inquiry in inquiries {
     inquiry.fits(program, frames) and every earlier in 0..later {
       inquiries[earlier].depth < inquiry.depth and inquiries[earlier].handler != inquiry.handler
     }
-  }
+  })
+    and every at in 0..frames.size - 1 {
+      frames[at].is_calling(program) or any inquiry in inquiries { inquiry.depth == at + 1 }
+    }
 }
 
 internal spec fn Inquiry.fits(self, program: Program, frames: [Frame]) -> Bool {

@@ -28,8 +28,11 @@ internal fn execute<E>(
   host: fn(HostFunction, [Int]) -> Reply fails E,
 ) -> Stop fails E {
   proved require can_run(program, stack, globals, floor)
-  claim stack.fits(program)
+  claim stack.fits(program) and are_calls(program, stack.frames, floor)
   claim steps <= old steps
+  claim if succeeds and result is :chose(restart, value) {
+    program.restarts.get(restart.number)?.takes_value == (value is not none)
+  }
 
   // An error leaves the frame that raised it on top, and its instruction changes nothing.
   claim if succeeds and result is :raised(fault) {
@@ -70,8 +73,13 @@ internal fn execute<E>(
 spec fn can_run(program: Program, stack: Stack, globals: [Int], floor: Size) -> Bool {
   program.is_valid()
     and stack.fits(program)
-    and floor < stack.frames.size
+    and are_calls(program, stack.frames, floor)
     and globals.size == program.global_names.size
+}
+
+// Whether each frame above `floor` was called by the one under it.
+spec fn are_calls(program: Program, frames: [Frame], floor: Size) -> Bool {
+  floor < frames.size and every at in floor..frames.size - 1 { frames[at].is_calling(program) }
 }
 
 spec fn stays_above(stack: Stack, before: Stack, floor: Size) -> Bool {
@@ -139,7 +147,7 @@ inline fn dispatch<E>(
   host: fn(HostFunction, [Int]) -> Reply fails E,
 ) -> Stop fails E | Fault {
   proved require can_run(program, stack, globals, floor), next == stack.top().next
-  claim stack.fits(program) and steps <= old steps
+  claim stack.fits(program) and are_calls(program, stack.frames, floor) and steps <= old steps
   claim if fails Fault(fault) {
     program.has_kind(fault.kind)
       and is_failing(program, stack, next, fault, floor + max_depth)
@@ -151,6 +159,10 @@ inline fn dispatch<E>(
   }
 
   claim if succeeds { result is not :raised(_) }
+  claim if succeeds and result is :chose(restart, value) {
+    program.restarts.get(restart.number)?.takes_value == (value is not none)
+  }
+
   claim stays_above(stack, old stack, floor)
   claim program.routines.get(stack.top().routine) is some(current)
     and if succeeds and result is :returned(_) {
@@ -164,7 +176,7 @@ inline fn dispatch<E>(
 
   // Each pass of this loop is in one frame, until a call or a return breaks out of the inner one.
   loop {
-    invariant stack.fits(program)
+    invariant stack.fits(program) and are_calls(program, stack.frames, floor)
     invariant stays_above(stack, old stack, floor)
     invariant base == stack.top().base and program.routines[stack.top().routine].has(next)
     invariant steps < old steps
@@ -176,7 +188,7 @@ inline fn dispatch<E>(
     if stack.values.size < base + window { stack.values.grow_to(base + window, 0) }
     edit registers = stack.values[base..base + window]
     loop {
-      invariant stack.fits(program)
+      invariant stack.fits(program) and are_calls(program, stack.frames, floor)
       invariant stays_above(stack, old stack, floor)
       invariant base == stack.top().base and program.routines[stack.top().routine].has(next)
       invariant steps < old steps
@@ -263,8 +275,7 @@ inline fn dispatch<E>(
 }
 
 internal fn host_fault(program: Program, kind: ErrorKind, detail: Int) -> Fault {
-  require kind.code < program.error_names.size, "the host's error kind is from another builder"
-
+  if not program.has_kind(kind) { panic("the host's error kind is from another builder") }
   Fault { kind, detail }
 }
 

@@ -1,5 +1,7 @@
 // One run of a program, which can pause at an error.
 
+part proofs/hosts
+
 import ./bytecode { Fault, Global, HostFunction, Program, Restart, RestartScope, VerifiedProgram }
 import ./handlers { Inquiry, Search }
 import ./hot/accelerator { Accelerator }
@@ -70,6 +72,8 @@ pub fn Job.new(
   arguments: [Int] = [],
   max_depth: Depth = 10_000,
 ) -> Job fails WrongArgumentCount {
+  claim never panics
+
   program = verified.into_program()
   main = program.routines[program.main]
   if arguments.size != main.parameter_count {
@@ -137,6 +141,7 @@ pub fn Job.run_for<E>(
 // Ends a pause by one of its options, so that the next run carries on from that restart. An offer
 // from an earlier pause is refused, since it was made about another error.
 pub fn Job.choose(edit self, offer: Offer, value: Int? = none) fails Refusal {
+  claim never panics
   claim succeeds == (old self).accepts(offer, value)
   claim if succeeds {
     @state is :running and @has_restarted(old self, offer.place, value)
@@ -314,7 +319,7 @@ fn Job.ask(edit self, fault: Fault, declined: Place?) {
 
   place = @search(fault).first_from(start) else {
     @state = :paused(fault)
-    @pause_count += 1
+    @pause_count = one_more(@pause_count)
     return
   }
 
@@ -324,7 +329,11 @@ fn Job.ask(edit self, fault: Fault, declined: Place?) {
   @stack.push_handler(@program, owner, scope, fault)
 }
 
+fn one_more(count: Size) -> Size { count + 1 }
+
 fn Job.choose_for_handler(edit self, restart: Restart, value: Int?) {
+  proved require @program.restarts.get(restart.number)?.takes_value == (value is not none)
+  claim never panics
   claim identical(self, old self)
     or ((old @inquiries).last() is some(asked) and any place: Place {
       (old self).scene(asked.fault, asked.depth).allows_as(place, restart)
@@ -377,6 +386,7 @@ fn Job.scene(self, fault: Fault, depth: Size) -> Scene {
 
 fn Job.describe(self, fault: Fault) -> Pause {
   proved require @state == :paused(fault)
+  claim never panics
   claim @is_shown_by(result)
 
   scene = @scene(fault, @stack.frames.size)

@@ -15,8 +15,17 @@ internal data Scene {
   globals: [Int],
 }
 
+// Whether every condition has something to read.
+internal spec fn Scene.is_whole(self) -> Bool {
+  @program.is_valid()
+    and @globals.size == @program.global_names.size
+    and every frame in @frames { frame.fits(@program) and frame.end(@program) <= @values.size }
+}
+
 // Returns the restarts that may be chosen, from the innermost outward.
 internal fn Scene.offers(self) -> List<Place> {
+  proved require @is_whole()
+  claim never panics
   claim every place in result { @allows(place) }
   claim every place: Place {
     if @allows(place) { result.has(place) }
@@ -43,6 +52,8 @@ internal fn Scene.offers(self) -> List<Place> {
 
 // Returns the first of `offers` that's for this restart, without listing the others.
 internal fn Scene.innermost(self, restart: Restart) -> Place? {
+  proved require @is_whole()
+  claim never panics
   claim if result is some(found) { @allows_as(found, restart) }
   claim every other: Place {
     if @allows_as(other, restart) { result is some(found) and not found.is_outside(other) }
@@ -59,6 +70,8 @@ internal fn Scene.innermost(self, restart: Restart) -> Place? {
 }
 
 internal fn Scene.is_offered(self, place: Place) -> Bool {
+  proved require @is_whole()
+  claim never panics
   claim result == @allows(place)
 
   if place.frame >= @frames.size { return false }

@@ -39,6 +39,9 @@ pub fn Pause.option(self, restart: Restart) -> Offer? {
 }
 
 internal fn describe_offer(scene: Scene, place: Place, pause_number: Size) -> Offer {
+  proved require scene.is_whole(), scene.allows(place)
+  claim never panics
+
   restart = scene.scopes(place.frame)[place.scope].restart
   signature = scene.program.restarts[restart.number]
   Offer {

@@ -31,11 +31,21 @@ internal spec fn Frame.fits(self, program: Program) -> Bool {
   program.routines.get(@routine) is some(routine) and routine.entry <= @next < routine.end
 }
 
+internal spec fn Frame.is_calling(self, program: Program) -> Bool {
+  program.code.get(@next - 1) is some(:call(_, _, _, _))
+    and program.routines.get(@routine) is some(routine)
+    and routine.entry < @next
+}
+
 // Each frame is in its own function's code, and its registers lie above its callers'.
 internal spec fn are_nested(program: Program, frames: [Frame]) -> Bool {
   every later, frame in frames {
     frame.fits(program) and every earlier in 0..later { frames[earlier].end(program) <= frame.base }
   }
+}
+
+internal spec fn end_of(program: Program, frames: [Frame]) -> Int {
+  if frames.last() is some(top) { top.end(program) } else { 0 }
 }
 
 internal spec fn Stack.fits(self, program: Program) -> Bool {
@@ -61,7 +71,7 @@ internal fn Stack.top(self) -> edit Frame { @frames[@frames.size - 1] }
 // Starts a call on top of all the others, with its registers at 0. Returns its base.
 internal fn Stack.push(edit self, program: Program, routine: u32) -> Size {
   proved require program.is_valid(), @fits(program), routine < program.routines.size
-  claim @fits(program) and result == (old self).end(program) and @keeps(old self, result)
+  claim @fits(program) and result == end_of(program, old @frames) and @keeps(old self, result)
   claim @frames
     == old @frames + [Frame { routine, next: program.routines[routine].entry, base: result }]
 
@@ -84,7 +94,7 @@ internal fn Stack.push_handler(
   proved require program.is_valid(), @fits(program), @frames.has(owner)
   proved require program.routines.get(owner.routine) is some(routine)
     and program.is_valid_handler(routine, scope)
-  spec start = (old self).end(program)
+  spec start = end_of(program, old @frames)
   claim @fits(program) and @keeps(old self, start)
   claim @frames
     == old @frames + [

@@ -1,0 +1,22 @@
+// Runs a job with a host that may do anything, so that the proofs aren't only about the hosts in
+// this package's programs. Nothing calls these.
+
+part of job
+
+data HostDown {}
+
+// Whatever a host answers in one run, some list of replies gives the same. It fails when they run
+// out.
+fn next_reply(edit replies: List<Reply>) -> Reply { replies.pop() else fail HostDown {} }
+
+internal fn Job.run_with(edit self, steps: Size, take replies: List<Reply>) -> Outcome? {
+  @run_for(steps, (_, _) => next_reply(edit replies))
+}
+
+// The interpreter can only panic if the host's error kind is from another builder, or at the
+// 2^56th pause.
+internal fn Job.interpret_with(edit self, edit steps: Size, take replies: List<Reply>) {
+  claim never panics except [interpreter.host_fault, one_more]
+
+  if @state is :running { @advance(edit steps, (_, _) => next_reply(edit replies)) }
+}
