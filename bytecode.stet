@@ -101,8 +101,8 @@ internal const too_deep = ErrorKind { code: 2 }
 internal data Fault { kind: ErrorKind, detail: Int }
 
 // An empty list of kinds stands for all of them.
-internal fn Fault.is_among(self, kinds: [ErrorKind]) -> Bool {
-  kinds.is_empty() or kinds.has(@kind)
+internal fn ErrorKind.is_among(self, kinds: [ErrorKind]) -> Bool {
+  kinds.is_empty() or kinds.has(self)
 }
 
 // The instructions from `start` up to, but not including, `end`.

@@ -3,12 +3,17 @@
 // As with restarts, nothing records a handler as the job runs, and the frames' addresses say which
 // ones are in force.
 
-import ./bytecode { Fault, Handler, HandlerScope, Program }
+import ./bytecode { ErrorKind, Fault, Handler, HandlerScope, Program }
 import ./stack { Frame, Place }
 
 // An error that a handler is running for. `place` is where the handler was set up. `depth` is the
 // number of frames that there were at the error, and so the position of the handler's own frame.
-internal data Inquiry { fault: Fault, handler: Handler, place: Place, depth: Size }
+// The error's detail is in the stack's values, just under that frame's registers.
+internal data Inquiry { kind: ErrorKind, handler: Handler, place: Place, depth: Size }
+
+internal fn Inquiry.fault(self, frames: [Frame], values: [Int]) -> Fault {
+  Fault { kind: @kind, detail: values[frames[@depth].base - 1] }
+}
 
 // Each inquiry's handler was set up under its error, and its frame is on top of that error's. Every
 // other frame was called by the one under it. No handler is running twice.
@@ -25,15 +30,21 @@ internal spec fn are_running(program: Program, frames: [Frame], inquiries: [Inqu
 
 internal spec fn Inquiry.fits(self, program: Program, frames: [Frame]) -> Bool {
   @place.frame < @depth < frames.size
+    and frames[@depth - 1].end(program) < frames[@depth].base
     and frames[@depth].routine == @handler.number
     and program.routines.get(frames[@place.frame].routine) is some(owner)
     and owner.handlers.get(@place.scope) is some(scope)
     and scope.handler == @handler
-    and program.has_kind(@fault.kind)
+    and program.has_kind(@kind)
 }
 
 // An error in search of a handler, while those in `inquiries` are still running for earlier ones.
-internal data Search { program: read Program, frames: [Frame], inquiries: [Inquiry], fault: Fault }
+internal data Search {
+  program: read Program,
+  frames: [Frame],
+  inquiries: [Inquiry],
+  kind: ErrorKind,
+}
 
 // Returns the innermost handler that may be asked, out of those at `start` or outside it.
 internal fn Search.first_from(self, start: Place) -> Place? {
@@ -62,7 +73,7 @@ fn Search.may_ask(self, place: Place) -> Bool {
 
   scope = @scopes(place.frame)[place.scope]
   @frames[place.frame].is_inside(scope.span)
-    and @fault.is_among(scope.errors)
+    and @kind.is_among(scope.errors)
     and not @inquiries.any(inquiry => inquiry.hides(scope.handler, place))
 }
 
@@ -84,7 +95,7 @@ internal spec fn Search.allows(self, place: Place) -> Bool {
   routine = @program.routines.get(frame.routine) else return false
   scope = routine.handlers.get(place.scope) else return false
   scope.span.start <= frame.next - 1 < scope.span.end
-    and (scope.errors.size == 0 or any kind in scope.errors { kind == @fault.kind })
+    and (scope.errors.size == 0 or any kind in scope.errors { kind == @kind })
     and every running in @inquiries {
       running.handler != scope.handler
         and (place.frame >= running.depth or place.is_outside(running.place))

@@ -1,12 +1,14 @@
 // One run of a program, which can pause at an error.
 
-part proofs/hosts
+part proofs/hosts, proofs/round_trip
 
-import ./bytecode { Fault, Global, HostFunction, Program, Restart, RestartScope, VerifiedProgram }
+import ./bytecode {
+  ErrorKind, Fault, Global, HostFunction, Program, Restart, RestartScope, VerifiedProgram,
+}
 import ./handlers { Inquiry, Search }
 import ./hot/accelerator { Accelerator }
 import ./hot/graph { NodeId }
-import ./hot/position
+import ./hot/position { Position }
 import ./interpreter { Reply }
 import ./offers { Scene }
 import ./report { Offer, Pause }
@@ -81,8 +83,8 @@ pub fn Job.new(
   }
 
   var stack = Stack {}
-  base = stack.push(program, program.main)
-  stack.values[base..base + arguments.size].copy_from(arguments)
+  stack.push(program, program.main, 0)
+  stack.values[..arguments.size].copy_from(arguments)
   globals = List.filled(program.global_names.size, 0)
   Job { program, max_depth, stack, globals, state: :running }
 }
@@ -223,7 +225,7 @@ fn Job.visit(edit self) -> NodeId? {
   @accelerator.visit(@program, @stack, @inquiries)
 }
 
-fn Job.numbers(self) -> List<Int> { position.numbers_of(@program, @stack, @globals, @inquiries) }
+fn Job.numbers(self) -> List<Int> { position.numbers_of(@program, @stack, @globals) }
 
 // Interprets until there's an error, a choice or the end of a handler or the job, and deals with
 // it.
@@ -280,7 +282,7 @@ fn Job.finish(edit self, value: Int) {
 // Starts the search at the failing frame, so that it covers every handler.
 fn Job.raise(edit self, fault: Fault) {
   proved require @state is :running, @program.has_kind(fault.kind)
-  claim @has_passed_on(old self, (old self).search(fault), none)
+  claim @has_passed_on(old self, (old self).search(fault.kind), fault, none)
 
   @ask(fault, none)
 }
@@ -294,14 +296,15 @@ fn Job.decline(edit self) {
     program: old @program,
     frames: (old @stack.frames)[..declined.depth],
     inquiries: (old @inquiries)[..old @inquiries.size - 1],
-    fault: declined.fault,
+    kind: declined.kind,
   }
 
-  claim @has_passed_on(old self, search, declined.place)
+  claim @has_passed_on(old self, search, (old self).fault_of(declined), declined.place)
 
   inquiry = @inquiries.pop() else panic("a handler is running")
+  fault = inquiry.fault(@stack.frames, @stack.values)
   _ = @stack.frames.pop()
-  @ask(inquiry.fault, inquiry.place)
+  @ask(fault, inquiry.place)
 }
 
 // Starts the next handler for an error, or pauses if there are no more. `declined` is the last one
@@ -310,14 +313,14 @@ fn Job.ask(edit self, fault: Fault, declined: Place?) {
   proved require @state is :running, @program.has_kind(fault.kind)
   proved require declined is not some(place) or place.frame < @stack.frames.size
   proved require declined is not some(place) or place.scope < 1 << 48
-  claim @has_passed_on(old self, (old self).search(fault), declined)
+  claim @has_passed_on(old self, (old self).search(fault.kind), fault, declined)
 
   start = match declined {
     some(place) => Place { ..place, scope: place.scope + 1 }
     none => Place { frame: @stack.frames.size - 1, scope: 0 }
   }
 
-  place = @search(fault).first_from(start) else {
+  place = @search(fault.kind).first_from(start) else {
     @state = :paused(fault)
     @pause_count = one_more(@pause_count)
     return
@@ -325,7 +328,13 @@ fn Job.ask(edit self, fault: Fault, declined: Place?) {
 
   owner = @stack.frames[place.frame]
   scope = @program.routines[owner.routine].handlers[place.scope]
-  @inquiries.push(Inquiry { fault, handler: scope.handler, place, depth: @stack.frames.size })
+  @inquiries.push(Inquiry {
+    kind: fault.kind,
+    handler: scope.handler,
+    place,
+    depth: @stack.frames.size,
+  })
+
   @stack.push_handler(@program, owner, scope, fault)
 }
 
@@ -336,21 +345,21 @@ fn Job.choose_for_handler(edit self, restart: Restart, value: Int?) {
   claim never panics
   claim identical(self, old self)
     or ((old @inquiries).last() is some(asked) and any place: Place {
-      (old self).scene(asked.fault, asked.depth).allows_as(place, restart)
+      (old self).scene((old self).fault_of(asked), asked.depth).allows_as(place, restart)
         and @has_restarted(old self, place, value)
     })
 
   // A restart that's on offer is taken, and no more frames go than for its innermost offer.
   claim if (old @inquiries).last() is some(asked) {
     every place: Place {
-      if (old self).scene(asked.fault, asked.depth).allows_as(place, restart) {
+      if (old self).scene((old self).fault_of(asked), asked.depth).allows_as(place, restart) {
         place.frame < @stack.frames.size <= asked.depth
       }
     }
   }
 
   inquiry = @inquiries.last() else return
-  if @scene(inquiry.fault, inquiry.depth).innermost(restart) is some(place) {
+  if @scene(@fault_of(inquiry), inquiry.depth).innermost(restart) is some(place) {
     @restart_at(place, value)
   }
 }
@@ -369,8 +378,10 @@ fn Job.restart_scope(self, place: Place) -> read RestartScope {
   @program.routines[@stack.frames[place.frame].routine].restarts[place.scope]
 }
 
-fn Job.search(self, fault: Fault) -> Search {
-  Search { program: @program, frames: @stack.frames, inquiries: @inquiries, fault }
+fn Job.fault_of(self, inquiry: Inquiry) -> Fault { inquiry.fault(@stack.frames, @stack.values) }
+
+fn Job.search(self, kind: ErrorKind) -> Search {
+  Search { program: @program, frames: @stack.frames, inquiries: @inquiries, kind }
 }
 
 // `depth` is the number of frames that there were at the error.
@@ -393,7 +404,7 @@ fn Job.describe(self, fault: Fault) -> Pause {
   Pause {
     error: report.describe_error(@program, fault),
     while_handling: @inquiries.reversed()
-      .map(inquiry => report.describe_error(@program, inquiry.fault)),
+      .map(inquiry => report.describe_error(@program, @fault_of(inquiry))),
     options: scene.offers().map(place => report.describe_offer(scene, place, @pause_count)),
     frames: @stack.frames.reversed()
       .map(frame => report.describe_frame(@program, @stack.values, frame)),
@@ -401,10 +412,16 @@ fn Job.describe(self, fault: Fault) -> Pause {
   }
 }
 
-// Whether the error in `search` has gone to the innermost handler that's left to ask, which runs on
+// Whether an error has gone to the innermost handler that's left to ask, which runs on
 // top of the failing frame, or has paused the job if there's none. Either way, the failing frames
 // and their registers are as they were `before`.
-spec fn Job.has_passed_on(self, before: Job, search: Search, declined: Place?) -> Bool {
+spec fn Job.has_passed_on(
+  self,
+  before: Job,
+  search: Search,
+  fault: Fault,
+  declined: Place?,
+) -> Bool {
   depth = search.frames.size
   @stack.has_kept(@program, before.stack, depth)
     and @globals == before.globals
@@ -413,14 +430,14 @@ spec fn Job.has_passed_on(self, before: Job, search: Search, declined: Place?) -
         and @stack.frames.size == depth + 1
         and @inquiries.last() is some(asked)
         and @inquiries == search.inquiries + [asked]
-        and asked.fault == search.fault
         and asked.depth == depth
+        and @fault_of(asked) == fault
         and search.is_left(asked.place, declined)
         and every other: Place {
           if search.is_left(other, declined) { not asked.place.is_outside(other) }
         }
     } else {
-      @state == :paused(search.fault)
+      @state == :paused(fault)
         and @pause_count == before.pause_count + 1
         and @stack.frames.size == depth
         and @stack.values == before.stack.values
@@ -435,7 +452,7 @@ spec fn Job.is_shown_by(self, pause: Pause) -> Bool {
   pause.error.shows(@program, fault)
     and pause.while_handling.size == inquiries.size
     and (every at, error in pause.while_handling {
-      error.shows(@program, inquiries[inquiries.size - 1 - at].fault)
+      error.shows(@program, @fault_of(inquiries[inquiries.size - 1 - at]))
     })
     and @has_options(fault, pause.options)
     and pause.frames.size == frames.size

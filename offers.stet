@@ -78,7 +78,7 @@ internal fn Scene.is_offered(self, place: Place) -> Bool {
   scope = @scopes(place.frame).get(place.scope) else return false
   frame = @frames[place.frame]
   frame.is_inside(scope.span)
-    and @fault.is_among(scope.errors)
+    and @fault.kind.is_among(scope.errors)
     and scope.tests.all(
       test => test.comparison.holds(@read(frame, test.left), @read(frame, test.right))
     )

@@ -68,22 +68,22 @@ internal spec fn Stack.has_kept(self, program: Program, before: Stack, depth: In
 
 internal fn Stack.top(self) -> edit Frame { @frames[@frames.size - 1] }
 
-// Starts a call on top of all the others, with its registers at 0. Returns its base.
-internal fn Stack.push(edit self, program: Program, routine: u32) -> Size {
+// Starts a call on top of all the others, with its registers from `base` on, and at 0.
+internal fn Stack.push(edit self, program: Program, routine: u32, base: Size) {
   proved require program.is_valid(), @fits(program), routine < program.routines.size
-  claim @fits(program) and result == end_of(program, old @frames) and @keeps(old self, result)
-  claim @frames
-    == old @frames + [Frame { routine, next: program.routines[routine].entry, base: result }]
+  proved require end_of(program, @frames) <= base
+  claim @fits(program) and @keeps(old self, end_of(program, old @frames))
+  claim @frames == old @frames + [Frame { routine, next: program.routines[routine].entry, base }]
+  claim every at in base..end_of(program, @frames) { @values[at] == 0 }
 
-  base = @end(program)
   callee = program.routines[routine]
   @values.grow_to(base + callee.register_count(), 0)
   @values[base..base + callee.register_count()].fill(0)
   @frames.push(Frame { routine, next: callee.entry, base })
-  base
 }
 
-// Starts the handler of a scope that's in `owner`, and passes it its arguments and the error.
+// Starts the handler of a scope that's in `owner`, and passes it its arguments and the error. The
+// detail is also kept just under its registers, where it can't be changed.
 internal fn Stack.push_handler(
   edit self,
   program: Program,
@@ -94,8 +94,8 @@ internal fn Stack.push_handler(
   proved require program.is_valid(), @fits(program), @frames.has(owner)
   proved require program.routines.get(owner.routine) is some(routine)
     and program.is_valid_handler(routine, scope)
-  spec start = end_of(program, old @frames)
-  claim @fits(program) and @keeps(old self, start)
+  spec start = end_of(program, old @frames) + 1
+  claim @fits(program) and @keeps(old self, start - 1) and @values[start - 1] == fault.detail
   claim @frames
     == old @frames + [
       Frame {
@@ -112,8 +112,11 @@ internal fn Stack.push_handler(
 
   claim @values[start + scope.arguments.size] == fault.kind.code
   claim @values[start + scope.arguments.size + 1] == fault.detail
+  claim every at in start + scope.arguments.size + 2..end_of(program, @frames) { @values[at] == 0 }
 
-  base = @push(program, scope.handler.number)
+  base: Size = @end(program) + 1
+  @push(program, scope.handler.number, base)
+  @values[base - 1] = fault.detail
   for position, slot in scope.arguments { @values[base + position] = @values[owner.base + slot] }
   @values[base + scope.arguments.size] = fault.kind.code
   @values[base + scope.arguments.size + 1] = fault.detail

@@ -22,8 +22,8 @@ const rest_ratio = 32
 // The fewest instructions that are watched before code is compiled.
 const min_watch = 512
 
-// These bound the memory that's used. A size is about a count of frames and variables.
-const max_position_size = 1024
+// These bound the memory that's used, with `position.max_size`. A size is about a count of frames
+// and variables.
 const max_graph_size = 1 << 17
 const node_size = 12
 const edge_size = 4
@@ -65,7 +65,7 @@ pub fn Accelerator.visit(
   claim @graph.fits(program)
 
   size = stack.frames.size + stack.end(program) + program.global_names.size
-  if size > max_position_size {
+  if size > position.max_size {
     @rest = warm_up
     return none
   }

@@ -116,7 +116,7 @@ fn Step.edge_to(self, to: NodeId, there: Position) -> Edge {
   match @instruction() {
     :assign(into, source) => edge.writes.push((into, source))
     :act(_, action) if has_raised => {
-      edge.error = there.inquiries[@here.inquiries.size].fault.kind
+      edge.error = there.inquiries[@here.inquiries.size].kind
       @start_handler(edit edge, there, if action is :compute(left, _, _) { left } else { :result })
     }
     :act(into, _) => edge.writes.push((into, :result))
@@ -148,7 +148,7 @@ fn Step.start_handler(self, edit edge: Edge, there: Position, detail: Source) {
   scope = @program.routines[there.frames[owner].routine].handlers[inquiry.place.scope]
   arguments = scope.arguments.map(slot => Source.variable(there.register(@program, owner, slot)))
   edge.kept = there.detail(@program, inquiry)
-  for offset, source in [detail] + arguments + [Source.constant(inquiry.fault.kind.code), detail] {
+  for offset, source in [detail] + arguments + [Source.constant(inquiry.kind.code), detail] {
     edge.writes.push((u32(edge.kept + offset), source))
   }
 }
@@ -161,7 +161,7 @@ fn Step.choose(self, edit edge: Edge, restart: Restart, value: Source?) {
     for scope in @program.routines[frame.routine].restarts {
       is_chosen = scope.restart == restart
         and frame.is_inside(scope.span)
-        and inquiry.fault.is_among(scope.errors)
+        and inquiry.kind.is_among(scope.errors)
         and scope.tests.all(test => @observe(edit edge, Guard {
           left: @source_of(depth, test.left),
           comparison: test.comparison,

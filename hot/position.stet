@@ -1,31 +1,36 @@
 // Splits a running job into where it is, which a loop repeats, and the numbers that it holds.
 
-import ../bytecode { Fault, Program }
+import ../bytecode { Program }
 import ../handlers { Inquiry }
-import ../stack { Frame, Stack }
+import ../stack { Frame, Stack, are_nested, end_of }
 
-// The calls that are in progress and the handlers that are running, with each error's detail at 0.
-pub type Position { pub readonly frames: List<Frame>, pub readonly inquiries: List<Inquiry> }
+// The calls that are in progress and the handlers that are running.
+pub data Position { frames: List<Frame>, inquiries: List<Inquiry> }
+
+// A job with more frames and numbers than this is left to the interpreter.
+pub const max_size = 1024
 
 // Whether a job that hasn't finished could have these frames and handlers.
 pub spec fn is_live(program: Program, frames: [Frame], inquiries: [Inquiry]) -> Bool {
   frames.size > 0
-    and stack.are_nested(program, frames)
+    and are_nested(program, frames)
     and handlers.are_running(program, frames, inquiries)
 }
 
-pub spec fn Position.fits(self, program: Program) -> Bool { is_live(program, @frames, @inquiries) }
+pub spec fn Position.fits(self, program: Program) -> Bool {
+  is_live(program, @frames, @inquiries) and @frames.size + @number_count(program) <= max_size
+}
 
-// The place of one of a job's numbers in a list of them all. The globals come first, and then each
-// frame's registers. A running handler's registers have its error's detail just before them.
+pub spec fn Position.number_count(self, program: Program) -> Int {
+  program.global_names.size + end_of(program, @frames)
+}
+
+// The place of one of a job's numbers in a list of them all. The globals come first, and then the
+// stack's values.
 pub type Variable = u32
 
 pub fn Position.new(stack: Stack, inquiries: [Inquiry]) -> Position {
-  Position { frames: stack.frames, inquiries: inquiries.map(inquiry => with_detail(inquiry, 0)) }
-}
-
-fn with_detail(inquiry: Inquiry, detail: Int) -> Inquiry {
-  Inquiry { ..inquiry, fault: Fault { kind: inquiry.fault.kind, detail } }
+  Position { frames: stack.frames, inquiries: inquiries.list() }
 }
 
 pub fn Position.top(self) -> Size { @frames.size - 1 }
@@ -47,8 +52,7 @@ pub fn Position.is_back_from(self, last: Position) -> Bool {
 
 // Returns the variable that holds one of a frame's registers.
 pub fn Position.register(self, program: Program, frame: Size, slot: Int) -> Variable {
-  details = @inquiries.count(inquiry => inquiry.depth <= frame)
-  u32(program.global_names.size + details + @frames[frame].base + slot)
+  u32(program.global_names.size + @frames[frame].base + slot)
 }
 
 // Returns the variable that holds the detail of a running handler's error.
@@ -61,25 +65,11 @@ pub fn Position.variable_count(self, program: Program) -> Variable {
 }
 
 // Returns the value of each of a job's variables.
-pub fn numbers_of(
-  program: Program,
-  stack: Stack,
-  globals: [Int],
-  inquiries: [Inquiry],
-) -> List<Int> {
-  var numbers = globals.list(), start: Size = 0
-  for inquiry in inquiries {
-    end = stack.frames[inquiry.depth].base
-    numbers.extend(stack.values[start..end])
-    numbers.push(inquiry.fault.detail)
-    start = end
-  }
-
-  numbers.extend(stack.values[start..stack.end(program)])
-  numbers
+pub fn numbers_of(program: Program, stack: Stack, globals: [Int]) -> List<Int> {
+  globals + stack.values[..stack.end(program)]
 }
 
-// Puts a job at this position, where it has been before, with these values in its variables.
+// Puts a job at this position, with these values in its variables.
 pub fn Position.restore(
   self,
   program: Program,
@@ -88,20 +78,14 @@ pub fn Position.restore(
   edit globals: [Int],
   edit inquiries: List<Inquiry>,
 ) {
-  proved require @fits(program)
-  claim stack.fits(program) and is_live(program, stack.frames, inquiries)
+  proved require is_live(program, @frames, @inquiries), globals.size == program.global_names.size
+  claim stack.fits(program) and stack.frames == @frames and inquiries == @inquiries
+  claim globals + stack.values[..end_of(program, @frames)] == numbers
 
   stack.frames = @frames
-  stack.values.grow_to(stack.end(program), 0)
   inquiries = @inquiries
+  end = stack.end(program)
+  stack.values.grow_to(end, 0)
   globals.copy_from(numbers[..globals.size])
-  var rest = numbers[globals.size..], start: Size = 0
-  for edit inquiry in inquiries {
-    end = @frames[inquiry.depth].base
-    stack.values[start..end].copy_from(rest[..end - start])
-    inquiry.fault.detail = rest[end - start]
-    (rest, start) = (rest[end - start + 1..], end)
-  }
-
-  stack.values[start..start + rest.size].copy_from(rest)
+  stack.values[..end].copy_from(numbers[globals.size..])
 }
