@@ -2,7 +2,7 @@
 
 import ./bytecode {
   Address, Comparison, ErrorKind, Function, Global, Handler, HandlerScope, HostFunction, Op,
-  Program, Reading, Restart, RestartScope, Routine, Slot, Span, Test, max_registers,
+  Operator, Program, Reading, Restart, RestartScope, Routine, Slot, Span, Test, max_registers,
 }
 
 // A mistake in how a job was put together. Each case begins with the function that it's in.
@@ -53,9 +53,6 @@ pub Int is Operand {
 pub ErrorKind is Operand {
   fn source(self) -> Source { :constant(@code) }
 }
-
-// Division rounds toward 0, and a remainder has the sign of the left side.
-pub type Operator = add | subtract | multiply | divide | remainder
 
 // A comparison that has to hold for a restart to be offered.
 pub data Condition { left: Term, comparison: Comparison, right: Term }

@@ -47,6 +47,63 @@ internal type Op =
   | return_value(Slot)
   | return_zero
 
+// What an Op does, without the forms that are only there for speed. A call ends with where its
+// arguments start.
+internal type Instruction =
+  | set(Slot, Reading)
+  | store(Global, Slot)
+  | compute(Slot, Slot, Operator, Reading)
+  | jump(Address)
+  | branch(Test, Address)
+  | call(Slot, u32, u32)
+  | call_host(Slot, HostFunction, u32)
+  | raise(Slot, ErrorKind)
+  | choose(Slot?, Restart)
+  | leave(Reading)
+
+internal fn Op.decode(self) -> Instruction {
+  match self {
+    :move(to, from) => :set(to, :slot(from))
+    :move_constant(to, number) => :set(to, :constant(number))
+    :load(to, number) => :set(to, :global(Global { number }))
+    :store(from, number) => :store(Global { number }, from)
+    :add(to, a, b) => :compute(to, a, :add, :slot(b))
+    :add_constant(to, a, b) => :compute(to, a, :add, :constant(b))
+    :subtract(to, a, b) => :compute(to, a, :subtract, :slot(b))
+    :subtract_constant(to, a, b) => :compute(to, a, :subtract, :constant(b))
+    :multiply(to, a, b) => :compute(to, a, :multiply, :slot(b))
+    :multiply_constant(to, a, b) => :compute(to, a, :multiply, :constant(b))
+    :divide(to, a, b) => :compute(to, a, :divide, :slot(b))
+    :divide_constant(to, a, b) => :compute(to, a, :divide, :constant(b))
+    :remainder(to, a, b) => :compute(to, a, :remainder, :slot(b))
+    :remainder_constant(to, a, b) => :compute(to, a, :remainder, :constant(b))
+    :jump(to) => :jump(to)
+    :jump_if_equal(a, b, to) => branch(a, :equal, :slot(b), to)
+    :jump_if_unequal(a, b, to) => branch(a, :unequal, :slot(b), to)
+    :jump_if_less(a, b, to) => branch(a, :less, :slot(b), to)
+    :jump_if_at_most(a, b, to) => branch(a, :at_most, :slot(b), to)
+    :jump_if_equal_constant(a, to, b) => branch(a, :equal, :constant(b), to)
+    :jump_if_unequal_constant(a, to, b) => branch(a, :unequal, :constant(b), to)
+    :jump_if_less_constant(a, to, b) => branch(a, :less, :constant(b), to)
+    :jump_if_at_most_constant(a, to, b) => branch(a, :at_most, :constant(b), to)
+    :jump_if_greater_constant(a, to, b) => branch(a, :greater, :constant(b), to)
+    :jump_if_at_least_constant(a, to, b) => branch(a, :at_least, :constant(b), to)
+    :call(into, _, routine, first) => :call(into, routine, first)
+    :call_host(into, _, function, first) => :call_host(into, function, first)
+    :raise(detail, kind) => :raise(detail, kind)
+    :choose(value, restart) => :choose(value, restart)
+    :return_value(from) => :leave(:slot(from))
+    :return_zero => :leave(:constant(0))
+  }
+}
+
+fn branch(left: Slot, comparison: Comparison, right: Reading, to: Address) -> Instruction {
+  :branch(Test { left: :slot(left), comparison, right }, to)
+}
+
+// Division rounds toward 0, and a remainder has the sign of the left side.
+pub type Operator = add | subtract | multiply | divide | remainder
+
 pub table Comparison | opposite: Comparison {
   equal              | :unequal
   unequal            | :equal
@@ -130,7 +187,8 @@ internal data HandlerScope {
 // A handler's last parameters are the error's kind and its detail.
 internal const error_parameters = ["error kind", "error detail"]
 
-// One of a restart's conditions. A slot is in the frame that declared the restart.
+// A branch's condition, or one of a restart's. A slot is in the frame that has the branch or
+// declared the restart.
 internal data Test { left: Reading, comparison: Comparison, right: Reading }
 
 internal type Reading = slot(Slot) | global(Global) | constant(Int) | detail

@@ -100,23 +100,12 @@ spec fn is_failing(
 ) -> Bool {
   top = stack.frames.last() else return false
   op = program.code.get(next - 1) else return false
-  match op {
+  match op.decode() {
     :raise(slot, kind) => fault.kind == kind and stack.values.get(top.base + slot) == fault.detail
-    :call(_, _, _, _) => fault.kind == too_deep and stack.frames.size >= most_frames
-    :call_host(_, _, _, _) => true
-    :add(_, left, _)
-      | :subtract(_, left, _)
-      | :multiply(_, left, _)
-      | :add_constant(_, left, _)
-      | :subtract_constant(_, left, _)
-      | :multiply_constant(_, left, _) =>
-        fault.kind == overflow and stack.values.get(top.base + left) == fault.detail
-    :divide(_, left, _)
-      | :remainder(_, left, _)
-      | :divide_constant(_, left, _)
-      | :remainder_constant(_, left, _) => (fault.kind == overflow
-          or fault.kind == division_by_zero)
-        and stack.values.get(top.base + left) == fault.detail
+    :call(_, _, _) => fault.kind == too_deep and stack.frames.size >= most_frames
+    :call_host(_, _, _) => true
+    :compute(_, left, _, _) => (fault.kind == overflow or fault.kind == division_by_zero)
+      and stack.values.get(top.base + left) == fault.detail
     else => false
   }
 }

@@ -22,7 +22,7 @@ pub type HostFunction = bytecode.HostFunction
 pub type Global = bytecode.Global
 pub type Register = body.Register
 pub type Label = body.Label
-pub type Operator = body.Operator
+pub type Operator = bytecode.Operator
 pub type Comparison = bytecode.Comparison
 pub type Restart = bytecode.Restart
 pub type Condition = body.Condition

@@ -37,32 +37,18 @@ internal fn Program.has_valid_code(self, routine: Routine) -> Bool {
 
 internal fn Program.is_valid_op(self, routine: Routine, op: Op) -> Bool {
   count = routine.register_count()
-  match op {
-    :move(a, b) => a < count and b < count
-    :move_constant(a, _) | :return_value(a) => a < count
-    :load(a, global) | :store(a, global) => a < count and global < @global_names.size
-    :add(a, b, c) | :subtract(a, b, c) | :multiply(a, b, c) => a < count and b < count and c < count
-    :divide(a, b, c) | :remainder(a, b, c) => a < count and b < count and c < count
-    :add_constant(a, b, _) | :subtract_constant(a, b, _) => a < count and b < count
-    :multiply_constant(a, b, _) => a < count and b < count
-    :divide_constant(a, b, _) | :remainder_constant(a, b, _) => a < count and b < count
+  if op is :call(_, offset, _, _) | :call_host(_, offset, _, _) and offset != count { return false }
+  match op.decode() {
+    :set(into, value) => into < count and @is_valid_reading(routine, value)
+    :store(global, from) => from < count and @is_valid_reading(routine, :global(global))
+    :compute(into, left, _, right) =>
+      into < count and left < count and @is_valid_reading(routine, right)
     :jump(to) => routine.has(to)
-    :jump_if_equal(a, b, to) | :jump_if_unequal(a, b, to) =>
-      a < count and b < count and routine.has(to)
-    :jump_if_less(a, b, to) | :jump_if_at_most(a, b, to) =>
-      a < count and b < count and routine.has(to)
-    :jump_if_equal_constant(a, to, _) | :jump_if_unequal_constant(a, to, _) =>
-      a < count and routine.has(to)
-    :jump_if_less_constant(a, to, _) | :jump_if_at_most_constant(a, to, _) =>
-      a < count and routine.has(to)
-    :jump_if_greater_constant(a, to, _) | :jump_if_at_least_constant(a, to, _) =>
-      a < count and routine.has(to)
-    :call(into, offset, number, first) => into < count
-      and offset == count
+    :branch(test, to) => routine.has(to) and @is_valid_test(routine, test)
+    :call(into, number, first) => into < count
       and @routines.get(number) is some(callee)
       and @has_arguments(first, callee.parameter_count, count)
-    :call_host(into, offset, function, first) => into < count
-      and offset == count
+    :call_host(into, function, first) => into < count
       and @host_functions.get(function.number) is some(callee)
       and callee.parameter_count <= max_registers
       and @has_arguments(first, callee.parameter_count, count)
@@ -70,7 +56,7 @@ internal fn Program.is_valid_op(self, routine: Routine, op: Op) -> Bool {
     :choose(value, restart) => (value is not some(slot) or slot < count)
       and @restarts.get(restart.number) is some(signature)
       and signature.takes_value == (value is not none)
-    :return_zero => true
+    :leave(value) => @is_valid_reading(routine, value)
   }
 }
 
@@ -89,9 +75,11 @@ internal fn Program.is_valid_restart(self, routine: Routine, scope: RestartScope
     and signature.takes_value == (scope.into is not none)
     and (scope.into is not some(slot) or slot < routine.register_count())
     and routine.has(scope.resume_at)
-    and scope.tests.all(test => {
-      @is_valid_reading(routine, test.left) and @is_valid_reading(routine, test.right)
-    })
+    and scope.tests.all(test => @is_valid_test(routine, test))
+}
+
+internal fn Program.is_valid_test(self, routine: Routine, test: Test) -> Bool {
+  @is_valid_reading(routine, test.left) and @is_valid_reading(routine, test.right)
 }
 
 internal fn Program.is_valid_reading(self, routine: Routine, reading: Reading) -> Bool {

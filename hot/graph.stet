@@ -4,8 +4,9 @@
 // reached. In those terms a call, a return, the start of a handler and a restart all just copy
 // variables. Where a step leads is taken from what the interpreter did, and not worked out again.
 
-import ../bytecode { Address, Comparison, ErrorKind, HostFunction, Program, Reading, Restart, Slot }
-import ../body { Operator }
+import ../bytecode {
+  Comparison, ErrorKind, HostFunction, Instruction, Operator, Program, Reading, Restart, Slot, Test,
+}
 import ./position { Position, Variable }
 
 // A node's place in its graph.
@@ -79,7 +80,7 @@ pub fn Graph.record(
 
   step = Step { program, here: @position(from), numbers, max_depth }
   edge = step.edge_to(to, @position(to))
-  if @node(from).edges.is_empty() and step.instruction() is :act(_, action) {
+  if @node(from).edges.is_empty() and step.action() is some(action) {
     // An action can't be taken back, so there has to be a way on if it succeeds.
     next = @visit(program, @position(from).following())
     again = Step { program, here: @position(from), numbers, max_depth }
@@ -96,17 +97,6 @@ pub fn Graph.record(
   }
 }
 
-// An Op in terms of variables.
-type Instruction =
-  | assign(Variable, Source)
-  | act(Variable, Action)
-  | jump
-  | branch(Guard, Address)
-  | call(List<Source>)
-  | raise(Source)
-  | choose(Source?, Restart)
-  | leave(Source)
-
 // A job that's about to run an instruction.
 data Step { program: read Program, here: read Position, numbers: [Int], max_depth: Int }
 
@@ -114,19 +104,22 @@ fn Step.edge_to(self, to: NodeId, there: Position) -> Edge {
   var edge = Edge { to, kept: min(u32(@numbers.size), there.variable_count(@program)) }
   (frame, has_raised) = (@here.frames[@here.top()], there.inquiries.size > @here.inquiries.size)
   match @instruction() {
-    :assign(into, source) => edge.writes.push((into, source))
-    :act(_, action) if has_raised => {
-      edge.error = there.inquiries[@here.inquiries.size].kind
-      @start_handler(edit edge, there, if action is :compute(left, _, _) { left } else { :result })
+    :set(into, value) => edge.writes.push((@own(into), @source_of(@here.top(), value)))
+    :store(global, from) => edge.writes.push((global.number, @read(from)))
+    :compute(_, left, _, _) if has_raised => @fail_action(edit edge, there, @read(left))
+    :call_host(_, _, _) if has_raised => @fail_action(edit edge, there, :result)
+    :compute(into, _, _, _) | :call_host(into, _, _) => edge.writes.push((@own(into), :result))
+    :jump(_) => {}
+    :branch(test, target) => if target != frame.next + 1 {
+      _ = @observe(edit edge, @here.top(), test)
     }
-    :act(into, _) => edge.writes.push((into, :result))
-    :jump => {}
-    :branch(guard, target) => if target != frame.next + 1 { _ = @observe(edit edge, guard) }
-    :call(_) if has_raised => @start_handler(edit edge, there, :constant(@max_depth))
-    :call(arguments) => for slot, source in arguments {
-      edge.writes.push((there.register(@program, there.top(), slot), source))
+    :call(_, _, _) if has_raised => @start_handler(edit edge, there, :constant(@max_depth))
+    :call(_, routine, first) => {
+      for slot, source in @arguments(first, @program.routines[routine].parameter_count) {
+        edge.writes.push((there.register(@program, there.top(), slot), source))
+      }
     }
-    :raise(detail) => @start_handler(edit edge, there, detail)
+    :raise(detail, _) => @start_handler(edit edge, there, @read(detail))
     :choose(value, restart) => @choose(edit edge, restart, value)
 
     // A handler has declined, and the next has taken its place.
@@ -134,11 +127,18 @@ fn Step.edge_to(self, to: NodeId, there: Position) -> Edge {
     :leave(value) => {
       :call(into, _, _, _) =
         @program.code[there.frames[there.top()].next - 1] else panic("a caller is at its call")
-      edge.writes.push((there.register(@program, there.top(), into), value))
+      edge.writes.push(
+        (there.register(@program, there.top(), into), @source_of(@here.top(), value))
+      )
     }
   }
 
   edge
+}
+
+fn Step.fail_action(self, edit edge: Edge, there: Position, detail: Source) {
+  edge.error = there.inquiries[@here.inquiries.size].kind
+  @start_handler(edit edge, there, detail)
 }
 
 // Passes the handler on top of `there` its arguments and its error.
@@ -155,22 +155,18 @@ fn Step.start_handler(self, edit edge: Edge, there: Position, detail: Source) {
 
 // Which restart a handler gets, if any, depends only on the position and on the conditions that
 // the search reads. So those become the edge's guards.
-fn Step.choose(self, edit edge: Edge, restart: Restart, value: Source?) {
+fn Step.choose(self, edit edge: Edge, restart: Restart, value: Slot?) {
   inquiry = @here.inquiries.last() else return
   for depth, frame in reverse @here.frames[..inquiry.depth] {
     for scope in @program.routines[frame.routine].restarts {
       is_chosen = scope.restart == restart
         and frame.is_inside(scope.span)
         and inquiry.kind.is_among(scope.errors)
-        and scope.tests.all(test => @observe(edit edge, Guard {
-          left: @source_of(depth, test.left),
-          comparison: test.comparison,
-          right: @source_of(depth, test.right),
-        }))
+        and scope.tests.all(test => @observe(edit edge, depth, test))
 
       if not is_chosen { continue }
-      if scope.into is some(slot) and value is some(source) {
-        edge.writes.push((@here.register(@program, depth, slot), source))
+      if scope.into is some(slot) and value is some(from) {
+        edge.writes.push((@here.register(@program, depth, slot), @read(from)))
       }
 
       return
@@ -179,7 +175,13 @@ fn Step.choose(self, edit edge: Edge, restart: Restart, value: Source?) {
 }
 
 // Returns whether a comparison holds now, and makes the edge depend on that.
-fn Step.observe(self, edit edge: Edge, guard: Guard) -> Bool {
+fn Step.observe(self, edit edge: Edge, frame: Size, test: Test) -> Bool {
+  guard = Guard {
+    left: @source_of(frame, test.left),
+    comparison: test.comparison,
+    right: @source_of(frame, test.right),
+  }
+
   holds = guard.comparison.holds(@number(guard.left), @number(guard.right))
   edge.guards.push(if holds { guard } else { guard.opposite() })
   holds
@@ -208,43 +210,17 @@ fn Step.detail(self) -> Source {
   :variable(@here.detail(@program, @here.inquiries[@here.inquiries.size - 1]))
 }
 
-fn Step.instruction(self) -> Instruction {
-  match @program.code[@here.frames[@here.top()].next] {
-    :move(to, from) => :assign(@own(to), @read(from))
-    :move_constant(to, number) => :assign(@own(to), :constant(number))
-    :load(to, global) => :assign(@own(to), :variable(global))
-    :store(from, global) => :assign(global, @read(from))
-    :add(to, a, b) => @compute(to, a, :add, @read(b))
-    :add_constant(to, a, b) => @compute(to, a, :add, :constant(b))
-    :subtract(to, a, b) => @compute(to, a, :subtract, @read(b))
-    :subtract_constant(to, a, b) => @compute(to, a, :subtract, :constant(b))
-    :multiply(to, a, b) => @compute(to, a, :multiply, @read(b))
-    :multiply_constant(to, a, b) => @compute(to, a, :multiply, :constant(b))
-    :divide(to, a, b) => @compute(to, a, :divide, @read(b))
-    :divide_constant(to, a, b) => @compute(to, a, :divide, :constant(b))
-    :remainder(to, a, b) => @compute(to, a, :remainder, @read(b))
-    :remainder_constant(to, a, b) => @compute(to, a, :remainder, :constant(b))
-    :jump(_) => :jump
-    :jump_if_equal(a, b, to) => @branch(a, :equal, @read(b), to)
-    :jump_if_unequal(a, b, to) => @branch(a, :unequal, @read(b), to)
-    :jump_if_less(a, b, to) => @branch(a, :less, @read(b), to)
-    :jump_if_at_most(a, b, to) => @branch(a, :at_most, @read(b), to)
-    :jump_if_equal_constant(a, to, b) => @branch(a, :equal, :constant(b), to)
-    :jump_if_unequal_constant(a, to, b) => @branch(a, :unequal, :constant(b), to)
-    :jump_if_less_constant(a, to, b) => @branch(a, :less, :constant(b), to)
-    :jump_if_at_most_constant(a, to, b) => @branch(a, :at_most, :constant(b), to)
-    :jump_if_greater_constant(a, to, b) => @branch(a, :greater, :constant(b), to)
-    :jump_if_at_least_constant(a, to, b) => @branch(a, :at_least, :constant(b), to)
-    :call(_, _, routine, first) =>
-      :call(@arguments(first, @program.routines[routine].parameter_count))
-    :call_host(into, _, function, first) => {
+fn Step.instruction(self) -> Instruction { @program.code[@here.frames[@here.top()].next].decode() }
+
+fn Step.action(self) -> Action? {
+  match @instruction() {
+    :compute(_, left, operator, right) =>
+      Action.compute(@read(left), operator, @source_of(@here.top(), right))
+    :call_host(_, function, first) => {
       count = @program.host_functions[function.number].parameter_count
-      :act(@own(into), :call_host(function, @arguments(first, count)))
+      Action.call_host(function, @arguments(first, count))
     }
-    :raise(detail, _) => :raise(@read(detail))
-    :choose(value, restart) => :choose(value.map(slot => @read(slot)), restart)
-    :return_value(from) => :leave(@read(from))
-    :return_zero => :leave(:constant(0))
+    else => none
   }
 }
 
@@ -253,18 +229,4 @@ fn Step.read(self, slot: Slot) -> Source { :variable(@own(slot)) }
 
 fn Step.arguments(self, first: Size, count: Size) -> List<Source> {
   @program.arguments[first..][..count].map(slot => @read(slot))
-}
-
-fn Step.compute(self, to: Slot, left: Slot, operator: Operator, right: Source) -> Instruction {
-  :act(@own(to), :compute(@read(left), operator, right))
-}
-
-fn Step.branch(
-  self,
-  left: Slot,
-  comparison: Comparison,
-  right: Source,
-  to: Address,
-) -> Instruction {
-  :branch(Guard { left: @read(left), comparison, right }, to)
 }

@@ -1,7 +1,6 @@
 // Writes the code for a Flow. The paths that were taken most run straight on, without a jump.
 
-import ../body { Operator }
-import ../bytecode { Comparison }
+import ../bytecode { Comparison, Operator }
 import ./cells { Allocation, Cell, OutOfCells }
 import ./divisor { Reciprocal }
 import ./flow { Flow, Path, Value }
