@@ -106,3 +106,9 @@ internal spec fn Search.allows(self, place: Place) -> Bool {
 internal spec fn Search.is_left(self, place: Place, declined: Place?) -> Bool {
   @allows(place) and (declined is not some(last) or place.is_outside(last))
 }
+
+internal spec fn Search.is_next(self, place: Place, declined: Place?) -> Bool {
+  @is_left(place, declined) and every other: Place {
+    if @is_left(other, declined) { not place.is_outside(other) }
+  }
+}

@@ -1,9 +1,15 @@
 // The loop that runs instructions. It stops at an error and leaves everything as it was.
 
+part proofs/interpreter
+
 import ./bytecode {
-  ErrorKind, Fault, HostFunction, Op, Program, Restart, Slot, division_by_zero, overflow, too_deep,
+  ErrorKind, Fault, HostFunction, Op, Program, Reading, Restart, Slot, division_by_zero, overflow,
+  too_deep,
 }
-import ./stack { Frame, Stack }
+import ./handlers { Inquiry }
+import ./offers
+import ./reference { HostCall, Rules, Snapshot, Stage, goes_on }
+import ./stack { Frame, Stack, end_of }
 
 // How many values have to follow a frame's base: its own registers, and then a callee's. Any Slot
 // is then in range, so no instruction has to test one.
@@ -12,116 +18,81 @@ const window = 2 * bytecode.max_registers
 // What the host answers to a call: a value, or an error to raise and its detail.
 pub type Reply = value(Int) | error(ErrorKind, Int)
 
+// The calls that the host has answered. They take no memory.
+internal type Calls = ProofOnly<List<HostCall>>
+
 // Why `execute` stopped.
 internal type Stop = returned(Int) | raised(Fault) | chose(Restart, Int?) | out_of_steps
 
-// Runs until the frame at position `floor` returns, which is the main function's or a handler's,
-// and leaves that frame at its return. A call that would make more than `max_depth` frames from
-// there raises an error. Each instruction takes one from `steps`.
+// Runs until the running handler returns, or else the main function, and leaves that frame at its
+// return. A call that would make more than `max_depth` frames from there raises an error. Each
+// instruction takes one from `steps`.
 internal fn execute<E>(
   program: Program,
   edit stack: Stack,
   edit globals: [Int],
   edit steps: Size,
-  floor: Size,
+  inquiries: [Inquiry],
   max_depth: Int,
+  edit calls: Calls,
   host: fn(HostFunction, [Int]) -> Reply fails E,
 ) -> Stop fails E {
-  proved require can_run(program, stack, globals, floor)
-  claim stack.fits(program) and are_calls(program, stack.frames, floor)
-  claim steps <= old steps
-  claim if succeeds and result is :chose(restart, value) {
-    program.restarts.get(restart.number)?.takes_value == (value is not none)
-  }
-
-  // An error leaves the frame that raised it on top, and its instruction changes nothing.
-  claim if succeeds and result is :raised(fault) {
-    program.has_kind(fault.kind)
-      and is_failing(program, stack, stack.top().next, fault, floor + max_depth)
-      and (steps < old steps - 1
-        or (is_just_past(program, stack, old stack) and globals == old globals))
+  spec floor = floor_of(inquiries)
+  proved require can_run(program, stack, globals, inquiries)
+  claim stack.fits(program) and are_calls(program, stack.frames, floor) and steps <= old steps
+  claim if succeeds {
+    result.fits(program, stack.frames.size - floor, old steps, steps)
   }
 
   // A handler leaves the frames under it in place with their registers, and its own frame stays.
   claim stays_above(stack, old stack, floor)
-  claim if succeeds and result is :returned(_) { stack.frames.size == floor + 1 }
+
+  // It follows the reference. If the host fails, it has done so as far as that call.
+  claim is_due(
+    Rules { program, max_depth },
+    reference.stage(program, old stack, old globals, inquiries, old calls),
+    old steps - steps,
+    reference.stage(program, stack, globals, inquiries, calls),
+    if succeeds { result } else { :out_of_steps },
+  )
 
   // These are locals so that they stay in the processor's registers.
   var next: Size = stack.top().next, steps_left: Size = steps
+  spec task = Task {
+    rules: Rules { program, max_depth },
+    inquiries,
+    first: Cursor { stack, globals, calls, next, steps },
+  }
+
   stop = (dispatch(
     program,
     edit stack,
     edit globals,
     edit next,
     edit steps_left,
-    floor,
+    inquiries,
     max_depth,
+    edit calls,
     host,
   ) catch Fault(fault) {
     :raised(fault)
   }) catch failure {
     // The host failed, and is called again when the job next runs.
+    proof puts_back(task, Cursor { stack, globals, calls, next: next - 1, steps })
     stack.top().next = u32(next - 1)
+    steps = steps_left + 1
     fail failure
   }
 
-  stack.top().next = u32(if stop is :returned(_) { next - 1 } else { next })
+  if stop is :returned(_) { next -= 1 }
+  proof puts_back(task, Cursor { stack, globals, calls, next, steps })
+  stack.top().next = u32(next)
   steps = steps_left
   stop
 }
 
-spec fn can_run(program: Program, stack: Stack, globals: [Int], floor: Size) -> Bool {
-  program.is_valid()
-    and stack.fits(program)
-    and are_calls(program, stack.frames, floor)
-    and globals.size == program.global_names.size
-}
-
-// Whether each frame above `floor` was called by the one under it.
-spec fn are_calls(program: Program, frames: [Frame], floor: Size) -> Bool {
-  floor < frames.size and every at in floor..frames.size - 1 { frames[at].is_calling(program) }
-}
-
-spec fn stays_above(stack: Stack, before: Stack, floor: Size) -> Bool {
-  stack.frames.get(floor) is some(now)
-    and before.frames.get(floor) is some(then)
-    and (now.routine, now.base) == (then.routine, then.base)
-    and (every at in 0..floor { stack.frames[at] == before.frames[at] })
-    and stack.keeps(before, then.base)
-}
-
-// Whether the top frame has just run an instruction that gives this error.
-spec fn is_failing(
-  program: Program,
-  stack: Stack,
-  next: Int,
-  fault: Fault,
-  most_frames: Int,
-) -> Bool {
-  top = stack.frames.last() else return false
-  op = program.code.get(next - 1) else return false
-  match op.decode() {
-    :raise(slot, kind) => fault.kind == kind and stack.values.get(top.base + slot) == fault.detail
-    :call(_, _, _) => fault.kind == too_deep and stack.frames.size >= most_frames
-    :call_host(_, _, _) => true
-    :compute(_, left, _, _) => (fault.kind == overflow or fault.kind == division_by_zero)
-      and stack.values.get(top.base + left) == fault.detail
-    else => false
-  }
-}
-
-spec fn is_just_past(program: Program, stack: Stack, before: Stack) -> Bool {
-  top = before.frames.last() else return false
-  now = stack.frames.last() else return false
-  stack.frames
-      == before.frames.with_item_at(before.frames.size - 1, Frame { ..top, next: now.next })
-    and now.next == top.next + 1
-    and stack.keeps(before, top.end(program))
-}
-
-spec fn is_unchanged(program: Program, stack: Stack, before: Stack) -> Bool {
-  stack.frames == before.frames and stack.has_kept(program, before, before.frames.size)
-}
+// The frame that calls are counted from, which is the running handler's or the main function's.
+fn floor_of(inquiries: [Inquiry]) -> Size { inquiries.last()?.depth else 0 }
 
 // Runs from `next`, which stands in for the top frame's, and leaves it just after the instruction
 // that stopped it.
@@ -131,62 +102,56 @@ inline fn dispatch<E>(
   edit globals: [Int],
   edit next: Size,
   edit steps: Size,
-  floor: Size,
+  inquiries: [Inquiry],
   max_depth: Int,
+  edit calls: Calls,
   host: fn(HostFunction, [Int]) -> Reply fails E,
 ) -> Stop fails E | Fault {
-  proved require can_run(program, stack, globals, floor), next == stack.top().next
-  claim stack.fits(program) and are_calls(program, stack.frames, floor) and steps <= old steps
+  spec first = Cursor {
+    stack: old stack,
+    globals: old globals,
+    calls: old calls,
+    next: old next,
+    steps: old steps,
+  }
+
+  spec task = Task { rules: Rules { program, max_depth }, inquiries, first }
+  proved require can_run(program, stack, globals, inquiries), next == stack.top().next
+  claim if succeeds {
+    result is not :raised(_)
+      and task.has_stopped(Cursor { stack, globals, calls, next, steps }, result)
+  }
+
   claim if fails Fault(fault) {
-    program.has_kind(fault.kind)
-      and is_failing(program, stack, next, fault, floor + max_depth)
+    task.has_stopped(Cursor { stack, globals, calls, next, steps }, :raised(fault))
+  }
+
+  claim if fails and not fails Fault(_) {
+    next > 0
       and steps < old steps
-      and (steps < old steps - 1
-        or (next == old next + 1
-          and is_unchanged(program, stack, old stack)
-          and globals == old globals))
+      and task.has_reached(Cursor { stack, globals, calls, next: next - 1, steps: steps + 1 })
   }
 
-  claim if succeeds { result is not :raised(_) }
-  claim if succeeds and result is :chose(restart, value) {
-    program.restarts.get(restart.number)?.takes_value == (value is not none)
-  }
-
-  claim stays_above(stack, old stack, floor)
-  claim program.routines.get(stack.top().routine) is some(current)
-    and if succeeds and result is :returned(_) {
-      stack.frames.size == floor + 1 and current.entry < next <= current.end
-    } else {
-      current.entry <= next < current.end and (succeeds or current.entry < next)
-    }
-
-  code = program.code[..]
+  (code, floor) = (program.code[..], floor_of(inquiries))
   var base: Size = stack.top().base
+  proof begins(task)
 
   // Each pass of this loop is in one frame, until a call or a return breaks out of the inner one.
   loop {
-    invariant stack.fits(program) and are_calls(program, stack.frames, floor)
-    invariant stays_above(stack, old stack, floor)
-    invariant base == stack.top().base and program.routines[stack.top().routine].has(next)
-    invariant steps < old steps
-      or (steps == old steps
-        and next == old next
-        and is_unchanged(program, stack, old stack)
-        and globals == old globals)
+    invariant task.has_reached(Cursor { stack, globals, calls, next, steps })
+      and base == stack.top().base
 
+    spec entered = Cursor { stack, globals, calls, next, steps }
     if stack.values.size < base + window { stack.values.grow_to(base + window, 0) }
+    proof ignores_room(task, entered, Cursor { stack, globals, calls, next, steps })
     edit registers = stack.values[base..base + window]
     loop {
-      invariant stack.fits(program) and are_calls(program, stack.frames, floor)
-      invariant stays_above(stack, old stack, floor)
-      invariant base == stack.top().base and program.routines[stack.top().routine].has(next)
-      invariant steps < old steps
-        or (steps == old steps
-          and next == old next
-          and is_unchanged(program, stack, old stack)
-          and globals == old globals)
+      invariant task.has_reached(Cursor { stack, globals, calls, next, steps })
+        and base == stack.top().base
 
       if steps == 0 { return :out_of_steps }
+      spec var now = Cursor { stack, globals, calls, next, steps }
+      proof may_stop(task, now)
       steps -= 1
       op = code[next]
       next += 1
@@ -236,12 +201,17 @@ inline fn dispatch<E>(
           base += offset
           next = callee.entry
           stack.frames.push(Frame { routine, next: callee.entry, base })
+          proof follows_call(task, now, Cursor { stack, globals, calls, next, steps })
           break
         }
         :call_host(into, offset, function, first_argument) => {
           count = program.host_functions[function.number].parameter_count
           pass(edit registers, program.arguments[first_argument..][..count], offset)
-          match host(function, registers[offset..offset + count]) {
+          proof ignores_room(task, now, Cursor { ..now, stack })
+          spec now = Cursor { ..now, stack }
+          reply = ask(host, function, registers[offset..offset + count], edit calls)
+          proof follows_host(task, now, Cursor { stack, globals, calls, next, steps })
+          match reply {
             :value(value) => registers[into] = value
             :error(kind, detail) => fail host_fault(program, kind, detail)
           }
@@ -256,11 +226,26 @@ inline fn dispatch<E>(
           (base, next) = (caller.base, caller.next)
           :call(into, _, _, _) = code[next - 1] else panic("a caller is at its call")
           stack.values[base + into] = value
+          proof follows_return(task, now, Cursor { stack, globals, calls, next, steps })
           break
         }
       }
+
+      proof follows_in_frame(task, now, Cursor { stack, globals, calls, next, steps })
     }
   }
+}
+
+// Every call of the host is made here, so that the proofs can speak of them.
+internal inline fn ask<E>(
+  host: fn(HostFunction, [Int]) -> Reply fails E,
+  function: HostFunction,
+  arguments: [Int],
+  edit calls: Calls,
+) -> Reply fails E {
+  reply = host(function, arguments)
+  calls = proof_only(calls + [HostCall { function, arguments, reply }])
+  reply
 }
 
 internal fn host_fault(program: Program, kind: ErrorKind, detail: Int) -> Fault {
@@ -270,6 +255,17 @@ internal fn host_fault(program: Program, kind: ErrorKind, detail: Int) -> Fault 
 
 // Copies a call's arguments to just past the caller's registers.
 inline fn pass(edit registers: [Int], arguments: [Slot], offset: Size) {
+  proved require offset + arguments.size <= registers.size,
+    every slot in arguments { slot < offset }
+  claim every at, value in old registers {
+    registers[at]
+      == if offset <= at < offset + arguments.size {
+        (old registers)[arguments[at - offset]]
+      } else {
+        value
+      }
+  }
+
   for position, slot in arguments { registers[offset + position] = registers[slot] }
 }
 

@@ -9,8 +9,9 @@ import ./handlers { Inquiry, Search }
 import ./hot/accelerator { Accelerator }
 import ./hot/graph { NodeId }
 import ./hot/position { Position }
-import ./interpreter { Reply }
+import ./interpreter { Calls, Reply }
 import ./offers { Scene }
+import ./reference { Rules, Snapshot, Stage }
 import ./report { Offer, Pause }
 import ./stack { Frame, Place, Stack }
 
@@ -24,6 +25,7 @@ pub type Job {
   state: State,
   pause_count: Size = 0,
   accelerator: Accelerator = Accelerator(),
+  calls: Calls = proof_only([]),
 }
   // No handler is ever asked while it's running, so none receives an error that it raised.
   claim every later, inquiry in @inquiries {
@@ -37,7 +39,7 @@ pub type Job {
   // So those hold wherever compiled code may leave the job.
   claim @accelerator.graph.fits(@program)
 
-type State = running | paused(Fault) | finished(Int)
+internal type State = running | paused(Fault) | finished(Int)
 
 // A number of calls that are in progress at once.
 pub type Depth = Int where 1 <= it <= 1 << 32
@@ -232,7 +234,8 @@ fn Job.numbers(self) -> List<Int> { position.numbers_of(@program, @stack, @globa
 fn Job.advance<E>(edit self, edit steps: Size, host: fn(HostFunction, [Int]) -> Reply fails E)
     fails E {
   proved require @state is :running
-  claim steps <= old steps
+  claim steps <= old steps and @follows(old self, old steps - steps)
+  claim if succeeds and old steps > 0 { steps < old steps }
 
   // Each of those is dealt with, and nothing else is taken for one.
   claim after interpreter.execute returned :raised(fault) { Job.raise(fault: fault) called }
@@ -254,14 +257,14 @@ fn Job.advance<E>(edit self, edit steps: Size, host: fn(HostFunction, [Int]) -> 
     Job.choose_for_handler called or @stack.has_kept(@program, old @stack, running.depth)
   }
 
-  floor = @inquiries.last()?.depth else 0
   match interpreter.execute(
     @program,
     edit @stack,
     edit @globals,
     edit steps,
-    floor,
+    @inquiries,
     @max_depth,
+    edit @calls,
     host,
   ) {
     :raised(fault) => @raise(fault)
@@ -273,7 +276,8 @@ fn Job.advance<E>(edit self, edit steps: Size, host: fn(HostFunction, [Int]) -> 
 
 fn Job.finish(edit self, value: Int) {
   // Only the main function's return ends the job.
-  proved require @stack.frames.size == 1
+  proved require @state is :running, @stack.frames.size == 1
+  claim @rules().returns((old self).snapshot(), value, @snapshot()) and @has_same_course(old self)
 
   @stack.frames.clear()
   @state = :finished(value)
@@ -283,6 +287,8 @@ fn Job.finish(edit self, value: Int) {
 fn Job.raise(edit self, fault: Fault) {
   proved require @state is :running, @program.has_kind(fault.kind)
   claim @has_passed_on(old self, (old self).search(fault.kind), fault, none)
+  claim @rules().passes_on((old self).snapshot(), fault, none, @snapshot())
+    and @has_same_course(old self)
 
   @ask(fault, none)
 }
@@ -300,6 +306,8 @@ fn Job.decline(edit self) {
   }
 
   claim @has_passed_on(old self, search, (old self).fault_of(declined), declined.place)
+  claim every value: Int { @rules().returns((old self).snapshot(), value, @snapshot()) }
+  claim @has_same_course(old self)
 
   inquiry = @inquiries.pop() else panic("a handler is running")
   fault = inquiry.fault(@stack.frames, @stack.values)
@@ -314,6 +322,8 @@ fn Job.ask(edit self, fault: Fault, declined: Place?) {
   proved require declined is not some(place) or place.frame < @stack.frames.size
   proved require declined is not some(place) or place.scope < 1 << 48
   claim @has_passed_on(old self, (old self).search(fault.kind), fault, declined)
+  claim @rules().passes_on((old self).snapshot(), fault, declined, @snapshot())
+    and @has_same_course(old self)
 
   start = match declined {
     some(place) => Place { ..place, scope: place.scope + 1 }
@@ -341,6 +351,7 @@ fn Job.ask(edit self, fault: Fault, declined: Place?) {
 fn one_more(count: Size) -> Size { count + 1 }
 
 fn Job.choose_for_handler(edit self, restart: Restart, value: Int?) {
+  proved require @state is :running
   proved require @program.restarts.get(restart.number)?.takes_value == (value is not none)
   claim never panics
   claim identical(self, old self)
@@ -357,6 +368,9 @@ fn Job.choose_for_handler(edit self, restart: Restart, value: Int?) {
       }
     }
   }
+
+  claim @rules().chooses((old self).snapshot(), restart, value, @snapshot())
+    and @has_same_course(old self)
 
   inquiry = @inquiries.last() else return
   if @scene(@fault_of(inquiry), inquiry.depth).innermost(restart) is some(place) {
@@ -412,6 +426,23 @@ fn Job.describe(self, fault: Fault) -> Pause {
   }
 }
 
+spec fn Job.rules(self) -> Rules { Rules { program: @program, max_depth: @max_depth } }
+
+spec fn Job.snapshot(self) -> Snapshot {
+  Snapshot { ..reference.stage(@program, @stack, @globals, @inquiries, []).job, state: @state }
+}
+
+spec fn Job.stage(self) -> Stage { Stage { job: @snapshot(), calls: @calls } }
+
+// Whether this is where the reference says that `before` is after `count` more instructions.
+spec fn Job.follows(self, before: Job, count: Int) -> Bool {
+  @rules() == before.rules() and @rules().leads(before.stage(), count, @stage())
+}
+
+spec fn Job.has_same_course(self, before: Job) -> Bool {
+  @rules() == before.rules() and @calls == before.calls
+}
+
 // Whether an error has gone to the innermost handler that's left to ask, which runs on
 // top of the failing frame, or has paused the job if there's none. Either way, the failing frames
 // and their registers are as they were `before`.
@@ -432,10 +463,7 @@ spec fn Job.has_passed_on(
         and @inquiries == search.inquiries + [asked]
         and asked.depth == depth
         and @fault_of(asked) == fault
-        and search.is_left(asked.place, declined)
-        and every other: Place {
-          if search.is_left(other, declined) { not asked.place.is_outside(other) }
-        }
+        and search.is_next(asked.place, declined)
     } else {
       @state == :paused(fault)
         and @pause_count == before.pause_count + 1

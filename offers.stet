@@ -117,6 +117,12 @@ internal spec fn Scene.allows_as(self, place: Place, restart: Restart) -> Bool {
     and @program.routines[@frames[place.frame].routine].restarts[place.scope].restart == restart
 }
 
+internal spec fn Scene.is_innermost(self, place: Place, restart: Restart) -> Bool {
+  @allows_as(place, restart) and every other: Place {
+    if @allows_as(other, restart) { not place.is_outside(other) }
+  }
+}
+
 spec fn Scene.value_of(self, frame: Frame, reading: Reading) -> Int? {
   match reading {
     :slot(slot) => @values.get(frame.base + slot)
@@ -126,7 +132,7 @@ spec fn Scene.value_of(self, frame: Frame, reading: Reading) -> Int? {
   }
 }
 
-spec fn compares(left: Int, comparison: Comparison, right: Int) -> Bool {
+internal spec fn compares(left: Int, comparison: Comparison, right: Int) -> Bool {
   if left == right { return comparison is :equal | :at_most | :at_least }
   if left < right {
     comparison is :unequal | :less | :at_most
