@@ -7,7 +7,7 @@ import ./bytecode {
 }
 import ./handlers { Inquiry, Search }
 import ./hot/accelerator { Accelerator }
-import ./hot/graph { NodeId }
+import ./hot/graph { Move, NodeId }
 import ./hot/position { Position }
 import ./interpreter { Calls, Reply }
 import ./offers { Scene }
@@ -37,7 +37,7 @@ pub type Job {
   claim handlers.are_running(@program, @stack.frames, @inquiries)
   claim if @state is :paused(fault) { @program.has_kind(fault.kind) }
   // So those hold wherever compiled code may leave the job.
-  claim @accelerator.graph.fits(@program)
+  claim @accelerator.graph.fits(Rules { program: @program, max_depth: @max_depth })
 
 internal type State = running | paused(Fault) | finished(Int)
 
@@ -191,12 +191,20 @@ fn Job.hurry<E>(edit self, edit steps: Size, host: fn(HostFunction, [Int]) -> Re
     // The interpreter runs the instruction that compiled code stopped at, unless that has already
     // called the host.
     var one: Size = 1
+    spec before = @stage()
     if host_error is some(fault) { @raise_for_host(fault) } else { @advance(edit one, host) }
 
     steps -= 1
     if @state is not :running { return }
     next = @visit() else return
-    @accelerator.record(@program, @max_depth, node, numbers, next)
+    @accelerator.record(
+      @program,
+      @max_depth,
+      node,
+      numbers,
+      next,
+      proof_only(Move { before, after: @stage() }),
+    )
     node = next
   }
 }

@@ -42,9 +42,18 @@ fn Edge.predict(self, numbers: [Int], count: Size) -> List<Int?> {
 fn record_step(edit sample: Sample, edit steps: Graph) -> (NodeId, NodeId)? {
   if sample.job.state is not :running { return none }
   (from, before) = (steps.visit(sample.job.program, sample.job.position()), sample.job.numbers())
+  spec earlier = sample.job.stage()
   if sample.run_for(1) != :running { return none }
   to = steps.visit(sample.job.program, sample.job.position())
-  steps.record(sample.job.program, sample.job.max_depth, from, before, to, 1)
+  steps.record(
+    sample.job.program,
+    sample.job.max_depth,
+    from,
+    before,
+    to,
+    1,
+    proof_only(graph.Move { before: earlier, after: sample.job.stage() }),
+  )
   (from, to)
 }
 

@@ -3,7 +3,7 @@
 // Nothing records a restart as the job runs. Whether one is active is read off its frame's address,
 // once there's an error, so declaring it costs the job nothing.
 
-import ./bytecode { Comparison, Fault, Program, Reading, Restart, RestartScope }
+import ./bytecode { Comparison, Fault, Program, Reading, Restart, RestartScope, Test }
 import ./stack { Frame, Place }
 
 // An error, and the job as it stands. The frames end with the one that failed.
@@ -105,11 +105,13 @@ internal spec fn Scene.allows(self, place: Place) -> Bool {
   scope = routine.restarts.get(place.scope) else return false
   scope.span.start <= frame.next - 1 < scope.span.end
     and (scope.errors.size == 0 or any kind in scope.errors { kind == @fault.kind })
-    and every test in scope.tests {
-      @value_of(frame, test.left) is some(left)
-        and @value_of(frame, test.right) is some(right)
-        and compares(left, test.comparison, right)
-    }
+    and every test in scope.tests { @passes(frame, test) }
+}
+
+internal spec fn Scene.passes(self, frame: Frame, test: Test) -> Bool {
+  @value_of(frame, test.left) is some(left)
+    and @value_of(frame, test.right) is some(right)
+    and compares(left, test.comparison, right)
 }
 
 internal spec fn Scene.allows_as(self, place: Place, restart: Restart) -> Bool {

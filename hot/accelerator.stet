@@ -7,9 +7,10 @@
 import ../bytecode { Fault, HostFunction, Program }
 import ../handlers { Inquiry }
 import ../interpreter { Reply }
+import ../reference { Rules }
 import ../stack { Stack }
 import ./cells { OutOfCells }
-import ./graph { Graph, NodeId }
+import ./graph { Graph, Move, NodeId }
 import ./plan { Plan, Stop }
 import ./position { Position }
 
@@ -61,8 +62,16 @@ pub fn Accelerator.visit(
   stack: Stack,
   inquiries: [Inquiry],
 ) -> NodeId? {
-  proved require @graph.fits(program), position.is_live(program, stack.frames, inquiries)
-  claim @graph.fits(program)
+  proved require program.is_valid(), position.is_live(program, stack.frames, inquiries)
+  claim every max_depth: Int {
+    if (old @graph).fits(Rules { program, max_depth }) { @graph.fits(Rules { program, max_depth }) }
+  }
+
+  claim if result is some(node) {
+    @graph.extends(old @graph)
+      and node < @graph.node_count()
+      and @graph.position(node) == Position(stack, inquiries)
+  }
 
   size = stack.frames.size + stack.end(program) + program.global_names.size
   if size > position.max_size {
@@ -90,13 +99,17 @@ pub fn Accelerator.record(
   from: NodeId,
   numbers: [Int],
   to: NodeId,
+  seen: ProofOnly<Move>,
 ) {
-  proved require program.is_valid(), @graph.fits(program)
-  claim @graph.fits(program)
+  spec rules = Rules { program, max_depth }
+  proved require program.is_valid(), @graph.fits(rules)
+  proved require from < @graph.node_count(), to < @graph.node_count()
+  proved require seen.is_between(rules, @graph.position(from), numbers, @graph.position(to))
+  claim @graph.fits(rules) and @graph.extends(old @graph)
 
   // Outside a watch the usual paths run unseen, so counting then would favor the rare ones.
   known = @graph.node(from).edges.size
-  @graph.record(program, max_depth, from, numbers, to, Int(@watched is not none))
+  @graph.record(program, max_depth, from, numbers, to, Int(@watched is not none), seen)
   added: Size = @graph.node(from).edges.size - known
   @graph_size += edge_size * added
   @charge(edge_size * known)

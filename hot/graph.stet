@@ -4,9 +4,15 @@
 // reached. In those terms a call, a return, the start of a handler and a restart all just copy
 // variables. Where a step leads is taken from what the interpreter did, and not worked out again.
 
+part proofs/graph
+
 import ../bytecode {
-  Comparison, ErrorKind, HostFunction, Instruction, Operator, Program, Reading, Restart, Slot, Test,
+  Comparison, ErrorKind, Fault, HostFunction, Operator, Program, Reading, Restart, Slot, Test,
 }
+import ../interpreter { Reply }
+import ../offers { Scene }
+import ../reference { Rules, Snapshot, Stage }
+import ../stack { Place, end_of }
 import ./position { Position, Variable }
 
 // A node's place in its graph.
@@ -48,18 +54,34 @@ pub fn Graph.node_count(self) -> NodeId { u32(@nodes.size) }
 pub fn Graph.node(self, id: NodeId) -> read Node { @nodes.value_at(id) }
 pub fn Graph.position(self, id: NodeId) -> read Position { @nodes.key_at(id) }
 
-pub spec fn Graph.fits(self, program: Program) -> Bool {
-  every position, _ in @nodes { position.fits(program) }
+// Whether each node is a place where a job could be, and any job that takes one of its edges does
+// what the reference says.
+pub spec fn Graph.fits(self, rules: Rules) -> Bool {
+  every id in 0..@nodes.size {
+    (here, node) = (@nodes.key_at(id), @nodes.value_at(id))
+    here.fits(rules.program)
+      and node.variable_count == here.number_count(rules.program)
+      and is_action_at(rules.program, here, node.action)
+      and every edge in node.edges {
+        edge.to < @nodes.size and edge.is_faithful(rules, here, node.action, @nodes.key_at(edge.to))
+      }
+  }
 }
 
 // Returns a position's node, which is added if it's new.
 pub fn Graph.visit(edit self, program: Program, take position: Position) -> NodeId {
-  proved require @fits(program), position.fits(program)
-  claim @fits(program) and result < @nodes.size and @position(result) == position
-  claim (old @nodes).keys().is_prefix_of(@nodes.keys())
+  proved require program.is_valid(), position.fits(program)
+  claim result < @node_count() and @position(result) == position and @extends(old self)
+  claim every max_depth: Int {
+    if (old self).fits(Rules { program, max_depth }) { @fits(Rules { program, max_depth }) }
+  }
 
   if @nodes.position(position) is some(known) { return u32(known) }
-  node = Node { variable_count: position.variable_count(program) }
+  node = Node {
+    variable_count: position.variable_count(program),
+    action: action_at(program, position),
+  }
+
   @nodes.put(position, node)
   @node_count() - 1
 }
@@ -74,18 +96,21 @@ pub fn Graph.record(
   numbers: [Int],
   to: NodeId,
   weight: Int,
+  seen: ProofOnly<Move>,
 ) {
-  proved require program.is_valid(), @fits(program)
-  claim @fits(program)
+  spec rules = Rules { program, max_depth }
+  proved require program.is_valid(), @fits(rules), from < @node_count(), to < @node_count()
+  proved require seen.is_between(rules, @position(from), numbers, @position(to))
+  claim @fits(rules) and @extends(old self)
 
-  step = Step { program, here: @position(from), numbers, max_depth }
-  edge = step.edge_to(to, @position(to))
-  if @node(from).edges.is_empty() and step.action() is some(action) {
+  step = Step { program, max_depth, here: @position(from), numbers, there: @position(to), seen }
+  edge = step.edge(to)
+  proof step_is_faithful(step, @node(from).action, edge)
+  if @node(from).edges.is_empty() and @node(from).action is not none {
     // An action can't be taken back, so there has to be a way on if it succeeds.
     next = @visit(program, @position(from).following())
-    again = Step { program, here: @position(from), numbers, max_depth }
-    success = again.edge_to(next, @position(next))
-    @nodes.value_at(from).action = action
+    success = success_at(program, @position(from), next)
+    proof success_is_faithful(rules, @position(from), @node(from).action, success)
     @nodes.value_at(from).edges.push(success)
   }
 
@@ -97,97 +122,203 @@ pub fn Graph.record(
   }
 }
 
-// A job that's about to run an instruction.
-data Step { program: read Program, here: read Position, numbers: [Int], max_depth: Int }
+fn action_at(program: Program, here: Position) -> Action? {
+  proved require program.is_valid(), here.fits(program)
+  claim is_action_at(program, here, result)
 
-fn Step.edge_to(self, to: NodeId, there: Position) -> Edge {
-  var edge = Edge { to, kept: min(u32(@numbers.size), there.variable_count(@program)) }
-  (frame, has_raised) = (@here.frames[@here.top()], there.inquiries.size > @here.inquiries.size)
-  match @instruction() {
-    :set(into, value) => edge.writes.push((@own(into), @source_of(@here.top(), value)))
-    :store(global, from) => edge.writes.push((global.number, @read(from)))
-    :compute(_, left, _, _) if has_raised => @fail_action(edit edge, there, @read(left))
-    :call_host(_, _, _) if has_raised => @fail_action(edit edge, there, :result)
-    :compute(into, _, _, _) | :call_host(into, _, _) => edge.writes.push((@own(into), :result))
-    :jump(_) => {}
-    :branch(test, target) => if target != frame.next + 1 {
-      _ = @observe(edit edge, @here.top(), test)
+  match here.instruction(program) {
+    :compute(_, left, operator, right) =>
+      Action.compute(own(program, here, :slot(left)), operator, own(program, here, right))
+    :call_host(_, function, first) => {
+      count = program.host_functions[function.number].parameter_count
+      Action.call_host(function, arguments_at(program, here, first, count))
     }
-    :call(_, _, _) if has_raised => @start_handler(edit edge, there, :constant(@max_depth))
+    else => none
+  }
+}
+
+// Returns the edge on which the action at a position gives its result.
+fn success_at(program: Program, here: Position, to: NodeId) -> Edge {
+  :compute(into, _, _, _) | :call_host(into, _, _) =
+    here.instruction(program) else panic("it has an action")
+  writes = [(here.register(program, here.top(), into), Source.result)]
+  Edge { to, kept: here.variable_count(program), writes }
+}
+
+// An instruction that the interpreter has run. `numbers` are from before it.
+data Step {
+  program: read Program,
+  max_depth: Int,
+  here: read Position,
+  numbers: [Int],
+  there: read Position,
+  seen: ProofOnly<Move>,
+}
+
+fn Step.edge(self, to: NodeId) -> Edge {
+  proved require @is_real()
+
+  (program, here, there) = (@program, @here, @there)
+  plain = Edge { to, kept: min(here.variable_count(program), there.variable_count(program)) }
+  has_raised = there.inquiries.size > here.inquiries.size
+  match here.instruction(program) {
+    :set(into, value) => Edge {
+      ..plain,
+      writes: [(here.register(program, here.top(), into), @read(value))],
+    }
+    :store(global, from) => Edge { ..plain, writes: [(global.number, @read(:slot(from)))] }
+    :compute(_, left, _, _) if has_raised => @failed_action(to, @read(:slot(left)))
+    :call_host(_, _, _) if has_raised => @failed_action(to, :result)
+    :compute(_, _, _, _) | :call_host(_, _, _) => success_at(program, here, to)
+    :jump(_) => plain
+    :branch(_, target) if target == here.frames[here.top()].next + 1 => plain
+    :branch(test, _) => {
+      guard = @guard(here.top(), test, :constant(0))
+      Edge { ..plain, guards: [if @holds(guard) { guard } else { guard.opposite() }] }
+    }
+    :call(_, _, _) if has_raised => @start_handler(to, :constant(@max_depth))
     :call(_, routine, first) => {
-      for slot, source in @arguments(first, @program.routines[routine].parameter_count) {
-        edge.writes.push((there.register(@program, there.top(), slot), source))
-      }
+      count = program.routines[routine].parameter_count
+      Edge { ..plain, writes: placed_from(plain.kept, arguments_at(program, here, first, count)) }
     }
-    :raise(detail, _) => @start_handler(edit edge, there, @read(detail))
-    :choose(value, restart) => @choose(edit edge, restart, value)
+    :raise(detail, _) => @start_handler(to, @read(:slot(detail)))
+    :choose(value, restart) => @choose(plain, restart, value)
 
     // A handler has declined, and the next has taken its place.
-    :leave(_) if there.top() == @here.top() => @start_handler(edit edge, there, @detail())
+    :leave(_) if there.top() == here.top() => @start_handler(to, @detail())
     :leave(value) => {
       :call(into, _, _, _) =
-        @program.code[there.frames[there.top()].next - 1] else panic("a caller is at its call")
-      edge.writes.push(
-        (there.register(@program, there.top(), into), @source_of(@here.top(), value))
-      )
+        program.code[there.frames[there.top()].next - 1] else panic("a caller is at its call")
+      Edge { ..plain, writes: [(there.register(program, there.top(), into), @read(value))] }
     }
   }
-
-  edge
 }
 
-fn Step.fail_action(self, edit edge: Edge, there: Position, detail: Source) {
-  edge.error = there.inquiries[@here.inquiries.size].kind
-  @start_handler(edit edge, there, detail)
+fn Step.failed_action(self, to: NodeId, detail: Source) -> Edge {
+  Edge { ..@start_handler(to, detail), error: @there.inquiries[@there.inquiries.size - 1].kind }
 }
 
-// Passes the handler on top of `there` its arguments and its error.
-fn Step.start_handler(self, edit edge: Edge, there: Position, detail: Source) {
-  inquiry = there.inquiries[there.inquiries.size - 1]
+// Passes the handler that's now on top its arguments and its error.
+fn Step.start_handler(self, to: NodeId, detail: Source) -> Edge {
+  inquiry = @there.inquiries[@there.inquiries.size - 1]
   owner = inquiry.place.frame
-  scope = @program.routines[there.frames[owner].routine].handlers[inquiry.place.scope]
-  arguments = scope.arguments.map(slot => Source.variable(there.register(@program, owner, slot)))
-  edge.kept = there.detail(@program, inquiry)
-  for offset, source in [detail] + arguments + [Source.constant(inquiry.kind.code), detail] {
-    edge.writes.push((u32(edge.kept + offset), source))
-  }
+  scope = @program.routines[@there.frames[owner].routine].handlers[inquiry.place.scope]
+  arguments = scope.arguments.map(slot => Source.variable(@there.register(@program, owner, slot)))
+  kept = @there.detail(@program, inquiry)
+  sources = [detail] + arguments + [Source.constant(inquiry.kind.code), detail]
+  Edge { to, kept, writes: placed_from(kept, sources) }
 }
+
+fn placed_from(first: Variable, sources: [Source]) -> List<(Variable, Source)> {
+  claim result.size == sources.size
+  claim every at, write in result { write.0 == first + at and write.1 == sources[at] }
+
+  List.filled_by(sources.size, offset => (u32(first + offset), sources[offset]))
+}
+
+fn Step.choose(self, plain: Edge, restart: Restart, value: Slot?) -> Edge {
+  proved require @is_real()
+
+  if @here.inquiries.is_empty() { return plain }
+  Choice { guards, place } = @search(restart)
+  if place is some(found)
+      and @program.routines[@here.frames[found.frame].routine].restarts[found.scope].into
+        is some(slot)
+      and value is some(from) {
+    write = (@here.register(@program, found.frame, slot), @read(:slot(from)))
+    return Edge { ..plain, guards, writes: [write] }
+  }
+
+  Edge { ..plain, guards }
+}
+
+data Choice { guards: List<Guard>, place: Place? }
 
 // Which restart a handler gets, if any, depends only on the position and on the conditions that
 // the search reads. So those become the edge's guards.
-fn Step.choose(self, edit edge: Edge, restart: Restart, value: Slot?) {
-  inquiry = @here.inquiries.last() else return
-  for depth, frame in reverse @here.frames[..inquiry.depth] {
-    for scope in @program.routines[frame.routine].restarts {
-      is_chosen = scope.restart == restart
-        and frame.is_inside(scope.span)
-        and inquiry.kind.is_among(scope.errors)
-        and scope.tests.all(test => @observe(edit edge, depth, test))
+fn Step.search(self, restart: Restart) -> Choice {
+  proved require @is_real(), @here.inquiries.size > 0
+  claim all_hold(result.guards, @seen.before.job)
 
-      if not is_chosen { continue }
-      if scope.into is some(slot) and value is some(from) {
-        edge.writes.push((@here.register(@program, depth, slot), @read(from)))
+  // Wherever they hold, it's the one that the interpreter's search would find.
+  claim every job: Snapshot {
+    if @here.has(@program, job) and all_hold(result.guards, job) {
+      if result.place is some(place) {
+        @scene(job).is_innermost(place, restart)
+      } else {
+        every place: Place { not @scene(job).allows_as(place, restart) }
       }
-
-      return
     }
   }
-}
 
-// Returns whether a comparison holds now, and makes the edge depend on that.
-fn Step.observe(self, edit edge: Edge, frame: Size, test: Test) -> Bool {
-  guard = Guard {
-    left: @source_of(frame, test.left),
-    comparison: test.comparison,
-    right: @source_of(frame, test.right),
+  inquiry = @here.inquiries[@here.inquiries.size - 1]
+  var guards = List<Guard>()
+  for frame in reverse 0..inquiry.depth {
+    invariant @rules_out(guards, restart, frame - 1, 0)
+
+    for index, scope in @program.routines[@here.frames[frame].routine].restarts {
+      invariant @rules_out(guards, restart, frame, index)
+
+      place = Place { frame, scope: index }
+      if scope.restart == restart and @observe(edit guards, place) {
+        return Choice { guards, place }
+      }
+    }
   }
 
-  holds = guard.comparison.holds(@number(guard.left), @number(guard.right))
-  edge.guards.push(if holds { guard } else { guard.opposite() })
-  holds
+  Choice { guards, place: none }
+}
+
+// Returns whether a restart is offered now, and adds the guards that this depends on.
+fn Step.observe(self, edit guards: List<Guard>, place: Place) -> Bool {
+  proved require @is_real(), @here.inquiries.last() is some(last) and place.frame < last.depth
+  proved require place.scope < @program.routines[@here.frames[place.frame].routine].restarts.size
+  proved require all_hold(guards, @seen.before.job)
+  claim all_hold(guards, @seen.before.job)
+  claim every job: Snapshot {
+    if @here.has(@program, job) and all_hold(guards, job) {
+      all_hold(old guards, job) and @scene(job).allows(place) == result
+    }
+  }
+
+  (inquiry, frame) = (@here.inquiries[@here.inquiries.size - 1], @here.frames[place.frame])
+  scope = @program.routines[frame.routine].restarts[place.scope]
+  if not (frame.is_inside(scope.span) and inquiry.kind.is_among(scope.errors)) { return false }
+  for done, test in scope.tests {
+    invariant all_hold(guards, @seen.before.job)
+    invariant every job: Snapshot {
+      if @here.has(@program, job) and all_hold(guards, job) {
+        all_hold(old guards, job)
+          and every at in 0..done { @scene(job).passes(frame, scope.tests[at]) }
+      }
+    }
+
+    guard = @guard(place.frame, test, @detail())
+    prove every job: Snapshot {
+      if @here.has(@program, job) { guard.holds_in(job) == @scene(job).passes(frame, test) }
+    }
+
+    holds = @holds(guard)
+    guards.push(if holds { guard } else { guard.opposite() })
+    if not holds { return false }
+  }
+
+  true
 }
 
 pub fn Guard.opposite(self) -> Guard { Guard { ..self, comparison: @comparison.opposite } }
+
+fn Step.guard(self, frame: Size, test: Test, detail: Source) -> Guard {
+  Guard {
+    left: source_of(@program, @here, frame, test.left, detail),
+    comparison: test.comparison,
+    right: source_of(@program, @here, frame, test.right, detail),
+  }
+}
+
+fn Step.holds(self, guard: Guard) -> Bool {
+  guard.comparison.holds(@number(guard.left), @number(guard.right))
+}
 
 fn Step.number(self, source: Source) -> Int {
   match source {
@@ -197,36 +328,33 @@ fn Step.number(self, source: Source) -> Int {
   }
 }
 
-fn Step.source_of(self, frame: Size, reading: Reading) -> Source {
-  match reading {
-    :slot(slot) => :variable(@here.register(@program, frame, slot))
-    :global(global) => :variable(global.number)
-    :constant(number) => :constant(number)
-    :detail => @detail()
-  }
-}
+fn Step.read(self, reading: Reading) -> Source { own(@program, @here, reading) }
 
 fn Step.detail(self) -> Source {
   :variable(@here.detail(@program, @here.inquiries[@here.inquiries.size - 1]))
 }
 
-fn Step.instruction(self) -> Instruction { @program.code[@here.frames[@here.top()].next].decode() }
-
-fn Step.action(self) -> Action? {
-  match @instruction() {
-    :compute(_, left, operator, right) =>
-      Action.compute(@read(left), operator, @source_of(@here.top(), right))
-    :call_host(_, function, first) => {
-      count = @program.host_functions[function.number].parameter_count
-      Action.call_host(function, @arguments(first, count))
-    }
-    else => none
+// Only a restart's conditions read an error's `detail`.
+fn source_of(
+  program: Program,
+  here: Position,
+  frame: Size,
+  reading: Reading,
+  detail: Source,
+) -> Source {
+  match reading {
+    :slot(slot) => :variable(here.register(program, frame, slot))
+    :global(global) => :variable(global.number)
+    :constant(number) => :constant(number)
+    :detail => detail
   }
 }
 
-fn Step.own(self, slot: Slot) -> Variable { @here.register(@program, @here.top(), slot) }
-fn Step.read(self, slot: Slot) -> Source { :variable(@own(slot)) }
+// Returns what an instruction of the top frame reads.
+fn own(program: Program, here: Position, reading: Reading) -> Source {
+  source_of(program, here, here.top(), reading, :constant(0))
+}
 
-fn Step.arguments(self, first: Size, count: Size) -> List<Source> {
-  @program.arguments[first..][..count].map(slot => @read(slot))
+fn arguments_at(program: Program, here: Position, first: Size, count: Size) -> List<Source> {
+  program.arguments[first..][..count].map(slot => own(program, here, :slot(slot)))
 }

@@ -1,7 +1,8 @@
 // Splits a running job into where it is, which a loop repeats, and the numbers that it holds.
 
-import ../bytecode { Program }
+import ../bytecode { Instruction, Program }
 import ../handlers { Inquiry }
+import ../reference { Snapshot }
 import ../stack { Frame, Stack, are_nested, end_of }
 
 // The calls that are in progress and the handlers that are running.
@@ -25,6 +26,15 @@ pub spec fn Position.number_count(self, program: Program) -> Int {
   program.global_names.size + end_of(program, @frames)
 }
 
+// Whether a job is running, and is here.
+pub spec fn Position.has(self, program: Program, job: Snapshot) -> Bool {
+  job.state is :running
+    and job.frames == @frames
+    and job.inquiries == @inquiries
+    and job.globals.size == program.global_names.size
+    and job.values.size == end_of(program, @frames)
+}
+
 // The place of one of a job's numbers in a list of them all. The globals come first, and then the
 // stack's values.
 pub type Variable = u32
@@ -34,6 +44,10 @@ pub fn Position.new(stack: Stack, inquiries: [Inquiry]) -> Position {
 }
 
 pub fn Position.top(self) -> Size { @frames.size - 1 }
+
+pub fn Position.instruction(self, program: Program) -> Instruction {
+  program.code[@frames[@top()].next].decode()
+}
 
 // Returns the position after an instruction that doesn't jump, call or fail.
 pub fn Position.following(self) -> Position {
