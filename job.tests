@@ -147,6 +147,7 @@ fn compare_with_interpreter(seed: Int, slices: Int, edit reach: Reach) {
     steps: Size = rng.between(1, 600)
     expect fast.run_for(steps) == plain.run_for(steps)
     expect fast.host == plain.host and fast.job.state == plain.job.state
+    expect not fast.job.accelerator.has_rejected
     if plain.job.state is not :running { break }
     expect fast.job.position() == plain.job.position()
     expect fast.job.numbers() == plain.job.numbers()
@@ -209,6 +210,7 @@ fn compare_with_model(seed: Int, is_tangle: Bool) {
 
   var sample = Sample(script, loops.host(seed))
   expect sample.observe(slices, (edit job) => job.spur(edit rng)) == expected.log
+  expect not sample.job.accelerator.has_rejected
 }
 
 test "a job whose loops are compiled agrees with the model" (seed: Int) {

@@ -9,9 +9,8 @@ import ../handlers { Inquiry }
 import ../interpreter { Reply }
 import ../reference { Rules }
 import ../stack { Stack }
-import ./cells { OutOfCells }
 import ./graph { Graph, Move, NodeId }
-import ./plan { Plan, Stop }
+import ./plan { Plan, Rejected, Stop }
 import ./position { Position }
 
 // A job that's over within this many instructions is never watched.
@@ -42,6 +41,8 @@ pub type Accelerator {
   waste: Size = 0,
   has_news: Bool = false,
   steps_outside_plan: Size = 0,
+  // A mistake in compiling only costs speed, so this is how a test notices one.
+  pub readonly has_rejected: Bool = false,
 }
 
 pub fn Accelerator.new() -> Accelerator { Accelerator {} }
@@ -164,7 +165,9 @@ pub fn Accelerator.compile(edit self, node: NodeId, numbers: [Int]) {
   @charge(@compiling_cost())
   (@watched, @waste, @has_news) = (none, 0, false)
   @plan = none
-  @plan = Plan(@graph, node, numbers) catch OutOfCells(_) {
+  @plan = Plan(@graph, node, numbers) catch failure {
+    if failure is Rejected(_) { @has_rejected = true }
+
     // The next visit starts over.
     @graph_size = max_graph_size + 1
     return
@@ -181,6 +184,6 @@ fn Accelerator.charge(edit self, cost: Size) {
 fn Accelerator.take_rest(edit self) { (@rest, @debt) = (max(@debt, max_debt) * rest_ratio, 0) }
 
 fn Accelerator.start_over(edit self) {
-  self = Accelerator { debt: @debt }
+  self = Accelerator { debt: @debt, has_rejected: @has_rejected }
   @take_rest()
 }

@@ -1,8 +1,10 @@
 // Runs compiled code. It has no frames, and only does the arithmetic, tests and host calls.
 
+part form
+
 import ../bytecode { ErrorKind, Fault, HostFunction, division_by_zero, overflow }
 import ../interpreter { Reply }
-import ./cells { Cell, Cells }
+import ./cells { Cell, Cells, cell_count }
 import ./divisor { Reciprocal, Shift }
 import ./graph { NodeId }
 
@@ -77,8 +79,14 @@ pub data Catch { kind: ErrorKind, into: Cell, target: u32 = 0, cost: Cost = 0 }
 // `steps` instructions that no jump has paid for.
 pub data Site { point: NodeId, steps: Size, arguments: List<Cell> = [], catches: List<Catch> = [] }
 
-// The ops end with enough unused ones for a window to be read at any of the others.
-pub data Code { ops: List<Op> = [], sites: List<Site> = [] }
+// The ops end with enough unused ones for a window to be read at any of the others. The constants
+// are in the cells from `first_constant` on.
+pub data Code {
+  ops: List<Op> = [],
+  sites: List<Site> = [],
+  first_constant: Size = 0,
+  constants: List<Int> = [],
+}
 
 // The code's numbers, the op that's next, and what's left for jumps to spend.
 pub data Machine { cells: Box<Cells>, at: Size = 0, budget: Size = 0 }

@@ -206,7 +206,12 @@ fn Writer.arithmetic(edit self, operator: Operator, value: Value) -> Op {
     (:multiply, _) => Op { kind: :multiply, right }
     (:divide, none) => Op { kind: :divide, right }
     (:remainder, none) => Op { kind: :remainder, right }
-    (:divide, some(Reciprocal { factor, shift })) => Op { kind: :divide_constant, factor, shift }
+    (:divide, some(Reciprocal { factor, shift })) => Op {
+      kind: :divide_constant,
+      right,
+      factor,
+      shift,
+    }
     (:remainder, some(Reciprocal { factor, shift })) => Op {
       kind: :remainder_constant,
       right,

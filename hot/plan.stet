@@ -12,18 +12,20 @@ import ./layout { Entrance, Label, Layout }
 // A node at which the code can start or stop, with the cell that holds each variable there.
 data Point { entrance: Entrance, cells: List<Cell> }
 
+// The compiler has made a mistake, so the job is left to the interpreter.
+pub data Rejected {}
+
 // No stretch of the code runs as many as `margin` instructions without a jump.
 pub type Plan {
   pub readonly code: Code,
   points: Map<NodeId, Point>,
   machine: Machine?,
   arguments: List<Int> = [],
-  first_constant: Size,
   pub readonly margin: Size,
 }
 
 // Compiles all that has been recorded after a node, where the job's variables are `numbers`.
-pub fn Plan.new(graph: Graph, start: NodeId, numbers: [Int]) -> Plan fails OutOfCells {
+pub fn Plan.new(graph: Graph, start: NodeId, numbers: [Int]) -> Plan fails OutOfCells | Rejected {
   flow = Flow(graph, start, numbers)
   var layout = Layout(flow), points = Map<NodeId, Point>()
   for point, values in flow.points {
@@ -33,15 +35,16 @@ pub fn Plan.new(graph: Graph, start: NodeId, numbers: [Int]) -> Plan fails OutOf
     }
   }
 
-  var cells = Box.of([0; cell_count]), margin: Size = 0
-  first_constant = layout.allocation.first_constant
-  for index in 0..layout.allocation.constants.size {
-    cells.value[first_constant + index] = layout.allocation.constants.key_at(index)
-  }
+  var code = take layout.code
+  code.first_constant = layout.allocation.first_constant
+  code.constants = layout.allocation.constants.keys()
+  fusion.fuse(edit code.ops)
+  if not code.is_well_formed() { fail Rejected {} }
 
-  fusion.fuse(edit layout.code.ops)
-  for site in layout.code.sites { margin = max(margin, site.steps + 1) }
-  Plan { code: take layout.code, points, machine: Machine { cells }, first_constant, margin }
+  var cells = Box.of([0; cell_count]), margin: Size = 0
+  for index, number in code.constants { cells.value[code.first_constant + index] = number }
+  for site in code.sites { margin = max(margin, site.steps + 1) }
+  Plan { code, points, machine: Machine { cells }, margin }
 }
 
 // Gets ready to run a job from a node, for at most `steps` instructions. Returns false if there's
@@ -51,7 +54,7 @@ pub fn Plan.enter(edit self, node: NodeId, numbers: [Int], steps: Size) -> Bool 
   if steps < @margin { return false }
   edit machine = @machine else panic("it's always put back")
   for variable, cell in point.cells {
-    if cell < @first_constant { machine.cells.value[cell] = numbers[variable] }
+    if cell < @code.first_constant { machine.cells.value[cell] = numbers[variable] }
   }
 
   // That leaves a number out if it's not the constant that's expected, or if it's not the same as
