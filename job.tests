@@ -3,6 +3,7 @@
 import random
 import ./body { Body, Register }
 import ./builder { Builder }
+import ./hot/audit { Audit }
 import ./hot/cells { Allocation, Cell }
 import ./hot/flow { Flow, Value }
 import ./hot/graph { Edge, Graph, NodeId, Source }
@@ -262,6 +263,43 @@ test "a long loop is compiled unless it's too deep or too large, and its answer 
 
   expect job.state == :finished(passes * terms * (terms + 1) / 2)
   expect (job.accelerator.plan is not none) == is_compiled
+}
+
+test "the audit refuses code with a move out of order, a wrong count, cell, test or operator" {
+  var job = looping(0, 1000, (edit f, total) => {
+    (a, b) = (f.register("a"), f.register("b"))
+    f.compute(b, b, :add, 3)
+    f.when(total, :greater, 100, (edit high) => high.compute(a, a, :subtract, total))
+
+    // Swapping two registers takes a cycle of moves.
+    spare = f.register("spare")
+    for (into, from) in [(spare, total), (total, b), (b, spare)] { f.set(into, from) }
+    f.set(spare, 0)
+  })
+
+  job.accelerator.rest = 0
+  expect job.run_for(3000, (_, _) => panic("there's no host")) is none
+  compiled = job.accelerator.plan else panic("it's compiled by now")
+  var code = copy compiled.code
+  expect Audit { graph: job.accelerator.graph, code, points: compiled.points }.passes()
+
+  for edit op in code.ops { op.kind = op.kind.alone() }
+  move = code.ops.find_where(op => op.kind is :move) else panic("it has one")
+  add = code.ops.find_where(op => op.kind is :add) else panic("it has one")
+  branch = code.ops.find_where(op => op.kind is :if_less and op.cost != kernel.unaffordable)
+    else panic("it has one")
+
+  match each(0..6) {
+    0 => code.ops.swap(move, move + 1)
+    1 => code.ops[branch].cost += each(-1, 1)
+    2 => code.ops[branch].kind = :if_at_least
+    3 => code.ops[add].kind = :multiply
+    4 => code.ops[add].into = cells.spare
+    else => code.constants[0] += 1
+  }
+
+  expect code.is_well_formed()
+  expect not Audit { graph: job.accelerator.graph, code, points: compiled.points }.passes()
 }
 
 test "a loop that's only a handler choosing to retry is compiled too" {

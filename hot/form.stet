@@ -1,4 +1,4 @@
-// What the kernel takes for granted about its code. It's checked before the code is used.
+// How to read compiled code, and what the kernel takes for granted about it.
 
 part of kernel
 
@@ -13,6 +13,58 @@ pub fn Kind.alone(self) -> Kind {
     :ask_2_twice | :ask_2_thrice | :ask_2_thrice_alike => :ask_2
     else => self
   }
+}
+
+pub fn Op.operator(self) -> Operator? {
+  match @kind.alone() {
+    :add => Operator.add
+    :subtract => Operator.subtract
+    :multiply => Operator.multiply
+    :divide | :divide_constant => Operator.divide
+    :remainder | :remainder_constant => Operator.remainder
+    else => none
+  }
+}
+
+pub fn Op.comparison(self) -> Comparison? {
+  match @kind {
+    :if_less => Comparison.less
+    :if_at_least => Comparison.at_least
+    :if_equal => Comparison.equal
+    :if_unequal => Comparison.unequal
+    else => none
+  }
+}
+
+// Returns the cells that an op passes to the host, if it calls it.
+pub fn Code.arguments(self, at: Size) -> List<Cell>? {
+  op = @ops[at]
+  match op.kind.alone() {
+    :ask_0 => List<Cell>()
+    :ask_1 => [op.left].list()
+    :ask_2 => [op.left, op.right].list()
+    :ask_many => @sites[at].arguments
+    else => none
+  }
+}
+
+pub fn Code.is_move(self, at: Size) -> Bool { @ops[at].is_a(:move) }
+
+// Returns the first op from here on that isn't a move.
+pub fn Code.landing(self, start: Size) -> Size {
+  var at = start
+  while @is_move(at) { at += 1 }
+  at
+}
+
+// Returns the cell whose number the moves from `start` up to `end` leave in `cell`.
+pub fn Code.origin(self, start: Size, end: Size, cell: Cell) -> Cell {
+  var source = cell
+  for at in reverse start..end {
+    if @ops[at].into == source { source = @ops[at].left }
+  }
+
+  source
 }
 
 // Returns the number that's always in a cell, if it's one of the constants.

@@ -2,11 +2,13 @@
 
 part form
 
-import ../bytecode { ErrorKind, Fault, HostFunction, division_by_zero, overflow }
+import ../bytecode {
+  Comparison, ErrorKind, Fault, HostFunction, Operator, division_by_zero, overflow,
+}
 import ../interpreter { Reply }
 import ./cells { Cell, Cells, cell_count }
 import ./divisor { Reciprocal, Shift }
-import ./graph { NodeId }
+import ./graph { Guard, NodeId }
 
 pub type Kind =
   | move
@@ -76,8 +78,15 @@ pub type Cost = Int where -unaffordable <= it <= unaffordable
 pub data Catch { kind: ErrorKind, into: Cell, target: u32 = 0, cost: Cost = 0 }
 
 // What's seldom needed of an op. If the code stops there, the job is at `point`, and has run
-// `steps` instructions that no jump has paid for.
-pub data Site { point: NodeId, steps: Size, arguments: List<Cell> = [], catches: List<Catch> = [] }
+// `steps` instructions that no jump has paid for. The guards in `known` have been tested on the
+// way.
+pub data Site {
+  point: NodeId,
+  steps: Size,
+  known: List<Guard> = [],
+  arguments: List<Cell> = [],
+  catches: List<Catch> = [],
+}
 
 // The ops end with enough unused ones for a window to be read at any of the others. The constants
 // are in the cells from `first_constant` on.

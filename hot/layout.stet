@@ -49,7 +49,8 @@ fn busiest_loop(flow: Flow) -> NodeId {
 // Where a jump goes, and how many instructions it pays for.
 data Jump { to: Label, steps: Size }
 
-// `steps` counts the instructions since the start of the stretch of code that's being written.
+// `steps` counts the instructions since the start of the stretch of code that's being written, and
+// `known` has the guards that hold at its end.
 type Writer {
   flow: read Flow,
   allocation: Allocation,
@@ -58,6 +59,7 @@ type Writer {
   jumps: Map<Size, Jump> = Map(),
   pending: Heap<(Label, Int)> = Heap(),
   steps: Size = 0,
+  known: List<Guard> = [],
 }
 
 // Writes a stretch of code, which goes on until it meets one that's already written.
@@ -74,6 +76,7 @@ fn Writer.write_from(edit self, start: Label) {
 fn Writer.write_edge(edit self, label: Label) -> Label? {
   (flow, point) = (@flow, label.point)
   (node, order) = (flow.graph.node(point), ranked_edges(flow, point))
+  @known = ruled_out(flow, label, order)
   index = order.get(label.rank) else {
     @emit_jump(point, Op { kind: :jump }, none)
     return none
@@ -96,13 +99,16 @@ fn Writer.write_edge(edit self, label: Label) -> Label? {
   for position, guard in guards {
     if position == guards.size - 1 and moves.is_empty() and is_written {
       @emit_jump(point, @branch(point, guard), onward)
+      @known.push(guard.opposite())
       @emit_jump(point, Op { kind: :jump }, otherwise)
       return none
     }
 
     @emit_jump(point, @branch(point, guard.opposite()), otherwise)
+    @known.push(guard)
   }
 
+  @known.clear()
   for (into, left) in moves { @emit(point, Op { kind: :move, into, left }) }
   @steps = onward.steps
   if not is_written { return next }
@@ -122,15 +128,24 @@ fn ranked_edges(flow: Flow, point: NodeId) -> List<Size> {
   order
 }
 
+// Returns what follows from the failure of the edges that are tried before a label's.
+fn ruled_out(flow: Flow, label: Label, order: [Size]) -> List<Guard> {
+  edges = flow.graph.node(label.point).edges
+  order[..label.rank].filter_map(index => if edges[index].guards is [only] {
+    only.opposite()
+  } else {
+    none
+  })
+}
+
 // Leaves out the guards that are sure to hold.
 fn Writer.guards_to_test(self, label: Label, order: [Size]) -> List<Guard> {
   edges = @flow.graph.node(label.point).edges
-  ruled_out = order[..label.rank].map(index => edges[index].guards)
   edges[order[label.rank]].guards.filter(guard => {
     is_constant = @value(label.point, guard.left) is :constant(left)
       and @value(label.point, guard.right) is :constant(right)
       and guard.comparison.holds(left, right)
-    not is_constant and not ruled_out.has([guard.opposite()])
+    not is_constant and not @known.has(guard)
   })
 }
 
@@ -248,7 +263,7 @@ fn Writer.moves_for(edit self, path: Path) -> List<(Cell, Cell)> {
 
 fn Writer.emit(edit self, point: NodeId, op: Op) {
   @code.ops.push(op)
-  @code.sites.push(Site { point, steps: @steps })
+  @code.sites.push(Site { point, steps: @steps, known: @known })
 }
 
 // A jump that has nowhere to go stops the code.

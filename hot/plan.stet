@@ -2,15 +2,13 @@
 
 import ../bytecode { Fault, HostFunction }
 import ../interpreter { Reply }
-import ./cells { Cell, OutOfCells, cell_count }
+import ./audit { Audit, Point }
+import ./cells { OutOfCells, cell_count }
 import ./flow { Flow }
 import ./fusion
 import ./graph { Graph, NodeId }
 import ./kernel { Code, Machine }
-import ./layout { Entrance, Label, Layout }
-
-// A node at which the code can start or stop, with the cell that holds each variable there.
-data Point { entrance: Entrance, cells: List<Cell> }
+import ./layout { Label, Layout }
 
 // The compiler has made a mistake, so the job is left to the interpreter.
 pub data Rejected {}
@@ -18,7 +16,7 @@ pub data Rejected {}
 // No stretch of the code runs as many as `margin` instructions without a jump.
 pub type Plan {
   pub readonly code: Code,
-  points: Map<NodeId, Point>,
+  pub readonly points: Map<NodeId, Point>,
   machine: Machine?,
   arguments: List<Int> = [],
   pub readonly margin: Size,
@@ -39,7 +37,7 @@ pub fn Plan.new(graph: Graph, start: NodeId, numbers: [Int]) -> Plan fails OutOf
   code.first_constant = layout.allocation.first_constant
   code.constants = layout.allocation.constants.keys()
   fusion.fuse(edit code.ops)
-  if not code.is_well_formed() { fail Rejected {} }
+  if not (code.is_well_formed() and Audit { graph, code, points }.passes()) { fail Rejected {} }
 
   var cells = Box.of([0; cell_count]), margin: Size = 0
   for index, number in code.constants { cells.value[code.first_constant + index] = number }

@@ -1,0 +1,167 @@
+// Checks compiled code against the graph that it was made from, so that nothing else has to trust
+// how it was made.
+//
+// Each way out of each op is followed through the graph, for as many instructions as the code
+// counts there, with terms in place of numbers. It has to end at the next op's point, with each
+// variable in the cell that's expected.
+
+import ../bytecode { Comparison, ErrorKind, Operator }
+import ./cells { Cell }
+import ./graph { Action, Edge, Graph, Guard, NodeId, Source }
+import ./kernel { Code, Op, Site }
+import ./layout { Entrance }
+import ./terms { Fact, Term }
+
+// A node at which the code can start or stop, with the cell that holds each variable there.
+pub data Point { entrance: Entrance, cells: List<Cell> }
+
+pub data Audit { graph: read Graph, code: read Code, points: read Map<NodeId, Point> }
+
+// Where a job is in the graph, what its variables hold, and what's known about those.
+data Trace { node: NodeId, terms: List<Term>, facts: List<Fact> }
+
+// Where an op leads, and what it writes. `steps` is the count that the next op's is added to.
+data Exit { target: Size, steps: Int, write: (Cell, Term)? = none }
+
+// The code has to be well formed.
+pub fn Audit.passes(self) -> Bool {
+  @points.all((node, point) => @can_enter(node, point))
+    and @code.sites.size.all_below(at => @code.is_move(at) or @checks_op(at))
+}
+
+fn Audit.can_enter(self, node: NodeId, point: Point) -> Bool {
+  trace = @trace_at(node, []) else return false
+  point.entrance.at < @code.sites.size
+    and @arrives(trace, Exit { target: point.entrance.at, steps: -point.entrance.steps })
+}
+
+fn Audit.checks_op(self, at: Size) -> Bool {
+  (op, site) = (@code.ops[at], @code.sites[at])
+  trace = @trace_at(site.point, site.known) else return false
+  jump = Exit { target: op.target, steps: op.cost - site.steps }
+  if op.kind is :jump {
+    return op.cost == kernel.unaffordable or @arrives(trace, jump)
+  }
+
+  if op.comparison() is some(comparison) {
+    fact = Fact(@term(op.left), comparison, @term(op.right))
+    return (op.cost == kernel.unaffordable or @arrives(trace.given(fact), jump))
+      and @arrives(trace.given(fact.opposite()), Exit { target: at + 1, steps: -site.steps })
+  }
+
+  action = @graph.node(site.point).action else return false
+  success = Exit { target: at + 1, steps: -site.steps - 1, write: (op.into, Term.result) }
+  @does(at, trace, action) and @acts(trace, none, success) and site.catches.all(entry => {
+    // Only a host's error puts its detail in a cell.
+    detail: Term = if action is :call_host(_, _) { :result } else { :constant(0) }
+    steps = entry.cost - site.steps - 1
+    @acts(trace, entry.kind, Exit { target: entry.target, steps, write: (entry.into, detail) })
+  })
+}
+
+// Whether an op does an action's work.
+fn Audit.does(self, at: Size, trace: Trace, action: Action) -> Bool {
+  op = @code.ops[at]
+  match action {
+    :compute(left, operator, right) => op.operator() is some(actual)
+      and terms.compute_alike(
+        (trace.read(left), operator, trace.read(right)),
+        (@term(op.left), actual, @term(op.right)),
+      )
+    :call_host(function, arguments) => op.function == function
+      and @code.arguments(at) is some(passed)
+      and passed.map(cell => @term(cell)) == arguments.map(source => trace.read(source))
+  }
+}
+
+// Whether an exit is right for an action that ends with `error`, or else with a value.
+fn Audit.acts(self, trace: Trace, error: ErrorKind?, exit: Exit) -> Bool {
+  @step(trace, error, :result) is some(next) and @arrives(next, exit)
+}
+
+fn Audit.arrives(self, start: Trace, exit: Exit) -> Bool {
+  // No job can come this way.
+  if start.facts.any(fact => fact.opposite().follows_from(start.facts)) { return true }
+
+  landing = @code.landing(exit.target)
+  site = @code.sites[landing]
+  point = @points.get(site.point) else return false
+  end = @glide(start, exit.steps + site.steps) else return false
+  end.node == site.point
+    and end.knows(site.known)
+    and end.terms
+      == point.cells.map(cell => @term_after(exit, @code.origin(exit.target, landing, cell)))
+}
+
+// Follows this many edges, none of which may have work to do.
+fn Audit.glide(self, start: Trace, count: Int) -> Trace? {
+  if count < 0 { return none }
+  var trace = start
+  for _ in 0..count {
+    if @graph.node(trace.node).action is not none { return none }
+    trace = try @step(trace, none, :constant(0))
+  }
+
+  trace
+}
+
+// Follows an edge whose guards are known to hold.
+fn Audit.step(self, trace: Trace, error: ErrorKind?, outcome: Term) -> Trace? {
+  edge = try @graph.node(trace.node).edges
+    .first_where(edge => edge.error == error and trace.knows(edge.guards))
+  count = @graph.node(edge.to).variable_count
+  Trace { node: edge.to, terms: try trace.after(edge, outcome, count), facts: trace.facts }
+}
+
+// Returns none unless each write is to a variable of its own.
+fn Trace.after(self, edge: Edge, outcome: Term, count: Size) -> List<Term>? {
+  var next = List.filled_by(
+    count,
+    at => @read(if at < edge.kept { :variable(u32(at)) } else { :constant(0) }),
+  )
+  for (variable, source) in edge.writes {
+    if variable < count { next[variable] = @read(source, outcome) }
+  }
+
+  if edge.writes.all(((variable, source)) => next.get(variable) == @read(source, outcome)) {
+    next
+  } else {
+    none
+  }
+}
+
+fn Audit.trace_at(self, node: NodeId, known: [Guard]) -> Trace? {
+  point = try @points.get(node)
+  if node >= @graph.node_count() or point.cells.size != @graph.node(node).variable_count {
+    return none
+  }
+
+  trace = Trace { node, terms: point.cells.map(cell => @term(cell)), facts: [] }
+  Trace { ..trace, facts: known.map(guard => trace.fact(guard)) }
+}
+
+fn Audit.term(self, cell: Cell) -> Term {
+  if @code.constant(cell) is some(number) { :constant(number) } else { :cell(cell) }
+}
+
+fn Audit.term_after(self, exit: Exit, cell: Cell) -> Term {
+  if exit.write is some((into, term)) and into == cell { term } else { @term(cell) }
+}
+
+fn Trace.read(self, source: Source, outcome: Term = :constant(0)) -> Term {
+  match source {
+    :variable(variable) => @terms.get(variable) else :constant(0)
+    :constant(number) => :constant(number)
+    :result => outcome
+  }
+}
+
+fn Trace.fact(self, guard: Guard) -> Fact {
+  Fact(@read(guard.left), guard.comparison, @read(guard.right))
+}
+
+fn Trace.given(self, fact: Fact) -> Trace { Trace { ..self, facts: @facts + [fact] } }
+
+fn Trace.knows(self, guards: [Guard]) -> Bool {
+  guards.all(guard => @fact(guard).follows_from(@facts))
+}
