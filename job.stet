@@ -24,7 +24,7 @@ pub type Job {
   inquiries: List<Inquiry> = [],
   state: State,
   pause_count: Size = 0,
-  accelerator: Accelerator = Accelerator(),
+  accelerator: Accelerator,
   calls: Calls = proof_only([]),
 }
   // No handler is ever asked while it's running, so none receives an error that it raised.
@@ -37,7 +37,7 @@ pub type Job {
   claim handlers.are_running(@program, @stack.frames, @inquiries)
   claim if @state is :paused(fault) { @program.has_kind(fault.kind) }
   // So those hold wherever compiled code may leave the job.
-  claim @accelerator.graph.fits(Rules { program: @program, max_depth: @max_depth })
+  claim @accelerator.graph.rules == Rules { program: @program, max_depth: @max_depth }
 
 internal type State = running | paused(Fault) | finished(Int)
 
@@ -88,7 +88,8 @@ pub fn Job.new(
   stack.push(program, program.main, 0)
   stack.values[..arguments.size].copy_from(arguments)
   globals = List.filled(program.global_names.size, 0)
-  Job { program, max_depth, stack, globals, state: :running }
+  accelerator = Accelerator(proof_only(Rules { program, max_depth }))
+  Job { program, max_depth, stack, globals, state: :running, accelerator }
 }
 
 // Runs until the job finishes or pauses. If it already has, this says so again and runs nothing.

@@ -59,7 +59,7 @@ fn record_step(edit sample: Sample, edit steps: Graph) -> (NodeId, NodeId)? {
 }
 
 test "exactly one recorded edge fits each step, and it says what the step does" (seed: Int) {
-  var sample = loops.generate(seed), steps = Graph()
+  var sample = loops.generate(seed), steps = Graph(sample.job.accelerator.graph.rules)
   for _ in 0..300 {
     before = sample.job.numbers()
     (from, to) = record_step(edit sample, edit steps) else continue
@@ -76,7 +76,9 @@ test "exactly one recorded edge fits each step, and it says what the step does" 
 }
 
 test "a variable holds its value at each point, for as long as the job follows edges" (seed: Int) {
-  var sample = loops.generate(seed), steps = Graph(), seen = List<(NodeId, List<Int>)>()
+  var sample = loops.generate(seed)
+  var steps = Graph(sample.job.accelerator.graph.rules)
+  var seen = List<(NodeId, List<Int>)>()
   while seen.size < 300 and record_step(edit sample, edit steps) is some((_, to)) {
     seen.push((to, sample.job.numbers()))
   }
@@ -93,7 +95,7 @@ test "a variable holds its value at each point, for as long as the job follows e
 }
 
 test "values that are needed at the same point have different cells" (seed: Int) {
-  var sample = loops.generate(seed), steps = Graph()
+  var sample = loops.generate(seed), steps = Graph(sample.job.accelerator.graph.rules)
   (start, numbers) = (steps.visit(sample.job.program, sample.job.position()), sample.job.numbers())
   for _ in 0..300 { _ = record_step(edit sample, edit steps) }
 
@@ -108,7 +110,7 @@ test "values that are needed at the same point have different cells" (seed: Int)
 }
 
 test "compiled code stops where the interpreter does after as many instructions" (seed: Int) {
-  var sample = loops.generate(seed), steps = Graph()
+  var sample = loops.generate(seed), steps = Graph(sample.job.accelerator.graph.rules)
   for _ in 0..300 { _ = record_step(edit sample, edit steps) }
   if sample.job.state is not :running { return }
 

@@ -323,3 +323,28 @@ internal proof fn goes_on(rules: Rules, start: Stage, count: Int, now: Stage, ne
     prove rules.is_path(Path { stages: path.stages + [next] }, start, count + 1, next)
   }
 }
+
+internal proof fn joins(
+  rules: Rules,
+  start: Stage,
+  first: Int,
+  middle: Stage,
+  second: Int,
+  end: Stage,
+) {
+  require rules.leads(start, first, middle), rules.leads(middle, second, end)
+  claim first >= 0 and second >= 0 and rules.leads(start, first + second, end)
+
+  unfold rules.leads(start, first, middle)
+  unfold rules.leads(middle, second, end)
+  unfold rules.leads(start, first + second, end)
+  prove every a: Path {
+    every b: Path {
+      if rules.is_path(a, start, first, middle) and rules.is_path(b, middle, second, end) {
+        rules.leads(start, first + second, end)
+      }
+    }
+  } by {
+    prove rules.is_path(Path { stages: a.stages + b.stages[1..] }, start, first + second, end)
+  }
+}

@@ -29,7 +29,7 @@ const node_size = 12
 const edge_size = 4
 
 pub type Accelerator {
-  pub readonly graph: Graph = Graph(),
+  pub readonly graph: Graph,
   graph_size: Size = 0,
   pub readonly plan: Plan? = none,
   // How many more instructions are left to the interpreter.
@@ -45,7 +45,11 @@ pub type Accelerator {
   pub readonly has_rejected: Bool = false,
 }
 
-pub fn Accelerator.new() -> Accelerator { Accelerator {} }
+pub fn Accelerator.new(rules: ProofOnly<Rules>) -> Accelerator {
+  proved require rules.program.is_valid()
+
+  Accelerator { graph: Graph(rules) }
+}
 
 // Returns how many of the next `steps` instructions to interpret without watching.
 pub fn Accelerator.resting_steps(self, steps: Size) -> Size {
@@ -63,11 +67,8 @@ pub fn Accelerator.visit(
   stack: Stack,
   inquiries: [Inquiry],
 ) -> NodeId? {
-  proved require program.is_valid(), position.is_live(program, stack.frames, inquiries)
-  claim every max_depth: Int {
-    if (old @graph).fits(Rules { program, max_depth }) { @graph.fits(Rules { program, max_depth }) }
-  }
-
+  proved require program == @graph.rules.program, position.is_live(program, stack.frames, inquiries)
+  claim @graph.rules == old @graph.rules
   claim if result is some(node) {
     @graph.extends(old @graph)
       and node < @graph.node_count()
@@ -102,11 +103,10 @@ pub fn Accelerator.record(
   to: NodeId,
   seen: ProofOnly<Move>,
 ) {
-  spec rules = Rules { program, max_depth }
-  proved require program.is_valid(), @graph.fits(rules)
+  proved require @graph.rules == Rules { program, max_depth }
   proved require from < @graph.node_count(), to < @graph.node_count()
-  proved require seen.is_between(rules, @graph.position(from), numbers, @graph.position(to))
-  claim @graph.fits(rules) and @graph.extends(old @graph)
+  proved require seen.is_between(@graph.rules, @graph.position(from), numbers, @graph.position(to))
+  claim @graph.extends(old @graph)
 
   // Outside a watch the usual paths run unseen, so counting then would favor the rare ones.
   known = @graph.node(from).edges.size
@@ -184,6 +184,6 @@ fn Accelerator.charge(edit self, cost: Size) {
 fn Accelerator.take_rest(edit self) { (@rest, @debt) = (max(@debt, max_debt) * rest_ratio, 0) }
 
 fn Accelerator.start_over(edit self) {
-  self = Accelerator { debt: @debt, has_rejected: @has_rejected }
+  self = Accelerator { graph: Graph(@graph.rules), debt: @debt, has_rejected: @has_rejected }
   @take_rest()
 }

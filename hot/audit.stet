@@ -5,12 +5,16 @@
 // counts there, with terms in place of numbers. It has to end at the next op's point, with each
 // variable in the cell that's expected.
 
+part proofs/audit
+
 import ../bytecode { Comparison, ErrorKind, Operator }
+import ../interpreter { Reply }
+import ../reference { HostCall, Snapshot, Stage }
 import ./cells { Cell }
 import ./graph { Action, Edge, Graph, Guard, NodeId, Source }
-import ./kernel { Code, Op, Site }
+import ./kernel { Catch, Code, Mark, Op, Site }
 import ./layout { Entrance }
-import ./terms { Fact, Term }
+import ./terms { Fact, Term, World }
 
 // A node at which the code can start or stop, with the cell that holds each variable there.
 pub data Point { entrance: Entrance, cells: List<Cell> }
@@ -23,19 +27,24 @@ data Trace { node: NodeId, terms: List<Term>, facts: List<Fact> }
 // Where an op leads, and what it writes. `steps` is the count that the next op's is added to.
 data Exit { target: Size, steps: Int, write: (Cell, Term)? = none }
 
-// The code has to be well formed.
 pub fn Audit.passes(self) -> Bool {
-  @points.all((node, point) => @can_enter(node, point))
-    and @code.sites.size.all_below(at => @code.is_move(at) or @checks_op(at))
+  proved require @code.is_well_formed()
+
+  (every at in 0..@points.size { @can_enter(@points.key_at(at), @points.value_at(at)) })
+    and every at in 0..@code.sites.size { @code.is_move(at) or @checks_op(at) }
 }
 
 fn Audit.can_enter(self, node: NodeId, point: Point) -> Bool {
+  proved require @code.is_well_formed()
+
   trace = @trace_at(node, []) else return false
   point.entrance.at < @code.sites.size
     and @arrives(trace, Exit { target: point.entrance.at, steps: -point.entrance.steps })
 }
 
 fn Audit.checks_op(self, at: Size) -> Bool {
+  proved require @code.is_well_formed(), at < @code.sites.size
+
   (op, site) = (@code.ops[at], @code.sites[at])
   trace = @trace_at(site.point, site.known) else return false
   jump = Exit { target: op.target, steps: op.cost - site.steps }
@@ -51,12 +60,15 @@ fn Audit.checks_op(self, at: Size) -> Bool {
 
   action = @graph.node(site.point).action else return false
   success = Exit { target: at + 1, steps: -site.steps - 1, write: (op.into, Term.result) }
-  @does(at, trace, action) and @acts(trace, none, success) and site.catches.all(entry => {
-    // Only a host's error puts its detail in a cell.
-    detail: Term = if action is :call_host(_, _) { :result } else { :constant(0) }
-    steps = entry.cost - site.steps - 1
-    @acts(trace, entry.kind, Exit { target: entry.target, steps, write: (entry.into, detail) })
-  })
+  @does(at, trace, action) and @acts(trace, none, success) and every index in 0..site.catches.size {
+    @acts(trace, site.catches[index].kind, exit_for(op, site, site.catches[index]))
+  }
+}
+
+fn exit_for(op: Op, site: Site, entry: Catch) -> Exit {
+  // Only a host's error puts its detail in a cell.
+  detail: Term = if op.operator() is none { :result } else { :constant(0) }
+  Exit { target: entry.target, steps: entry.cost - site.steps - 1, write: (entry.into, detail) }
 }
 
 // Whether an op does an action's work.
@@ -76,10 +88,14 @@ fn Audit.does(self, at: Size, trace: Trace, action: Action) -> Bool {
 
 // Whether an exit is right for an action that ends with `error`, or else with a value.
 fn Audit.acts(self, trace: Trace, error: ErrorKind?, exit: Exit) -> Bool {
+  proved require @can_take(trace, exit)
+
   @step(trace, error, :result) is some(next) and @arrives(next, exit)
 }
 
 fn Audit.arrives(self, start: Trace, exit: Exit) -> Bool {
+  proved require @can_take(start, exit)
+
   // No job can come this way.
   if start.facts.any(fact => fact.opposite().follows_from(start.facts)) { return true }
 
@@ -95,11 +111,19 @@ fn Audit.arrives(self, start: Trace, exit: Exit) -> Bool {
 
 // Follows this many edges, none of which may have work to do.
 fn Audit.glide(self, start: Trace, count: Int) -> Trace? {
+  proved require @is_whole(start)
+  claim if result is some(end) { @glides(start, count, end) }
+
   if count < 0 { return none }
   var trace = start
-  for _ in 0..count {
+  proof stays(self, start)
+  for done in 0..count {
+    invariant @glides(start, done, trace)
+
     if @graph.node(trace.node).action is not none { return none }
-    trace = try @step(trace, none, :constant(0))
+    next = try @step(trace, none, :constant(0))
+    proof glides_on(self, start, done, trace, next)
+    trace = next
   }
 
   trace
@@ -115,11 +139,21 @@ fn Audit.step(self, trace: Trace, error: ErrorKind?, outcome: Term) -> Trace? {
 
 // Returns none unless each write is to a variable of its own.
 fn Trace.after(self, edge: Edge, outcome: Term, count: Size) -> List<Term>? {
-  var next = List.filled_by(
-    count,
-    at => @read(if at < edge.kept { :variable(u32(at)) } else { :constant(0) }),
-  )
-  for (variable, source) in edge.writes {
+  claim if result is some(next) {
+    next.size == count
+      and (every write in edge.writes { next.get(write.0) == @read(write.1, outcome) })
+      and every at in 0..count {
+        (any write in edge.writes { write.0 == at }) or next[at] == @kept(edge, at)
+      }
+  }
+
+  var next = List.filled_by(count, at => @kept(edge, at))
+  for done, (variable, source) in edge.writes {
+    invariant next.size == count
+    invariant every at in 0..count {
+      (any write in edge.writes[..done] { write.0 == at }) or next[at] == @kept(edge, at)
+    }
+
     if variable < count { next[variable] = @read(source, outcome) }
   }
 
@@ -128,6 +162,10 @@ fn Trace.after(self, edge: Edge, outcome: Term, count: Size) -> List<Term>? {
   } else {
     none
   }
+}
+
+fn Trace.kept(self, edge: Edge, variable: Size) -> Term {
+  if variable < edge.kept { @read(:variable(u32(variable))) } else { :constant(0) }
 }
 
 fn Audit.trace_at(self, node: NodeId, known: [Guard]) -> Trace? {

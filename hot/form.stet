@@ -52,15 +52,27 @@ pub fn Code.is_move(self, at: Size) -> Bool { @ops[at].is_a(:move) }
 
 // Returns the first op from here on that isn't a move.
 pub fn Code.landing(self, start: Size) -> Size {
+  proved require @is_well_formed(), start < @sites.size
+  claim result == @landing_of(start)
+
   var at = start
-  while @is_move(at) { at += 1 }
+  while @is_move(at) {
+    invariant at < @sites.size and @landing_of(at) == @landing_of(start)
+
+    at += 1
+  }
+
   at
 }
 
 // Returns the cell whose number the moves from `start` up to `end` leave in `cell`.
 pub fn Code.origin(self, start: Size, end: Size, cell: Cell) -> Cell {
+  claim result == @origin_of(start, end, cell)
+
   var source = cell
   for at in reverse start..end {
+    invariant source == @origin_of(at, end, cell)
+
     if @ops[at].into == source { source = @ops[at].left }
   }
 

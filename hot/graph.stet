@@ -11,7 +11,7 @@ import ../bytecode {
 }
 import ../interpreter { Reply }
 import ../offers { Scene }
-import ../reference { Rules, Snapshot, Stage }
+import ../reference { HostCall, Rules, Snapshot, Stage }
 import ../stack { Place, end_of }
 import ./position { Position, Variable }
 
@@ -47,34 +47,35 @@ pub data Node {
   is_loop_top: Bool = false,
 }
 
-pub type Graph { nodes: Map<Position, Node> = Map() }
+pub type Graph { nodes: Map<Position, Node> = Map(), pub readonly rules: ProofOnly<Rules> }
+  // Each node is a place where a job could be, and any job that takes one of its edges does what
+  // the reference says.
+  claim @rules.program.is_valid()
+  claim every id in 0..@nodes.size {
+    (here, node) = (@nodes.key_at(id), @nodes.value_at(id))
+    here.fits(@rules.program)
+      and node.variable_count == here.number_count(@rules.program)
+      and is_action_at(@rules.program, here, node.action)
+      and every edge in node.edges {
+        edge.to < @nodes.size
+          and edge.is_faithful(@rules, here, node.action, @nodes.key_at(edge.to))
+      }
+  }
 
-pub fn Graph.new() -> Graph { Graph {} }
+pub fn Graph.new(rules: ProofOnly<Rules>) -> Graph {
+  proved require rules.program.is_valid()
+
+  Graph { rules }
+}
+
 pub fn Graph.node_count(self) -> NodeId { u32(@nodes.size) }
 pub fn Graph.node(self, id: NodeId) -> read Node { @nodes.value_at(id) }
 pub fn Graph.position(self, id: NodeId) -> read Position { @nodes.key_at(id) }
 
-// Whether each node is a place where a job could be, and any job that takes one of its edges does
-// what the reference says.
-pub spec fn Graph.fits(self, rules: Rules) -> Bool {
-  every id in 0..@nodes.size {
-    (here, node) = (@nodes.key_at(id), @nodes.value_at(id))
-    here.fits(rules.program)
-      and node.variable_count == here.number_count(rules.program)
-      and is_action_at(rules.program, here, node.action)
-      and every edge in node.edges {
-        edge.to < @nodes.size and edge.is_faithful(rules, here, node.action, @nodes.key_at(edge.to))
-      }
-  }
-}
-
 // Returns a position's node, which is added if it's new.
 pub fn Graph.visit(edit self, program: Program, take position: Position) -> NodeId {
-  proved require program.is_valid(), position.fits(program)
+  proved require program == @rules.program, position.fits(program)
   claim result < @node_count() and @position(result) == position and @extends(old self)
-  claim every max_depth: Int {
-    if (old self).fits(Rules { program, max_depth }) { @fits(Rules { program, max_depth }) }
-  }
 
   if @nodes.position(position) is some(known) { return u32(known) }
   node = Node {
@@ -98,10 +99,9 @@ pub fn Graph.record(
   weight: Int,
   seen: ProofOnly<Move>,
 ) {
-  spec rules = Rules { program, max_depth }
-  proved require program.is_valid(), @fits(rules), from < @node_count(), to < @node_count()
-  proved require seen.is_between(rules, @position(from), numbers, @position(to))
-  claim @fits(rules) and @extends(old self)
+  proved require @rules == Rules { program, max_depth }, from < @node_count(), to < @node_count()
+  proved require seen.is_between(@rules, @position(from), numbers, @position(to))
+  claim @extends(old self)
 
   step = Step { program, max_depth, here: @position(from), numbers, there: @position(to), seen }
   edge = step.edge(to)
@@ -110,7 +110,7 @@ pub fn Graph.record(
     // An action can't be taken back, so there has to be a way on if it succeeds.
     next = @visit(program, @position(from).following())
     success = success_at(program, @position(from), next)
-    proof success_is_faithful(rules, @position(from), @node(from).action, success)
+    proof success_is_faithful(@rules, @position(from), @node(from).action, success)
     @nodes.value_at(from).edges.push(success)
   }
 

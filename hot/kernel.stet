@@ -1,11 +1,13 @@
 // Runs compiled code. It has no frames, and only does the arithmetic, tests and host calls.
 
-part form
+part form, proofs/kernel
 
 import ../bytecode {
   Comparison, ErrorKind, Fault, HostFunction, Operator, division_by_zero, overflow,
 }
-import ../interpreter { Reply }
+import ../interpreter { Calls, Reply }
+import ../offers
+import ../reference { HostCall }
 import ./cells { Cell, Cells, cell_count }
 import ./divisor { Reciprocal, Shift }
 import ./graph { Guard, NodeId }

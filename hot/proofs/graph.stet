@@ -35,7 +35,7 @@ spec fn is_sound(
 }
 
 pub spec fn Edge.takes(self, action: Action?, before: Stage, after: Stage) -> Bool {
-  all_hold(@guards, before.job) and match outcome(action, before, after) {
+  all_hold(@guards, before.job) and match outcome(action, before, after.calls) {
     some(:value(value)) => @error is none and @gives(before.job, value, after.job)
     some(:error(kind, detail)) => @error == kind and @gives(before.job, detail, after.job)
     none => false
@@ -43,19 +43,19 @@ pub spec fn Edge.takes(self, action: Action?, before: Stage, after: Stage) -> Bo
 }
 
 // How an action ends. That's none unless the host got just the call that the action makes, if any.
-pub spec fn outcome(action: Action?, before: Stage, after: Stage) -> Reply? {
+pub spec fn outcome(action: Action?, before: Stage, calls: [HostCall]) -> Reply? {
   now = before.job
   match action {
     some(:call_host(function, arguments)) => {
-      call = after.calls.last() else return none
-      is_made = after.calls == before.calls + [call]
+      call = calls.last() else return none
+      is_made = calls == before.calls + [call]
         and call.function == function
         and call.arguments == arguments.map(source => source.value_in(now, 0))
       if is_made { call.reply } else { none }
     }
-    some(:compute(left, operator, right)) if after.calls == before.calls =>
+    some(:compute(left, operator, right)) if calls == before.calls =>
       reference.arithmetic(left.value_in(now, 0), operator, right.value_in(now, 0))
-    none if after.calls == before.calls => Reply.value(0)
+    none if calls == before.calls => Reply.value(0)
     else => none
   }
 }
@@ -90,8 +90,34 @@ pub spec fn all_hold(guards: [Guard], job: Snapshot) -> Bool {
 
 // Whether the nodes of `before` are still there, for the same positions.
 pub spec fn Graph.extends(self, before: Graph) -> Bool {
-  before.nodes.size <= @nodes.size
+  @rules == before.rules
+    and before.nodes.size <= @nodes.size
     and every id in 0..before.nodes.size { @nodes.key_at(id) == before.nodes.key_at(id) }
+}
+
+// Returns the job that's at a node with these numbers.
+pub spec fn Graph.snapshot(self, id: NodeId, numbers: [Int]) -> Snapshot {
+  opaque
+
+  require @is_whole(id, numbers.size),
+    every number in numbers { Int.min_value() <= number <= Int.max_value() }
+  claim @position(id).has(@rules.program, result) and result.globals + result.values == numbers
+  claim every variable: Variable {
+    number_in(result, variable) == (numbers.get(variable) else 0)
+  }
+
+  (here, count) = (@position(id), @rules.program.global_names.size)
+  Snapshot {
+    frames: here.frames,
+    inquiries: here.inquiries,
+    globals: numbers[..count],
+    values: numbers[count..],
+  }
+}
+
+// Whether a node is in the graph, and has this many variables.
+pub spec fn Graph.is_whole(self, id: NodeId, count: Int) -> Bool {
+  id < @nodes.size and @nodes.value_at(id).variable_count == count
 }
 
 // A step that a job really made.
@@ -267,7 +293,7 @@ proof fn repeats_error(step: Step, action: Action?, edge: Edge, before: Stage, a
     else => :constant(step.max_depth)
   }
 
-  number = if outcome(action, before, after) is some(:error(_, given)) { given } else { 0 }
+  number = if outcome(action, before, after.calls) is some(:error(_, given)) { given } else { 0 }
   starts_handler(step, edge, detail, number, seen, none, before.job, now, after.job)
 }
 
@@ -405,4 +431,23 @@ proof fn repeats_choice(step: Step, action: Action?, edge: Edge, before: Stage, 
       prove after.job == now
     }
   }
+}
+
+// A job that takes one of the graph's edges makes a step of the reference.
+pub proof fn takes(steps: Graph, id: NodeId, edge: Edge, before: Stage, after: Stage) {
+  require id < steps.node_count(), steps.node(id).edges.has(edge), edge.to < steps.node_count()
+  require steps.position(id).has(steps.rules.program, before.job)
+  require steps.position(edge.to).has(steps.rules.program, after.job)
+  require edge.takes(steps.node(id).action, before, after)
+  claim steps.rules.is_step(before, after)
+
+  counted = Edge { ..edge, count: 0 }
+  unfold is_sound(
+    steps.rules,
+    steps.position(id),
+    steps.node(id).action,
+    counted,
+    steps.position(edge.to),
+  )
+  prove counted.takes(steps.node(id).action, before, after)
 }
