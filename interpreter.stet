@@ -44,6 +44,8 @@ internal fn execute<E>(
     result.fits(program, stack.frames.size - floor, old steps, steps)
   }
 
+  claim if fails { steps > 0 }
+
   // A handler leaves the frames under it in place with their registers, and its own frame stays.
   claim stays_above(stack, old stack, floor)
 

@@ -8,6 +8,7 @@ import ./bytecode {
 import ./handlers { Inquiry, Search }
 import ./hot/accelerator { Accelerator }
 import ./hot/graph { Move, NodeId }
+import ./hot/plan { Stop }
 import ./hot/position { Position }
 import ./interpreter { Calls, Reply }
 import ./offers { Scene }
@@ -119,11 +120,21 @@ pub fn Job.run_for<E>(
     }
   }
 
+  // Whether or not its loops are compiled, the job does what the reference says, and runs all of
+  // these instructions unless it stops or the host fails.
+  claim any count in 0..=steps {
+    @follows(old self, count) and (count == steps or fails or @state is not :running)
+  }
+
   // A job that's waiting goes on waiting, as it was.
   claim if old @state is not :running { succeeds and identical(self, old self) }
 
   var steps_left: Size = steps
+  proof reference.starts(@rules(), @stage())
   while @state is :running and steps_left > 0 {
+    invariant steps_left <= steps and @follows(old self, steps - steps_left)
+
+    proof reference.carries_on(@rules(), (old self).stage(), steps - steps_left, @stage())
     resting = @accelerator.resting_steps(steps_left)
     if resting == 0 {
       @hurry(edit steps_left, host)
@@ -176,62 +187,101 @@ pub fn Job.global(self, global: Global) -> Int { @globals[global.number] }
 fn Job.hurry<E>(edit self, edit steps: Size, host: fn(HostFunction, [Int]) -> Reply fails E)
     fails E {
   proved require @state is :running
+  claim steps <= old steps and @follows(old self, old steps - steps)
 
+  proof reference.starts(@rules(), @stage())
   var node = @visit() else return
   while steps > 0 and @accelerator.resting_steps(steps) == 0 {
-    var numbers = @numbers(), host_error: Fault? = none
-    if @accelerator.enter(node, numbers, steps) {
-      host_error = @accelerator.run(host) catch failure {
-        _ = @leave_plan(edit steps)
-        fail failure
-      }
+    invariant steps <= old steps and @follows(old self, old steps - steps) and @is_at(node)
 
-      (node, numbers) = @leave_plan(edit steps)
+    proof reference.carries_on(@rules(), (old self).stage(), old steps - steps, @stage())
+    node = @hurry_once(node, edit steps, host) else return
+  }
+}
+
+// Runs the plan if it can start here, and then one more instruction. Returns the node after that.
+fn Job.hurry_once<E>(
+  edit self,
+  start: NodeId,
+  edit steps: Size,
+  host: fn(HostFunction, [Int]) -> Reply fails E,
+) -> NodeId? fails E {
+  proved require @is_at(start), steps > 0
+  claim steps <= old steps and @follows(old self, old steps - steps)
+  claim if succeeds and result is some(node) { @is_at(node) }
+
+  proof reference.starts(@rules(), @stage())
+  var node = start, numbers = @numbers(), host_error: Fault? = none
+  if @accelerator.enter(node, numbers, steps, proof_only(@stage())) {
+    host_error = @accelerator.run(host) catch failure {
+      _ = @leave_plan(edit steps, proof_only(none))
+      fail failure
     }
 
-    // The interpreter runs the instruction that compiled code stopped at, unless that has already
-    // called the host.
-    var one: Size = 1
-    spec before = @stage()
-    if host_error is some(fault) { @raise_for_host(fault) } else { @advance(edit one, host) }
-
-    steps -= 1
-    if @state is not :running { return }
-    next = @visit() else return
-    @accelerator.record(
-      @program,
-      @max_depth,
-      node,
-      numbers,
-      next,
-      proof_only(Move { before, after: @stage() }),
-    )
-    node = next
+    (node, numbers) = @leave_plan(edit steps, proof_only(host_error))
   }
+
+  // The interpreter runs the instruction that compiled code stopped at, unless that has already
+  // called the host.
+  spec before = if host_error is none { @stage() } else { @before_call() }
+  proof reference.carries_on(@rules(), (old self).stage(), old steps - steps, before)
+  var one: Size = 1
+  if host_error is some(fault) { @raise_for_host(fault) } else { @advance(edit one, host) }
+  proof reference.is_one_step(@rules(), before, @stage())
+
+  steps -= 1
+  if @state is not :running { return none }
+  next = try @visit()
+  spec seen = Move { before, after: @stage() }
+  @accelerator.record(@program, @max_depth, node, numbers, next, proof_only(seen))
+  next
 }
 
 // Finishes a host call that compiled code has made.
 fn Job.raise_for_host(edit self, fault: Fault) {
   proved require @state is :running
+  proved require @calls.last() is some(call)
+    and @rules().is_next_call(@snapshot(), call)
+    and call.reply == :error(fault.kind, fault.detail)
+  claim @rules().is_step((old self).before_call(), @stage()) and @has_same_course(old self)
 
-  if @program.code[@stack.top().next] is not :call_host(..) { panic("only a host call has one") }
   checked = interpreter.host_fault(@program, fault.kind, fault.detail)
   @stack.top().next += 1
+  prove @snapshot() == (old self).snapshot().at(@stack.top().next)
   @raise(checked)
+  proof unfold @rules().is_step((old self).before_call(), @stage())
 }
 
-// Rebuilds the frames and registers that compiled code did without. Returns their node and values.
-fn Job.leave_plan(edit self, edit steps: Size) -> (NodeId, List<Int>) {
+// Rebuilds the frames and registers that compiled code did without, and takes from `steps` the
+// instructions that it ran. Returns the job's node and numbers.
+fn Job.leave_plan(
+  edit self,
+  edit steps: Size,
+  host_error: ProofOnly<Fault?>,
+) -> (NodeId, List<Int>) {
   proved require @state is :running
+  proved require @accelerator.plan is some(plan)
+    and plan.has_stopped(host_error)
+    and plan.trip().steps == steps
+  claim @is_at(result.0) and result.1 == @snapshot().globals + @snapshot().values
+  claim 0 < steps <= old steps and @rules() == (old self).rules()
+  claim old @accelerator.plan is some(plan)
+    and @rules().leads_up_to(plan.trip().start, old steps - steps, @stage(), host_error)
 
-  (node, numbers) = @accelerator.leave(edit steps)
+  Stop { node, numbers, steps_left, calls } = @accelerator.leave(steps, host_error)
+  (steps, @calls) = (steps_left, calls)
   @accelerator.graph.position(node)
     .restore(@program, numbers, edit @stack, edit @globals, edit @inquiries)
+  proof graph.is_the_snapshot(@accelerator.graph, node, @snapshot())
   (node, numbers)
 }
 
 fn Job.visit(edit self) -> NodeId? {
   proved require @state is :running
+  claim identical(self, Job { ..old self, accelerator: @accelerator })
+  claim if result is some(node) {
+    @is_at(node) and @accelerator.graph.extends(old @accelerator.graph)
+  }
 
   @accelerator.visit(@program, @stack, @inquiries)
 }
@@ -244,7 +294,8 @@ fn Job.advance<E>(edit self, edit steps: Size, host: fn(HostFunction, [Int]) -> 
     fails E {
   proved require @state is :running
   claim steps <= old steps and @follows(old self, old steps - steps)
-  claim if succeeds and old steps > 0 { steps < old steps }
+  claim if succeeds { steps < old steps or steps == 0 } else { steps > 0 }
+  claim identical(@accelerator, old @accelerator)
 
   // Each of those is dealt with, and nothing else is taken for one.
   claim after interpreter.execute returned :raised(fault) { Job.raise(fault: fault) called }
@@ -382,15 +433,21 @@ fn Job.choose_for_handler(edit self, restart: Restart, value: Int?) {
     and @has_same_course(old self)
 
   inquiry = @inquiries.last() else return
-  if @scene(@fault_of(inquiry), inquiry.depth).innermost(restart) is some(place) {
-    @restart_at(place, value)
-  }
+  scene = @scene(@fault_of(inquiry), inquiry.depth)
+  proof has_same_offers(self, inquiry)
+  place = scene.innermost(restart) else return
+  prove @rules().scene(@snapshot(), inquiry).is_innermost(place, restart)
+  @restart_at(place, value)
 }
 
 // The handlers whose frames this discards are no longer running.
 fn Job.restart_at(edit self, place: Place, value: Int?) {
   proved require place.frame < @stack.frames.size
   proved require place.scope < @program.routines[@stack.frames[place.frame].routine].restarts.size
+  claim @has_restarted(old self, place, value)
+    and @state == old @state
+    and @has_same_course(old self)
+  claim @rules().restarts((old self).snapshot(), place, value, @snapshot())
 
   scope = @program.routines[@stack.frames[place.frame].routine].restarts[place.scope]
   @stack.unwind(place.frame, scope, value)
@@ -448,8 +505,19 @@ spec fn Job.follows(self, before: Job, count: Int) -> Bool {
   @rules() == before.rules() and @rules().leads(before.stage(), count, @stage())
 }
 
+spec fn Job.before_call(self) -> Stage {
+  Stage { job: @snapshot(), calls: @calls[..max(@calls.size - 1, 0)] }
+}
+
+spec fn Job.is_at(self, node: NodeId) -> Bool {
+  node < @accelerator.graph.node_count()
+    and @accelerator.graph.position(node).has(@program, @snapshot())
+}
+
 spec fn Job.has_same_course(self, before: Job) -> Bool {
-  @rules() == before.rules() and @calls == before.calls
+  @rules() == before.rules()
+    and @calls == before.calls
+    and identical(@accelerator, before.accelerator)
 }
 
 // Whether an error has gone to the innermost handler that's left to ask, which runs on
@@ -537,4 +605,15 @@ spec fn Job.has_restarted(self, before: Job, place: Place, value: Int?) -> Bool 
     } else {
       @stack.values == before.stack.values
     }
+}
+
+// The values past the top frame's registers make no difference to a handler's options.
+proof fn has_same_offers(job: Job, inquiry: Inquiry) {
+  require job.inquiries.last() == inquiry
+  claim every place: Place {
+    job.scene(job.fault_of(inquiry), inquiry.depth).allows(place)
+      == job.rules().scene(job.snapshot(), inquiry).allows(place)
+  }
+
+  claim job.rules().scene(job.snapshot(), inquiry).frames == job.stack.frames[..inquiry.depth]
 }

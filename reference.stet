@@ -36,6 +36,21 @@ internal spec fn Rules.leads(self, start: Stage, count: Int, end: Stage) -> Bool
   any path: Path { @is_path(path, start, count, end) }
 }
 
+// The same, where the host may then have answered the next instruction's call with an error.
+internal spec fn Rules.leads_up_to(
+  self,
+  start: Stage,
+  count: Int,
+  now: Stage,
+  host_error: Fault?,
+) -> Bool {
+  fault = host_error else return @leads(start, count, now)
+  now.calls.last() is some(call)
+    and @leads(start, count, Stage { job: now.job, calls: now.calls[..now.calls.size - 1] })
+    and @is_next_call(now.job, call)
+    and call.reply == :error(fault.kind, fault.detail)
+}
+
 spec fn Rules.is_path(self, path: Path, start: Stage, count: Int, end: Stage) -> Bool {
   path.stages.size == count + 1
     and path.stages.first() == start
@@ -346,5 +361,26 @@ internal proof fn joins(
     }
   } by {
     prove rules.is_path(Path { stages: a.stages + b.stages[1..] }, start, first + second, end)
+  }
+}
+
+// Like `joins`, for wherever a job may get to from here.
+internal proof fn carries_on(rules: Rules, start: Stage, count: Int, now: Stage) {
+  require rules.leads(start, count, now)
+  claim every more: Size {
+    every end: Stage {
+      if rules.leads(now, more, end) { rules.leads(start, count + more, end) }
+    }
+  } by {
+    joins(rules, start, count, now, more, end)
+  }
+}
+
+internal proof fn is_one_step(rules: Rules, before: Stage, after: Stage) {
+  claim rules.leads(before, 1, after) == rules.is_step(before, after)
+
+  unfold rules.leads(before, 1, after)
+  if rules.is_step(before, after) {
+    prove rules.is_path(Path { stages: [before, after] }, before, 1, after)
   }
 }

@@ -7,7 +7,7 @@
 import ../bytecode { Fault, HostFunction, Program }
 import ../handlers { Inquiry }
 import ../interpreter { Reply }
-import ../reference { Rules }
+import ../reference { Rules, Stage }
 import ../stack { Stack }
 import ./graph { Graph, Move, NodeId }
 import ./plan { Plan, Rejected, Stop }
@@ -44,6 +44,7 @@ pub type Accelerator {
   // A mistake in compiling only costs speed, so this is how a test notices one.
   pub readonly has_rejected: Bool = false,
 }
+  claim if @plan is some(plan) { @graph.extends(plan.graph) }
 
 pub fn Accelerator.new(rules: ProofOnly<Rules>) -> Accelerator {
   proved require rules.program.is_valid()
@@ -128,7 +129,19 @@ pub fn Accelerator.record(
 }
 
 // Returns whether the plan is now ready to run the job from this node. It may compile one first.
-pub fn Accelerator.enter(edit self, node: NodeId, numbers: [Int], steps: Size) -> Bool {
+pub fn Accelerator.enter(
+  edit self,
+  node: NodeId,
+  numbers: [Int],
+  steps: Size,
+  start: ProofOnly<Stage>,
+) -> Bool {
+  proved require node < @graph.node_count(),
+    @graph.position(node).has(@graph.rules.program, start.job)
+  proved require numbers == start.job.globals + start.job.values
+  claim identical(@graph, old @graph)
+  claim if result { @plan is some(plan) and plan.is_ready(start, steps) }
+
   if @watched is some(count) {
     // Any other start would be one more join, where values might have to be moved.
     is_enough = count >= max(min_watch, 4 * Int(@graph.node_count()))
@@ -137,31 +150,51 @@ pub fn Accelerator.enter(edit self, node: NodeId, numbers: [Int], steps: Size) -
   }
 
   edit plan = @plan else return false
-  plan.enter(node, numbers, steps)
+  plan.enter(node, numbers, steps, start)
 }
 
 // Runs the plan that has been entered, as `Plan.run` does. `leave` has to follow, even if it fails.
 pub fn Accelerator.run<E>(edit self, host: fn(HostFunction, [Int]) -> Reply fails E) -> Fault?
     fails E {
+  proved require @plan is some(plan) and plan.is_ready(plan.trip().start, plan.trip().steps)
+  claim identical(@graph, old @graph)
+  claim old @plan is some(before)
+    and @plan is some(after)
+    and after.trip() == before.trip()
+    and after.has_stopped(if succeeds { result } else { none })
+
   edit plan = @plan else panic("a plan has been entered")
   plan.run(host)
 }
 
-// Returns the node at which the plan stopped and the variables there, and takes from `steps` the
-// instructions that it ran.
-pub fn Accelerator.leave(edit self, edit steps: Size) -> (NodeId, List<Int>) {
+// Returns where the plan stopped, after it was entered with `steps` instructions left.
+pub fn Accelerator.leave(edit self, steps: Size, host_error: ProofOnly<Fault?>) -> Stop {
+  proved require @plan is some(plan) and plan.has_stopped(host_error) and plan.trip().steps == steps
+  claim identical(@graph, old @graph)
+    and @graph.is_whole(result.node, result.numbers.size)
+    and 0 < result.steps_left <= steps
+  claim old @plan is some(plan)
+    and @graph.rules.leads_up_to(
+      plan.trip().start,
+      steps - result.steps_left,
+      Stage { job: @graph.snapshot(result.node, result.numbers), calls: result.calls },
+      host_error,
+    )
+
   plan = @plan else panic("a plan has been entered")
-  Stop { node, numbers, steps_left } = plan.stop()
+  stop = plan.stop(host_error)
+  proof graph.keeps_snapshot(@graph, plan.graph, stop.node, stop.numbers)
 
   // Each instruction is taken to have saved a quarter of its time. Most save far more.
-  @debt = max(@debt - (steps - steps_left) / 4, -max_savings)
+  @debt = max(@debt - (steps - stop.steps_left) / 4, -max_savings)
   @charge(100)
   @steps_outside_plan = 0
-  steps = steps_left
-  (node, numbers)
+  stop
 }
 
 pub fn Accelerator.compile(edit self, node: NodeId, numbers: [Int]) {
+  claim identical(@graph, old @graph)
+
   @charge(@compiling_cost())
   (@watched, @waste, @has_news) = (none, 0, false)
   @plan = none

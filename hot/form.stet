@@ -93,14 +93,14 @@ pub fn Code.is_well_formed(self) -> Bool {
 
 fn Code.has_fit_op(self, at: Int) -> Bool {
   (op, site) = (@ops[at], @sites[at])
-  likeliest = Catch { kind: op.error, into: op.detail, target: op.target, cost: op.cost }
   op.into < @first_constant
     and op.target < @sites.size
     and site.catches.all(entry => entry.into < @first_constant and entry.target < @sites.size)
     and match op.kind.alone() {
       :divide_constant | :remainder_constant =>
         @constant(op.right) is some(divisor) and Reciprocal.of(divisor) == op.reciprocal()
-      :ask_0 | :ask_1 | :ask_2 | :ask_many => op.cost == unaffordable or site.catches.has(likeliest)
+      :ask_0 | :ask_1 | :ask_2 | :ask_many =>
+        op.cost == unaffordable or site.catches.has(op.likeliest())
       else => true
     }
 }
@@ -126,6 +126,10 @@ fn Code.has_run(self, at: Int) -> Bool {
       b.is_a(:ask_2) and c.is_a(:ask_2) and b.shares_left(a) and c.shares_left(b)
     else => true
   }
+}
+
+fn Op.likeliest(self) -> Catch {
+  Catch { kind: @error, into: @detail, target: @target, cost: @cost }
 }
 
 fn Op.is_a(self, kind: Kind) -> Bool { @kind.alone() == kind }

@@ -7,7 +7,8 @@ import ../bytecode {
 }
 import ../interpreter { Calls, Reply }
 import ../offers
-import ../reference { HostCall }
+import ../reference { HostCall, Stage }
+import ./audit { Course }
 import ./cells { Cell, Cells, cell_count }
 import ./divisor { Reciprocal, Shift }
 import ./graph { Guard, NodeId }
@@ -100,7 +101,13 @@ pub data Code {
 }
 
 // The code's numbers, the op that's next, and what's left for jumps to spend.
-pub data Machine { cells: Box<Cells>, at: Size = 0, budget: Size = 0 }
+pub data Machine {
+  cells: Box<Cells>,
+  at: Size = 0,
+  budget: Size = 0,
+  calls: Calls,
+  course: ProofOnly<Course>,
+}
 
 // Runs until an op can't go on, and leaves the machine at it. That op has had no effect, unless
 // it's a host call. If the host answered with an error, this returns it. `arguments` is only
@@ -111,6 +118,12 @@ pub fn run<E>(
   edit arguments: List<Int>,
   host: fn(HostFunction, [Int]) -> Reply fails E,
 ) -> Fault? fails E {
+  proved require home is some(machine) and machine.has_reached(0) and machine.course.code == code
+  claim old home is some(before)
+    and home is some(after)
+    and identical(after.course, before.course)
+    and after.has_stopped(if succeeds { result } else { none })
+
   // The machine is moved to a local so that it stays in the processor's registers.
   var machine = home.take() else panic("it's always put back")
   fault = machine.run(code, edit arguments, host) catch failure {
@@ -133,8 +146,13 @@ inline fn Machine.run<E>(
   edit arguments: List<Int>,
   host: fn(HostFunction, [Int]) -> Reply fails E,
 ) -> Fault? fails E {
+  proved require @has_reached(0), @course.code == code
+  claim identical(@course, old @course) and @has_stopped(if succeeds { result } else { none })
+
   ops = code.ops[..]
   loop {
+    invariant identical(@course, old @course) and @has_reached(0)
+
     @dispatch(ops, code, edit arguments, host) catch failure {
       match failure {
         Fault(fault) => if not @recover(code, fault.kind, fault.detail) { return fault }
@@ -150,9 +168,17 @@ inline fn Machine.run<E>(
 }
 
 inline fn Machine.recover(edit self, code: Code, kind: ErrorKind, detail: Int) -> Bool {
+  proved require @course.code == code, @is_failing(kind, detail)
+  claim if result {
+    identical(@course, old @course) and @has_reached(0)
+  } else {
+    identical(self, old self)
+  }
+
   for entry in code.sites[@at].catches {
     if entry.kind == kind and @pay_for(entry.target, entry.cost) {
       @cells.value[entry.into] = detail
+      proof catches(old self, kind, detail, entry, self)
       return true
     }
   }
@@ -168,12 +194,24 @@ inline fn Machine.dispatch<E>(
   edit arguments: List<Int>,
   host: fn(HostFunction, [Int]) -> Reply fails E,
 ) -> never fails E | Fault | ArithmeticError | Stopped {
+  proved require @has_reached(0), @course.code == code, ops == code.ops
+  claim identical(@course, old @course)
+  claim if fails ArithmeticError(error) {
+    @has_failed(error)
+  } else if fails Fault(fault) {
+    @has_asked(:error(fault.kind, fault.detail))
+  } else {
+    @has_stopped(none)
+  }
+
   loop {
+    invariant identical(@course, old @course) and @has_reached(0)
+
     next = ops[@at..@at + window]
     op = next[0]
     match op.kind {
       :move => {
-        @put(op, @left(op))
+        @put(next, 0, @left(op))
         @then(next, 1)
       }
       :add => {
@@ -187,20 +225,20 @@ inline fn Machine.dispatch<E>(
       }
       :add_move => {
         @add(next, 0, @left(op))
-        @put(next[1], @left(next[1]))
+        @put(next, 1, @left(next[1]))
         @then(next, 2)
       }
       :move_add => {
-        @add(next, 1, @put(op, @left(op)))
+        @add(next, 1, @put(next, 0, @left(op)))
         @then(next, 2)
       }
       :move_add_add => {
-        @add(next, 1, @put(op, @left(op)))
+        @add(next, 1, @put(next, 0, @left(op)))
         @add(next, 2, @left(next[2]))
         @then(next, 3)
       }
       :subtract => {
-        @put(op, @left(op).checked_sub(@right(op)) else overflowed(0))
+        @put(next, 0, @left(op).checked_sub(@right(op)) else overflowed(0))
         @then(next, 1)
       }
       :multiply => @product(next, 1, false)
@@ -211,36 +249,39 @@ inline fn Machine.dispatch<E>(
       :multiply_twice_divide => @product(next, 2, true)
       :multiply_thrice_divide => @product(next, 3, true)
       :remainder_constant => {
-        @put(op, @left(op) - op.reciprocal().quotient(@left(op)) * @right(op))
+        @put(next, 0, @left(op) - @quotient(next, 0, @left(op)) * @right(op))
         @then(next, 1)
       }
       :divide => {
-        @put(op, @left(op).checked_div(@divisor(op)) else overflowed(0))
+        @put(next, 0, @left(op).checked_div(@divisor(op)) else overflowed(0))
         @then(next, 1)
       }
       :remainder => {
-        @put(op, if @divisor(op) == -1 { 0 } else { @left(op) % @right(op) })
+        @put(next, 0, if @divisor(op) == -1 { 0 } else { @left(op) % @right(op) })
         @then(next, 1)
       }
-      :ask_0 => _ = @accept(op, host(op.function, []))
-      :ask_1 => _ = @ask_1(op, host)
-      :ask_1_twice => _ = @ask_1(op, host) and @ask_1(next[1], host)
-      :ask_1_thrice => _ = @ask_1(op, host) and @ask_1(next[1], host) and @ask_1(next[2], host)
-      :ask_2 => _ = @ask_2(op, @left(op), host)
-      :ask_2_twice => _ = @ask_2(op, @left(op), host) and @ask_2(next[1], @left(next[1]), host)
-      :ask_2_thrice => _ = @ask_2(op, @left(op), host)
-        and @ask_2(next[1], @left(next[1]), host)
-        and @ask_2(next[2], @left(next[2]), host)
+      :ask_0 => _ = @ask(op, [], host)
+      :ask_1 => _ = @ask(op, [@left(op)], host)
+      :ask_1_twice => _ = @ask(op, [@left(op)], host) and @ask(next[1], [@left(next[1])], host)
+      :ask_1_thrice => _ = @ask(op, [@left(op)], host)
+        and @ask(next[1], [@left(next[1])], host)
+        and @ask(next[2], [@left(next[2])], host)
+      :ask_2 => _ = @ask(op, [@left(op), @right(op)], host)
+      :ask_2_twice => _ = @ask(op, [@left(op), @right(op)], host)
+        and @ask(next[1], [@left(next[1]), @right(next[1])], host)
+      :ask_2_thrice => _ = @ask(op, [@left(op), @right(op)], host)
+        and @ask(next[1], [@left(next[1]), @right(next[1])], host)
+        and @ask(next[2], [@left(next[2]), @right(next[2])], host)
       :ask_2_thrice_alike => {
         first = @left(op)
-        _ = @ask_2(op, first, host)
-          and @ask_2(next[1], first, host)
-          and @ask_2(next[2], first, host)
+        _ = @ask(op, [first, @right(op)], host)
+          and @ask(next[1], [first, @right(next[1])], host)
+          and @ask(next[2], [first, @right(next[2])], host)
       }
       :ask_many => {
         arguments.clear()
         for cell in code.sites[@at].arguments { arguments.push(@cells.value[cell]) }
-        _ = @accept(op, host(op.function, arguments))
+        _ = @ask(op, arguments, host)
       }
       :jump => @jump_if(next, 0, true)
       :if_less => @jump_if(next, 0, @left(op) < @right(op))
@@ -255,30 +296,51 @@ inline fn Machine.left(self, op: Op) -> Int { @cells.value[op.left] }
 inline fn Machine.right(self, op: Op) -> Int { @cells.value[op.right] }
 inline fn Op.reciprocal(self) -> Reciprocal { Reciprocal { factor: @factor, shift: @shift } }
 
-inline fn Machine.put(edit self, op: Op, value: Int) -> ignorable Int {
-  @cells.value[op.into] = value
+// Finishes the op at `offset` in a run.
+inline fn Machine.put(edit self, run: [Op], offset: u8, value: Int) -> ignorable Int {
+  proved require @is_in(run, offset), run[offset].gives(@cells.value, value)
+  claim result == value and @has_put(old self, run, offset, value)
+
+  @cells.value[run[offset].into] = value
+  proof puts(old self, run, offset, value, self)
   value
 }
 
 inline fn Machine.add(edit self, run: [Op], offset: u8, left: Int) {
-  @put(run[offset], left.checked_add(@right(run[offset])) else overflowed(offset))
+  proved require @is_in(run, offset), run[offset].is_a(:add), left == @left(run[offset])
+
+  @put(run, offset, left.checked_add(@right(run[offset])) else overflowed(offset))
 }
 
 inline fn Machine.multiply(edit self, run: [Op], offset: u8, left: Int) -> Int {
-  @put(run[offset], left.checked_mul(@right(run[offset])) else overflowed(offset))
+  proved require @is_in(run, offset), run[offset].is_a(:multiply), left == @left(run[offset])
+
+  @put(run, offset, left.checked_mul(@right(run[offset])) else overflowed(offset))
 }
 
 // The counts are literals at each call, so only the work that they ask for is compiled there.
 inline fn Machine.product(edit self, run: [Op], factors: u8, divides: Bool) {
+  proved require @is_in(run, 0), is_product(run, factors, divides)
+  claim identical(@course, old @course)
+  claim if succeeds { @has_reached(0) }
+  claim if fails ArithmeticError(error) { @has_failed(error) }
+  claim if fails Stopped(_) { @has_stopped(none) }
+
   var value = @left(run[0])
   if factors > 0 { value = @multiply(run, 0, value) }
   if factors > 1 { value = @multiply(run, 1, value) }
   if factors > 2 { value = @multiply(run, 2, value) }
-  if divides {
-    @put(run[factors], run[factors].reciprocal().quotient(value))
-  }
-
+  if divides { @put(run, factors, @quotient(run, factors, value)) }
   @then(run, factors + u8(Int(divides)))
+}
+
+inline fn Machine.quotient(self, run: [Op], offset: u8, left: Int) -> Int {
+  spec op = run[offset]
+  proved require @is_in(run, offset), op.is_a(:divide_constant) or op.is_a(:remainder_constant)
+  claim @right(op) >= 2 and result == left / @right(op)
+
+  prove op.reciprocal().is_of(@right(op))
+  run[offset].reciprocal().quotient(left)
 }
 
 inline fn Machine.divisor(self, op: Op) -> Int {
@@ -288,34 +350,40 @@ inline fn Machine.divisor(self, op: Op) -> Int {
 
 inline fn overflowed(offset: u8) -> never { fail ArithmeticError { kind: overflow, offset } }
 
-inline fn Machine.ask_1<E>(
+// Calls the host for the op that's next. Returns whether the code goes on to the one after it.
+inline fn Machine.ask<E>(
   edit self,
   op: Op,
+  arguments: [Int],
   host: fn(HostFunction, [Int]) -> Reply fails E,
 ) -> Bool fails E | Fault {
-  @accept(op, host(op.function, [@left(op)]))
-}
+  proved require @is_asking(op, arguments)
+  claim identical(@course, old @course)
+  claim if succeeds {
+    @has_reached(0)
+      and (not result
+        or (@at == old @at + 1
+          and @cells.value == (old @cells.value).with_item_at(op.into, @cells.value[op.into])))
+  } else if fails Fault(fault) {
+    @has_asked(:error(fault.kind, fault.detail))
+  } else {
+    @has_stopped(none)
+  }
 
-inline fn Machine.ask_2<E>(
-  edit self,
-  op: Op,
-  left: Int,
-  host: fn(HostFunction, [Int]) -> Reply fails E,
-) -> Bool fails E | Fault {
-  @accept(op, host(op.function, [left, @right(op)]))
-}
-
-// Returns whether the code goes on to the next op.
-inline fn Machine.accept(edit self, op: Op, reply: Reply) -> Bool {
+  reply = interpreter.ask(host, op.function, arguments, edit @calls)
+  proof asks(old self, op, arguments, reply, self)
+  spec asked = self
   match reply {
     :value(value) => {
-      @put(op, value)
+      @cells.value[op.into] = value
       @at += 1
+      proof accepts(asked, value, self)
       true
     }
     :error(kind, detail) => {
       if kind != op.error or not @pay_for(op.target, op.cost) { fail Fault { kind, detail } }
       @cells.value[op.detail] = detail
+      proof catches(asked, kind, detail, op.likeliest(), self)
       false
     }
   }
@@ -323,6 +391,10 @@ inline fn Machine.accept(edit self, op: Op, reply: Reply) -> Bool {
 
 // Ends a run. If the usual kinds of jump come next, it's quicker to make them than to dispatch.
 inline fn Machine.then(edit self, run: [Op], offset: u8) {
+  proved require @is_in(run, offset)
+  claim identical(@course, old @course)
+    and if succeeds { @has_reached(0) } else { @has_stopped(none) }
+
   op = run[offset]
   if op.kind is :if_less { return @jump_if(run, offset, @left(op) < @right(op)) }
   if op.kind is :jump { return @jump_if(run, offset, true) }
@@ -330,12 +402,18 @@ inline fn Machine.then(edit self, run: [Op], offset: u8) {
 }
 
 inline fn Machine.jump_if(edit self, run: [Op], offset: u8, holds: Bool) {
+  proved require @is_in(run, offset), run[offset].jumps(@cells.value) == holds
+  claim identical(@course, old @course)
+    and if succeeds { @has_reached(0) } else { @has_stopped(none) }
+
   if not holds {
     @at += offset + 1
   } else if not @pay_for(run[offset].target, run[offset].cost) {
     @at += offset
     fail Stopped {}
   }
+
+  proof jumps(old self, run, offset, holds, self)
 }
 
 // Jumps, if the budget allows.

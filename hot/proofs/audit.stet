@@ -426,3 +426,123 @@ pub proof fn op_is_sound(audit: Audit, now: Mark, next: Mark) {
     action_is_sound(audit, now, next)
   }
 }
+
+// One run of audited code, which took over from the interpreter at `start`. By the time that it has
+// made some progress, it has stood in for `credit` more instructions than that.
+pub spec data Course {
+  graph: Graph,
+  code: Code,
+  points: Map<NodeId, Point>,
+  start: Stage,
+  credit: Int,
+}
+
+pub spec fn Course.audit(self) -> Audit { Audit { graph: @graph, code: @code, points: @points } }
+
+pub spec fn Course.reaches(self, now: Mark) -> Bool {
+  opaque
+
+  claim if result { @code.is_well_formed() and @code.suits(now) }
+
+  @code.is_well_formed()
+    and @audit().passes()
+    and @audit().is_ready(now)
+    and @graph.rules.leads(@start, @audit().progress(now) + @credit, @audit().stage(now))
+}
+
+pub proof fn goes_on(course: Course, now: Mark, next: Mark) {
+  require course.reaches(now), course.code.is_step(now, next)
+  claim course.reaches(next)
+
+  unfold course.reaches(now)
+  unfold course.reaches(next)
+  audit = course.audit()
+  op_is_sound(audit, now, next)
+  (done, more) = (audit.progress(now) + course.credit, audit.progress(next) - audit.progress(now))
+  reference.joins(course.graph.rules, course.start, done, audit.stage(now), more, audit.stage(next))
+}
+
+// A course for code that hasn't been entered yet.
+pub spec fn unused(graph: Graph, code: Code, points: Map<NodeId, Point>) -> Course {
+  job = Snapshot { frames: [], values: [], globals: [], inquiries: [] }
+  Course { graph, code, points, start: Stage { job, calls: [] }, credit: 0 }
+}
+
+pub proof fn has_entrance(audit: Audit, node: NodeId) {
+  require audit.code.is_well_formed(), audit.passes(), audit.points.has(node)
+
+  spec point = audit.points[node]
+  claim audit.can_enter(node, point)
+  claim audit.graph.is_whole(node, point.cells.size) and point.entrance.at < audit.code.sites.size
+
+  if audit.points.position(node) is some(at) {
+    prove audit.can_enter(audit.points.key_at(at), audit.points.value_at(at))
+  }
+}
+
+// A machine that has a job's numbers in a point's cells, and is at its entrance, stands for it.
+pub proof fn enters(course: Course, node: NodeId, now: Mark) {
+  spec (point, job) = (course.points[node], course.start.job)
+
+  require course.code.is_well_formed(), course.audit().passes(), course.points.has(node)
+  require node < course.graph.node_count(),
+    course.graph.position(node).has(course.graph.rules.program, job)
+  require course.code.suits(now), now.at == point.entrance.at, now.calls == course.start.calls
+  require now.budget == course.credit + point.entrance.steps
+  require every at, cell in point.cells { (job.globals + job.values).get(at) == now.cells[cell] }
+
+  claim course.reaches(now)
+
+  unfold course.reaches(now)
+  (audit, world) = (course.audit(), World { cells: now.cells, result: 0, calls: now.calls })
+  has_entrance(audit, node)
+  if audit.trace_at(node, []) is some(trace) {
+    prove every cell: Cell { audit.term(cell).value_in(world) == now.cells[cell] }
+    prove trace.terms.map(term => term.value_in(world)) == job.globals + job.values
+    graph.is_the_snapshot(course.graph, node, job)
+    prove audit.job(trace, world) == job
+    arrives(
+      audit,
+      trace,
+      Exit { target: point.entrance.at, steps: -point.entrance.steps },
+      world,
+      now,
+    )
+  }
+}
+
+// What a machine that isn't at a move says of the job.
+pub proof fn rests(course: Course, now: Mark) {
+  require course.reaches(now), not course.code.is_move(now.at)
+
+  spec site = course.code.sites[now.at]
+  spec numbers = course.points[site.point].cells.map(cell => now.cells[cell])
+  spec job = course.graph.snapshot(site.point, numbers)
+  claim course.points.has(site.point) and course.graph.is_whole(site.point, numbers.size)
+  claim site.steps - now.budget + course.credit >= 0
+  claim course.graph.rules.leads(course.start, site.steps - now.budget + course.credit, Stage {
+    job,
+    calls: now.calls,
+  })
+
+  claim every call: HostCall {
+    if course.code.is_next_call(now, call) { course.graph.rules.is_next_call(job, call) }
+  }
+
+  unfold course.reaches(now)
+  audit = course.audit()
+  prove course.code.landing_of(now.at) == now.at
+  prove audit.numbers(now) == numbers
+  unfold course.graph.rules.leads(
+    course.start,
+    audit.progress(now) + course.credit,
+    audit.stage(now),
+  )
+  prove every call: HostCall {
+    if course.code.is_next_call(now, call) { course.graph.rules.is_next_call(job, call) }
+  } by {
+    prove audit.checks_op(now.at)
+    acts_alike(audit, now, now.calls + [call])
+    graph.calls_host(course.graph, site.point, audit.stage(now), call)
+  }
+}

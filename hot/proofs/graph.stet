@@ -451,3 +451,32 @@ pub proof fn takes(steps: Graph, id: NodeId, edge: Edge, before: Stage, after: S
   )
   prove counted.takes(steps.node(id).action, before, after)
 }
+
+pub proof fn is_the_snapshot(steps: Graph, id: NodeId, job: Snapshot) {
+  require id < steps.node_count(), steps.position(id).has(steps.rules.program, job)
+  claim steps.snapshot(id, job.globals + job.values) == job
+
+  same = steps.snapshot(id, job.globals + job.values)
+  prove same.globals == (job.globals + job.values)[..job.globals.size]
+  prove same.values == (job.globals + job.values)[job.globals.size..]
+}
+
+// The call that a node's action makes is the one that its instruction does.
+pub proof fn calls_host(steps: Graph, id: NodeId, now: Stage, call: HostCall) {
+  require id < steps.node_count(), steps.position(id).has(steps.rules.program, now.job)
+  require outcome(steps.node(id).action, now, now.calls + [call]) is not none
+  claim steps.rules.is_next_call(now.job, call)
+
+  prove (now.calls + [call]).size != now.calls.size
+  prove steps.node(id).action is some(:call_host(_, _))
+
+  spells_out(now.job, now.job)
+}
+
+pub proof fn keeps_snapshot(now: Graph, before: Graph, id: NodeId, numbers: [Int]) {
+  require now.extends(before), before.is_whole(id, numbers.size)
+  require every number in numbers { Int.min_value() <= number <= Int.max_value() }
+  claim now.is_whole(id, numbers.size) and now.snapshot(id, numbers) == before.snapshot(id, numbers)
+
+  is_the_snapshot(now, id, before.snapshot(id, numbers))
+}
