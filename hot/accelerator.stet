@@ -28,19 +28,27 @@ const max_graph_size = 1 << 17
 const node_size = 12
 const edge_size = 4
 
+// A count that only matters until it passes one of those limits, so it stops long before it could
+// overflow.
+const max_tally = 1 << 40
+type Tally = Int where 0 <= it <= max_tally
+type Debt = Int where -max_savings <= it <= max_tally
+
+fn add(edit tally: Tally, more: Size) { tally = min(tally + more, max_tally) }
+
 pub type Accelerator {
   pub readonly graph: Graph,
-  graph_size: Size = 0,
+  graph_size: Tally = 0,
   pub readonly plan: Plan? = none,
   // How many more instructions are left to the interpreter.
   pub rest: Size = warm_up,
-  debt: Int = 0,
+  debt: Debt = 0,
   // How many instructions have been watched, while they're being counted for the next plan.
-  watched: Size? = none,
+  watched: Tally? = none,
   // What it has cost to do without a better plan, and whether there could be one.
-  waste: Size = 0,
+  waste: Tally = 0,
   has_news: Bool = false,
-  steps_outside_plan: Size = 0,
+  steps_outside_plan: Tally = 0,
   // A mistake in compiling only costs speed, so this is how a test notices one.
   pub readonly has_rejected: Bool = false,
 }
@@ -69,6 +77,8 @@ pub fn Accelerator.visit(
   inquiries: [Inquiry],
 ) -> NodeId? {
   proved require program == @graph.rules.program, position.is_live(program, stack.frames, inquiries)
+  proved require stack.fits(program)
+  claim never panics
   claim @graph.rules == old @graph.rules
   claim if result is some(node) {
     @graph.extends(old @graph)
@@ -89,7 +99,7 @@ pub fn Accelerator.visit(
 
   known = @graph.node_count()
   node = @graph.visit(program, Position(stack, inquiries))
-  if node == known { @graph_size += node_size + size }
+  if node == known { add(edit @graph_size, node_size + size) }
   @charge(if node == known { 300 + 4 * size } else { 100 + 2 * size })
   node
 }
@@ -107,21 +117,22 @@ pub fn Accelerator.record(
   proved require @graph.rules == Rules { program, max_depth }
   proved require from < @graph.node_count(), to < @graph.node_count()
   proved require seen.is_between(@graph.rules, @graph.position(from), numbers, @graph.position(to))
+  claim never panics
   claim @graph.extends(old @graph)
 
   // Outside a watch the usual paths run unseen, so counting then would favor the rare ones.
   known = @graph.node(from).edges.size
   @graph.record(program, max_depth, from, numbers, to, Int(@watched is not none), seen)
-  added: Size = @graph.node(from).edges.size - known
-  @graph_size += edge_size * added
+  added = max(@graph.node(from).edges.size - known, 0)
+  add(edit @graph_size, edge_size * added)
   @charge(edge_size * known)
 
   // A job that stays outside its plan for long has no code there, or the wrong constants.
-  @steps_outside_plan += 1
+  add(edit @steps_outside_plan, 1)
   if added > 0 or @steps_outside_plan > (@plan?.margin else 0) { @has_news = true }
 
   @watched = match @watched {
-    some(count) => count + 1
+    some(count) => min(count + 1, max_tally)
     none => if @has_news and @waste >= @compiling_cost() { 0 } else { none }
   }
 
@@ -170,6 +181,7 @@ pub fn Accelerator.run<E>(edit self, host: fn(HostFunction, [Int]) -> Reply fail
 // Returns where the plan stopped, after it was entered with `steps` instructions left.
 pub fn Accelerator.leave(edit self, steps: Size, host_error: ProofOnly<Fault?>) -> Stop {
   proved require @plan is some(plan) and plan.has_stopped(host_error) and plan.trip().steps == steps
+  claim never panics
   claim identical(@graph, old @graph)
     and @graph.is_whole(result.node, result.numbers.size)
     and 0 < result.steps_left <= steps
@@ -210,8 +222,8 @@ pub fn Accelerator.compile(edit self, node: NodeId, numbers: [Int]) {
 fn Accelerator.compiling_cost(self) -> Size { 20 * @graph_size }
 
 fn Accelerator.charge(edit self, cost: Size) {
-  @debt += cost
-  @waste += cost
+  @debt = min(@debt + cost, max_tally)
+  add(edit @waste, cost)
 }
 
 fn Accelerator.take_rest(edit self) { (@rest, @debt) = (max(@debt, max_debt) * rest_ratio, 0) }

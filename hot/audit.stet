@@ -24,11 +24,14 @@ pub data Audit { graph: read Graph, code: read Code, points: read Map<NodeId, Po
 // Where a job is in the graph, what its variables hold, and what's known about those.
 data Trace { node: NodeId, terms: List<Term>, facts: List<Fact> }
 
+type Count = Int where -(1 << 58) <= it <= 1 << 58
+
 // Where an op leads, and what it writes. `steps` is the count that the next op's is added to.
-data Exit { target: Size, steps: Int, write: (Cell, Term)? = none }
+data Exit { target: Size, steps: Count, write: (Cell, Term)? = none }
 
 pub fn Audit.passes(self) -> Bool {
   proved require @code.is_well_formed()
+  claim never panics
 
   (every at in 0..@points.size { @can_enter(@points.key_at(at), @points.value_at(at)) })
     and every at in 0..@code.sites.size { @code.is_move(at) or @checks_op(at) }
@@ -39,7 +42,7 @@ fn Audit.can_enter(self, node: NodeId, point: Point) -> Bool {
 
   trace = @trace_at(node, []) else return false
   point.entrance.at < @code.sites.size
-    and @arrives(trace, Exit { target: point.entrance.at, steps: -point.entrance.steps })
+    and @arrives(trace, Exit { target: point.entrance.at, steps: -Int(point.entrance.steps) })
 }
 
 fn Audit.checks_op(self, at: Size) -> Bool {
@@ -55,11 +58,11 @@ fn Audit.checks_op(self, at: Size) -> Bool {
   if op.comparison() is some(comparison) {
     fact = Fact(@term(op.left), comparison, @term(op.right))
     return (op.cost == kernel.unaffordable or @arrives(trace.given(fact), jump))
-      and @arrives(trace.given(fact.opposite()), Exit { target: at + 1, steps: -site.steps })
+      and @arrives(trace.given(fact.opposite()), Exit { target: at + 1, steps: -Int(site.steps) })
   }
 
   action = @graph.node(site.point).action else return false
-  success = Exit { target: at + 1, steps: -site.steps - 1, write: (op.into, Term.result) }
+  success = Exit { target: at + 1, steps: -Int(site.steps) - 1, write: (op.into, Term.result) }
   @does(at, trace, action) and @acts(trace, none, success) and every index in 0..site.catches.size {
     @acts(trace, site.catches[index].kind, exit_for(op, site, site.catches[index]))
   }
@@ -112,7 +115,7 @@ fn Audit.arrives(self, start: Trace, exit: Exit) -> Bool {
 // Follows this many edges, none of which may have work to do.
 fn Audit.glide(self, start: Trace, count: Int) -> Trace? {
   proved require @is_whole(start)
-  claim if result is some(end) { @glides(start, count, end) }
+  claim if result is some(end) { count >= 0 and @glides(start, count, end) }
 
   if count < 0 { return none }
   var trace = start
@@ -139,6 +142,7 @@ fn Audit.step(self, trace: Trace, error: ErrorKind?, outcome: Term) -> Trace? {
 
 // Returns none unless each write is to a variable of its own.
 fn Trace.after(self, edge: Edge, outcome: Term, count: Size) -> List<Term>? {
+  claim never panics
   claim if result is some(next) {
     next.size == count
       and (every write in edge.writes { next.get(write.0) == @read(write.1, outcome) })

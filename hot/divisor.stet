@@ -16,11 +16,17 @@ pub spec fn Reciprocal.is_of(self, divisor: Int) -> Bool {
 
 // Returns none for a divisor below 2.
 pub fn Reciprocal.of(divisor: Int) -> Reciprocal? {
+  claim never panics
   claim if result is some(reciprocal) { reciprocal.is_of(divisor) } else { divisor < 2 }
 
   if divisor < 2 { return none }
   shift = (divisor - 1).bit_width() - 1
-  factor = (i128(1) << (64 + shift)) / divisor + 1 - (i128(1) << 64)
+  (word, power) = (i128(u64.max_value()) + 1, 1 << shift)
+  prove power < divisor <= 2 * power
+  quotient = word * power / divisor
+  prove quotient * divisor <= word * power < (quotient + 1) * divisor
+  proof is_in_upper_half(quotient, divisor, power)
+  factor = quotient + 1 - word
   Reciprocal { factor: Int(factor), shift: u8(shift) }
 }
 
@@ -47,6 +53,15 @@ pub inline fn Reciprocal.quotient(self, number: Int) -> Int {
   }
 
   floor - (floor >> 63)
+}
+
+proof fn is_in_upper_half(quotient: Int, divisor: Int, power: Int) {
+  require 0 < power < divisor <= 2 * power
+  require quotient * divisor <= (1 << 64) * power < (quotient + 1) * divisor
+  claim 1 << 63 <= quotient < 1 << 64
+
+  if quotient >= 1 << 64 { mul_monotonic(1 << 64, quotient, divisor) }
+  if quotient < 1 << 63 { mul_monotonic(quotient + 1, 1 << 63, divisor) }
 }
 
 proof fn excess_is_small(number: Int, excess: Int, power: Int) {

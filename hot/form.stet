@@ -53,6 +53,7 @@ pub fn Code.is_move(self, at: Size) -> Bool { @ops[at].is_a(:move) }
 // Returns the first op from here on that isn't a move.
 pub fn Code.landing(self, start: Size) -> Size {
   proved require @is_well_formed(), start < @sites.size
+  claim never panics
   claim result == @landing_of(start)
 
   var at = start
@@ -84,6 +85,8 @@ pub fn Code.constant(self, cell: Cell) -> Int? { @constants.get(cell - @first_co
 
 // Whether the code stays among its ops, leaves its constants alone, and has the runs that it says.
 pub fn Code.is_well_formed(self) -> Bool {
+  claim never panics
+
   @sites.size > 0
     and @ops.size == @sites.size + window - 1
     and @ops[@sites.size - 1].kind is :jump

@@ -75,6 +75,7 @@ pub fn Graph.position(self, id: NodeId) -> read Position { @nodes.key_at(id) }
 // Returns a position's node, which is added if it's new.
 pub fn Graph.visit(edit self, program: Program, take position: Position) -> NodeId {
   proved require program == @rules.program, position.fits(program)
+  claim never panics
   claim result < @node_count() and @position(result) == position and @extends(old self)
 
   if @nodes.position(position) is some(known) { return u32(known) }
@@ -101,6 +102,7 @@ pub fn Graph.record(
 ) {
   proved require @rules == Rules { program, max_depth }, from < @node_count(), to < @node_count()
   proved require seen.is_between(@rules, @position(from), numbers, @position(to))
+  claim never panics
   claim @extends(old self)
 
   step = Step { program, max_depth, here: @position(from), numbers, there: @position(to), seen }
@@ -117,13 +119,14 @@ pub fn Graph.record(
   if @position(to).is_back_from(@position(from)) { @nodes.value_at(to).is_loop_top = true }
   edit edges = @nodes.value_at(from).edges
   match edges.find_where(known => known.to == to and known.guards == edge.guards) {
-    some(index) => edges[index].count += weight
+    some(index) => edges[index].count = edges[index].count.saturating_add(weight)
     none => edges.push(Edge { ..edge, count: weight })
   }
 }
 
 fn action_at(program: Program, here: Position) -> Action? {
   proved require program.is_valid(), here.fits(program)
+  claim never panics
   claim is_action_at(program, here, result)
 
   match here.instruction(program) {
@@ -157,6 +160,7 @@ data Step {
 
 fn Step.edge(self, to: NodeId) -> Edge {
   proved require @is_real()
+  claim never panics
 
   (program, here, there) = (@program, @here, @there)
   plain = Edge { to, kept: min(here.variable_count(program), there.variable_count(program)) }
@@ -238,6 +242,7 @@ data Choice { guards: List<Guard>, place: Place? }
 // the search reads. So those become the edge's guards.
 fn Step.search(self, restart: Restart) -> Choice {
   proved require @is_real(), @here.inquiries.size > 0
+  claim never panics
   claim all_hold(result.guards, @seen.before.job)
 
   // Wherever they hold, it's the one that the interpreter's search would find.
@@ -274,6 +279,7 @@ fn Step.observe(self, edit guards: List<Guard>, place: Place) -> Bool {
   proved require @is_real(), @here.inquiries.last() is some(last) and place.frame < last.depth
   proved require place.scope < @program.routines[@here.frames[place.frame].routine].restarts.size
   proved require all_hold(guards, @seen.before.job)
+  claim never panics
   claim all_hold(guards, @seen.before.job)
   claim every job: Snapshot {
     if @here.has(@program, job) and all_hold(guards, job) {

@@ -10,7 +10,7 @@ import ../offers
 import ../reference { HostCall, Stage }
 import ./audit { Course }
 import ./cells { Cell, Cells, cell_count }
-import ./divisor { Reciprocal, Shift }
+import ./divisor { Factor, Reciprocal, Shift }
 import ./graph { Guard, NodeId }
 
 pub type Kind =
@@ -67,7 +67,7 @@ pub data Op {
   function: HostFunction = HostFunction { number: 0 },
   target: u32 = 0,
   cost: Cost = unaffordable,
-  factor: Int = 0,
+  factor: Factor = 0,
   error: ErrorKind = overflow,
   detail: Cell = 0,
 }
@@ -77,6 +77,9 @@ pub data Op {
 pub const unaffordable = 1 << 57
 pub type Cost = Int where -unaffordable <= it <= unaffordable
 
+// A count of instructions in one stretch of code.
+pub type Steps = u32
+
 // A jump that's made for one kind of error. It puts a host's detail in a cell.
 pub data Catch { kind: ErrorKind, into: Cell, target: u32 = 0, cost: Cost = 0 }
 
@@ -85,7 +88,7 @@ pub data Catch { kind: ErrorKind, into: Cell, target: u32 = 0, cost: Cost = 0 }
 // way.
 pub data Site {
   point: NodeId,
-  steps: Size,
+  steps: Steps,
   known: List<Guard> = [],
   arguments: List<Cell> = [],
   catches: List<Catch> = [],

@@ -5,13 +5,13 @@ import ./cells { Allocation, Cell, OutOfCells }
 import ./divisor { Reciprocal }
 import ./flow { Flow, Path, Value }
 import ./graph { Action, Guard, NodeId, Source }
-import ./kernel { Catch, Code, Kind, Op, Site }
+import ./kernel { Catch, Code, Kind, Op, Site, Steps }
 
 // The code for one of a point's edges, by its rank there. The first is where the point begins.
 pub data Label { point: NodeId, rank: Size = 0 }
 
 // The op that a label is at, and how many instructions before it no jump has paid for.
-pub data Entrance { at: u32, steps: Size }
+pub data Entrance { at: u32, steps: Steps }
 
 pub data Layout { code: Code, entrances: Map<Label, Entrance>, allocation: Allocation }
 
@@ -47,7 +47,7 @@ fn busiest_loop(flow: Flow) -> NodeId {
 }
 
 // Where a jump goes, and how many instructions it pays for.
-data Jump { to: Label, steps: Size }
+data Jump { to: Label, steps: Steps }
 
 // `steps` counts the instructions since the start of the stretch of code that's being written, and
 // `known` has the guards that hold at its end.
@@ -58,7 +58,7 @@ type Writer {
   entrances: Map<Label, Entrance> = Map(),
   jumps: Map<Size, Jump> = Map(),
   pending: Heap<(Label, Int)> = Heap(),
-  steps: Size = 0,
+  steps: Steps = 0,
   known: List<Guard> = [],
 }
 
@@ -94,7 +94,7 @@ fn Writer.write_edge(edit self, label: Label) -> Label? {
 
   path = flow.path(point, index)
   (moves, next) = (@moves_for(path), Label { point: path.to })
-  onward = Jump { to: next, steps: @steps + path.steps }
+  onward = Jump { to: next, steps: u32(@steps + path.steps) }
   is_written = @entrances.has(next)
   for position, guard in guards {
     if position == guards.size - 1 and moves.is_empty() and is_written {
@@ -297,7 +297,7 @@ fn Writer.link_catches(edit self, at: Size) {
 // Returns a jump's target and cost. One that would land on another jump goes where that does.
 fn Writer.resolve(self, jump: Jump) -> (u32, Int) {
   first = @entrances[jump.to]
-  cost = jump.steps - first.steps
+  cost = Int(jump.steps) - first.steps
   if @code.ops[first.at].kind is :jump and @jumps.get(first.at) is some(further) {
     second = @entrances[further.to]
     return (second.at, cost + further.steps - second.steps)

@@ -14,12 +14,14 @@ import ./layout { Label, Layout }
 // The compiler has made a mistake, so the job is left to the interpreter.
 pub data Rejected {}
 
+type Margin = Int where 0 <= it <= 1 << 32
+
 // No stretch of the code runs as many as `margin` instructions without a jump. `graph` is what it
 // was compiled from.
 pub type Plan {
   pub readonly code: Code,
   pub readonly points: Map<NodeId, Point>,
-  pub readonly margin: Size,
+  pub readonly margin: Margin,
   pub readonly graph: ProofOnly<Graph>,
   machine: Machine?,
   arguments: List<Int> = [],
@@ -35,9 +37,9 @@ pub fn Plan.new(graph: Graph, start: NodeId, numbers: [Int]) -> Plan fails OutOf
   (code, points) = compile(graph, start, numbers)
   if not (code.is_well_formed() and Audit { graph, code, points }.passes()) { fail Rejected {} }
 
-  var cells = Box.of([0; cell_count]), margin: Size = 0
+  var cells = Box.of([0; cell_count]), margin: Margin = 0
   for index, number in code.constants { cells.value[code.first_constant + index] = number }
-  for site in code.sites { margin = max(margin, site.steps + 1) }
+  for site in code.sites { margin = max(margin, Int(site.steps) + 1) }
   spec course = audit.unused(graph, code, points)
   machine = Machine { cells, calls: proof_only([]), course: proof_only(course) }
   Plan { code, points, margin, graph: proof_only(graph), machine }
@@ -73,6 +75,7 @@ pub fn Plan.enter(
   proved require numbers == start.job.globals + start.job.values
   proved require node >= @graph.node_count()
     or @graph.position(node).has(@graph.rules.program, start.job)
+  claim never panics
   claim identical(@graph, old @graph) and (not result or @is_ready(start, steps))
 
   point = @points.get(node) else return false
@@ -117,6 +120,7 @@ pub data Stop { node: NodeId, numbers: List<Int>, steps_left: Size, calls: Calls
 
 pub fn Plan.stop(self, host_error: ProofOnly<Fault?>) -> Stop {
   proved require @has_stopped(host_error)
+  claim never panics
 
   // The job is where the reference says, and at least one of its instructions is left.
   claim @graph.is_whole(result.node, result.numbers.size) and 0 < result.steps_left <= @trip().steps
@@ -152,6 +156,7 @@ spec fn Plan.is_entered(self) -> Bool {
   @machine is some(machine)
     and identical(machine.course.graph, @graph)
     and machine.course.code == @code
+    and machine.course.credit + @margin <= 1 << 56
     and identical(machine.course.points, @points)
 }
 

@@ -93,6 +93,8 @@ pub fn Position.restore(
   edit inquiries: List<Inquiry>,
 ) {
   proved require is_live(program, @frames, @inquiries), globals.size == program.global_names.size
+  proved require numbers.size == @number_count(program)
+  claim never panics
   claim stack.fits(program) and stack.frames == @frames and inquiries == @inquiries
   claim globals + stack.values[..end_of(program, @frames)] == numbers
 

@@ -474,6 +474,7 @@ pub proof fn has_entrance(audit: Audit, node: NodeId) {
   spec point = audit.points[node]
   claim audit.can_enter(node, point)
   claim audit.graph.is_whole(node, point.cells.size) and point.entrance.at < audit.code.sites.size
+  claim point.entrance.steps <= audit.site(point.entrance.at).steps
 
   if audit.points.position(node) is some(at) {
     prove audit.can_enter(audit.points.key_at(at), audit.points.value_at(at))
