@@ -48,6 +48,8 @@ internal data Search {
 
 // Returns the innermost handler that may be asked, out of those at `start` or outside it.
 internal fn Search.first_from(self, start: Place) -> Place? {
+  proved require start.frame < @frames.size, every frame in @frames { frame.fits(@program) }
+  claim never panics
   claim if result is some(found) { @allows(found) and not start.is_outside(found) }
 
   // No handler is passed over.

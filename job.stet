@@ -381,6 +381,7 @@ fn Job.ask(edit self, fault: Fault, declined: Place?) {
   proved require @state is :running, @program.has_kind(fault.kind)
   proved require declined is not some(place) or place.frame < @stack.frames.size
   proved require declined is not some(place) or place.scope < 1 << 48
+  claim never panics except [one_more]
   claim @has_passed_on(old self, (old self).search(fault.kind), fault, declined)
   claim @rules().passes_on((old self).snapshot(), fault, declined, @snapshot())
     and @has_same_course(old self)

@@ -9,8 +9,9 @@ import ../handlers { Inquiry }
 import ../interpreter { Reply }
 import ../reference { Rules, Stage }
 import ../stack { Stack }
+import ./flow { Rejected }
 import ./graph { Graph, Move, NodeId }
-import ./plan { Plan, Rejected, Stop }
+import ./plan { Plan, Stop }
 import ./position { Position }
 
 // A job that's over within this many instructions is never watched.
@@ -150,6 +151,7 @@ pub fn Accelerator.enter(
   proved require node < @graph.node_count(),
     @graph.position(node).has(@graph.rules.program, start.job)
   proved require numbers == start.job.globals + start.job.values
+  claim never panics
   claim identical(@graph, old @graph)
   claim if result { @plan is some(plan) and plan.is_ready(start, steps) }
 
@@ -205,6 +207,8 @@ pub fn Accelerator.leave(edit self, steps: Size, host_error: ProofOnly<Fault?>) 
 }
 
 pub fn Accelerator.compile(edit self, node: NodeId, numbers: [Int]) {
+  proved require @graph.is_whole(node, numbers.size)
+  claim never panics
   claim identical(@graph, old @graph)
 
   @charge(@compiling_cost())

@@ -1,7 +1,7 @@
 // Gives each value a cell to be kept in. Where it can, a value that arrives at a join gets the cell
 // that it's expected in, so that it needn't be moved.
 
-import ./flow { Flow, Value }
+import ./flow { Flow, Rejected, Value }
 
 pub const cell_count = 1024
 
@@ -18,11 +18,13 @@ pub const spare: Cell = 0
 // The constants are in order, in the cells from `first_constant` on.
 pub type Allocation {
   cells: Map<Value, Cell>,
-  pub readonly first_constant: Size,
+  pub readonly first_constant: Cell,
   pub readonly constants: Set<Int> = Set(),
 }
 
 pub fn Allocation.new(flow: Flow) -> Allocation {
+  claim never panics
+
   var groups = Groups {}, wishes = List<Wish>()
   for from, values in flow.points {
     groups.hold_together(values)
@@ -51,17 +53,22 @@ pub fn Allocation.new(flow: Flow) -> Allocation {
     cells[value] = cell_at(spare + 1 + index)
   }
 
-  for value, _ in groups.members { cells[value] = cells[groups.leader(value)] }
-  Allocation { cells, first_constant: spare + 1 + busy.size }
+  for value, _ in groups.members {
+    cells[value] = cells.get(groups.leader(value)) else fail Rejected {}
+  }
+
+  Allocation { cells, first_constant: cell_at(spare + 1 + busy.size) }
 }
 
 pub fn Allocation.cell(edit self, value: Value) -> Cell {
+  claim never panics
+
   :constant(number) = value else return @cells.get(value) else spare
   @constants.add(number)
-  cell_at(@first_constant + (@constants.position(number) else panic("it was just added")))
+  cell_at(Int(@first_constant) + (@constants.position(number) else panic("it was just added")))
 }
 
-fn cell_at(index: Int) -> Cell {
+fn cell_at(index: Size) -> Cell {
   if index >= cell_count { fail OutOfCells {} }
   u16(index)
 }
@@ -89,18 +96,19 @@ fn Groups.hold_together(edit self, values: [Value]) {
     @members.get_or_insert(value, Member {}).moments.add(@moment_count)
   }
 
-  @moment_count += 1
+  @moment_count = @moment_count.checked_add(1) else fail Rejected {}
 }
 
 fn Groups.leader(self, member: Value) -> Value {
   var value = member
-  while @members[value].leader is some(next) { value = next }
+  while @members.get(value)?.leader is some(next) { value = next }
   value
 }
 
 // Does nothing if the two groups are ever needed at once, as a group is with itself.
 fn Groups.unite(edit self, a: Value, b: Value) {
   var small = @leader(a), large = @leader(b)
+  if not (@members.has(small) and @members.has(large)) { fail Rejected {} }
   if overlap(@members[small].moments, @members[large].moments) { return }
   if @members[small].moments.size > @members[large].moments.size { swap(edit small, edit large) }
   moments = replace(edit @members[small].moments, Set())

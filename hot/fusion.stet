@@ -21,6 +21,8 @@ const runs: List<(Kind, List<Kind>)> = [
 
 // Each op is marked with the longest run that starts there, since a jump may land on any of them.
 pub fn fuse(edit ops: List<Op>) {
+  claim never panics
+
   count = ops.size
   ops.grow_by(kernel.window - 1, Op { kind: :jump })
 
@@ -47,7 +49,7 @@ fn share_left(ops: [Op]) -> Bool {
 }
 
 fn starts_with_run(ops: [Op], parts: [Kind]) -> Bool {
-  parts.size.all_below(at => {
+  parts.size <= ops.size and parts.size.all_below(at => {
     takes_last_result = at > 0 and parts[at - 1] is :move | :multiply
     ops[at].kind == parts[at] and (not takes_last_result or ops[at].left == ops[at - 1].into)
   })

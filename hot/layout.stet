@@ -3,9 +3,9 @@
 import ../bytecode { Comparison, Operator }
 import ./cells { Allocation, Cell, OutOfCells }
 import ./divisor { Reciprocal }
-import ./flow { Flow, Path, Value }
-import ./graph { Action, Guard, NodeId, Source }
-import ./kernel { Catch, Code, Kind, Op, Site, Steps }
+import ./flow { Flow, Path, Rejected, Value }
+import ./graph { Action, Edge, Guard, Node, NodeId, Source }
+import ./kernel { Catch, Code, Cost, Kind, Op, Site, Steps }
 
 // The code for one of a point's edges, by its rank there. The first is where the point begins.
 pub data Label { point: NodeId, rank: Size = 0 }
@@ -16,6 +16,8 @@ pub data Entrance { at: u32, steps: Steps }
 pub data Layout { code: Code, entrances: Map<Label, Entrance>, allocation: Allocation }
 
 pub fn Layout.new(flow: Flow) -> Layout {
+  claim never panics
+
   var writer = Writer { flow, allocation: Allocation(flow) }
   for point in [busiest_loop(flow), flow.start()] {
     writer.write_from(Label { point })
@@ -67,7 +69,7 @@ fn Writer.write_from(edit self, start: Label) {
   var label = start
   @steps = 0
   while not @entrances.has(label) {
-    @entrances[label] = Entrance { at: u32(@code.ops.size), steps: @steps }
+    @entrances[label] = Entrance { at: u32.of(@code.ops.size) else fail Rejected {}, steps: @steps }
     label = @write_edge(label) else return
   }
 }
@@ -75,26 +77,28 @@ fn Writer.write_from(edit self, start: Label) {
 // Returns the label that the code runs on into, if there's one.
 fn Writer.write_edge(edit self, label: Label) -> Label? {
   (flow, point) = (@flow, label.point)
-  (node, order) = (flow.graph.node(point), ranked_edges(flow, point))
-  @known = ruled_out(flow, label, order)
-  index = order.get(label.rank) else {
+  node = flow.node(point)
+  edges = ranked_edges(node)
+  @known = ruled_out(edges.first_items(label.rank))
+  (index, edge) = edges.get(label.rank) else {
     @emit_jump(point, Op { kind: :jump }, none)
     return none
   }
 
-  if label.rank == 0 and node.action is some(action) { @emit_action(point, action) }
+  if label.rank == 0 and node.action is some(action) { @emit_action(point, action, node.edges) }
 
   // If a guard fails, the next edge is tried. After the last, the interpreter takes over.
-  guards = @guards_to_test(label, order)
-  otherwise = order.get(label.rank + 1)
-    .map(_ => Jump { to: Label { point, rank: label.rank + 1 }, steps: @steps })
-  if otherwise is some(jump) and node.action is none {
-    @pending.push((jump.to, node.edges[order[jump.to.rank]].count), is_busier)
+  guards = @guards_to_test(point, edge)
+  var otherwise: Jump? = none
+  if edges.get(label.rank + 1) is some((_, second)) {
+    later = Label { point, rank: label.rank + 1 }
+    otherwise = Jump { to: later, steps: @steps }
+    if node.action is none { @pending.push((later, second.count), is_busier) }
   }
 
   path = flow.path(point, index)
   (moves, next) = (@moves_for(path), Label { point: path.to })
-  onward = Jump { to: next, steps: u32(@steps + path.steps) }
+  onward = Jump { to: next, steps: @steps.checked_add(path.steps) else fail Rejected {} }
   is_written = @entrances.has(next)
   for position, guard in guards {
     if position == guards.size - 1 and moves.is_empty() and is_written {
@@ -116,34 +120,28 @@ fn Writer.write_edge(edit self, label: Label) -> Label? {
   none
 }
 
-// An action's edges stay in order, since the code that follows it is for its success.
-fn ranked_edges(flow: Flow, point: NodeId) -> List<Size> {
-  node = flow.graph.node(point)
-  var order = List<Size>()
+// Returns a node's edges with their indexes, in the order that they're tried. An action's stay as
+// they are, since the code that follows it is for its success.
+fn ranked_edges(node: Node) -> List<(Size, Edge)> {
+  var order = List<(Size, Edge)>()
   for index, edge in node.edges {
-    rank = order.find_where(other => node.action is none and node.edges[other].count < edge.count)
-    order.insert(rank else order.size, index)
+    rank = order.find_where(((_, other)) => node.action is none and other.count < edge.count)
+    order.insert(rank else order.size, (index, edge))
   }
 
   order
 }
 
-// Returns what follows from the failure of the edges that are tried before a label's.
-fn ruled_out(flow: Flow, label: Label, order: [Size]) -> List<Guard> {
-  edges = flow.graph.node(label.point).edges
-  order[..label.rank].filter_map(index => if edges[index].guards is [only] {
-    only.opposite()
-  } else {
-    none
-  })
+// Returns what follows from the failure of these edges.
+fn ruled_out(edges: [(Size, Edge)]) -> List<Guard> {
+  edges.filter_map(((_, edge)) => if edge.guards is [only] { only.opposite() } else { none })
 }
 
 // Leaves out the guards that are sure to hold.
-fn Writer.guards_to_test(self, label: Label, order: [Size]) -> List<Guard> {
-  edges = @flow.graph.node(label.point).edges
-  edges[order[label.rank]].guards.filter(guard => {
-    is_constant = @value(label.point, guard.left) is :constant(left)
-      and @value(label.point, guard.right) is :constant(right)
+fn Writer.guards_to_test(self, point: NodeId, edge: Edge) -> List<Guard> {
+  edge.guards.filter(guard => {
+    is_constant = @value(point, guard.left) is :constant(left)
+      and @value(point, guard.right) is :constant(right)
       and guard.comparison.holds(left, right)
     not is_constant and not @known.has(guard)
   })
@@ -175,7 +173,7 @@ fn simplest_at_least(left: Value, right: Value) -> (Kind, Value, Value) {
   }
 }
 
-fn Writer.emit_action(edit self, point: NodeId, action: Action) {
+fn Writer.emit_action(edit self, point: NodeId, action: Action, edges: [Edge]) {
   var op = Op { kind: :ask_many, into: @allocation.cell(:result(point, 0)) }
   var site = Site { point, steps: @steps }
   match action {
@@ -195,8 +193,7 @@ fn Writer.emit_action(edit self, point: NodeId, action: Action) {
     }
   }
 
-  flow = @flow
-  for rank, edge in flow.graph.node(point).edges {
+  for rank, edge in edges {
     kind = edge.error else continue
     site.catches.push(Catch { kind, into: @allocation.cell(:result(point, rank)) })
     @pending.push((Label { point, rank }, edge.count), is_busier)
@@ -239,6 +236,8 @@ fn Writer.arithmetic(edit self, operator: Operator, value: Value) -> Op {
 // Returns moves that put each value in the cell where the end of the path expects it. They're in an
 // order in which none overwrites a value that a later one reads.
 fn Writer.moves_for(edit self, path: Path) -> List<(Cell, Cell)> {
+  proved require @flow.graph.is_whole(path.to, path.values.size)
+
   var waiting = List<(Cell, Cell)>(), moves = List<(Cell, Cell)>()
   for (expected, arriving) in @flow.arrivals(path) {
     (into, from) = (@allocation.cell(expected), @allocation.cell(arriving))
@@ -273,7 +272,12 @@ fn Writer.emit_jump(edit self, point: NodeId, op: Op, jump: Jump?) {
 }
 
 fn Writer.link(edit self) {
-  for at, jump in @jumps { (@code.ops[at].target, @code.ops[at].cost) = @resolve(jump) }
+  for at, jump in @jumps {
+    (target, cost) = @resolve(jump)
+    edit op = @code.ops.get(at) else fail Rejected {}
+    (op.target, op.cost) = (target, cost)
+  }
+
   for at in 0..@code.sites.size {
     if not @code.sites[at].catches.is_empty() { @link_catches(at) }
   }
@@ -281,33 +285,34 @@ fn Writer.link(edit self) {
 
 // An op's catches are for its point's edges after the first.
 fn Writer.link_catches(edit self, at: Size) {
-  (point, steps) = (@code.sites[at].point, @code.sites[at].steps)
-  errors = @flow.graph.node(point).edges[1..]
-  likeliest = errors.find_max_by(edge => edge.count)
-  for index in 0..errors.size {
+  Site { point, steps, catches, .. } = copy @code.sites[at]
+  edges = @flow.node(point).edges
+  likeliest = edges.last_items(catches.size).find_max_by(edge => edge.count)
+  for index, entry in catches {
     (target, cost) = @resolve(Jump { to: Label { point, rank: index + 1 }, steps })
-    Catch { kind, into, .. } = @code.sites[at].catches[index]
-    @code.sites[at].catches[index] = Catch { kind, into, target, cost }
+    @code.sites[at].catches[index] = Catch { ..entry, target, cost }
     if index == likeliest {
-      @code.ops[at] = Op { ..@code.ops[at], error: kind, detail: into, target, cost }
+      edit op = @code.ops.get(at) else fail Rejected {}
+      op = Op { ..op, error: entry.kind, detail: entry.into, target, cost }
     }
   }
 }
 
 // Returns a jump's target and cost. One that would land on another jump goes where that does.
-fn Writer.resolve(self, jump: Jump) -> (u32, Int) {
-  first = @entrances[jump.to]
+fn Writer.resolve(self, jump: Jump) -> (u32, Cost) {
+  first = @entrances.get(jump.to) else fail Rejected {}
   cost = Int(jump.steps) - first.steps
-  if @code.ops[first.at].kind is :jump and @jumps.get(first.at) is some(further) {
-    second = @entrances[further.to]
+  if @code.ops.get(first.at)?.kind is some(:jump) and @jumps.get(first.at) is some(further) {
+    second = @entrances.get(further.to) else fail Rejected {}
     return (second.at, cost + further.steps - second.steps)
   }
 
   (first.at, cost)
 }
 
+// Only a write reads a result.
 fn Writer.value(self, point: NodeId, source: Source) -> Value {
-  flow.value_of(source, @flow.points[point]) else panic("only a write reads a result")
+  flow.value_of(source, @flow.values(point)) else fail Rejected {}
 }
 
 fn Writer.cell(edit self, point: NodeId, source: Source) -> Cell {

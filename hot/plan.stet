@@ -5,14 +5,11 @@ import ../interpreter { Calls, Reply }
 import ../reference { Stage }
 import ./audit { Audit, Course, Point }
 import ./cells { OutOfCells, cell_count }
-import ./flow { Flow }
+import ./flow { Flow, Rejected }
 import ./fusion
 import ./graph { Graph, NodeId }
 import ./kernel { Code, Machine }
 import ./layout { Label, Layout }
-
-// The compiler has made a mistake, so the job is left to the interpreter.
-pub data Rejected {}
 
 type Margin = Int where 0 <= it <= 1 << 32
 
@@ -32,6 +29,8 @@ pub type Plan {
 
 // Compiles all that has been recorded after a node, where the job's variables are `numbers`.
 pub fn Plan.new(graph: Graph, start: NodeId, numbers: [Int]) -> Plan fails OutOfCells | Rejected {
+  proved require graph.is_whole(start, numbers.size)
+  claim never panics
   claim if succeeds { identical(result.graph, graph) }
 
   (code, points) = compile(graph, start, numbers)
@@ -45,13 +44,15 @@ pub fn Plan.new(graph: Graph, start: NodeId, numbers: [Int]) -> Plan fails OutOf
   Plan { code, points, margin, graph: proof_only(graph), machine }
 }
 
-// Nothing is proved about this, or taken on trust from it.
+// Nothing that this returns is taken on trust.
 fn compile(graph: Graph, start: NodeId, numbers: [Int]) -> (Code, Map<NodeId, Point>) {
+  proved require graph.is_whole(start, numbers.size)
+
   flow = Flow(graph, start, numbers)
   var layout = Layout(flow), points = Map<NodeId, Point>()
   for point, values in flow.points {
     points[point] = Point {
-      entrance: layout.entrances[Label { point }],
+      entrance: layout.entrances.get(Label { point }) else fail Rejected {},
       cells: values.map(value => layout.allocation.cell(value)),
     }
   }

@@ -1,5 +1,5 @@
 // Runs a job with a host that may do anything, so that the proofs aren't only about the hosts in
-// this package's programs. Nothing calls these.
+// this package's programs. Nothing calls it.
 
 part of job
 
@@ -9,14 +9,9 @@ data HostDown {}
 // out.
 fn next_reply(edit replies: List<Reply>) -> Reply { replies.pop() else fail HostDown {} }
 
+// A job can only panic if the host's error kind is from another builder, or at its 2^56th pause.
 internal fn Job.run_with(edit self, steps: Size, take replies: List<Reply>) -> Outcome? {
-  @run_for(steps, (_, _) => next_reply(edit replies))
-}
-
-// The interpreter can only panic if the host's error kind is from another builder, or at the
-// 2^56th pause.
-internal fn Job.interpret_with(edit self, edit steps: Size, take replies: List<Reply>) {
   claim never panics except [interpreter.host_fault, one_more]
 
-  if @state is :running { @advance(edit steps, (_, _) => next_reply(edit replies)) }
+  @run_for(steps, (_, _) => next_reply(edit replies))
 }
