@@ -1,5 +1,7 @@
 // Writes the instructions of one function.
 
+part proofs/blocks
+
 import ./bytecode {
   Address, Comparison, ErrorKind, Function, Global, Handler, HandlerScope, HostFunction, Op,
   Operator, Program, Reading, Restart, RestartScope, Routine, Slot, Span, Test, max_registers,
@@ -345,6 +347,16 @@ pub fn Body.return_value(edit self, value: Register) fails BuildError {
 }
 
 internal fn Body.assemble(self) -> Assembled {
+  // Each draft becomes one instruction, so each block still covers its own.
+  claim if succeeds {
+    result.code.size == @drafts.size + 1
+      and result.routine.handlers == @routine.handlers
+      and result.routine.restarts.size == @routine.restarts.size
+      and every at, scope in result.routine.restarts {
+        scope == RestartScope { ..@routine.restarts[at], resume_at: scope.resume_at }
+      }
+  }
+
   size = u16(@routine.register_count())
   var code = @drafts.map(draft => match draft {
     :ready(op) => op
@@ -360,6 +372,12 @@ internal fn Body.assemble(self) -> Assembled {
 
   var routine = Routine { ..@routine, end: u32(@routine.entry + code.size) }
   for position, resume_at in @resume_labels {
+    invariant routine.handlers == @routine.handlers
+    invariant routine.restarts.size == @routine.restarts.size
+    invariant every at, scope in routine.restarts {
+      scope == RestartScope { ..@routine.restarts[at], resume_at: scope.resume_at }
+    }
+
     if resume_at is some(label) { routine.restarts[position].resume_at = @address_of(label) }
   }
 

@@ -1,6 +1,6 @@
 // One run of a program, which can pause at an error.
 
-part proofs/hosts, proofs/round_trip
+part proofs/hosts, proofs/job, proofs/round_trip
 
 import ./bytecode {
   ErrorKind, Fault, Global, HostFunction, Program, Restart, RestartScope, VerifiedProgram,
@@ -78,6 +78,7 @@ pub fn Job.new(
   max_depth: Depth = 10_000,
 ) -> Job fails WrongArgumentCount {
   claim never panics
+  claim if succeeds { result.is_new(arguments) and result.max_depth == max_depth }
 
   program = verified.into_program()
   main = program.routines[program.main]
@@ -98,9 +99,20 @@ pub fn Job.new(
 // `host` answers the job's calls of host functions. If it fails, so does this, and the next run
 // makes that call again.
 pub fn Job.run<E>(edit self, host: fn(HostFunction, [Int]) -> Reply fails E) -> Outcome fails E {
-  claim if succeeds and result is :paused(pause) { @is_shown_by(pause) }
+  claim if succeeds {
+    match result {
+      :finished(value) => @state == :finished(value)
+      :paused(pause) => @is_shown_by(pause)
+    }
+  }
 
+  claim @has_followed(old self)
+
+  proof reference.reaches_itself(@rules(), @stage())
   loop {
+    invariant @has_followed(old self)
+
+    proof reference.extends(@rules(), (old self).stage(), @stage())
     if @run_for(1 << 56, host) is some(outcome) { return outcome }
   }
 }
@@ -491,130 +503,4 @@ fn Job.describe(self, fault: Fault) -> Pause {
       .map(frame => report.describe_frame(@program, @stack.values, frame)),
     globals: report.named(@program.global_names, @globals),
   }
-}
-
-spec fn Job.rules(self) -> Rules { Rules { program: @program, max_depth: @max_depth } }
-
-spec fn Job.snapshot(self) -> Snapshot {
-  Snapshot { ..reference.stage(@program, @stack, @globals, @inquiries, []).job, state: @state }
-}
-
-spec fn Job.stage(self) -> Stage { Stage { job: @snapshot(), calls: @calls } }
-
-// Whether this is where the reference says that `before` is after `count` more instructions.
-spec fn Job.follows(self, before: Job, count: Int) -> Bool {
-  @rules() == before.rules() and @rules().leads(before.stage(), count, @stage())
-}
-
-spec fn Job.before_call(self) -> Stage {
-  Stage { job: @snapshot(), calls: @calls[..max(@calls.size - 1, 0)] }
-}
-
-spec fn Job.is_at(self, node: NodeId) -> Bool {
-  node < @accelerator.graph.node_count()
-    and @accelerator.graph.position(node).has(@program, @snapshot())
-}
-
-spec fn Job.has_same_course(self, before: Job) -> Bool {
-  @rules() == before.rules()
-    and @calls == before.calls
-    and identical(@accelerator, before.accelerator)
-}
-
-// Whether an error has gone to the innermost handler that's left to ask, which runs on
-// top of the failing frame, or has paused the job if there's none. Either way, the failing frames
-// and their registers are as they were `before`.
-spec fn Job.has_passed_on(
-  self,
-  before: Job,
-  search: Search,
-  fault: Fault,
-  declined: Place?,
-) -> Bool {
-  depth = search.frames.size
-  @stack.has_kept(@program, before.stack, depth)
-    and @globals == before.globals
-    and if any place: Place { search.is_left(place, declined) } {
-      @state is :running
-        and @stack.frames.size == depth + 1
-        and @inquiries.last() is some(asked)
-        and @inquiries == search.inquiries + [asked]
-        and asked.depth == depth
-        and @fault_of(asked) == fault
-        and search.is_next(asked.place, declined)
-    } else {
-      @state == :paused(fault)
-        and @pause_count == before.pause_count + 1
-        and @stack.frames.size == depth
-        and @stack.values == before.stack.values
-        and @inquiries == search.inquiries
-    }
-}
-
-// Whether a Pause has the job's errors, options, frames and globals, and nothing else.
-spec fn Job.is_shown_by(self, pause: Pause) -> Bool {
-  :paused(fault) = @state else return false
-  (frames, inquiries) = (@stack.frames, @inquiries)
-  pause.error.shows(@program, fault)
-    and pause.while_handling.size == inquiries.size
-    and (every at, error in pause.while_handling {
-      error.shows(@program, @fault_of(inquiries[inquiries.size - 1 - at]))
-    })
-    and @has_options(fault, pause.options)
-    and pause.frames.size == frames.size
-    and (every at, call in pause.frames {
-      call.shows(@program, @stack.values, frames[frames.size - 1 - at])
-    })
-    and report.are_named(pause.globals, @program.global_names, @globals, 0)
-}
-
-// Whether these are all the restarts that may be chosen, from the innermost outward, and `choose`
-// would accept each of them.
-spec fn Job.has_options(self, fault: Fault, options: [Offer]) -> Bool {
-  (every offer in options {
-    @accepts(offer, if offer.takes_value { 0 } else { none })
-      and offer.discards == @stack.frames.size - 1 - offer.place.frame
-  })
-    and (every place: Place {
-      if @scene(fault, @stack.frames.size).allows(place) {
-        any offer in options { offer.place == place }
-      }
-    })
-    and every later in 1..options.size { options[later].place.is_outside(options[later - 1].place) }
-}
-
-spec fn Job.accepts(self, offer: Offer, value: Int?) -> Bool {
-  @state is :paused(fault)
-    and offer.pause_number == @pause_count
-    and @scene(fault, @stack.frames.size).allows_as(offer.place, offer.restart)
-    and (@restart_scope(offer.place).into is none) == (value is none)
-}
-
-// Whether this is `before` with just the frames above a restart gone, its frame at the point where
-// it resumes, and no register changed but the one for its value. A handler whose frame is left is
-// still running.
-spec fn Job.has_restarted(self, before: Job, place: Place, value: Int?) -> Bool {
-  frame = before.stack.frames.get(place.frame) else return false
-  routine = before.program.routines.get(frame.routine) else return false
-  scope = routine.restarts.get(place.scope) else return false
-  @stack.frames == before.stack.frames[..place.frame] + [Frame { ..frame, next: scope.resume_at }]
-    and @inquiries == before.inquiries.filter(inquiry => inquiry.depth < @stack.frames.size)
-    and @globals == before.globals
-    and if scope.into is some(slot) and value is some(number) {
-      frame.base + slot < before.stack.values.size
-        and @stack.values == before.stack.values.with_item_at(frame.base + slot, number)
-    } else {
-      @stack.values == before.stack.values
-    }
-}
-
-// The values past the top frame's registers make no difference to a handler's options.
-proof fn has_same_offers(job: Job, inquiry: Inquiry) {
-  require job.inquiries.last() == inquiry
-  claim every place: Place {
-    job.scene(job.fault_of(inquiry), inquiry.depth).allows(place)
-      == job.rules().scene(job.snapshot(), inquiry).allows(place)
-  }
-
-  claim job.rules().scene(job.snapshot(), inquiry).frames == job.stack.frames[..inquiry.depth]
 }

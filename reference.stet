@@ -1,6 +1,8 @@
 // What a job does, one instruction at a time. None of this runs. The interpreter and compiled loops
 // are each proved to follow it.
 
+part proofs/paths, proofs/rules
+
 import ./bytecode {
   Address, Fault, HostFunction, Operator, Program, Reading, Restart, Slot, division_by_zero,
   overflow, too_deep,
@@ -29,6 +31,9 @@ internal data Rules { program: Program, max_depth: Int }
 
 spec data Path { stages: List<Stage> }
 
+// Any number, even past 64 bits.
+spec data Steps { count: Int }
+
 // Whether exactly `count` instructions take a job from one stage to another.
 internal spec fn Rules.leads(self, start: Stage, count: Int, end: Stage) -> Bool {
   opaque
@@ -36,7 +41,11 @@ internal spec fn Rules.leads(self, start: Stage, count: Int, end: Stage) -> Bool
   any path: Path { @is_path(path, start, count, end) }
 }
 
-// The same, where the host may then have answered the next instruction's call with an error.
+internal spec fn Rules.reaches(self, start: Stage, end: Stage) -> Bool {
+  any steps: Steps { @leads(start, steps.count, end) }
+}
+
+// Like `leads`, where the host may then have answered the next instruction's call with an error.
 internal spec fn Rules.leads_up_to(
   self,
   start: Stage,
@@ -316,71 +325,4 @@ internal spec fn stage(
 ) -> Stage {
   values = stack.values.first_items(end_of(program, stack.frames))
   Stage { job: Snapshot { frames: stack.frames, values, globals, inquiries }, calls }
-}
-
-internal proof fn starts(rules: Rules, start: Stage) {
-  claim rules.leads(start, 0, start)
-
-  prove rules.is_path(Path { stages: [start] }, start, 0, start)
-
-  unfold rules.leads(start, 0, start)
-}
-
-internal proof fn goes_on(rules: Rules, start: Stage, count: Int, now: Stage, next: Stage) {
-  require rules.leads(start, count, now), rules.is_step(now, next)
-  claim rules.leads(start, count + 1, next)
-
-  unfold rules.leads(start, count, now)
-  unfold rules.leads(start, count + 1, next)
-  prove every path: Path {
-    if rules.is_path(path, start, count, now) { rules.leads(start, count + 1, next) }
-  } by {
-    prove rules.is_path(Path { stages: path.stages + [next] }, start, count + 1, next)
-  }
-}
-
-internal proof fn joins(
-  rules: Rules,
-  start: Stage,
-  first: Int,
-  middle: Stage,
-  second: Int,
-  end: Stage,
-) {
-  require rules.leads(start, first, middle), rules.leads(middle, second, end)
-  claim first >= 0 and second >= 0 and rules.leads(start, first + second, end)
-
-  unfold rules.leads(start, first, middle)
-  unfold rules.leads(middle, second, end)
-  unfold rules.leads(start, first + second, end)
-  prove every a: Path {
-    every b: Path {
-      if rules.is_path(a, start, first, middle) and rules.is_path(b, middle, second, end) {
-        rules.leads(start, first + second, end)
-      }
-    }
-  } by {
-    prove rules.is_path(Path { stages: a.stages + b.stages[1..] }, start, first + second, end)
-  }
-}
-
-// Like `joins`, for wherever a job may get to from here.
-internal proof fn carries_on(rules: Rules, start: Stage, count: Int, now: Stage) {
-  require rules.leads(start, count, now)
-  claim every more: Size {
-    every end: Stage {
-      if rules.leads(now, more, end) { rules.leads(start, count + more, end) }
-    }
-  } by {
-    joins(rules, start, count, now, more, end)
-  }
-}
-
-internal proof fn is_one_step(rules: Rules, before: Stage, after: Stage) {
-  claim rules.leads(before, 1, after) == rules.is_step(before, after)
-
-  unfold rules.leads(before, 1, after)
-  if rules.is_step(before, after) {
-    prove rules.is_path(Path { stages: [before, after] }, before, 1, after)
-  }
 }

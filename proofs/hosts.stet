@@ -1,5 +1,5 @@
 // Runs a job with a host that may do anything, so that the proofs aren't only about the hosts in
-// this package's programs. Nothing calls it.
+// this package's programs. Nothing calls these.
 
 part of job
 
@@ -14,4 +14,8 @@ internal fn Job.run_with(edit self, steps: Size, take replies: List<Reply>) -> O
   claim never panics except [interpreter.host_fault, one_more]
 
   @run_for(steps, (_, _) => next_reply(edit replies))
+}
+
+internal fn Job.finish_with(edit self, take replies: List<Reply>) -> Outcome {
+  @run((_, _) => next_reply(edit replies))
 }
