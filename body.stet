@@ -372,12 +372,6 @@ internal fn Body.assemble(self) -> Assembled {
 
   var routine = Routine { ..@routine, end: u32(@routine.entry + code.size) }
   for position, resume_at in @resume_labels {
-    invariant routine.handlers == @routine.handlers
-    invariant routine.restarts.size == @routine.restarts.size
-    invariant every at, scope in routine.restarts {
-      scope == RestartScope { ..@routine.restarts[at], resume_at: scope.resume_at }
-    }
-
     if resume_at is some(label) { routine.restarts[position].resume_at = @address_of(label) }
   }
 

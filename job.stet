@@ -110,8 +110,6 @@ pub fn Job.run<E>(edit self, host: fn(HostFunction, [Int]) -> Reply fails E) -> 
 
   proof reference.reaches_itself(@rules(), @stage())
   loop {
-    invariant @has_followed(old self)
-
     proof reference.extends(@rules(), (old self).stage(), @stage())
     if @run_for(1 << 56, host) is some(outcome) { return outcome }
   }
@@ -144,6 +142,7 @@ pub fn Job.run_for<E>(
   var steps_left: Size = steps
   proof reference.starts(@rules(), @stage())
   while @state is :running and steps_left > 0 {
+    // Each instruction is counted once, whoever runs it.
     invariant steps_left <= steps and @follows(old self, steps - steps_left)
 
     proof reference.carries_on(@rules(), (old self).stage(), steps - steps_left, @stage())
@@ -204,8 +203,6 @@ fn Job.hurry<E>(edit self, edit steps: Size, host: fn(HostFunction, [Int]) -> Re
   proof reference.starts(@rules(), @stage())
   var node = @visit() else return
   while steps > 0 and @accelerator.resting_steps(steps) == 0 {
-    invariant steps <= old steps and @follows(old self, old steps - steps) and @is_at(node)
-
     proof reference.carries_on(@rules(), (old self).stage(), old steps - steps, @stage())
     node = @hurry_once(node, edit steps, host) else return
   }
@@ -259,9 +256,7 @@ fn Job.raise_for_host(edit self, fault: Fault) {
 
   checked = interpreter.host_fault(@program, fault.kind, fault.detail)
   @stack.top().next += 1
-  prove @snapshot() == (old self).snapshot().at(@stack.top().next)
   @raise(checked)
-  proof unfold @rules().is_step((old self).before_call(), @stage())
 }
 
 // Rebuilds the frames and registers that compiled code did without, and takes from `steps` the
@@ -284,7 +279,6 @@ fn Job.leave_plan(
   (steps, @calls) = (steps_left, calls)
   @accelerator.graph.position(node)
     .restore(@program, numbers, edit @stack, edit @globals, edit @inquiries)
-  proof graph.is_the_snapshot(@accelerator.graph, node, @snapshot())
   (node, numbers)
 }
 

@@ -118,15 +118,12 @@ fn check_order(spans: [Span]) -> Bool {
   claim if result { is_inner_first(spans) }
 
   for later, outer in spans {
-    invariant is_inner_first(spans[..later])
     invariant every j in 0..later {
       every i in 0..j { spans[i].end <= spans[j].end }
     }
 
     if later > 0 and spans[later - 1].end > outer.end { return false }
     for earlier in reverse 0..later {
-      invariant every i in earlier..later { spans[i].is_before_or_inside(outer) }
-
       if spans[earlier].end <= outer.start { break }
       if spans[earlier].start < outer.start { return false }
     }

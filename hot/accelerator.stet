@@ -197,7 +197,6 @@ pub fn Accelerator.leave(edit self, steps: Size, host_error: ProofOnly<Fault?>) 
 
   plan = @plan else panic("a plan has been entered")
   stop = plan.stop(host_error)
-  proof graph.keeps_snapshot(@graph, plan.graph, stop.node, stop.numbers)
 
   // Each instruction is taken to have saved a quarter of its time. Most save far more.
   @debt = max(@debt - (steps - stop.steps_left) / 4, -max_savings)

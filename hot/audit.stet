@@ -121,6 +121,7 @@ fn Audit.glide(self, start: Trace, count: Int) -> Trace? {
   var trace = start
   proof stays(self, start)
   for done in 0..count {
+    // Any job that the first trace describes gets to this one in that many instructions.
     invariant @glides(start, done, trace)
 
     if @graph.node(trace.node).action is not none { return none }
@@ -152,12 +153,7 @@ fn Trace.after(self, edge: Edge, outcome: Term, count: Size) -> List<Term>? {
   }
 
   var next = List.filled_by(count, at => @kept(edge, at))
-  for done, (variable, source) in edge.writes {
-    invariant next.size == count
-    invariant every at in 0..count {
-      (any write in edge.writes[..done] { write.0 == at }) or next[at] == @kept(edge, at)
-    }
-
+  for (variable, source) in edge.writes {
     if variable < count { next[variable] = @read(source, outcome) }
   }
 

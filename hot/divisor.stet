@@ -22,10 +22,7 @@ pub fn Reciprocal.of(divisor: Int) -> Reciprocal? {
   if divisor < 2 { return none }
   shift = (divisor - 1).bit_width() - 1
   (word, power) = (i128(u64.max_value()) + 1, 1 << shift)
-  prove power < divisor <= 2 * power
   quotient = word * power / divisor
-  prove quotient * divisor <= word * power < (quotient + 1) * divisor
-  proof is_in_upper_half(quotient, divisor, power)
   factor = quotient + 1 - word
   Reciprocal { factor: Int(factor), shift: u8(shift) }
 }
@@ -48,25 +45,10 @@ pub inline fn Reciprocal.quotient(self, number: Int) -> Int {
       floor + (if floor < 0 { 1 } else { 0 }) == number / divisor
     }
   } by {
-    excess_is_small(number, (@factor + (1 << 64)) * divisor - scale, 1 << @shift)
     rounds_alike(number, divisor, @factor + (1 << 64), scale, floor)
   }
 
   floor - (floor >> 63)
-}
-
-proof fn is_in_upper_half(quotient: Int, divisor: Int, power: Int) {
-  require 0 < power < divisor <= 2 * power
-  require quotient * divisor <= (1 << 64) * power < (quotient + 1) * divisor
-  claim 1 << 63 <= quotient < 1 << 64
-
-  if quotient >= 1 << 64 { mul_monotonic(1 << 64, quotient, divisor) }
-  if quotient < 1 << 63 { mul_monotonic(quotient + 1, 1 << 63, divisor) }
-}
-
-proof fn excess_is_small(number: Int, excess: Int, power: Int) {
-  require -(1 << 63) <= number < 1 << 63, 0 < excess <= 2 * power
-  claim -(1 << 64) * power <= number * excess < (1 << 64) * power
 }
 
 // `multiplier / scale` is so little over `1 / divisor` that the product passes no whole number.
@@ -75,20 +57,6 @@ proof fn rounds_alike(number: Int, divisor: Int, multiplier: Int, scale: Int, fl
   require -scale <= number * (multiplier * divisor - scale) < scale
   require floor * scale <= number * multiplier < (floor + 1) * scale
   claim floor + (if floor < 0 { 1 } else { 0 }) == number / divisor
-
-  mul_monotonic(floor * scale, number * multiplier, divisor)
-  mul_monotonic(number * multiplier + 1, (floor + 1) * scale, divisor)
-  if number >= 0 {
-    prove number * scale <= number * multiplier * divisor < (number + 1) * scale
-    prove floor * divisor * scale < (number + 1) * scale
-    prove number * scale < (floor + 1) * divisor * scale
-    prove floor * divisor <= number < (floor + 1) * divisor
-  } else {
-    prove (number - 1) * scale <= number * multiplier * divisor < number * scale
-    prove floor * divisor * scale < number * scale
-    prove (number - 1) * scale < (floor + 1) * divisor * scale
-    prove floor * divisor < number <= (floor + 1) * divisor
-  }
 }
 
 test "a quotient is exact" (number: Int, divisor: Int) {

@@ -59,8 +59,6 @@ fn find_joins(graph: Graph, start: NodeId) -> Set<NodeId> {
     invariant every id in reached { id < graph.node_count() }
 
     for edge in graph.node(reached.key_at(done)).edges {
-      invariant done < reached.size and every id in reached { id < graph.node_count() }
-
       var to = edge.to
       while not is_point(graph, start, to) { to = graph.node(to).edges[0].to }
       if not reached.add(to) or graph.node(to).is_loop_top { joins.add(to) }
@@ -113,8 +111,6 @@ pub fn Flow.path(self, from: NodeId, edge: Size) -> Path {
   var path = Path { to: from, values: @values(from), steps: 0 }
   @follow(edit path, first, :result(from, edge))
   while not is_point(@graph, @start(), path.to) {
-    invariant @graph.is_whole(path.to, path.values.size)
-
     @follow(edit path, @graph.node(path.to).edges[0], :result(path.to, 0))
   }
 

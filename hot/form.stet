@@ -57,11 +57,7 @@ pub fn Code.landing(self, start: Size) -> Size {
   claim result == @landing_of(start)
 
   var at = start
-  while @is_move(at) {
-    invariant at < @sites.size and @landing_of(at) == @landing_of(start)
-
-    at += 1
-  }
+  while @is_move(at) { at += 1 }
 
   at
 }

@@ -154,6 +154,7 @@ inline fn Machine.run<E>(
 
   ops = code.ops[..]
   loop {
+    // Between ops, the cells stand for a job that the reference leads to.
     invariant identical(@course, old @course) and @has_reached(0)
 
     @dispatch(ops, code, edit arguments, host) catch failure {
@@ -342,7 +343,6 @@ inline fn Machine.quotient(self, run: [Op], offset: u8, left: Int) -> Int {
   proved require @is_in(run, offset), op.is_a(:divide_constant) or op.is_a(:remainder_constant)
   claim @right(op) >= 2 and result == left / @right(op)
 
-  prove op.reciprocal().is_of(@right(op))
   run[offset].reciprocal().quotient(left)
 }
 

@@ -132,10 +132,6 @@ proof fn puts_back(task: Task, now: Cursor) {
   claim task.stage(task.first) == reference.stage(
     task.rules.program, task.first.stack, task.first.globals, task.inquiries, task.first.calls,
   )
-
-  unfold task.stage(now)
-  unfold task.stage(task.first)
-  prove task.first.saved() == task.first.stack
 }
 
 // What lies past the top frame's registers is no part of the job.
@@ -144,11 +140,6 @@ proof fn ignores_room(task: Task, now: Cursor, next: Cursor) {
     next == Cursor { ..now, stack: Stack { ..now.stack, values: next.stack.values } }
   require next.stack.keeps(now.stack, end_of(task.rules.program, now.stack.frames))
   claim task.has_reached(next)
-
-  prove task.stage(next) == task.stage(now) by {
-    unfold task.stage(now)
-    unfold task.stage(next)
-  }
 }
 
 // What the reference sees of a cursor.
@@ -166,8 +157,6 @@ proof fn shows(task: Task, now: Cursor) {
     and program.code.get(now.next) == task.op(now)
     and program.is_valid_op(program.routines[top.routine], task.op(now))
     and (task.op(now) is :return_zero or now.next + 1 < program.routines[top.routine].end)
-
-  unfold task.stage(now)
 }
 
 // The stop that the next instruction makes, unless that's up to the host.
@@ -212,7 +201,6 @@ proof fn may_stop(task: Task, now: Cursor) {
         task.rules.leads(start, count + 1, Stage { job: next, calls: before.calls })
       }
     } by {
-      unfold task.rules.is_step(before, Stage { job: next, calls: before.calls })
       goes_on(task.rules, start, count, before, Stage { job: next, calls: before.calls })
     }
   }
@@ -241,7 +229,6 @@ proof fn follows_host(task: Task, now: Cursor, next: Cursor) {
   }
 
   shows(task, now)
-  shows(task, next)
   (start, count, before) = (task.stage(task.first), task.first.steps - now.steps, task.stage(now))
   prove task.rules.is_next_call(before.job, call)
   prove task.stage(next).job == before.job.at(u32(next.next))
@@ -303,7 +290,6 @@ proof fn follows_in_frame(task: Task, now: Cursor, next: Cursor) {
 
   shows(task, now)
   shows(task, next)
-  unfold task.rules.is_step(task.stage(now), task.stage(next))
   takes_step(task, now, next)
 }
 
@@ -331,7 +317,6 @@ proof fn follows_call(task: Task, now: Cursor, next: Cursor) {
 
   shows(task, now)
   shows(task, next)
-  prove next.saved().frames == next.stack.frames
   unfold task.rules.is_step(task.stage(now), task.stage(next))
   takes_step(task, now, next)
 }
@@ -355,7 +340,6 @@ proof fn follows_return(task: Task, now: Cursor, next: Cursor) {
   prove rest.frames == next.stack.frames
   prove rest.inquiries == task.inquiries
   prove rest.values == now.stack.values[..end_of(task.rules.program, next.stack.frames)]
-  unfold task.rules.is_step(task.stage(now), task.stage(next))
   takes_step(task, now, next)
 }
 

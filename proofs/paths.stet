@@ -6,16 +6,12 @@ internal proof fn starts(rules: Rules, start: Stage) {
   claim rules.leads(start, 0, start)
 
   prove rules.is_path(Path { stages: [start] }, start, 0, start)
-
-  unfold rules.leads(start, 0, start)
 }
 
 internal proof fn goes_on(rules: Rules, start: Stage, count: Int, now: Stage, next: Stage) {
   require rules.leads(start, count, now), rules.is_step(now, next)
   claim rules.leads(start, count + 1, next)
 
-  unfold rules.leads(start, count, now)
-  unfold rules.leads(start, count + 1, next)
   prove every path: Path {
     if rules.is_path(path, start, count, now) { rules.leads(start, count + 1, next) }
   } by {
@@ -34,9 +30,6 @@ internal proof fn joins(
   require rules.leads(start, first, middle), rules.leads(middle, second, end)
   claim first >= 0 and second >= 0 and rules.leads(start, first + second, end)
 
-  unfold rules.leads(start, first, middle)
-  unfold rules.leads(middle, second, end)
-  unfold rules.leads(start, first + second, end)
   prove every a: Path {
     every b: Path {
       if rules.is_path(a, start, first, middle) and rules.is_path(b, middle, second, end) {
@@ -64,7 +57,6 @@ internal proof fn reaches_itself(rules: Rules, start: Stage) {
   claim rules.reaches(start, start)
 
   starts(rules, start)
-  is_reached(rules, start, Steps { count: 0 }, start)
 }
 
 // Like `carries_on`, without the count.
@@ -79,20 +71,13 @@ internal proof fn extends(rules: Rules, start: Stage, now: Stage) {
       if rules.leads(start, steps.count, now) { rules.reaches(start, end) }
     } by {
       joins(rules, start, steps.count, now, more, end)
-      is_reached(rules, start, Steps { count: steps.count + more }, end)
     }
   }
-}
-
-proof fn is_reached(rules: Rules, start: Stage, steps: Steps, end: Stage) {
-  require rules.leads(start, steps.count, end)
-  claim rules.reaches(start, end)
 }
 
 internal proof fn is_one_step(rules: Rules, before: Stage, after: Stage) {
   claim rules.leads(before, 1, after) == rules.is_step(before, after)
 
-  unfold rules.leads(before, 1, after)
   if rules.is_step(before, after) {
     prove rules.is_path(Path { stages: [before, after] }, before, 1, after)
   }

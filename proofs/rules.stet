@@ -15,8 +15,6 @@ internal proof fn keeps_frames(rules: Rules, before: Stage, after: Stage) {
       :leave(_) => next.has_calls_of(now, now.frames.size - 1)
       else => next.has_calls_of(now, now.frames.size)
     }
-
-  unfold rules.is_step(before, after)
 }
 
 // Whether the first `depth` frames are the same calls as `before`.
@@ -52,8 +50,6 @@ internal proof fn has_one_course(rules: Rules, start: Stage, count: Size, a: Sta
   require rules.leads(start, count, a), rules.leads(start, count, b), have_same_replies(a, b)
   claim a == b
 
-  unfold rules.leads(start, count, a)
-  unfold rules.leads(start, count, b)
   prove every first: Path {
     every second: Path {
       if rules.is_path(first, start, count, a) and rules.is_path(second, start, count, b) { a == b }
@@ -75,18 +71,9 @@ proof fn stay_together(rules: Rules, a: Path, b: Path, count: Size) {
   claim a.stages[count] == b.stages[count]
 
   if count > 0 {
-    keeps_calls(rules, a.stages[count - 1], a.stages[count])
-    keeps_calls(rules, b.stages[count - 1], b.stages[count])
     stay_together(rules, a, b, count - 1)
     has_one_step(rules, a.stages[count - 1], a.stages[count], b.stages[count])
   }
-}
-
-proof fn keeps_calls(rules: Rules, before: Stage, after: Stage) {
-  require rules.is_step(before, after)
-  claim before.calls.is_prefix_of(after.calls)
-
-  unfold rules.is_step(before, after)
 }
 
 proof fn has_one_step(rules: Rules, before: Stage, a: Stage, b: Stage) {

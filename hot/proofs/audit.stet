@@ -81,7 +81,6 @@ proof fn glides_on(audit: Audit, start: Trace, count: Int, trace: Trace, next: T
   require audit.step(trace, none, :constant(0)) == next
   claim audit.glides(start, count + 1, next)
 
-  prove audit.is_whole(next)
   prove every world: World {
     if terms.all_hold(start.facts, world) {
       audit.graph.rules.leads(
@@ -113,8 +112,6 @@ proof fn reads(audit: Audit, trace: Trace, outcome: Term, world: World) {
 proof fn knows(audit: Audit, trace: Trace, guards: [Guard], world: World) {
   require audit.is_whole(trace), terms.all_hold(trace.facts, world), trace.knows(guards)
   claim graph.all_hold(guards, audit.job(trace, world))
-
-  reads(audit, trace, :constant(0), world)
 }
 
 spec fn error_of(reply: Reply) -> ErrorKind? {
@@ -151,7 +148,6 @@ proof fn steps(
   node = audit.graph.node(trace.node)
   if node.edges.first_where(edge => edge.error == error_of(reply) and trace.knows(edge.guards))
       is some(edge) {
-    prove audit.is_whole(next)
     knows(audit, trace, edge.guards, world)
     reads(audit, trace, outcome, world)
     prove edge.gives(before.job, number_of(reply), audit.job(next, world))
@@ -189,11 +185,6 @@ proof fn arrives(audit: Audit, trace: Trace, exit: Exit, world: World, next: Mar
 
   site = audit.site(next.at)
   if audit.glide(trace, exit.steps + site.steps) is some(end) {
-    prove audit.has_point(next.at)
-    prove every cell: Cell {
-      audit.term_after(exit, cell).value_in(world) == next.cells[cell]
-    }
-
     prove end.terms.map(term => term.value_in(world)) == audit.numbers(next)
     knows(audit, end, site.known, world)
   }
@@ -213,7 +204,6 @@ proof fn begins(audit: Audit, now: Mark, trace: Trace, world: World) {
 
   prove audit.code.landing_of(now.at) == now.at
   prove every cell: Cell { audit.term(cell).value_in(world) == now.cells[cell] }
-  prove trace.terms.map(term => term.value_in(world)) == audit.numbers(now)
 
   reads(audit, trace, :constant(0), world)
 }
@@ -230,10 +220,8 @@ proof fn move_is_sound(audit: Audit, now: Mark, next: Mark) {
   require audit.code.is_move(now.at)
   claim audit.leads(now, next)
 
-  kernel.keeps_suiting(audit.code, now, next)
-  unfold audit.code.is_step(now, next)
-  prove audit.code.landing_of(now.at) == audit.code.landing_of(next.at)
   prove audit.numbers(next) == audit.numbers(now)
+
   reference.starts(audit.graph.rules, audit.stage(now))
 }
 
@@ -247,7 +235,6 @@ proof fn jump_is_sound(audit: Audit, now: Mark, next: Mark) {
   claim audit.leads(now, next)
 
   kernel.keeps_suiting(audit.code, now, next)
-  unfold audit.code.is_step(now, next)
   (site, world) =
     (audit.code.sites[now.at], World { cells: now.cells, result: 0, calls: now.calls })
   if audit.trace_at(site.point, site.known) is some(trace) {
@@ -338,8 +325,6 @@ proof fn acts(audit: Audit, now: Mark, trace: Trace, reply: Reply, exit: Exit, n
   if audit.step(trace, error_of(reply), :result) is some(stepped) {
     steps(audit, trace, reply, :result, stepped, world, next.calls)
     later = World { ..world, calls: next.calls }
-    prove stepped.terms.map(term => term.value_in(later))
-      == stepped.terms.map(term => term.value_in(world))
     arrives(audit, stepped, exit, later, next)
     (rules, between) =
       (audit.graph.rules, Stage { job: audit.job(stepped, world), calls: next.calls })
@@ -369,11 +354,9 @@ proof fn action_is_sound(audit: Audit, now: Mark, next: Mark) {
   claim audit.leads(now, next)
 
   kernel.keeps_suiting(audit.code, now, next)
-  unfold audit.code.is_step(now, next)
   acts_alike(audit, now, next.calls)
   site = audit.code.sites[now.at]
   prove audit.site(now.at) == site
-  prove audit.reply(now, next.calls) is not none
   if audit.trace_at(site.point, site.known) is some(trace)
       and audit.reply(now, next.calls) is some(reply) {
     if reply is :error(kind, number) {
@@ -391,8 +374,6 @@ proof fn action_is_sound(audit: Audit, now: Mark, next: Mark) {
         }
       } by {
         exit = exit_for(op, site, site.catches[index])
-        prove audit.acts(trace, site.catches[index].kind, exit)
-        prove exit.is_taken(World { cells: now.cells, result: number, calls: now.calls }, next)
         acts(audit, now, trace, reply, exit, next)
       }
     } else {
@@ -417,7 +398,6 @@ pub proof fn op_is_sound(audit: Audit, now: Mark, next: Mark) {
   claim audit.leads(now, next)
 
   op = audit.code.ops[now.at]
-  prove audit.code.is_move(now.at) or audit.checks_op(now.at)
   if audit.code.is_move(now.at) {
     move_is_sound(audit, now, next)
   } else if op.kind is :jump or op.comparison() is not none {
@@ -454,8 +434,6 @@ pub proof fn goes_on(course: Course, now: Mark, next: Mark) {
   require course.reaches(now), course.code.is_step(now, next)
   claim course.reaches(next)
 
-  unfold course.reaches(now)
-  unfold course.reaches(next)
   audit = course.audit()
   op_is_sound(audit, now, next)
   (done, more) = (audit.progress(now) + course.credit, audit.progress(next) - audit.progress(now))
@@ -475,10 +453,6 @@ pub proof fn has_entrance(audit: Audit, node: NodeId) {
   claim audit.can_enter(node, point)
   claim audit.graph.is_whole(node, point.cells.size) and point.entrance.at < audit.code.sites.size
   claim point.entrance.steps <= audit.site(point.entrance.at).steps
-
-  if audit.points.position(node) is some(at) {
-    prove audit.can_enter(audit.points.key_at(at), audit.points.value_at(at))
-  }
 }
 
 // A machine that has a job's numbers in a point's cells, and is at its entrance, stands for it.
@@ -494,13 +468,10 @@ pub proof fn enters(course: Course, node: NodeId, now: Mark) {
 
   claim course.reaches(now)
 
-  unfold course.reaches(now)
   (audit, world) = (course.audit(), World { cells: now.cells, result: 0, calls: now.calls })
   has_entrance(audit, node)
   if audit.trace_at(node, []) is some(trace) {
-    prove every cell: Cell { audit.term(cell).value_in(world) == now.cells[cell] }
     prove trace.terms.map(term => term.value_in(world)) == job.globals + job.values
-    graph.is_the_snapshot(course.graph, node, job)
     prove audit.job(trace, world) == job
     arrives(
       audit,
@@ -534,11 +505,6 @@ pub proof fn rests(course: Course, now: Mark) {
   audit = course.audit()
   prove course.code.landing_of(now.at) == now.at
   prove audit.numbers(now) == numbers
-  unfold course.graph.rules.leads(
-    course.start,
-    audit.progress(now) + course.credit,
-    audit.stage(now),
-  )
   prove every call: HostCall {
     if course.code.is_next_call(now, call) { course.graph.rules.is_next_call(job, call) }
   } by {

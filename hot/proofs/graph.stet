@@ -225,7 +225,6 @@ proof fn step_is_faithful(step: Step, action: Action?, edge: Edge) {
   require step.is_real(), is_action_at(step.program, step.here, action), edge == step.edge(edge.to)
   claim edge.is_faithful(step.rules(), step.here, action, step.there)
 
-  unfold is_sound(step.rules(), step.here, action, Edge { ..edge, count: 0 }, step.there)
   prove every before: Stage {
     every after: Stage {
       if step.is_taken(action, edge, before, after) { step.rules().is_step(before, after) }
@@ -302,8 +301,6 @@ proof fn repeats_return(step: Step, action: Action?, edge: Edge, before: Stage, 
   require step.here.instruction(step.program) is :leave(_)
   claim step.rules().is_step(before, after)
 
-  unfold step.rules().is_step(step.seen.before, step.seen.after)
-  unfold step.rules().is_step(before, after)
   spells_out(before.job, after.job)
   depth = step.here.top()
   (seen, now) =
@@ -357,12 +354,7 @@ proof fn starts_handler(
     and step.there.frames[asked.place.frame] == owner
   prove edge.kept == now.globals.size + end and edge.writes.size == count + 3
   appends(edge, job, number, next)
-  spells_out(job, next)
-  prove next.globals == now.globals
   prove now.values.is_prefix_of(next.values)
-  prove number_in(next, edge.kept) == detail.value_in(job, number) by {
-    prove edge.writes[0].1 == detail
-  }
 
   prove owner.end(step.program) <= end
   prove every at, slot in scope.arguments {
@@ -370,14 +362,6 @@ proof fn starts_handler(
   } by {
     prove edge.writes[1 + at].1
       == :variable(step.there.register(step.program, asked.place.frame, slot))
-  }
-
-  prove number_in(next, edge.kept + 1 + count) == kind.code by {
-    prove edge.writes[1 + count].1 == :constant(kind.code)
-  }
-
-  prove number_in(next, edge.kept + 2 + count) == detail.value_in(job, number) by {
-    prove edge.writes[2 + count].1 == detail
   }
 }
 
@@ -400,8 +384,6 @@ proof fn repeats_choice(step: Step, action: Action?, edge: Edge, before: Stage, 
   require step.here.instruction(step.program) is :choose(_, _)
   claim step.rules().is_step(before, after)
 
-  unfold step.rules().is_step(step.seen.before, step.seen.after)
-  unfold step.rules().is_step(before, after)
   spells_out(before.job, after.job)
   following = u32(step.here.frames[step.here.top()].next + 1)
   (seen, now) = (step.seen.before.job.at(following), before.job.at(following))
@@ -426,9 +408,6 @@ proof fn repeats_choice(step: Step, action: Action?, edge: Edge, before: Stage, 
       prove rest.values == before.job.values[..end_of(step.program, step.there.frames)]
       prove after.job.globals == now.globals
       prove step.rules().restarts(now, place, value, after.job)
-    } else {
-      prove step.seen.after.job == seen
-      prove after.job == now
     }
   }
 }
@@ -442,23 +421,7 @@ pub proof fn takes(steps: Graph, id: NodeId, edge: Edge, before: Stage, after: S
   claim steps.rules.is_step(before, after)
 
   counted = Edge { ..edge, count: 0 }
-  unfold is_sound(
-    steps.rules,
-    steps.position(id),
-    steps.node(id).action,
-    counted,
-    steps.position(edge.to),
-  )
   prove counted.takes(steps.node(id).action, before, after)
-}
-
-pub proof fn is_the_snapshot(steps: Graph, id: NodeId, job: Snapshot) {
-  require id < steps.node_count(), steps.position(id).has(steps.rules.program, job)
-  claim steps.snapshot(id, job.globals + job.values) == job
-
-  same = steps.snapshot(id, job.globals + job.values)
-  prove same.globals == (job.globals + job.values)[..job.globals.size]
-  prove same.values == (job.globals + job.values)[job.globals.size..]
 }
 
 // The call that a node's action makes is the one that its instruction does.
@@ -466,17 +429,4 @@ pub proof fn calls_host(steps: Graph, id: NodeId, now: Stage, call: HostCall) {
   require id < steps.node_count(), steps.position(id).has(steps.rules.program, now.job)
   require outcome(steps.node(id).action, now, now.calls + [call]) is not none
   claim steps.rules.is_next_call(now.job, call)
-
-  prove (now.calls + [call]).size != now.calls.size
-  prove steps.node(id).action is some(:call_host(_, _))
-
-  spells_out(now.job, now.job)
-}
-
-pub proof fn keeps_snapshot(now: Graph, before: Graph, id: NodeId, numbers: [Int]) {
-  require now.extends(before), before.is_whole(id, numbers.size)
-  require every number in numbers { Int.min_value() <= number <= Int.max_value() }
-  claim now.is_whole(id, numbers.size) and now.snapshot(id, numbers) == before.snapshot(id, numbers)
-
-  is_the_snapshot(now, id, before.snapshot(id, numbers))
 }

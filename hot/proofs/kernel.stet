@@ -101,8 +101,6 @@ pub spec fn Code.origin_of(self, at: Int, end: Int, cell: Cell) -> Cell {
 pub proof fn keeps_suiting(code: Code, now: Mark, next: Mark) {
   require code.is_well_formed(), code.suits(now), code.is_step(now, next)
   claim code.suits(next)
-
-  unfold code.is_step(now, next)
 }
 
 // The rest says that the kernel only does such steps. In a run, `at` is `offset` ops behind.
@@ -198,7 +196,6 @@ proof fn puts(now: Machine, run: [Op], offset: u8, value: Int, next: Machine) {
     identical(next.course, now.course)
   claim next.has_reached(offset + 1)
 
-  unfold now.course.code.is_step(now.mark(offset), next.mark(offset + 1))
   audit.goes_on(now.course, now.mark(offset), next.mark(offset + 1))
 }
 
@@ -213,7 +210,6 @@ proof fn jumps(now: Machine, run: [Op], offset: u8, holds: Bool, next: Machine) 
 
   claim next.has_reached(0)
 
-  unfold now.course.code.is_step(now.mark(offset), next.mark(0))
   audit.goes_on(now.course, now.mark(offset), next.mark(0))
 }
 
@@ -221,8 +217,6 @@ proof fn asks(now: Machine, op: Op, arguments: [Int], reply: Reply, next: Machin
   require now.is_asking(op, arguments), identical(next, Machine { ..now, calls: next.calls })
   require next.calls == now.calls + [HostCall { function: op.function, arguments, reply }]
   claim next.has_asked(reply)
-
-  prove next.before_call() == now.mark(0)
 }
 
 proof fn accepts(now: Machine, value: Int, next: Machine) {
@@ -232,7 +226,6 @@ proof fn accepts(now: Machine, value: Int, next: Machine) {
     .follows(now.mark(0), now.cells.value.with_item_at(now.course.code.ops[now.at].into, value))
   claim next.has_reached(0)
 
-  unfold now.course.code.is_step(now.before_call(), next.mark(0))
   audit.goes_on(now.course, now.before_call(), next.mark(0))
 }
 
@@ -250,7 +243,6 @@ proof fn catches(now: Machine, kind: ErrorKind, detail: Int, entry: Catch, next:
   claim next.has_reached(0)
 
   last = if now.has_asked(:error(kind, detail)) { now.before_call() } else { now.mark(0) }
-  unfold now.course.code.is_step(last, next.mark(0))
   audit.goes_on(now.course, last, next.mark(0))
 }
 
