@@ -259,7 +259,7 @@ fn Step.search(self, restart: Restart) -> Choice {
   inquiry = @here.inquiries[@here.inquiries.size - 1]
   var guards = List<Guard>()
   for frame in reverse 0..inquiry.depth {
-    // While the guards so far hold, no frame above this one offers the restart.
+    // While the guards so far hold, no frame that has been searched offers the restart.
     invariant @rules_out(guards, restart, frame - 1, 0)
 
     for index, scope in @program.routines[@here.frames[frame].routine].restarts {
