@@ -24,6 +24,8 @@
 6. Declaring restarts doesn't slow the loop: a job runs the same instructions with or without them.
 7. Compiling a loop changes nothing but its speed: the host gets the same calls in the same order,
    a pause shows the same frames and values, and `run_for` counts the same instructions.
+8. Short of filling the memory, nothing that a job does ends the process. What goes wrong in it is
+   an error that waits for repair, and a loop that can't be compiled is left to the interpreter.
 
 ## Other rules
 

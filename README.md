@@ -100,7 +100,8 @@ A job starts in the interpreter. After about half a million instructions, the ma
 it goes, and compiles the loops that it sees to a leaner bytecode (hot/). That has no calls, returns
 or copies, and a handler's repair is one more path through the loop. For anything that it hasn't
 seen, or a pause, it rebuilds the frames and lets the interpreter go on. A caller sees no
-difference, even in the count of instructions for `run_for`.
+difference, even in the count of instructions for `run_for`. Each piece of compiled code is audited
+once before it runs, and if it fails, the job stays in the interpreter.
 
 These are the times for each record, on one machine. The first three are from bench/main.stet, where
 a record takes a call and a host call. The last two are from bench/overnight.stet, a report on 50
@@ -124,45 +125,75 @@ that are passed.
 
 ## What's proved
 
-These hold for calls that return, and take the builder's tables as given. Those about a running job
-were checked with the hosts in this package's own programs.
+reference.stet says what each instruction does to a job, with its errors, handlers and restarts. It
+never runs, and the proofs take it as the meaning of a program. These hold in the interpreter and in
+compiled loops alike:
 
-They cover every pause and every operator's choice, and each error that the interpreter handles. In
-a compiled loop, a handler's start and its choice repeat what these steps did earlier in the same
-place. That the repetition is faithful is only tested.
-
-- The search for options finds exactly the restarts that are active and whose conditions pass, from
-  the innermost outward.
+- `run` and `run_for` do what the reference says, from where the job was. `run_for` runs exactly the
+  number of instructions that it's given, unless the job pauses or ends, or the host fails.
+- By the reference, a job has only one course for a given series of replies from its host. So
+  compiling changes no host call, frame, value or count, and neither does slicing a run.
+- Only a return or a chosen restart discards a frame. Starting a handler or pausing changes no
+  register of the frames under it and no global, and a handler that declines takes only its own
+  registers with it.
+- An error goes to the innermost handler that may be asked, starting at the failing frame, and then
+  to the next one out as each declines. The job pauses exactly when there's none left.
+- No handler is asked while it's running, so none receives an error that it raised.
+- A handler's choice takes the innermost restart of that name that's active and whose conditions
+  pass. If there's none, the handler just goes on.
+- A Pause has exactly the restarts that are active and whose conditions pass, from the innermost
+  outward, and the job's errors, frames, registers and globals as they are.
 - An operator's choice is accepted exactly if it's one of those, is from this pause, and has a value
-  just when it needs one. A refused choice changes nothing. A handler's choice is taken if it's
-  one of those, and otherwise changes nothing.
+  just when it needs one. Refusing a choice changes nothing, and nor does running a paused job.
 - A choice discards just the frames above the restart's, and changes no register but its value's.
-- Starting a handler or pausing keeps every frame, and every value up to the end of the failing
-  frame's registers. While a handler runs, the frames under it stay in place.
-- From where it starts, the search for a handler picks the innermost that may be asked, and the job
-  pauses only if there's none.
-- The interpreter never asks a handler while it's running, so it never receives an error that it
-  raised. Nor does compiled code ever hand back a job in which one handler is running twice.
+- `Job`, `run_for` and `choose` can't panic, even while a loop is being compiled, with two
+  exceptions: a host's error kind that this program doesn't have, and a job's 2^56th pause.
+  `stet add` still lists unproved guards, since it doesn't count what claims rule out.
+
+Of the builder, it's proved that `with_restart` and `with_handler` add no instructions, and that
+each lists its block after the inner ones, with just that block's instructions and the conditions
+that it was given.
+
+### Where the proofs stop
+
+They hold for calls that return, and don't cover running out of memory. That compiling a loop and
+running it come to an end is only tested.
+
+Those about a running job were checked for a host that may give any reply or fail at any call
+(proofs/hosts.stet), and for the hosts in this package's programs. They know of the host's calls
+from a log that `interpreter.ask` keeps. That nothing else calls the host is only tested.
+
+## What's checked at run time
+
+The proofs above rely on two checks, and it's proved that passing them is enough.
+
+- `build` verifies each program (verifier.stet): every register, address and handle is in range, no
+  jump or restart leaves its function, and inner blocks are listed first. It would panic if the
+  builder had got that wrong, which is before any job starts.
+- Each time that loops are compiled, the code is audited against the steps that were recorded
+  (hot/audit.stet). The record, the audit and the kernel that runs the code are proved, and so is
+  the quotient by a constant. The compiler between them is only proved not to panic. So the order of
+  its moves, its runs of ops and its counts are checked on every compilation, and a mistake there
+  can't give a wrong answer.
+
+The builder's indexes are checked as it runs, and so is the one in `Job.global`. Use a handle, such
+as a Restart or an ErrorKind, only with the builder that made it. Handles are numbers, so another
+builder's is only caught when it's out of range: building then fails, and a job panics.
 
 ## What's only tested
 
-- The builder's tables, and that it lists inner blocks first.
-- What each instruction does. That includes that an error discards no frame before the search
-  begins, that a frame's registers lie above its callers', and that a running handler leaves the
-  registers under it alone.
-- The code that joins the proved steps: that it knows which handler's frame is running and when that
-  returns, starts the search at the failing frame, and moves on by one after each handler declines.
-- That a Pause shows what the search found.
-- That declaring restarts and handlers adds no instructions.
+- That the builder turns each call into the right instructions, puts labels and a restart's
+  `resume_at` in the right places, and keeps each function's tables in the program.
+- That the reference is what the spec means.
+- That compiled code passes its audit, and that long loops do get compiled.
+- The names in an Offer, `Pause.option`, and how a Pause is printed.
 
-For those, thousands of random jobs are compared with a plain model, on every call, pause and
-register that can be seen.
+Thousands of random jobs, with every kind of instruction, are compared with a plain model that
+shares no code with the machine or its builder. They have to match on every host call, pause and
+register that can be seen, and in their count of instructions. So do random looping jobs with their
+loops compiled, in which handlers set up handlers and restarts of their own, and the host also
+raises the machine's kinds of error. Those are run in the interpreter alone as well, in slices of
+random sizes, and every frame, register and global has to match after each slice.
 
-Compiled loops are only tested too. Random looping jobs are run both with them and in the
-interpreter alone, in slices of random sizes. Their host calls and pauses have to match, and so does
-every frame, register and global after each slice. Scripts run the report's 50 million records on
-both feeds, the demo's ten million, and an error a million calls deep.
-
-Indexes are checked at run time. Use a handle, such as a Restart or an ErrorKind, only with the
-builder that made it. Handles are numbers, so another builder's is only caught when it's out of
-range: building then fails, and a job panics.
+Scripts run the report's 50 million records on both feeds, the demo's ten million, and an error a
+million calls deep. Speed is only measured, by the programs in bench/.

@@ -50,7 +50,7 @@ pub type Accelerator {
   waste: Tally = 0,
   has_news: Bool = false,
   steps_outside_plan: Tally = 0,
-  // A mistake in compiling only costs speed, so this is how a test notices one.
+  // Code that fails its audit only costs speed, so this is how a test notices it.
   pub readonly has_rejected: Bool = false,
 }
   claim if @plan is some(plan) { @graph.extends(plan.graph) }
