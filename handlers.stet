@@ -60,8 +60,21 @@ internal fn Search.first_from(self, start: Place) -> Place? {
   }
 
   for frame in reverse 0..start.frame + 1 {
+    // Any handler that may be asked is in a frame that's still to be searched. Only an importer's
+    // proof needs this line and the next invariant.
+    invariant every other: Place {
+      if @allows(other) and not start.is_outside(other) { other.frame < frame }
+    }
+
     first = if frame == start.frame { start.scope } else { 0 }
     for scope in first..@scopes(frame).size {
+      // If it's in this frame, it's in a block that's still to be searched.
+      invariant every other: Place {
+        if @allows(other) and not start.is_outside(other) {
+          other.frame < frame or other.scope >= scope
+        }
+      }
+
       place = Place { frame, scope }
       if @may_ask(place) { return place }
     }

@@ -60,7 +60,18 @@ internal fn Scene.innermost(self, restart: Restart) -> Place? {
   }
 
   for frame in reverse 0..@frames.size {
+    // Any offer of the restart is in a frame that's still to be searched. Only an importer's proof
+    // needs this line and the next invariant.
+    invariant every other: Place {
+      if @allows_as(other, restart) { other.frame < frame }
+    }
+
     for scope, declared in @scopes(frame) {
+      // If it's in this frame, it's in a block that's still to be searched.
+      invariant every other: Place {
+        if @allows_as(other, restart) { other.frame < frame or other.scope >= scope }
+      }
+
       place = Place { frame, scope }
       if declared.restart == restart and @is_offered(place) { return place }
     }
