@@ -351,3 +351,45 @@ test "compiled code tells a division by zero from an overflow of the same divisi
   expect job.run((_, _) => panic("there's no host")) == :finished(1000)
   expect job.accelerator.plan is not none
 }
+
+// Each record raises an error with one of `count` codes as its detail. A handler skips it, by the
+// restart for that code.
+fn with_reason_codes(count: Int, records: Int) -> Job {
+  var builder = Builder()
+  (rejected, skip) = (builder.error_kind("rejected"), builder.restart("skip"))
+  handler = builder.handler("handler", [], (edit f, _) => f.choose_if_offered(skip))
+  main = builder.function("main", [], (edit f) => {
+    (number, code) = (f.register("number"), f.register("code"))
+    f.with_handler(handler, (edit night) => {
+      night.repeat_while(number, :less, records, (edit pass) => {
+        pass.compute(number, number, :add, 1)
+        pass.compute(code, number, :remainder, count)
+        raise_inside(edit pass, skip, count, rejected, code)
+      })
+    })
+
+    f.return_value(number)
+  })
+
+  Job(builder.build(main))
+}
+
+fn raise_inside(edit f: Body, restart: Restart, count: Int, kind: ErrorKind, code: Register)
+    fails body.BuildError {
+  if count == 0 { return f.raise(kind, code) }
+  f.with_restart(
+    restart,
+    only_if: [body.Condition(:detail, :equal, :constant(count - 1))],
+    (edit g) => { raise_inside(edit g, restart, count - 1, kind, code) },
+  )
+}
+
+test "a restart for each of 100 reason codes doesn't compile to thousands of tests" {
+  var job = with_reason_codes(100, 5000)
+  while job.run_for(1000, (_, _) => panic("there's no host")) is none { job.accelerator.rest = 0 }
+  expect job.state == :finished(5000)
+
+  // The interpreter makes at most 100 for a record.
+  compiled = job.accelerator.plan else panic("it's compiled by now")
+  expect compiled.code.ops.count(op => op.comparison() is not none) <= 100
+}
