@@ -38,6 +38,11 @@ pub data Edge {
   count: Int = 0,
 }
 
+// Compiled code tries a node's edges in turn, and tests each one's guards afresh. With more tests
+// than this it's slower than the interpreter, and the time to audit it grows as their square or
+// worse.
+const max_tests = 64
+
 // Only one of a node's edges applies at a time. If it has an action, its first is for success.
 // Every cycle of edges passes through the top of a loop.
 pub data Node {
@@ -45,6 +50,11 @@ pub data Node {
   action: Action? = none,
   edges: List<Edge> = [],
   is_loop_top: Bool = false,
+}
+
+// Whether it has at most `max_tests` edges, and they have at most that many guards in all.
+spec fn Node.is_small(self) -> Bool {
+  @edges.size <= max_tests and every edge in @edges { edge.guards.size * @edges.size <= max_tests }
 }
 
 pub type Graph { nodes: Map<Position, Node> = Map(), pub readonly rules: ProofOnly<Rules> }
@@ -61,6 +71,8 @@ pub type Graph { nodes: Map<Position, Node> = Map(), pub readonly rules: ProofOn
           and edge.is_faithful(@rules, here, node.action, @nodes.key_at(edge.to))
       }
   }
+  // However many conditions or kinds of error a job has, each instruction's record stays small.
+  claim every id in 0..@nodes.size { @nodes.value_at(id).is_small() }
 
 pub fn Graph.new(rules: ProofOnly<Rules>) -> Graph {
   proved require rules.program.is_valid()
