@@ -120,6 +120,9 @@ instructions or over about a thousand frames, registers and globals, one whose b
 predicted, and a job that's run in slices of under a few thousand instructions. In bench/shapes.stet
 those take at most a tenth longer than in the interpreter alone, and up to 2 MB more memory.
 
+For one instruction, at most 64 kinds of error or 64 tests of restarts' conditions are compiled. The
+interpreter deals with any other cases, so a job that often meets those gains nothing either.
+
 In the interpreter, finding a handler or a restart takes time in proportion to the number of frames
 that are passed.
 

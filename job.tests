@@ -354,7 +354,7 @@ test "compiled code tells a division by zero from an overflow of the same divisi
 
 // Each record raises an error with one of `count` codes as its detail. A handler skips it, by the
 // restart for that code.
-fn with_reason_codes(count: Int, records: Int) -> Job {
+fn with_reason_codes(count: u8, records: Int) -> Job {
   var builder = Builder()
   (rejected, skip) = (builder.error_kind("rejected"), builder.restart("skip"))
   handler = builder.handler("handler", [], (edit f, _) => f.choose_if_offered(skip))
@@ -363,7 +363,7 @@ fn with_reason_codes(count: Int, records: Int) -> Job {
     f.with_handler(handler, (edit night) => {
       night.repeat_while(number, :less, records, (edit pass) => {
         pass.compute(number, number, :add, 1)
-        pass.compute(code, number, :remainder, count)
+        pass.compute(code, number, :remainder, Int(count))
         raise_inside(edit pass, skip, count, rejected, code)
       })
     })
@@ -374,7 +374,7 @@ fn with_reason_codes(count: Int, records: Int) -> Job {
   Job(builder.build(main))
 }
 
-fn raise_inside(edit f: Body, restart: Restart, count: Int, kind: ErrorKind, code: Register)
+fn raise_inside(edit f: Body, restart: Restart, count: u8, kind: ErrorKind, code: Register)
     fails body.BuildError {
   if count == 0 { return f.raise(kind, code) }
   f.with_restart(

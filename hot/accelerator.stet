@@ -125,7 +125,10 @@ pub fn Accelerator.record(
   known = @graph.node(from).edges.size
   @graph.record(program, max_depth, from, numbers, to, Int(@watched is not none), seen)
   added = max(@graph.node(from).edges.size - known, 0)
-  add(edit @graph_size, edge_size * added)
+  for edge in @graph.node(from).edges.last_items(added) {
+    add(edit @graph_size, edge_size * (1 + edge.guards.size))
+  }
+
   @charge(edge_size * known)
 
   // A job that stays outside its plan for long has no code there, or the wrong constants.

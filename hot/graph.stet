@@ -101,7 +101,8 @@ pub fn Graph.visit(edit self, program: Program, take position: Position) -> Node
 }
 
 // Notes that an instruction took the job from one node, where its variables were `numbers`, to
-// another. `weight` is added to that edge's count.
+// another. `weight` is added to that edge's count. A new edge is left out if its node is full, and
+// compiled code then leaves that case to the interpreter.
 pub fn Graph.record(
   edit self,
   program: Program,
@@ -132,8 +133,14 @@ pub fn Graph.record(
   edit edges = @nodes.value_at(from).edges
   match edges.find_where(known => known.to == to and known.guards == edge.guards) {
     some(index) => edges[index].count = edges[index].count.saturating_add(weight)
-    none => edges.push(Edge { ..edge, count: weight })
+    none => if has_room(edges, edge) { edges.push(Edge { ..edge, count: weight }) }
   }
+}
+
+// Each edge gets an equal share of a node's tests.
+fn has_room(edges: [Edge], added: Edge) -> Bool {
+  share = max_tests / (edges.size + 1)
+  share > 0 and added.guards.size <= share and edges.all(edge => edge.guards.size <= share)
 }
 
 fn action_at(program: Program, here: Position) -> Action? {
