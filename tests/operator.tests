@@ -154,3 +154,29 @@ test "an offer is refused where this job has no such frame, or another restart t
   expect run_to_pause(edit job).option(other) is none
   expect job.choose(offer) fails Refusal.not_offered
 }
+
+test "an offer is refused by another job that's waiting at the same restart for another record" {
+  var first = report(5), second = report(5)
+  offer = named(first.pause([1]), "use value")
+  pause = second.pause([3])
+  expect second.job.choose(offer, 7) fails Refusal.not_offered
+  expect second.pause([]) == pause
+}
+
+// Its only restart has this name.
+fn offering(name: Str) -> Job {
+  var builder = Builder()
+  (failure, restart) = (builder.error_kind("failure"), builder.restart(name))
+  main = builder.function("main", ["a"], (edit f) => {
+    f.with_restart(restart, (edit block) => block.raise(failure, block.parameter(0)))
+  })
+
+  Job(builder.build(main), [0])
+}
+
+test "an offer isn't taken for another program's restart that's in the same place" {
+  var cautious = offering("skip the record"), drastic = offering("close the account")
+  offer = run_to_pause(edit cautious).options[0]
+  _ = run_to_pause(edit drastic)
+  expect drastic.choose(offer) fails Refusal.not_offered
+}
