@@ -146,8 +146,9 @@ compiled loops alike:
   pass. If there's none, the handler just goes on.
 - A Pause has exactly the restarts that are active and whose conditions pass, from the innermost
   outward, and the job's errors, frames, registers and globals as they are.
-- An operator's choice is accepted exactly if it's one of those, is from this pause, and has a value
-  just when it needs one. Refusing a choice changes nothing, and nor does running a paused job.
+- An operator's choice is accepted exactly if it's one of those, has this pause's number and
+  fingerprint, and has a value just when it needs one. Refusing a choice changes nothing, and nor
+  does running a paused job.
 - A choice discards just the frames above the restart's, and changes no register but its value's.
 - `Job`, `run_for` and `choose` can't panic, even while a loop is being compiled, with two
   exceptions: a host's error kind that this program doesn't have, and a job's 2^56th pause.
@@ -189,7 +190,9 @@ builder's is only caught when it's out of range: building then fails, and a job 
   `resume_at` in the right places, and keeps each function's tables in the program.
 - That the reference is what the spec means.
 - That compiled code passes its audit, and that long loops do get compiled.
-- The names in an Offer, `Pause.option`, and how a Pause is printed.
+- That another job's offer is refused. The fingerprint is a hash of the errors, calls and values
+  that a pause shows, so two jobs that show the same ones do accept each other's offers.
+- An Offer's `function`, `Pause.option`, and how a Pause is printed.
 
 Thousands of random jobs, with every kind of instruction, are compared with a plain model that
 shares no code with the machine or its builder. They have to match on every host call, pause and

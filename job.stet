@@ -13,7 +13,7 @@ import ./hot/position { Position }
 import ./interpreter { Calls, Reply }
 import ./offers { Scene }
 import ./reference { Rules, Snapshot, Stage }
-import ./report { Offer, Pause }
+import ./report { Offer, Pause, PauseId }
 import ./stack { Frame, Place, Stack }
 
 pub type Job {
@@ -166,7 +166,8 @@ pub fn Job.run_for<E>(
 }
 
 // Ends a pause by one of its options, so that the next run carries on from that restart. An offer
-// from an earlier pause is refused, since it was made about another error.
+// from an earlier pause is refused, since it was made about another error. So is another job's,
+// unless that job shows the very same errors, calls and values.
 pub fn Job.choose(edit self, offer: Offer, value: Int? = none) fails Refusal {
   claim never panics
   claim succeeds == (old self).accepts(offer, value)
@@ -178,12 +179,15 @@ pub fn Job.choose(edit self, offer: Offer, value: Int? = none) fails Refusal {
 
   :paused(fault) = @state else fail Refusal.not_paused
   scene = @scene(fault, @stack.frames.size)
-  if offer.pause_number != @pause_count or not scene.is_offered(offer.place) {
+  if offer.pause != @pause_id(fault) or not scene.is_offered(offer.place) {
     fail Refusal.not_offered
   }
 
   scope = @restart_scope(offer.place)
-  if scope.restart != offer.restart { fail Refusal.not_offered }
+  if scope.restart != offer.restart or @program.restarts[scope.restart.number].name != offer.name {
+    fail Refusal.not_offered
+  }
+
   if scope.into is not none and value is none { fail Refusal.needs_value }
   if scope.into is none and value is not none { fail Refusal.takes_no_value }
 
@@ -482,17 +486,26 @@ fn Job.scene(self, fault: Fault, depth: Size) -> Scene {
   }
 }
 
+fn Job.pause_id(self, fault: Fault) -> PauseId {
+  proved require @state == :paused(fault)
+  claim never panics
+  claim result.number == @pause_count
+
+  scene = @scene(fault, @stack.frames.size)
+  PauseId { number: @pause_count, fingerprint: report.fingerprint(scene, @inquiries) }
+}
+
 fn Job.describe(self, fault: Fault) -> Pause {
   proved require @state == :paused(fault)
   claim never panics
   claim @is_shown_by(result)
 
-  scene = @scene(fault, @stack.frames.size)
+  (scene, id) = (@scene(fault, @stack.frames.size), @pause_id(fault))
   Pause {
     error: report.describe_error(@program, fault),
     while_handling: @inquiries.reversed()
       .map(inquiry => report.describe_error(@program, @fault_of(inquiry))),
-    options: scene.offers().map(place => report.describe_offer(scene, place, @pause_count)),
+    options: scene.offers().map(place => report.describe_offer(scene, place, id)),
     frames: @stack.frames.reversed()
       .map(frame => report.describe_frame(@program, @stack.values, frame)),
     globals: report.named(@program.global_names, @globals),

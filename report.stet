@@ -1,6 +1,9 @@
 // What an operator is told about a job that's waiting.
 
+import fnv
+import splitmix
 import ./bytecode { ErrorKind, Fault, Program, Restart }
+import ./handlers { Inquiry }
 import ./offers { Scene }
 import ./stack { Frame, Place }
 
@@ -23,10 +26,46 @@ pub type Offer {
   pub readonly function: Text,
   pub readonly discards: Size,
   internal place: Place,
-  internal pause_number: Size,
+  internal pause: PauseId,
 }
 
 Offer is Equal
+
+// `number` counts one job's pauses. A job has nothing unique to go by, so `fingerprint` tells them
+// from another job's by what they show.
+internal data PauseId { number: Size, fingerprint: u64 }
+
+// Returns a hash of a paused job's errors, calls and values, with their names.
+internal fn fingerprint(scene: Scene, inquiries: [Inquiry]) -> u64 {
+  proved require scene.is_whole(), scene.program.has_kind(scene.fault.kind)
+  proved require every inquiry in inquiries { inquiry.fits(scene.program, scene.frames) }
+  claim never panics
+
+  program = scene.program
+  var hash = Hash {}
+  hash.add(program.error_names[scene.fault.kind.code], scene.fault.detail)
+  for inquiry in inquiries {
+    hash.add(
+      program.error_names[inquiry.kind.code],
+      inquiry.fault(scene.frames, scene.values).detail,
+    )
+  }
+
+  for frame in scene.frames {
+    routine = program.routines[frame.routine]
+    hash.add(routine.name, frame.next)
+    for slot, name in routine.register_names { hash.add(name, scene.values[frame.base + slot]) }
+  }
+
+  for number, name in program.global_names { hash.add(name, scene.globals[number]) }
+  hash.state
+}
+
+data Hash { state: u64 = 0 }
+
+fn Hash.add(edit self, name: Str, number: Int) {
+  @state = splitmix.mix(fnv.hash_64(name, earlier: @state) ^ u64.wrap(number))
+}
 
 pub data ErrorReport { kind: ErrorKind, name: Text, detail: Int }
 
@@ -38,7 +77,7 @@ pub fn Pause.option(self, restart: Restart) -> Offer? {
   @options.first_where(offer => offer.restart == restart)
 }
 
-internal fn describe_offer(scene: Scene, place: Place, pause_number: Size) -> Offer {
+internal fn describe_offer(scene: Scene, place: Place, pause: PauseId) -> Offer {
   proved require scene.is_whole(), scene.allows(place)
   claim never panics
 
@@ -51,7 +90,7 @@ internal fn describe_offer(scene: Scene, place: Place, pause_number: Size) -> Of
     function: scene.program.routines[scene.frames[place.frame].routine].name,
     discards: scene.frames.size - 1 - place.frame,
     place,
-    pause_number,
+    pause,
   }
 }
 

@@ -107,8 +107,9 @@ spec fn Job.has_options(self, fault: Fault, options: [Offer]) -> Bool {
 
 spec fn Job.accepts(self, offer: Offer, value: Int?) -> Bool {
   @state is :paused(fault)
-    and offer.pause_number == @pause_count
+    and offer.pause == @pause_id(fault)
     and @scene(fault, @stack.frames.size).allows_as(offer.place, offer.restart)
+    and @program.restarts.get(offer.restart.number)?.name == offer.name
     and (@restart_scope(offer.place).into is none) == (value is none)
 }
 
