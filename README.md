@@ -149,6 +149,7 @@ compiled loops alike:
 - An operator's choice is accepted exactly if it's one of those, has this pause's number and
   fingerprint, and has a value just when it needs one. Refusing a choice changes nothing, and nor
   does running a paused job.
+- No two of a job's pauses have the same number, so a late choice is never taken for the next error.
 - A choice discards just the frames above the restart's, and changes no register but its value's.
 - `Job`, `run_for` and `choose` can't panic, even while a loop is being compiled, with two
   exceptions: a host's error kind that this program doesn't have, and a job's 2^56th pause.

@@ -177,6 +177,11 @@ pub fn Job.choose(edit self, offer: Offer, value: Int? = none) fails Refusal {
     identical(self, old self)
   }
 
+  // The same job goes on, and its next pause will have a new number.
+  claim if succeeds {
+    @rules() == (old self).rules() and @choice_count() == (old self).choice_count() + 1
+  }
+
   :paused(fault) = @state else fail Refusal.not_paused
   scene = @scene(fault, @stack.frames.size)
   if offer.pause != @pause_id(fault) or not scene.is_offered(offer.place) {

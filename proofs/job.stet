@@ -10,13 +10,23 @@ spec fn Job.snapshot(self) -> Snapshot {
 
 spec fn Job.stage(self) -> Stage { Stage { job: @snapshot(), calls: @calls } }
 
+// How many of its pauses have ended. Only `choose` changes this, and it adds one, so no two pauses
+// have the same number.
+spec fn Job.choice_count(self) -> Int {
+  @pause_count - (if @state is :paused(_) { 1 } else { 0 })
+}
+
+spec fn Job.is_same_run(self, before: Job) -> Bool {
+  @rules() == before.rules() and @choice_count() == before.choice_count()
+}
+
 // Whether this is where the reference says that `before` is after `count` more instructions.
 spec fn Job.follows(self, before: Job, count: Int) -> Bool {
-  @rules() == before.rules() and @rules().leads(before.stage(), count, @stage())
+  @is_same_run(before) and @rules().leads(before.stage(), count, @stage())
 }
 
 spec fn Job.has_followed(self, before: Job) -> Bool {
-  @rules() == before.rules() and @rules().reaches(before.stage(), @stage())
+  @is_same_run(before) and @rules().reaches(before.stage(), @stage())
 }
 
 // Whether the job is about to run its main function with these arguments, and all else is 0.
@@ -38,9 +48,7 @@ spec fn Job.is_at(self, node: NodeId) -> Bool {
 }
 
 spec fn Job.has_same_course(self, before: Job) -> Bool {
-  @rules() == before.rules()
-    and @calls == before.calls
-    and identical(@accelerator, before.accelerator)
+  @is_same_run(before) and @calls == before.calls and identical(@accelerator, before.accelerator)
 }
 
 // Whether an error has gone to the innermost handler that's left to ask, which runs on

@@ -93,6 +93,14 @@ test "a second operator's late choice doesn't apply to the next error" {
   expect sample.job.choose(skip) fails Refusal.not_offered
 }
 
+test "nor does it apply when a retry fails in just the same way" {
+  var sample = report(5)
+  pause = sample.pause([3])
+  sample.job.choose(named(pause, "retry"))
+  expect "{sample.pause([3])}" == "{pause}"
+  expect sample.job.choose(named(pause, "skip")) fails Refusal.not_offered
+}
+
 // The error comes just before a restart's block, inside it, or just after a call that had one.
 fn raising_at(position: Int) -> Job {
   var builder = Builder()
