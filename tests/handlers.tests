@@ -155,3 +155,20 @@ test "a handler has room to run when the calls are too deep" {
   var job = Job(builder.build(main), max_depth: 50)
   expect job.run((_, _) => panic("there are no host functions")) == :finished(50)
 }
+
+test "a handler gets the innermost restart of a name, though it was named in two places" {
+  var kit = Kit()
+  (handler, outer, failure) = (kit.handler(0, :use(42)), kit.use_value, kit.failure)
+  inner = kit.builder.restart("use value", takes_value: true)
+  main = kit.builder.function("main", [], (edit f) => {
+    value = f.register("value")
+    f.with_handler(handler, (edit night) => night.with_restart(outer, into: value, (edit batch) => {
+      batch.with_restart(inner, into: value, (edit record) => record.raise(failure, value))
+      batch.compute(value, value, :add, 100)
+    }))
+
+    f.return_value(value)
+  })
+
+  expect kit.run(main).outcome == :finished(142)
+}
