@@ -21,6 +21,12 @@ pub fn Builder.error_kind(edit self, name: Str) -> ErrorKind {
 
 // Names a way to recover. Each function that supports it says how, with `Body.with_restart`.
 pub fn Builder.restart(edit self, name: Str, takes_value: Bool = false) -> Restart {
+  // The machine compares handles, so each has to stand for one name, and each name have one handle.
+  claim (old @program.restarts).is_prefix_of(@program.restarts)
+  claim result.number < @program.restarts.size and every number, known in @program.restarts {
+    (number == result.number) == (known.name == name and known.takes_value == takes_value)
+  }
+
   @program.restarts.push(RestartSignature { name, takes_value })
   Restart { number: u32(@program.restarts.size - 1) }
 }
