@@ -33,6 +33,8 @@
   paused, and the host can read its state and drop it.
 - A handler chooses among the restarts that were active at its error, and not its own. If several
   with that name are offered, it gets the innermost. An operator can choose any of them.
+- Asking a builder twice for a restart of one name gives the same restart, unless only one of the
+  two takes a value. Error kinds, globals and functions are new each time, whatever their names.
 - When a handler fails, the options are for the new error. They include the first failing frame's
   restarts, if their conditions pass for the new error.
 - Conditions are read when a choice is made or the options are listed, so they see what handlers

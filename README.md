@@ -157,7 +157,8 @@ compiled loops alike:
 
 Of the builder, it's proved that `with_restart` and `with_handler` add no instructions, and that
 each lists its block after the inner ones, with just that block's instructions and the conditions
-that it was given.
+that it was given. It's also proved that a restart's name always gives the same restart, except that
+one that takes a value differs from one that doesn't.
 
 ### Where the proofs stop
 

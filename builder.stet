@@ -8,6 +8,9 @@ import ./bytecode {
 
 // `undefined` has the functions that have been declared and still need a body.
 pub type Builder { program: Program, undefined: Set<u32> }
+  claim every later, signature in @program.restarts {
+    every earlier in 0..later { @program.restarts[earlier] != signature }
+  }
 
 // The registers in which a handler receives its error. `kind` can be compared with an ErrorKind.
 pub data ErrorRegisters { kind: Register, detail: Register }
@@ -19,7 +22,8 @@ pub fn Builder.error_kind(edit self, name: Str) -> ErrorKind {
   ErrorKind { code: u32(@program.error_names.size - 1) }
 }
 
-// Names a way to recover. Each function that supports it says how, with `Body.with_restart`.
+// Names a way to recover. Each function that supports it says how, with `Body.with_restart`. The
+// same name gives the same restart, unless only one of the two takes a value.
 pub fn Builder.restart(edit self, name: Str, takes_value: Bool = false) -> Restart {
   // The machine compares handles, so each has to stand for one name, and each name have one handle.
   claim (old @program.restarts).is_prefix_of(@program.restarts)
@@ -27,7 +31,9 @@ pub fn Builder.restart(edit self, name: Str, takes_value: Bool = false) -> Resta
     (number == result.number) == (known.name == name and known.takes_value == takes_value)
   }
 
-  @program.restarts.push(RestartSignature { name, takes_value })
+  signature = RestartSignature { name, takes_value }
+  if @program.restarts.find(signature) is some(number) { return Restart { number: u32(number) } }
+  @program.restarts.push(signature)
   Restart { number: u32(@program.restarts.size - 1) }
 }
 
