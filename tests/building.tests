@@ -31,6 +31,20 @@ test "a register can't be used by another function" {
   ) fails BuildError.foreign_handle("second")
 }
 
+test "nor can one from a function that was refused" {
+  var builder = Builder(), leaked = List<Register>()
+  expect builder.function("first", ["a"], (edit f) => {
+    leaked.push(f.parameter(0))
+    f.jump(f.label())
+  }) fails BuildError.label_not_placed("first")
+
+  expect builder.function(
+    "second",
+    ["b"],
+    (edit f) => f.return_value(leaked[0]),
+  ) fails BuildError.foreign_handle("second")
+}
+
 test "what this builder doesn't have is refused" {
   var other = Builder(), builder = Builder()
   kind = other.error_kind("theirs")
