@@ -1,4 +1,4 @@
-import restarts { BuildError, Builder, Register }
+import restarts { Body, BuildError, Builder, Label, Register }
 
 test "a function has at most 256 registers" {
   var builder = Builder()
@@ -43,6 +43,41 @@ test "nor can one from a function that was refused" {
     ["b"],
     (edit f) => f.return_value(leaked[0]),
   ) fails BuildError.foreign_handle("second")
+}
+
+// How a body is added, and whether its writer gives up at the end.
+data Attempt { way: Way, gives_up: Bool }
+type Way = function | handler | definition
+data GaveUp {}
+
+data Leaks { registers: List<Register> = [], labels: List<Label> = [] }
+
+fn Leaks.write(edit self, edit f: Body, gives_up: Bool) {
+  (register, label) = (f.register("own"), f.label())
+  f.place(label)
+  for earlier in @registers {
+    expect f.set(register, earlier) fails BuildError.foreign_handle(_)
+  }
+
+  for earlier in @labels { expect f.jump(earlier) fails BuildError.foreign_handle(_) }
+  @registers.push(register)
+  @labels.push(label)
+  if gives_up { fail GaveUp {} }
+}
+
+test "no body accepts a register or a label of any earlier one" (attempts: List<Attempt>) {
+  var builder = Builder(), leaks = Leaks {}
+  var declared = builder.declare("declared", [])
+  for Attempt { way, gives_up } in attempts {
+    match way {
+      :function => _ = builder.function("function", [], (edit f) => leaks.write(edit f, gives_up))
+      :handler => _ = builder.handler("handler", [], (edit f, _) => leaks.write(edit f, gives_up))
+      :definition => {
+        builder.define(declared, (edit f) => leaks.write(edit f, gives_up))
+        declared = builder.declare("declared", [])
+      }
+    } catch GaveUp(_) {}
+  }
 }
 
 test "what this builder doesn't have is refused" {
