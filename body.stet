@@ -92,11 +92,12 @@ pub type Body {
 // A finished function. Its code and arguments go at the ends of the program's.
 internal data Assembled { routine: Routine, code: List<Op>, arguments: List<Slot> }
 
-internal fn Body.new(program: Program, owner: u32) -> Body {
+// `owner` marks its registers and labels, and has to differ from every earlier body's.
+internal fn Body.new(program: Program, function: Function, owner: u32) -> Body {
   Body {
     program,
     owner,
-    routine: Routine { ..program.routines[owner], entry: u32(program.code.size) },
+    routine: Routine { ..program.routines[function.number], entry: u32(program.code.size) },
   }
 }
 

@@ -6,8 +6,9 @@ import ./bytecode {
   RestartSignature, Routine, VerifiedProgram,
 }
 
-// `undefined` has the functions that have been declared and still need a body.
-pub type Builder { program: Program, undefined: Set<u32> }
+// `undefined` has the functions that have been declared and still need a body. `body_count`
+// includes the bodies that were refused, so that each has its own number.
+pub type Builder { program: Program, undefined: Set<u32>, body_count: u32 = 0 }
   claim every later, signature in @program.restarts {
     every earlier in 0..later { @program.restarts[earlier] != signature }
   }
@@ -108,7 +109,8 @@ pub fn Builder.define<E>(edit self, function: Function, write: fn(edit Body) fai
     fail BuildError.defined_twice(@program.routines[function.number].name)
   }
 
-  var body = Body.new(@program, function.number)
+  @body_count += 1
+  var body = Body.new(@program, function, owner: @body_count)
   write(edit body)
   assembled = body.assemble()
 
