@@ -175,3 +175,14 @@ test "a handler is given one value for each parameter" {
     (edit f) => f.with_handler(handler, (edit _) => {}),
   ) fails BuildError.wrong_argument_count("main", "handler")
 }
+
+test "a function is refused if its writer carries on after a restart's block has failed" {
+  var builder = Builder()
+  (failure, skip) = (builder.error_kind("failure"), builder.restart("skip"))
+  expect builder.function("main", ["a"], (edit f) => {
+    f.with_restart(skip, (edit block) => {
+      block.raise(failure, block.parameter(0))
+      fail GaveUp {}
+    }) catch GaveUp(_) {}
+  }) fails _
+}
