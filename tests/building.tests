@@ -186,3 +186,36 @@ test "a function is refused if its writer carries on after a restart's block has
     }) catch GaveUp(_) {}
   }) fails _
 }
+
+type Block = when | repeat_while | with_restart | with_handler
+
+test "a function is built exactly if all of its blocks were finished" (
+  blocks: List<(Block, Bool)>,
+) {
+  var builder = Builder()
+  (skip, handler) = (builder.restart("skip"), builder.handler("handler", [], (edit _, _) => {}))
+  is_built = {
+    _ = builder.function("main", ["a"], (edit f) => {
+      a = f.parameter(0)
+      for (block, gives_up) in blocks {
+        match block {
+          :when => f.when(a, :less, 0, (edit g) => write_some(edit g, gives_up))
+          :repeat_while => f.repeat_while(a, :less, 0, (edit g) => write_some(edit g, gives_up))
+          :with_restart => f.with_restart(skip, (edit g) => write_some(edit g, gives_up))
+          :with_handler => f.with_handler(handler, (edit g) => write_some(edit g, gives_up))
+        } catch GaveUp(_) {}
+      }
+    })
+
+    true
+  } catch _ {
+    false
+  }
+
+  expect is_built == blocks.all(((_, gives_up)) => not gives_up)
+}
+
+fn write_some(edit f: Body, gives_up: Bool) {
+  f.set(f.parameter(0), 1)
+  if gives_up { fail GaveUp {} }
+}
