@@ -41,3 +41,4 @@
   have stored in globals.
 - A restart undoes nothing: globals, and whatever the host has done, stay as they are.
 - A jump or a return out of a block ends its restarts and handlers, and a jump into one starts them.
+- If a block's writer fails, the builder refuses its whole function, even if that failure is caught.

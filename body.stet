@@ -17,6 +17,7 @@ pub type BuildError =
   | not_defined(Text)
   | defined_twice(Text)
   | foreign_handle(Text)
+  | unfinished_block(Text)
 
 BuildError is Shown {
   fn text(self) -> Text {
@@ -29,6 +30,7 @@ BuildError is Shown {
       :not_defined(name) => "{name} is declared but has no body"
       :defined_twice(name) => "{name} already has a body"
       :foreign_handle(name) => "{name} uses something from another function or another builder"
+      :unfinished_block(name) => "{name} has a block whose writer failed"
     }
   }
 }
@@ -87,6 +89,7 @@ pub type Body {
   // The `resume_at` that was given for each of the routine's restarts.
   resume_labels: List<Label?> = [],
   arguments: List<Slot> = [],
+  has_unfinished_block: Bool = false,
 }
 
 // A finished function. Its code and arguments go at the ends of the program's.
@@ -223,7 +226,7 @@ pub fn Body.when<E>(
 ) fails E | BuildError {
   end = @label()
   @jump_if(left, comparison.opposite, right, end)
-  write(edit self)
+  @write_block(write)
   @place(end)
 }
 
@@ -240,7 +243,7 @@ pub fn Body.repeat_while<E>(
   // With the test at the bottom, each pass takes one jump.
   @jump(test)
   @place(top)
-  write(edit self)
+  @write_block(write)
   @place(test)
   @jump_if(left, comparison, right, top)
 }
@@ -293,7 +296,7 @@ pub fn Body.with_restart<E>(
   tests = only_if.map(condition => @test_of(condition))
 
   start = @next_address()
-  write(edit self)
+  @write_block(write)
 
   span = Span { start, end: @next_address() }
   @routine.restarts.push(RestartScope {
@@ -329,7 +332,7 @@ pub fn Body.with_handler<E>(
   for kind in errors { @check_error_kind(kind) }
 
   start = @next_address()
-  write(edit self)
+  @write_block(write)
 
   span = Span { start, end: @next_address() }
   @routine.handlers.push(HandlerScope { span, handler, errors: errors.list(), arguments: slots })
@@ -358,6 +361,7 @@ internal fn Body.assemble(self) -> Assembled {
       }
   }
 
+  if @has_unfinished_block { fail BuildError.unfinished_block(@routine.name) }
   size = u16(@routine.register_count())
   var code = @drafts.map(draft => match draft {
     :ready(op) => op
@@ -398,6 +402,15 @@ fn branch_on_constant(left: Slot, comparison: Comparison, right: Int, to: Addres
     :at_most => :jump_if_at_most_constant(left, to, right)
     :greater => :jump_if_greater_constant(left, to, right)
     :at_least => :jump_if_at_least_constant(left, to, right)
+  }
+}
+
+// A block that fails leaves its instructions behind, without the restart, handler or jump that was
+// to go around them. So the function can't be used, even if its writer catches the failure.
+fn Body.write_block<E>(edit self, write: fn(edit Body) fails E | BuildError) fails E | BuildError {
+  write(edit self) catch mistake {
+    @has_unfinished_block = true
+    fail mistake
   }
 }
 

@@ -184,7 +184,7 @@ test "a function is refused if its writer carries on after a restart's block has
       block.raise(failure, block.parameter(0))
       fail GaveUp {}
     }) catch GaveUp(_) {}
-  }) fails _
+  }) fails BuildError.unfinished_block("main")
 }
 
 type Block = when | repeat_while | with_restart | with_handler
@@ -208,7 +208,8 @@ test "a function is built exactly if all of its blocks were finished" (
     })
 
     true
-  } catch _ {
+  } catch BuildError(mistake) {
+    expect mistake == :unfinished_block("main")
     false
   }
 
