@@ -38,3 +38,8 @@ test "the job goes on waiting through mistakes, until the input ends" {
 
     """
 }
+
+test "a line that's far too long is only a mistake" {
+  (code, output) = run_demo("{"x".repeat(2000)}\n2\n")
+  expect code == 0 and output.ends_with("The total is 100,997.\n")
+}
