@@ -43,3 +43,9 @@ test "a line that's far too long is only a mistake" {
   (code, output) = run_demo("{"x".repeat(2000)}\n2\n")
   expect code == 0 and output.ends_with("The total is 100,997.\n")
 }
+
+test "no line that isn't a choice ends the job" (pieces: List<(Text, u8)>) {
+  line = pieces.map(((text, times)) => text.replace("\n", "").repeat(times)).join("")
+  (code, output) = run_demo("?{line}\n2\n")
+  expect code == 0 and output.ends_with("The total is 100,997.\n")
+}
