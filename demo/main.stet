@@ -72,7 +72,12 @@ fn Report.read_amount(self, number: Int, count: Int) -> restarts.Reply {
 fn ask_operator(edit job: Job, pause: Pause) -> Bool {
   Console.print("{pause}")
   loop {
-    line = io.read_stdin_line(1000) else return false
+    typed = io.read_stdin_line(1000) catch io.Error { reason: :too_large, .. } {
+      Console.print("That line is too long.")
+      continue
+    }
+
+    line = typed else return false
     (position, value) = parse_choice(line, pause.options.size) else {
       Console.print("Type an option's number, and then its value if it takes one.")
       continue

@@ -44,8 +44,11 @@ test "a line that's far too long is only a mistake" {
   expect code == 0 and output.ends_with("The total is 100,997.\n")
 }
 
-test "no line that isn't a choice ends the job" (pieces: List<(Text, u8)>) {
-  line = pieces.map(((text, times)) => text.replace("\n", "").repeat(times)).join("")
+// This goes well past the longest line that's read.
+type LineSize = Int where 0 <= it <= 5000
+
+test "no line that isn't a choice ends the job" (text: Text, size: LineSize) {
+  line = text.replace("\n", "").first_bytes(size).pad_end(size)
   (code, output) = run_demo("?{line}\n2\n")
   expect code == 0 and output.ends_with("The total is 100,997.\n")
 }
