@@ -11,6 +11,15 @@
 - **What is a restart's condition?** Here it's a list of error kinds and of comparisons, and not a
   function, so working out the options can't fail, loop or change the job.
 - **Does a paused job have to outlive its process?** The spec doesn't say so, and it doesn't.
+- **Should a handler's own error hide the first error's options?** It does. If every restart lists
+  only `malformed` and the handler divides by zero, the job pauses with no option, and its work is
+  lost. The alternative is to also offer the restarts that passed for the errors being handled.
+- **Should each job have an id?** Two jobs that show the same errors, calls and values accept each
+  other's offers, as when one report fails on the first record of two files. To tell them apart, the
+  caller would have to name each job, or grant the package random numbers.
+- **Should each builder have one too?** Another builder's handle is taken for whatever has its
+  number, so a host's "malformed" can be handled as "blank". If nothing has that number, `run` and
+  `Job.global` panic, which loses the job. They could fail instead, and leave it as it was.
 
 ## Rules that must always hold
 

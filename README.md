@@ -118,13 +118,16 @@ million accounts, where it takes five calls and three host calls. That runs in a
 Some jobs gain little or nothing: a recursion that has no loop, a loop with thousands of
 instructions or over about a thousand frames, registers and globals, one whose branches can't be
 predicted, and a job that's run in slices of under a few thousand instructions. In bench/shapes.stet
-those take at most a tenth longer than in the interpreter alone, and up to 2 MB more memory.
+those take at most a tenth longer than in the interpreter alone, and up to 2 MB more memory. That
+isn't a bound: a loop that moved 200 registers on each pass and had hundreds of branches took twice
+as long in slices of 100,000, with 16 MB more, and one slice took 0.4 s.
 
 For one instruction, at most 64 kinds of error or 64 tests of restarts' conditions are compiled. The
 interpreter deals with any other cases, so a job that often meets those gains nothing either.
 
 In the interpreter, finding a handler or a restart takes time in proportion to the number of frames
-that are passed.
+that are passed. So if a handler in every frame asks for a restart that isn't offered, one error
+takes 0.2 s at 10,000 frames, and 20 s at 100,000.
 
 ## What's proved
 
@@ -190,6 +193,8 @@ builder's is only caught when it's out of range: building then fails, and a job 
 
 - That the builder turns each call into the right instructions, puts labels and a restart's
   `resume_at` in the right places, and keeps each function's tables in the program.
+- That it refuses another function's register or label, and a block whose writer failed.
+- That a host's failure comes out of `run` at once, and isn't retried.
 - That the reference is what the spec means.
 - That compiled code passes its audit, and that long loops do get compiled.
 - That another job's offer is refused. The fingerprint is a hash of the errors, calls and values
@@ -204,4 +209,5 @@ raises the machine's kinds of error. Those are run in the interpreter alone as w
 random sizes, and every frame, register and global has to match after each slice.
 
 Scripts run the report's 50 million records on both feeds, the demo's ten million, and an error a
-million calls deep. Speed is only measured, by the programs in bench/.
+million calls deep. Another adds the package to a new project, and releases the example above. Speed
+is only measured, by the programs in bench/.
