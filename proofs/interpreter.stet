@@ -238,6 +238,7 @@ proof fn follows_host(task: Task, now: Cursor, next: Cursor) {
         task.rules.leads(start, count + 1, Stage { job, calls: next.calls })
       }
     } by {
+      // The call and its reply are one of the reference's steps.
       unfold task.rules.is_step(before, Stage { job, calls: next.calls })
       goes_on(task.rules, start, count, before, Stage { job, calls: next.calls })
     }

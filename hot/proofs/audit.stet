@@ -469,6 +469,8 @@ pub proof fn enters(course: Course, node: NodeId, now: Mark) {
   claim course.reaches(now)
 
   (audit, world) = (course.audit(), World { cells: now.cells, result: 0, calls: now.calls })
+
+  // The audit has checked the way in at this node.
   has_entrance(audit, node)
   if audit.trace_at(node, []) is some(trace) {
     prove trace.terms.map(term => term.value_in(world)) == job.globals + job.values
@@ -508,6 +510,7 @@ pub proof fn rests(course: Course, now: Mark) {
   prove every call: HostCall {
     if course.code.is_next_call(now, call) { course.graph.rules.is_next_call(job, call) }
   } by {
+    // The audit has checked this op against the node's action.
     prove audit.checks_op(now.at)
     acts_alike(audit, now, now.calls + [call])
     graph.calls_host(course.graph, site.point, audit.stage(now), call)

@@ -399,6 +399,8 @@ proof fn repeats_choice(step: Step, action: Action?, edge: Edge, before: Stage, 
         slot.map(from => step.seen.before.job.read(:slot(from))),
         slot.map(from => before.job.read(:slot(from))),
       )
+
+      // Only one offer is the innermost, so it's the one that the interpreter took.
       prove every other: Place {
         if step.scene(seen).is_innermost(other, restart) { other == place }
       }
