@@ -122,8 +122,8 @@ those take at most a tenth longer than in the interpreter alone, and up to 2 MB 
 isn't a bound: a loop that moved 200 registers on each pass and had hundreds of branches took twice
 as long in slices of 100,000, with 16 MB more, and one slice took 0.4 s.
 
-For one instruction, at most 64 kinds of error or 64 tests of restarts' conditions are compiled. The
-interpreter deals with any other cases, so a job that often meets those gains nothing either.
+For one instruction, only a few dozen kinds of error or tests of restarts' conditions are compiled.
+The interpreter deals with any other cases, so a job that often meets those gains nothing either.
 
 In the interpreter, finding a handler or a restart takes time in proportion to the number of frames
 that are passed. So if a handler in every frame asks for a restart that isn't offered, one error
