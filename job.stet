@@ -505,6 +505,15 @@ fn Job.describe(self, fault: Fault) -> Pause {
   claim never panics
   claim @is_shown_by(result)
 
+  // A handler that fails takes nothing away: whatever it could have chosen, the operator can.
+  claim every inquiry in @inquiries {
+    every place: Place {
+      if @rules().scene(@snapshot(), inquiry).allows(place) {
+        any offer in result.options { offer.place == place }
+      }
+    }
+  }
+
   (scene, id) = (@scene(fault, @stack.frames.size), @pause_id(fault))
   Pause {
     error: report.describe_error(@program, fault),

@@ -98,6 +98,13 @@ spec fn Job.is_shown_by(self, pause: Pause) -> Bool {
     and report.are_named(pause.globals, @program.global_names, @globals, 0)
 }
 
+// Whether a restart was active at, and passes for, the error that paused the job or one that's
+// still being handled.
+spec fn Job.offers(self, fault: Fault, place: Place) -> Bool {
+  @scene(fault, @stack.frames.size).allows(place)
+    or any inquiry in @inquiries { @scene(@fault_of(inquiry), inquiry.depth).allows(place) }
+}
+
 // Whether these are all the restarts that may be chosen, from the innermost outward, and `choose`
 // would accept each of them.
 spec fn Job.has_options(self, fault: Fault, options: [Offer]) -> Bool {
@@ -106,7 +113,7 @@ spec fn Job.has_options(self, fault: Fault, options: [Offer]) -> Bool {
       and offer.discards == @stack.frames.size - 1 - offer.place.frame
   })
     and (every place: Place {
-      if @scene(fault, @stack.frames.size).allows(place) {
+      if @offers(fault, place) {
         any offer in options { offer.place == place }
       }
     })
@@ -116,7 +123,8 @@ spec fn Job.has_options(self, fault: Fault, options: [Offer]) -> Bool {
 spec fn Job.accepts(self, offer: Offer, value: Int?) -> Bool {
   @state is :paused(fault)
     and offer.pause == @pause_id(fault)
-    and @scene(fault, @stack.frames.size).allows_as(offer.place, offer.restart)
+    and @offers(fault, offer.place)
+    and @restart_scope(offer.place).restart == offer.restart
     and @program.restarts.get(offer.restart.number)?.name == offer.name
     and (@restart_scope(offer.place).into is none) == (value is none)
 }

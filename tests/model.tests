@@ -235,7 +235,13 @@ fn signal(script: Script, edit world: World, context: Context, kind: Int, detail
     _ = call(script, edit world, inner, "handler {handler}", script.handlers[handler], arguments)
   }
 
-  targets = offered(world, context.restarts, kind, detail)
+  // The restarts that were active at an earlier error are the first of those that are now.
+  var passing = Set.of(offered(world, context.restarts, kind, detail))
+  for error in context.raised {
+    passing.extend(offered(world, error.restarts, error.kind, error.detail))
+  }
+
+  targets = passing.keys().sorted().reversed()
   errors = [(kind, detail)] + context.raised.reversed().map(error => (error.kind, error.detail))
   view = View {
     errors: errors.map(((code, value)) => (Text(scripts.error_names[code]), value)),
