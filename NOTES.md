@@ -11,9 +11,6 @@
 - **What is a restart's condition?** Here it's a list of error kinds and of comparisons, and not a
   function, so working out the options can't fail, loop or change the job.
 - **Does a paused job have to outlive its process?** The spec doesn't say so, and it doesn't.
-- **Should a handler's own error hide the first error's options?** It does. If every restart lists
-  only `malformed` and the handler divides by zero, the job pauses with no option, and its work is
-  lost. The alternative is to also offer the restarts that passed for the errors being handled.
 - **Should each job have an id?** Two jobs that show the same errors, calls and values accept each
   other's offers, as when one report fails on the first record of two files. To tell them apart, the
   caller would have to name each job, or grant the package random numbers.
@@ -28,7 +25,10 @@
 2. Handlers are asked from the innermost outward, and none that applies is passed over.
 3. A handler never receives an error that it raised itself.
 4. Exactly the restarts that are still active and whose conditions pass are offered, and nobody can
-   choose another.
+   choose another. For a handler, they have to pass for the error that it was asked about. At a
+   pause, they may pass for the error that paused the job, or for any that's still being handled and
+   at which the restart was active. So a handler that fails never takes away an operator's way to
+   repair its error, so long as that restart's conditions still pass.
 5. If every handler declines, the job waits, and a choice that's refused leaves it waiting as it was.
 6. Declaring restarts doesn't slow the loop: a job runs the same instructions with or without them.
 7. Compiling a loop changes nothing but its speed: the host gets the same calls in the same order,
@@ -44,8 +44,6 @@
   with that name are offered, it gets the innermost. An operator can choose any of them.
 - Asking a builder twice for a restart of one name gives the same restart, unless only one of the
   two takes a value. Error kinds, globals and functions are new each time, whatever their names.
-- When a handler fails, the options are for the new error. They include the first failing frame's
-  restarts, if their conditions pass for the new error.
 - Conditions are read when a choice is made or the options are listed, so they see what handlers
   have stored in globals.
 - A restart undoes nothing: globals, and whatever the host has done, stay as they are.

@@ -89,6 +89,12 @@ everything else stay with the host, which is the program that runs the job.
 `errors`, the kinds that it's for, and `only_if`, a list of comparisons such as
 `Condition(:global(skipped), :less, :constant(100))`.
 
+If a handler fails and the job pauses, the operator can still repair the error that it was asked
+about. A restart is offered if its conditions all pass for one and the same error, whose detail they
+read: the one that paused the job, or one in `while_handling` at which the restart was active. It's
+listed once, however many it passes for. A handler gets only those that pass for the error that
+it was asked about.
+
 The machine raises `overflow`, `division_by_zero` and `too_deep` itself, and they're handled like any
 other error. `too_deep` is for a call past the job's `max_depth`, which is 10,000 unless you set it.
 
@@ -147,11 +153,13 @@ compiled loops alike:
 - No handler is asked while it's running, so none receives an error that it raised.
 - A handler's choice takes the innermost restart of that name that's active and whose conditions
   pass. If there's none, the handler just goes on.
-- A Pause has exactly the restarts that are active and whose conditions pass, from the innermost
-  outward, and the job's errors, frames, registers and globals as they are.
-- An operator's choice is accepted exactly if it's one of those, has this pause's number and
-  fingerprint, and has a value just when it needs one. Refusing a choice changes nothing, and nor
-  does running a paused job.
+- A Pause has exactly the restarts that were active at one of its errors and whose conditions pass
+  for that one, once each and from the innermost outward. That includes every restart that a handler
+  which failed could still choose. It has the job's errors, frames, registers and globals as they
+  are.
+- An operator's choice is accepted exactly if it's one of those restarts, has this pause's number
+  and fingerprint, and has a value just when it needs one. Refusing a choice changes nothing, and
+  nor does running a paused job.
 - No two of a job's pauses have the same number, so a late choice is never taken for the next error.
 - A choice discards just the frames above the restart's, and changes no register but its value's.
 - `Job`, `run_for` and `choose` can't panic, even while a loop is being compiled, with two

@@ -184,7 +184,7 @@ pub fn Job.choose(edit self, offer: Offer, value: Int? = none) fails Refusal {
 
   :paused(fault) = @state else fail Refusal.not_paused
   scene = @scene(fault, @stack.frames.size)
-  if offer.pause != @pause_id(fault) or not scene.is_offered(offer.place) {
+  if offer.pause != @pause_id(fault) or not scene.is_option(offer.place, @inquiries) {
     fail Refusal.not_offered
   }
 
@@ -519,7 +519,7 @@ fn Job.describe(self, fault: Fault) -> Pause {
     error: report.describe_error(@program, fault),
     while_handling: @inquiries.reversed()
       .map(inquiry => report.describe_error(@program, @fault_of(inquiry))),
-    options: scene.offers().map(place => report.describe_offer(scene, place, id)),
+    options: scene.options(@inquiries).map(place => report.describe_offer(scene, place, id)),
     frames: @stack.frames.reversed()
       .map(frame => report.describe_frame(@program, @stack.values, frame)),
     globals: report.named(@program.global_names, @globals),

@@ -4,6 +4,7 @@
 // once there's an error, so declaring it costs the job nothing.
 
 import ./bytecode { Comparison, Fault, Program, Reading, Restart, RestartScope, Test }
+import ./handlers { Inquiry }
 import ./stack { Frame, Place }
 
 // An error, and the job as it stands. The frames end with the one that failed.
@@ -22,13 +23,14 @@ internal spec fn Scene.is_whole(self) -> Bool {
     and every frame in @frames { frame.fits(@program) and frame.end(@program) <= @values.size }
 }
 
-// Returns the restarts that may be chosen, from the innermost outward.
-internal fn Scene.offers(self) -> List<Place> {
-  proved require @is_whole()
+// Returns the restarts that an operator may choose, from the innermost outward. `inquiries` has the
+// earlier errors that are still being handled.
+internal fn Scene.options(self, inquiries: [Inquiry]) -> List<Place> {
+  proved require @is_whole(), every inquiry in inquiries { inquiry.fits(@program, @frames) }
   claim never panics
-  claim every place in result { @allows(place) }
+  claim every place in result { @allows_operator(place, inquiries) }
   claim every place: Place {
-    if @allows(place) { result.has(place) }
+    if @allows_operator(place, inquiries) { result.has(place) }
   }
 
   claim every later in 1..result.size { result[later].is_outside(result[later - 1]) }
@@ -37,20 +39,35 @@ internal fn Scene.offers(self) -> List<Place> {
   for frame in reverse 0..@frames.size {
     for scope in 0..@scopes(frame).size {
       invariant every done: Place {
-        if @allows(done) and (done.frame > frame or (done.frame == frame and done.scope < scope)) {
+        if @allows_operator(done, inquiries)
+            and (done.frame > frame or (done.frame == frame and done.scope < scope)) {
           places.has(done)
         }
       }
 
       place = Place { frame, scope }
-      if @is_offered(place) { places.push(place) }
+      if @is_option(place, inquiries) { places.push(place) }
     }
   }
 
   places
 }
 
-// Returns the first of `offers` that's for this restart, without listing the others.
+internal fn Scene.is_option(self, place: Place, inquiries: [Inquiry]) -> Bool {
+  proved require @is_whole(), every inquiry in inquiries { inquiry.fits(@program, @frames) }
+  claim never panics
+  claim result == @allows_operator(place, inquiries)
+
+  @is_offered(place) or inquiries.any(inquiry => @earlier(inquiry).is_offered(place))
+}
+
+// Returns the scene of an error that's still being handled. The frames under its handler haven't
+// moved, so they show which restarts were active at it.
+fn Scene.earlier(self, inquiry: Inquiry) -> Scene {
+  Scene { ..self, fault: inquiry.fault(@frames, @values), frames: @frames[..inquiry.depth] }
+}
+
+// Returns where a handler of this error gets a restart, if it's offered.
 internal fn Scene.innermost(self, restart: Restart) -> Place? {
   proved require @is_whole()
   claim never panics
@@ -80,7 +97,7 @@ internal fn Scene.innermost(self, restart: Restart) -> Place? {
   none
 }
 
-internal fn Scene.is_offered(self, place: Place) -> Bool {
+fn Scene.is_offered(self, place: Place) -> Bool {
   proved require @is_whole()
   claim never panics
   claim result == @allows(place)
@@ -117,6 +134,10 @@ internal spec fn Scene.allows(self, place: Place) -> Bool {
   scope.span.start <= frame.next - 1 < scope.span.end
     and (scope.errors.size == 0 or any kind in scope.errors { kind == @fault.kind })
     and every test in scope.tests { @passes(frame, test) }
+}
+
+spec fn Scene.allows_operator(self, place: Place, inquiries: [Inquiry]) -> Bool {
+  @allows(place) or any inquiry in inquiries { @earlier(inquiry).allows(place) }
 }
 
 internal spec fn Scene.passes(self, frame: Frame, test: Test) -> Bool {

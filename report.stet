@@ -8,7 +8,8 @@ import ./offers { Scene }
 import ./stack { Frame, Place }
 
 // `while_handling` is empty unless a handler raised the error, and then has the errors that
-// handlers are still running for. It starts with the innermost, as `options` and `frames` do.
+// handlers are still running for. It starts with the innermost, as `options` and `frames` do. Each
+// option's conditions pass for `error` or for one of those.
 pub data Pause {
   error: ErrorReport,
   while_handling: List<ErrorReport>,
@@ -78,7 +79,8 @@ pub fn Pause.option(self, restart: Restart) -> Offer? {
 }
 
 internal fn describe_offer(scene: Scene, place: Place, pause: PauseId) -> Offer {
-  proved require scene.is_whole(), scene.allows(place)
+  proved require scene.is_whole(), place.frame < scene.frames.size
+  proved require place.scope < scene.scopes(place.frame).size
   claim never panics
 
   restart = scene.scopes(place.frame)[place.scope].restart
