@@ -18,6 +18,15 @@ const window = 2 * bytecode.max_registers
 // What the host answers to a call: a value, or an error to raise and its detail.
 pub type Reply = value(Int) | error(ErrorKind, Int)
 
+// A host's reply that was refused, because the job's program has no such kind of error.
+pub data ForeignErrorKind { kind: ErrorKind, detail: Int }
+
+ForeignErrorKind is Shown {
+  fn text(self) -> Text {
+    "the host replied with an error kind from another builder (detail {@detail})"
+  }
+}
+
 // The calls that the host has answered. They take no memory.
 internal type Calls = ProofOnly<List<HostCall>>
 

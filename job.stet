@@ -10,7 +10,7 @@ import ./hot/accelerator { Accelerator }
 import ./hot/graph { Move, NodeId }
 import ./hot/plan { Stop }
 import ./hot/position { Position }
-import ./interpreter { Calls, Reply }
+import ./interpreter { Calls, ForeignErrorKind, Reply }
 import ./offers { Scene }
 import ./reference { Rules, Snapshot, Stage }
 import ./report { Offer, Pause, PauseId }
@@ -98,7 +98,8 @@ pub fn Job.new(
 //
 // `host` answers the job's calls of host functions. If it fails, so does this, and the next run
 // makes that call again.
-pub fn Job.run<E>(edit self, host: fn(HostFunction, [Int]) -> Reply fails E) -> Outcome fails E {
+pub fn Job.run<E>(edit self, host: fn(HostFunction, [Int]) -> Reply fails E) -> Outcome
+    fails E | ForeignErrorKind {
   claim if succeeds {
     match result {
       :finished(value) => @state == :finished(value)
@@ -121,7 +122,7 @@ pub fn Job.run_for<E>(
   edit self,
   steps: Size,
   host: fn(HostFunction, [Int]) -> Reply fails E,
-) -> Outcome? fails E {
+) -> Outcome? fails E | ForeignErrorKind {
   claim if succeeds {
     match result {
       none => @state is :running

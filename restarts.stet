@@ -33,6 +33,7 @@ pub type ErrorKind = bytecode.ErrorKind
 pub type Job = job.Job
 pub type Depth = job.Depth
 pub type Reply = interpreter.Reply
+pub type ForeignErrorKind = interpreter.ForeignErrorKind
 pub type Outcome = job.Outcome
 pub type Pause = report.Pause
 pub type Offer = report.Offer

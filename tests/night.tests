@@ -1,8 +1,10 @@
 // The README's report on ten million records, with a handler that divides by zero.
 
 import restarts {
-  Body, Builder, Condition, ErrorKind, Handler, Job, Outcome, Pause, Restart, division_by_zero,
+  Body, Builder, Condition, ErrorKind, ForeignErrorKind, Handler, Job, Outcome, Pause, Reply,
+  Restart, division_by_zero,
 }
+import ./helpers { foreign_kind }
 
 const bad_record = 9_000_000
 const repairs: List<Text> = ["use value <value>, in add_up", "skip, in add_up"]
@@ -181,4 +183,36 @@ test "a handler can fail on every thousandth record, and each can be skipped" {
   }
 
   expect report.run(spacing: 1000) == :finished(9_990_000)
+}
+
+// Runs until the job stops, at once or in slices.
+fn Report.run_with(edit self, is_sliced: Bool, host: fn(Int) -> Reply) -> Outcome {
+  if not is_sliced { return @job.run((_, arguments) => host(arguments[0])) }
+  loop {
+    if @job.run_for(1_000_000, (_, arguments) => host(arguments[0])) is some(outcome) {
+      return outcome
+    }
+  }
+}
+
+// Record 3 is interpreted, and by the other one the loop has been compiled.
+test "another builder's error kind fails the run, and the next run makes that call again" {
+  (record, is_sliced) = (each(3, bad_record), each(false, true))
+  kind = foreign_kind(5)
+  var report = Report(:plain)
+  for _ in 0..2 {
+    expect report.run_with(is_sliced, number => if number == record {
+      :error(kind, number)
+    } else {
+      :value(1)
+    }) fails ForeignErrorKind { kind, detail: record }
+  }
+
+  var first: Int? = none
+  outcome = report.run_with(is_sliced, number => {
+    if first is none { first = number }
+    :value(1)
+  })
+
+  expect first == record and outcome == :finished(10_000_000)
 }
