@@ -148,7 +148,8 @@ fn compare_with_interpreter(seed: Int, slices: Int, edit reach: Reach) {
   for _ in 0..slices {
     fast.job.spur(edit rng)
     steps: Size = rng.between(1, 600)
-    expect fast.run_for(steps) == plain.run_for(steps)
+    event = fast.run_for(steps)
+    expect event == plain.run_for(steps)
     expect fast.host == plain.host and fast.job.state == plain.job.state
     expect not fast.job.accelerator.has_rejected
     if plain.job.state is not :running { break }
@@ -156,6 +157,7 @@ fn compare_with_interpreter(seed: Int, slices: Int, edit reach: Reach) {
     expect fast.job.numbers() == plain.job.numbers()
     if fast.job.accelerator.plan is some(compiled) {
       reach.add(fast.job.accelerator.graph, compiled)
+      reach.refused_replies += Int(event is :reply_refused)
     }
   }
 }
@@ -167,6 +169,7 @@ data Reach {
   nested_handlers: Int = 0,
   handlers_of_handlers: Int = 0,
   host_overflows: Int = 0,
+  refused_replies: Int = 0,
 }
 
 fn Reach.add(edit self, steps: Graph, compiled: Plan) {
@@ -201,7 +204,7 @@ test "so do many jobs, which between them use every kind of op and reach the har
   expect reach.plans > 10_000
   expect Kind.all.filter(kind => not reach.kinds.has(kind)) == []
   expect reach.nested_handlers > 500 and reach.handlers_of_handlers > 100
-  expect reach.host_overflows > 500
+  expect reach.host_overflows > 500 and reach.refused_replies > 500
 }
 
 // Unlike the interpreter, the model shares no code with the compiler, or with the builder.

@@ -9,9 +9,9 @@ data HostDown {}
 // out.
 fn next_reply(edit replies: List<Reply>) -> Reply { replies.pop() else fail HostDown {} }
 
-// A job can only panic if the host's error kind is from another builder, or at its 2^56th pause.
+// Whatever its host replies, a job can only panic at its 2^56th pause.
 internal fn Job.run_with(edit self, steps: Size, take replies: List<Reply>) -> Outcome? {
-  claim never panics except [interpreter.host_fault, one_more]
+  claim never panics except [one_more]
 
   @run_for(steps, (_, _) => next_reply(edit replies))
 }

@@ -2,7 +2,7 @@
 
 import random
 import restarts { Job, Offer, Pause, Refusal }
-import ./outside { HostDown, Outside }
+import ./outside { Outside }
 import ./samples { Sample }
 import ./scripts { Script }
 import ./tangles
@@ -16,7 +16,7 @@ fn pauses_of(script: Script, seed: u64) -> List<Waiting> {
     outcome = sample.job.run_for(
       200,
       (function, arguments) => sample.host.answer(function, arguments),
-    ) catch HostDown(_) {
+    ) catch _ {
       continue
     }
 

@@ -194,6 +194,10 @@ fn perform(script: Script, edit world: World, context: Context, statement: State
 
       match answer {
         :value(value) => return world.set(into, value)
+        :error(kind, _) if kind >= scripts.error_names.size => {
+          world.end_slice(:reply_refused)
+          world.count_instruction()
+        }
         :error(kind, detail) => signal(script, edit world, context, kind, detail)
       }
     }

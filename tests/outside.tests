@@ -13,6 +13,9 @@ pub fn Outside.answer(edit self, arguments: [Int]) -> Answer {
   draw = @draw()
   if draw % 997 == 0 { fail HostDown {} }
   number = number_from(draw >> 8)
+
+  // No Script has these kinds.
+  if draw % 499 == 0 { return :error([5, 6, 300][@draw() % 3], number) }
   if (draw >> 4) % @error_odds != 0 { return :value(number) }
 
   // The first three kinds are the machine's own.
@@ -40,7 +43,7 @@ pub fn number_from(draw: Int) -> Int {
 }
 
 // How one call of `run_for` ends.
-pub type Event = running | host_failed | paused(View) | finished(Int)
+pub type Event = running | host_failed | reply_refused | paused(View) | finished(Int)
 
 // What a pause shows. Each list but the globals starts with the innermost.
 pub data View {

@@ -1,9 +1,10 @@
 // Builds a Script for the machine, and runs it with an Outside.
 
 import restarts {
-  Body, Builder, Condition, ErrorKind, Function, Global, Handler, HostFunction, Job, Label, Pause,
-  Register, Reply, Restart, Term,
+  Body, Builder, Condition, ErrorKind, ForeignErrorKind, Function, Global, Handler, HostFunction,
+  Job, Label, Pause, Register, Reply, Restart, Term,
 }
+import ./helpers { foreign_kind }
 import ./outside { Event, HostDown, Log, Option, Outside, View }
 import ./scripts { Routine, Script, Side, Statement }
 
@@ -151,7 +152,7 @@ pub fn Host.answer(edit self, function: HostFunction, arguments: [Int]) -> Reply
   if @functions.find(function) != arguments.size { panic("the wrong host function was called") }
   match @outside.answer(arguments) {
     :value(value) => :value(value)
-    :error(kind, detail) => :error(@kinds[kind], detail)
+    :error(kind, detail) => :error(@kinds.get(kind) else foreign_kind(kind), detail)
   }
 }
 
@@ -160,8 +161,11 @@ pub fn Sample.run_for(edit self, steps: Size) -> Event {
   outcome = @job.run_for(
     steps,
     (function, arguments) => @host.answer(function, arguments),
-  ) catch HostDown(_) {
-    return :host_failed
+  ) catch failure {
+    return match failure {
+      HostDown(_) => :host_failed
+      ForeignErrorKind(_) => :reply_refused
+    }
   }
 
   match outcome {

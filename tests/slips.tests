@@ -1,8 +1,8 @@
-// Runs random jobs with and without a slip, which mustn't cost them any work.
+// Runs random jobs with and without a slip in their handlers, which mustn't cost them any work.
 
 import random
 import restarts { Pause }
-import ./outside { HostDown, Outside }
+import ./outside { Outside }
 import ./samples { Sample }
 import ./scripts { Routine, Script, Statement }
 import ./tangles
@@ -14,7 +14,7 @@ fn first_pause(script: Script, host: Outside, body: fn() -> List<Statement>) -> 
   outcome = sample.job.run_for(
     1000,
     (function, arguments) => sample.host.answer(function, arguments),
-  ) catch HostDown(_) {
+  ) catch _ {
     return none
   }
 
