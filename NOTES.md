@@ -35,6 +35,8 @@
    a pause shows the same frames and values, and `run_for` counts the same instructions.
 8. Short of filling the memory, nothing that a job does ends the process. What goes wrong in it is
    an error that waits for repair, and a loop that can't be compiled is left to the interpreter.
+9. No reply from a host ends the process or costs the job any work, whether or not its loop is
+   compiled.
 
 ## Other rules
 

@@ -98,6 +98,12 @@ it was asked about.
 The machine raises `overflow`, `division_by_zero` and `too_deep` itself, and they're handled like any
 other error. `too_deep` is for a call past the job's `max_depth`, which is 10,000 unless you set it.
 
+If the host fails, `run` and `run_for` pass its failure on. If it replies with an error kind that
+the program doesn't have, they fail with `ForeignErrorKind`, which has the kind and detail. Either
+way no handler is asked, the job stays as it was just before that call, and the next run makes the
+call again. A host that runs another job should catch that job's `ForeignErrorKind` and fail with a
+type of its own, if its caller has to tell the two apart.
+
 ## Speed
 
 Restarts and handlers compile to tables beside the code, which are only read once there's an error.
@@ -142,7 +148,8 @@ never runs, and the proofs take it as the meaning of a program. These hold in th
 compiled loops alike:
 
 - `run` and `run_for` do what the reference says, from where the job was. `run_for` runs exactly the
-  number of instructions that it's given, unless the job pauses or ends, or the host fails.
+  number of instructions that it's given, unless the job pauses or ends, or the run fails. Even
+  then the job is where the reference says, so a failure never leaves it in mid-instruction.
 - By the reference, a job has only one course for a given series of replies from its host. So
   compiling changes no host call, frame, value or count, and neither does slicing a run.
 - Only a return or a chosen restart discards a frame. Starting a handler or pausing changes no
@@ -162,9 +169,9 @@ compiled loops alike:
   nor does running a paused job.
 - No two of a job's pauses have the same number, so a late choice is never taken for the next error.
 - A choice discards just the frames above the restart's, and changes no register but its value's.
-- `Job`, `run_for` and `choose` can't panic, even while a loop is being compiled, with two
-  exceptions: a host's error kind that this program doesn't have, and a job's 2^56th pause.
-  `stet add` still lists unproved guards, since it doesn't count what claims rule out.
+- `Job`, `run_for` and `choose` can't panic, whatever the host replies and even while a loop is
+  being compiled, except at a job's 2^56th pause. `stet add` still lists unproved guards, since it
+  doesn't count what claims rule out.
 
 Of the builder, it's proved that `with_restart` and `with_handler` add no instructions, and that
 each lists its block after the inner ones, with just that block's instructions and the conditions
@@ -178,7 +185,8 @@ running it come to an end is only tested.
 
 Those about a running job were checked for a host that may give any reply or fail at any call
 (proofs/hosts.stet), and for the hosts in this package's programs. They know of the host's calls
-from a log that `interpreter.ask` keeps. That nothing else calls the host is only tested.
+from a log that `interpreter.ask` keeps, which leaves out those that failed or whose reply was
+refused. That nothing else calls the host is only tested.
 
 ## What's checked at run time
 
@@ -202,7 +210,8 @@ builder's is only caught when it's out of range: building then fails, and a job 
 - That the builder turns each call into the right instructions, puts labels and a restart's
   `resume_at` in the right places, and keeps each function's tables in the program.
 - That it refuses another function's register or label, and a block whose writer failed.
-- That a host's failure comes out of `run` at once, and isn't retried.
+- That a host's failure or a `ForeignErrorKind` comes out of `run` at once, with no retry, and
+  leaves the job just before that very call. And that no other reply is refused.
 - That the reference is what the spec means.
 - That compiled code passes its audit, and that long loops do get compiled.
 - That another job's offer is refused. The fingerprint is a hash of the errors, calls and values

@@ -45,7 +45,7 @@ internal fn execute<E>(
   max_depth: Int,
   edit calls: Calls,
   host: fn(HostFunction, [Int]) -> Reply fails E,
-) -> Stop fails E {
+) -> Stop fails E | ForeignErrorKind {
   spec floor = floor_of(inquiries)
   proved require can_run(program, stack, globals, inquiries)
   claim stack.fits(program) and are_calls(program, stack.frames, floor) and steps <= old steps
@@ -58,7 +58,7 @@ internal fn execute<E>(
   // A handler leaves the frames under it in place with their registers, and its own frame stays.
   claim stays_above(stack, old stack, floor)
 
-  // It follows the reference. If the host fails, it has done so as far as that call.
+  // It follows the reference. If it fails, it has done so as far as that host call.
   claim is_due(
     Rules { program, max_depth },
     reference.stage(program, old stack, old globals, inquiries, old calls),
@@ -88,7 +88,7 @@ internal fn execute<E>(
   ) catch Fault(fault) {
     :raised(fault)
   }) catch failure {
-    // The host failed, and is called again when the job next runs.
+    // The host failed or its reply was refused, so it's called again when the job next runs.
     proof puts_back(task, Cursor { stack, globals, calls, next: next - 1, steps })
     stack.top().next = u32(next - 1)
     steps = steps_left + 1
@@ -117,7 +117,7 @@ inline fn dispatch<E>(
   max_depth: Int,
   edit calls: Calls,
   host: fn(HostFunction, [Int]) -> Reply fails E,
-) -> Stop fails E | Fault {
+) -> Stop fails E | ForeignErrorKind | Fault {
   spec first = Cursor {
     stack: old stack,
     globals: old globals,
@@ -224,7 +224,7 @@ inline fn dispatch<E>(
           proof follows_host(task, now, Cursor { stack, globals, calls, next, steps })
           match reply {
             :value(value) => registers[into] = value
-            :error(kind, detail) => fail host_fault(program, kind, detail)
+            :error(kind, detail) => fail host_fault(program, kind, detail, edit calls)
           }
         }
         :raise(detail, kind) => fail Fault { kind, detail: registers[detail] }
@@ -259,9 +259,15 @@ internal inline fn ask<E>(
   reply
 }
 
-internal fn host_fault(program: Program, kind: ErrorKind, detail: Int) -> Fault {
-  if not program.has_kind(kind) { panic("the host's error kind is from another builder") }
-  Fault { kind, detail }
+// Returns the error that the host has just replied with. If the program has no such kind, that call
+// counts as unanswered.
+internal fn host_fault(program: Program, kind: ErrorKind, detail: Int, edit calls: Calls) -> Fault
+    fails ForeignErrorKind {
+  proved require calls.size > 0
+
+  if program.has_kind(kind) { return Fault { kind, detail } }
+  calls = proof_only(calls[..calls.size - 1])
+  fail ForeignErrorKind { kind, detail }
 }
 
 // Copies a call's arguments to just past the caller's registers.

@@ -97,7 +97,8 @@ pub fn Job.new(
 // Runs until the job finishes or pauses. If it already has, this says so again and runs nothing.
 //
 // `host` answers the job's calls of host functions. If it fails, so does this, and the next run
-// makes that call again.
+// makes that call again. The same goes if it replies with an error kind that the program doesn't
+// have, and the failure is then ForeignErrorKind.
 pub fn Job.run<E>(edit self, host: fn(HostFunction, [Int]) -> Reply fails E) -> Outcome
     fails E | ForeignErrorKind {
   claim if succeeds {
@@ -132,7 +133,7 @@ pub fn Job.run_for<E>(
   }
 
   // Whether or not its loops are compiled, the job does what the reference says, and runs all of
-  // these instructions unless it stops or the host fails.
+  // these instructions unless it stops or fails.
   claim any count in 0..=steps {
     @follows(old self, count) and (count == steps or fails or @state is not :running)
   }
@@ -206,7 +207,7 @@ pub fn Job.global(self, global: Global) -> Int { @globals[global.number] }
 // Runs compiled code wherever there's some, and otherwise interprets one instruction at a time and
 // records it. Returns when the job stops, or should be left to the interpreter.
 fn Job.hurry<E>(edit self, edit steps: Size, host: fn(HostFunction, [Int]) -> Reply fails E)
-    fails E {
+    fails E | ForeignErrorKind {
   proved require @state is :running
   claim steps <= old steps and @follows(old self, old steps - steps)
 
@@ -224,7 +225,7 @@ fn Job.hurry_once<E>(
   start: NodeId,
   edit steps: Size,
   host: fn(HostFunction, [Int]) -> Reply fails E,
-) -> NodeId? fails E {
+) -> NodeId? fails E | ForeignErrorKind {
   proved require @is_at(start), steps > 0
   claim steps <= old steps and @follows(old self, old steps - steps)
   claim if succeeds and result is some(node) { @is_at(node) }
@@ -257,14 +258,19 @@ fn Job.hurry_once<E>(
 }
 
 // Finishes a host call that compiled code has made.
-fn Job.raise_for_host(edit self, fault: Fault) {
+fn Job.raise_for_host(edit self, fault: Fault) fails ForeignErrorKind {
   proved require @state is :running
   proved require @calls.last() is some(call)
     and @rules().is_next_call(@snapshot(), call)
     and call.reply == :error(fault.kind, fault.detail)
-  claim @rules().is_step((old self).before_call(), @stage()) and @has_same_course(old self)
+  claim succeeds == @program.has_kind(fault.kind)
+  claim if succeeds {
+    @rules().is_step((old self).before_call(), @stage()) and @has_same_course(old self)
+  } else {
+    @stage() == (old self).before_call() and @is_same_run(old self)
+  }
 
-  checked = interpreter.host_fault(@program, fault.kind, fault.detail)
+  checked = interpreter.host_fault(@program, fault.kind, fault.detail, edit @calls)
   @stack.top().next += 1
   @raise(checked)
 }
@@ -307,7 +313,7 @@ fn Job.numbers(self) -> List<Int> { position.numbers_of(@program, @stack, @globa
 // Interprets until there's an error, a choice or the end of a handler or the job, and deals with
 // it.
 fn Job.advance<E>(edit self, edit steps: Size, host: fn(HostFunction, [Int]) -> Reply fails E)
-    fails E {
+    fails E | ForeignErrorKind {
   proved require @state is :running
   claim steps <= old steps and @follows(old self, old steps - steps)
   claim if succeeds { steps < old steps or steps == 0 } else { steps > 0 }

@@ -125,8 +125,16 @@ test "compiled code stops where the interpreter does after as many instructions"
   expect sample.job.numbers() == stop.numbers
 
   // A host call that ends in an error has been made, though its instruction isn't counted yet.
-  if fault is not none {
-    _ = sample.job.run_for(1, (function, arguments) => sample.host.answer(function, arguments))
+  if fault is some(error) {
+    var is_accepted = true
+    _ = sample.job.run_for(
+      1,
+      (function, arguments) => sample.host.answer(function, arguments),
+    ) catch ForeignErrorKind(_) {
+      is_accepted = false
+    }
+
+    expect is_accepted == sample.host.kinds.has(error.kind)
   }
 
   expect sample.host == host

@@ -1,4 +1,5 @@
-import restarts { Builder, ErrorKind, Global, Job }
+import restarts { Builder, ErrorKind, ForeignErrorKind, Global, Job }
+import ./helpers { foreign_kind }
 
 data Summing { job: Job, total: Global, unreadable: ErrorKind }
 
@@ -61,4 +62,37 @@ test "if the host fails, the next run makes that call again and no earlier one" 
   })
 
   expect outcome == :finished(25) and asked == [1, 2]
+}
+
+test "a caller can tell a refused reply from its host's own failure, and print it" {
+  is_down = each(false, true)
+  var sample = summing(), said = ""
+  _ = sample.job.run((_, _) => if is_down {
+    fail DiskDown {}
+  } else {
+    :error(foreign_kind(4), 404)
+  }) catch failure {
+    said = match failure {
+      DiskDown(_) => "the disk is down"
+      ForeignErrorKind(reply) => "{reply}"
+    }
+  }
+
+  expect said
+    == if is_down {
+      "the disk is down"
+    } else {
+      "the host replied with an error kind from another builder (detail 404)"
+    }
+}
+
+test "a host may pass on another job's refusal as its own failure" {
+  var outer = summing(), inner = summing()
+  kind = foreign_kind(4)
+  expect outer.job.run((_, arguments) => {
+    if arguments[0] == 1 { _ = inner.job.run((_, _) => :error(kind, 404)) }
+    :value(5)
+  }) fails ForeignErrorKind { kind, detail: 404 }
+
+  expect outer.job.run((_, _) => :value(10)) == :finished(25)
 }

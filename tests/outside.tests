@@ -15,7 +15,7 @@ pub fn Outside.answer(edit self, arguments: [Int]) -> Answer {
   number = number_from(draw >> 8)
 
   // No Script has these kinds.
-  if draw % 499 == 0 { return :error([5, 6, 300][@draw() % 3], number) }
+  if draw % 251 == 0 { return :error([5, 6, 300][@draw() % 3], number) }
   if (draw >> 4) % @error_odds != 0 { return :value(number) }
 
   // The first three kinds are the machine's own.
