@@ -69,6 +69,13 @@ WrongArgumentCount is Shown {
   }
 }
 
+// A global that the job's program doesn't have.
+pub data ForeignGlobal {}
+
+ForeignGlobal is Shown {
+  fn text(self) -> Text { "that global is from another builder" }
+}
+
 // Makes a job that will call the program's main function. Nothing runs until `run`. A call
 // past `max_depth` raises `too_deep`, so a runaway recursion pauses before it fills the memory. A
 // handler gets that many again, so it can still run then.
@@ -202,7 +209,7 @@ pub fn Job.choose(edit self, offer: Offer, value: Int? = none) fails Refusal {
   @state = :running
 }
 
-pub fn Job.global(self, global: Global) -> Int { @globals[global.number] }
+pub fn Job.global(self, global: Global) -> Int fails ForeignGlobal { @globals[global.number] }
 
 // Runs compiled code wherever there's some, and otherwise interprets one instruction at a time and
 // records it. Returns when the job stops, or should be left to the interpreter.

@@ -34,6 +34,7 @@ pub type Job = job.Job
 pub type Depth = job.Depth
 pub type Reply = interpreter.Reply
 pub type ForeignErrorKind = interpreter.ForeignErrorKind
+pub type ForeignGlobal = job.ForeignGlobal
 pub type Outcome = job.Outcome
 pub type Pause = report.Pause
 pub type Offer = report.Offer

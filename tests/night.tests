@@ -1,8 +1,8 @@
 // The README's report on ten million records, with a handler that divides by zero.
 
 import restarts {
-  Body, Builder, Condition, ErrorKind, ForeignErrorKind, Handler, Job, Outcome, Pause, Reply,
-  Restart, division_by_zero,
+  Body, Builder, Condition, ErrorKind, ForeignErrorKind, ForeignGlobal, Handler, Job, Outcome,
+  Pause, Reply, Restart, division_by_zero,
 }
 import ./helpers { foreign_kind }
 
@@ -215,4 +215,12 @@ test "another builder's error kind fails the run, and the next run makes that ca
   })
 
   expect first == record and outcome == :finished(10_000_000)
+}
+
+test "another builder's global is refused, and the job goes on waiting" {
+  var report = Report(:plain), other = Builder()
+  pause = report.pause()
+  expect report.job.global(other.global("fees")) fails ForeignGlobal {}
+  report.job.choose(pause.options[1])
+  expect report.run() == :finished(9_999_999)
 }
