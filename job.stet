@@ -209,7 +209,12 @@ pub fn Job.choose(edit self, offer: Offer, value: Int? = none) fails Refusal {
   @state = :running
 }
 
-pub fn Job.global(self, global: Global) -> Int fails ForeignGlobal { @globals[global.number] }
+pub fn Job.global(self, global: Global) -> Int fails ForeignGlobal {
+  claim never panics
+  claim succeeds == (global.number < @program.global_names.size)
+
+  @globals[global.number]
+}
 
 // Runs compiled code wherever there's some, and otherwise interprets one instruction at a time and
 // records it. Returns when the job stops, or should be left to the interpreter.
