@@ -172,6 +172,7 @@ compiled loops alike:
 - `Job`, `run_for` and `choose` can't panic, whatever the host replies and even while a loop is
   being compiled, except at a job's 2^56th pause. `stet add` still lists unproved guards, since it
   doesn't count what claims rule out.
+- `Job.global` can't panic. It fails, with `ForeignGlobal`, exactly if the global is out of range.
 
 Of the builder, it's proved that `with_restart` and `with_handler` add no instructions, and that
 each lists its block after the inner ones, with just that block's instructions and the conditions
@@ -201,9 +202,9 @@ The proofs above rely on two checks, and it's proved that passing them is enough
   its moves, its runs of ops and its counts are checked on every compilation, and a mistake there
   can't give a wrong answer.
 
-The builder's indexes are checked as it runs, and so is the one in `Job.global`. Use a handle, such
-as a Restart or an ErrorKind, only with the builder that made it. Handles are numbers, so another
-builder's is only caught when it's out of range: building then fails, and a job panics.
+The builder's indexes are checked as it runs. Use a handle, such as a Restart or an ErrorKind, only
+with the builder that made it. Handles are numbers, so another builder's is only caught when it's
+out of range: building then fails, as does a run or `Job.global`.
 
 ## What's only tested
 

@@ -213,7 +213,7 @@ pub fn Job.global(self, global: Global) -> Int fails ForeignGlobal {
   claim never panics
   claim succeeds == (global.number < @program.global_names.size)
 
-  @globals[global.number]
+  @globals.get(global.number) else fail ForeignGlobal {}
 }
 
 // Runs compiled code wherever there's some, and otherwise interprets one instruction at a time and
