@@ -2,21 +2,7 @@
 
 ## Open questions about the spec
 
-- **"Jobs built by calls"** is read both ways: a job is put together by calling a builder, and it's
-  made of functions that call each other. There's no source language to parse.
-- **What is "itself"** when one handler is set up in several places, as in a recursive function? The
-  safer reading is used: while a handler is running, it isn't asked about any error, from any place.
-- **Who hears of a handler's own error?** As in Common Lisp, first the handlers that it set up, and
-  then those outside it. The inner ones that declined the first error aren't asked again.
-- **What is a restart's condition?** Here it's a list of error kinds and of comparisons, and not a
-  function, so working out the options can't fail, loop or change the job.
-- **Does a paused job have to outlive its process?** The spec doesn't say so, and it doesn't.
-- **Should each job have an id?** Two jobs that show the same errors, calls and values accept each
-  other's offers, as when one report fails on the first record of two files. To tell them apart, the
-  caller would have to name each job, or grant the package random numbers.
-- **Should each builder have one too?** Another builder's handle is taken for whatever has its
-  number, so a host's "malformed" can be handled as "blank". If nothing has that number, `run` and
-  `Job.global` panic, which loses the job. They could fail instead, and leave it as it was.
+None.
 
 ## Rules that must always hold
 
@@ -40,6 +26,15 @@
 
 ## Other rules
 
+- A job is put together by calling a builder, and is made of functions that call each other. There's
+  no source language.
+- While a handler is running, it isn't asked about any error, from any place where it's set up.
+- A handler's own error goes first to the handlers that it set up, and then to those outside it. The
+  inner ones that declined the first error aren't asked again.
+- A restart's conditions are never a function, so working out the options can't fail, loop or change
+  the job.
+- A restart that a handler declared, itself or in what it calls, wasn't active at the error that
+  it's handling. So at a pause, that error doesn't count for it.
 - An error never returns to the instruction that raised it. If no restart is offered, the job stays
   paused, and the host can read its state and drop it.
 - A handler chooses among the restarts that were active at its error, and not its own. If several

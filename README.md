@@ -104,6 +104,16 @@ way no handler is asked, the job stays as it was just before that call, and the 
 call again. A host that runs another job should catch that job's `ForeignErrorKind` and fail with a
 type of its own, if its caller has to tell the two apart.
 
+## Limits
+
+- A paused job is only in memory, and ends with its process.
+- Jobs have no ids. An offer carries a fingerprint, which is a hash of the errors, calls and values
+  that its pause shows, so two jobs that show the same ones accept each other's offers.
+- Nor do builders, so use a handle, such as a Restart or an ErrorKind, only with the builder that
+  made it. Handles are numbers, and another builder's is only caught when it's out of range.
+  Building then fails, as does a run or `Job.global`. Otherwise it's taken for whatever has its
+  number.
+
 ## Speed
 
 Restarts and handlers compile to tables beside the code, which are only read once there's an error.
@@ -202,9 +212,7 @@ The proofs above rely on two checks, and it's proved that passing them is enough
   its moves, its runs of ops and its counts are checked on every compilation, and a mistake there
   can't give a wrong answer.
 
-The builder's indexes are checked as it runs. Use a handle, such as a Restart or an ErrorKind, only
-with the builder that made it. Handles are numbers, so another builder's is only caught when it's
-out of range: building then fails, as does a run or `Job.global`.
+The builder's indexes are checked as it runs.
 
 ## What's only tested
 
@@ -215,8 +223,7 @@ out of range: building then fails, as does a run or `Job.global`.
   leaves the job just before that very call. And that no other reply is refused.
 - That the reference is what the spec means.
 - That compiled code passes its audit, and that long loops do get compiled.
-- That another job's offer is refused. The fingerprint is a hash of the errors, calls and values
-  that a pause shows, so two jobs that show the same ones do accept each other's offers.
+- That an offer is refused by another job that shows different errors, calls or values.
 - An Offer's `function`, `Pause.option`, and how a Pause is printed.
 
 Thousands of random jobs, with every kind of instruction, are compared with a plain model that
@@ -224,7 +231,8 @@ shares no code with the machine or its builder. They have to match on every host
 register that can be seen, and in their count of instructions. So do random looping jobs with their
 loops compiled, in which handlers set up handlers and restarts of their own, and the host also
 raises the machine's kinds of error. Those are run in the interpreter alone as well, in slices of
-random sizes, and every frame, register and global has to match after each slice.
+random sizes, and every frame, register and global has to match after each slice. All these hosts
+sometimes fail, or reply with another builder's error kind.
 
 Scripts run the report's 50 million records on both feeds, the demo's ten million, and an error a
 million calls deep. Another adds the package to a new project, and releases the example above. Speed
