@@ -17,5 +17,7 @@ internal fn Job.run_with(edit self, steps: Size, take replies: List<Reply>) -> O
 }
 
 internal fn Job.finish_with(edit self, take replies: List<Reply>) -> Outcome {
+  claim never panics except [one_more]
+
   @run((_, _) => next_reply(edit replies))
 }
