@@ -92,8 +92,8 @@ everything else stay with the host, which is the program that runs the job.
 If a handler fails and the job pauses, the operator can still repair the error that it was asked
 about. A restart is offered if its conditions all pass for one and the same error, whose detail they
 read: the one that paused the job, or one in `while_handling` at which the restart was active. It's
-listed once, however many it passes for. A handler gets only those that pass for the error that
-it was asked about.
+listed once, however many it passes for. A handler gets only those that pass for the error that it
+was asked about.
 
 The machine raises `overflow`, `division_by_zero` and `too_deep` itself, and they're handled like any
 other error. `too_deep` is for a call past the job's `max_depth`, which is 10,000 unless you set it.
