@@ -2,7 +2,10 @@
 
 ## Open questions about the spec
 
-None.
+- Should restoring cap a job's limit on depth? A job keeps its limit, and no save may end the process.
+  But a forged save can hold any limit that `Job` takes, up to 2^32, and under that one a runaway
+  recursion fills the memory. It can't be told from a real save with that limit, so it's accepted,
+  and a host that doesn't trust a save can read `Job.max_depth` before it runs the job.
 
 ## Rules that must always hold
 
@@ -23,6 +26,15 @@ None.
    an error that waits for repair, and a loop that can't be compiled is left to the interpreter.
 9. No reply from a host ends the process or costs the job any work, whether or not its loop is
    compiled.
+10. A restored job goes on exactly as the saved one would have, with the same host calls, pauses,
+    options, counts of instructions and result. It keeps its limit on depth, accepts the offers of
+    the pause at which it was saved, and refuses those of earlier pauses.
+11. No bytes that are offered as a save end the process, then or later, or give a job that breaks a
+    rule. Restoring takes time and memory in proportion to the sizes of the save and the program.
+12. A job can be saved at any time between runs, which changes nothing in it. The bytes hold nothing
+    from calls that have ended, and don't depend on slicing, compiled loops, failed runs or earlier
+    restores.
+13. A job that's never saved is no slower for it, and the package touches no files.
 
 ## Other rules
 
@@ -46,3 +58,8 @@ None.
 - A restart undoes nothing: globals, and whatever the host has done, stay as they are.
 - A jump or a return out of a block ends its restarts and handlers, and a jump into one starts them.
 - If a block's writer fails, the builder refuses its whole function, even if that failure is caught.
+- A save is checked for damage first, then for its format, and then for its program. One that passes
+  its hash, but has calls or handlers that its program couldn't have, counts as damaged.
+- Pauses are numbered modulo 2^64, so no number that a save holds can make a later pause overflow.
+- If the demo can't write its total, it keeps its file. If it can't remove the file afterward, it
+  says so and still exits with 0.
