@@ -235,6 +235,6 @@ random sizes, and every frame, register and global has to match after each slice
 sometimes fail, or reply with another builder's error kind.
 
 Scripts run the report's 50 million records on both feeds, the demo's ten million, and an error a
-million calls deep. `sh slow/importer.sh` adds the package to a new project, and releases the example
-above. That takes over a minute, so it's run by hand, after any change to the code or its claims.
-Speed is only measured, by the programs in bench/.
+million calls deep. Another adds the package to a new project, and builds and runs the example above.
+`sh slow/importer.sh` releases it there. That takes over a minute, so it's run by hand, after any
+change to the code or its claims. Speed is only measured, by the programs in bench/.
