@@ -177,11 +177,12 @@ compiled loops alike:
 - An operator's choice is accepted exactly if it's one of those restarts, has this pause's number
   and fingerprint, and has a value just when it needs one. Refusing a choice changes nothing, and
   nor does running a paused job.
-- No two of a job's pauses have the same number, so a late choice is never taken for the next error.
+- A pause's number doesn't come again for 2^64 pauses, so a late choice is never taken for the next
+  error.
 - A choice discards just the frames above the restart's, and changes no register but its value's.
 - `Job`, `run`, `run_for` and `choose` can't panic, whatever the host replies and even while a loop
-  is being compiled, except at a job's 2^56th pause. `stet add` still lists unproved guards, since
-  it doesn't count what claims rule out.
+  is being compiled. `stet add` still lists unproved guards, since it doesn't count what claims rule
+  out.
 - `Job.global` can't panic. It fails, with `ForeignGlobal`, exactly if the global is out of range.
 
 Of the builder, it's proved that `with_restart` and `with_handler` add no instructions, and that

@@ -24,7 +24,8 @@ pub type Job {
   // The errors that handlers are running for, with the earliest first.
   inquiries: List<Inquiry> = [],
   state: State,
-  pause_count: Size = 0,
+  // This wraps, since a save can hold any count. It's only used to tell pauses apart.
+  pause_count: u64 = 0,
   accelerator: Accelerator,
   calls: Calls = proof_only([]),
 }
@@ -188,7 +189,7 @@ pub fn Job.choose(edit self, offer: Offer, value: Int? = none) fails Refusal {
 
   // The same job goes on, and its next pause will have a new number.
   claim if succeeds {
-    @rules() == (old self).rules() and @choice_count() == (old self).choice_count() + 1
+    @rules() == (old self).rules() and @choice_count() == (old self).choice_count() +% 1
   }
 
   :paused(fault) = @state else fail Refusal.not_paused
@@ -415,7 +416,7 @@ fn Job.ask(edit self, fault: Fault, declined: Place?) {
   proved require @state is :running, @program.has_kind(fault.kind)
   proved require declined is not some(place) or place.frame < @stack.frames.size
   proved require declined is not some(place) or place.scope < 1 << 48
-  claim never panics except [one_more]
+  claim never panics
   claim @has_passed_on(old self, (old self).search(fault.kind), fault, declined)
   claim @rules().passes_on((old self).snapshot(), fault, declined, @snapshot())
     and @has_same_course(old self)
@@ -427,7 +428,7 @@ fn Job.ask(edit self, fault: Fault, declined: Place?) {
 
   place = @search(fault.kind).first_from(start) else {
     @state = :paused(fault)
-    @pause_count = one_more(@pause_count)
+    @pause_count = @pause_count +% 1
     return
   }
 
@@ -442,8 +443,6 @@ fn Job.ask(edit self, fault: Fault, declined: Place?) {
 
   @stack.push_handler(@program, owner, scope, fault)
 }
-
-fn one_more(count: Size) -> Size { count + 1 }
 
 fn Job.choose_for_handler(edit self, restart: Restart, value: Int?) {
   proved require @state is :running

@@ -404,3 +404,20 @@ test "a restart for each of 100 reason codes doesn't compile to thousands of tes
   compiled = job.accelerator.plan else panic("it's compiled by now")
   expect compiled.code.ops.count(op => op.comparison() is not none) <= 100
 }
+
+test "a job can pause again at any count of pauses, and then refuses the last one's offer" {
+  var builder = Builder()
+  (failure, retry) = (builder.error_kind("failure"), builder.restart("retry"))
+  main = builder.function("main", [], (edit f) => {
+    (zero, again) = (f.register("zero"), f.label())
+    f.place(again)
+    f.with_restart(retry, resume_at: again, (edit inner) => inner.raise(failure, zero))
+  })
+
+  var job = Job(builder.build(main))
+  job.pause_count = each(u64(1 << 56), u64.max_value() - 1, u64.max_value())
+  :paused(first) = job.run((_, _) => panic("there's no host")) else panic("it can't finish")
+  job.choose(first.options[0])
+  expect job.run((_, _) => panic("there's no host")) is :paused(_)
+  expect job.choose(first.options[0]) fails :not_offered
+}

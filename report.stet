@@ -34,7 +34,7 @@ Offer is Equal
 
 // `number` counts one job's pauses. A job has nothing unique to go by, so `fingerprint` tells them
 // from another job's by what they show.
-internal data PauseId { number: Size, fingerprint: u64 }
+internal data PauseId { number: u64, fingerprint: u64 }
 
 // Returns a hash of a paused job's errors, calls and values, with their names.
 internal fn fingerprint(scene: Scene, inquiries: [Inquiry]) -> u64 {

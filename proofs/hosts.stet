@@ -9,15 +9,15 @@ data HostDown {}
 // out.
 fn next_reply(edit replies: List<Reply>) -> Reply { replies.pop() else fail HostDown {} }
 
-// Whatever its host replies, a job can only panic at its 2^56th pause.
+// Whatever its host replies, a job can't panic.
 internal fn Job.run_with(edit self, steps: Size, take replies: List<Reply>) -> Outcome? {
-  claim never panics except [one_more]
+  claim never panics
 
   @run_for(steps, (_, _) => next_reply(edit replies))
 }
 
 internal fn Job.finish_with(edit self, take replies: List<Reply>) -> Outcome {
-  claim never panics except [one_more]
+  claim never panics
 
   @run((_, _) => next_reply(edit replies))
 }

@@ -10,10 +10,10 @@ spec fn Job.snapshot(self) -> Snapshot {
 
 spec fn Job.stage(self) -> Stage { Stage { job: @snapshot(), calls: @calls } }
 
-// How many of its pauses have ended. Only `choose` changes this, and it adds one, so no two pauses
-// have the same number.
-spec fn Job.choice_count(self) -> Int {
-  @pause_count - (if @state is :paused(_) { 1 } else { 0 })
+// How many of its pauses have ended. Only `choose` changes this, and it adds one, so a pause's
+// number doesn't come again for 2^64 pauses.
+spec fn Job.choice_count(self) -> u64 {
+  if @state is :paused(_) { @pause_count -% 1 } else { @pause_count }
 }
 
 spec fn Job.is_same_run(self, before: Job) -> Bool {
@@ -74,7 +74,7 @@ spec fn Job.has_passed_on(
         and search.is_next(asked.place, declined)
     } else {
       @state == :paused(fault)
-        and @pause_count == before.pause_count + 1
+        and @pause_count == before.pause_count +% 1
         and @stack.frames.size == depth
         and @stack.values == before.stack.values
         and @inquiries == search.inquiries
