@@ -97,6 +97,18 @@ internal fn Op.decode(self) -> Instruction {
   }
 }
 
+internal fn Op.can_raise(self, kind: ErrorKind) -> Bool {
+  match @decode() {
+    :compute(_, _, :add | :subtract | :multiply, _) => kind == overflow
+    :compute(_, _, :divide, _) => kind == overflow or kind == division_by_zero
+    :compute(_, _, :remainder, _) => kind == division_by_zero
+    :call(_, _, _) => kind == too_deep
+    :call_host(_, _, _) => true
+    :raise(_, raised) => kind == raised
+    :set(_, _) | :store(_, _) | :jump(_) | :branch(_, _) | :choose(_, _) | :leave(_) => false
+  }
+}
+
 fn branch(left: Slot, comparison: Comparison, right: Reading, to: Address) -> Instruction {
   :branch(Test { left: :slot(left), comparison, right }, to)
 }

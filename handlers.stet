@@ -83,7 +83,7 @@ internal fn Search.first_from(self, start: Place) -> Place? {
   none
 }
 
-fn Search.may_ask(self, place: Place) -> Bool {
+internal fn Search.may_ask(self, place: Place) -> Bool {
   claim result == @allows(place)
 
   scope = @scopes(place.frame)[place.scope]
