@@ -2,6 +2,9 @@
 
 part verifier
 
+import bytes { Bytes }
+import crc
+
 // The number of a register in its frame.
 internal type Slot = u8
 
@@ -236,3 +239,15 @@ pub type Program {
   internal error_names: List<Text> = built_in_errors,
   internal main: u32 = 0,
 }
+
+// A save knows its program by this. It covers every field.
+internal fn Program.hash(self) -> u64 { crc.crc64(0, bytes.encode(self)) }
+
+Program is Bytes
+HostFunction is Bytes
+Global is Bytes
+Restart is Bytes
+
+// A save holds these two.
+pub ErrorKind is Bytes
+pub Handler is Bytes

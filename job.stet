@@ -5,6 +5,7 @@ part proofs/hosts, proofs/job, proofs/round_trip
 import ./bytecode {
   ErrorKind, Fault, Global, HostFunction, Program, Restart, RestartScope, VerifiedProgram,
 }
+import ./envelope { RestoreError }
 import ./handlers { Inquiry, Search }
 import ./hot/accelerator { Accelerator }
 import ./hot/graph { Move, NodeId }
@@ -14,11 +15,12 @@ import ./interpreter { Calls, ForeignErrorKind, Reply }
 import ./offers { Scene }
 import ./reference { Rules, Snapshot, Stage }
 import ./report { Offer, Pause, PauseId }
+import ./saves { Save }
 import ./stack { Frame, Place, Stack }
 
 pub type Job {
   program: Program,
-  max_depth: Depth,
+  pub readonly max_depth: Depth,
   stack: Stack,
   globals: List<Int>,
   // The errors that handlers are running for, with the earliest first.
@@ -76,6 +78,9 @@ pub data ForeignGlobal {}
 ForeignGlobal is Shown {
   fn text(self) -> Text { "that global is from another builder" }
 }
+
+// A job that was saved, and the note that its host put in.
+pub data Restored { job: Job, note: List<u8> }
 
 // Makes a job that will call the program's main function. Nothing runs until `run`. A call
 // past `max_depth` raises `too_deep`, so a runaway recursion pauses before it fills the memory. A
@@ -215,6 +220,38 @@ pub fn Job.global(self, global: Global) -> Int fails ForeignGlobal {
   claim succeeds == (global.number < @program.global_names.size)
 
   @globals.get(global.number) else fail ForeignGlobal {}
+}
+
+// Returns bytes from which `restore` can make this job again, in any process. `note` is for the
+// host's own state, such as its place in a feed.
+pub fn Job.save(self, note: [u8] = []) -> List<u8> {
+  saves.write(Save {
+    program_hash: @program.hash(),
+    max_depth: @max_depth,
+    pause_count: @pause_count,
+    job: Snapshot {
+      frames: @stack.frames,
+      values: @stack.values[..@stack.end(@program)],
+      globals: @globals,
+      inquiries: @inquiries,
+      state: @state,
+    },
+    note,
+  })
+}
+
+// Makes a job that goes on as the saved one would have. Its program has to be built again by the
+// same calls. Nothing runs until `run`, which makes again any host calls that came after the save.
+pub fn Job.restore(take verified: VerifiedProgram, saved: [u8]) -> Restored fails RestoreError {
+  program = verified.into_program()
+  Save { max_depth, pause_count, job: snapshot, note, .. } = saves.read(program, saved)
+  Snapshot { frames, values, globals, inquiries, state } = take snapshot
+  stack = Stack { frames, values }
+  accelerator = Accelerator(proof_only(Rules { program, max_depth }))
+  Restored {
+    job: Job { program, max_depth, stack, globals, inquiries, state, pause_count, accelerator },
+    note,
+  }
 }
 
 // Runs compiled code wherever there's some, and otherwise interprets one instruction at a time and

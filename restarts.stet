@@ -6,6 +6,7 @@ pub module
 import ./body
 import ./builder
 import ./bytecode
+import ./envelope
 import ./interpreter
 import ./job
 import ./report
@@ -42,6 +43,10 @@ pub type Refusal = job.Refusal
 pub type ErrorReport = report.ErrorReport
 pub type FrameReport = report.FrameReport
 pub type WrongArgumentCount = job.WrongArgumentCount
+
+// Carrying on from a save.
+pub type Restored = job.Restored
+pub type RestoreError = envelope.RestoreError
 
 // The errors that the machine raises by itself. Their detail is the left side of the arithmetic.
 pub const overflow: ErrorKind = bytecode.overflow
