@@ -237,6 +237,64 @@ test "many of them do" {
   for seed in 300..600 { compare_with_model(seed, is_tangle) }
 }
 
+// Replaces a job by its restored save before half of its slices, and compiles its loops meanwhile.
+fn compare_restored_with_model(seed: Int, is_tangle: Bool) {
+  var rng = random.new(seed)
+  script = if is_tangle { tangles.generate(edit rng) } else { loops.script(seed) }
+  slices: List<Size> = List.filled_by(40, at => rng.between(1, if at < 20 { 5 } else { 600 }))
+  expected = model.observe(script, loops.host(seed), slices)
+
+  var sample = Sample(script, loops.host(seed))
+  rebuilt = Sample(script, loops.host(seed)).program
+  log = sample.observe(slices, (edit job) => {
+    if rng.chance(0.5) { job = Job.restore(rebuilt, job.save()).job }
+    job.spur(edit rng)
+  })
+
+  expect log == expected.log
+}
+
+test "a job that's restored again and again agrees with the model, which never is" (seed: Int) {
+  compare_restored_with_model(seed, each(false, true))
+}
+
+test "a save's bytes don't depend on compiled loops or earlier restores" {
+  set_time_limit(120s)
+  var with_plans = 0, in_handlers = 0
+  for seed in 0..100 {
+    var fast = loops.generate(seed), rng = random.new(seed)
+    var plain = copy fast
+    plain.job.accelerator.rest = 1 << 56
+    for _ in 0..60 {
+      fast.job.spur(edit rng)
+      steps: Size = rng.between(1, 600)
+      expect fast.run_for(steps) == plain.run_for(steps)
+      save = fast.job.save()
+      expect save == plain.job.save()
+      with_plans += Int(fast.job.accelerator.plan is not none)
+      in_handlers += Int(fast.job.inquiries.size > 1)
+      if rng.chance(0.1) { fast.job = Job.restore(fast.program, save).job }
+    }
+  }
+
+  expect with_plans > 1000 and in_handlers > 10
+}
+
+test "a restored job's loop is compiled again" {
+  var builder = Builder()
+  main = builder.function("main", [], (edit f) => {
+    pass = f.register("pass")
+    f.repeat_while(pass, :at_least, 0, (edit inner) => inner.compute(pass, pass, :add, 1))
+  })
+
+  var job = Job(builder.build(main))
+  for _ in 0..2 {
+    expect job.run_for(1_000_000, (_, _) => panic("there's no host")) is none
+    expect job.accelerator.plan is not none
+    job = Job.restore(builder.build(main), job.save()).job
+  }
+}
+
 // A job that calls itself `depth` deep, and there runs `write`'s instructions `passes` times.
 fn looping(depth: Int, passes: Int, write: fn(edit Body, Register) fails body.BuildError) -> Job {
   var builder = Builder()

@@ -2,13 +2,13 @@
 
 import restarts {
   Body, Builder, Condition, ErrorKind, ForeignErrorKind, Function, Global, Handler, HostFunction,
-  Job, Label, Pause, Register, Reply, Restart, Term,
+  Job, Label, Pause, Program, Register, Reply, Restart, Term,
 }
 import ./helpers { foreign_kind }
 import ./outside { Event, HostDown, Log, Option, Outside, View }
 import ./scripts { Routine, Script, Side, Statement }
 
-pub data Sample { job: Job, host: Host }
+pub data Sample { program: Program, job: Job, host: Host }
 pub data Host { outside: Outside, functions: List<HostFunction>, kinds: List<ErrorKind> }
 
 // The handle for each of a Script's numbers.
@@ -57,8 +57,10 @@ pub fn Sample.new(script: Script, outside: Outside) -> Sample {
   }
 
   arguments = List.filled(script.functions[0].parameter_count, 1)
+  program = builder.build(names.functions[0])
   Sample {
-    job: Job(builder.build(names.functions[0]), arguments, script.max_depth),
+    program,
+    job: Job(program, arguments, script.max_depth),
     host: Host { outside, functions: names.host_functions, kinds: names.kinds },
   }
 }
@@ -198,7 +200,11 @@ fn view_of(pause: Pause) -> View {
 }
 
 // Runs these slices, or stops when the job can't go on. `prepare` is called before each.
-pub fn Sample.observe(edit self, slices: [Size], prepare: fn(edit Job)) -> Log {
+pub fn Sample.observe(
+  edit self,
+  slices: [Size],
+  prepare: fn(edit Job) fails restarts.RestoreError,
+) -> Log {
   var log = Log()
   for steps in slices {
     prepare(edit @job)

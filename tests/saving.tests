@@ -1,5 +1,6 @@
 // Saves and restores the README's report. Each restore has a program from a new builder.
 
+import codec
 import restarts { Builder, ErrorKind, Global, Job, Outcome, Pause, Program, Reply }
 import ./helpers { no_host, run_to_pause }
 import ./outside { HostDown }
@@ -178,4 +179,54 @@ test "another report refuses the save as another program's" {
   for twist in [Twist.counts_by_two, :skip_is_drop, :skips_malformed] {
     expect Job.restore(Report(twist).program, save) fails :other_program
   }
+}
+
+// Reads a value in a call that returns 0, and then raises the same error for ever.
+fn stubborn() -> Program {
+  var builder = Builder()
+  (failure, retry) = (builder.error_kind("failure"), builder.restart("retry"))
+  read_secret = builder.host_function("read secret", 0)
+  peek = builder.function("peek", [], (edit f) => f.call_host(f.register("secret"), read_secret))
+  main = builder.function("main", [], (edit f) => {
+    (zero, again) = (f.register("zero"), f.label())
+    f.call(zero, peek)
+    f.place(again)
+    f.with_restart(retry, resume_at: again, (edit inner) => inner.raise(failure, zero))
+  })
+
+  builder.build(main)
+}
+
+// Returns its first two pauses, and its save at the second.
+fn pause_twice(secret: Int) -> (Pause, Pause, List<u8>) {
+  var job = Job(stubborn())
+  :paused(first) = job.run((_, _) => :value(secret)) else panic("it can't finish")
+  job.choose(first.options[0])
+  second = run_to_pause(edit job)
+  (first, second, job.save())
+}
+
+test "a restored job accepts its own pause's offer, and not an earlier one's that looks alike" {
+  (first, second, save) = pause_twice(111)
+  expect "{first}" == "{second}"
+  var job = Job.restore(stubborn(), save).job
+  expect job.choose(first.options[0]) fails :not_offered
+  job.choose(second.options[0])
+}
+
+test "a save holds nothing from a call that has ended" {
+  expect pause_twice(111).2 == pause_twice(222).2
+}
+
+test "a note is any bytes" (note: List<u8>) {
+  expect Job.restore(stubborn(), Job(stubborn()).save(note)).note == note
+}
+
+// If this fails, hosts can no longer restore the saves that they have.
+test "a save in format 1 keeps its bytes" {
+  expect codec.hex(save_at_pause())
+    == "726573746172747301000000"
+      + "8597308e62a79df0d108f21910271f7ca6afa2b4b2e5634666656564203701853e49c74a7c785b8190d8a10335"
+      + "5a04a95ed1010005c1d29d82a038503b1a40548981c59503ea048096980040548900010000003e5489006040"
+      + "a9dc38c2c56261a6"
 }
