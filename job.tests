@@ -12,6 +12,7 @@ import ./hot/plan { Plan }
 import ./hot/position { Position }
 import ./tests/loops
 import ./tests/model
+import ./tests/outside { number_from }
 import ./tests/samples { Sample }
 import ./tests/tangles
 
@@ -278,6 +279,90 @@ test "a save's bytes don't depend on compiled loops or earlier restores" {
   }
 
   expect with_plans > 1000 and in_handlers > 10
+}
+
+// Changes one thing in a save, mostly to something that a real job might have.
+fn tamper(edit save: Save, program: Program, edit rng: random.Rng) {
+  (number, kind) = (number_from(rng.below(1000)), ErrorKind { code: u32(rng.below(6)) })
+  edit job = save.job
+  match rng.below(8) {
+    0 => save.max_depth = rng.between(1, 10)
+    1 => save.pause_count = u64.wrap(number)
+    2 => job.state =
+      [State.running, :paused(Fault { kind, detail: number }), :finished(0)][rng.below(3)]
+    3 => for edit value in job.values {
+      if rng.chance(0.3) { value = number }
+    }
+    4 => if not job.frames.is_empty() {
+      edit frame = job.frames[rng.below(job.frames.size)]
+      routine = program.routines[frame.routine]
+      frame.next = u32(rng.between(routine.entry, routine.end))
+    }
+    5 => if job.frames.pop() is some(top) {
+      is_handler = job.inquiries.last()?.depth == job.frames.size
+      if is_handler { _ = job.inquiries.pop() }
+      job.values.truncate(max(top.base - Int(is_handler), 0))
+    }
+    else => if not job.inquiries.is_empty() {
+      edit inquiry = job.inquiries[rng.below(job.inquiries.size)]
+      match rng.below(3) {
+        0 => inquiry.kind = kind
+        1 => inquiry.depth = rng.below(8)
+        else => inquiry.place = Place { frame: rng.below(4), scope: rng.below(4) }
+      }
+    }
+  }
+}
+
+// Returns whether the save is accepted. If it is, its job runs the same with compiled loops as
+// without, and never gets anywhere that restoring would refuse.
+fn try_forgery(sample: Sample, forged: [u8], edit rng: random.Rng) -> Bool {
+  restored = Job.restore(sample.program, forged) catch _ { return false }
+  var fast = Sample { ..sample, job: restored.job }
+  var plain = copy fast
+  for _ in 0..10 {
+    fast.job.spur(edit rng)
+    steps: Size = rng.between(1, 600)
+    expect fast.run_for(steps) == plain.run_for(steps)
+    plain.job = Job.restore(plain.program, plain.job.save()).job
+    expect fast.job.save() == plain.job.save()
+  }
+
+  true
+}
+
+// Forges saves of one job, by their fields or else by their bytes. Returns how many were accepted.
+fn try_forgeries(seed: Int, count: Int, by_fields: Bool) -> Int {
+  var sample = loops.generate(seed), rng = random.new(seed), accepted = 0
+  for _ in 0..count {
+    _ = sample.run_for(rng.between(1, 100))
+    real = sample.job.save()
+    forged = if by_fields {
+      var save = saves.read(sample.job.program, real)
+      for _ in 0..rng.between(1, 3) { tamper(edit save, sample.job.program, edit rng) }
+      saves.write(save)
+    } else {
+      var contents = copy envelope.open(real)
+      contents[rng.below(contents.size)] = u8(rng.below(256))
+      envelope.seal(contents)
+    }
+
+    accepted += Int(forged != real and try_forgery(sample, forged, edit rng))
+  }
+
+  accepted
+}
+
+test "a forged save is refused, or gives a job that runs soundly" (seed: Int) {
+  _ = try_forgeries(seed, 5, by_fields: each(false, true))
+}
+
+test "many are accepted and many refused" {
+  set_time_limit(120s)
+  by_fields = each(false, true)
+  var accepted = 0
+  for seed in 0..100 { accepted += try_forgeries(seed, 20, by_fields) }
+  expect 200 < accepted < 1500
 }
 
 test "a restored job's loop is compiled again" {
