@@ -1,9 +1,13 @@
 // A bank's overnight report, which adds up ten million records, or as many as its argument says.
 // A handler fills in the blank ones. One record, nine tenths of the way through, is malformed, and
 // the job waits there for you to type an option's number, and its value if it takes one.
+//
+// A second argument names a file. The job is saved there while it waits, and a later run carries on
+// from it.
 
 import io
-import restarts { Builder, Condition, ErrorKind, Job, Pause, Program }
+import restarts { Builder, Condition, ErrorKind, Job, Pause, Program, Restored }
+import system
 
 data Report { program: Program, blank: ErrorKind, malformed: ErrorKind }
 
@@ -100,31 +104,78 @@ fn parse_choice(line: [u8], option_count: Int) -> (Int, Int?)? {
   (number - 1, try value.trim().to_int())
 }
 
-fn record_count() -> Size? {
+// Returns the count of records, and the file to save in.
+fn read_arguments() -> (Size, Path?)? {
   match Env.args() {
-    [] => 10_000_000
-    [argument] => Size.of(try argument.to_int())
+    [] => (10_000_000, none)
+    [count] => (try Size.of(try count.to_int()), none)
+    [count, name] => {
+      file: Path = "{name}"
+      (try Size.of(try count.to_int()), file)
+    }
     else => none
   }
 }
 
+// A save's note says which records its job was adding up.
+fn note_for(count: Size) -> Text { "{count} records" }
+
+data OtherCount {}
+
+OtherCount is Shown {
+  fn text(self) -> Text { "the save is for another count of records" }
+}
+
+// Returns the job that's saved in the file, or a new one if there's no such file.
+fn Report.job_for(self, count: Size, file: Path?) -> Job {
+  if file is some(path) and io.exists(path) {
+    Restored { job, note } = Job.restore(@program, io.read(path))
+    if note != note_for(count).bytes { fail OtherCount {} }
+    return job
+  }
+
+  Job(@program, [count])
+}
+
+// Removes the save, unless the total couldn't be written out. Returns the exit code.
+fn remove_save(path: Path) -> u8 {
+  if Stdout.flush() is :failed(_) {
+    return io.report(1, "the total was lost, so the save is kept")
+  }
+
+  io.remove(path) catch error { Log.line("can't remove the save: {error}") }
+  0
+}
+
 fn main() -> u8 {
-  count = record_count() else {
-    Log.line("usage: demo [RECORDS]")
+  (count, file) = read_arguments() else {
+    Log.line("usage: demo [RECORDS [FILE]]")
     return 2
   }
 
   report = build_report()
-  var job = Job(report.program, [count])
+  var job = report.job_for(count, file) catch reason {
+    Log.line("can't carry on: {system.unquoted_line("{reason}")}")
+    return 1
+  }
+
   loop {
     match job.run((_, arguments) => report.read_amount(arguments[0], count)) {
       :finished(total) => {
         Console.print("The total is {total.with_commas()}.")
-        return 0
+        return if file is some(path) { remove_save(path) } else { 0 }
       }
-      :paused(pause) => if not ask_operator(edit job, pause) {
-        Log.line("the input ended before a restart was chosen")
-        return 1
+      :paused(pause) => {
+        if file is some(path) {
+          io.save(path, job.save(note_for(count))) catch error {
+            Log.line("can't save the job: {error}")
+          }
+        }
+
+        if not ask_operator(edit job, pause) {
+          Log.line("the input ended before a restart was chosen")
+          return 1
+        }
       }
     }
   }

@@ -1,4 +1,5 @@
 import system { FakeEnv, FakeLog, FakeStdin, FakeStdout }
+import server/scenarios { CommandResult, read_file_bytes, run_command, write_file }
 
 // Returns the exit code and the output of a report on 2,000 records. Whole, they add up to 101,000.
 // The two blank ones and the malformed one would each be worth 1.
@@ -51,4 +52,86 @@ test "no line that isn't a choice ends the job" (text: Text, size: LineSize) {
   line = text.replace("\n", "").first_bytes(size).pad_end(size)
   (code, output) = run_demo("?{line}\n2\n")
   expect code == 0 and output.ends_with("The total is 100,997.\n")
+}
+
+fn with_demo(scene: fn()) { scenarios.run(main, autostart: false, scene) }
+
+test "a later run carries on from the file, if it's for the same count" with scenarios {
+  with_demo(() => {
+    first = run_command("10000000 night")
+    expect first.exit_code == 1 and first.stdout.contains("with blanks = 9000\n")
+    save = read_file_bytes("night") else panic("the pause should have been saved")
+
+    expect run_command("5000 night") == refusal("the save is for another count of records")
+    expect read_file_bytes("night") == save
+
+    expect run_command("10000000 night", input: "1 4200\n")
+      == CommandResult { stdout: "{first.stdout}The total is 504,994,199.\n" }
+    expect read_file_bytes("night") is none
+  })
+}
+
+fn refusal(reason: Str) -> CommandResult {
+  CommandResult { exit_code: 1, stderr: "can't carry on: {reason}\n" }
+}
+
+// Starting over would show the same pause, so this save has a job that couldn't come from that.
+test "it's the file's job that carries on" with scenarios {
+  save = Job(build_report().program, [3]).save(note_for(2000))
+  with_demo(() => {
+    write_file("night", save)
+    expect run_command("2000 night") == CommandResult { stdout: "The total is 9.\n" }
+  })
+}
+
+test "a file that's refused is left alone" with scenarios {
+  var builder = Builder()
+  other = builder.function("other", [], (edit _) => {})
+  (contents, reason) = each(
+    (List<u8>(), "the save is damaged"),
+    (copy "a letter".bytes, "the save is damaged"),
+    (Job(builder.build(other)).save(note_for(2000)), "the save is from another program"),
+  )
+
+  with_demo(() => {
+    write_file("night", contents)
+    expect run_command("2000 night", input: "2\n") == refusal(reason)
+    expect read_file_bytes("night") == contents
+  })
+}
+
+test "a file that can't be read isn't taken for a missing one" with scenarios {
+  with_demo(() => {
+    write_file("night/inside", "kept")
+    result = run_command("2000 night", input: "2\n")
+    expect result == refusal(`"night": it's a folder`)
+  })
+}
+
+test "if the job can't be saved, the operator is told and still asked" with scenarios {
+  with_demo(() => {
+    result = run_command("2000 nowhere/night", input: "2\n")
+    expect result.exit_code == 0 and result.stdout.ends_with("The total is 100,997.\n")
+    expect result.stderr == "can't save the job: \"nowhere/night\": no such file or folder\n"
+  })
+}
+
+test "a save outlasts a power cut while the operator is being asked" with scenarios {
+  with_demo(() => {
+    _ = scenarios.start_command("2000 night")
+    scenarios.wait(1m)
+    scenarios.power_loss()
+    expect read_file_bytes("night") is not none
+    expect run_command("2000 night", input: "2\n").stdout.ends_with("The total is 100,997.\n")
+  })
+}
+
+test "a save that fails leaves the last one whole" with scenarios {
+  with_demo(() => {
+    _ = run_command("2000 night")
+    save = read_file_bytes("night") else panic("the pause should have been saved")
+    scenarios.set_disk_fault(:full)
+    expect run_command("2000 night").stderr.starts_with("can't save the job: ")
+    expect read_file_bytes("night") == save
+  })
 }
