@@ -1,5 +1,6 @@
 // Times an overnight report over 50 million account records, or as many as its argument says. It
-// runs on a good feed, and then on a bad one in which every record needs a repair.
+// runs on a good feed, and then on a bad one in which every record needs a repair. Each is run
+// again in slices of a million instructions, without and with a save after each.
 
 import restarts { Builder, Condition, ErrorKind, Global, Job, Program, Reply, Restart }
 
@@ -125,11 +126,25 @@ fn Report.feed(self, count: Int, is_bad: Bool) -> Feed {
 
 data Totals { total: Int = 0, fees: Int = 0, repairs: Int = 0, pauses: Int = 0 }
 
+table Pace | slice: Size | saves: Bool {
+  whole    | 1 << 56     | false
+  sliced   | 1_000_000   | false
+  saved    | 1_000_000   | true
+}
+
 // The operator skips every other malformed record, and gives the rest 30 days.
-fn Report.run(self, count: Int, is_bad: Bool, show: fn(Str)) -> Totals {
+fn Report.run(self, count: Int, is_bad: Bool, pace: Pace, show: fn(Str)) -> Totals {
   var job = Job(@program, [count]), feed = @feed(count, is_bad), pauses = 0
   loop {
-    match job.run((_, arguments) => feed.read(arguments[0], arguments[1])) {
+    outcome = job.run_for(
+      pace.slice,
+      (_, arguments) => feed.read(arguments[0], arguments[1]),
+    ) else {
+      if pace.saves and job.save("{feed.next_malformed}").is_empty() { panic("nothing was saved") }
+      continue
+    }
+
+    match outcome {
       :finished(total) => return Totals {
         total,
         fees: job.global(@fees),
@@ -152,8 +167,13 @@ fn main() {
   report = build_report()
   for (name, is_bad) in [("good feed", false), ("bad feed", true)] {
     start = Clock.monotonic()
-    totals = report.run(count, is_bad, page => Console.print(page))
+    totals = report.run(count, is_bad, :whole, page => Console.print(page))
     Console.print("{name}: {totals}")
     Console.print("The {name} took {Clock.monotonic() - start}.")
+    for pace in [Pace.sliced, :saved] {
+      again = Clock.monotonic()
+      if report.run(count, is_bad, pace, _ => {}) != totals { panic("the totals differ") }
+      Console.print("When {pace.name}, it took {Clock.monotonic() - again}.")
+    }
   }
 }

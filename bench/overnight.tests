@@ -28,7 +28,7 @@ fn expected(report: Report, count: Int, is_bad: Bool) -> Totals {
 
 test "the report's totals are right on both feeds" {
   (report, is_bad) = (build_report(), each(false, true))
-  totals = report.run(20_000, is_bad, _ => {})
+  totals = report.run(20_000, is_bad, each(Pace.all), _ => {})
   expect totals == expected(report, 20_000, is_bad)
   expect totals.pauses == 36 and totals.repairs == if is_bad { 20_000 } else { 20 }
   expect 1800 < totals.fees / 250 < 2200
