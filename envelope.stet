@@ -27,6 +27,8 @@ RestoreError is Shown {
 }
 
 internal fn seal(contents: [u8]) -> List<u8> {
+  claim is_sealed(result) and result[header_size..result.size - checksum_size] == contents
+
   var save = concat([mark, format.le_bytes(), contents])
   save.put_le64(crc.crc64(0, save))
   save
@@ -34,9 +36,21 @@ internal fn seal(contents: [u8]) -> List<u8> {
 
 // Returns the contents that were sealed.
 internal fn open(save: [u8]) -> [u8] fails RestoreError {
+  claim never panics
+  claim succeeds == is_sealed(save)
+  claim if succeeds { result == save[header_size..save.size - checksum_size] }
+
   end = save.size - checksum_size
   if end < header_size or not save.starts_with(mark) { fail :damaged }
   if save.le64(end) != crc.crc64(0, save[..end]) { fail :damaged }
   if save.le32(mark.size) is some(number) and number != format { fail :unknown_format(number) }
   save[header_size..end]
+}
+
+spec fn is_sealed(save: [u8]) -> Bool {
+  end = save.size - checksum_size
+  end >= header_size
+    and mark.bytes.is_prefix_of(save)
+    and little_endian(save[mark.size..header_size]) == format
+    and little_endian(save[end..]) == crc.crc64_of(0, save[..end])
 }

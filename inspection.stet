@@ -4,14 +4,20 @@
 // since only running the job again could check those. This takes time in proportion to the sizes of
 // the job and the program.
 
+part proofs/inspection
+
 import ./bytecode { ErrorKind, Program }
 import ./handlers { Inquiry, Search }
-import ./reference { Snapshot }
+import ./reference { Rules, Snapshot }
 import ./stack { Frame }
 
 internal data Inspection { program: read Program, max_depth: Int, job: read Snapshot }
 
 internal fn Inspection.passes(self) -> Bool {
+  proved require @program.is_valid(), @max_depth > 0
+  claim never panics
+  claim result == (@rules().is_orderly(@job) and @job.has_kinds_of(@program))
+
   Snapshot { frames, values, globals, inquiries, state } = @job
   if globals.size != @program.global_names.size { return false }
   if state is :finished(_) {
@@ -19,6 +25,7 @@ internal fn Inspection.passes(self) -> Bool {
   }
 
   top = frames.last() else return false
+  proof nests(@rules(), @job)
   frames.all(frame => @program.routines.get(frame.routine) is some(own) and own.has(frame.next))
     and frames[0].routine == @program.main
     and frames[0].base == 0
@@ -30,8 +37,23 @@ internal fn Inspection.passes(self) -> Bool {
 
 // Whether each frame was called by the one under it, or is a handler for that one's error.
 fn Inspection.has_linked_frames(self) -> Bool {
+  proved require @has_fitting_frames(), @job.frames.size > 0
+  claim never panics
+  claim result
+    == (@rules().has_links(@job)
+      and every inquiry in @job.inquiries { @program.has_kind(inquiry.kind) })
+
   var floor: Size = 0
-  for inquiry in @job.inquiries {
+  for done, inquiry in @job.inquiries {
+    invariant floor == @job.floor_under(done) and floor < @job.frames.size
+    invariant every at in 0..done {
+      @rules().is_linked(@job, at)
+        and @program.has_kind(@job.inquiries[at].kind)
+        and @job.inquiries[at].depth <= floor
+    }
+
+    invariant every at in 1..floor + 1 { @rules().is_started(@job, at) }
+
     if not (@has_handler_frame(inquiry) and @are_calls(floor, inquiry.depth)) { return false }
     floor = inquiry.depth
   }
@@ -41,6 +63,12 @@ fn Inspection.has_linked_frames(self) -> Bool {
 
 // Whether the frames from `floor` up to `end` call each other, within the limit on depth.
 fn Inspection.are_calls(self, floor: Size, end: Size) -> Bool {
+  proved require @has_fitting_frames(), end <= @job.frames.size
+  claim never panics
+  claim result
+    == (0 < end - floor <= @max_depth
+      and every at in floor + 1..end { @rules().is_call(@job.frames[at - 1], @job.frames[at]) })
+
   0 < end - floor <= @max_depth
     and every at in floor + 1..end { @is_call(@job.frames[at - 1], @job.frames[at]) }
 }
@@ -65,12 +93,32 @@ fn Inspection.has_handler_frame(self, inquiry: Inquiry) -> Bool {
 
 // Whether each handler could be asked about its error, while the earlier ones were running.
 fn Inspection.has_allowed_handlers(self) -> Bool {
+  proved require @has_fitting_frames(), @rules().has_links(@job)
+  claim never panics
+  claim result == every at in 0..@job.inquiries.size { @rules().was_allowed(@job, at) }
+
   // Each running handler hides a range of places, and trying them all would take quadratic time. So
   // `hiding` has those whose range isn't inside another's, with the outermost first. Of those, only
   // the last that starts at or outside a place can hide it.
-  var hiding = List<Inquiry>(), running = Set<u32>()
-  for inquiry in @job.inquiries {
-    while hiding.last() is some(last) and inquiry.place.is_outside(last.place) { _ = hiding.pop() }
+  var hiding = List<Inquiry>(), is_running = List.filled(@program.routines.size, false)
+  for done, inquiry in @job.inquiries {
+    invariant every at in 0..done { @rules().was_allowed(@job, at) }
+    invariant is_running.size == @program.routines.size and every number, is_set in is_running {
+      is_set == any at in 0..done { @job.inquiries[at].handler.number == number }
+    }
+
+    invariant are_apart(hiding, @job.inquiries, done)
+    invariant every at in 0..done { is_covered(@job.inquiries[at], hiding) }
+
+    while hiding.last() is some(last) and inquiry.place.is_outside(last.place) {
+      invariant are_apart(hiding, @job.inquiries, done)
+      invariant every at in 0..done {
+        inquiry.place.is_outside(@job.inquiries[at].place) or is_covered(@job.inquiries[at], hiding)
+      }
+
+      _ = hiding.pop()
+    }
+
     search = Search {
       program: @program,
       frames: @job.frames,
@@ -78,8 +126,10 @@ fn Inspection.has_allowed_handlers(self) -> Bool {
       kind: inquiry.kind,
     }
 
-    if running.has(inquiry.handler.number) or not search.may_ask(inquiry.place) { return false }
-    running.add(inquiry.handler.number)
+    prove @rules().was_allowed(@job, done)
+      == (not is_running[inquiry.handler.number] and search.allows(inquiry.place))
+    if is_running[inquiry.handler.number] or not search.may_ask(inquiry.place) { return false }
+    is_running[inquiry.handler.number] = true
     hiding.push(inquiry)
   }
 

@@ -1,11 +1,11 @@
 // What a job does, one instruction at a time. None of this runs. The interpreter and compiled loops
 // are each proved to follow it.
 
-part proofs/paths, proofs/rules
+part proofs/order, proofs/paths, proofs/rules
 
 import ./bytecode {
-  Address, Fault, HostFunction, Operator, Program, Reading, Restart, Slot, division_by_zero,
-  overflow, too_deep,
+  Address, ErrorKind, Fault, HostFunction, Operator, Program, Reading, Restart, Slot,
+  division_by_zero, overflow, too_deep,
 }
 import ./handlers { Inquiry, Search }
 import ./interpreter { Reply }

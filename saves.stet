@@ -22,6 +22,8 @@ internal fn write(save: Save) -> List<u8> { envelope.seal(bytes.encode(save)) }
 
 // Returns what these bytes hold, if they're a save that this program could have made.
 internal fn read(program: Program, saved: [u8]) -> Save fails RestoreError {
+  proved require program.is_valid()
+
   save = bytes.try_decode<Save>(envelope.open(saved)) else fail :damaged
   if save.program_hash != program.hash() { fail :other_program }
   inspection = Inspection { program, max_depth: save.max_depth, job: save.job }

@@ -10,6 +10,8 @@ spec fn Job.snapshot(self) -> Snapshot {
 
 spec fn Job.stage(self) -> Stage { Stage { job: @snapshot(), calls: @calls } }
 
+spec fn Job.is_orderly(self) -> Bool { @rules().is_orderly(@snapshot()) }
+
 // How many of its pauses have ended. Only `choose` changes this, and it adds one, so a pause's
 // number doesn't come again for 2^64 pauses.
 spec fn Job.choice_count(self) -> u64 {
