@@ -1,6 +1,6 @@
 // One run of a program, which can pause at an error.
 
-part proofs/hosts, proofs/job, proofs/round_trip
+part proofs/hosts, proofs/job, proofs/round_trip, proofs/saving
 
 import ./bytecode {
   ErrorKind, Fault, Global, HostFunction, Program, Restart, RestartScope, VerifiedProgram,

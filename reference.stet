@@ -1,7 +1,7 @@
 // What a job does, one instruction at a time. None of this runs. The interpreter and compiled loops
 // are each proved to follow it.
 
-part proofs/order, proofs/paths, proofs/rules
+part proofs/keeping_order, proofs/order, proofs/paths, proofs/rules
 
 import ./bytecode {
   Address, ErrorKind, Fault, HostFunction, Operator, Program, Reading, Restart, Slot,
