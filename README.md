@@ -3,6 +3,7 @@
 A bytecode machine whose errors wait for repair. A job declares *restarts*, which are named ways to
 recover. At an error, *handlers* run on top of the failing frame, and each chooses a restart or
 declines. If all decline, the job pauses with its stack intact and lists its options for an operator.
+It can be saved while it waits, and carry on in another process.
 
 Add it to a Stet project with `stet add PATH_TO_THIS_FOLDER bank/restarts`.
 
@@ -53,6 +54,13 @@ fn main() {
       :finished(total) => return Console.print("The total is {total}.")
       :paused(pause) => {
         Console.print("{pause}")
+
+        // These bytes could wait in a file, for another process that builds the same program.
+        save = job.save(note: "feed 7")
+        restored = Job.restore(builder.build(add_up), save)
+        Console.print("Carrying on with {restored.note.utf8_lossy()}.")
+        job = restored.job
+
         job.choose(pause.option(use_value) else panic("it's declared above"), 500)
       }
     }
@@ -65,11 +73,15 @@ Paused by malformed record (9000000)
 Options:
   1. use value <value>, in add_up
   2. skip, in add_up
+Carrying on with feed 7.
 The total is 10000498.
 ```
 
 demo/main.stet is a longer report that asks you what to do. Build it with
 `stet build demo/main.stet -o tmp/demo`, run `tmp/demo`, and answer `1 4200`, `2` or `3`.
+`tmp/demo 10000000 tmp/night` also saves to that file before it asks. If it's stopped there, the same
+command carries on from the file, and removes it after the total. It exits with 1 if the file can't
+be read, is refused or is for another count of records.
 
 ## What's in it
 
@@ -82,7 +94,7 @@ everything else stay with the host, which is the program that runs the job.
 | `Body`, for values | `register`, `parameter`, `set`, `compute`, `load`, `store` |
 | `Body`, for control | `call`, `call_host`, `return_value`, `when`, `repeat_while`, `label`, `place`, `jump`, `jump_if` |
 | `Body`, for errors | `raise`, `with_restart`, `with_handler`, `choose_if_offered` |
-| `Job` | `run`, `run_for` (a number of instructions), `choose`, `global` |
+| `Job` | `run`, `run_for` (a number of instructions), `choose`, `global`, `max_depth`, `save`, `restore` |
 | `Pause` | `error`, `options`, `option(restart)`, `frames`, `globals`, `while_handling` |
 
 `with_restart` also takes `resume_at`, a label to continue from, as for a retry. Its conditions are
@@ -104,9 +116,36 @@ way no handler is asked, the job stays as it was just before that call, and the 
 call again. A host that runs another job should catch that job's `ForeignErrorKind` and fail with a
 type of its own, if its caller has to tell the two apart.
 
+## Saving and restoring
+
+`job.save(note)` returns bytes for the host to keep, since the package touches no files. It works at
+any time between runs, and changes nothing in the job. The note is optional, and is any bytes of the
+host's own, such as its place in a feed.
+
+`Job.restore(program, save)` returns the `job` and the `note`. The program has to be built again by
+the same calls. Restoring runs nothing and asks no handler again. The job keeps its `max_depth`, and
+if it was paused, `run` shows that pause again and `choose` accepts its offers.
+
+**Host calls that were made after the save are made again,** by every job that's restored from it.
+A host that posts payments would post them twice. It should give each one a key, such as its
+record's number, that the receiver accepts only once.
+
+`restore` fails with a `RestoreError`, which can be printed for staff:
+
+| Case | The save |
+|-|-|
+| `damaged` | is cut short, lengthened or changed, or never was a save |
+| `unknown_format(number)` | is whole, but in a format that this version doesn't know. It knows format 1 |
+| `other_program` | is whole, but its program differs in an instruction, constant, name, restart, condition or handler, or in where it starts, even in code that hasn't run |
+
 ## Limits
 
-- A paused job is only in memory, and ends with its process.
+- Saves aren't secret. Anyone who has one can read the job's registers, its globals and the note.
+- Nor are they signed. Damage and other programs are noticed by 64-bit hashes (CRC-64), which stop
+  accidents but not a forger. A forged save is refused as `damaged` if its calls and handlers don't
+  fit the program. But it can put the job at another instruction or pause, with any values, note,
+  count of pauses and `max_depth`, even one at which a runaway recursion fills the memory. So keep
+  saves where only the host can write.
 - Jobs have no ids. An offer carries a fingerprint, which is a hash of the errors, calls and values
   that its pause shows, so two jobs that show the same ones accept each other's offers.
 - Nor do builders, so use a handle, such as a Restart or an ErrorKind, only with the builder that
@@ -151,6 +190,11 @@ In the interpreter, finding a handler or a restart takes time in proportion to t
 that are passed. So if a handler in every frame asks for a restart that isn't offered, one error
 takes 0.2 s at 10,000 frames, and 20 s at 100,000.
 
+Saving and restoring take time in proportion to the sizes of the save and the program, which is
+hashed each time. The example's save has 109 bytes, and saving after every million instructions adds
+about 1% to bench/overnight.stet. A million frames take 7 MB, and under 0.1 s to save or restore. A
+restored job starts in the interpreter, and compiles its loops again as a new one does.
+
 ## What's proved
 
 reference.stet says what each instruction does to a job, with its errors, handlers and restarts. It
@@ -184,6 +228,15 @@ compiled loops alike:
   is being compiled. `stet add` still lists unproved guards, since it doesn't count what claims rule
   out.
 - `Job.global` can't panic. It fails, with `ForeignGlobal`, exactly if the global is out of range.
+- Any job's save is accepted with the same program. It gives back the note, and a job with the same
+  frames, registers, globals, running handlers, error or result, limit on depth and count of pauses.
+  So by the rules above, it goes on as the saved one would have.
+- A save's bytes depend only on those things and the program, and so not on compiled loops or on
+  calls that have ended.
+- `save` and `restore` can't panic, and `restore` comes to an end, whatever bytes it's given. All of
+  the above holds for any job that it returns. That job starts from the main function and is within
+  its limit on depth. Each of its other frames is the function that the one under it is calling, or
+  a handler that may be asked about an error which that one could raise.
 
 Of the builder, it's proved that `with_restart` and `with_handler` add no instructions, and that
 each lists its block after the inner ones, with just that block's instructions and the conditions
@@ -202,7 +255,7 @@ refused. That nothing else calls the host is only tested.
 
 ## What's checked at run time
 
-The proofs above rely on two checks, and it's proved that passing them is enough.
+The proofs above rely on three checks, and it's proved that passing them is enough.
 
 - `build` verifies each program (verifier.stet): every register, address and handle is in range, no
   jump or restart leaves its function, and inner blocks are listed first. It would panic if the
@@ -212,6 +265,7 @@ The proofs above rely on two checks, and it's proved that passing them is enough
   the quotient by a constant. The compiler between them is only proved not to panic. So the order of
   its moves, its runs of ops and its counts are checked on every compilation, and a mistake there
   can't give a wrong answer.
+- `restore` inspects the job in each save (inspection.stet). It's also proved that a real one passes.
 
 The builder's indexes are checked as it runs.
 
@@ -225,6 +279,10 @@ The builder's indexes are checked as it runs.
 - That the reference is what the spec means.
 - That compiled code passes its audit, and that long loops do get compiled.
 - That an offer is refused by another job that shows different errors, calls or values.
+- That a damaged save, another format and another program are each refused for the right reason, and
+  that format 1 keeps its bytes.
+- That restoring takes time in proportion to its input, on a million frames and on 100,000 running
+  handlers, and that a restored job's loops are compiled again. Its memory was measured by hand.
 - An Offer's `function`, `Pause.option`, and how a Pause is printed.
 
 Thousands of random jobs, with every kind of instruction, are compared with a plain model that
@@ -233,9 +291,12 @@ register that can be seen, and in their count of instructions. So do random loop
 loops compiled, in which handlers set up handlers and restarts of their own, and the host also
 raises the machine's kinds of error. Those are run in the interpreter alone as well, in slices of
 random sizes, and every frame, register and global has to match after each slice. All these hosts
-sometimes fail, or reply with another builder's error kind.
+sometimes fail, or reply with another builder's error kind. Random jobs also have to match the model
+when they're saved and restored between slices. Thousands of their saves are forged, and those that
+are accepted have to run the same with compiled loops as without.
 
 Scripts run the report's 50 million records on both feeds, the demo's ten million, and an error a
-million calls deep. Another adds the package to a new project, and builds and runs the example above.
-`sh slow/importer.sh` releases it there. That takes over a minute, so it's run by hand, after any
-change to the code or its claims. Speed is only measured, by the programs in bench/.
+million calls deep, each with and without saves. Another adds the package to a new project, and
+builds and runs the example above. `sh slow/importer.sh` releases it there. That takes over a minute,
+so it's run by hand, after any change to the code or its claims. A job's speed is only measured, by
+the programs in bench/.
