@@ -27,8 +27,9 @@ internal proof fn starts_orderly(job: Job, arguments: [Int]) {
   claim job.is_orderly()
 }
 
-internal proof fn run_keeps_order(before: Job, after: Job) {
-  require before.is_orderly(), after.has_followed(before)
+// `run` claims `has_followed`, and `run_for` claims `follows`.
+internal proof fn run_keeps_order(before: Job, count: Size, after: Job) {
+  require before.is_orderly(), after.has_followed(before) or after.follows(before, count)
   claim after.is_orderly()
 
   reference.stays_orderly(before.rules(), before.stage(), after.stage())
