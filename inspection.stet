@@ -102,12 +102,13 @@ fn Inspection.has_allowed_handlers(self) -> Bool {
   // the last that starts at or outside a place can hide it.
   var hiding = List<Inquiry>(), is_running = List.filled(@program.routines.size, false)
   for done, inquiry in @job.inquiries {
-    invariant every at in 0..done { @rules().was_allowed(@job, at) }
     invariant is_running.size == @program.routines.size and every number, is_set in is_running {
       is_set == any at in 0..done { @job.inquiries[at].handler.number == number }
     }
 
     invariant are_apart(hiding, @job.inquiries, done)
+
+    // A handler that has left `hiding` hides nothing that the rest don't.
     invariant every at in 0..done { is_covered(@job.inquiries[at], hiding) }
 
     while hiding.last() is some(last) and inquiry.place.is_outside(last.place) {

@@ -36,7 +36,6 @@ proof fn step_keeps_order(rules: Rules, before: Stage, after: Stage) {
   require rules.are_valid(), rules.is_orderly(before.job), rules.is_step(before, after)
   claim rules.is_orderly(after.job)
 
-  unfold rules.is_step(before, after)
   (now, next) = (before.job, after.job)
   top = now.frames[now.frames.size - 1]
   instruction = rules.program.code[top.next].decode()
