@@ -143,7 +143,11 @@ fn remove_save(path: Path) -> u8 {
     return io.report(1, "the total was lost, so the save is kept")
   }
 
-  io.remove(path) catch error { Log.line("can't remove the save: {error}") }
+  io.remove(path) catch error {
+    // Nothing could have been saved under a name that isn't a folder's.
+    if error.reason is not :not_folder { Log.line("can't remove the save: {error}") }
+  }
+
   0
 }
 

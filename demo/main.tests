@@ -109,10 +109,13 @@ test "a file that can't be read isn't taken for a missing one" with scenarios {
 }
 
 test "if the job can't be saved, the operator is told and still asked" with scenarios {
+  (path, reason) =
+    each(("nowhere/night", "no such file or folder"), ("letter/night", "it isn't a folder"))
   with_demo(() => {
-    result = run_command("2000 nowhere/night", input: "2\n")
+    write_file("letter", "")
+    result = run_command("2000 {path}", input: "2\n")
     expect result.exit_code == 0 and result.stdout.ends_with("The total is 100,997.\n")
-    expect result.stderr == "can't save the job: \"nowhere/night\": no such file or folder\n"
+    expect result.stderr == "can't save the job: \"{path}\": {reason}\n"
   })
 }
 
