@@ -2,10 +2,10 @@
 
 ## Open questions about the spec
 
-- Should restoring cap a job's limit on depth? A job keeps its limit, and no save may end the process.
-  But a forged save can hold any limit that `Job` takes, up to 2^32, and under that one a runaway
-  recursion fills the memory. It can't be told from a real save with that limit, so it's accepted,
-  and a host that doesn't trust a save can read `Job.max_depth` before it runs the job.
+- Should restoring cap a job's limit on depth? A job keeps its limit, and no save may end the
+  process. But a forged save can hold any limit that `Job` takes, up to 2^32, and under that one a
+  runaway recursion fills the memory. It can't be told from a real save with that limit, so it's
+  accepted, and a host that doesn't trust a save can read `Job.max_depth` before it runs the job.
 
 ## Rules that must always hold
 
@@ -18,7 +18,8 @@
    pause, they may pass for the error that paused the job, or for any that's still being handled and
    at which the restart was active. So a handler that fails never takes away an operator's way to
    repair its error, so long as that restart's conditions still pass.
-5. If every handler declines, the job waits, and a choice that's refused leaves it waiting as it was.
+5. If every handler declines, the job waits, and a choice that's refused leaves it waiting as it
+   was.
 6. Declaring restarts doesn't slow the loop: a job runs the same instructions with or without them.
 7. Compiling a loop changes nothing but its speed: the host gets the same calls in the same order,
    a pause shows the same frames and values, and `run_for` counts the same instructions.
@@ -61,5 +62,5 @@
 - A save is checked for damage first, then for its format, and then for its program. One that passes
   its hash, but has calls or handlers that its program couldn't have, counts as damaged.
 - Pauses are numbered modulo 2^64, so no number that a save holds can make a later pause overflow.
-- If the demo can't write its total, it keeps its file. If it can't remove the file afterward, it
-  says so and still exits with 0.
+- If the demo can't write its total, it keeps its file and exits with 1. If it can't remove the file
+  afterward, it says so and still exits with 0.

@@ -2,8 +2,8 @@
 
 A bytecode machine whose errors wait for repair. A job declares *restarts*, which are named ways to
 recover. At an error, *handlers* run on top of the failing frame, and each chooses a restart or
-declines. If all decline, the job pauses with its stack intact and lists its options for an operator.
-It can be saved while it waits, and carry on in another process.
+declines. If all decline, the job pauses with its stack intact and lists its options for an
+operator. It can be saved while it waits, and carry on in another process.
 
 Add it to a Stet project with `stet add PATH_TO_THIS_FOLDER bank/restarts`.
 
@@ -79,9 +79,9 @@ The total is 10000498.
 
 demo/main.stet is a longer report that asks you what to do. Build it with
 `stet build demo/main.stet -o tmp/demo`, run `tmp/demo`, and answer `1 4200`, `2` or `3`.
-`tmp/demo 10000000 tmp/night` also saves to that file before it asks. If it's stopped there, the same
-command carries on from the file, and removes it after the total. It exits with 1 if the file can't
-be read, is refused or is for another count of records.
+`tmp/demo 10000000 tmp/night` also saves to that file before it asks. If it's stopped there, the
+same command carries on from the file, and removes it after the total. It exits with 1 if the file
+can't be read, is refused or is for another count of records.
 
 ## What's in it
 
@@ -107,8 +107,9 @@ read: the one that paused the job, or one in `while_handling` at which the resta
 listed once, however many it passes for. A handler gets only those that pass for the error that it
 was asked about.
 
-The machine raises `overflow`, `division_by_zero` and `too_deep` itself, and they're handled like any
-other error. `too_deep` is for a call past the job's `max_depth`, which is 10,000 unless you set it.
+The machine raises `overflow`, `division_by_zero` and `too_deep` itself, and they're handled like
+any other error. `too_deep` is for a call past the job's `max_depth`, which is 10,000 unless you set
+it.
 
 If the host fails, `run` and `run_for` pass its failure on. If it replies with an error kind that
 the program doesn't have, they fail with `ForeignErrorKind`, which has the kind and detail. Either
@@ -265,7 +266,8 @@ The proofs above rely on three checks, and it's proved that passing them is enou
   the quotient by a constant. The compiler between them is only proved not to panic. So the order of
   its moves, its runs of ops and its counts are checked on every compilation, and a mistake there
   can't give a wrong answer.
-- `restore` inspects the job in each save (inspection.stet). It's also proved that a real one passes.
+- `restore` inspects the job in each save (inspection.stet). It's also proved that a real one
+  passes.
 
 The builder's indexes are checked as it runs.
 
@@ -297,6 +299,6 @@ are accepted have to run the same with compiled loops as without.
 
 Scripts run the report's 50 million records on both feeds, the demo's ten million, and an error a
 million calls deep, each with and without saves. Another adds the package to a new project, and
-builds and runs the example above. `sh slow/importer.sh` releases it there. That takes over a minute,
-so it's run by hand, after any change to the code or its claims. A job's speed is only measured, by
-the programs in bench/.
+builds and runs the example above. `sh slow/importer.sh` releases it there. That takes over a
+minute, so it's run by hand, after any change to the code or its claims. A job's speed is only
+measured, by the programs in bench/.
