@@ -2,10 +2,10 @@
 
 ## Open questions about the spec
 
-- Should restoring cap a job's limit on depth? A job keeps its limit, and no save may end the
-  process. But a forged save can hold any limit that `Job` takes, up to 2^32, and under that one a
-  runaway recursion fills the memory. It can't be told from a real save with that limit, so it's
-  accepted, and a host that doesn't trust a save can read `Job.max_depth` before it runs the job.
+- What should a choice do when its counter already holds the largest Int, 2^63 - 1? A job can store
+  that there, and it can't go up by 1. For now the choice is taken and the counter stays as it is.
+  Refusing it or raising `overflow` would take away a repair that rule 4 promises, and wrapping
+  would make a condition such as "fewer than 100 skipped" pass again.
 
 ## Rules that must always hold
 
@@ -31,11 +31,18 @@
     options, counts of instructions and result. It keeps its limit on depth, accepts the offers of
     the pause at which it was saved, and refuses those of earlier pauses.
 11. No bytes that are offered as a save end the process, then or later, or give a job that breaks a
-    rule. Restoring takes time and memory in proportion to the sizes of the save and the program.
+    rule. As with any other job, filling the memory is outside that promise, so restoring takes no
+    cap on the limit on depth. It takes time and memory in proportion to the sizes of the save and
+    the program.
 12. A job can be saved at any time between runs, which changes nothing in it. The bytes hold nothing
     from calls that have ended, and don't depend on slicing, compiled loops, failed runs or earlier
     restores.
 13. A job that's never saved is no slower for it, and the package touches no files.
+14. Every choice that's taken, by a handler or an operator, adds 1 to the counter of the declaration
+    that's taken, if it names one that's below the largest Int. Nothing else is counted. That's part
+    of the choice, so it shows at once and takes no instruction.
+15. A job that names no counter is no slower for them, and its saves from before there were counters
+    still restore.
 
 ## Other rules
 
@@ -56,7 +63,8 @@
   two takes a value. Error kinds, globals and functions are new each time, whatever their names.
 - Conditions are read when a choice is made or the options are listed, so they see what handlers
   have stored in globals.
-- A restart undoes nothing: globals, and whatever the host has done, stay as they are.
+- A restart undoes nothing: globals other than its counter, and whatever the host has done, stay as
+  they are.
 - A jump or a return out of a block ends its restarts and handlers, and a jump into one starts them.
 - If a block's writer fails, the builder refuses its whole function, even if that failure is caught.
 - A save is checked for damage first, then for its format, and then for its program. One that passes
