@@ -280,6 +280,9 @@ pub fn Body.raise(edit self, kind: ErrorKind, detail: Register) fails BuildError
 //
 // It's only offered for an error of one of the kinds in `errors`, if any are given, and while every
 // condition in `only_if` holds.
+//
+// Each time that it's chosen here, by a handler or an operator, `counter` goes up by 1, unless it
+// already holds the largest Int.
 pub fn Body.with_restart<E>(
   edit self,
   restart: Restart,
@@ -287,6 +290,7 @@ pub fn Body.with_restart<E>(
   resume_at: Label? = none,
   errors: [ErrorKind] = [],
   only_if: [Condition] = [],
+  counter: Global? = none,
   write: fn(edit Body) fails E | BuildError,
 ) fails E | BuildError {
   @check_restart(restart, into)
@@ -294,6 +298,7 @@ pub fn Body.with_restart<E>(
   if resume_at is some(label) { @check_label(label) }
   for kind in errors { @check_error_kind(kind) }
   tests = only_if.map(condition => @test_of(condition))
+  if counter is some(global) { @check_global(global) }
 
   start = @next_address()
   @write_block(write)
@@ -306,6 +311,7 @@ pub fn Body.with_restart<E>(
     resume_at: span.end,
     errors: errors.list(),
     tests,
+    counter,
   })
 
   @resume_labels.push(resume_at)

@@ -180,8 +180,8 @@ internal fn ErrorKind.is_among(self, kinds: [ErrorKind]) -> Bool {
 // The instructions from `start` up to, but not including, `end`.
 internal data Span { start: Address, end: Address }
 
-// A block in which a restart is active. Choosing it puts its value in `into`, if it takes one, and
-// continues at `resume_at`.
+// A block in which a restart is active. Choosing it puts its value in `into`, if it takes one,
+// adds 1 to `counter`, if it has one, and continues at `resume_at`.
 internal data RestartScope {
   span: Span,
   restart: Restart,
@@ -189,6 +189,7 @@ internal data RestartScope {
   resume_at: Address,
   errors: List<ErrorKind>,
   tests: List<Test>,
+  counter: Global? = none,
 }
 
 // A block in which a handler is in force. It's passed the values of `arguments` at the error.
@@ -240,10 +241,22 @@ pub type Program {
   internal main: u32 = 0,
 }
 
-// A save knows its program by this. It covers every field.
-internal fn Program.hash(self) -> u64 { crc.crc64(0, bytes.encode(self)) }
+// A save knows its program by this. It covers every field. The counters come after the rest, so a
+// program that names none has the hash that's in its saves from before there were counters.
+internal fn Program.hash(self) -> u64 {
+  var encoded = bytes.encode(self)
+  for number, routine in @routines {
+    for position, scope in routine.restarts {
+      counter = scope.counter else continue
+      bytes.encode_to((number, position, counter), edit encoded)
+    }
+  }
+
+  crc.crc64(0, encoded)
+}
 
 Program is Bytes
+RestartScope is Bytes { skip counter }
 HostFunction is Bytes
 Global is Bytes
 Restart is Bytes

@@ -49,7 +49,7 @@ test "an instruction can't reach outside its function or its program" {
 test "a function has to end in a return, and its tables have to fit it" {
   var program = sample()
   edit main = program.routines[0]
-  match each(0..9) {
+  match each(0..10) {
     0 => main.end = 2
     1 => main.restarts[0].resume_at = 3
     2 => main.restarts[0].into = 0
@@ -58,6 +58,7 @@ test "a function has to end in a return, and its tables have to fit it" {
     5 => main.restarts[1].span = Span { start: 2, end: 1 }
     6 => main.handlers[0].arguments.push(0)
     7 => main.handlers[0].handler = Handler { number: 2 }
+    8 => main.restarts[0].counter = Global { number: 0 }
     else => main.handlers.reverse()
   }
 

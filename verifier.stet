@@ -76,6 +76,7 @@ internal fn Program.is_valid_restart(self, routine: Routine, scope: RestartScope
     and (scope.into is not some(slot) or slot < routine.register_count())
     and routine.has(scope.resume_at)
     and scope.tests.all(test => @is_valid_test(routine, test))
+    and (scope.counter is not some(global) or @is_valid_reading(routine, :global(global)))
 }
 
 internal fn Program.is_valid_test(self, routine: Routine, test: Test) -> Bool {

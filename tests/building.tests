@@ -220,3 +220,15 @@ fn write_some(edit f: Body, gives_up: Bool) {
   f.set(f.parameter(0), 1)
   if gives_up { fail GaveUp {} }
 }
+
+test "another builder's global is refused as a counter, as it is for a store" {
+  var builder = Builder(), other = Builder()
+  (skip, foreign) = (builder.restart("skip"), other.global("skipped"))
+  expect builder.function("main", [], (edit f) => {
+    f.with_restart(skip, counter: foreign, (edit _) => {})
+  }) fails BuildError.foreign_handle("main")
+
+  expect builder.function("main", [], (edit f) => {
+    f.store(foreign, f.register("zero"))
+  }) fails BuildError.foreign_handle("main")
+}

@@ -76,3 +76,32 @@ test "a program that differs in any one thing is another, even in code that hasn
     expect Job.restore(program(edit chooser), save) fails :other_program
   }
 }
+
+// Two functions that each declare a restart twice. Each of the four digits of `code`, in base 3,
+// gives one declaration the first global as its counter, the second, or none.
+fn with_counters(code: Int) -> Program {
+  var builder = Builder(), rest = code
+  (skip, globals) = (builder.restart("skip"), [builder.global("a"), builder.global("b")])
+  functions = ["main", "idle"].map(name => builder.function(name, [], (edit f) => {
+    for _ in 0..2 {
+      f.with_restart(skip, counter: globals.get(rest % 3), (edit _) => {})
+      rest /= 3
+    }
+  }))
+
+  builder.build(functions[0])
+}
+
+test "programs that differ only in their counters are different" {
+  programs = List.filled_by(81, code => with_counters(code))
+  for code in 0..programs.size {
+    save = Job(with_counters(code)).save()
+    for other, candidate in programs {
+      if other == code {
+        expect Job.restore(candidate, save).job.save() == save
+      } else {
+        expect Job.restore(candidate, save) fails :other_program
+      }
+    }
+  }
+}

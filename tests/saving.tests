@@ -222,11 +222,19 @@ test "a note is any bytes" (note: List<u8>) {
   expect Job.restore(stubborn(), Job(stubborn()).save(note)).note == note
 }
 
+// The report's save at its pause, as it was written before there were counters.
+const old_save = "726573746172747301000000"
+  + "8597308e62a79df0d108f21910271f7ca6afa2b4b2e5634666656564203701853e49c74a7c785b8190d8a10335"
+  + "5a04a95ed1010005c1d29d82a038503b1a40548981c59503ea048096980040548900010000003e5489006040"
+  + "a9dc38c2c56261a6"
+
 // If this fails, hosts can no longer restore the saves that they have.
-test "a save in format 1 keeps its bytes" {
-  expect codec.hex(save_at_pause())
-    == "726573746172747301000000"
-      + "8597308e62a79df0d108f21910271f7ca6afa2b4b2e5634666656564203701853e49c74a7c785b8190d8a10335"
-      + "5a04a95ed1010005c1d29d82a038503b1a40548981c59503ea048096980040548900010000003e5489006040"
-      + "a9dc38c2c56261a6"
+test "a save in format 1 keeps its bytes" { expect codec.hex(save_at_pause()) == old_save }
+
+test "a save from before there were counters still restores" {
+  save = codec.from_hex(old_save) else panic("it's in hex")
+  expect save.size == 109
+  var job = restore(save), feed = Feed()
+  job.choose(run_to_pause(edit job).options[0], 500)
+  expect feed.run(edit job) == :finished(10_000_498)
 }
