@@ -530,6 +530,11 @@ fn Job.restart_at(edit self, place: Place, value: Int?) {
   scope = @program.routines[@stack.frames[place.frame].routine].restarts[place.scope]
   @stack.unwind(place.frame, scope, value)
   @inquiries.retain(inquiry => inquiry.depth <= place.frame)
+
+  // A job can store anything in a counter, and a restart that's offered still has to work.
+  if scope.counter is some(counter) and @globals[counter.number] < Int.max_value() {
+    @globals[counter.number] += 1
+  }
 }
 
 fn Job.restart_scope(self, place: Place) -> read RestartScope {

@@ -4,7 +4,7 @@
 part proofs/keeping_order, proofs/order, proofs/paths, proofs/rules
 
 import ./bytecode {
-  Address, ErrorKind, Fault, HostFunction, Operator, Program, Reading, Restart, Slot,
+  Address, ErrorKind, Fault, Global, HostFunction, Operator, Program, Reading, Restart, Slot,
   division_by_zero, overflow, too_deep,
 }
 import ./handlers { Inquiry, Search }
@@ -252,7 +252,7 @@ internal spec fn Rules.restarts(
 ) -> Bool {
   frame = now.frames.get(place.frame) else return false
   scope = @program.routines.get(frame.routine)?.restarts.get(place.scope) else return false
-  resumed = @unwound(now, place.frame + 1).at(scope.resume_at)
+  resumed = @unwound(now, place.frame + 1).at(scope.resume_at).counted_in(scope.counter)
   next
     == if scope.into is some(slot) and value is some(number) {
       resumed.with_register(slot, number)
@@ -313,6 +313,14 @@ internal spec fn Snapshot.with_register(self, slot: Slot, value: Int) -> Snapsho
   } else {
     self
   }
+}
+
+// A counter that holds the largest Int stays there.
+internal spec fn Snapshot.counted_in(self, counter: Global?) -> Snapshot {
+  global = counter else return self
+  count = @globals.get(global.number) else return self
+  if count == Int.max_value() { return self }
+  Snapshot { ..self, globals: @globals.with_item_at(global.number, count + 1) }
 }
 
 // Returns the stage that a running job with these parts is at.

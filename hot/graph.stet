@@ -31,6 +31,8 @@ pub type Action = compute(Source, Operator, Source) | call_host(HostFunction, Li
 pub data Edge {
   to: NodeId,
   guards: List<Guard> = [],
+  // The global that a handler's choice adds 1 to, if it goes this way.
+  counter: Variable? = none,
   error: ErrorKind? = none,
   kept: Variable,
   writes: List<(Variable, Source)> = [],
@@ -133,7 +135,10 @@ pub fn Graph.record(
   edit edges = @nodes.value_at(from).edges
   match edges.find_where(known => known.to == to and known.guards == edge.guards) {
     some(index) => edges[index].count = edges[index].count.saturating_add(weight)
-    none => if has_room(edges, edge) { edges.push(Edge { ..edge, count: weight }) }
+    // Compiled code can't count, so it leaves that to the interpreter.
+    none => if edge.counter is none and has_room(edges, edge) {
+      edges.push(Edge { ..edge, count: weight })
+    }
   }
 }
 
@@ -244,15 +249,14 @@ fn Step.choose(self, plain: Edge, restart: Restart, value: Slot?) -> Edge {
 
   if @here.inquiries.is_empty() { return plain }
   Choice { guards, place } = @search(restart)
-  if place is some(found)
-      and @program.routines[@here.frames[found.frame].routine].restarts[found.scope].into
-        is some(slot)
-      and value is some(from) {
-    write = (@here.register(@program, found.frame, slot), @read(:slot(from)))
-    return Edge { ..plain, guards, writes: [write] }
+  found = place else return Edge { ..plain, guards }
+  scope = @program.routines[@here.frames[found.frame].routine].restarts[found.scope]
+  var edge = Edge { ..plain, guards, counter: scope.counter?.number }
+  if scope.into is some(slot) and value is some(from) {
+    edge.writes.push((@here.register(@program, found.frame, slot), @read(:slot(from))))
   }
 
-  Edge { ..plain, guards }
+  edge
 }
 
 data Choice { guards: List<Guard>, place: Place? }
