@@ -179,6 +179,8 @@ data Reach {
   handlers_of_handlers: Int = 0,
   host_overflows: Int = 0,
   refused_replies: Int = 0,
+  counts: Int = 0,
+  guarded_counts: Int = 0,
 }
 
 fn Reach.add(edit self, steps: Graph, compiled: Plan) {
@@ -199,6 +201,10 @@ fn Reach.add(edit self, steps: Graph, compiled: Plan) {
   @nested_handlers += Int(is_nested)
   @handlers_of_handlers += Int(is_handlers_own)
   @host_overflows += Int(has_overflow)
+
+  counting = compiled.code.sites.filter(site => site.counter is not none)
+  @counts += Int(not counting.is_empty())
+  @guarded_counts += Int(counting.any(site => not site.known.is_empty()))
 }
 
 test "a job does just the same when its loops are compiled" (seed: Int) {
@@ -214,6 +220,7 @@ test "so do many jobs, which between them use every kind of op and reach the har
   expect Kind.all.filter(kind => not reach.kinds.has(kind)) == []
   expect reach.nested_handlers > 500 and reach.handlers_of_handlers > 100
   expect reach.host_overflows > 500 and reach.refused_replies > 500
+  expect reach.counts > 500 and reach.guarded_counts > 100
 }
 
 // Unlike the interpreter, the model shares no code with the compiler, or with the builder.
@@ -546,6 +553,60 @@ test "a restart for each of 100 reason codes doesn't compile to thousands of tes
   // The interpreter makes at most 100 for a record.
   compiled = job.accelerator.plan else panic("it's compiled by now")
   expect compiled.code.ops.count(op => op.comparison() is not none) <= 100
+}
+
+// Each record raises an error, whose detail is the last digit of its number. A handler skips it by
+// one of three declarations, each with its own counter: for digits under 3, for others up to
+// `quota` of them, and for the rest. The first counter begins at `start`.
+fn with_three_counters(records: Int, start: Int, quota: Int) -> Job {
+  var builder = Builder()
+  (rejected, skip) = (builder.error_kind("rejected"), builder.restart("skip"))
+  (low, early, rest) = (builder.global("low"), builder.global("early"), builder.global("rest"))
+  is_low = body.Condition(:detail, :less, :constant(3))
+  is_early = body.Condition(:global(early), :less, :constant(quota))
+  handler = builder.handler("handler", [], (edit f, _) => f.choose_if_offered(skip))
+  main = builder.function("main", [], (edit f) => {
+    (number, digit) = (f.register("number"), f.register("digit"))
+    f.set(digit, start)
+    f.store(low, digit)
+    f.with_handler(handler, (edit night) => {
+      night.repeat_while(number, :less, records, (edit pass) => {
+        pass.compute(number, number, :add, 1)
+        pass.compute(digit, number, :remainder, 10)
+        pass.with_restart(skip, counter: rest, (edit outer) => {
+          outer.with_restart(skip, only_if: [is_early], counter: early, (edit middle) => {
+            middle.with_restart(skip, only_if: [is_low], counter: low, (edit inner) => {
+              inner.raise(rejected, digit)
+            })
+          })
+        })
+      })
+    })
+  })
+
+  Job(builder.build(main))
+}
+
+test "compiled code counts each choice in its own declaration, without the interpreter" {
+  var job = with_three_counters(100_000, start: 0, quota: 10)
+  job.accelerator.rest = 0
+  expect job.run_for(5000, (_, _) => panic("there's no host")) is none
+  var compiled = copy job.accelerator.plan else panic("it's compiled by now")
+
+  // The plan takes the job from here to the end of its loop.
+  start = job.visit() else panic("the job is small")
+  expect compiled.enter(start, job.numbers(), 1_000_000, proof_only(job.stage()))
+  fault = compiled.run((_, _) => panic("there's no host"))
+  expect compiled.stop(proof_only(fault)).numbers[..3] == [30_000, 10, 69_990]
+}
+
+test "a counter can reach its quota or the largest Int in a compiled loop" {
+  (room, left) = each((3001, 1), (3000, 0), (2999, 0), (1500, 0), (0, 0))
+  var job = with_three_counters(10_000, start: Int.max_value() - room, quota: 5000)
+  job.accelerator.rest = 0
+  expect job.run((_, _) => panic("there's no host")) == :finished(0)
+  expect job.accelerator.plan is not none and not job.accelerator.has_rejected
+  expect job.globals == [Int.max_value() - left, 5000, 2000]
 }
 
 test "a job can pause again at any count of pauses, and then refuses the last one's offer" {

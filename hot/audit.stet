@@ -14,6 +14,7 @@ import ./cells { Cell }
 import ./graph { Action, Edge, Graph, Guard, NodeId, Source }
 import ./kernel { Catch, Code, Mark, Op, Site }
 import ./layout { Entrance }
+import ./position { Variable }
 import ./terms { Fact, Term, World }
 
 // A node at which the code can start or stop, with the cell that holds each variable there.
@@ -61,11 +62,17 @@ fn Audit.checks_op(self, at: Size) -> Bool {
       and @arrives(trace.given(fact.opposite()), Exit { target: at + 1, steps: -Int(site.steps) })
   }
 
-  action = @graph.node(site.point).action else return false
+  action = @action(site) else return false
   success = Exit { target: at + 1, steps: -Int(site.steps) - 1, write: (op.into, Term.result) }
-  @does(at, trace, action) and @acts(trace, none, success) and every index in 0..site.catches.size {
-    @acts(trace, site.catches[index].kind, exit_for(op, site, site.catches[index]))
-  }
+  @does(at, trace, action)
+    and @acts(trace, site.counter, none, success)
+    and every index in 0..site.catches.size {
+      @acts(trace, site.counter, site.catches[index].kind, exit_for(op, site, site.catches[index]))
+    }
+}
+
+fn Audit.action(self, site: Site) -> Action? {
+  graph.action_of(@graph.node(site.point).action, site.counter)
 }
 
 fn exit_for(op: Op, site: Site, entry: Catch) -> Exit {
@@ -90,10 +97,10 @@ fn Audit.does(self, at: Size, trace: Trace, action: Action) -> Bool {
 }
 
 // Whether an exit is right for an action that ends with `error`, or else with a value.
-fn Audit.acts(self, trace: Trace, error: ErrorKind?, exit: Exit) -> Bool {
+fn Audit.acts(self, trace: Trace, counter: Variable?, error: ErrorKind?, exit: Exit) -> Bool {
   proved require @can_take(trace, exit)
 
-  @step(trace, error, :result) is some(next) and @arrives(next, exit)
+  @step(trace, counter, error, :result) is some(next) and @arrives(next, exit)
 }
 
 fn Audit.arrives(self, start: Trace, exit: Exit) -> Bool {
@@ -125,7 +132,7 @@ fn Audit.glide(self, start: Trace, count: Int) -> Trace? {
     invariant @glides(start, done, trace)
 
     if @graph.node(trace.node).action is not none { return none }
-    next = try @step(trace, none, :constant(0))
+    next = try @step(trace, none, none, :constant(0))
     proof glides_on(self, start, done, trace, next)
     trace = next
   }
@@ -134,9 +141,10 @@ fn Audit.glide(self, start: Trace, count: Int) -> Trace? {
 }
 
 // Follows an edge whose guards are known to hold.
-fn Audit.step(self, trace: Trace, error: ErrorKind?, outcome: Term) -> Trace? {
-  edge = try @graph.node(trace.node).edges
-    .first_where(edge => edge.error == error and trace.knows(edge.guards))
+fn Audit.step(self, trace: Trace, counter: Variable?, error: ErrorKind?, outcome: Term) -> Trace? {
+  edge = try @graph.node(trace.node).edges.first_where(
+    edge => edge.counter == counter and edge.error == error and trace.knows(edge.guards)
+  )
   count = @graph.node(edge.to).variable_count
   Trace { node: edge.to, terms: try trace.after(edge, outcome, count), facts: trace.facts }
 }

@@ -75,7 +75,8 @@ fn find_joins(graph: Graph, start: NodeId) -> Set<NodeId> {
 fn is_point(graph: Graph, start: NodeId, id: NodeId) -> Bool {
   node = graph.node(id)
   [only] = node.edges else return true
-  id == start or node.is_loop_top or node.action is not none or not only.guards.is_empty()
+  has_work = node.action is not none or not only.guards.is_empty() or only.counter is not none
+  id == start or node.is_loop_top or has_work
 }
 
 // Returns what's true of the variables whichever of two ways a join is reached.

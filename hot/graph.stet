@@ -18,7 +18,7 @@ import ./position { Position, Variable }
 // A node's place in its graph.
 pub type NodeId = u32
 
-// `result` is what the node's action gave: its value, or the detail of the host's error.
+// `result` is what the step's action gave: its value, or the detail of the host's error.
 pub type Source = variable(Variable) | constant(Int) | result
 
 pub data Guard { left: Source, comparison: Comparison, right: Source }
@@ -26,7 +26,7 @@ pub data Guard { left: Source, comparison: Comparison, right: Source }
 // Work that may raise an error.
 pub type Action = compute(Source, Operator, Source) | call_host(HostFunction, List<Source>)
 
-// One instruction. It goes this way if the guards hold, and the node's action ends with `error`.
+// One instruction. It goes this way if the guards hold, and its action ends with `error`.
 // The first `kept` variables then stay and the others become 0, apart from those in `writes`.
 pub data Edge {
   to: NodeId,
@@ -38,6 +38,13 @@ pub data Edge {
   writes: List<(Variable, Source)> = [],
   // How often it has been taken.
   count: Int = 0,
+}
+
+// Returns a step's action, from its node's and from its edge's counter. A choice's node has none,
+// since it's the guards that tell which restart is taken.
+pub fn action_of(action: Action?, counter: Variable?) -> Action? {
+  variable = counter else return action
+  Action.compute(:variable(variable), :add, :constant(1))
 }
 
 // Compiled code tries a node's edges in turn, and tests each one's guards afresh. With more tests
@@ -135,10 +142,7 @@ pub fn Graph.record(
   edit edges = @nodes.value_at(from).edges
   match edges.find_where(known => known.to == to and known.guards == edge.guards) {
     some(index) => edges[index].count = edges[index].count.saturating_add(weight)
-    // Compiled code can't count, so it leaves that to the interpreter.
-    none => if edge.counter is none and has_room(edges, edge) {
-      edges.push(Edge { ..edge, count: weight })
-    }
+    none => if has_room(edges, edge) { edges.push(Edge { ..edge, count: weight }) }
   }
 }
 
@@ -256,6 +260,8 @@ fn Step.choose(self, plain: Edge, restart: Restart, value: Slot?) -> Edge {
     edge.writes.push((@here.register(@program, found.frame, slot), @read(:slot(from))))
   }
 
+  // No edge is for this sum's overflow, so a counter that's full is left to the interpreter.
+  if edge.counter is some(variable) { edge.writes.push((variable, :result)) }
   edge
 }
 

@@ -12,6 +12,7 @@ import ./audit { Course }
 import ./cells { Cell, Cells, cell_count }
 import ./divisor { Factor, Reciprocal, Shift }
 import ./graph { Guard, NodeId }
+import ./position { Variable }
 
 pub type Kind =
   | move
@@ -85,11 +86,12 @@ pub data Catch { kind: ErrorKind, into: Cell, target: u32 = 0, cost: Cost = 0 }
 
 // What's seldom needed of an op. If the code stops there, the job is at `point`, and has run
 // `steps` instructions that no jump has paid for. The guards in `known` have been tested on the
-// way.
+// way. An op that counts a choice has its edge's `counter`.
 pub data Site {
   point: NodeId,
   steps: Steps,
   known: List<Guard> = [],
+  counter: Variable? = none,
   arguments: List<Cell> = [],
   catches: List<Catch> = [],
 }

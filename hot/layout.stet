@@ -6,6 +6,7 @@ import ./divisor { Reciprocal }
 import ./flow { Flow, Path, Rejected, Value }
 import ./graph { Action, Edge, Guard, Node, NodeId, Source }
 import ./kernel { Catch, Code, Cost, Kind, Op, Site, Steps }
+import ./position { Variable }
 
 // The code for one of a point's edges, by its rank there. The first is where the point begins.
 pub data Label { point: NodeId, rank: Size = 0 }
@@ -101,7 +102,7 @@ fn Writer.write_edge(edit self, label: Label) -> Label? {
   onward = Jump { to: next, steps: @steps.checked_add(path.steps) else fail Rejected {} }
   is_written = @entrances.has(next)
   for position, guard in guards {
-    if position == guards.size - 1 and moves.is_empty() and is_written {
+    if position == guards.size - 1 and moves.is_empty() and edge.counter is none and is_written {
       @emit_jump(point, @branch(point, guard), onward)
       @known.push(guard.opposite())
       @emit_jump(point, Op { kind: :jump }, otherwise)
@@ -112,6 +113,7 @@ fn Writer.write_edge(edit self, label: Label) -> Label? {
     @known.push(guard)
   }
 
+  if edge.counter is some(counter) { @emit_count(point, index, counter) }
   @known.clear()
   for (into, left) in moves { @emit(point, Op { kind: :move, into, left }) }
   @steps = onward.steps
@@ -201,6 +203,18 @@ fn Writer.emit_action(edit self, point: NodeId, action: Action, edges: [Edge]) {
 
   @code.ops.push(op)
   @code.sites.push(site)
+}
+
+fn Writer.emit_count(edit self, point: NodeId, edge: Size, counter: Variable) {
+  op = Op {
+    kind: :add,
+    into: @allocation.cell(:result(point, edge)),
+    left: @cell(point, :variable(counter)),
+    right: @allocation.cell(:constant(1)),
+  }
+
+  @code.ops.push(op)
+  @code.sites.push(Site { point, steps: @steps, known: @known, counter })
 }
 
 // Returns an op that still needs its left side, and a cell for its result.

@@ -49,7 +49,7 @@ fn Author.add_main(edit self) {
   (passes, handler) = (@register_count, @handler_block())
   var pass: List<Statement> = [
     :with_handler(HandlerBlock { ..handler, errors: [] }, [
-      :with_restart(RestartBlock { restart: 1 }, @block(2, false)),
+      :with_restart(RestartBlock { restart: 1, counter: @counter() }, @block(2, false)),
     ]),
   ]
 
@@ -125,6 +125,7 @@ fn Author.wrap(edit self, take inside: List<Statement>, counter: Int) -> List<St
         resume_at: if restart == 2 { start } else { elsewhere },
         errors: @kinds(),
         only_if: List.filled_by(@rng.below(3), _ => (@side(), @comparison(), @side())),
+        counter: @counter(),
       }
 
       [:place(start), :with_restart(block, inside)]
@@ -205,6 +206,10 @@ fn Author.test(edit self) -> Test {
 
 fn Author.kinds(edit self) -> List<Int> {
   List.filled_by(max(@rng.below(8) - 5, 0), _ => @rng.below(5))
+}
+
+fn Author.counter(edit self) -> Int? {
+  if @rng.chance(0.5) { @rng.below(scripts.global_count) } else { none }
 }
 
 fn Author.side(edit self) -> Side {

@@ -148,6 +148,10 @@ fn run(script: Script, edit world: World, context: Context, body: [Statement])
         run(script, edit world, inner, inside) catch Unwind(unwind) {
           if unwind.target != context.restarts.size { fail unwind }
           world.calls.truncate(here + 1)
+          if block.counter is some(global) {
+            world.globals[global] = world.globals[global].saturating_add(1)
+          }
+
           if block.restart == 0 { world.set(block.into, unwind.value) }
           if block.resume_at is some(label) { fail Jump { label } }
         }

@@ -135,6 +135,7 @@ fn write(edit f: Body, names: Names, locals: Locals, body: [Statement]) {
         only_if: block.only_if.map(((left, comparison, right)) => {
           Condition(term(names, r, left), comparison, term(names, r, right))
         }),
+        counter: block.counter.map(global => names.globals[global]),
         (edit g) => write(edit g, names, locals, inside),
       )
     }

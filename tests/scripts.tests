@@ -49,6 +49,7 @@ pub data RestartBlock {
   resume_at: Int? = none,
   errors: List<Int> = [],
   only_if: List<(Side, Comparison, Side)> = [],
+  counter: Int? = none,
 }
 
 pub data HandlerBlock { handler: Int, arguments: List<Int>, errors: List<Int> = [] }

@@ -81,6 +81,7 @@ fn Author.nest(edit self, nesting: Int) -> List<Statement> {
         resume_at: if restart == 2 { start } else if @rng.chance(0.2) { @label() } else { none },
         errors: @kinds(),
         only_if: List.filled_by(@rng.below(5) / 2, _ => (@side(), @comparison(), @side())),
+        counter: @counter(),
       }
 
       [:place(start), :with_restart(block, @block(nesting))]
@@ -131,6 +132,10 @@ fn Author.operand(edit self) -> Operand {
 
 fn Author.kinds(edit self) -> List<Int> {
   List.filled_by(max(@rng.below(8) - 5, 0), _ => @rng.below(5))
+}
+
+fn Author.counter(edit self) -> Int? {
+  if @rng.chance(0.5) { @rng.below(scripts.global_count) } else { none }
 }
 
 fn Author.side(edit self) -> Side {

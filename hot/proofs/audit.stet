@@ -78,7 +78,7 @@ proof fn stays(audit: Audit, trace: Trace) {
 
 proof fn glides_on(audit: Audit, start: Trace, count: Int, trace: Trace, next: Trace) {
   require audit.glides(start, count, trace), audit.graph.node(trace.node).action is none
-  require audit.step(trace, none, :constant(0)) == next
+  require audit.step(trace, none, none, :constant(0)) == next
   claim audit.glides(start, count + 1, next)
 
   prove every world: World {
@@ -90,7 +90,7 @@ proof fn glides_on(audit: Audit, start: Trace, count: Int, trace: Trace, next: T
       )
     }
   } by {
-    steps(audit, trace, :value(0), :constant(0), next, world, world.calls)
+    steps(audit, trace, none, :value(0), :constant(0), next, world, world.calls)
     reference.goes_on(
       audit.graph.rules,
       Stage { job: audit.job(start, world), calls: world.calls },
@@ -128,6 +128,7 @@ spec fn number_of(reply: Reply) -> Int {
 proof fn steps(
   audit: Audit,
   trace: Trace,
+  counter: Variable?,
   reply: Reply,
   outcome: Term,
   next: Trace,
@@ -135,19 +136,21 @@ proof fn steps(
   calls: [HostCall],
 ) {
   require audit.is_whole(trace), terms.all_hold(trace.facts, world)
-  require audit.step(trace, error_of(reply), outcome) == next,
+  require audit.step(trace, counter, error_of(reply), outcome) == next,
     outcome.value_in(world) == number_of(reply)
 
   spec before = Stage { job: audit.job(trace, world), calls: world.calls }
+  spec action = graph.action_of(audit.graph.node(trace.node).action, counter)
 
-  require graph.outcome(audit.graph.node(trace.node).action, before, calls) == reply
+  require graph.outcome(action, before, calls) == reply
 
   claim audit.is_whole(next) and next.facts == trace.facts
   claim audit.graph.rules.is_step(before, Stage { job: audit.job(next, world), calls })
 
   node = audit.graph.node(trace.node)
-  if node.edges.first_where(edge => edge.error == error_of(reply) and trace.knows(edge.guards))
-      is some(edge) {
+  if node.edges.first_where(
+    edge => edge.counter == counter and edge.error == error_of(reply) and trace.knows(edge.guards)
+  ) is some(edge) {
     knows(audit, trace, edge.guards, world)
     reads(audit, trace, outcome, world)
     prove edge.gives(before.job, number_of(reply), audit.job(next, world))
@@ -268,7 +271,7 @@ proof fn jump_is_sound(audit: Audit, now: Mark, next: Mark) {
 spec fn Audit.reply(self, now: Mark, calls: [HostCall]) -> Reply? {
   require @has_point(now.at)
 
-  graph.outcome(@graph.node(@site(now.at).point).action, @stage(now), calls)
+  graph.outcome(@action(@site(now.at)), @stage(now), calls)
 }
 
 proof fn acts_alike(audit: Audit, now: Mark, calls: [HostCall]) {
@@ -278,7 +281,7 @@ proof fn acts_alike(audit: Audit, now: Mark, calls: [HostCall]) {
 
   require op.kind is not :jump, op.comparison() is none, audit.checks_op(now.at)
 
-  spec action = audit.graph.node(audit.site(now.at).point).action
+  spec action = audit.action(audit.site(now.at))
   claim action is not none and (action is some(:call_host(_, _))) == (op.operator() is none)
   claim if op.operator() is some(operator) and calls == now.calls {
     audit.reply(now, calls) is some(reply)
@@ -309,9 +312,11 @@ proof fn acts_alike(audit: Audit, now: Mark, calls: [HostCall]) {
 }
 
 proof fn acts(audit: Audit, now: Mark, trace: Trace, reply: Reply, exit: Exit, next: Mark) {
+  spec counter = audit.code.sites[now.at].counter
+
   require audit.code.is_well_formed(), audit.is_ready(now), not audit.code.is_move(now.at)
   require audit.trace_at(audit.code.sites[now.at].point, audit.code.sites[now.at].known) == trace
-  require audit.can_take(trace, exit), audit.acts(trace, error_of(reply), exit)
+  require audit.can_take(trace, exit), audit.acts(trace, counter, error_of(reply), exit)
   require audit.reply(now, next.calls) == reply, audit.code.suits(next)
 
   spec world = World { cells: now.cells, result: number_of(reply), calls: now.calls }
@@ -322,8 +327,8 @@ proof fn acts(audit: Audit, now: Mark, trace: Trace, reply: Reply, exit: Exit, n
   claim audit.leads(now, next)
 
   begins(audit, now, trace, world)
-  if audit.step(trace, error_of(reply), :result) is some(stepped) {
-    steps(audit, trace, reply, :result, stepped, world, next.calls)
+  if audit.step(trace, counter, error_of(reply), :result) is some(stepped) {
+    steps(audit, trace, counter, reply, :result, stepped, world, next.calls)
     later = World { ..world, calls: next.calls }
     arrives(audit, stepped, exit, later, next)
     (rules, between) =

@@ -35,11 +35,12 @@ spec fn is_sound(
 }
 
 pub spec fn Edge.takes(self, action: Action?, before: Stage, after: Stage) -> Bool {
-  all_hold(@guards, before.job) and match outcome(action, before, after.calls) {
-    some(:value(value)) => @error is none and @gives(before.job, value, after.job)
-    some(:error(kind, detail)) => @error == kind and @gives(before.job, detail, after.job)
-    none => false
-  }
+  all_hold(@guards, before.job)
+    and match outcome(action_of(action, @counter), before, after.calls) {
+      some(:value(value)) => @error is none and @gives(before.job, value, after.job)
+      some(:error(kind, detail)) => @error == kind and @gives(before.job, detail, after.job)
+      none => false
+    }
 }
 
 // How an action ends. That's none unless the host got just the call that the action makes, if any.
