@@ -1,16 +1,18 @@
 // Times a loop over ten million records, with and without restarts and a handler.
 
-import restarts { Builder, Condition, Job, Program }
+import restarts { Builder, Condition, Global, Job, Program }
 import extra/timing
 
 const record_count = 10_000_000
 
 // A job that calls a function for each record, which reads it from the host. The declarations are a
-// handler and a restart in the loop, and a restart with a condition in the function.
-fn report(has_declarations: Bool) -> Program {
+// handler and a restart in the loop, and a restart with a condition in the function, which may
+// have a counter.
+fn report(has_declarations: Bool, is_counted: Bool = false) -> Program {
   var builder = Builder()
   (skip, use_amount) = (builder.restart("skip"), builder.restart("use", takes_value: true))
   read_amount = builder.host_function("read amount", 1)
+  counter: Global? = if is_counted { builder.global("repairs") } else { none }
   handler =
     builder.handler("handler", [], (edit f, error) => f.choose_if_offered(use_amount, error.detail))
 
@@ -22,6 +24,7 @@ fn report(has_declarations: Bool) -> Program {
         use_amount,
         into: amount,
         only_if: [is_positive],
+        counter: counter,
         (edit block) => block.call_host(amount, read_amount, [number]),
       )
     } else {
@@ -69,12 +72,13 @@ fn total(program: Program, count: Int, all_fail: Bool) -> Int {
 }
 
 fn main() {
-  (bare, declared) = (report(false), report(true))
+  (bare, declared, counted) = (report(false), report(true), report(true, is_counted: true))
   counts = timing.inputs([record_count])
   times = timing.run(timing.Options { time_per_case: 3s, rounds: 15 }, (edit bench) => {
     bench.time("no restarts", counts, count => total(bare, count, false))
     bench.time("restarts declared", counts, count => total(declared, count, false))
     bench.time("every record repaired", counts, count => total(declared, count, true))
+    bench.time("every repair counted", counts, count => total(counted, count, true))
   })
 
   Console.print(times.comparison_text("no restarts"))

@@ -5,4 +5,6 @@ test "declaring restarts and a handler adds no instructions" {
   expect job.run_for(1, (_, arguments) => :value(arguments[0])) == :finished(14_850)
 }
 
-test "the handler repairs every record" { expect total(report(true), 100, true) == 14_850 }
+test "the handler repairs every record" {
+  expect total(report(true, is_counted: each(false, true)), 100, true) == 14_850
+}
