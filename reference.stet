@@ -252,7 +252,7 @@ internal spec fn Rules.restarts(
 ) -> Bool {
   frame = now.frames.get(place.frame) else return false
   scope = @program.routines.get(frame.routine)?.restarts.get(place.scope) else return false
-  resumed = @unwound(now, place.frame + 1).at(scope.resume_at).counted_in(scope.counter)
+  resumed = @unwound(now.counted_in(scope.counter), place.frame + 1).at(scope.resume_at)
   next
     == if scope.into is some(slot) and value is some(number) {
       resumed.with_register(slot, number)
@@ -319,7 +319,7 @@ internal spec fn Snapshot.with_register(self, slot: Slot, value: Int) -> Snapsho
 internal spec fn Snapshot.counted_in(self, counter: Global?) -> Snapshot {
   global = counter else return self
   count = @globals.get(global.number) else return self
-  if count == Int.max_value() { return self }
+  if count >= Int.max_value() { return self }
   Snapshot { ..self, globals: @globals.with_item_at(global.number, count + 1) }
 }
 

@@ -7,7 +7,8 @@
 part proofs/graph
 
 import ../bytecode {
-  Comparison, ErrorKind, Fault, HostFunction, Operator, Program, Reading, Restart, Slot, Test,
+  Comparison, ErrorKind, Fault, Global, HostFunction, Operator, Program, Reading, Restart, Slot,
+  Test,
 }
 import ../interpreter { Reply }
 import ../offers { Scene }

@@ -19,6 +19,7 @@ internal fn Body.restart_around(
   resume_at: Label?,
   errors: [ErrorKind],
   only_if: [Condition],
+  counter: Global?,
 ) {
   claim if succeeds {
     @drafts == block.drafts
@@ -31,11 +32,12 @@ internal fn Body.restart_around(
       and scope.restart == restart
       and scope.into == into.map(register => register.slot)
       and scope.errors == errors
+      and scope.counter == counter
       and scope.tests.size == only_if.size
       and every at, test in scope.tests { only_if[at].is_stated_by(test) }
   }
 
-  @with_restart(restart, into, resume_at, errors, only_if, (edit f) => f.hold(block))
+  @with_restart(restart, into, resume_at, errors, only_if, counter, (edit f) => f.hold(block))
 }
 
 // The same goes for a handler.

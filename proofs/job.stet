@@ -132,21 +132,29 @@ spec fn Job.accepts(self, offer: Offer, value: Int?) -> Bool {
 }
 
 // Whether this is `before` with just the frames above a restart gone, its frame at the point where
-// it resumes, and no register changed but the one for its value. A handler whose frame is left is
-// still running.
+// it resumes, its choice counted, and no register changed but the one for its value. A handler
+// whose frame is left is still running.
 spec fn Job.has_restarted(self, before: Job, place: Place, value: Int?) -> Bool {
   frame = before.stack.frames.get(place.frame) else return false
   routine = before.program.routines.get(frame.routine) else return false
   scope = routine.restarts.get(place.scope) else return false
   @stack.frames == before.stack.frames[..place.frame] + [Frame { ..frame, next: scope.resume_at }]
     and @inquiries == before.inquiries.filter(inquiry => inquiry.depth < @stack.frames.size)
-    and @globals == before.globals
+    and @has_counted(before, scope.counter)
     and if scope.into is some(slot) and value is some(number) {
       frame.base + slot < before.stack.values.size
         and @stack.values == before.stack.values.with_item_at(frame.base + slot, number)
     } else {
       @stack.values == before.stack.values
     }
+}
+
+// Whether a counter has gone up by 1, if it had room, and every other global is as it was `before`.
+spec fn Job.has_counted(self, before: Job, counter: Global?) -> Bool {
+  @globals.size == before.globals.size and every number, count in before.globals {
+    goes_up = counter is some(global) and global.number == number and count < Int.max_value()
+    @globals[number] == if goes_up { count + 1 } else { count }
+  }
 }
 
 // The values past the top frame's registers make no difference to a handler's options.

@@ -44,6 +44,25 @@ internal proof fn keeps_values(rules: Rules, before: Stage, after: Stage) {
   unfold rules.is_step(before, after)
 }
 
+// Only a store or a choice that's taken, which ends its handler, changes a global. A choice never
+// lowers one or counts twice, so only the job itself can renew a quota that's used up.
+internal proof fn keeps_counts(rules: Rules, before: Stage, after: Stage) {
+  require rules.is_step(before, after)
+
+  spec now = before.job
+  spec next = after.job
+  claim now.frames.last() is some(top)
+    and rules.program.code.get(top.next) is some(op)
+    and match op.decode() {
+      :store(_, _) => true
+      :choose(_, _) if next.inquiries != now.inquiries => next.globals.size == now.globals.size
+        and every at, count in now.globals { count <= next.globals[at] <= count + 1 }
+      else => next.globals == now.globals
+    }
+
+  unfold rules.is_step(before, after)
+}
+
 // Two runs of as many instructions, whose hosts give the same replies, make the same calls and end
 // with the same frames and values. So it can't matter how a run is sliced, or what's compiled.
 internal proof fn has_one_course(rules: Rules, start: Stage, count: Size, a: Stage, b: Stage) {

@@ -409,10 +409,28 @@ proof fn repeats_choice(step: Step, action: Action?, edge: Edge, before: Stage, 
       prove step.rules().restarts(seen, place, given, step.seen.after.job)
       rest = step.rules().unwound(now, place.frame + 1)
       prove rest.values == before.job.values[..end_of(step.program, step.there.frames)]
-      prove after.job.globals == now.globals
+      scope = step.program.routines[step.here.frames[place.frame].routine].restarts[place.scope]
+      prove edge.counter == scope.counter?.number
+      counts(edge, scope.counter, before, after)
+      prove after.job.globals == now.counted_in(scope.counter).globals
       prove step.rules().restarts(now, place, value, after.job)
     }
   }
+}
+
+// What an edge does to the globals if the only one that it writes is its counter.
+proof fn counts(edge: Edge, counter: Global?, before: Stage, after: Stage) {
+  spec size = before.job.globals.size
+
+  require edge.takes(none, before, after), edge.error is none, edge.counter == counter?.number
+  require after.job.globals.size == size, size <= edge.kept
+  require every write in edge.writes { write.0 >= size or edge.counter == write.0 }
+  require edge.counter is not some(variable)
+    or (variable < size and edge.writes.last() == (variable, Source.result))
+
+  claim after.job.globals == before.job.counted_in(counter).globals
+
+  spells_out(before.job, after.job)
 }
 
 // A job that takes one of the graph's edges makes a step of the reference.
