@@ -59,8 +59,6 @@ internal proof fn keeps_counts(rules: Rules, before: Stage, after: Stage) {
         and every at, count in now.globals { count <= next.globals[at] <= count + 1 }
       else => next.globals == now.globals
     }
-
-  unfold rules.is_step(before, after)
 }
 
 // Two runs of as many instructions, whose hosts give the same replies, make the same calls and end

@@ -429,8 +429,6 @@ proof fn counts(edge: Edge, counter: Global?, before: Stage, after: Stage) {
     or (variable < size and edge.writes.last() == (variable, Source.result))
 
   claim after.job.globals == before.job.counted_in(counter).globals
-
-  spells_out(before.job, after.job)
 }
 
 // A job that takes one of the graph's edges makes a step of the reference.
