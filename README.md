@@ -16,6 +16,7 @@ fn main() {
   blank = builder.error_kind("blank record")
   skip = builder.restart("skip")
   use_value = builder.restart("use value", takes_value: true)
+  (skipped, supplied) = (builder.global("skipped"), builder.global("supplied"))
   read_amount = builder.host_function("read amount", 1)
 
   // A handler declines by returning.
@@ -27,9 +28,9 @@ fn main() {
       night.repeat_while(number, :less, night.parameter(0), (edit pass) => {
         pass.compute(number, number, :add, 1)
 
-        // A restart that's chosen continues after its block.
-        pass.with_restart(skip, (edit record) => {
-          record.with_restart(use_value, into: amount, (edit reading) => {
+        // A restart that's chosen adds 1 to its counter, and continues after its block.
+        pass.with_restart(skip, counter: skipped, (edit record) => {
+          record.with_restart(use_value, into: amount, counter: supplied, (edit reading) => {
             reading.call_host(amount, read_amount, [number])
           })
 
@@ -51,7 +52,10 @@ fn main() {
     })
 
     match outcome {
-      :finished(total) => return Console.print("The total is {total}.")
+      :finished(total) => {
+        Console.print("Skipped {job.global(skipped)}, and supplied {job.global(supplied)}.")
+        return Console.print("The total is {total}.")
+      }
       :paused(pause) => {
         Console.print("{pause}")
 
@@ -70,10 +74,13 @@ fn main() {
 ```text
 Paused by malformed record (9000000)
   in add_up(count = 10000000, number = 9000000, amount = 1, total = 8999998)
+  with skipped = 1
+  with supplied = 0
 Options:
   1. use value <value>, in add_up
   2. skip, in add_up
 Carrying on with feed 7.
+Skipped 1, and supplied 1.
 The total is 10000498.
 ```
 
@@ -100,6 +107,13 @@ everything else stay with the host, which is the program that runs the job.
 `with_restart` also takes `resume_at`, a label to continue from, as for a retry. Its conditions are
 `errors`, the kinds that it's for, and `only_if`, a list of comparisons such as
 `Condition(:global(skipped), :less, :constant(100))`.
+
+A declaration's `counter` is optional, and is an ordinary global: the job can load and store it,
+conditions can read it, pauses show it, and several declarations can share it. It goes up by 1 each
+time that a handler or an operator takes that very declaration. That's part of the choice, so it
+shows at once and takes no instruction. A refused choice counts nothing, and nor does a handler's
+try for a restart that isn't offered. A counter that already holds the largest Int, 2^63 - 1, stays
+there, and its restart still works.
 
 If a handler fails and the job pauses, the operator can still repair the error that it was asked
 about. A restart is offered if its conditions all pass for one and the same error, whose detail they
@@ -137,7 +151,9 @@ record's number, that the receiver accepts only once.
 |-|-|
 | `damaged` | is cut short, lengthened or changed, or never was a save |
 | `unknown_format(number)` | is whole, but in a format that this version doesn't know. It knows format 1 |
-| `other_program` | is whole, but its program differs in an instruction, constant, name, restart, condition or handler, or in where it starts, even in code that hasn't run |
+| `other_program` | is whole, but its program differs in an instruction, constant, name, restart, condition, counter or handler, or in where it starts, even in code that hasn't run |
+
+A save from before there were counters still restores with the program that made it.
 
 ## Limits
 
@@ -177,6 +193,9 @@ million accounts, where it takes five calls and three host calls. That runs in a
 | is the report, with one record in a thousand to repair | 110 ns | 14 ns |
 | is the report, with every record to repair | 175 ns | 18 ns |
 
+In the third job, a counter adds under 1 ns to each repair with compiled loops. Once it holds the
+largest Int, those repairs are left to the interpreter.
+
 Some jobs gain little or nothing: a recursion that has no loop, a loop with thousands of
 instructions or over about a thousand frames, registers and globals, one whose branches can't be
 predicted, and a job that's run in slices of under a few thousand instructions. In bench/shapes.stet
@@ -192,7 +211,7 @@ that are passed. So if a handler in every frame asks for a restart that isn't of
 takes 0.2 s at 10,000 frames, and 20 s at 100,000.
 
 Saving and restoring take time in proportion to the sizes of the save and the program, which is
-hashed each time. The example's save has 109 bytes, and saving after every million instructions adds
+hashed each time. The example's save has 111 bytes, and saving after every million instructions adds
 about 1% to bench/overnight.stet. A million frames take 7 MB, and under 0.1 s to save or restore. A
 restored job starts in the interpreter, and compiles its loops again as a new one does.
 
@@ -225,6 +244,9 @@ compiled loops alike:
 - A pause's number doesn't come again for 2^64 pauses, so a late choice is never taken for the next
   error.
 - A choice discards just the frames above the restart's, and changes no register but its value's.
+- A choice that's taken, by a handler or an operator, adds exactly 1 to its declaration's counter,
+  if it has one that's below the largest Int, and changes no other global. Nothing else changes a
+  global, apart from the job's own stores.
 - `Job`, `run`, `run_for` and `choose` can't panic, whatever the host replies and even while a loop
   is being compiled. `stet add` still lists unproved guards, since it doesn't count what claims rule
   out.
@@ -241,8 +263,8 @@ compiled loops alike:
 
 Of the builder, it's proved that `with_restart` and `with_handler` add no instructions, and that
 each lists its block after the inner ones, with just that block's instructions and the conditions
-that it was given. It's also proved that a restart's name always gives the same restart, except that
-one that takes a value differs from one that doesn't.
+and counter that it was given. It's also proved that a restart's name always gives the same restart,
+except that one that takes a value differs from one that doesn't.
 
 ### Where the proofs stop
 
@@ -275,14 +297,16 @@ The builder's indexes are checked as it runs.
 
 - That the builder turns each call into the right instructions, puts labels and a restart's
   `resume_at` in the right places, and keeps each function's tables in the program.
-- That it refuses another function's register or label, and a block whose writer failed.
+- That it refuses another function's register or label, a counter that's out of range, and a block
+  whose writer failed.
 - That a host's failure or a `ForeignErrorKind` comes out of `run` at once, with no retry, and
   leaves the job just before that very call. And that no other reply is refused.
 - That the reference is what the spec means.
 - That compiled code passes its audit, and that long loops do get compiled.
 - That an offer is refused by another job that shows different errors, calls or values.
 - That a damaged save, another format and another program are each refused for the right reason, and
-  that format 1 keeps its bytes.
+  that format 1 keeps its bytes. That includes a program that differs only in a counter, and a save
+  from before there were any.
 - That restoring takes time in proportion to its input, on a million frames and on 100,000 running
   handlers, and that a restored job's loops are compiled again. Its memory was measured by hand.
 - An Offer's `function`, `Pause.option`, and how a Pause is printed.
