@@ -229,11 +229,13 @@ compiled loops alike:
 - Only a return or a chosen restart discards a frame. Starting a handler or pausing changes no
   register of the frames under it and no global, and a handler that declines takes only its own
   registers with it.
-- An error goes to the innermost handler that may be asked, starting at the failing frame, and then
-  to the next one out as each declines. The job pauses exactly when there's none left.
-- No handler is asked while it's running, so none receives an error that it raised.
-- A handler's choice takes the innermost restart of that name that's active and whose conditions
-  pass. If there's none, the handler just goes on.
+- An error goes to the innermost handler for its kind, and then to the next one out as each
+  declines. The job pauses exactly when there's none left.
+- No handler is asked while it's running, so none receives an error that it raised. Such an error
+  goes to the handlers that it set up, and then to those outside it. It skips any between that
+  handler and the first error.
+- A handler's choice takes the innermost declaration of that restart that was active at its error
+  and whose conditions pass. If there's none, the handler just goes on.
 - A Pause has exactly the restarts that were active at one of its errors and whose conditions pass
   for that one, once each and from the innermost outward. That includes every restart that a handler
   which failed could still choose. It has the job's errors, frames, registers and globals as they
@@ -241,15 +243,16 @@ compiled loops alike:
 - An operator's choice is accepted exactly if it's one of those restarts, has this pause's number
   and fingerprint, and has a value just when it needs one. Refusing a choice changes nothing, and
   nor does running a paused job.
-- A pause's number doesn't come again for 2^64 pauses, so a late choice is never taken for the next
-  error.
+- A job doesn't reuse a pause's number for 2^64 pauses, so a late choice is never taken for the next
+  error. Going back to an older save does reuse them, and then only the fingerprint tells two pauses
+  apart, which is only tested.
 - A choice discards just the frames above the restart's, and changes no register but its value's.
 - A choice that's taken, by a handler or an operator, adds exactly 1 to its declaration's counter,
   if it has one that's below the largest Int, and changes no other global. Nothing else changes a
   global, apart from the job's own stores.
 - `Job`, `run`, `run_for` and `choose` can't panic, whatever the host replies and even while a loop
-  is being compiled. `stet add` still lists unproved guards, since it doesn't count what claims rule
-  out.
+  is being compiled. But their caller panics if it passes a `max_depth` outside 1 to 2^32, or a
+  number of instructions outside 0 to 2^56.
 - `Job.global` can't panic. It fails, with `ForeignGlobal`, exactly if the global is out of range.
 - Any job's save is accepted with the same program. It gives back the note, and a job with the same
   frames, registers, globals, running handlers, error or result, limit on depth and count of pauses.
@@ -257,9 +260,12 @@ compiled loops alike:
 - A save's bytes depend only on those things and the program, and so not on compiled loops or on
   calls that have ended.
 - `save` and `restore` can't panic, and `restore` comes to an end, whatever bytes it's given. All of
-  the above holds for any job that it returns. That job starts from the main function and is within
-  its limit on depth. Each of its other frames is the function that the one under it is calling, or
-  a handler that may be asked about an error which that one could raise.
+  the above holds for any job that it returns.
+- A restored job's stack fits its program and its limit on depth. The bottom frame is the main
+  function's. Each other frame was called by the one under it, or is a handler for an error that the
+  one under it could raise.
+
+`stet add` still lists unproved guards, since it doesn't count what claims rule out.
 
 Of the builder, it's proved that `with_restart` and `with_handler` add no instructions, and that
 each lists its block after the inner ones, with just that block's instructions and the conditions
@@ -301,6 +307,8 @@ The builder's indexes are checked as it runs.
   whose writer failed.
 - That a host's failure or a `ForeignErrorKind` comes out of `run` at once, with no retry, and
   leaves the job just before that very call. And that no other reply is refused.
+- That `Job` accepts the right number of arguments and keeps the program that it's given, and that
+  `Job.global` returns that global's value. A Pause's globals are proved.
 - That the reference is what the spec means.
 - That compiled code passes its audit, and that long loops do get compiled.
 - That an offer is refused by another job that shows different errors, calls or values.
