@@ -32,14 +32,15 @@ Each of these was seen, and may be deliberate. README.md or NOTES.md already nam
    no warning. Is it enough to tell hosts to guard their files?
 4. **A counter at 2^63 - 1 misses a choice,** though the ticket says that every one is counted. This
    is the open question in NOTES.md.
-5. **`run_for` takes 0 to 2^56 instructions.** A host that passes the largest Int to mean "no limit",
-   or a budget that has gone to -1, panics at the call and loses its job. Should it accept any Int?
+5. **`run_for` takes 0 to 2^56 instructions.** A host that passes the largest Int to mean "no
+   limit", or a budget that has gone to -1, panics at the call and loses its job. Should it accept
+   any Int?
 6. **In the demo, a huge amount can't be taken back.** After `1 9223372036854775807`, the job pauses
    at an overflow and replaces its save. The only option is then the total so far, so the last tenth
    of the records can't be added without starting over. Should "skip the record" be offered there?
-7. **The demo doesn't lock its file.** While `tmp/demo 1000 s` waited, a second run finished the same
-   save with another answer, and `tmp/demo 2000 s` then saved there. The first run, once answered,
-   removed that other job's save. Should a second run be refused?
+7. **The demo doesn't lock its file.** While `tmp/demo 1000 s` waited, a second run finished the
+   same save with another answer, and `tmp/demo 2000 s` then saved there. The first run, once
+   answered, removed that other job's save. Should a second run be refused?
 
 ### What was tried
 
@@ -49,10 +50,10 @@ Each of these was seen, and may be deliberate. README.md or NOTES.md already nam
   fails. Each ran for up to about a million instructions, in uneven slices and with restores. Every
   host call, global, pause and option matched.
 - 3,000 such jobs for up to 30 million instructions each. None hung or panicked.
-- Loops that are hard to compile, with up to 1,000 branches, 250 moved registers or 900 counters, and
-  one with a full counter. The worst took about 1.5 times as long as in the interpreter.
+- Loops that are hard to compile, with up to 1,000 branches, 250 moved registers or 900 counters,
+  and one with a full counter. The worst took about 1.5 times as long as in the interpreter.
 - 100,000 functions, 900 nested restarts, a save of 100,000 frames of 256 registers, and half a
   million pauses. Each took under a second.
-- The demo's totals for each option, on 0 to ten million records, and odd answers and file names. Its
-  save was cut at every length, doubled, and altered at each byte after its mark with a fresh CRC.
-  Nothing panicked.
+- The demo's totals for each option, on 0 to ten million records, and odd answers and file names.
+  Its save was cut at every length, doubled, and altered at each byte after its mark with a fresh
+  CRC. Nothing panicked.
