@@ -231,9 +231,9 @@ compiled loops alike:
   registers with it.
 - An error goes to the innermost handler for its kind, and then to the next one out as each
   declines. The job pauses exactly when there's none left.
-- No handler is asked while it's running, so none receives an error that it raised. Such an error
-  goes to the handlers that it set up, and then to those outside it. It skips any between that
-  handler and the first error.
+- No handler is asked while it's running, so none receives an error that it raised.
+- When a handler fails, the handlers that it set up are asked first, and then those outside it. Any
+  that lie between it and the first error are skipped.
 - A handler's choice takes the innermost declaration of that restart that was active at its error
   and whose conditions pass. If there's none, the handler just goes on.
 - A Pause has exactly the restarts that were active at one of its errors and whose conditions pass
