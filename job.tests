@@ -227,7 +227,7 @@ test "so do many jobs, which between them use every kind of op and reach the har
 fn compare_with_model(seed: Int, is_tangle: Bool) {
   var rng = random.new(seed)
   script = if is_tangle { tangles.generate(edit rng) } else { loops.script(seed) }
-  slices: List<Size> = List.filled_by(40, _ => rng.between(1, 600))
+  slices = List.filled_by(40, _ => rng.between(1, 600))
   expected = model.observe(script, loops.host(seed), slices)
 
   var sample = Sample(script, loops.host(seed))
@@ -249,7 +249,7 @@ test "many of them do" {
 fn compare_restored_with_model(seed: Int, is_tangle: Bool) {
   var rng = random.new(seed)
   script = if is_tangle { tangles.generate(edit rng) } else { loops.script(seed) }
-  slices: List<Size> = List.filled_by(40, at => rng.between(1, if at < 20 { 5 } else { 600 }))
+  slices = List.filled_by(40, at => rng.between(1, if at < 20 { 5 } else { 600 }))
   expected = model.observe(script, loops.host(seed), slices)
 
   var sample = Sample(script, loops.host(seed))

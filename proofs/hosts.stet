@@ -9,9 +9,10 @@ data HostDown {}
 // out.
 fn next_reply(edit replies: List<Reply>) -> Reply { replies.pop() else fail HostDown {} }
 
-// Whatever its host replies, a job can't panic.
-internal fn Job.run_with(edit self, steps: Size, take replies: List<Reply>) -> Outcome? {
+// Whatever its host replies, and whatever number it's run for, a job can't panic or lose any work.
+internal fn Job.run_with(edit self, steps: Int, take replies: List<Reply>) -> Outcome? {
   claim never panics
+  claim any count in 0..=max(steps, 0) { @follows(old self, count) }
 
   @run_for(steps, (_, _) => next_reply(edit replies))
 }

@@ -10,7 +10,7 @@ import ./tangles
 fn compare(edit rng: random.Rng, longest: Int) -> Run {
   script = tangles.generate(edit rng)
   host = Outside { error_odds: 10, digest: u64(rng.below(1 << 32)) }
-  slices: List<Size> = List.filled_by(40, _ => rng.between(1, longest))
+  slices = List.filled_by(40, _ => rng.between(1, longest))
 
   var sample = Sample(script, host)
   expected = model.observe(script, host, slices)
@@ -21,6 +21,18 @@ fn compare(edit rng: random.Rng, longest: Int) -> Run {
 test "the machine agrees with the model" (seed: Int) {
   var rng = random.new(seed)
   _ = compare(edit rng, each(1, 40))
+}
+
+// Any more could take as long as an endless job does.
+type ShortSlice = Int where it <= 100
+
+test "it agrees when slices are empty or negative" (seed: Int, drawn: List<ShortSlice>) {
+  var rng = random.new(seed)
+  (script, host) = (tangles.generate(edit rng), Outside { error_odds: 10, digest: u64.wrap(seed) })
+  slices = drawn.map(steps => Int(steps)) + [100]
+
+  var sample = Sample(script, host)
+  expect sample.observe(slices, (edit _) => {}) == model.observe(script, host, slices).log
 }
 
 test "it agrees on many jobs, which between them reach the hard cases" {

@@ -14,7 +14,7 @@ data Call { name: Text, registers: List<Int> }
 // passed over until the label that's `sought`.
 data World {
   outside: Outside,
-  slices: List<Size>,
+  slices: List<Int>,
   run: Run = Run {},
   steps: Int = 0,
   calls: List<Call> = [],
@@ -43,7 +43,7 @@ data Jump { label: Int }
 data Ended {}
 
 // Runs a Script in slices of these many instructions, or until it can't go on.
-pub fn observe(script: Script, outside: Outside, slices: [Size]) -> Run {
+pub fn observe(script: Script, outside: Outside, slices: [Int]) -> Run {
   var world = World { outside, slices: slices.list() }
   main = script.functions[0]
   {
@@ -63,7 +63,7 @@ fn World.end_slice(edit self, take event: Event) {
 
 // Comes before each instruction. Declaring a restart, a handler or a label isn't one.
 fn World.count_instruction(edit self) {
-  if @steps == @slices[@run.log.size] { @end_slice(:running) }
+  while @steps >= @slices[@run.log.size] { @end_slice(:running) }
   @steps += 1
 }
 

@@ -160,7 +160,7 @@ pub fn Host.answer(edit self, function: HostFunction, arguments: [Int]) -> Reply
 }
 
 // Runs one slice, and makes a choice if the job pauses.
-pub fn Sample.run_for(edit self, steps: Size) -> Event {
+pub fn Sample.run_for(edit self, steps: Int) -> Event {
   outcome = @job.run_for(
     steps,
     (function, arguments) => @host.answer(function, arguments),
@@ -203,7 +203,7 @@ fn view_of(pause: Pause) -> View {
 // Runs these slices, or stops when the job can't go on. `prepare` is called before each.
 pub fn Sample.observe(
   edit self,
-  slices: [Size],
+  slices: [Int],
   prepare: fn(edit Job) fails restarts.RestoreError,
 ) -> Log {
   var log = Log()
