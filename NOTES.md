@@ -43,6 +43,7 @@
     of the choice, so it shows at once and takes no instruction.
 15. A job that names no counter is no slower for them, and its saves from before there were counters
     still restore.
+16. No number of instructions ends the process or costs a job any work.
 
 ## Other rules
 

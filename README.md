@@ -104,6 +104,9 @@ everything else stay with the host, which is the program that runs the job.
 | `Job` | `run`, `run_for` (a number of instructions), `choose`, `global`, `max_depth`, `save`, `restore` |
 | `Pause` | `error`, `options`, `option(restart)`, `frames`, `globals`, `while_handling` |
 
+`run_for` takes any Int. A negative one does what 0 does: nothing runs, and a job that has paused or
+finished says so. One above 2^56 is taken as 2^56.
+
 `with_restart` also takes `resume_at`, a label to continue from, as for a retry. Its conditions are
 `errors`, the kinds that it's for, and `only_if`, a list of comparisons such as
 `Condition(:global(skipped), :less, :constant(100))`.
@@ -222,8 +225,9 @@ never runs, and the proofs take it as the meaning of a program. These hold in th
 compiled loops alike:
 
 - `run` and `run_for` do what the reference says, from where the job was. `run_for` runs exactly the
-  number of instructions that it's given, unless the job pauses or ends, or the run fails. Even
-  then the job is where the reference says, so a failure never leaves it in mid-instruction.
+  number of instructions that it's given, up to 2^56, unless the job pauses or ends, or the run
+  fails. Even then the job is where the reference says, so a failure never leaves it in
+  mid-instruction. Given 0 or less, it changes nothing and doesn't fail.
 - By the reference, a job has only one course for a given series of replies from its host. So
   compiling changes no host call, frame, value or count, and neither does slicing a run.
 - Only a return or a chosen restart discards a frame. Starting a handler or pausing changes no
@@ -250,9 +254,9 @@ compiled loops alike:
 - A choice that's taken, by a handler or an operator, adds exactly 1 to its declaration's counter,
   if it has one that's below the largest Int, and changes no other global. Nothing else changes a
   global, apart from the job's own stores.
-- `Job`, `run`, `run_for` and `choose` can't panic, whatever the host replies and even while a loop
-  is being compiled. But their caller panics if it passes a `max_depth` outside 1 to 2^32, or a
-  number of instructions outside 0 to 2^56.
+- `Job`, `run`, `run_for` and `choose` can't panic, whatever the host replies, for any number of
+  instructions, and even while a loop is being compiled. But a caller panics if it passes `Job` a
+  `max_depth` outside 1 to 2^32.
 - `Job.global` can't panic. It fails, with `ForeignGlobal`, exactly if the global is out of range.
 - Any job's save is accepted with the same program. It gives back the note, and a job with the same
   frames, registers, globals, running handlers, error or result, limit on depth and count of pauses.

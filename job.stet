@@ -132,9 +132,11 @@ pub fn Job.run<E>(edit self, host: fn(HostFunction, [Int]) -> Reply fails E) -> 
 
 // Like `run`, but returns none if the job is still going after this many instructions. Run it again
 // to carry on. Use this to report progress, to share a thread, or to give up on an endless loop.
+//
+// A negative number is taken as 0, and one above 2^56 as 2^56.
 pub fn Job.run_for<E>(
   edit self,
-  steps: Size,
+  steps: Int,
   host: fn(HostFunction, [Int]) -> Reply fails E,
 ) -> Outcome? fails E | ForeignErrorKind {
   claim if succeeds {
@@ -147,20 +149,21 @@ pub fn Job.run_for<E>(
 
   // Whether or not its loops are compiled, the job does what the reference says, and runs all of
   // these instructions unless it stops or fails.
-  claim any count in 0..=steps {
-    @follows(old self, count) and (count == steps or fails or @state is not :running)
+  spec due = min(max(steps, 0), 1 << 56)
+  claim any count in 0..=due {
+    @follows(old self, count) and (count == due or fails or @state is not :running)
   }
 
-  // A job that's waiting goes on waiting, as it was.
-  claim if old @state is not :running { succeeds and identical(self, old self) }
+  // A job that's waiting goes on waiting, as it was, and so does one that's given no instructions.
+  claim if old @state is not :running or steps <= 0 { succeeds and identical(self, old self) }
 
-  var steps_left: Size = steps
+  var steps_left: Size = steps.clamp(0, 1 << 56)
   proof reference.starts(@rules(), @stage())
   while @state is :running and steps_left > 0 {
     // Each instruction is counted once, whoever runs it.
-    invariant steps_left <= steps and @follows(old self, steps - steps_left)
+    invariant steps_left <= due and @follows(old self, due - steps_left)
 
-    proof reference.carries_on(@rules(), (old self).stage(), steps - steps_left, @stage())
+    proof reference.carries_on(@rules(), (old self).stage(), due - steps_left, @stage())
     resting = @accelerator.resting_steps(steps_left)
     if resting == 0 {
       @hurry(edit steps_left, host)
