@@ -1,5 +1,5 @@
 import system { FakeEnv, FakeLog, FakeStdin, FakeStdout }
-import server/scenarios { CommandResult, read_file_bytes, run_command, write_file }
+import server/scenarios { CommandResult, HostProcess, read_file_bytes, run_command, write_file }
 
 // Returns the exit code and the output of a report on 2,000 records. Whole, they add up to 101,000.
 // The two blank ones and the malformed one would each be worth 1.
@@ -136,5 +136,51 @@ test "a save that fails leaves the last one whole" with scenarios {
     scenarios.set_disk_fault(:full)
     expect run_command("2000 night").stderr.starts_with("can't save the job: ")
     expect read_file_bytes("night") == save
+  })
+}
+
+// Returns a run that's waiting at its question.
+fn start_waiting(arguments: Str) -> HostProcess {
+  run = scenarios.start_command(arguments)
+  scenarios.wait_for(1m, () => run.stdout().contains("Options:"))
+  run
+}
+
+// Has a waiting run skip its record, and returns the last line that it prints.
+fn skip_record(run: HostProcess) -> Text {
+  run.type_text("2\n")
+  expect run.wait_for_exit(1m) == 0 and run.stderr() == ""
+  run.stdout().lines().last() else panic("it has asked")
+}
+
+fn kill(run: HostProcess) {
+  run.signal(:kill)
+  expect run.wait_for_exit(1m) is not none
+}
+
+const in_use = "the file is in use by another run"
+
+test "a file belongs to one run until it ends" with scenarios {
+  with_demo(() => {
+    first = start_waiting("1000 s")
+    save = read_file_bytes("s") else panic("the pause should have been saved")
+    expect run_command("1000 s", input: "1 4200\n") == refusal(in_use)
+    expect run_command("2000 s") == refusal(in_use)
+    expect read_file_bytes("s") == save
+
+    expect skip_record(first) == "The total is 50,498."
+    expect read_file_bytes("s") is none
+    expect run_command("2000 s", input: "2\n").stdout.ends_with("The total is 100,997.\n")
+  })
+}
+
+test "a run doesn't keep one with another file out, or any once it's killed" with scenarios {
+  with_demo(() => {
+    first = start_waiting("1000 s")
+    expect run_command("2000 t", input: "2\n").stdout.ends_with("The total is 100,997.\n")
+
+    kill(first)
+    expect read_file_bytes("s") is not none
+    expect run_command("1000 s", input: "1 4200\n").stdout.ends_with("The total is 54,698.\n")
   })
 }
