@@ -184,3 +184,66 @@ test "a run doesn't keep one with another file out, or any once it's killed" wit
     expect run_command("1000 s", input: "1 4200\n").stdout.ends_with("The total is 54,698.\n")
   })
 }
+
+table File | path: Str {
+  first    | "s"
+  beside   | "s.lock"
+  below    | "vol/s"
+}
+
+table Count | records: Int | total: Str {
+  small     | 1000         | "50,498"
+  large     | 2000         | "100,997"
+}
+
+type Step = start(File, Count) | answer(File) | end_input(File) | kill(File)
+
+// The run that's waiting with each file, and the save that each should hold.
+data Night { runs: Map<File, HostProcess> = Map(), saves: Map<File, Saved> = Map() }
+data Saved { count: Count, bytes: List<u8> }
+
+fn Night.take_step(edit self, step: Step) {
+  match step {
+    :start(file, count) => @start(file, count)
+    :answer(file) => {
+      run = @runs.swap_remove(file) else return
+      saved = @saves.swap_remove(file) else panic("a run saves before it waits")
+      expect skip_record(run) == "The total is {saved.count.total}."
+    }
+    :end_input(file) => {
+      run = @runs.swap_remove(file) else return
+      run.close_input()
+      expect run.wait_for_exit(1m) == 1
+    }
+    :kill(file) => kill(@runs.swap_remove(file) else return)
+  }
+}
+
+fn Night.start(edit self, file: File, count: Count) {
+  arguments = "{count.records} {file.path}"
+  if @runs.has(file) {
+    expect run_command(arguments, input: "2\n") == refusal(in_use)
+  } else if @saves.get(file) is some(saved) and saved.count != count {
+    expect run_command(arguments, input: "2\n") == refusal("{OtherCount {}}")
+  } else {
+    @runs[file] = start_waiting(arguments)
+    bytes = read_file_bytes(file.path) else panic("the pause should have been saved")
+    _ = @saves.get_or_insert(file, Saved { count, bytes })
+  }
+}
+
+test "however runs overlap, a save is only changed by the one that has its file" (steps: List<Step>)
+    with scenarios {
+  with_demo(() => {
+    write_file("vol/letter", "")
+    var night = Night {}
+    for step in steps.first_items(20) {
+      night.take_step(step)
+      for file in File.all {
+        expect read_file_bytes(file.path) == night.saves.get(file)?.bytes
+      }
+    }
+
+    for _, run in night.runs { kill(run) }
+  })
+}
