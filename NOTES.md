@@ -44,6 +44,7 @@
 15. A job that names no counter is no slower for them, and its saves from before there were counters
     still restore.
 16. No number of instructions ends the process or costs a job any work.
+17. No run of the demo replaces or removes a save that another run is using.
 
 ## Other rules
 
@@ -73,3 +74,8 @@
 - Pauses are numbered modulo 2^64, so no number that a save holds can make a later pause overflow.
 - If the demo can't write its total, it keeps its file and exits with 1. If it can't remove the file
   afterward, it says so and still exits with 0.
+- A run of the demo that couldn't lock its file when it started, as in a folder that's missing or
+  read-only, doesn't try again. It reads any save that's there, and keeps no other run out.
+- A run of the demo stays with the folder that it started with, even if that's moved or replaced.
+- The demo doesn't save under a name that ends in `.demo-lock`, which could be another file's lock.
+  The lock for a name of over 200 bytes is named by its SHA-256.

@@ -90,6 +90,11 @@ demo/main.stet is a longer report that asks you what to do. Build it with
 same command carries on from the file, and removes it after the total. It exits with 1 if the file
 can't be read, is refused or is for another count of records.
 
+A file belongs to one run until that ends or is killed. Any other run that's given it says that it's
+in use, and exits with 1. For this the demo locks an empty file beside the save, such as
+`tmp/.night.demo-lock`, and leaves it there. Only delete that while no run is using the save. A run
+that can't make or lock it still does its job, but says that it can't save, and changes no save.
+
 ## What's in it
 
 Every value is a 64-bit integer, and a function has up to 256 registers. Records, files and

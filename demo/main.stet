@@ -3,11 +3,12 @@
 // the job waits there for you to type an option's number, and its value if it takes one.
 //
 // A second argument names a file. The job is saved there while it waits, and a later run carries on
-// from it.
+// from it. Only one run at a time can use a file.
 
 import io
 import restarts { Builder, Condition, ErrorKind, Job, Pause, Program, Restored }
 import system
+import ./save_file { SaveFile }
 
 data Report { program: Program, blank: ErrorKind, malformed: ErrorKind }
 
@@ -127,9 +128,9 @@ OtherCount is Shown {
 }
 
 // Returns the job that's saved in the file, or a new one if there's no such file.
-fn Report.job_for(self, count: Size, file: Path?) -> Job {
-  if file is some(path) and io.exists(path) {
-    Restored { job, note } = Job.restore(@program, io.read(path))
+fn Report.job_for(self, count: Size, file: SaveFile?) -> Job {
+  if file is some(saved) and saved.read() is some(save) {
+    Restored { job, note } = Job.restore(@program, save)
     if note != note_for(count).bytes { fail OtherCount {} }
     return job
   }
@@ -138,40 +139,38 @@ fn Report.job_for(self, count: Size, file: Path?) -> Job {
 }
 
 // Removes the save, unless the total couldn't be written out. Returns the exit code.
-fn remove_save(path: Path) -> u8 {
+fn remove_save(file: SaveFile) -> u8 {
   if Stdout.flush() is :failed(_) {
     return io.report(1, "the total was lost, so the save is kept")
   }
 
-  io.remove(path) catch error {
-    // Nothing could have been saved under a name that isn't a folder's.
-    if error.reason is not :not_folder { Log.line("can't remove the save: {error}") }
-  }
-
+  file.remove() catch error { Log.line("can't remove the save: {error}") }
   0
 }
 
+fn refuse(reason: Str) -> u8 {
+  io.report(1, "can't carry on: {system.unquoted_line(reason)}")
+}
+
 fn main() -> u8 {
-  (count, file) = read_arguments() else {
+  (count, path) = read_arguments() else {
     Log.line("usage: demo [RECORDS [FILE]]")
     return 2
   }
 
   report = build_report()
-  var job = report.job_for(count, file) catch reason {
-    Log.line("can't carry on: {system.unquoted_line("{reason}")}")
-    return 1
-  }
+  file = path.map(given => SaveFile(given)) catch reason { return refuse("{reason}") }
+  var job = report.job_for(count, file) catch reason { return refuse("{reason}") }
 
   loop {
     match job.run((_, arguments) => report.read_amount(arguments[0], count)) {
       :finished(total) => {
         Console.print("The total is {total.with_commas()}.")
-        return if file is some(path) { remove_save(path) } else { 0 }
+        return if file is some(saved) { remove_save(saved) } else { 0 }
       }
       :paused(pause) => {
-        if file is some(path) {
-          io.save(path, job.save(note_for(count))) catch error {
+        if file is some(saved) {
+          saved.write(job.save(note_for(count))) catch error {
             Log.line("can't save the job: {error}")
           }
         }

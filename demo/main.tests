@@ -1,3 +1,4 @@
+import file_details
 import system { FakeEnv, FakeLog, FakeStdin, FakeStdout }
 import server/scenarios { CommandResult, HostProcess, read_file_bytes, run_command, write_file }
 
@@ -182,6 +183,64 @@ test "a run doesn't keep one with another file out, or any once it's killed" wit
     kill(first)
     expect read_file_bytes("s") is not none
     expect run_command("1000 s", input: "1 4200\n").stdout.ends_with("The total is 54,698.\n")
+  })
+}
+
+test "a name that's as long as can be is locked too, apart from one that's nearly the same"
+    with scenarios {
+  stem = "n".repeat(each(199, 254))
+  with_demo(() => {
+    first = start_waiting("1000 {stem}a")
+    expect run_command("1000 {stem}a") == refusal(in_use)
+    expect skip_record(start_waiting("2000 {stem}b")) == "The total is 100,997."
+    expect skip_record(first) == "The total is 50,498."
+  })
+}
+
+test "a run can't save over another file's lock" with scenarios {
+  with_demo(() => {
+    early = start_waiting("2000 .s.demo-lock")
+    first = start_waiting("1000 s")
+    early.type_text("2\n")
+    expect early.wait_for_exit(1m) == 0 and early.stderr().starts_with("can't save the job: ")
+    expect run_command("1000 s") == refusal(in_use)
+    kill(first)
+  })
+}
+
+test "a run that couldn't lock its file leaves a later run's save there" with scenarios {
+  with_demo(() => {
+    early = start_waiting("1000 vol/s")
+    write_file("vol/letter", "")
+    later = start_waiting("2000 vol/s")
+    save = read_file_bytes("vol/s") else panic("the pause should have been saved")
+
+    // This amount pauses it again.
+    early.type_text("1 {Int.max_value()}\n1\n")
+    expect early.wait_for_exit(1m) == 0 and early.stderr().count("can't save the job: ") == 2
+    expect read_file_bytes("vol/s") == save
+    kill(later)
+  })
+}
+
+test "a save that can't be locked is still carried on from" with scenarios {
+  with_demo(() => {
+    write_file(".s.demo-lock/inside", "")
+    write_file("s", Job(build_report().program, [3]).save(note_for(2000)))
+    expect run_command("2000 s") == CommandResult {
+      stdout: "The total is 9.\n",
+      stderr: "can't remove the save: \".s.demo-lock\": it's a folder\n",
+    }
+  })
+}
+
+test "a lock file that can only be read, as a colleague's may be, still works" with scenarios {
+  with_demo(() => {
+    _ = run_command("1000 s")
+    scenarios.main_host().run_function(() => file_details.chmod(".s.demo-lock", 0o444))
+    first = start_waiting("1000 s")
+    expect run_command("1000 s") == refusal(in_use)
+    expect skip_record(first) == "The total is 50,498."
   })
 }
 
