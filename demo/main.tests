@@ -244,6 +244,30 @@ test "a lock file that can only be read, as a colleague's may be, still works" w
   })
 }
 
+fn make_link(target: Path, at: Path) {
+  scenarios.main_host().run_function(() => file_details.make_symlink(target, at))
+}
+
+fn target_of(link: Path) -> Text {
+  scenarios.main_host().run_function(() => file_details.link_target(link)).utf8_lossy()
+}
+
+test "a link stands for the file that it leads to, and stays" with scenarios {
+  with_demo(() => {
+    write_file("vol/letter", "")
+    expect run_command("1000 vol/night").exit_code == 1
+    make_link("vol/night", "link")
+    expect run_command("1000 link", input: "2\n").stdout.ends_with("The total is 50,498.\n")
+    expect read_file_bytes("vol/night") is none and target_of("link") == "vol/night"
+
+    next = start_waiting("2000 link")
+    expect next.stdout().starts_with("Paused by malformed record (1800)")
+    expect read_file_bytes("vol/night") is not none
+    expect run_command("2000 vol/night", input: "2\n") == refusal(in_use)
+    kill(next)
+  })
+}
+
 table File | path: Str {
   first    | "s"
   beside   | "s.lock"
