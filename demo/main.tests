@@ -1,5 +1,5 @@
 import file_details
-import system { FakeEnv, FakeLog, FakeStdin, FakeStdout }
+import system { FakeEnv, FakeLog, FakeStdin, FakeStdout, any_path }
 import server/scenarios { CommandResult, HostProcess, read_file_bytes, run_command, write_file }
 
 // Returns the exit code and the output of a report on 2,000 records. Whole, they add up to 101,000.
@@ -244,12 +244,13 @@ test "a lock file that can only be read, as a colleague's may be, still works" w
   })
 }
 
-fn make_link(target: Path, at: Path) {
-  scenarios.main_host().run_function(() => file_details.make_symlink(target, at))
+fn make_link(target: Str, at: Str) {
+  scenarios.main_host()
+    .run_function(() => file_details.make_symlink(any_path(target), any_path(at)))
 }
 
-fn target_of(link: Path) -> Text {
-  scenarios.main_host().run_function(() => file_details.link_target(link)).utf8_lossy()
+fn target_of(link: Str) -> Text {
+  scenarios.main_host().run_function(() => file_details.link_target(any_path(link))).utf8_lossy()
 }
 
 test "a link stands for the file that it leads to, and stays" with scenarios {
@@ -279,7 +280,30 @@ table Count | records: Int | total: Str {
   large     | 2000         | "100,997"
 }
 
-type Step = start(File, Count) | answer(File) | end_input(File) | kill(File)
+// How a run is given its file.
+type Route = direct | link | link_to_link | linked_folder
+
+fn Route.to(self, file: File) -> Text {
+  match self {
+    :direct => file.path
+    :link => file.name
+    :link_to_link => "vol/{file.name}"
+    :linked_folder => "top/{file.path}"
+  }
+}
+
+// Where each link is, and what it holds.
+const links: List<(Text, Text)> = [
+  ("first", "s"),
+  ("beside", "s.lock"),
+  ("below", "vol/s"),
+  ("vol/first", "../first"),
+  ("vol/beside", "../beside"),
+  ("vol/below", "../below"),
+  ("top", "."),
+]
+
+type Step = start(File, Route, Count) | answer(File) | end_input(File) | kill(File)
 
 // The run that's waiting with each file, and the save that each should hold.
 data Night { runs: Map<File, HostProcess> = Map(), saves: Map<File, Saved> = Map() }
@@ -287,7 +311,7 @@ data Saved { count: Count, bytes: List<u8> }
 
 fn Night.take_step(edit self, step: Step) {
   match step {
-    :start(file, count) => @start(file, count)
+    :start(file, route, count) => @start(file, route, count)
     :answer(file) => {
       run = @runs.swap_remove(file) else return
       saved = @saves.swap_remove(file) else panic("a run saves before it waits")
@@ -302,8 +326,8 @@ fn Night.take_step(edit self, step: Step) {
   }
 }
 
-fn Night.start(edit self, file: File, count: Count) {
-  arguments = "{count.records} {file.path}"
+fn Night.start(edit self, file: File, route: Route, count: Count) {
+  arguments = "{count.records} {route.to(file)}"
   if @runs.has(file) {
     expect run_command(arguments, input: "2\n") == refusal(in_use)
   } else if @saves.get(file) is some(saved) and saved.count != count {
@@ -319,6 +343,7 @@ test "however runs overlap, a save is only changed by the one that has its file"
     with scenarios {
   with_demo(() => {
     write_file("vol/letter", "")
+    for (link, target) in links { make_link(target, link) }
     var night = Night {}
     for step in steps.first_items(20) {
       night.take_step(step)
@@ -327,6 +352,7 @@ test "however runs overlap, a save is only changed by the one that has its file"
       }
     }
 
+    for (link, target) in links { expect target_of(link) == target }
     for _, run in night.runs { kill(run) }
   })
 }
