@@ -95,6 +95,9 @@ in use, and exits with 1. For this the demo locks an empty file beside the save,
 `tmp/.night.demo-lock`, and leaves it there. Only delete that while no run is using the save. A run
 that can't make or lock it still does its job, but says that it can't save, and changes no save.
 
+A symbolic link stands for the file that it leads to when the run starts, whether or not that exists
+yet. That's the file that's read, saved, removed and in use, and the link stays.
+
 ## What's in it
 
 Every value is a 64-bit integer, and a function has up to 256 registers. Records, files and

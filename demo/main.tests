@@ -106,6 +106,7 @@ test "a file that can't be read isn't taken for a missing one" with scenarios {
     write_file("night/inside", "kept")
     result = run_command("2000 night", input: "2\n")
     expect result == refusal(`"night": it's a folder`)
+    expect run_command("2000 night/inside/") == refusal(`"night/inside/": it isn't a folder`)
   })
 }
 
@@ -266,6 +267,37 @@ test "a link stands for the file that it leads to, and stays" with scenarios {
     expect read_file_bytes("vol/night") is not none
     expect run_command("2000 vol/night", input: "2\n") == refusal(in_use)
     kill(next)
+  })
+}
+
+test "a link into a folder that isn't there is a file that can't be saved" with scenarios {
+  target = each("nowhere/night", "letter/night")
+  with_demo(() => {
+    write_file("letter", "")
+    make_link(target, "link")
+    result = run_command("2000 link", input: "2\n")
+    expect result.exit_code == 0 and result.stdout.ends_with("The total is 100,997.\n")
+    expect result.stderr.lines() is [warning] and warning.starts_with("can't save the job: ")
+    expect target_of("link") == target
+  })
+}
+
+test "a link that leads to itself is refused" with scenarios {
+  with_demo(() => {
+    make_link("link", "link")
+    expect run_command("2000 link") == refusal(`"link": the path or the operation is invalid`)
+  })
+}
+
+test "a run keeps its file when its link is pointed at another run's" with scenarios {
+  with_demo(() => {
+    make_link("s", "link")
+    (first, second) = (start_waiting("1000 link"), start_waiting("2000 t"))
+    scenarios.main_host().run_function(() => io.remove("link"))
+    make_link("t", "link")
+    expect skip_record(first) == "The total is 50,498."
+    expect read_file_bytes("s") is none and read_file_bytes("t") is not none
+    kill(second)
   })
 }
 

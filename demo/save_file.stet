@@ -1,6 +1,7 @@
 // The file that a run saves its job in, which no other run gets until this one ends.
 
 import codec
+import file_details
 import io
 import sha256
 import system
@@ -19,9 +20,10 @@ InUse is Shown {
   fn text(self) -> Text { "the file is in use by another run" }
 }
 
-// Has the file until the result is dropped or the process ends.
+// Has the file until the result is dropped or the process ends. A symbolic link stands for the file
+// that it leads to now, which needn't exist.
 pub fn SaveFile.new(path: Path) -> SaveFile fails InUse {
-  access = Access.locked(Lock(path)) catch error {
+  access = Access.locked(Lock(file_details.resolve_link(path))) catch error {
     if error.reason is :busy { fail InUse {} }
     :unlocked(error)
   }
@@ -33,7 +35,7 @@ pub fn SaveFile.new(path: Path) -> SaveFile fails InUse {
 pub fn SaveFile.read(self) -> List<u8>? {
   match @access {
     :locked(lock) => if lock.folder.exists(lock.name) { lock.folder.read(lock.name) } else { none }
-    :unlocked(_) => if io.exists(@path) { io.read(@path) } else { none }
+    :unlocked(_) => if is_present(@path) { io.read(@path) } else { none }
   }
 }
 
@@ -47,8 +49,13 @@ pub fn SaveFile.write(self, save: [u8]) {
 pub fn SaveFile.remove(self) {
   match @access {
     :locked(lock) => lock.folder.remove(lock.name)
-    :unlocked(error) => if io.exists(@path) { fail error }
+    :unlocked(error) => if is_present(@path) { fail error }
   }
+}
+
+// Whether anything has this path, other than a link that leads nowhere.
+fn is_present(path: Path) -> Bool {
+  io.exists(path) and (io.stat(path) is not none or io.stat_no_follow(path)?.kind != :link)
 }
 
 const lock_suffix = ".demo-lock"
@@ -56,7 +63,7 @@ const lock_suffix = ".demo-lock"
 // Saving puts a new file at the save's name, so the lock is on a file beside it. That's never
 // removed, or two runs could each lock a different one.
 fn Lock.new(path: Path) -> Lock fails io.Error {
-  if path.display().ends_with("/") { fail io.error(path, :is_folder) }
+  if path.display().ends_with("/") { fail io.error(path, :invalid) }
   name = system.decode_file_name(path.name()?.bytes else fail io.error(path, :is_folder))
   if name.ends_with(lock_suffix) { fail io.error(path, :invalid) }
 

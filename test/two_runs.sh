@@ -1,7 +1,7 @@
 #!/bin/sh
 set -e
 
-# Runs the built demo beside itself, with the system's own locks.
+# Runs the built demo beside itself, with the system's own locks and links.
 folder=$(mktemp -d)
 waiting=
 trap '[ -z "$waiting" ] || kill "$waiting"; rm -r "$folder"' EXIT
@@ -39,17 +39,20 @@ refuses() {
 }
 
 mkdir vol
-start 1000 vol/s
+ln -s vol/s link
+start 1000 link
+refuses 1000 link
 refuses 1000 vol/s
 refuses 2000 "$folder/vol/../vol/s"
 kill -9 "$waiting"
 wait "$waiting" || waiting=
 
 # The killed run's save is taken up. Its folder is then moved, and another run saves in a new one.
-start 1000 vol/s
+start 1000 link
 mv vol moved
 mkdir vol
 ./demo 2000 vol/s < /dev/null > other || [ $? = 1 ]
 finish 50,498
 [ ! -e moved/s ]
 [ -e vol/s ]
+[ -L link ]
