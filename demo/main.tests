@@ -301,6 +301,21 @@ test "a run keeps its file when its link is pointed at another run's" with scena
   })
 }
 
+test "a second run can come at any moment of the first" with scenarios {
+  (arguments, typed) = (each("1000 s", "1000 link", "2000 s"), each("", "1 4200\n"))
+  with_demo(() => {
+    make_link("s", "link")
+    if each(false, true) { _ = run_command("1000 s") }
+    scenarios.check_concurrent(
+      "1000 s",
+      arguments,
+      busy: [in_use],
+      first_input: "2\n",
+      second_input: typed,
+    )
+  })
+}
+
 table File | path: Str {
   first    | "s"
   beside   | "s.lock"
