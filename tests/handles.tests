@@ -1,6 +1,9 @@
 // Uses one builder's handles in another's functions.
 
-import restarts { Body, BuildError, Builder, ErrorKind, Job }
+import restarts {
+  Body, BuildError, Builder, Condition, ErrorKind, Function, Global, Handler, HostFunction, Job,
+  Restart,
+}
 import ./helpers { foreign_kind, no_host }
 
 // Each way to give a function a constant.
@@ -71,4 +74,87 @@ test "a kind that's in range is taken for the one that has its number" {
 
   var job = Job(builder.build(main))
   expect job.run(no_host) == :finished(0)
+}
+
+// One of each sort of handle that a builder gives out.
+data Handles {
+  kind: ErrorKind,
+  global: Global,
+  restart: Restart,
+  host_function: HostFunction,
+  function: Function,
+  handler: Handler,
+}
+
+fn add_handles(edit builder: Builder, number: Int) -> Handles {
+  Handles {
+    kind: builder.error_kind("kind"),
+    global: builder.global("global"),
+    restart: builder.restart("restart {number}"),
+    host_function: builder.host_function("host", 0),
+    function: builder.function("function", [], (edit _) => {}),
+    handler: builder.handler("handler", [], (edit _, _) => {}),
+  }
+}
+
+// Each place where a body takes one.
+type Use =
+  | value(Operand)
+  | raise
+  | restart_errors
+  | handler_errors
+  | load
+  | store
+  | counter
+  | left_term
+  | right_term
+  | with_restart
+  | choose
+  | call_host
+  | call
+  | with_handler
+
+// Uses one of `given`, and takes anything else that it needs from `own`.
+fn Use.write(self, edit f: Body, given: Handles, own: Handles) {
+  a = f.register("a")
+  match self {
+    :value(operand) => operand.write_kind(edit f, given.kind)
+    :raise => f.raise(given.kind, a)
+    :restart_errors => f.with_restart(own.restart, errors: [given.kind], (edit _) => {})
+    :handler_errors => f.with_handler(own.handler, errors: [given.kind], (edit _) => {})
+    :load => f.load(a, given.global)
+    :store => f.store(given.global, a)
+    :counter => f.with_restart(own.restart, counter: given.global, (edit _) => {})
+    :left_term => {
+      condition = Condition(:global(given.global), :less, :detail)
+      f.with_restart(own.restart, only_if: [condition], (edit _) => {})
+    }
+    :right_term => {
+      condition = Condition(:detail, :less, :global(given.global))
+      f.with_restart(own.restart, only_if: [condition], (edit _) => {})
+    }
+    :with_restart => f.with_restart(given.restart, (edit _) => {})
+    :choose => f.choose_if_offered(given.restart)
+    :call_host => f.call_host(a, given.host_function)
+    :call => f.call(a, given.function)
+    :with_handler => f.with_handler(given.handler, (edit _) => {})
+  }
+}
+
+type Count = Int where 1 <= it <= 4
+
+test "wherever another builder's handle is used, it's refused exactly if it's out of range" (
+  use: Use,
+  our_count: Count,
+  their_count: Count,
+) {
+  var builder = Builder(), other = Builder()
+  (main, _) = (builder.declare("main", []), other.declare("main", []))
+  ours = List.filled_by(our_count, number => add_handles(edit builder, number))
+  theirs = List.filled_by(their_count, number => add_handles(edit other, number))
+  for number, given in theirs {
+    var attempt = copy builder, mistake: BuildError? = none
+    attempt.define(main, (edit f) => use.write(edit f, given, ours[0])) catch e { mistake = e }
+    expect mistake == if number < our_count { none } else { some(:foreign_handle("main")) }
+  }
 }
