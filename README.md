@@ -315,8 +315,8 @@ The builder's indexes are checked as it runs.
 
 - That the builder turns each call into the right instructions, puts labels and a restart's
   `resume_at` in the right places, and keeps each function's tables in the program.
-- That it refuses another function's register or label, a counter that's out of range, and a block
-  whose writer failed.
+- That it refuses another function's register or label, any other handle that's out of range, even
+  an error kind that's used as a value, and a block whose writer failed.
 - That a host's failure or a `ForeignErrorKind` comes out of `run` at once, with no retry, and
   leaves the job just before that very call. And that no other reply is refused.
 - That `Job` accepts the right number of arguments and keeps the program that it's given, and that

@@ -41,21 +41,25 @@ pub type Register { owner: u32, slot: Slot }
 // A place in one function that a jump can go to.
 pub type Label { owner: u32, number: Size }
 
-internal type Source = register(Register) | constant(Int)
+internal type Source = slot(Slot) | constant(Int)
 
-// What an instruction reads: a Register, or else an Int or an ErrorKind as a constant.
-internal trait Operand { source(self) -> Source }
+// What an instruction reads: a Register, or else an Int or an ErrorKind as a constant. `source`
+// fails for a handle that the body can't use.
+internal trait Operand { source(self, body: Body) -> Source fails BuildError }
 
 pub Register is Operand {
-  fn source(self) -> Source { :register(self) }
+  fn source(self, body: Body) -> Source fails BuildError { :slot(body.slot_of(self)) }
 }
 
 pub Int is Operand {
-  fn source(self) -> Source { :constant(self) }
+  fn source(self, _body: Body) -> Source fails BuildError { :constant(self) }
 }
 
 pub ErrorKind is Operand {
-  fn source(self) -> Source { :constant(@code) }
+  fn source(self, body: Body) -> Source fails BuildError {
+    body.check_error_kind(self)
+    :constant(@code)
+  }
 }
 
 // A comparison that has to hold for a restart to be offered.
@@ -122,8 +126,8 @@ pub fn Body.parameter(self, position: Int) -> Register fails BuildError {
 
 pub fn Body.set(edit self, into: Register, value: any Operand) fails BuildError {
   to = @slot_of(into)
-  op: Op = match value.source() {
-    :register(register) => :move(to, @slot_of(register))
+  op: Op = match value.source(self) {
+    :slot(slot) => :move(to, slot)
     :constant(number) => :move_constant(to, number)
   }
 
@@ -151,8 +155,8 @@ pub fn Body.compute(
 ) fails BuildError {
   to = @slot_of(into)
   from = @slot_of(left)
-  op = match right.source() {
-    :register(register) => arithmetic(operator, to, from, @slot_of(register))
+  op = match right.source(self) {
+    :slot(slot) => arithmetic(operator, to, from, slot)
     :constant(number) => arithmetic_with_constant(operator, to, from, number)
   }
 
@@ -208,8 +212,8 @@ pub fn Body.jump_if(
   to: Label,
 ) fails BuildError {
   @check_label(to)
-  draft: Draft = match right.source() {
-    :register(register) => :jump_if(@slot_of(left), comparison, @slot_of(register), to)
+  draft: Draft = match right.source(self) {
+    :slot(slot) => :jump_if(@slot_of(left), comparison, slot, to)
     :constant(number) => :jump_if_constant(@slot_of(left), comparison, number, to)
   }
 
