@@ -2,14 +2,14 @@
 // runs on a good feed, and then on a bad one in which every record needs a repair. Each is run
 // again in slices of a million instructions, without and with a save after each.
 
-import restarts { Builder, Condition, ErrorKind, Global, Job, Program, Reply, Restart }
+import restarts { Builder, Condition, ErrorKind, Global, Job, Pause, Program, Reply, Restart }
 
 const fee = 250
 const fee_below = 100_000  // About one balance in ten is lower.
 const usual_rate = 150
 const malformed_count = 36
 
-data Report {
+pub data Report {
   program: Program,
   blank: ErrorKind,
   malformed: ErrorKind,
@@ -19,7 +19,7 @@ data Report {
   repairs: Global,
 }
 
-fn build_report() -> Report {
+pub fn build_report() -> Report {
   var builder = Builder()
   (blank, malformed) = (builder.error_kind("blank field"), builder.error_kind("malformed field"))
   (use_value, skip) = (builder.restart("use value", takes_value: true), builder.restart("skip"))
@@ -93,7 +93,7 @@ fn build_report() -> Report {
 }
 
 // Stands in for a file of records.
-data Feed {
+pub data Feed {
   blank: ErrorKind,
   malformed: ErrorKind,
   is_bad: Bool,
@@ -101,7 +101,7 @@ data Feed {
   next_malformed: Int,
 }
 
-fn Feed.read(edit self, record: Int, field: Int) -> Reply {
+pub fn Feed.read(edit self, record: Int, field: Int) -> Reply {
   noise = Int((u64.wrap(record) *% 0x9e37_79b9_7f4a_7c15) >> 32)
   match field {
     0 => :value(((noise ^ (noise >> 13)) * 40_503) & 0xf_ffff)
@@ -119,12 +119,12 @@ fn Feed.read(edit self, record: Int, field: Int) -> Reply {
   }
 }
 
-fn Report.feed(self, count: Int, is_bad: Bool) -> Feed {
+pub fn Report.feed(self, count: Int, is_bad: Bool) -> Feed {
   spacing = count / malformed_count + 1
   Feed { blank: @blank, malformed: @malformed, is_bad, spacing, next_malformed: spacing / 2 + 1 }
 }
 
-data Totals { total: Int = 0, fees: Int = 0, repairs: Int = 0, pauses: Int = 0 }
+pub data Totals { total: Int = 0, fees: Int = 0, repairs: Int = 0, pauses: Int = 0 }
 
 table Pace | slice: Size | saves: Bool {
   whole    | 1 << 56     | false
@@ -132,7 +132,18 @@ table Pace | slice: Size | saves: Bool {
   saved    | 1_000_000   | true
 }
 
+pub fn Report.totals(self, job: Job, total: Int, pauses: Int) -> Totals {
+  Totals { total, fees: job.global(@fees), repairs: job.global(@repairs), pauses }
+}
+
 // The operator skips every other malformed record, and gives the rest 30 days.
+pub fn Report.answer(self, edit job: Job, pause: Pause, edit pauses: Int) {
+  pauses += 1
+  value: Int? = if pauses % 2 == 0 { none } else { 30 }
+  restart = if value is none { @skip } else { @use_value }
+  job.choose(pause.option(restart) else panic("it's declared above"), value)
+}
+
 fn Report.run(self, count: Int, is_bad: Bool, pace: Pace, show: fn(Str)) -> Totals {
   var job = Job(@program, [count]), feed = @feed(count, is_bad), pauses = 0
   loop {
@@ -145,18 +156,10 @@ fn Report.run(self, count: Int, is_bad: Bool, pace: Pace, show: fn(Str)) -> Tota
     }
 
     match outcome {
-      :finished(total) => return Totals {
-        total,
-        fees: job.global(@fees),
-        repairs: job.global(@repairs),
-        pauses,
-      }
+      :finished(total) => return @totals(job, total, pauses)
       :paused(pause) => {
         show("{pause}")
-        pauses += 1
-        value: Int? = if pauses % 2 == 0 { none } else { 30 }
-        restart = if value is none { @skip } else { @use_value }
-        job.choose(pause.option(restart) else panic("it's declared above"), value)
+        @answer(edit job, pause, edit pauses)
       }
     }
   }
