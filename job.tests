@@ -12,7 +12,7 @@ import ./hot/plan { Plan }
 import ./hot/position { Position }
 import ./tests/loops
 import ./tests/model
-import ./tests/outside { number_from }
+import ./tests/outside { HostDown, number_from }
 import ./tests/samples { Sample }
 import ./tests/tangles
 
@@ -624,4 +624,64 @@ test "a job can pause again at any count of pauses, and then refuses the last on
   job.choose(first.options[0])
   expect job.run((_, _) => panic("there's no host")) is :paused(_)
   expect job.choose(first.options[0]) fails :not_offered
+}
+
+// From record `first` on, a host fails `tries` times in a row at every `gap`th. If it `is_refused`,
+// it does so by replying with another builder's error kind.
+data Outages { first: Int, gap: Int, tries: Int, is_refused: Bool }
+
+// Adds up 400,000 records in slices, and runs the job again after each failure. Returns the share
+// of the failures in the last quarter after which it goes on with compiled code.
+fn compiled_share(outages: Outages, slice: Int) -> F64 {
+  var builder = Builder()
+  (records, fetch) = (400_000, builder.host_function("fetch", 1))
+  main = builder.function("main", [], (edit f) => {
+    (number, amount, total) = (f.register("number"), f.register("amount"), f.register("total"))
+    f.repeat_while(number, :less, records, (edit pass) => {
+      pass.compute(number, number, :add, 1)
+      pass.call_host(amount, fetch, [number])
+      pass.compute(total, total, :add, amount)
+    })
+
+    f.return_value(total)
+  })
+
+  var job = Job(builder.build(main)), failures = 0, late = 0, compiled = 0
+  while job.state is :running {
+    next = outages.first + failures / outages.tries * outages.gap
+    _ = job.run_for(slice, (_, arguments) => {
+      if arguments[0] != next { return :value(1) }
+      if outages.is_refused { :error(ErrorKind { code: 9 }, 0) } else { fail HostDown {} }
+    }) catch _ {
+      failures += 1
+      if next <= records - records / 4 { continue }
+      late += 1
+      compiled += Int(job.accelerator.plan is not none and job.accelerator.rest == 0)
+    }
+  }
+
+  expect job.state == :finished(records)
+  F64(compiled) / F64(late)
+}
+
+type FirstOutage = Int where 1 <= it <= 300_000
+type LongGap = Int where 100 <= it <= 100_000
+type Tries = Int where 1 <= it <= 3
+type LongSlice = Int where it >= 100_000
+
+test "a job whose host fails now and then is compiled, and stays so" (
+  first: FirstOutage,
+  gap: LongGap,
+  tries: Tries,
+  is_refused: Bool,
+  slice: LongSlice,
+) {
+  expect compiled_share(Outages { first, gap, tries, is_refused }, slice) == 1.0
+}
+
+// Getting into compiled code and out again takes longer than interpreting a few records.
+test "one whose host fails all the time is left to the interpreter, even if it was compiled" {
+  (gap, tries) = each((1, 1), (4, 1), (1000, 1000))
+  outages = Outages { first: each(1, 200_000), gap, tries, is_refused: each(false, true) }
+  expect compiled_share(outages, 1_000_000) < 0.05
 }
