@@ -45,6 +45,8 @@
     still restore.
 16. No number of instructions ends the process or costs a job any work.
 17. No run of the demo replaces or removes a save that another run is using.
+18. A job whose host fails now and then is about as fast as one whose host never does, in slices too.
+    However often it fails, the job isn't much slower than in the interpreter.
 
 ## Other rules
 

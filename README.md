@@ -207,6 +207,11 @@ million accounts, where it takes five calls and three host calls. That runs in a
 In the third job, a counter adds under 1 ns to each repair with compiled loops. Once it holds the
 largest Int, those repairs are left to the interpreter.
 
+A host that fails now and then costs little. With a failure at every 100th record, the report takes
+about a quarter longer (bench/failing_host.stet). If failures come more often than about every 100
+instructions, plus one for each register and global, the job is left to the interpreter, which is
+then as fast.
+
 Some jobs gain little or nothing: a recursion that has no loop, a loop with thousands of
 instructions or over about a thousand frames, registers and globals, one whose branches can't be
 predicted, and a job that's run in slices of under a few thousand instructions. In bench/shapes.stet
@@ -322,7 +327,8 @@ The builder's indexes are checked as it runs.
 - That `Job` accepts the right number of arguments and keeps the program that it's given, and that
   `Job.global` returns that global's value. A Pause's globals are proved.
 - That the reference is what the spec means.
-- That compiled code passes its audit, and that long loops do get compiled.
+- That compiled code passes its audit, and that long loops do get compiled, even if the host fails
+  now and then. And that they're left to the interpreter if it fails all the time.
 - That an offer is refused by another job that shows different errors, calls or values.
 - That a damaged save, another format and another program are each refused for the right reason, and
   that format 1 keeps its bytes. That includes a program that differs only in a counter, and a save
@@ -344,5 +350,6 @@ are accepted have to run the same with compiled loops as without.
 Scripts run the report's 50 million records on both feeds, the demo's ten million, and an error a
 million calls deep, each with and without saves. Another adds the package to a new project, and
 builds and runs the example above. `sh slow/importer.sh` releases it there. That takes over a
-minute, so it's run by hand, after any change to the code or its claims. A job's speed is only
-measured, by the programs in bench/.
+minute, so it's run by hand, after any change to the code or its claims. One script checks that a
+failing host doesn't double a job's time. Otherwise a job's speed is only measured, by the programs
+in bench/.

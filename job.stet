@@ -166,12 +166,20 @@ pub fn Job.run_for<E>(
     proof reference.carries_on(@rules(), (old self).stage(), due - steps_left, @stage())
     resting = @accelerator.resting_steps(steps_left)
     if resting == 0 {
-      @hurry(edit steps_left, host)
+      @hurry(edit steps_left, host) catch failure {
+        @accelerator.note_failure()
+        fail failure
+      }
+
       continue
     }
 
     var unused: Size = resting
-    @advance(edit unused, host)
+    @advance(edit unused, host) catch failure {
+      @accelerator.note_rested(resting - unused)
+      fail failure
+    }
+
     @accelerator.note_rested(resting - unused)
     steps_left -= resting - unused
   }

@@ -19,6 +19,7 @@ const warm_up = 1 << 19
 const max_debt = 1 << 18
 const max_savings = 1 << 22
 const rest_ratio = 32
+const leaving_cost = 100
 
 // The fewest instructions that are watched before code is compiled.
 const min_watch = 512
@@ -44,6 +45,8 @@ pub type Accelerator {
   // How many more instructions are left to the interpreter.
   pub rest: Size = warm_up,
   debt: Debt = 0,
+  // What was charged for the latest visit, and for any run of the plan from there.
+  visit_cost: Tally = 0,
   // How many instructions have been watched, while they're being counted for the next plan.
   watched: Tally? = none,
   // What it has cost to do without a better plan, and whether there could be one.
@@ -68,6 +71,17 @@ pub fn Accelerator.resting_steps(self, steps: Size) -> Size {
 }
 
 pub fn Accelerator.note_rested(edit self, steps: Size) { @rest -= min(@rest, steps) }
+
+// Notes that a run has failed at a host call, while the job wasn't resting.
+//
+// Costs are rated high and savings low, so that a poor plan is soon given up. But a failure says
+// nothing against the plan, and at those rates a job that gains from one would lose it. With an
+// eighth of the charge, it's given up at about the point where interpreting is really faster.
+pub fn Accelerator.note_failure(edit self) {
+  @debt = max(@debt - @visit_cost * 7 / 8, -max_savings)
+  @visit_cost = 0
+  @rest_if_in_debt()
+}
 
 // Returns the node for where a job is, or none if it should be interpreted for a while. Earlier
 // nodes are then no longer valid.
@@ -101,7 +115,8 @@ pub fn Accelerator.visit(
   known = @graph.node_count()
   node = @graph.visit(program, Position(stack, inquiries))
   if node == known { add(edit @graph_size, node_size + size) }
-  @charge(if node == known { 300 + 4 * size } else { 100 + 2 * size })
+  @visit_cost = if node == known { 300 + 4 * size } else { 100 + 2 * size }
+  @charge(@visit_cost)
   node
 }
 
@@ -140,7 +155,7 @@ pub fn Accelerator.record(
     none => if @has_news and @waste >= @compiling_cost() { 0 } else { none }
   }
 
-  if @debt > max_debt { @take_rest() }
+  @rest_if_in_debt()
 }
 
 // Returns whether the plan is now ready to run the job from this node. It may compile one first.
@@ -203,7 +218,8 @@ pub fn Accelerator.leave(edit self, steps: Size, host_error: ProofOnly<Fault?>) 
 
   // Each instruction is taken to have saved a quarter of its time. Most save far more.
   @debt = max(@debt - (steps - stop.steps_left) / 4, -max_savings)
-  @charge(100)
+  @charge(leaving_cost)
+  add(edit @visit_cost, leaving_cost)
   @steps_outside_plan = 0
   stop
 }
@@ -230,6 +246,10 @@ fn Accelerator.compiling_cost(self) -> Size { 20 * @graph_size }
 fn Accelerator.charge(edit self, cost: Size) {
   @debt = min(@debt + cost, max_tally)
   add(edit @waste, cost)
+}
+
+fn Accelerator.rest_if_in_debt(edit self) {
+  if @debt > max_debt { @take_rest() }
 }
 
 fn Accelerator.take_rest(edit self) { (@rest, @debt) = (max(@debt, max_debt) * rest_ratio, 0) }
