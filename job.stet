@@ -407,7 +407,7 @@ fn Job.advance<E>(edit self, edit steps: Size, host: fn(HostFunction, [Int]) -> 
     Job.choose_for_handler called or @stack.has_kept(@program, old @stack, running.depth)
   }
 
-  match interpreter.execute(
+  stop = interpreter.execute(
     @program,
     edit @stack,
     edit @globals,
@@ -416,12 +416,25 @@ fn Job.advance<E>(edit self, edit steps: Size, host: fn(HostFunction, [Int]) -> 
     @max_depth,
     edit @calls,
     host,
-  ) {
+  )
+
+  spec stopped = @stage()
+  match stop {
     :raised(fault) => @raise(fault)
     :chose(restart, value) => @choose_for_handler(restart, value)
     :returned(value) => if @inquiries.is_empty() { @finish(value) } else { @decline() }
     :out_of_steps => {}
   }
+
+  // Without this, the proof takes a long search, which for some hosts finds nothing.
+  proof interpreter.is_settled(
+    @rules(),
+    (old self).stage(),
+    old steps - steps,
+    stopped,
+    stop,
+    @stage(),
+  )
 }
 
 fn Job.finish(edit self, value: Int) {

@@ -45,6 +45,20 @@ internal spec fn is_due(rules: Rules, start: Stage, count: Int, now: Stage, stop
   }
 }
 
+// Gives the stage that `is_due` is about, once the stop has been dealt with.
+internal proof fn is_settled(
+  rules: Rules,
+  start: Stage,
+  count: Int,
+  now: Stage,
+  stop: Stop,
+  next: Stage,
+) {
+  require is_due(rules, start, count, now, stop)
+  require settles(rules, now.job, stop, next.job), next.calls == now.calls
+  claim rules.leads(start, count, next)
+}
+
 spec fn settles(rules: Rules, now: Snapshot, stop: Stop, next: Snapshot) -> Bool {
   match stop {
     :raised(fault) => rules.passes_on(now, fault, none, next)
