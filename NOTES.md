@@ -1,12 +1,5 @@
 # Notes
 
-## Open questions about the spec
-
-- What should a choice do when its counter already holds the largest Int, 2^63 - 1? A job can store
-  that there, and it can't go up by 1. For now the choice is taken and the counter stays as it is.
-  Refusing it or raising `overflow` would take away a repair that rule 4 promises, and wrapping
-  would make a condition such as "fewer than 100 skipped" pass again.
-
 ## Rules that must always hold
 
 1. No work is lost to an error: every frame stays, with its values, until a restart is chosen. Then
