@@ -208,9 +208,9 @@ In the third job, a counter adds under 1 ns to each repair with compiled loops. 
 largest Int, those repairs are left to the interpreter.
 
 A host that fails now and then costs little. With a failure at every 100th record, the report takes
-about a quarter longer (bench/failing_host.stet). If failures come more often than about every 100
+up to a third longer (bench/failing_host.stet). If failures come more often than about every 100
 instructions, plus one for each register and global, the job is left to the interpreter, which is
-then as fast.
+then about as fast.
 
 Some jobs gain little or nothing: a recursion that has no loop, a loop with thousands of
 instructions or over about a thousand frames, registers and globals, one whose branches can't be
@@ -336,6 +336,7 @@ The builder's indexes are checked as it runs.
 - That restoring takes time in proportion to its input, on a million frames and on 100,000 running
   handlers, and that a restored job's loops are compiled again. Its memory was measured by hand.
 - An Offer's `function`, `Pause.option`, and how a Pause is printed.
+- That runs of the demo keep out of each other's files, however they overlap and through any links.
 
 Thousands of random jobs, with every kind of instruction, are compared with a plain model that
 shares no code with the machine or its builder. They have to match on every host call, pause and
