@@ -57,6 +57,36 @@ test "no line that isn't a choice ends the job" (text: Text, size: LineSize) {
 
 fn with_demo(scene: fn()) { scenarios.run(main, autostart: false, scene) }
 
+test "a report on no records only prints its total" with scenarios {
+  with_demo(() => expect run_command("0") == CommandResult { stdout: "The total is 0.\n" })
+}
+
+test "the total so far isn't offered at the first record" with scenarios {
+  with_demo(() => {
+    result = run_command("1", input: "3\n1 5\n")
+    expect result.exit_code == 0
+    expect result.stdout.cut_text("Options:\n").1 == """
+        1. use this amount <value>, in amount_of
+        2. skip the record, in add_up
+      Type an option's number, and then its value if it takes one.
+      The total is 5.
+
+      """
+  })
+}
+
+test "wrong arguments get the usage, and make no file" with scenarios {
+  arguments = each("x", "-1", "1000 s t")
+  with_demo(() => {
+    before = file_names()
+    expect run_command(arguments)
+      == CommandResult { exit_code: 2, stderr: "usage: demo [RECORDS [FILE]]\n" }
+    expect file_names() == before
+  })
+}
+
+fn file_names() -> List<Text> { scenarios.main_host().run_function(() => io.list_names(".")) }
+
 test "a later run carries on from the file, if it's for the same count" with scenarios {
   with_demo(() => {
     first = run_command("10000000 night")
@@ -69,6 +99,25 @@ test "a later run carries on from the file, if it's for the same count" with sce
     expect run_command("10000000 night", input: "1 4200\n")
       == CommandResult { stdout: "{first.stdout}The total is 504,994,199.\n" }
     expect read_file_bytes("night") is none
+  })
+}
+
+test "an amount that causes a second pause replaces the save" with scenarios {
+  second_pause = """
+    Paused by overflow (45448)
+      in add_up(count = 1000, number = 900, amount = 9223372036854775807, total = 45448)
+      in overnight(count = 1000, total = 0)
+      with blanks = 1
+    Options:
+      1. report the total so far, in add_up
+
+    """
+  with_demo(() => {
+    first = run_command("1000 s", input: "1 9223372036854775807\n")
+    expect first.exit_code == 1 and first.stdout.ends_with(second_pause)
+    expect run_command("1000 s", input: "1\n")
+      == CommandResult { stdout: "{second_pause}The total is 45,448.\n" }
+    expect read_file_bytes("s") is none
   })
 }
 

@@ -96,3 +96,19 @@ test "a host may pass on another job's refusal as its own failure" {
 
   expect outer.job.run((_, _) => :value(10)) == :finished(25)
 }
+
+test "a host function gets as many as 255 arguments, in their order" {
+  var builder = Builder()
+  weigh = builder.host_function("weigh", 255)
+  main = builder.function("main", List.filled(256, "r"), (edit f) => {
+    f.call_host(f.parameter(0), weigh, List.filled_by(255, at => f.parameter(255 - at)))
+    f.return_value(f.parameter(0))
+  })
+
+  var job = Job(builder.build(main), List.filled_by(256, at => at))
+  outcome = job.run((_, arguments) => {
+    :value(List.filled_by(arguments.size, at => arguments[at] * (at + 1)).sum())
+  })
+
+  expect outcome == :finished(2_796_160)
+}
