@@ -2,6 +2,7 @@
 // if one takes twice as long as the job that it's compared with.
 
 import restarts { Builder, Job, Program }
+import ../tests/example
 import ./overnight { Report, Totals }
 
 const record_count = 50_000_000
@@ -44,34 +45,10 @@ fn run_report(report: Report, is_clean: Bool, gap: Int, slice: Int) -> (Totals, 
   }
 }
 
-// The README's example, with more globals.
-fn example(more_globals: Int) -> Program {
-  var builder = Builder()
-  (_, blank) = (builder.error_kind("malformed record"), builder.error_kind("blank record"))
-  (skip, use_value) = (builder.restart("skip"), builder.restart("use value", takes_value: true))
-  (skipped, supplied) = (builder.global("skipped"), builder.global("supplied"))
-  for number in 0..more_globals { _ = builder.global("global {number}") }
-  read_amount = builder.host_function("read amount", 1)
-  skip_it = builder.handler("skip_it", [], (edit f, _) => f.choose_if_offered(skip))
-  add_up = builder.function("add_up", ["count"], (edit f) => {
-    (number, amount, total) = (f.register("number"), f.register("amount"), f.register("total"))
-    f.with_handler(skip_it, errors: [blank], (edit night) => {
-      night.repeat_while(number, :less, night.parameter(0), (edit pass) => {
-        pass.compute(number, number, :add, 1)
-        pass.with_restart(skip, counter: skipped, (edit record) => {
-          record.with_restart(use_value, into: amount, counter: supplied, (edit reading) => {
-            reading.call_host(amount, read_amount, [number])
-          })
-
-          record.compute(total, total, :add, amount)
-        })
-      })
-    })
-
-    f.return_value(total)
-  })
-
-  builder.build(add_up)
+fn example_with(more_globals: Int) -> Program {
+  var report = example.Report()
+  for number in 0..more_globals { _ = report.builder.global("global {number}") }
+  report.program()
 }
 
 // Adds up 20 million records that are each worth 1, with a failure at every one.
@@ -127,6 +104,9 @@ fn main() -> u8 {
   }
 
   // A job with 2,000 globals is only ever interpreted.
-  is_fast = compare("example", is_small => run_example(example(if is_small { 300 } else { 2000 })))
+  is_fast = compare("example", is_small => {
+    run_example(example_with(more_globals: if is_small { 300 } else { 2000 }))
+  })
+
   if all_fast and is_fast { 0 } else { 1 }
 }

@@ -1,115 +1,48 @@
-// Saves and restores the README's report. Each restore has a program from a new builder.
+// Saves and restores README.md's report. Each restore has a program from a new builder.
 
 import codec
-import restarts { Builder, ErrorKind, Global, Job, Outcome, Pause, Program, Reply }
+import restarts { Builder, Global, Job, Pause, Program }
+import ./example { Night, Report }
 import ./helpers { no_host, run_to_pause }
 import ./outside { HostDown }
 
-// How a report differs from the README's.
-type Twist = plain | counts_by_two | skip_is_drop | skips_malformed | handler_fails
-
-data Report { program: Program, blank: ErrorKind, malformed: ErrorKind, asked: Global? }
-
-fn Report.new(twist: Twist = :plain) -> Report {
-  var builder = Builder()
-  (malformed, blank) = (builder.error_kind("malformed record"), builder.error_kind("blank record"))
-  skip = builder.restart(if twist is :skip_is_drop { "drop" } else { "skip" })
-  use_value = builder.restart("use value", takes_value: true)
-  read_amount = builder.host_function("read amount", 1)
-  asked: Global? = if twist is :handler_fails { builder.global("asked") } else { none }
-
-  skip_it = builder.handler("skip_it", [], (edit f, _) => {
-    if asked is some(global) {
-      sum = f.register("sum")
-      f.load(sum, global)
-      f.compute(sum, sum, :add, 1)
-      f.store(global, sum)
-      f.set(sum, 7)
-      f.compute(sum, sum, :divide, 0)
-    }
-
-    f.choose_if_offered(skip)
-  })
-
-  handled = if twist is :skips_malformed | :handler_fails { malformed } else { blank }
-  add_up = builder.function("add_up", ["count"], (edit f) => {
-    (number, amount, total) = (f.register("number"), f.register("amount"), f.register("total"))
-    f.with_handler(skip_it, errors: [handled], (edit night) => {
-      night.repeat_while(number, :less, night.parameter(0), (edit pass) => {
-        pass.compute(number, number, :add, if twist is :counts_by_two { 2 } else { 1 })
-        pass.with_restart(skip, (edit record) => {
-          record.with_restart(use_value, into: amount, (edit reading) => {
-            reading.call_host(amount, read_amount, [number])
-          })
-
-          record.compute(total, total, :add, amount)
-        })
-      })
-    })
-
-    f.return_value(total)
-  })
-
-  Report { program: builder.build(add_up), blank, malformed, asked }
-}
-
-fn start(twist: Twist = :plain) -> Job { Job(Report(twist).program, [10_000_000]) }
-
-fn restore(save: [u8], twist: Twist = :plain) -> Job {
-  Job.restore(Report(twist).program, save).job
-}
-
-// Each record is worth 1, apart from two. `first` is the first that was asked for.
-data Feed { report: Report, blank: Int? = 12, malformed: Int = 9_000_000, first: Int? = none }
-
-fn Feed.new() -> Feed { Feed { report: Report() } }
-
-fn Feed.read(edit self, number: Int) -> Reply {
-  if @first is none { @first = number }
-  if number == @blank { return :error(@report.blank, number) }
-  if number == @malformed { :error(@report.malformed, number) } else { :value(1) }
-}
-
-fn Feed.run(edit self, edit job: Job) -> Outcome {
-  @first = none
-  job.run((_, arguments) => @read(arguments[0]))
-}
+fn restore(save: [u8]) -> Job { Job.restore(Report().program(), save).job }
 
 test "a paused report carries on from its save, as often as it's restored" {
-  var original = start(), feed = Feed()
-  :paused(pause) = feed.run(edit original) else panic("a record is malformed")
-  save = original.save("feed 7")
+  var original = Night(Report())
+  pause = original.pause()
+  save = original.job.save("feed 7")
   expect save.size < 300
 
-  var restored = Job.restore(Report().program, save), second = restore(save)
+  restored = Job.restore(Report().program(), save)
   expect restored.note == "feed 7".bytes
-  expect run_to_pause(edit restored.job) == pause
+  var first = Night { ..original, job: restored.job }
+  expect run_to_pause(edit first.job) == pause
   expect pause.frames[0].registers.last() == ("total", 8_999_998)
-  restored.job.choose(pause.options[0], 500)
-  expect feed.run(edit restored.job) == :finished(10_000_498) and feed.first == 9_000_001
+  first.job.choose(pause.options[0], 500)
+  expect first.run() == :finished(10_000_498) and first.feed.first == 9_000_001
 
-  second.choose(pause.options[1])
-  expect feed.run(edit second) == :finished(9_999_998)
-  original.choose(pause.options[1])
-  expect feed.run(edit original) == :finished(9_999_998)
+  var second = Night { ..original, job: restore(save) }
+  second.job.choose(pause.options[1])
+  expect second.run() == :finished(9_999_998)
+  original.job.choose(pause.options[1])
+  expect original.run() == :finished(9_999_998)
 }
 
 // Runs 20 records an instruction at a time, and returns how many that took.
 fn count_instructions(prepare: fn(edit Job)) -> Int {
-  var job = Job(Report().program, [20]), feed = Feed { ..Feed(), malformed: 15 }
-  var asked = List<Int>(), count = 0
+  report = Report()
+  var night = Night(report, records: 20), asked = List<Int>(), count = 0
+  night.feed.errors.push((15, report.malformed))
   loop {
-    prepare(edit job)
+    prepare(edit night.job)
     count += 1
-    outcome = job.run_for(1, (_, arguments) => {
-      asked.push(arguments[0])
-      feed.read(arguments[0])
-    })
-
-    if outcome is some(:paused(pause)) { job.choose(pause.options[0], 500) }
+    outcome = night.run_for(1)
+    if night.feed.first.take() is some(record) { asked.push(record) }
+    if outcome is some(:paused(pause)) { night.job.choose(pause.options[0], 500) }
     if outcome is some(:finished(total)) {
-      expect total == 518 and asked == List.filled_by(20, at => at + 1)
-      var finished = restore(job.save())
+      expect total == 518 and asked == List.filled_by(20, at => at + 1) and night.feed.calls == 20
+      var finished = restore(night.job.save())
       expect finished.run(no_host) == :finished(518)
       return count
     }
@@ -121,47 +54,66 @@ test "a report can be replaced by its restored save before every instruction" {
     == count_instructions((edit _) => {})
 }
 
-test "restoring doesn't ask a failed handler again, and its error can still be repaired" {
-  var original = start(:handler_fails), feed = Feed { ..Feed(), blank: none }
-  expect feed.run(edit original) is :paused(_)
+// This report's handler is for malformed records. It adds 1 to the global, and divides by zero.
+fn with_failing_handler() -> (Report, Global) {
+  var report = Report()
+  (asked, skip) = (report.builder.global("asked"), report.skip.restart)
+  report.handled = report.malformed
+  report.handler = report.builder.handler("count_it", [], (edit f, _) => {
+    sum = f.register("sum")
+    f.load(sum, asked)
+    f.compute(sum, sum, :add, 1)
+    f.store(asked, sum)
+    f.set(sum, 7)
+    f.compute(sum, sum, :divide, 0)
+    f.choose_if_offered(skip)
+  })
 
-  var job = restore(original.save(), :handler_fails)
-  pause = run_to_pause(edit job)
+  (report, asked)
+}
+
+test "restoring doesn't ask a failed handler again, and its error can still be repaired" {
+  (report, asked) = with_failing_handler()
+  var night = Night(report)
+  night.feed.errors = [(9_000_000, report.malformed)]
+  expect night.run() is :paused(_)
+
+  night.job = Job.restore(with_failing_handler().0.program(), night.job.save()).job
+  pause = run_to_pause(edit night.job)
   expect "{pause.error}" == "division by zero (7)"
   expect pause.while_handling.map(error => "{error}") == ["malformed record (9000000)"]
   expect pause.options.map(offer => offer.name) == ["use value", "skip"]
-  job.choose(pause.options[1])
-  expect feed.run(edit job) == :finished(9_999_999)
-  expect Report(:handler_fails).asked is some(asked) and job.global(asked) == 1
+  night.job.choose(pause.options[1])
+  expect night.run() == :finished(9_999_999)
+  expect night.job.global(asked) == 1
 }
 
-fn save_at_pause() -> List<u8> {
-  var job = start(), feed = Feed()
-  expect feed.run(edit job) is :paused(_)
-  job.save("feed 7")
+fn save_at_pause(report: Report) -> List<u8> {
+  var night = Night(report)
+  expect night.run() is :paused(_)
+  night.job.save("feed 7")
 }
 
 test "a job that's saved after a failed run makes that call again, and later saves the same" {
-  var original = start(), feed = Feed()
-  expect original.run((_, arguments) => {
-    if arguments[0] == 5_000_000 { fail HostDown {} }
-    feed.read(arguments[0])
-  }) fails HostDown {}
+  var night = Night(Report())
+  night.feed.down_at = 5_000_000
+  expect night.run() fails HostDown {}
 
-  var job = restore(original.save())
-  expect feed.run(edit job) is :paused(_) and feed.first == 5_000_000
-  expect job.save("feed 7") == save_at_pause()
+  night.feed.down_at = none
+  night.job = restore(night.job.save())
+  expect night.run() is :paused(_) and night.feed.first == 5_000_000
+  expect night.job.save("feed 7") == save_at_pause(Report())
 }
 
 test "a save doesn't depend on how the job was sliced" {
   set_time_limit(120s)
-  var job = start(), feed = Feed()
-  while job.run_for(100, (_, arguments) => feed.read(arguments[0])) is none {}
-  expect job.save("feed 7") == save_at_pause()
+  var night = Night { ..Night(Report()), slice: 100 }
+  expect night.run() is :paused(_)
+  expect night.job.save("feed 7") == save_at_pause(Report())
 }
 
 test "a save that's cut short, lengthened or has a bit flipped is damaged" {
-  (program, save) = (Report().program, save_at_pause())
+  (program, save) = (Report().program(), save_at_pause(Report()))
   for size in 0..save.size { expect Job.restore(program, save[..size]) fails :damaged }
   for byte in 0..=255 {
     expect Job.restore(program, save + [u8(byte)]) fails :damaged
@@ -175,9 +127,13 @@ test "a save that's cut short, lengthened or has a bit flipped is damaged" {
 }
 
 test "another report refuses the save as another program's" {
-  save = save_at_pause()
-  for twist in [Twist.counts_by_two, :skip_is_drop, :skips_malformed] {
-    expect Job.restore(Report(twist).program, save) fails :other_program
+  var counts_by_two = Report(), skips_malformed = Report()
+  counts_by_two.stride = 2
+  skips_malformed.handled = skips_malformed.malformed
+
+  save = save_at_pause(Report())
+  for other in [counts_by_two, skips_malformed, Report(skip_name: "drop")] {
+    expect Job.restore(other.program(), save) fails :other_program
   }
 }
 
@@ -228,13 +184,23 @@ const old_save = "726573746172747301000000"
   + "5a04a95ed1010005c1d29d82a038503b1a40548981c59503ea048096980040548900010000003e5489006040"
   + "a9dc38c2c56261a6"
 
+// The save that README.md's example makes, with its counters.
+const counted_save = "726573746172747301000000"
+  + "8597308e62a79df0d108f21910271f7ad108c8215e18de4666656564203701853e49c74a7c785b8190d8a10335"
+  + "5a04a95ed1010005c1d29d82a038503b1a40548981c59503ea048096980040548900010000003e54890060420100"
+  + "df31a352e434fa17"
+
 // If this fails, hosts can no longer restore the saves that they have.
-test "a save in format 1 keeps its bytes" { expect codec.hex(save_at_pause()) == old_save }
+test "a save in format 1 keeps its bytes" {
+  expect codec.hex(save_at_pause(Report.before_counters())) == old_save
+  expect codec.hex(save_at_pause(Report())) == counted_save
+}
 
 test "a save from before there were counters still restores" {
   save = codec.from_hex(old_save) else panic("it's in hex")
   expect save.size == 109
-  var job = restore(save), feed = Feed()
-  job.choose(run_to_pause(edit job).options[0], 500)
-  expect feed.run(edit job) == :finished(10_000_498)
+  report = Report.before_counters()
+  var night = Night { ..Night(report), job: Job.restore(report.program(), save).job }
+  night.job.choose(run_to_pause(edit night.job).options[0], 500)
+  expect night.run() == :finished(10_000_498)
 }
