@@ -64,7 +64,7 @@ test "a quotient is exact" (number: Int, divisor: Int) {
   expect reciprocal.quotient(number) == number / divisor
 }
 
-test "so is one that's next to a multiple, for divisors around each power of two" {
+test "a quotient is exact next to a multiple, for divisors around each power of two" {
   for power in 1..=63 {
     for offset in -2..=2 {
       divisor = Int.of((i128(1) << power) + offset) else continue

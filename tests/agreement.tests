@@ -26,7 +26,10 @@ test "the machine agrees with the model" (seed: Int) {
 // Any more could take as long as an endless job does.
 type ShortSlice = Int where it <= 100
 
-test "it agrees when slices are empty or negative" (seed: Int, drawn: List<ShortSlice>) {
+test "the machine agrees with the model when slices are empty or negative" (
+  seed: Int,
+  drawn: List<ShortSlice>,
+) {
   var rng = random.new(seed)
   (script, host) = (tangles.generate(edit rng), Outside { error_odds: 10, digest: u64.wrap(seed) })
   slices = drawn.map(steps => Int(steps)) + [100]
@@ -35,7 +38,7 @@ test "it agrees when slices are empty or negative" (seed: Int, drawn: List<Short
   expect sample.observe(slices, (edit _) => {}) == model.observe(script, host, slices).log
 }
 
-test "it agrees on many jobs, which between them reach the hard cases" {
+test "the machine agrees with the model on many jobs, which between them reach the hard cases" {
   set_time_limit(120s)
   var rng = random.new(1), finished = 0, nested_pauses = 0, handler_calls = 0
   for _ in 0..1500 {

@@ -1,4 +1,7 @@
-import restarts { Body, BuildError, Builder, Label, Register }
+// What a builder refuses. For handles from elsewhere, see handles.tests.
+
+import restarts { Body, BuildError, Builder }
+import ./helpers { GaveUp }
 
 test "a function has at most 256 registers" {
   var builder = Builder()
@@ -19,77 +22,6 @@ test "a parameter has to exist" {
     ["only"],
     (edit f) => f.return_value(f.parameter(position)),
   ) fails BuildError.no_such_parameter("main", position)
-}
-
-test "a register can't be used by another function" {
-  var builder = Builder(), leaked = List<Register>()
-  _ = builder.function("first", ["a"], (edit f) => leaked.push(f.parameter(0)))
-  expect builder.function(
-    "second",
-    ["b"],
-    (edit f) => f.return_value(leaked[0]),
-  ) fails BuildError.foreign_handle("second")
-}
-
-test "nor can one from a function that was refused" {
-  var builder = Builder(), leaked = List<Register>()
-  expect builder.function("first", ["a"], (edit f) => {
-    leaked.push(f.parameter(0))
-    f.jump(f.label())
-  }) fails BuildError.label_not_placed("first")
-
-  expect builder.function(
-    "second",
-    ["b"],
-    (edit f) => f.return_value(leaked[0]),
-  ) fails BuildError.foreign_handle("second")
-}
-
-// How a body is added, and whether its writer gives up at the end.
-data Attempt { way: Way, gives_up: Bool }
-type Way = function | handler | definition
-data GaveUp {}
-
-data Leaks { registers: List<Register> = [], labels: List<Label> = [] }
-
-fn Leaks.write(edit self, edit f: Body, gives_up: Bool) {
-  (register, label) = (f.register("own"), f.label())
-  f.place(label)
-  for earlier in @registers {
-    expect f.set(register, earlier) fails BuildError.foreign_handle(_)
-  }
-
-  for earlier in @labels { expect f.jump(earlier) fails BuildError.foreign_handle(_) }
-  @registers.push(register)
-  @labels.push(label)
-  if gives_up { fail GaveUp {} }
-}
-
-test "no body accepts a register or a label of any earlier one" (attempts: List<Attempt>) {
-  var builder = Builder(), leaks = Leaks {}
-  var declared = builder.declare("declared", [])
-  for Attempt { way, gives_up } in attempts {
-    match way {
-      :function => _ = builder.function("function", [], (edit f) => leaks.write(edit f, gives_up))
-      :handler => _ = builder.handler("handler", [], (edit f, _) => leaks.write(edit f, gives_up))
-      :definition => {
-        builder.define(declared, (edit f) => leaks.write(edit f, gives_up))
-        declared = builder.declare("declared", [])
-      }
-    } catch GaveUp(_) {}
-  }
-}
-
-test "what this builder doesn't have is refused" {
-  var other = Builder(), builder = Builder()
-  kind = other.error_kind("theirs")
-  function = other.function("theirs", [], (edit _) => {})
-  expect builder.function(
-    "main",
-    ["a"],
-    (edit f) => f.raise(kind, f.parameter(0)),
-  ) fails BuildError.foreign_handle("main")
-  expect builder.build(function) fails BuildError.foreign_handle(_)
 }
 
 test "a label that's used is placed exactly once" {
@@ -219,16 +151,4 @@ test "a function is built exactly if all of its blocks were finished" (
 fn write_some(edit f: Body, gives_up: Bool) {
   f.set(f.parameter(0), 1)
   if gives_up { fail GaveUp {} }
-}
-
-test "another builder's global is refused as a counter, as it is for a store" {
-  var builder = Builder(), other = Builder()
-  (skip, foreign) = (builder.restart("skip"), other.global("skipped"))
-  expect builder.function("main", [], (edit f) => {
-    f.with_restart(skip, counter: foreign, (edit _) => {})
-  }) fails BuildError.foreign_handle("main")
-
-  expect builder.function("main", [], (edit f) => {
-    f.store(foreign, f.register("zero"))
-  }) fails BuildError.foreign_handle("main")
 }

@@ -1,4 +1,5 @@
 import restarts { Body, Builder, ErrorKind, Function, Handler, HostFunction, Job, Outcome, Restart }
+import ./helpers { no_host }
 
 // A builder with what these tests share. Handlers tell the host their id and their error's detail.
 data Kit { builder: Builder, note: HostFunction, failure: ErrorKind, use_value: Restart }
@@ -153,7 +154,7 @@ test "a handler has room to run when the calls are too deep" {
   })
 
   var job = Job(builder.build(main), max_depth: 50)
-  expect job.run((_, _) => panic("there are no host functions")) == :finished(50)
+  expect job.run(no_host) == :finished(50)
 }
 
 test "a handler gets the innermost restart of a name, though it was named in two places" {

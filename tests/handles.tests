@@ -1,10 +1,12 @@
-// Uses one builder's handles in another's functions.
+// Uses handles where they don't belong: one builder's with another, and one function's registers
+// and labels in another. For a host that replies with a foreign error kind, see host.tests.
 
 import restarts {
-  Body, BuildError, Builder, Condition, ErrorKind, Function, Global, Handler, HostFunction, Job,
-  Restart,
+  Body, BuildError, Builder, Condition, ErrorKind, ForeignGlobal, Function, Global, Handler,
+  HostFunction, Job, Label, Register, Restart,
 }
-import ./helpers { foreign_kind, no_host }
+import ./example { Night, Report }
+import ./helpers { GaveUp, foreign_kind, no_host }
 
 // Each way to give a function a constant.
 type Operand = set | compute | jump_if | when | repeat_while
@@ -40,7 +42,7 @@ test "another builder's second or sixth error kind is refused as a value" {
   expect said == "main uses something from another function or another builder"
 }
 
-test "its first is accepted, and so is the machine's own" {
+test "another builder's first error kind is accepted as a value, as the machine's own is" {
   (operand, kind) = (each(Operand.all), each(foreign_kind(3), restarts.overflow))
   var builder = with_one_kind()
   main = builder.function("main", [], (edit f) => operand.write_kind(edit f, kind))
@@ -157,4 +159,95 @@ test "wherever another builder's handle is used, it's refused exactly if it's ou
     attempt.define(main, (edit f) => use.write(edit f, given, ours[0])) catch e { mistake = e }
     expect mistake == if number < our_count { none } else { some(:foreign_handle("main")) }
   }
+}
+
+test "a register can't be used by another function" {
+  var builder = Builder(), leaked = List<Register>()
+  _ = builder.function("first", ["a"], (edit f) => leaked.push(f.parameter(0)))
+  expect builder.function(
+    "second",
+    ["b"],
+    (edit f) => f.return_value(leaked[0]),
+  ) fails BuildError.foreign_handle("second")
+}
+
+test "a register of a function that was refused can't be used by another" {
+  var builder = Builder(), leaked = List<Register>()
+  expect builder.function("first", ["a"], (edit f) => {
+    leaked.push(f.parameter(0))
+    f.jump(f.label())
+  }) fails BuildError.label_not_placed("first")
+
+  expect builder.function(
+    "second",
+    ["b"],
+    (edit f) => f.return_value(leaked[0]),
+  ) fails BuildError.foreign_handle("second")
+}
+
+// How a body is added, and whether its writer gives up at the end.
+data Attempt { way: Way, gives_up: Bool }
+type Way = function | handler | definition
+
+data Leaks { registers: List<Register> = [], labels: List<Label> = [] }
+
+fn Leaks.write(edit self, edit f: Body, gives_up: Bool) {
+  (register, label) = (f.register("own"), f.label())
+  f.place(label)
+  for earlier in @registers {
+    expect f.set(register, earlier) fails BuildError.foreign_handle(_)
+  }
+
+  for earlier in @labels { expect f.jump(earlier) fails BuildError.foreign_handle(_) }
+  @registers.push(register)
+  @labels.push(label)
+  if gives_up { fail GaveUp {} }
+}
+
+test "no body accepts a register or a label of any earlier one" (attempts: List<Attempt>) {
+  var builder = Builder(), leaks = Leaks {}
+  var declared = builder.declare("declared", [])
+  for Attempt { way, gives_up } in attempts {
+    match way {
+      :function => _ = builder.function("function", [], (edit f) => leaks.write(edit f, gives_up))
+      :handler => _ = builder.handler("handler", [], (edit f, _) => leaks.write(edit f, gives_up))
+      :definition => {
+        builder.define(declared, (edit f) => leaks.write(edit f, gives_up))
+        declared = builder.declare("declared", [])
+      }
+    } catch GaveUp(_) {}
+  }
+}
+
+test "an error kind or a main function that this builder doesn't have is refused" {
+  var other = Builder(), builder = Builder()
+  kind = other.error_kind("theirs")
+  function = other.function("theirs", [], (edit _) => {})
+  expect builder.function(
+    "main",
+    ["a"],
+    (edit f) => f.raise(kind, f.parameter(0)),
+  ) fails BuildError.foreign_handle("main")
+  expect builder.build(function) fails BuildError.foreign_handle(_)
+}
+
+test "another builder's global is refused as a counter, as it is for a store" {
+  var builder = Builder(), other = Builder()
+  (skip, foreign) = (builder.restart("skip"), other.global("skipped"))
+  expect builder.function("main", [], (edit f) => {
+    f.with_restart(skip, counter: foreign, (edit _) => {})
+  }) fails BuildError.foreign_handle("main")
+
+  expect builder.function("main", [], (edit f) => {
+    f.store(foreign, f.register("zero"))
+  }) fails BuildError.foreign_handle("main")
+}
+
+test "another builder's global is refused, and the job goes on waiting" {
+  var night = Night(Report()), other = Builder()
+  theirs = ["first", "second", "third"].map(name => other.global(name))
+  pause = night.pause()
+  expect night.job.global(theirs[2]) fails ForeignGlobal {}
+  night.job.choose(pause.options[1])
+  expect night.run() == :finished(9_999_998)
 }

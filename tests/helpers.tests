@@ -1,5 +1,8 @@
 import restarts { Builder, ErrorKind, HostFunction, Job, Pause, Reply }
 
+// The failure of a body's writer.
+pub data GaveUp {}
+
 pub fn no_host(_function: HostFunction, _arguments: [Int]) -> Reply {
   panic("this job has no host functions")
 }

@@ -1,4 +1,7 @@
+// A host's replies, its failures, and the replies that are refused.
+
 import restarts { Builder, ErrorKind, ForeignErrorKind, Global, Job }
+import ./example { Night, Report }
 import ./helpers { foreign_kind }
 
 data Summing { job: Job, total: Global, unreadable: ErrorKind }
@@ -111,4 +114,17 @@ test "a host function gets as many as 255 arguments, in their order" {
   })
 
   expect outcome == :finished(2_796_160)
+}
+
+// Record 3 is interpreted, and by the other one the loop has been compiled.
+test "another builder's error kind fails the run, and the next run makes that call again" {
+  (record, kind) = (each(3, 9_000_000), foreign_kind(5))
+  var night = Night { ..Night(Report()), slice: each(some(1_000_000), none) }
+  night.feed.errors = [(record, kind)]
+  for _ in 0..2 {
+    expect night.run() fails ForeignErrorKind { kind, detail: record }
+  }
+
+  night.feed.errors = []
+  expect night.run() == :finished(10_000_000) and night.feed.first == record
 }

@@ -1,14 +1,12 @@
 // Makes the mistakes that a caller might, and checks how they are printed.
 
 import restarts { Body, BuildError, Builder, Job }
-import ./helpers { run_to_pause }
+import ./helpers { GaveUp, run_to_pause }
 
 fn message_of<E: Shown>(attempt: fn() fails E) -> Text {
   attempt() catch mistake { return "{mistake}" }
   panic("it should have failed")
 }
-
-data GaveUp {}
 
 // Returns why a function named main is refused.
 fn refusal(edit builder: Builder, write: fn(edit Body) fails BuildError) -> Text {

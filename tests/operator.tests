@@ -93,7 +93,7 @@ test "a second operator's late choice doesn't apply to the next error" {
   expect sample.job.choose(skip) fails Refusal.not_offered
 }
 
-test "nor does it apply when a retry fails in just the same way" {
+test "a late choice doesn't apply when a retry fails in just the same way" {
   var sample = report(5)
   pause = sample.pause([3])
   sample.job.choose(named(pause, "retry"))

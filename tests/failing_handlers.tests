@@ -1,10 +1,7 @@
 // README.md's report on ten million records, with a handler that divides by zero.
 
-import restarts {
-  Builder, Condition, ForeignErrorKind, ForeignGlobal, Job, Pause, division_by_zero,
-}
+import restarts { Builder, Condition, Job, Pause, division_by_zero }
 import ./example { Feed, Night, Report }
-import ./helpers { foreign_kind }
 
 const bad_record = 9_000_000
 const repairs: List<Text> = ["use value <value>, in add_up", "skip, in add_up"]
@@ -125,26 +122,4 @@ test "a handler can fail on every thousandth record, and each can be skipped" {
   }
 
   expect night.run() == :finished(9_990_000)
-}
-
-// Record 3 is interpreted, and by the other one the loop has been compiled.
-test "another builder's error kind fails the run, and the next run makes that call again" {
-  (record, kind) = (each(3, 9_000_000), foreign_kind(5))
-  var night = Night { ..Night(Report()), slice: each(some(1_000_000), none) }
-  night.feed.errors = [(record, kind)]
-  for _ in 0..2 {
-    expect night.run() fails ForeignErrorKind { kind, detail: record }
-  }
-
-  night.feed.errors = []
-  expect night.run() == :finished(10_000_000) and night.feed.first == record
-}
-
-test "another builder's global is refused, and the job goes on waiting" {
-  var night = Night(Report()), other = Builder()
-  theirs = ["first", "second", "third"].map(name => other.global(name))
-  pause = night.pause()
-  expect night.job.global(theirs[2]) fails ForeignGlobal {}
-  night.job.choose(pause.options[1])
-  expect night.run() == :finished(9_999_998)
 }
