@@ -296,7 +296,7 @@ running it come to an end is only tested.
 
 Those about a running job were checked for a host that may give any reply or fail at any call
 (proofs/hosts.stet), and for the hosts in this package's programs. They know of the host's calls
-from a log that `interpreter.ask` keeps, which leaves out those that failed or whose reply was
+from a log that `interpreter.ask_host` keeps, which leaves out those that failed or whose reply was
 refused. That nothing else calls the host is only tested.
 
 ## What's checked at run time

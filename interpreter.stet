@@ -220,7 +220,7 @@ inline fn dispatch<E>(
           pass(edit registers, program.arguments[first_argument..][..count], offset)
           proof ignores_room(task, now, Cursor { ..now, stack })
           spec now = Cursor { ..now, stack }
-          reply = ask(host, function, registers[offset..offset + count], edit calls)
+          reply = ask_host(host, function, registers[offset..offset + count], edit calls)
           proof follows_host(task, now, Cursor { stack, globals, calls, next, steps })
           match reply {
             :value(value) => registers[into] = value
@@ -248,7 +248,7 @@ inline fn dispatch<E>(
 }
 
 // Every call of the host is made here, so that the proofs can speak of them.
-internal inline fn ask<E>(
+internal inline fn ask_host<E>(
   host: fn(HostFunction, [Int]) -> Reply fails E,
   function: HostFunction,
   arguments: [Int],

@@ -375,7 +375,7 @@ inline fn Machine.ask<E>(
     @has_stopped(none)
   }
 
-  reply = interpreter.ask(host, op.function, arguments, edit @calls)
+  reply = interpreter.ask_host(host, op.function, arguments, edit @calls)
   proof asks(old self, op, arguments, reply, self)
   spec asked = self
   match reply {
