@@ -1,6 +1,9 @@
 // One run of a program, which can pause at an error.
+//
+// This file has the type, and the calls that start a job, run it and end a pause. The rest is in
+// job/. Start with recovery.stet there, which asks handlers and takes restarts.
 
-part job/recovery, job/pauses
+part job/recovery, job/pauses, job/running, job/handover, job/saving
 part proofs/hosts, proofs/job, proofs/round_trip, proofs/saving
 
 import ./bytecode {
@@ -79,9 +82,6 @@ pub data ForeignGlobal {}
 ForeignGlobal is Shown {
   fn text(self) -> Text { "that global is from another builder" }
 }
-
-// A job that was saved, and the note that its host put in.
-pub data Restored { job: Job, note: List<u8> }
 
 // Makes a job that will call the program's main function. Nothing runs until `run`. A call
 // past `max_depth` raises `too_deep`, so a runaway recursion pauses before it fills the memory. A
@@ -232,217 +232,4 @@ pub fn Job.global(self, global: Global) -> Int fails ForeignGlobal {
   claim succeeds == (global.number < @program.global_names.size)
 
   @globals.get(global.number) else fail ForeignGlobal {}
-}
-
-// Returns bytes from which `restore` can make this job again, in any process. `note` is for the
-// host's own state, such as its place in a feed.
-pub fn Job.save(self, note: [u8] = []) -> List<u8> {
-  claim never panics
-
-  saves.write(Save {
-    program_hash: @program.hash(),
-    max_depth: @max_depth,
-    pause_count: @pause_count,
-    job: Snapshot {
-      frames: @stack.frames,
-      values: @stack.values[..@stack.end(@program)],
-      globals: @globals,
-      inquiries: @inquiries,
-      state: @state,
-    },
-    note,
-  })
-}
-
-// Makes a job that goes on as the saved one would have. Its program has to be built again by the
-// same calls. Nothing runs until `run`, which makes again any host calls that came after the save.
-pub fn Job.restore(take verified: VerifiedProgram, saved: [u8]) -> Restored fails RestoreError {
-  // Whatever the bytes are, a job that comes from them also has all of a Job's own claims.
-  claim never panics
-  claim terminates
-  claim if succeeds { result.job.is_orderly() }
-
-  program = verified.into_program()
-  Save { max_depth, pause_count, job: snapshot, note, .. } = saves.read(program, saved)
-  Snapshot { frames, values, globals, inquiries, state } = take snapshot
-  stack = Stack { frames, values }
-  accelerator = Accelerator(proof_only(Rules { program, max_depth }))
-  Restored {
-    job: Job { program, max_depth, stack, globals, inquiries, state, pause_count, accelerator },
-    note,
-  }
-}
-
-// Runs compiled code wherever there's some, and otherwise interprets one instruction at a time and
-// records it. Returns when the job stops, or should be left to the interpreter.
-fn Job.hurry<E>(edit self, edit steps: Size, host: fn(HostFunction, [Int]) -> Reply fails E)
-    fails E | ForeignErrorKind {
-  proved require @state is :running
-  claim steps <= old steps and @follows(old self, old steps - steps)
-
-  proof reference.starts(@rules(), @stage())
-  var node = @visit() else return
-  while steps > 0 and @accelerator.resting_steps(steps) == 0 {
-    proof reference.carries_on(@rules(), (old self).stage(), old steps - steps, @stage())
-    node = @hurry_once(node, edit steps, host) else return
-  }
-}
-
-// Runs the plan if it can start here, and then one more instruction. Returns the node after that.
-fn Job.hurry_once<E>(
-  edit self,
-  start: NodeId,
-  edit steps: Size,
-  host: fn(HostFunction, [Int]) -> Reply fails E,
-) -> NodeId? fails E | ForeignErrorKind {
-  proved require @is_at(start), steps > 0
-  claim steps <= old steps and @follows(old self, old steps - steps)
-  claim if succeeds and result is some(node) { @is_at(node) }
-
-  proof reference.starts(@rules(), @stage())
-  var node = start, numbers = @numbers(), host_error: Fault? = none
-  if @accelerator.enter(node, numbers, steps, proof_only(@stage())) {
-    host_error = @accelerator.run(host) catch failure {
-      _ = @leave_plan(edit steps, proof_only(none))
-      fail failure
-    }
-
-    (node, numbers) = @leave_plan(edit steps, proof_only(host_error))
-  }
-
-  // The interpreter runs the instruction that compiled code stopped at, unless that has already
-  // called the host.
-  spec before = if host_error is none { @stage() } else { @before_call() }
-  proof reference.carries_on(@rules(), (old self).stage(), old steps - steps, before)
-  var one: Size = 1
-  if host_error is some(fault) { @raise_for_host(fault) } else { @advance(edit one, host) }
-  proof reference.is_one_step(@rules(), before, @stage())
-
-  steps -= 1
-  if @state is not :running { return none }
-  next = try @visit()
-  spec seen = Move { before, after: @stage() }
-  @accelerator.record(@program, @max_depth, node, numbers, next, proof_only(seen))
-  next
-}
-
-// Finishes a host call that compiled code has made.
-fn Job.raise_for_host(edit self, fault: Fault) fails ForeignErrorKind {
-  proved require @state is :running
-  proved require @calls.last() is some(call)
-    and @rules().is_next_call(@snapshot(), call)
-    and call.reply == :error(fault.kind, fault.detail)
-  claim succeeds == @program.has_kind(fault.kind)
-  claim if succeeds {
-    @rules().is_step((old self).before_call(), @stage()) and @has_same_course(old self)
-  } else {
-    @stage() == (old self).before_call() and @is_same_run(old self)
-  }
-
-  checked = interpreter.host_fault(@program, fault.kind, fault.detail, edit @calls)
-  @stack.top().next += 1
-  @raise(checked)
-}
-
-// Rebuilds the frames and registers that compiled code did without, and takes from `steps` the
-// instructions that it ran. Returns the job's node and numbers.
-fn Job.leave_plan(
-  edit self,
-  edit steps: Size,
-  host_error: ProofOnly<Fault?>,
-) -> (NodeId, List<Int>) {
-  proved require @state is :running
-  proved require @accelerator.plan is some(plan)
-    and plan.has_stopped(host_error)
-    and plan.trip().steps == steps
-  claim @is_at(result.0) and result.1 == @snapshot().globals + @snapshot().values
-  claim 0 < steps <= old steps and @rules() == (old self).rules()
-  claim old @accelerator.plan is some(plan)
-    and @rules().leads_up_to(plan.trip().start, old steps - steps, @stage(), host_error)
-
-  Stop { node, numbers, steps_left, calls } = @accelerator.leave(steps, host_error)
-  (steps, @calls) = (steps_left, calls)
-  @accelerator.graph.position(node)
-    .restore(@program, numbers, edit @stack, edit @globals, edit @inquiries)
-  (node, numbers)
-}
-
-fn Job.visit(edit self) -> NodeId? {
-  proved require @state is :running
-  claim identical(self, Job { ..old self, accelerator: @accelerator })
-  claim if result is some(node) {
-    @is_at(node) and @accelerator.graph.extends(old @accelerator.graph)
-  }
-
-  @accelerator.visit(@program, @stack, @inquiries)
-}
-
-fn Job.numbers(self) -> List<Int> { position.numbers_of(@program, @stack, @globals) }
-
-// Interprets until there's an error, a choice or the end of a handler or the job, and deals with
-// it.
-fn Job.advance<E>(edit self, edit steps: Size, host: fn(HostFunction, [Int]) -> Reply fails E)
-    fails E | ForeignErrorKind {
-  proved require @state is :running
-  claim steps <= old steps and @follows(old self, old steps - steps)
-  claim if succeeds { steps < old steps or steps == 0 } else { steps > 0 }
-  claim identical(@accelerator, old @accelerator)
-
-  // Each of those is dealt with, and nothing else is taken for one.
-  claim after interpreter.execute returned :raised(fault) { Job.raise(fault: fault) called }
-  claim after interpreter.execute returned :chose(restart, value) {
-    Job.choose_for_handler(restart: restart, value: value) called
-  }
-
-  claim after interpreter.execute returned :returned(value) {
-    Job.decline called or Job.finish(value: value) called
-  }
-
-  claim before Job.raise { last interpreter.execute returned :raised(_) }
-  claim before Job.choose_for_handler { last interpreter.execute returned :chose(_, _) }
-  claim before Job.decline { last interpreter.execute returned :returned(_) }
-  claim Job.ask_next_handler.calls.size <= 1
-
-  // Unless it chooses a restart, a handler leaves the frames under it and their registers alone.
-  claim if (old @inquiries).last() is some(running) {
-    Job.choose_for_handler called or @stack.has_kept(@program, old @stack, running.depth)
-  }
-
-  stop = interpreter.execute(
-    @program,
-    edit @stack,
-    edit @globals,
-    edit steps,
-    @inquiries,
-    @max_depth,
-    edit @calls,
-    host,
-  )
-
-  spec stopped = @stage()
-  match stop {
-    :raised(fault) => @raise(fault)
-    :chose(restart, value) => @choose_for_handler(restart, value)
-    :returned(value) => if @inquiries.is_empty() { @finish(value) } else { @decline() }
-    :out_of_steps => {}
-  }
-
-  // Without this, the proof takes a long search, which for some hosts finds nothing.
-  proof interpreter.is_settled(
-    @rules(),
-    (old self).stage(),
-    old steps - steps,
-    stopped,
-    stop,
-    @stage(),
-  )
-}
-
-fn Job.finish(edit self, value: Int) {
-  // Only the main function's return ends the job.
-  proved require @state is :running, @stack.frames.size == 1
-  claim @rules().returns((old self).snapshot(), value, @snapshot()) and @has_same_course(old self)
-
-  @stack.frames.clear()
-  @state = :finished(value)
 }
