@@ -4,7 +4,7 @@
 // job/. Start with recovery.stet there, which asks handlers and takes restarts.
 
 part job/recovery, job/pauses, job/running, job/handover, job/saving
-part proofs/hosts, proofs/job, proofs/round_trip, proofs/saving
+part proofs/hosts, proofs/job, proofs/saving
 
 import ./bytecode {
   ErrorKind, Fault, Global, HostFunction, Program, Restart, RestartScope, VerifiedProgram,
@@ -14,7 +14,7 @@ import ./handlers { Inquiry, Search }
 import ./hot/accelerator { Accelerator }
 import ./hot/graph { Move, NodeId }
 import ./hot/plan { Stop }
-import ./hot/position { Position }
+import ./hot/position
 import ./interpreter { Calls, ForeignErrorKind, Reply }
 import ./offers { Scene }
 import ./reference { Rules, Snapshot, Stage }
