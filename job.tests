@@ -10,6 +10,7 @@ import ./hot/graph { Edge, Graph, NodeId, Source }
 import ./hot/kernel { Kind }
 import ./hot/plan { Plan }
 import ./hot/position { Position }
+import ./tests/helpers { no_host }
 import ./tests/loops
 import ./tests/model
 import ./tests/outside { HostDown, number_from }
@@ -212,7 +213,7 @@ test "a job does just the same when its loops are compiled" (seed: Int) {
   compare_with_interpreter(seed, 40, edit reach)
 }
 
-test "so do many jobs, which between them use every kind of op and reach the hard cases" {
+test "300 jobs do the same when compiled, and between them use every op and reach the hard cases" {
   set_time_limit(120s)
   var reach = Reach {}
   for seed in 0..300 { compare_with_interpreter(seed, 60, edit reach) }
@@ -223,167 +224,48 @@ test "so do many jobs, which between them use every kind of op and reach the har
   expect reach.counts > 500 and reach.guarded_counts > 100
 }
 
+// The module of tests/ that writes a random job.
+type Family = loops | tangles
+
+// Runs a job in 40 slices with its loops compiled, and calls `prepare` before each, with a second
+// build of its program. The first `short_slices` have only a few instructions.
+//
 // Unlike the interpreter, the model shares no code with the compiler, or with the builder.
-fn compare_with_model(seed: Int, is_tangle: Bool) {
+fn compare_with_model(
+  seed: Int,
+  family: Family,
+  short_slices: Int = 0,
+  prepare: fn(edit Job, VerifiedProgram, edit random.Rng) fails RestoreError,
+) {
   var rng = random.new(seed)
-  script = if is_tangle { tangles.generate(edit rng) } else { loops.script(seed) }
-  slices = List.filled_by(40, _ => rng.between(1, 600))
-  expected = model.observe(script, loops.host(seed), slices)
+  script = match family {
+    :loops => loops.script(seed)
+    :tangles => tangles.generate(edit rng)
+  }
 
-  var sample = Sample(script, loops.host(seed))
-  expect sample.observe(slices, (edit job) => job.spur(edit rng)) == expected.log
-  expect not sample.job.accelerator.has_rejected
-}
-
-test "a job whose loops are compiled agrees with the model" (seed: Int) {
-  compare_with_model(seed, each(false, true))
-}
-
-test "many of them do" {
-  set_time_limit(120s)
-  is_tangle = each(false, true)
-  for seed in 300..600 { compare_with_model(seed, is_tangle) }
-}
-
-// Replaces a job by its restored save before half of its slices, and compiles its loops meanwhile.
-fn compare_restored_with_model(seed: Int, is_tangle: Bool) {
-  var rng = random.new(seed)
-  script = if is_tangle { tangles.generate(edit rng) } else { loops.script(seed) }
-  slices = List.filled_by(40, at => rng.between(1, if at < 20 { 5 } else { 600 }))
+  slices = List.filled_by(40, at => rng.between(1, if at < short_slices { 5 } else { 600 }))
   expected = model.observe(script, loops.host(seed), slices)
 
   var sample = Sample(script, loops.host(seed))
   rebuilt = Sample(script, loops.host(seed)).program
   log = sample.observe(slices, (edit job) => {
-    if rng.chance(0.5) { job = Job.restore(rebuilt, job.save()).job }
+    prepare(edit job, rebuilt, edit rng)
     job.spur(edit rng)
   })
 
   expect log == expected.log
+  expect not sample.job.accelerator.has_rejected
 }
 
-test "a job that's restored again and again agrees with the model, which never is" (seed: Int) {
-  compare_restored_with_model(seed, each(false, true))
+test "a job whose loops are compiled agrees with the model" (seed: Int) {
+  compare_with_model(seed, each(Family.all), (edit _, _, edit _) => {})
 }
 
-test "a save's bytes don't depend on compiled loops or earlier restores" {
+test "600 jobs whose loops are compiled agree with the model" {
   set_time_limit(120s)
-  var with_plans = 0, in_handlers = 0
-  for seed in 0..100 {
-    var fast = loops.generate(seed), rng = random.new(seed)
-    var plain = copy fast
-    plain.job.accelerator.rest = 1 << 56
-    for _ in 0..60 {
-      fast.job.spur(edit rng)
-      steps: Size = rng.between(1, 600)
-      expect fast.run_for(steps) == plain.run_for(steps)
-      save = fast.job.save()
-      expect save == plain.job.save()
-      with_plans += Int(fast.job.accelerator.plan is not none)
-      in_handlers += Int(fast.job.inquiries.size > 1)
-      if rng.chance(0.1) { fast.job = Job.restore(fast.program, save).job }
-    }
-  }
-
-  expect with_plans > 1000 and in_handlers > 10
-}
-
-// Changes one thing in a save, mostly to something that a real job might have.
-fn tamper(edit save: Save, program: Program, edit rng: random.Rng) {
-  (number, kind) = (number_from(rng.below(1000)), ErrorKind { code: u32(rng.below(6)) })
-  edit job = save.job
-  match rng.below(8) {
-    0 => save.max_depth = rng.between(1, 10)
-    1 => save.pause_count = u64.wrap(number)
-    2 => job.state =
-      [State.running, :paused(Fault { kind, detail: number }), :finished(0)][rng.below(3)]
-    3 => for edit value in job.values {
-      if rng.chance(0.3) { value = number }
-    }
-    4 => if not job.frames.is_empty() {
-      edit frame = job.frames[rng.below(job.frames.size)]
-      routine = program.routines[frame.routine]
-      frame.next = u32(rng.between(routine.entry, routine.end))
-    }
-    5 => if job.frames.pop() is some(top) {
-      is_handler = job.inquiries.last()?.depth == job.frames.size
-      if is_handler { _ = job.inquiries.pop() }
-      job.values.truncate(max(top.base - Int(is_handler), 0))
-    }
-    else => if not job.inquiries.is_empty() {
-      edit inquiry = job.inquiries[rng.below(job.inquiries.size)]
-      match rng.below(3) {
-        0 => inquiry.kind = kind
-        1 => inquiry.depth = rng.below(8)
-        else => inquiry.place = Place { frame: rng.below(4), scope: rng.below(4) }
-      }
-    }
-  }
-}
-
-// Returns whether the save is accepted. If it is, its job runs the same with compiled loops as
-// without, and never gets anywhere that restoring would refuse.
-fn try_forgery(sample: Sample, forged: [u8], edit rng: random.Rng) -> Bool {
-  restored = Job.restore(sample.program, forged) catch _ { return false }
-  var fast = Sample { ..sample, job: restored.job }
-  var plain = copy fast
-  for _ in 0..10 {
-    fast.job.spur(edit rng)
-    steps: Size = rng.between(1, 600)
-    expect fast.run_for(steps) == plain.run_for(steps)
-    plain.job = Job.restore(plain.program, plain.job.save()).job
-    expect fast.job.save() == plain.job.save()
-  }
-
-  true
-}
-
-// Forges saves of one job, by their fields or else by their bytes. Returns how many were accepted.
-fn try_forgeries(seed: Int, count: Int, by_fields: Bool) -> Int {
-  var sample = loops.generate(seed), rng = random.new(seed), accepted = 0
-  for _ in 0..count {
-    _ = sample.run_for(rng.between(1, 100))
-    real = sample.job.save()
-    forged = if by_fields {
-      var save = saves.read(sample.job.program, real)
-      for _ in 0..rng.between(1, 3) { tamper(edit save, sample.job.program, edit rng) }
-      saves.write(save)
-    } else {
-      var contents = copy envelope.open(real)
-      contents[rng.below(contents.size)] = u8(rng.below(256))
-      envelope.seal(contents)
-    }
-
-    accepted += Int(forged != real and try_forgery(sample, forged, edit rng))
-  }
-
-  accepted
-}
-
-test "a forged save is refused, or gives a job that runs soundly" (seed: Int) {
-  _ = try_forgeries(seed, 5, by_fields: each(false, true))
-}
-
-test "many are accepted and many refused" {
-  set_time_limit(120s)
-  by_fields = each(false, true)
-  var accepted = 0
-  for seed in 0..100 { accepted += try_forgeries(seed, 20, by_fields) }
-  expect 200 < accepted < 1500
-}
-
-test "a restored job's loop is compiled again" {
-  var builder = Builder()
-  main = builder.function("main", [], (edit f) => {
-    pass = f.register("pass")
-    f.repeat_while(pass, :at_least, 0, (edit inner) => inner.compute(pass, pass, :add, 1))
-  })
-
-  var job = Job(builder.build(main))
-  for _ in 0..2 {
-    expect job.run_for(1_000_000, (_, _) => panic("there's no host")) is none
-    expect job.accelerator.plan is not none
-    job = Job.restore(builder.build(main), job.save()).job
+  family = each(Family.all)
+  for seed in 300..600 {
+    compare_with_model(seed, family, (edit _, _, edit _) => {})
   }
 }
 
@@ -420,7 +302,7 @@ test "a long loop is compiled unless it's too deep or too large, and its answer 
   })
 
   // It's watched again every so often, as it would be in a longer run.
-  while job.run_for(100_000, (_, _) => panic("there's no host")) is none {
+  while job.run_for(100_000, no_host) is none {
     if not is_compiled { job.accelerator.rest = 0 }
   }
 
@@ -441,7 +323,7 @@ test "the audit refuses code with a move out of order, a wrong count, cell, test
   })
 
   job.accelerator.rest = 0
-  expect job.run_for(3000, (_, _) => panic("there's no host")) is none
+  expect job.run_for(3000, no_host) is none
   compiled = job.accelerator.plan else panic("it's compiled by now")
   var code = copy compiled.code
   expect Audit { graph: job.accelerator.graph, code, points: compiled.points }.passes()
@@ -479,7 +361,7 @@ test "a loop that's only a handler choosing to retry is compiled too" {
 
   var job = Job(builder.build(main))
   job.accelerator.rest = 0
-  expect job.run_for(10_001, (_, _) => panic("there's no host")) is none
+  expect job.run_for(10_001, no_host) is none
   expect job.accelerator.plan is not none and job.inquiries.size == 1
 }
 
@@ -509,7 +391,7 @@ test "compiled code tells a division by zero from an overflow of the same divisi
   // Every other pass divides by 0, whose kind is 1, and the rest by -1, whose kind is 0.
   var job = Job(builder.build(main))
   job.accelerator.rest = 0
-  expect job.run((_, _) => panic("there's no host")) == :finished(1000)
+  expect job.run(no_host) == :finished(1000)
   expect job.accelerator.plan is not none
 }
 
@@ -547,7 +429,7 @@ fn raise_inside(edit f: Body, restart: Restart, count: u8, kind: ErrorKind, code
 
 test "a restart for each of 100 reason codes doesn't compile to thousands of tests" {
   var job = with_reason_codes(100, 5000)
-  while job.run_for(1000, (_, _) => panic("there's no host")) is none { job.accelerator.rest = 0 }
+  while job.run_for(1000, no_host) is none { job.accelerator.rest = 0 }
   expect job.state == :finished(5000)
 
   // The interpreter makes at most 100 for a record.
@@ -590,13 +472,13 @@ fn with_three_counters(records: Int, start: Int, quota: Int) -> Job {
 test "compiled code counts each choice in its own declaration, without the interpreter" {
   var job = with_three_counters(100_000, start: 0, quota: 10)
   job.accelerator.rest = 0
-  expect job.run_for(5000, (_, _) => panic("there's no host")) is none
+  expect job.run_for(5000, no_host) is none
   var compiled = copy job.accelerator.plan else panic("it's compiled by now")
 
   // The plan takes the job from here to the end of its loop.
   start = job.visit() else panic("the job is small")
   expect compiled.enter(start, job.numbers(), 1_000_000, proof_only(job.stage()))
-  fault = compiled.run((_, _) => panic("there's no host"))
+  fault = compiled.run(no_host)
   expect compiled.stop(proof_only(fault)).numbers[..3] == [30_000, 10, 69_990]
 }
 
@@ -604,26 +486,9 @@ test "a counter can reach its quota or the largest Int in a compiled loop" {
   (room, left) = each((3001, 1), (3000, 0), (2999, 0), (1500, 0), (0, 0))
   var job = with_three_counters(10_000, start: Int.max_value() - room, quota: 5000)
   job.accelerator.rest = 0
-  expect job.run((_, _) => panic("there's no host")) == :finished(0)
+  expect job.run(no_host) == :finished(0)
   expect job.accelerator.plan is not none and not job.accelerator.has_rejected
   expect job.globals == [Int.max_value() - left, 5000, 2000]
-}
-
-test "a job can pause again at any count of pauses, and then refuses the last one's offer" {
-  var builder = Builder()
-  (failure, retry) = (builder.error_kind("failure"), builder.restart("retry"))
-  main = builder.function("main", [], (edit f) => {
-    (zero, again) = (f.register("zero"), f.label())
-    f.place(again)
-    f.with_restart(retry, resume_at: again, (edit inner) => inner.raise(failure, zero))
-  })
-
-  var job = Job(builder.build(main))
-  job.pause_count = each(u64(1 << 56), u64.max_value() - 1, u64.max_value())
-  :paused(first) = job.run((_, _) => panic("there's no host")) else panic("it can't finish")
-  job.choose(first.options[0])
-  expect job.run((_, _) => panic("there's no host")) is :paused(_)
-  expect job.choose(first.options[0]) fails :not_offered
 }
 
 // From record `first` on, a host fails `tries` times in a row at every `gap`th. If it `is_refused`,
@@ -680,7 +545,7 @@ test "a job whose host fails now and then is compiled, and stays so" (
 }
 
 // Getting into compiled code and out again takes longer than interpreting a few records.
-test "one whose host fails all the time is left to the interpreter, even if it was compiled" {
+test "a job whose host fails all the time is left to the interpreter, even if it was compiled" {
   (gap, tries) = each((1, 1), (4, 1), (1000, 1000))
   outages = Outages { first: each(1, 200_000), gap, tries, is_refused: each(false, true) }
   expect compiled_share(outages, 1_000_000) < 0.05
