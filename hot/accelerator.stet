@@ -1,14 +1,15 @@
 // Decides when a job is watched, when what was seen is compiled, and when it's left alone.
 //
 // Watching is far slower than interpreting, and pays only if the job goes on to repeat itself. So
-// its cost is kept as a debt, in units of one interpreted instruction, which compiled code pays
-// off. When the debt is too large, the job is only interpreted for many times that long.
+// its cost is kept as a debt (accounts.stet), which compiled code pays off. When the debt is too
+// large, the job rests, which means that it's only interpreted.
 
 import ../bytecode { Fault, HostFunction, Program }
 import ../handlers { Inquiry }
 import ../interpreter { Reply }
 import ../reference { Rules, Stage }
 import ../stack { Stack }
+import ./accounts { Accounts, Tally, add }
 import ./flow { Rejected }
 import ./graph { Graph, Move, NodeId }
 import ./plan { Plan, Stop }
@@ -16,10 +17,6 @@ import ./position { Position }
 
 // A job that's over within this many instructions is never watched.
 const warm_up = 1 << 19
-const max_debt = 1 << 18
-const max_savings = 1 << 22
-const rest_ratio = 32
-const leaving_cost = 100
 
 // The fewest instructions that are watched before code is compiled.
 const min_watch = 512
@@ -30,29 +27,20 @@ const max_graph_size = 1 << 17
 const node_size = 12
 const edge_size = 4
 
-// A count that only matters until it passes one of those limits, so it stops long before it could
-// overflow.
-const max_tally = 1 << 40
-type Tally = Int where 0 <= it <= max_tally
-type Debt = Int where -max_savings <= it <= max_tally
-
-fn add(edit tally: Tally, more: Size) { tally = min(tally + more, max_tally) }
-
 pub type Accelerator {
   pub readonly graph: Graph,
   graph_size: Tally = 0,
   pub readonly plan: Plan? = none,
   // How many more instructions are left to the interpreter.
   pub rest: Size = warm_up,
-  debt: Debt = 0,
-  // What was charged for the latest visit, and for any run of the plan from there.
-  visit_cost: Tally = 0,
+  accounts: Accounts = Accounts(),
   // How many instructions have been watched, while they're being counted for the next plan.
   watched: Tally? = none,
-  // What it has cost to do without a better plan, and whether there could be one.
-  waste: Tally = 0,
+  // Whether what has been seen since the last plan could make a better one.
   has_news: Bool = false,
   steps_outside_plan: Tally = 0,
+  // Set if the graph couldn't be compiled. Its nodes are still in use until the next visit.
+  must_start_over: Bool = false,
   // Code that fails its audit only costs speed, so this is how a test notices it.
   pub readonly has_rejected: Bool = false,
 }
@@ -73,13 +61,8 @@ pub fn Accelerator.resting_steps(self, steps: Size) -> Size {
 pub fn Accelerator.note_rested(edit self, steps: Size) { @rest -= min(@rest, steps) }
 
 // Notes that a run has failed at a host call, while the job wasn't resting.
-//
-// Costs are rated high and savings low, so that a poor plan is soon given up. But a failure says
-// nothing against the plan, and at those rates a job that gains from one would lose it. With an
-// eighth of the charge, it's given up at about the point where interpreting is really faster.
 pub fn Accelerator.note_failure(edit self) {
-  @debt = max(@debt - @visit_cost * 7 / 8, -max_savings)
-  @visit_cost = 0
+  @accounts.refund_failed_run()
   @rest_if_in_debt()
 }
 
@@ -107,16 +90,20 @@ pub fn Accelerator.visit(
     return none
   }
 
-  if @graph_size > max_graph_size {
+  if @must_start_over or @graph_size > max_graph_size {
     @start_over()
     return none
   }
 
   known = @graph.node_count()
   node = @graph.visit(program, Position(stack, inquiries))
-  if node == known { add(edit @graph_size, node_size + size) }
-  @visit_cost = if node == known { 300 + 4 * size } else { 100 + 2 * size }
-  @charge(@visit_cost)
+  if node == known {
+    add(edit @graph_size, node_size + size)
+    @accounts.charge(:first_visit(u16(size)))
+  } else {
+    @accounts.charge(:visit(u16(size)))
+  }
+
   node
 }
 
@@ -144,15 +131,16 @@ pub fn Accelerator.record(
     add(edit @graph_size, edge_size * (1 + edge.guards.size))
   }
 
-  @charge(edge_size * known)
+  @accounts.charge(:recording(known))
 
   // A job that stays outside its plan for long has no code there, or the wrong constants.
   add(edit @steps_outside_plan, 1)
   if added > 0 or @steps_outside_plan > (@plan?.margin else 0) { @has_news = true }
 
-  @watched = match @watched {
-    some(count) => min(count + 1, max_tally)
-    none => if @has_news and @waste >= @compiling_cost() { 0 } else { none }
+  if edit @watched is some(count) {
+    add(edit count, 1)
+  } else if @has_news and @accounts.is_worth_compiling(@graph_size) {
+    @watched = 0
   }
 
   @rest_if_in_debt()
@@ -215,11 +203,8 @@ pub fn Accelerator.leave(edit self, steps: Size, host_error: ProofOnly<Fault?>) 
 
   plan = @plan else panic("a plan has been entered")
   stop = plan.stop(host_error)
-
-  // Each instruction is taken to have saved a quarter of its time. Most save far more.
-  @debt = max(@debt - (steps - stop.steps_left) / 4, -max_savings)
-  @charge(leaving_cost)
-  add(edit @visit_cost, leaving_cost)
+  @accounts.credit(steps - stop.steps_left)
+  @accounts.charge(:leaving)
   @steps_outside_plan = 0
   stop
 }
@@ -229,32 +214,22 @@ pub fn Accelerator.compile(edit self, node: NodeId, numbers: [Int]) {
   claim never panics
   claim identical(@graph, old @graph)
 
-  @charge(@compiling_cost())
-  (@watched, @waste, @has_news) = (none, 0, false)
+  @accounts.charge(:compiling(@graph_size))
+  (@watched, @has_news) = (none, false)
   @plan = none
   @plan = Plan(@graph, node, numbers) catch failure {
     if failure is Rejected(_) { @has_rejected = true }
-
-    // The next visit starts over.
-    @graph_size = max_graph_size + 1
+    @must_start_over = true
     return
   }
 }
 
-fn Accelerator.compiling_cost(self) -> Size { 20 * @graph_size }
-
-fn Accelerator.charge(edit self, cost: Size) {
-  @debt = min(@debt + cost, max_tally)
-  add(edit @waste, cost)
-}
-
 fn Accelerator.rest_if_in_debt(edit self) {
-  if @debt > max_debt { @take_rest() }
+  if @accounts.owes_too_much() { @rest = @accounts.settle() }
 }
 
-fn Accelerator.take_rest(edit self) { (@rest, @debt) = (max(@debt, max_debt) * rest_ratio, 0) }
-
+// Forgets the graph and the plan, and rests before making new ones.
 fn Accelerator.start_over(edit self) {
-  self = Accelerator { graph: Graph(@graph.rules), debt: @debt, has_rejected: @has_rejected }
-  @take_rest()
+  rest = @accounts.settle()
+  self = Accelerator { graph: Graph(@graph.rules), rest, has_rejected: @has_rejected }
 }
