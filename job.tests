@@ -1,6 +1,7 @@
 // What the tests in job/ and hot/ share, which needs a job's private fields.
 
 import random
+import ./hot/accelerator { never_compile, watch_now }
 import ./hot/graph { Graph }
 import ./hot/position { Position }
 import ./tests/loops
@@ -27,7 +28,7 @@ fn Job.position(self) -> Position { Position(@stack, @inquiries) }
 
 // Keeps a job from resting, and every so often gives it a new plan that starts wherever it is.
 fn Job.spur(edit self, edit rng: random.Rng) {
-  @accelerator.rest = 0
+  watch_now(edit self)
   if @state is :running and rng.chance(0.1) and @visit() is some(node) {
     @accelerator.compile(node, @numbers())
   }

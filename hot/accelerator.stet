@@ -32,7 +32,7 @@ pub type Accelerator {
   graph_size: Tally = 0,
   pub readonly plan: Plan? = none,
   // How many more instructions are left to the interpreter.
-  pub rest: Size = warm_up,
+  rest: Size = warm_up,
   accounts: Accounts = Accounts(),
   // How many instructions have been watched, while they're being counted for the next plan.
   watched: Tally? = none,

@@ -7,6 +7,12 @@ import ../job { Job, Outcome, accelerator_of }
 import ../tests/helpers { looping, no_host }
 import ../tests/outside { HostDown }
 
+// Ends a job's warm-up, or any later rest.
+pub fn watch_now(edit job: Job) { accelerator_of(edit job).rest = 0 }
+
+// Gives a job a rest that no test outlasts.
+pub fn never_compile(edit job: Job) { accelerator_of(edit job).rest = 1 << 56 }
+
 test "a long loop is compiled unless it's too deep or too large, and its answer is the same" {
   (depth, terms, is_compiled) =
     each((0, 10, true), (20, 10, true), (2000, 10, false), (0, 1100, false), (0, 10_000, false))
@@ -18,7 +24,7 @@ test "a long loop is compiled unless it's too deep or too large, and its answer 
 
   // It's watched again every so often, as it would be in a longer run.
   while job.run_for(100_000, no_host) is none {
-    if not is_compiled { accelerator_of(edit job).rest = 0 }
+    if not is_compiled { watch_now(edit job) }
   }
 
   expect job.run_for(0, no_host) == :finished(passes * terms * (terms + 1) / 2)
@@ -38,7 +44,7 @@ test "a loop that's only a handler choosing to retry is compiled too" {
   })
 
   var job = Job(builder.build(main))
-  accelerator_of(edit job).rest = 0
+  watch_now(edit job)
   expect job.run_for(10_001, no_host) is none
   expect accelerator_of(job).plan is not none and job.inquiries.size == 1
 }
@@ -75,7 +81,7 @@ fn raise_inside(edit f: Body, restart: Restart, count: u8, kind: ErrorKind, code
 
 test "a restart for each of 100 reason codes doesn't compile to thousands of tests" {
   var job = with_reason_codes(100, 5000)
-  while job.run_for(1000, no_host) is none { accelerator_of(edit job).rest = 0 }
+  while job.run_for(1000, no_host) is none { watch_now(edit job) }
   expect job.run_for(0, no_host) == :finished(5000)
 
   // The interpreter makes at most 100 for a record.

@@ -1,5 +1,6 @@
 import ../job { accelerator_of }
 import ../tests/helpers { looping, no_host }
+import ./accelerator { watch_now }
 
 test "the audit refuses code with a move out of order, a wrong count, cell, test or operator" {
   var job = looping(0, 1000, (edit f, total) => {
@@ -13,7 +14,7 @@ test "the audit refuses code with a move out of order, a wrong count, cell, test
     f.set(spare, 0)
   })
 
-  accelerator_of(edit job).rest = 0
+  watch_now(edit job)
   expect job.run_for(3000, no_host) is none
   compiled = accelerator_of(job).plan else panic("it's compiled by now")
   var code = copy compiled.code

@@ -8,12 +8,13 @@ import ../hot/kernel { Kind }
 import ../hot/plan { Plan }
 import ../tests/helpers { no_host }
 import ../tests/loops
+import ../hot/accelerator { never_compile, watch_now }
 
 // Runs a job in random slices both ways, and compares all of its state after each.
 fn compare_with_interpreter(seed: Int, slices: Int, edit reach: Reach) {
   var fast = loops.generate(seed), rng = random.new(seed)
   var plain = copy fast
-  plain.job.accelerator.rest = 1 << 56
+  never_compile(edit plain.job)
   for _ in 0..slices {
     fast.job.spur(edit rng)
     steps: Size = rng.between(1, 600)
@@ -120,7 +121,7 @@ test "compiled code tells a division by zero from an overflow of the same divisi
 
   // Every other pass divides by 0, whose kind is 1, and the rest by -1, whose kind is 0.
   var job = Job(builder.build(main))
-  job.accelerator.rest = 0
+  watch_now(edit job)
   expect job.run(no_host) == :finished(1000)
   expect job.accelerator.plan is not none
 }
@@ -159,7 +160,7 @@ fn with_three_counters(records: Int, start: Int, quota: Int) -> Job {
 
 test "compiled code counts each choice in its own declaration, without the interpreter" {
   var job = with_three_counters(100_000, start: 0, quota: 10)
-  job.accelerator.rest = 0
+  watch_now(edit job)
   expect job.run_for(5000, no_host) is none
   var compiled = copy job.accelerator.plan else panic("it's compiled by now")
 
@@ -173,7 +174,7 @@ test "compiled code counts each choice in its own declaration, without the inter
 test "a counter can reach its quota or the largest Int in a compiled loop" {
   (room, left) = each((3001, 1), (3000, 0), (2999, 0), (1500, 0), (0, 0))
   var job = with_three_counters(10_000, start: Int.max_value() - room, quota: 5000)
-  job.accelerator.rest = 0
+  watch_now(edit job)
   expect job.run(no_host) == :finished(0)
   expect job.accelerator.plan is not none and not job.accelerator.has_rejected
   expect job.globals == [Int.max_value() - left, 5000, 2000]

@@ -7,6 +7,7 @@ import ../tests/helpers { no_host }
 import ../tests/loops
 import ../tests/outside { number_from }
 import ../tests/samples { Sample }
+import ../hot/accelerator { never_compile }
 
 test "a job that's restored again and again agrees with the model, which never is" (seed: Int) {
   compare_with_model(seed, each(Family.all), short_slices: 20, (edit job, rebuilt, edit rng) => {
@@ -20,7 +21,7 @@ test "a save's bytes don't depend on compiled loops or earlier restores" {
   for seed in 0..100 {
     var fast = loops.generate(seed), rng = random.new(seed)
     var plain = copy fast
-    plain.job.accelerator.rest = 1 << 56
+    never_compile(edit plain.job)
     for _ in 0..60 {
       fast.job.spur(edit rng)
       steps: Size = rng.between(1, 600)
