@@ -52,6 +52,9 @@ internal type State = running | paused(Fault) | finished(Int)
 // A number of calls that are in progress at once.
 pub type Depth = Int where 1 <= it <= 1 << 32
 
+// The most instructions that one `run_for` runs, which is as many as a Size can count.
+const max_steps = 1 << 56
+
 pub type Outcome = finished(Int) | paused(Pause)
 
 // Why a choice wasn't accepted.
@@ -127,7 +130,7 @@ pub fn Job.run<E>(edit self, host: fn(HostFunction, [Int]) -> Reply fails E) -> 
   proof reference.reaches_itself(@rules(), @stage())
   loop {
     proof reference.extends(@rules(), (old self).stage(), @stage())
-    if @run_for(1 << 56, host) is some(outcome) { return outcome }
+    if @run_for(max_steps, host) is some(outcome) { return outcome }
   }
 }
 
@@ -158,31 +161,14 @@ pub fn Job.run_for<E>(
   // A job that's waiting goes on waiting, as it was, and so does one that's given no instructions.
   claim if old @state is not :running or steps <= 0 { succeeds and identical(self, old self) }
 
-  var steps_left: Size = steps.clamp(0, 1 << 56)
+  var steps_left: Size = steps.clamp(0, max_steps)
   proof reference.starts(@rules(), @stage())
   while @state is :running and steps_left > 0 {
     // Each instruction is counted once, whoever runs it.
     invariant steps_left <= due and @follows(old self, due - steps_left)
 
     proof reference.carries_on(@rules(), (old self).stage(), due - steps_left, @stage())
-    resting = @accelerator.resting_steps(steps_left)
-    if resting == 0 {
-      @hurry(edit steps_left, host) catch failure {
-        @accelerator.note_failure()
-        fail failure
-      }
-
-      continue
-    }
-
-    var unused: Size = resting
-    @advance(edit unused, host) catch failure {
-      @accelerator.note_rested(resting - unused)
-      fail failure
-    }
-
-    @accelerator.note_rested(resting - unused)
-    steps_left -= resting - unused
+    @take_turn(edit steps_left, host)
   }
 
   match @state {

@@ -52,18 +52,24 @@ pub fn Accelerator.new(rules: ProofOnly<Rules>) -> Accelerator {
   Accelerator { graph: Graph(rules) }
 }
 
-// Returns how many of the next `steps` instructions to interpret without watching.
-pub fn Accelerator.resting_steps(self, steps: Size) -> Size {
-  if @rest > 0 { return min(@rest, steps) }
-  if @plan is some(plan) and steps < 2 * plan.margin { steps } else { 0 }
+// A stretch of up to `steps` instructions, in which a job either rests or is watched.
+pub data Turn { is_rest: Bool, steps: Size }
+
+// Decides how a job starts on its next `steps` instructions. It also rests if they're too few to be
+// worth entering its plan.
+pub fn Accelerator.next_turn(self, steps: Size) -> Turn {
+  if @rest > 0 { return Turn { is_rest: true, steps: min(@rest, steps) } }
+  Turn { is_rest: @plan is some(plan) and steps < 2 * plan.margin, steps }
 }
 
-pub fn Accelerator.note_rested(edit self, steps: Size) { @rest -= min(@rest, steps) }
-
-// Notes that a run has failed at a host call, while the job wasn't resting.
-pub fn Accelerator.note_failure(edit self) {
-  @accounts.refund_failed_run()
-  @rest_if_in_debt()
+// Notes that a turn is over, after this many instructions.
+pub fn Accelerator.end_turn(edit self, turn: Turn, steps: Size, has_failed: Bool) {
+  if turn.is_rest {
+    @rest -= min(@rest, steps)
+  } else if has_failed {
+    @accounts.refund_failed_run()
+    @rest_if_in_debt()
+  }
 }
 
 // Returns the node for where a job is, or none if it should be interpreted for a while. Earlier

@@ -11,7 +11,7 @@ fn Job.hurry<E>(edit self, edit steps: Size, host: fn(HostFunction, [Int]) -> Re
 
   proof reference.starts(@rules(), @stage())
   var node = @visit() else return
-  while steps > 0 and @accelerator.resting_steps(steps) == 0 {
+  while steps > 0 and not @accelerator.next_turn(steps).is_rest {
     proof reference.carries_on(@rules(), (old self).stage(), old steps - steps, @stage())
     node = @hurry_once(node, edit steps, host) else return
   }

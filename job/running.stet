@@ -1,6 +1,29 @@
-// Runs a job in the interpreter, and deals with whatever stops that.
+// Runs a job in turns, each of which is left to the interpreter or goes through handover.stet.
 
 part of job
+
+// Runs one turn, and takes its instructions from `steps`. The accelerator is told how it went, even
+// if it fails.
+fn Job.take_turn<E>(edit self, edit steps: Size, host: fn(HostFunction, [Int]) -> Reply fails E)
+    fails E | ForeignErrorKind {
+  proved require @state is :running
+  claim steps <= old steps and @follows(old self, old steps - steps)
+
+  turn = @accelerator.next_turn(steps)
+  var unused = turn.steps
+  failure = failure_of(() => {
+    if turn.is_rest { @advance(edit unused, host) } else { @hurry(edit unused, host) }
+  })
+
+  steps -= turn.steps - unused
+  @accelerator.end_turn(turn, turn.steps - unused, has_failed: failure is not none)
+  if take failure is some(reason) { fail reason }
+}
+
+inline fn failure_of<E>(attempt: fn() fails E) -> E? {
+  attempt() catch failure { return failure }
+  none
+}
 
 // Interprets until there's an error, a choice or the end of a handler or the job, and deals with
 // it.
