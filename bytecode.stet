@@ -1,4 +1,7 @@
 // The compiled form of a job, which the builder writes and the machine runs.
+//
+// A save holds a hash of its Program's bytes. So after an edit to Program or any type in it, such
+// as Op or Routine, the saves that hosts have could be refused as another program's (saves.stet).
 
 part verifier
 
@@ -9,6 +12,8 @@ import crc
 internal type Slot = u8
 
 // A position in a program's code.
+//
+// Saves hold this type, so an edit to it changes their format (saves.stet).
 internal type Address = u32
 
 internal const max_registers = 256
@@ -143,6 +148,8 @@ internal fn Comparison.holds(self, left: Int, right: Int) -> Bool {
 pub type Function { internal number: u32 }
 
 // Code that runs on top of a failing frame, and may choose a restart. It can't be called.
+//
+// Saves hold this type, so an edit to it changes their format (saves.stet).
 pub type Handler { internal number: u32 }
 
 // A function that the program running the job provides, such as one that reads a record.
@@ -159,6 +166,8 @@ pub type Restart { internal number: u32 }
 Restart is Equal
 
 // A kind of error.
+//
+// Saves hold this type, so an edit to it changes their format (saves.stet).
 pub type ErrorKind { internal code: u32 }
 
 ErrorKind is Equal
@@ -170,6 +179,8 @@ internal const division_by_zero = ErrorKind { code: 1 }
 internal const too_deep = ErrorKind { code: 2 }
 
 // An error that has been raised. What the detail means depends on the kind.
+//
+// Saves hold this type, so an edit to it changes their format (saves.stet).
 internal data Fault { kind: ErrorKind, detail: Int }
 
 // An empty list of kinds stands for all of them.

@@ -10,7 +10,7 @@ const mark = "restarts"
 const header_size = mark.size + 4
 const checksum_size = 8
 
-// This has to change if a save's contents do, or what an instruction means.
+// This has to change if a save's contents do (saves.stet), or what an instruction means.
 const format: u32 = 1
 
 // Why a save wasn't restored. `unknown_format` has the number of the format that it's in.

@@ -9,6 +9,8 @@ import ./stack { Frame, Place }
 // An error that a handler is running for. `place` is where the handler was set up. `depth` is the
 // number of frames that there were at the error, and so the position of the handler's own frame.
 // The error's detail is in the stack's values, just under that frame's registers.
+//
+// Saves hold this type, so an edit to it changes their format (saves.stet).
 internal data Inquiry { kind: ErrorKind, handler: Handler, place: Place, depth: Size }
 
 internal fn Inquiry.fault(self, frames: [Frame], values: [Int]) -> Fault {

@@ -9,23 +9,24 @@ part proofs/inspection
 import ./bytecode { ErrorKind, Program }
 import ./handlers { Inquiry, Search }
 import ./reference { Rules, Snapshot }
+import ./saves { SavedJob }
 import ./stack { Frame }
 
-internal data Inspection { program: read Program, max_depth: Int, job: read Snapshot }
+internal data Inspection { program: read Program, max_depth: Int, job: read SavedJob }
 
 internal fn Inspection.passes(self) -> Bool {
   proved require @program.is_valid(), @max_depth > 0
   claim never panics
-  claim result == (@rules().is_orderly(@job) and @job.has_kinds_of(@program))
+  claim result == (@rules().is_orderly(@snapshot()) and @snapshot().has_kinds_of(@program))
 
-  Snapshot { frames, values, globals, inquiries, state } = @job
+  SavedJob { frames, values, globals, inquiries, state } = @job
   if globals.size != @program.global_names.size { return false }
   if state is :finished(_) {
     return frames.is_empty() and values.is_empty() and inquiries.is_empty()
   }
 
   top = frames.last() else return false
-  proof nests(@rules(), @job)
+  proof nests(@rules(), @snapshot())
   frames.all(frame => @program.routines.get(frame.routine) is some(own) and own.has(frame.next))
     and frames[0].routine == @program.main
     and frames[0].base == 0
@@ -40,19 +41,19 @@ fn Inspection.has_linked_frames(self) -> Bool {
   proved require @has_fitting_frames(), @job.frames.size > 0
   claim never panics
   claim result
-    == (@rules().has_links(@job)
+    == (@rules().has_links(@snapshot())
       and every inquiry in @job.inquiries { @program.has_kind(inquiry.kind) })
 
   var floor: Size = 0
   for done, inquiry in @job.inquiries {
-    invariant floor == @job.floor_under(done) and floor < @job.frames.size
+    invariant floor == @snapshot().floor_under(done) and floor < @job.frames.size
     invariant every at in 0..done {
-      @rules().is_linked(@job, at)
+      @rules().is_linked(@snapshot(), at)
         and @program.has_kind(@job.inquiries[at].kind)
         and @job.inquiries[at].depth <= floor
     }
 
-    invariant every at in 1..floor + 1 { @rules().is_started(@job, at) }
+    invariant every at in 1..floor + 1 { @rules().is_started(@snapshot(), at) }
 
     if not (@has_handler_frame(inquiry) and @are_calls(floor, inquiry.depth)) { return false }
     floor = inquiry.depth
@@ -93,9 +94,9 @@ fn Inspection.has_handler_frame(self, inquiry: Inquiry) -> Bool {
 
 // Whether each handler could be asked about its error, while the earlier ones were running.
 fn Inspection.has_allowed_handlers(self) -> Bool {
-  proved require @has_fitting_frames(), @rules().has_links(@job)
+  proved require @has_fitting_frames(), @rules().has_links(@snapshot())
   claim never panics
-  claim result == every at in 0..@job.inquiries.size { @rules().was_allowed(@job, at) }
+  claim result == every at in 0..@job.inquiries.size { @rules().was_allowed(@snapshot(), at) }
 
   // Each running handler hides a range of places, and trying them all would take quadratic time. So
   // `hiding` has those whose range isn't inside another's, with the outermost first. Of those, only
@@ -127,7 +128,7 @@ fn Inspection.has_allowed_handlers(self) -> Bool {
       kind: inquiry.kind,
     }
 
-    prove @rules().was_allowed(@job, done)
+    prove @rules().was_allowed(@snapshot(), done)
       == (not is_running[inquiry.handler.number] and search.allows(inquiry.place))
     if is_running[inquiry.handler.number] or not search.may_ask(inquiry.place) { return false }
     is_running[inquiry.handler.number] = true

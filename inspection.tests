@@ -39,8 +39,8 @@ fn asking(number: u32, scope: Size, depth: Size) -> Inquiry {
 }
 
 // The job after both handlers have failed.
-fn sample_job() -> Snapshot {
-  Snapshot {
+fn sample_job() -> SavedJob {
+  SavedJob {
     frames: [
       Frame { routine: 3, next: 7, base: 0 },
       Frame { routine: 2, next: 5, base: 1 },
@@ -54,7 +54,7 @@ fn sample_job() -> Snapshot {
   }
 }
 
-fn passes_after(change: fn(edit Snapshot)) -> Bool {
+fn passes_after(change: fn(edit SavedJob)) -> Bool {
   var job = sample_job()
   change(edit job)
   Inspection { program: sample_program(), max_depth: 2, job }.passes()
@@ -92,7 +92,7 @@ test "a handler can't pass for a call or for main, and so receive its own error"
   )
 
   expect is_real == passes_after((edit job) => {
-    job = Snapshot { ..job, frames, values: List.filled(size, 0), inquiries: [] }
+    job = SavedJob { ..job, frames, values: List.filled(size, 0), inquiries: [] }
   })
 }
 
@@ -125,8 +125,8 @@ test "an error is of a kind that the program has, and that its instruction can r
 }
 
 test "a job has frames exactly until it finishes" {
-  empty = Snapshot { frames: [], values: [], globals: [], inquiries: [] }
-  expect passes_after((edit job) => job = Snapshot { ..empty, state: :finished(1) })
+  empty = SavedJob { frames: [], values: [], globals: [], inquiries: [] }
+  expect passes_after((edit job) => job = SavedJob { ..empty, state: :finished(1) })
   expect not passes_after((edit job) => job = empty)
   expect not passes_after((edit job) => job.state = :finished(1))
 }

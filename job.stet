@@ -19,7 +19,7 @@ import ./interpreter { Calls, ForeignErrorKind, Reply }
 import ./offers { Scene }
 import ./reference { Rules, Snapshot, Stage }
 import ./report { Offer, Pause, PauseId }
-import ./saves { Save }
+import ./saves { Save, SavedJob }
 import ./stack { Frame, Place, Stack }
 
 pub type Job {
@@ -47,9 +47,12 @@ pub type Job {
   // So those hold wherever compiled code may leave the job.
   claim @accelerator.graph.rules == Rules { program: @program, max_depth: @max_depth }
 
+// Saves hold this type, so an edit to it changes their format (saves.stet).
 internal type State = running | paused(Fault) | finished(Int)
 
 // A number of calls that are in progress at once.
+//
+// Saves hold this type, so an edit to it changes their format (saves.stet).
 pub type Depth = Int where 1 <= it <= 1 << 32
 
 // The most instructions that one `run_for` runs, which is as many as a Size can count.

@@ -13,7 +13,7 @@ import ./job { State }
 import ./offers { Scene }
 import ./stack { Frame, Place, Stack, end_of }
 
-// All that a job holds. Its values end with its top frame's. A save has one of these.
+// All that a job holds. Its values end with its top frame's.
 internal data Snapshot {
   frames: List<Frame>,
   values: List<Int>,

@@ -4,12 +4,16 @@ import ./bytecode { Address, Fault, HandlerScope, Program, RestartScope, Span }
 
 // One call. `next` is the address after the instruction that it's in the middle of, and its
 // registers start at `base` in the stack's values.
+//
+// Saves hold this type, so an edit to it changes their format (saves.stet).
 internal data Frame { routine: u32, next: Address, base: Size }
 
 // Whether the instruction that this frame is in the middle of is one of the span's.
 internal fn Frame.is_inside(self, span: Span) -> Bool { span.start < @next <= span.end }
 
 // A frame's position in the stack, and a position in one of its routine's lists of scopes.
+//
+// Saves hold this type, so an edit to it changes their format (saves.stet).
 internal data Place { frame: Size, scope: Size }
 
 internal fn Place.is_outside(self, other: Place) -> Bool {

@@ -14,7 +14,7 @@ pub fn Job.save(self, note: [u8] = []) -> List<u8> {
     program_hash: @program.hash(),
     max_depth: @max_depth,
     pause_count: @pause_count,
-    job: Snapshot {
+    job: SavedJob {
       frames: @stack.frames,
       values: @stack.values[..@stack.end(@program)],
       globals: @globals,
@@ -35,7 +35,7 @@ pub fn Job.restore(take verified: VerifiedProgram, saved: [u8]) -> Restored fail
 
   program = verified.into_program()
   Save { max_depth, pause_count, job: snapshot, note, .. } = saves.read(program, saved)
-  Snapshot { frames, values, globals, inquiries, state } = take snapshot
+  SavedJob { frames, values, globals, inquiries, state } = take snapshot
   stack = Stack { frames, values }
   accelerator = Accelerator(proof_only(Rules { program, max_depth }))
   Restored {

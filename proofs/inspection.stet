@@ -4,6 +4,12 @@ part of inspection
 
 spec fn Inspection.rules(self) -> Rules { Rules { program: @program, max_depth: @max_depth } }
 
+// The saved job, in the reference's terms.
+spec fn Inspection.snapshot(self) -> Snapshot {
+  SavedJob { frames, values, globals, inquiries, state } = @job
+  Snapshot { frames, values, globals, inquiries, state }
+}
+
 spec fn Inspection.has_fitting_frames(self) -> Bool {
   @program.is_valid() and every frame in @job.frames { frame.fits(@program) }
 }
