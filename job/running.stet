@@ -26,9 +26,12 @@ inline fn failure_of<E>(attempt: fn() fails E) -> E? {
 }
 
 // Interprets until there's an error, a choice or the end of a handler or the job, and deals with
-// it.
-fn Job.advance<E>(edit self, edit steps: Size, host: fn(HostFunction, [Int]) -> Reply fails E)
-    fails E | ForeignErrorKind {
+// it. It's inline because a call would slow very short runs.
+inline fn Job.advance<E>(
+  edit self,
+  edit steps: Size,
+  host: fn(HostFunction, [Int]) -> Reply fails E,
+) fails E | ForeignErrorKind {
   proved require @state is :running
   claim steps <= old steps and @follows(old self, old steps - steps)
   claim if succeeds { steps < old steps or steps == 0 } else { steps > 0 }
