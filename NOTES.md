@@ -42,8 +42,6 @@
 
 ## Other rules
 
-- A job is put together by calling a builder, and is made of functions that call each other. There's
-  no source language.
 - Asking a builder twice for a restart of one name gives the same restart, unless only one of the
   two takes a value. Error kinds, globals and functions are new each time, whatever their names.
 - If a block's writer fails, the builder refuses its whole function, even if that failure is caught.
@@ -55,8 +53,6 @@
 - A restart's conditions are never a function, so working out the options can't fail, loop or change
   the job. They're read when a choice is made or the options are listed, so they see what handlers
   have stored in globals.
-- A restart undoes nothing: globals other than its counter, and whatever the host has done, stay as
-  they are.
 - A save is checked for damage first, then for its format, and then for its program.
 - Pauses are numbered modulo 2^64, so no number that a save holds can make a later pause overflow.
 - If the demo can't write its total, it keeps its file and exits with 1. If it can't remove the file

@@ -281,6 +281,7 @@ pub fn Body.raise(edit self, kind: ErrorKind, detail: Register) fails BuildError
 //
 // Choosing the restart discards the calls that this function has in progress, and continues at
 // `resume_at`, or else after the block. A restart that takes a value needs `into` to put it in.
+// It undoes nothing, so a retry repeats any store or host call between its label and the error.
 //
 // It's only offered for an error of one of the kinds in `errors`, if any are given, and while every
 // condition in `only_if` holds.
